@@ -1,0 +1,40 @@
+// Gives each (offset, size) a buffer of its own, and sorts them.
+fn sorted_ranges(extents: [(Int, Int)]) -> List<Range> {
+  var ranges = List<Range>()
+  for buffer, (offset, size) in extents { ranges.push(Range { offset, size, buffer }) }
+  ranges.sorted_by(range => range.offset)
+}
+
+test "repeated and nested ranges make one piece" {
+  expect pieces(sorted_ranges([(5, 2), (5, 9), (5, 9), (8, 3)]))
+    == [Range { offset: 5, size: 9, buffer: 1 }]
+}
+
+test "a range that its neighbors cover makes no piece" {
+  expect pieces(sorted_ranges([(0, 10), (3, 10), (8, 10)]))
+    == [Range { offset: 0, size: 10 }, Range { offset: 10, size: 8, buffer: 2, at: 2 }]
+}
+
+type Offset = Int where 0 <= it <= 30
+type Length = Int where 1 <= it <= 10
+
+fn holders(ranges: [Range], offset: Int) -> Int {
+  ranges.count(range => range.offset <= offset < range.offset + range.size)
+}
+
+test "each wanted byte is in one piece, which is the tail of its own range" (
+  extents: [(Offset, Length)],
+) {
+  ranges = sorted_ranges(extents.map(((offset, size)) => (Int(offset), Int(size))))
+  found = pieces(ranges)
+  for offset in 0..40 {
+    expect holders(found, offset) == min(holders(ranges, offset), 1)
+  }
+
+  expect found.map(piece => piece.offset).is_sorted()
+  expect Set.of(found.map(piece => piece.buffer)).size == found.size
+  for piece in found {
+    (offset, size) = extents[piece.buffer]
+    expect piece.size > 0 and piece.offset == offset + piece.at and piece.at + piece.size == size
+  }
+}
