@@ -1,0 +1,24 @@
+// What a store charges, and the largest request that it takes.
+import ./ranges { Range }
+
+pub type Limit = Int where it >= 1
+
+// The two costs are in any one unit, such as picoseconds. `max_segments` limits the length of a
+// read's scatter list.
+pub data Profile { request_cost: Size, byte_cost: Size, max_read_size: Limit, max_segments: Limit }
+
+// What it would cost to fetch each range by itself, in as few reads as it fits in. Returns none if
+// that's too large for an Int.
+pub fn Profile.separate_cost(self, ranges: [Range]) -> Int? {
+  var total = 0
+  for range in ranges {
+    total = try Int.of(total + @cost(range.size.ceil_div(@max_read_size), range.size))
+  }
+
+  total
+}
+
+// The cost of some requests that transfer `bytes` between them.
+pub fn Profile.cost(self, requests: Size, bytes: Size) -> i128 {
+  i128(@request_cost) * requests + i128(@byte_cost) * bytes
+}
