@@ -1,0 +1,85 @@
+// Packs pieces into reads and their scatter lists. The store's limits are enforced here, so they
+// hold whichever gaps the planner chooses to read through.
+import ./profile { Profile }
+import ./ranges { Range }
+
+// Where a segment lands: in one of the caller's buffers, or at the start of the scratch buffer.
+pub type Target = buffer(index: Size, at: Size) | scratch
+
+// One entry in a scatter list, for `size` bytes from `offset` in the file.
+pub data Segment { offset: Size, size: Size, target: Target }
+
+// One request to the store. Its scatter list is `segment_count` of the plan's segments, from
+// `first_segment` on, which hold its bytes in order.
+pub data Read { offset: Size, size: Size, first_segment: Size, segment_count: Size }
+
+// The offset just past the read's last byte.
+pub fn Read.end(self) -> Int { @offset + @size }
+
+pub data Layout { reads: List<Read> = [], segments: List<Segment> = [] }
+
+pub spec fn within_limits(reads: [Read], profile: Profile) -> Bool {
+  every request in reads {
+    1 <= request.size <= profile.max_read_size
+      and 1 <= request.segment_count <= profile.max_segments
+  }
+}
+
+// Begins a read at each piece that `starts_read` marks, and wherever the last one is full, even in
+// the middle of a piece. The pieces are in file order, and don't overlap.
+pub fn pack(pieces: [Range], starts_read: [Bool], profile: Profile) -> Layout {
+  require starts_read.size == pieces.size
+  claim within_limits(result.reads, profile)
+
+  var layout = Layout {}
+  layout.segments.reserve(2 * pieces.size)
+  for index, piece in pieces {
+    invariant within_limits(layout.reads, profile)
+
+    var packed = if starts_read[index] { 0 } else { layout.extend_last_read(piece, profile) }
+    while packed < piece.size {
+      invariant within_limits(layout.reads, profile)
+      decreases piece.size - packed
+
+      offset = piece.offset + packed
+      size = min(piece.size - packed, profile.max_read_size)
+      layout.reads.push(Read {
+        offset,
+        size,
+        first_segment: layout.segments.size,
+        segment_count: 1,
+      })
+
+      layout.segments.push(Segment {
+        offset,
+        size,
+        target: :buffer(piece.buffer, piece.at + packed),
+      })
+
+      packed += size
+    }
+  }
+
+  layout
+}
+
+// Adds the gap before a piece to the last read, with as many of the piece's bytes as fit, and
+// returns how many that is. If none fit, it leaves the gap out too.
+fn Layout.extend_last_read(edit self, piece: Range, profile: Profile) -> Size {
+  claim if within_limits(old @reads, profile) { within_limits(@reads, profile) }
+
+  edit last = @reads.last() else return 0
+  gap: Size = piece.offset - last.end()
+  size = min(piece.size, profile.max_read_size - last.size - gap)
+  segment_count = last.segment_count + 1 + Int(gap > 0)
+  if size <= 0 or segment_count > profile.max_segments { return 0 }
+
+  if gap > 0 {
+    @segments.push(Segment { offset: last.end(), size: gap, target: :scratch })
+  }
+
+  @segments.push(Segment { offset: piece.offset, size, target: :buffer(piece.buffer, piece.at) })
+  last.size += gap + size
+  last.segment_count = segment_count
+  size
+}

@@ -1,0 +1,40 @@
+// The first two touch, and there's a gap of 3 before the last.
+const three_pieces = [
+  Range { offset: 10, size: 2 },
+  Range { offset: 12, size: 2, buffer: 1 },
+  Range { offset: 17, size: 4, buffer: 2, at: 5 },
+]
+
+fn packed(max_read_size: Int, max_segments: Int, starts_read: [Bool]) -> Layout {
+  pack(three_pieces, starts_read, Profile {
+    request_cost: 0,
+    byte_cost: 0,
+    max_read_size,
+    max_segments,
+  })
+}
+
+// Each read, as "start..end/segments", if no gap is skipped by choice.
+fn reads_within(max_read_size: Int, max_segments: Int) -> Text {
+  reads = packed(max_read_size, max_segments, [false; 3]).reads
+  reads.map(request => "{request.offset}..{request.end()}/{request.segment_count}").join(" ")
+}
+
+test reads_within {
+  11, 4 => "10..21/4"
+  10, 4 => "10..20/4 20..21/1"
+  7, 4  => "10..14/2 17..21/1"
+  3, 4  => "10..13/2 13..14/1 17..20/1 20..21/1"
+  11, 3 => "10..14/2 17..21/1"
+  11, 1 => "10..12/1 12..14/1 17..21/1"
+}
+
+test "a gap goes to scratch, and a piece that's cut carries on where it stopped" {
+  expect packed(8, 4, [true, true, false]).segments == [
+    Segment { offset: 10, size: 2, target: :buffer(0, 0) },
+    Segment { offset: 12, size: 2, target: :buffer(1, 0) },
+    Segment { offset: 14, size: 3, target: :scratch },
+    Segment { offset: 17, size: 3, target: :buffer(2, 5) },
+    Segment { offset: 20, size: 1, target: :buffer(2, 8) },
+  ]
+}
