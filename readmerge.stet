@@ -3,6 +3,20 @@
 
 pub module
 
+import ./src/layout
+import ./src/plan
+import ./src/profile
 import ./src/ranges
 
+pub type Limit = profile.Limit
+
+// What to fetch, and from what kind of store.
 pub type Range = ranges.Range
+pub type Profile = profile.Profile
+
+// How it will be fetched.
+pub type Plan = plan.Plan
+pub type PlanError = plan.PlanError
+pub type Read = layout.Read
+pub type Segment = layout.Segment
+pub type Target = layout.Target

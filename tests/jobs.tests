@@ -1,0 +1,42 @@
+// Random jobs for the tests, in a file so small that ranges often overlap, repeat and meet limits.
+import random { Rng }
+import readmerge { Profile, Range }
+
+pub data Job { ranges: List<Range>, profile: Profile, buffer_sizes: List<Int> }
+
+pub fn random_job(edit rng: Rng) -> Job {
+  profile = Profile {
+    request_cost: rng.below(60),
+    byte_cost: rng.below(4),
+    max_read_size: 1 + rng.below(40),
+    max_segments: 1 + rng.below(8),
+  }
+
+  span = 1 + rng.below(150)
+  longest = 1 + rng.below(if rng.chance(0.3) { 60 } else { 8 })
+  var ranges = List<Range>(), buffer_sizes = List.filled(1 + rng.below(3), 0)
+  for _ in 0..rng.below(20) {
+    buffer = rng.below(buffer_sizes.size)
+    at = buffer_sizes[buffer] + rng.below(3)
+    var range = Range { offset: rng.below(span), size: rng.below(longest + 1), buffer, at }
+    if rng.chance(0.3) and rng.choice(ranges) is some(earlier) {
+      skipped = rng.below(earlier.size + 1)
+      range = match rng.below(3) {
+        0 => earlier
+        1 => Range { ..earlier, buffer, at }
+        else => Range {
+          ..earlier,
+          offset: earlier.offset + skipped,
+          size: earlier.size - skipped,
+          at: earlier.at + skipped,
+        }
+      }
+    }
+
+    ranges.push(range)
+    buffer_sizes[range.buffer] = max(buffer_sizes[range.buffer], range.at + range.size)
+  }
+
+  if rng.chance(0.5) { rng.shuffle(edit ranges) }
+  Job { ranges, profile, buffer_sizes }
+}

@@ -1,0 +1,121 @@
+import random
+import readmerge { Plan, Profile, Range, Segment }
+import ./jobs { Job, random_job }
+import ./model
+
+const roomy = Profile { request_cost: 100, byte_cost: 1, max_read_size: 1000, max_segments: 16 }
+
+test "near ranges share a read, and a far one gets its own" {
+  plan = Plan(
+    [
+      Range { offset: 900, size: 5 },
+      Range { offset: 30, size: 5, at: 5 },
+      Range { offset: 0, size: 10, buffer: 1 },
+    ],
+    roomy,
+  )
+  expect plan.reads.map(request => (request.offset, request.size)) == [(0, 35), (900, 5)]
+  expect plan.cost == 240 and plan.separate_cost == 320 and plan.scratch_size == 20
+  expect plan.ranges_served_by(0) == [2, 1] and plan.ranges_served_by(1) == [0]
+  expect plan.scatter_list(0) == [
+    Segment { offset: 0, size: 10, target: :buffer(1, 0) },
+    Segment { offset: 10, size: 20, target: :scratch },
+    Segment { offset: 30, size: 5, target: :buffer(0, 5) },
+  ]
+}
+
+test "nothing is read if no bytes are wanted" {
+  plan = Plan(List.filled(each(0, 2), Range { offset: 7, size: 0 }), roomy)
+  expect plan.reads.is_empty() and plan.cost == 0 and plan.scratch_size == 0
+}
+
+test "different bytes can't be sent to one place" {
+  expect Plan(
+    [Range { offset: 0, size: 4 }, Range { offset: 50, size: 4, at: 3 }],
+    roomy,
+  ) fails :destinations_clash(0, 1)
+}
+
+test "the largest offsets, costs and limits don't overflow" {
+  largest = Size.largest()
+  store = Profile {
+    request_cost: largest,
+    byte_cost: each(0, largest),
+    max_read_size: Int.max_value(),
+    max_segments: Int.max_value(),
+  }
+
+  plan = Plan(
+    [
+      Range { offset: 0, size: 1 },
+      Range { offset: largest - 1, size: 1, buffer: largest, at: largest - 1 },
+    ],
+    store,
+  )
+  expect plan.cost == if store.byte_cost == 0 { largest } else { 4 * largest }
+}
+
+test "a cost that can't be counted is refused" {
+  expect Plan([Range { offset: 0, size: 128 }], Profile {
+    ..roomy,
+    byte_cost: 1 << 56,
+  }) fails :cost_overflow
+}
+
+test "a plan never costs more than fetching each range separately" (seed: u32) {
+  var rng = random.new(seed)
+  for _ in 0..20 {
+    Job { ranges, profile, .. } = random_job(edit rng)
+    var separately = 0
+    for range in ranges {
+      for byte in 0..range.size {
+        separately += profile.byte_cost
+        if byte % profile.max_read_size == 0 { separately += profile.request_cost }
+      }
+    }
+
+    plan = Plan(ranges, profile)
+    expect plan.cost
+      == plan.reads.sum(request => profile.request_cost + profile.byte_cost * request.size)
+    expect plan.cost <= separately and plan.separate_cost == separately
+  }
+}
+
+test "overlapping ranges get the cheapest plan if scatter lists may be long" (seed: u32) {
+  var rng = random.new(seed)
+  Job { ranges, profile, .. } = random_job(edit rng)
+  var wanted_by = List<Int?>()
+  for index, range in ranges {
+    wanted_by.grow_to(max(wanted_by.size, range.end()), none)
+    for offset in range.offset..range.end() { wanted_by[offset] = index }
+  }
+
+  expect Plan(ranges, Profile { ..profile, max_segments: 1000 }).cost == model.least_cost(
+    wanted_by,
+    profile.request_cost,
+    profile.byte_cost,
+    profile.max_read_size,
+    1000,
+  )
+}
+
+test "a scatter list holds exactly its read's bytes, and only gaps go to scratch" (seed: u32) {
+  var rng = random.new(seed)
+  Job { ranges, profile, .. } = random_job(edit rng)
+  plan = Plan(ranges, profile)
+  var offset = 0
+  for index, request in plan.reads {
+    expect request.offset >= offset
+    offset = request.offset
+    for segment in plan.scatter_list(index) {
+      expect segment.offset == offset and segment.size > 0
+      for _ in 0..segment.size {
+        expect ranges.any(range => range.offset <= offset < range.end())
+          == (segment.target is not :scratch)
+        offset += 1
+      }
+    }
+
+    expect offset == request.offset + request.size
+  }
+}
