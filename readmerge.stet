@@ -7,6 +7,7 @@ import ./src/layout
 import ./src/plan
 import ./src/profile
 import ./src/ranges
+import ./src/transfer
 
 pub type Limit = profile.Limit
 
@@ -20,3 +21,7 @@ pub type PlanError = plan.PlanError
 pub type Read = layout.Read
 pub type Segment = layout.Segment
 pub type Target = layout.Target
+
+// Fetching it.
+pub type Transfer = transfer.Transfer
+pub type TransferError = transfer.TransferError

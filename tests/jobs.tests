@@ -40,3 +40,25 @@ pub fn random_job(edit rng: Rng) -> Job {
   if rng.chance(0.5) { rng.shuffle(edit ranges) }
   Job { ranges, profile, buffer_sizes }
 }
+
+// No byte of the file has this value, so it shows what was never written.
+pub const blank: u8 = 255
+
+// A job's file is short enough that all its bytes differ.
+pub fn file_byte(offset: Int) -> u8 { u8(offset % 251) }
+
+pub fn file_bytes(range: Range) -> List<u8> {
+  List.filled_by(range.size, i => file_byte(range.offset + i))
+}
+
+pub fn blank_buffers(sizes: [Int]) -> List<List<u8>> { sizes.map(size => List.filled(size, blank)) }
+
+// The plain version: what the buffers hold after each range is fetched by itself.
+pub fn Job.fetched_separately(self) -> List<List<u8>> {
+  var buffers = blank_buffers(@buffer_sizes)
+  for range in @ranges {
+    buffers[range.buffer][range.at..range.at + range.size].copy_from(file_bytes(range))
+  }
+
+  buffers
+}

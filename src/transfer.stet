@@ -1,0 +1,126 @@
+// Carries out a plan: scatters each read as it arrives, and tracks which ranges are finished.
+import ./layout { Segment }
+import ./plan { Plan }
+import ./ranges { Range }
+
+pub type TransferError =
+  | no_room(range_index: Size)
+  | short_read(offset: Size, wanted: Size, received: Int)
+  | already_received(read_index: Size)
+
+TransferError is Shown {
+  fn text(self) -> LogLine {
+    match self {
+      :no_room(index) => "the destination of range {index} isn't inside the buffers"
+      :short_read(offset, wanted, received) =>
+        "received {received} of {wanted} bytes at offset {offset}"
+      :already_received(index) => "read {index} has already been received"
+    }
+  }
+}
+
+// The progress of one run of a plan, whose reads may arrive in any order.
+pub type Transfer {
+  plan: read Plan,
+  scratch: List<u8>,
+  is_received: List<Bool>,    // There's one for each read.
+  reads_awaited: List<Size>,  // There's one for each range.
+  unreported: Deque<Size>,    // These ranges are finished, and the caller hasn't been told.
+}
+
+// Fails unless every destination is inside `buffers`, which each `receive` must then be given.
+pub fn Transfer.new(plan: Plan, buffers: [List<u8>]) -> Transfer fails TransferError {
+  from plan
+
+  var unreported = Deque<Size>()
+  for index, range in plan.ranges {
+    if range.buffer >= buffers.size or range.at + range.size > buffers[range.buffer].size {
+      fail :no_room(index)
+    }
+
+    if range.size == 0 { unreported.push_back(index) }
+  }
+
+  var reads_awaited = List<Size>.filled(plan.ranges.size, 0)
+  for read_index in 0..plan.reads.size {
+    for index in plan.ranges_served_by(read_index) { reads_awaited[index] += 1 }
+  }
+
+  Transfer {
+    plan,
+    scratch: List.filled(plan.scratch_size, u8(0)),
+    is_received: List.filled(plan.reads.size, false),
+    reads_awaited,
+    unreported,
+  }
+}
+
+// Takes in the answer to `plan.reads[read_index]`. For each segment in order, `fill` gets its
+// offset in the file and the memory where it belongs, and returns how many bytes it put there,
+// which has to be all of them.
+//
+// After a failure, the destinations of unfinished ranges may be partly written, and the read can be
+// received again.
+pub fn Transfer.receive<E>(
+  edit self,
+  read_index: Size,
+  edit buffers: [List<u8>],
+  fill: fn(Size, edit [u8]) -> Int fails E,
+) fails E | TransferError {
+  require read_index < @plan.reads.size
+
+  // A second answer would overwrite ranges that the caller may be using by now.
+  if @is_received[read_index] { fail TransferError.already_received(read_index) }
+
+  for Segment { offset, size, target } in @plan.scatter_list(read_index) {
+    received = match target {
+      :buffer(index, at) => fill(offset, edit buffers[index][at..at + size])
+      :scratch => fill(offset, edit @scratch[..size])
+    }
+
+    if received != size { fail TransferError.short_read(offset, size, received) }
+  }
+
+  copy_shared_bytes(@plan, read_index, edit buffers)
+  @is_received[read_index] = true
+  for index in @plan.ranges_served_by(read_index) {
+    @reads_awaited[index] -= 1
+    if @reads_awaited[index] == 0 { @unreported.push_back(index) }
+  }
+}
+
+// Returns the index of a range whose bytes are all in place, once for each range. The transfer
+// never reads or writes that destination again, so the caller may decode it in place.
+pub fn Transfer.next_finished(edit self) -> Size? { @unreported.pop_front() }
+
+// Copies a read's bytes from where they landed to the other destinations that want them. This can't
+// wait until those ranges finish, since by then the caller may have changed the source.
+fn copy_shared_bytes(plan: Plan, read_index: Size, edit buffers: [List<u8>]) {
+  var segments = plan.scatter_list(read_index)
+  for index in plan.ranges_served_by(read_index) {
+    range = plan.ranges[index]
+    while segments[0].offset + segments[0].size <= range.offset { segments = segments[1..] }
+    for segment in segments {
+      if segment.offset >= range.end() { break }
+      copy_overlap(segment, range, edit buffers)
+    }
+  }
+}
+
+// Gives a range the bytes that it has in common with a segment, unless that's where they landed.
+fn copy_overlap(segment: Segment, range: Range, edit buffers: [List<u8>]) {
+  :buffer(source, source_at) = segment.target else panic("no range overlaps a gap")
+  offset = max(segment.offset, range.offset)
+  size = min(segment.offset + segment.size, range.end()) - offset
+  from = source_at + offset - segment.offset
+  to = range.at + offset - range.offset
+  if source != range.buffer {
+    buffers.edit_two(
+      source,
+      range.buffer,
+      (landed, into) => into[to..to + size].copy_from(landed[from..from + size]),
+    )
+  } else if from != to {
+    buffers[source].copy_items(from, to, size)
+  }
+}

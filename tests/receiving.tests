@@ -1,0 +1,106 @@
+import random
+import readmerge { Plan, Profile, Range, Read, Transfer }
+import ./jobs { blank, blank_buffers, file_byte, file_bytes, random_job }
+
+const small_store = Profile { request_cost: 100, byte_cost: 1, max_read_size: 4, max_segments: 8 }
+
+data Dropped {}
+
+fn from_file(offset: Size, edit into: [u8]) -> Int {
+  for i in 0..into.size { into[i] = file_byte(offset + i) }
+  into.size
+}
+
+fn newly_finished(edit transfer: Transfer) -> List<Int> {
+  var indexes = List<Int>()
+  while transfer.next_finished() is some(index) { indexes.push(index) }
+  indexes
+}
+
+fn has_bytes_for(request: Read, range: Range) -> Bool {
+  max(request.offset, range.offset) < min(request.offset + request.size, range.offset + range.size)
+}
+
+test "in any order and despite failures, each range gets its bytes and is reported on time" (
+  seed: u32,
+) {
+  var rng = random.new(seed)
+  for _ in 0..10 {
+    job = random_job(edit rng)
+    plan = Plan(job.ranges, job.profile)
+    var buffers = blank_buffers(job.buffer_sizes)
+    var transfer = Transfer(plan, buffers)
+    var pending = List.filled_by(plan.reads.size, index => index), reported = List<Int>()
+    loop {
+      reported.append(newly_finished(edit transfer))
+      for index, range in job.ranges {
+        has_arrived = not pending.any(read_index => has_bytes_for(plan.reads[read_index], range))
+        expect reported.count(other => other == index) == Int(has_arrived)
+        if has_arrived {
+          expect buffers[range.buffer][range.at..range.at + range.size] == file_bytes(range)
+        }
+      }
+
+      if pending.is_empty() { break }
+      chosen = rng.below(pending.size)
+      transfer.receive(pending[chosen], edit buffers, (offset, edit into) => {
+        into.fill(blank)
+        if rng.chance(0.1) { fail Dropped {} }
+        from_file(offset, edit into)
+      }) catch Dropped(_) {
+        continue
+      }
+
+      _ = pending.swap_remove(chosen)
+    }
+
+    expect buffers == job.fetched_separately()
+  }
+}
+
+test "changing a finished range doesn't harm one that shares its bytes" {
+  plan = Plan([Range { offset: 0, size: 4 }, Range { offset: 2, size: 6, buffer: 1 }], small_store)
+  var buffers = blank_buffers([4, 6])
+  var transfer = Transfer(plan, buffers)
+  transfer.receive(0, edit buffers, from_file)
+  expect newly_finished(edit transfer) == [0]
+
+  buffers[0].fill(99)
+  transfer.receive(1, edit buffers, from_file)
+  expect buffers[0] == [99, 99, 99, 99] and buffers[1] == [2, 3, 4, 5, 6, 7]
+}
+
+test "a second answer to a read is refused, and changes nothing" {
+  plan = Plan([Range { offset: 5, size: 2 }], small_store)
+  var buffers = blank_buffers([2])
+  var transfer = Transfer(plan, buffers)
+  transfer.receive(0, edit buffers, from_file)
+  buffers[0].fill(99)
+  expect transfer.receive(0, edit buffers, from_file) fails :already_received(0)
+  expect buffers[0] == [99, 99] and newly_finished(edit transfer) == [0]
+}
+
+test "a short answer finishes nothing, and can be tried again" {
+  plan = Plan([Range { offset: 5, size: 3 }], small_store)
+  var buffers = blank_buffers([3])
+  var transfer = Transfer(plan, buffers)
+  expect transfer.receive(
+    0,
+    edit buffers,
+    (offset, edit into) => from_file(offset, edit into[..2]),
+  ) fails :short_read(5, 3, 2)
+  expect transfer.next_finished() is none
+
+  transfer.receive(0, edit buffers, from_file)
+  expect buffers[0] == [5, 6, 7] and newly_finished(edit transfer) == [0]
+}
+
+test "a buffer that's missing or too short is refused" {
+  plan = Plan(
+    [Range { offset: 0, size: 1 }, Range { offset: 9, size: 2, buffer: 1, at: 1 }],
+    small_store,
+  )
+  expect Transfer(plan, blank_buffers([1])) fails :no_room(1)
+  expect Transfer(plan, blank_buffers([1, 2])) fails :no_room(1)
+  expect Transfer(plan, blank_buffers([1, 3])) succeeds
+}
