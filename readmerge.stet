@@ -7,6 +7,8 @@ import ./src/layout
 import ./src/plan
 import ./src/profile
 import ./src/ranges
+import ./src/simulated
+import ./src/store
 import ./src/transfer
 
 pub type Limit = profile.Limit
@@ -25,3 +27,6 @@ pub type Target = layout.Target
 // Fetching it.
 pub type Transfer = transfer.Transfer
 pub type TransferError = transfer.TransferError
+pub trait Store = store.Store
+pub type SimulatedStore = simulated.SimulatedStore
+pub type OverLimit = simulated.OverLimit

@@ -1,0 +1,46 @@
+// Runs a plan against a store, one read at a time.
+import ./layout { Read }
+import ./plan { Plan }
+import ./transfer { Transfer, TransferError }
+
+// Somewhere that a file can be read from. Each read is one `begin_read`, and then a `fill` for each
+// of its segments, in order.
+pub trait Store {
+  type Failure
+
+  begin_read(edit self, request: Read) fails Self.Failure
+
+  // Puts the read's next bytes, which are at `offset` in the file, in `into`. Returns how many
+  // there were, which is fewer than `into.size` only at the end of the file.
+  fill(edit self, offset: Size, edit into: [u8]) -> Int fails Self.Failure
+}
+
+// Fetches all of a plan's ranges into `buffers`. As soon as a range's last read has arrived,
+// `on_finished` gets its index and its bytes. It stops at the first failure, which may be
+// `on_finished`'s, and then only the ranges that were reported can be relied on.
+pub fn Store.fetch<E>(
+  edit self,
+  plan: Plan,
+  edit buffers: [List<u8>],
+  on_finished: fn(Size, [u8]) fails E,
+) fails E | Self.Failure | TransferError {
+  var transfer = Transfer(plan, buffers)
+  report_finished(edit transfer, plan, buffers, on_finished)  // Empty ranges need no read.
+  for read_index, request in plan.reads {
+    @begin_read(request)
+    transfer.receive(read_index, edit buffers, (offset, edit into) => @fill(offset, edit into))
+    report_finished(edit transfer, plan, buffers, on_finished)
+  }
+}
+
+fn report_finished<E>(
+  edit transfer: Transfer,
+  plan: Plan,
+  buffers: [List<u8>],
+  on_finished: fn(Size, [u8]) fails E,
+) fails E {
+  while transfer.next_finished() is some(index) {
+    range = plan.ranges[index]
+    on_finished(index, buffers[range.buffer][range.at..range.at + range.size])
+  }
+}

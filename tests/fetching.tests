@@ -1,0 +1,84 @@
+import io
+import random
+import readmerge { OverLimit, Plan, Profile, Range, Read, SimulatedStore, Store }
+import system { FakeDisk }
+import ./jobs { blank_buffers, file_byte, file_bytes, random_job }
+
+const roomy = Profile { request_cost: 10, byte_cost: 1, max_read_size: 100, max_segments: 8 }
+
+// The last two share a read of 7 bytes in 3 segments.
+const three_ranges = [
+  Range { offset: 24, size: 2 },
+  Range { offset: 5, size: 2, at: 2 },
+  Range { offset: 0, size: 2, at: 4 },
+]
+
+fn contents(offset: Size, edit into: [u8]) {
+  for i in 0..into.size { into[i] = file_byte(offset + i) }
+}
+
+test "a fetch gives what separate fetches would, at the planned cost" (seed: u32) {
+  var rng = random.new(seed)
+  for _ in 0..20 {
+    job = random_job(edit rng)
+    plan = Plan(job.ranges, job.profile)
+    var store = SimulatedStore(job.profile, 1000, contents)
+    var buffers = blank_buffers(job.buffer_sizes), reported = List<Int>()
+    store.fetch(plan, edit buffers, (index, bytes) => {
+      expect bytes == file_bytes(job.ranges[index])
+      reported.push(index)
+    })
+
+    expect buffers == job.fetched_separately()
+    expect reported.sorted() == List.filled_by(job.ranges.size, index => index)
+    expect store.charged() == plan.cost and store.requests == plan.reads.size
+  }
+}
+
+data Enough { index: Int }
+
+test "a range is reported before the next read, and a failure there stops the fetch" {
+  var store = SimulatedStore(roomy, 26, contents), buffers = blank_buffers([6])
+  expect store.fetch(Plan(three_ranges, roomy), edit buffers, (index, _) => fail Enough {
+    index,
+  }) fails Enough { index: 2 }
+
+  expect store.requests == 1
+}
+
+test "a range past the end of the file fails, and isn't reported" {
+  (file_size, received) = each((25, 1), (20, 0))
+  var store = SimulatedStore(roomy, file_size, contents)
+  var buffers = blank_buffers([6]), reported = List<Int>()
+  expect store.fetch(
+    Plan(three_ranges, roomy),
+    edit buffers,
+    (index, _) => reported.push(index),
+  ) fails :short_read(24, 2, received)
+  expect reported == [2, 1]
+}
+
+test "the simulated store refuses a plan that was made for higher limits" {
+  strict = each(Profile { ..roomy, max_read_size: 6 }, Profile { ..roomy, max_segments: 2 })
+  var store = SimulatedStore(strict, 26, contents), buffers = blank_buffers([6])
+  expect store.fetch(Plan(three_ranges, roomy), edit buffers, (_, _) => {}) fails OverLimit { .. }
+  expect store.charged() == 0
+}
+
+// This is the store that README.md shows.
+type FileStore { file: io.File }
+
+FileStore is Store {
+  fn begin_read(edit self, _request: Read) fails io.Error {}
+
+  fn fill(edit self, offset: Size, edit into: [u8]) -> Int fails io.Error {
+    @file.read_at(offset, edit into)
+  }
+}
+
+test "a caller can supply a store" with Fs, Disk, FileInfo, FileControl = FakeDisk.new() {
+  io.save("letters", "abcdefghijklmnopqrstuvwxyz")
+  var store = FileStore { file: io.open("letters") }, buffers = blank_buffers([6])
+  store.fetch(Plan(three_ranges, roomy), edit buffers, (_, _) => {})
+  expect buffers[0].utf8() == "yzfgab"
+}
