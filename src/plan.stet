@@ -55,6 +55,7 @@ pub fn Plan.new(ranges: [Range], profile: Profile) -> Plan fails PlanError {
 // Where the bytes of `reads[read_index]` land, in order.
 pub fn Plan.scatter_list(self, read_index: Size) -> [Segment] {
   require read_index < @reads.size
+  claim 1 <= result.size <= @profile.max_segments
 
   request = @reads[read_index]
   @segments[request.first_segment..request.first_segment + request.segment_count]

@@ -23,10 +23,10 @@ TransferError is Shown {
 pub type Transfer {
   plan: read Plan,
   scratch: List<u8>,
-  is_received: List<Bool>,    // There's one for each read.
-  reads_awaited: List<Size>,  // There's one for each range.
-  unreported: Deque<Size>,    // These ranges are finished, and the caller hasn't been told.
-}
+  is_received: List<Bool>,
+  reads_awaited: List<Size>,
+  unreported: Deque<Size>,  // These ranges are finished, and the caller hasn't been told.
+} where is_received.size == plan.reads.size and reads_awaited.size == plan.ranges.size
 
 // Fails unless every destination is inside `buffers`, which each `receive` must then be given.
 pub fn Transfer.new(plan: Plan, buffers: [List<u8>]) -> Transfer fails TransferError {
@@ -68,6 +68,13 @@ pub fn Transfer.receive<E>(
   fill: fn(Size, edit [u8]) -> Int fails E,
 ) fails E | TransferError {
   require read_index < @plan.reads.size
+  claim if old @is_received[read_index] { fails and buffers == old buffers }
+  claim if succeeds { @is_received[read_index] }
+  claim if fails {
+    @is_received == old @is_received
+      and @reads_awaited == old @reads_awaited
+      and identical(@unreported, old @unreported)
+  }
 
   // A second answer would overwrite ranges that the caller may be using by now.
   if @is_received[read_index] { fail TransferError.already_received(read_index) }
