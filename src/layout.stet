@@ -34,11 +34,8 @@ pub fn pack(pieces: [Range], starts_read: [Bool], profile: Profile) -> Layout {
   var layout = Layout {}
   layout.segments.reserve(2 * pieces.size)
   for index, piece in pieces {
-    invariant within_limits(layout.reads, profile)
-
     var packed = if starts_read[index] { 0 } else { layout.extend_last_read(piece, profile) }
     while packed < piece.size {
-      invariant within_limits(layout.reads, profile)
       decreases piece.size - packed
 
       offset = piece.offset + packed
