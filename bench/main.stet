@@ -1,6 +1,7 @@
-// Times planning and fetching. The store writes nothing, so the times are the package's own.
+// Times planning and fetching on jobs that are unlike those of survey.stet.
 import random
-import readmerge { Plan, Profile, Range, Read, Store }
+import readmerge { Plan, Profile, Range, Store }
+import ./idle { IdleStore }
 
 const profile = Profile {
   request_cost: 2_000_000,
@@ -10,13 +11,6 @@ const profile = Profile {
 }
 
 const rounds = 5
-
-type IdleStore {}
-
-IdleStore is Store {
-  fn begin_read(edit self, _request: Read) fails nothing {}
-  fn fill(edit self, _offset: Size, edit into: [u8]) -> Int fails nothing { into.size }
-}
 
 // Ranges at even steps through the file, which fill one buffer.
 fn strided(count: Size, size: Size, stride: Size) -> List<Range> {
@@ -56,7 +50,20 @@ fn time_both(title: Str, ranges: [Range]) {
   Console.print("  {finished / rounds} finished in {time.micros()} us")
 }
 
+fn time_tiny_jobs() {
+  jobs = List.filled_by(100_000, job => shuffled(strided(3, 200, 100 + job)))
+  var store = IdleStore {}, buffers = [List.filled(600, u8(0))], finished = 0
+  time = best_time(() => {
+    for ranges in jobs {
+      store.fetch(Plan(ranges, profile), edit buffers, (_, _) => { finished += 1 })
+    }
+  })
+
+  Console.print("{finished / rounds} in jobs of 3: planned and finished in {time.micros()} us")
+}
+
 fn main() {
+  time_tiny_jobs()
   for count in [10_000, 1_000_000] {
     time_both("in order", strided(count, 200, 6240))
     time_both("shuffled", shuffled(strided(count, 200, 6240)))
