@@ -1,0 +1,211 @@
+// The package's planner as it was before it was tuned, with one pass for each stage. The tuned one
+// has to give the same answers, down to how it breaks ties. This shares only types with it.
+import readmerge { PlanError, Profile, Range, Read, Segment }
+
+pub data PlainPlan {
+  reads: List<Read>,
+  scatter_lists: List<List<Segment>>,
+  served: List<List<Size>>,
+  scratch_size: Size,
+  cost: Int,
+  separate_cost: Int,
+}
+
+pub fn plan(ranges: [Range], profile: Profile) -> PlainPlan fails PlanError {
+  if find_clash(ranges) is some((first, second)) { fail :destinations_clash(first, second) }
+
+  var separate_cost = 0
+  for range in ranges {
+    added = cost(profile, range.size.ceil_div(profile.max_read_size), range.size)
+    separate_cost = Int.of(separate_cost + added) else fail :cost_overflow
+  }
+
+  order = indexes_where(ranges, range => range.size > 0).sorted_by(index => ranges[index].offset)
+  found = pieces(order.map(index => ranges[index]))
+  Layout { reads, segments } = pack(found, choose_run_starts(found, profile), profile)
+  PlainPlan {
+    reads,
+    scatter_lists: reads.map(
+      request => segments[request.first_segment..][..request.segment_count].list()
+    ),
+    served: reads.map(request => order.filter(index => overlap(ranges[index], request))),
+    scratch_size: segments.filter(segment => segment.target is :scratch).map(gap => gap.size).max()
+      else 0,
+    cost: Int(cost(profile, reads.size, reads.sum(request => request.size))),
+    separate_cost,
+  }
+}
+
+// The order in which a fetch reports the ranges.
+pub fn PlainPlan.reports(self, ranges: [Range]) -> List<Size> {
+  var reports = indexes_where(ranges, range => range.size == 0)
+  for read_index, request in @reads {
+    reports.extend(@served[read_index].filter(index => ranges[index].end() <= request.end()))
+  }
+
+  reports
+}
+
+fn cost(profile: Profile, requests: Size, bytes: Size) -> i128 {
+  i128(profile.request_cost) * requests + i128(profile.byte_cost) * bytes
+}
+
+fn indexes_where(ranges: [Range], is_wanted: fn(Range) -> Bool) -> List<Size> {
+  List<Size>.filled_by(ranges.size, index => index).filter(index => is_wanted(ranges[index]))
+}
+
+fn overlap(range: Range, request: Read) -> Bool {
+  range.offset < request.end() and request.offset < range.end()
+}
+
+fn find_clash(ranges: [Range]) -> (Size, Size)? {
+  var order = indexes_where(ranges, range => range.size > 0)
+  order.sort_by_int(index => ranges[index].at)
+  order.sort_by_int(index => ranges[index].buffer)
+
+  var furthest = try order.first()
+  for index in order[1..] {
+    earlier = ranges[furthest]
+    range = ranges[index]
+    overlaps = range.buffer == earlier.buffer and range.at < earlier.at + earlier.size
+    if overlaps and range.offset - range.at != earlier.offset - earlier.at {
+      return (min(furthest, index), max(furthest, index))
+    }
+
+    if not overlaps or range.at + range.size > earlier.at + earlier.size { furthest = index }
+  }
+
+  none
+}
+
+fn pieces(sorted: [Range]) -> List<Range> {
+  var found = List<Range>(), covered_to: Size = 0, next = 0
+  while next < sorted.size {
+    var longest = sorted[next]
+    offset = max(covered_to, longest.offset)
+    next += 1
+    while next < sorted.size and sorted[next].offset <= offset {
+      if sorted[next].end() > longest.end() { longest = sorted[next] }
+      next += 1
+    }
+
+    if longest.end() <= offset { continue }
+    skipped = offset - longest.offset
+    found.push(Range { ..longest, offset, size: longest.size - skipped, at: longest.at + skipped })
+    covered_to = longest.end()
+  }
+
+  found
+}
+
+data Run { first_piece: Size, base_cost: i128, full_at: Int, first_segment: Int }
+
+fn choose_run_starts(pieces: [Range], profile: Profile) -> List<Bool> {
+  run_start = cheapest_last_runs(pieces, profile)
+  var starts_run = List.filled(pieces.size, false), end = pieces.size
+  while end > 0 {
+    end = run_start[end - 1]
+    starts_run[end] = true
+  }
+
+  starts_run
+}
+
+fn cheapest_last_runs(pieces: [Range], profile: Profile) -> List<Size> {
+  max_size = min(profile.max_read_size, Size.largest())
+
+  var run_start = List<Size>(), runs = Deque<Run>(), cheapest: i128 = 0, segment = 0
+  for index, piece in pieces {
+    follows_gap = index > 0 and pieces[index - 1].end() < piece.offset
+    segment += 1 + Int(follows_gap)
+
+    while runs.first() is some(run)
+        and (run.full_at <= piece.offset or segment - run.first_segment >= profile.max_segments) {
+      runs.pop_front()
+    }
+
+    base_cost = cheapest + profile.request_cost - cost(profile, 0, piece.offset)
+    enqueue(edit runs, Run {
+      first_piece: index,
+      base_cost,
+      full_at: piece.offset + max_size,
+      first_segment: segment,
+    })
+
+    if piece.size > max_size {
+      whole_reads = (piece.size - 1) / max_size
+      for at in 0..runs.size { runs[at] = runs[at].continued(whole_reads, segment, profile) }
+    }
+
+    while runs[0].full_at < piece.end() {
+      longer = runs[0].continued(1, segment, profile)
+      runs.pop_front()
+      enqueue(edit runs, longer)
+    }
+
+    cheapest = runs[0].base_cost + cost(profile, 0, piece.end())
+    run_start.push(runs[0].first_piece)
+  }
+
+  run_start
+}
+
+fn Run.continued(self, reads: Size, segment: Int, profile: Profile) -> Run {
+  Run {
+    first_piece: @first_piece,
+    base_cost: @base_cost + cost(profile, reads, 0),
+    full_at: @full_at + reads * profile.max_read_size,
+    first_segment: segment,
+  }
+}
+
+fn enqueue(edit runs: Deque<Run>, run: Run) {
+  while runs.last() is some(last) and last.base_cost >= run.base_cost { runs.pop_back() }
+  runs.push_back(run)
+}
+
+data Layout { reads: List<Read> = [], segments: List<Segment> = [] }
+
+fn pack(pieces: [Range], starts_read: [Bool], profile: Profile) -> Layout {
+  var layout = Layout {}
+  for index, piece in pieces {
+    var packed = if starts_read[index] { 0 } else { layout.extend_last_read(piece, profile) }
+    while packed < piece.size {
+      offset = piece.offset + packed
+      size = min(piece.size - packed, profile.max_read_size)
+      layout.reads.push(Read {
+        offset,
+        size,
+        first_segment: layout.segments.size,
+        segment_count: 1,
+      })
+
+      layout.segments.push(Segment {
+        offset,
+        size,
+        target: :buffer(piece.buffer, piece.at + packed),
+      })
+
+      packed += size
+    }
+  }
+
+  layout
+}
+
+fn Layout.extend_last_read(edit self, piece: Range, profile: Profile) -> Size {
+  edit last = @reads.last() else return 0
+  gap: Size = piece.offset - last.end()
+  size = min(piece.size, profile.max_read_size - last.size - gap)
+  segment_count = last.segment_count + 1 + Int(gap > 0)
+  if size <= 0 or segment_count > profile.max_segments { return 0 }
+
+  if gap > 0 {
+    @segments.push(Segment { offset: last.end(), size: gap, target: :scratch })
+  }
+
+  @segments.push(Segment { offset: piece.offset, size, target: :buffer(piece.buffer, piece.at) })
+  last.size += gap + size
+  last.segment_count = segment_count
+  size
+}
