@@ -29,7 +29,7 @@ pub spec fn within_limits(reads: [Read], profile: Profile) -> Bool {
 // the middle of a piece. The pieces are in file order, and don't overlap.
 pub fn pack(pieces: [Range], starts_read: [Bool], profile: Profile) -> Layout {
   require starts_read.size == pieces.size
-  claim within_limits(result.reads, profile)
+  tested claim within_limits(result.reads, profile)
 
   var layout = Layout {}
   layout.segments.reserve(2 * pieces.size)
@@ -63,7 +63,7 @@ pub fn pack(pieces: [Range], starts_read: [Bool], profile: Profile) -> Layout {
 // Adds the gap before a piece to the last read, with as many of the piece's bytes as fit, and
 // returns how many that is. If none fit, it leaves the gap out too.
 fn Layout.extend_last_read(edit self, piece: Range, profile: Profile) -> Size {
-  claim if within_limits(old @reads, profile) { within_limits(@reads, profile) }
+  tested claim if within_limits(old @reads, profile) { within_limits(@reads, profile) }
 
   edit last = @reads.last() else return 0
   gap: Size = piece.offset - last.end()

@@ -2,8 +2,10 @@
 import ./cover
 import ./gaps
 import ./layout { Layout, Read, Segment }
+import ./ordering { sorted_indexes }
 import ./profile { Profile }
 import ./ranges { Range, find_clash }
+import ./summary { Summary }
 
 // `first` and `second` are indexes into the caller's ranges.
 pub type PlanError = destinations_clash(first: Size, second: Size) | cost_overflow
@@ -35,13 +37,16 @@ pub type Plan {
 data ServedRanges { indexes: List<Size>, starts: List<Size> }
 
 // Plans the reads for ranges that may be in any order, and may overlap, repeat or be empty.
-pub fn Plan.new(ranges: [Range], profile: Profile) -> Plan fails PlanError {
-  claim if succeeds { result.profile == profile and result.ranges == ranges }
+pub fn Plan.new(take ranges: List<Range>, profile: Profile) -> Plan fails PlanError {
+  tested claim if succeeds { result.profile == profile and result.ranges == ranges }
 
-  if find_clash(ranges) is some((first, second)) { fail :destinations_clash(first, second) }
-  separate_cost = profile.separate_cost(ranges) else fail :cost_overflow
+  summary = Summary(ranges)
+  if summary.buffer_sizes is none and find_clash(ranges) is some((first, second)) {
+    fail :destinations_clash(first, second)
+  }
 
-  order = file_order(ranges)
+  separate_cost = cost_separately(ranges, summary, profile) else fail :cost_overflow
+  order = file_order(ranges, summary)
   sorted = order.map(index => ranges[index])
   pieces = cover.pieces(sorted)
   Layout { reads, segments } = layout.pack(pieces, gaps.choose_run_starts(pieces, profile), profile)
@@ -55,7 +60,7 @@ pub fn Plan.new(ranges: [Range], profile: Profile) -> Plan fails PlanError {
 // Where the bytes of `reads[read_index]` land, in order.
 pub fn Plan.scatter_list(self, read_index: Size) -> [Segment] {
   require read_index < @reads.size
-  claim 1 <= result.size <= @profile.max_segments
+  tested claim 1 <= result.size <= @profile.max_segments
 
   request = @reads[read_index]
   @segments[request.first_segment..request.first_segment + request.segment_count]
@@ -68,14 +73,24 @@ pub fn Plan.ranges_served_by(self, read_index: Size) -> [Size] {
   @served.indexes[@served.starts[read_index]..@served.starts[read_index + 1]]
 }
 
-// The indexes of the ranges that aren't empty, sorted by offset.
-fn file_order(ranges: [Range]) -> List<Size> {
-  var order = List<Size>()
-  for index, range in ranges {
-    if range.size > 0 { order.push(index) }
+// Where every range fits in one read, the totals are enough to price them all.
+fn cost_separately(ranges: [Range], summary: Summary, profile: Profile) -> Int? {
+  if summary.longest <= profile.max_read_size and Size.of(summary.total_size) is some(bytes) {
+    return Int.of(profile.cost(ranges.size - summary.empty_count, bytes))
   }
 
-  order.sort_by_int(index => ranges[index].offset)
+  profile.separate_cost(ranges)
+}
+
+// The indexes of the ranges that aren't empty, sorted by offset.
+fn file_order(ranges: [Range], summary: Summary) -> List<Size> {
+  var order = if summary.is_in_file_order {
+    List<Size>.filled_by(ranges.size, index => index)
+  } else {
+    sorted_indexes(ranges.size, summary.highest_offset, index => ranges[index].offset)
+  }
+
+  if summary.empty_count > 0 { order.retain(index => ranges[index].size > 0) }
   order
 }
 

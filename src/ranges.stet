@@ -1,4 +1,5 @@
 // What a caller asks for: stretches of the file, and where each one goes.
+import ./ordering { sorted_indexes }
 
 // Asks for `size` bytes from `offset` in the file, to be put in `buffers[buffer][at..at + size]`.
 pub data Range { offset: Size, size: Size, buffer: Size = 0, at: Size = 0 }
@@ -10,15 +11,7 @@ pub fn Range.end(self) -> Size { @offset + @size }
 // Finds two ranges that send different bytes of the file to one place, and returns their indexes,
 // lower first. Destinations may overlap if they agree, as those of a repeated range do.
 pub fn find_clash(ranges: [Range]) -> (Size, Size)? {
-  if fill_in_order(ranges) { return none }
-
-  var order = List<Size>()
-  for index, range in ranges {
-    if range.size > 0 { order.push(index) }
-  }
-
-  order.sort_by_int(index => ranges[index].at)
-  order.sort_by_int(index => ranges[index].buffer)
+  order = destination_order(ranges).into_filtered(index => ranges[index].size > 0)
 
   // The earlier destinations that reach this one all overlap, so they agree with each other, and
   // it's enough to compare with the one that reaches furthest.
@@ -37,13 +30,15 @@ pub fn find_clash(ranges: [Range]) -> (Size, Size)? {
   none
 }
 
-// Whether each destination comes after the one before it, as most callers' do.
-fn fill_in_order(ranges: [Range]) -> Bool {
-  for index in 1..ranges.size {
-    earlier = ranges[index - 1]
-    range = ranges[index]
-    if (range.buffer, range.at) < (earlier.buffer, earlier.at + earlier.size) { return false }
+// The ranges' indexes, sorted by buffer and then by place in it.
+fn destination_order(ranges: [Range]) -> List<Size> {
+  var highest_at: Size = 0, highest_buffer: Size = 0
+  for range in ranges {
+    highest_at = max(highest_at, range.at)
+    highest_buffer = max(highest_buffer, range.buffer)
   }
 
-  true
+  var order = sorted_indexes(ranges.size, highest_at, index => ranges[index].at)
+  if highest_buffer > 0 { order.sort_by_int(index => ranges[index].buffer) }
+  order
 }
