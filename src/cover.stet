@@ -1,14 +1,22 @@
 // Decides where each wanted byte lands when several ranges want it.
 import ./ranges { Range }
 
-// Returns the *pieces* of ranges that are sorted by offset and aren't empty. Pieces are in file
-// order, and hold each wanted byte once. Each is the tail of a different range, so fetching them
-// separately costs no more than fetching the ranges would. There are as few as there can be, since
-// each takes an entry in a scatter list.
-pub fn pieces(sorted: [Range]) -> List<Range> {
-  var found = List<Range>(), covered_to: Size = 0, next = 0
-  found.reserve(sorted.size)
-  while next < sorted.size {
+// A *cluster* is a series of ranges in file order, which ends at a gap that no read would cross.
+pub data Cluster { range_count: Size, gap_count: Size, has_shared_bytes: Bool }
+
+// Finds the cluster at the start of some ranges that are sorted by offset and aren't empty. It ends
+// at the first gap of `wide_gap` bytes or more.
+//
+// `pieces` is set to the cluster's *pieces*, which are in file order, and hold each wanted byte
+// once. Each is the tail of a different range, so fetching them separately costs no more than
+// fetching the ranges would. There are as few as there can be, since each takes an entry in a
+// scatter list.
+pub inline fn first_cluster(sorted: [Range], wide_gap: Int, edit pieces: List<Range>) -> Cluster {
+  require not sorted.is_empty() and wide_gap >= 1
+
+  var covered_to = sorted[0].offset, next = 0, gap_count = 0, is_trimmed = false
+  pieces.clear()
+  while next < sorted.size and sorted[next].offset - covered_to < wide_gap {
     decreases sorted.size - next
 
     // Of the ranges that could hold the next wanted byte, take the one that reaches furthest.
@@ -22,9 +30,11 @@ pub fn pieces(sorted: [Range]) -> List<Range> {
 
     if longest.end() <= offset { continue }
     skipped = offset - longest.offset
-    found.push(Range { ..longest, offset, size: longest.size - skipped, at: longest.at + skipped })
+    pieces.push(Range { ..longest, offset, size: longest.size - skipped, at: longest.at + skipped })
+    gap_count += Int(offset > covered_to)
+    is_trimmed |= skipped > 0
     covered_to = longest.end()
   }
 
-  found
+  Cluster { range_count: next, gap_count, has_shared_bytes: is_trimmed | (pieces.size < next) }
 }

@@ -5,6 +5,24 @@ fn sorted_ranges(extents: [(Int, Int)]) -> List<Range> {
   ranges.sorted_by(range => range.offset)
 }
 
+fn pieces(sorted: [Range]) -> List<Range> {
+  var found = List<Range>()
+  if not sorted.is_empty() { _ = first_cluster(sorted, Int.max_value(), edit found) }
+  found
+}
+
+fn cluster_of(extents: [(Int, Int)]) -> (Int, Int, Bool) {
+  var found = List<Range>()
+  cluster = first_cluster(sorted_ranges(extents), 5, edit found)
+  (cluster.range_count, cluster.gap_count, cluster.has_shared_bytes)
+}
+
+test cluster_of {
+  [(0, 2), (2, 2), (8, 2), (15, 2)] => (3, 1, false)
+  [(0, 2), (1, 2), (8, 2)]          => (2, 0, true)
+  [(0, 20), (1, 2), (24, 2)]        => (3, 1, true)
+}
+
 test "repeated and nested ranges make one piece" {
   expect pieces(sorted_ranges([(5, 2), (5, 9), (5, 9), (8, 3)]))
     == [Range { offset: 5, size: 9, buffer: 1 }]

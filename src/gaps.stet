@@ -12,13 +12,14 @@
 import ./profile { Profile }
 import ./ranges { Range }
 
-// A run that may still grow. If it ended at offset x, everything up to there would cost
-// `base_cost + byte_cost * x`. Its last read is full at the offset `full_at`, and begins with the
+// A run that may still grow. `base_cost` is the cost of all the requests so far, less that of the
+// gaps that were skipped. Its last read is full at the offset `full_at`, and begins with the
 // segment `first_segment`, where the pieces and gaps are numbered in file order.
-data Run { first_piece: Size, base_cost: i128, full_at: Int, first_segment: Int }
+data Run { first_piece: Size, base_cost: Int, full_at: Int, first_segment: Int }
 
 // Says for each piece whether it starts a run in the cheapest plan. The pieces are in file order,
-// and neither overlap nor are empty. A gap that costs the same either way is skipped.
+// and neither overlap nor are empty. A gap that costs the same either way is skipped. The cost of
+// fetching the pieces separately has to fit in an Int.
 pub fn choose_run_starts(pieces: [Range], profile: Profile) -> List<Bool> {
   run_start = cheapest_last_runs(pieces, profile)
   var starts_run = List.filled(pieces.size, false), end = pieces.size
@@ -34,12 +35,13 @@ pub fn choose_run_starts(pieces: [Range], profile: Profile) -> List<Bool> {
 fn cheapest_last_runs(pieces: [Range], profile: Profile) -> List<Size> {
   // No read can be longer than the longest file, so a higher limit means the same.
   max_size = min(profile.max_read_size, Size.largest())
+  wide_gap = profile.wide_gap()
 
-  var run_start = List<Size>(), runs = Deque<Run>(), cheapest: i128 = 0, segment = 0
+  var run_start = List<Size>(), runs = Deque<Run>(), cheapest = 0, segment = 0
   run_start.reserve(pieces.size)
   for index, piece in pieces {
-    follows_gap = index > 0 and pieces[index - 1].end() < piece.offset
-    segment += 1 + Int(follows_gap)
+    gap = if index == 0 { 0 } else { piece.offset - pieces[index - 1].end() }
+    segment += 1 + Int(gap > 0)
 
     // A run ends if its read has no room for the piece's first byte.
     while runs.first() is some(run)
@@ -47,7 +49,13 @@ fn cheapest_last_runs(pieces: [Range], profile: Profile) -> List<Size> {
       runs.pop_front()
     }
 
-    base_cost = cheapest + profile.request_cost - profile.cost(0, piece.offset)
+    // After a wide gap, the new run replaces all the others, so its cost can start again from 0.
+    base_cost = if gap >= wide_gap {
+      0
+    } else {
+      cheapest + profile.request_cost - profile.byte_cost * gap
+    }
+
     enqueue(edit runs, Run {
       first_piece: index,
       base_cost,
@@ -68,7 +76,7 @@ fn cheapest_last_runs(pieces: [Range], profile: Profile) -> List<Size> {
       enqueue(edit runs, longer)
     }
 
-    cheapest = runs[0].base_cost + profile.cost(0, piece.end())
+    cheapest = runs[0].base_cost
     run_start.push(runs[0].first_piece)
   }
 
@@ -79,7 +87,7 @@ fn cheapest_last_runs(pieces: [Range], profile: Profile) -> List<Size> {
 fn Run.continued(self, reads: Size, segment: Int, profile: Profile) -> Run {
   Run {
     first_piece: @first_piece,
-    base_cost: @base_cost + profile.cost(reads, 0),
+    base_cost: @base_cost + reads * profile.request_cost,
     full_at: @full_at + reads * profile.max_read_size,
     first_segment: segment,
   }

@@ -1,15 +1,21 @@
 import random
-import ./layout
+import ./layout { Layout, Read }
 import ../tests/model
 
 fn profile_of(request_cost: Int, byte_cost: Int, max_read_size: Int, max_segments: Int) -> Profile {
   Profile { request_cost, byte_cost, max_read_size, max_segments }
 }
 
+fn cheapest_reads(pieces: [Range], profile: Profile) -> List<Read> {
+  var layout = Layout {}
+  layout.pack(pieces, choose_run_starts(pieces, profile), profile)
+  layout.reads
+}
+
 // The reads that are chosen for pieces with these starts and ends.
 fn chosen_reads(extents: [(Int, Int)], profile: Profile) -> Text {
   pieces = extents.map(((start, end)) => Range { offset: start, size: end - start })
-  reads = layout.pack(pieces, choose_run_starts(pieces, profile), profile).reads
+  reads = cheapest_reads(pieces, profile)
   reads.map(request => "{request.offset}..{request.end()}").join(" ")
 }
 
@@ -47,7 +53,7 @@ test "no other reads cost less" (seed: u32) {
       wanted_by.grow_by(size, index)
     }
 
-    reads = layout.pack(pieces, choose_run_starts(pieces, store), store).reads
+    reads = cheapest_reads(pieces, store)
     expect reads.sum(request => store.request_cost + store.byte_cost * request.size)
       == model.least_cost(
         wanted_by, store.request_cost, store.byte_cost, store.max_read_size, store.max_segments,

@@ -16,7 +16,7 @@ pub data Read { offset: Size, size: Size, first_segment: Size, segment_count: Si
 // The offset just past the read's last byte.
 pub fn Read.end(self) -> Int { @offset + @size }
 
-pub data Layout { reads: List<Read> = [], segments: List<Segment> = [] }
+pub data Layout { reads: List<Read> = [], segments: List<Segment> = [], longest_gap: Size = 0 }
 
 pub spec fn within_limits(reads: [Read], profile: Profile) -> Bool {
   every request in reads {
@@ -25,39 +25,54 @@ pub spec fn within_limits(reads: [Read], profile: Profile) -> Bool {
   }
 }
 
+// Adds one read for all of some pieces, which are in file order and don't overlap.
+pub inline fn Layout.add_read(edit self, pieces: [Range]) {
+  offset = pieces[0].offset
+  first_segment = @segments.size
+  var end = offset
+  for piece in pieces {
+    if piece.offset > end {
+      @segments.push(Segment { offset: end, size: piece.offset - end, target: :scratch })
+      @longest_gap = max(@longest_gap, piece.offset - end)
+    }
+
+    @segments.push(Segment {
+      offset: piece.offset,
+      size: piece.size,
+      target: :buffer(piece.buffer, piece.at),
+    })
+
+    end = piece.end()
+  }
+
+  @reads.push(Read {
+    offset,
+    size: end - offset,
+    first_segment,
+    segment_count: @segments.size - first_segment,
+  })
+}
+
 // Begins a read at each piece that `starts_read` marks, and wherever the last one is full, even in
 // the middle of a piece. The pieces are in file order, and don't overlap.
-pub fn pack(pieces: [Range], starts_read: [Bool], profile: Profile) -> Layout {
+pub fn Layout.pack(edit self, pieces: [Range], starts_read: [Bool], profile: Profile) {
   require starts_read.size == pieces.size
-  tested claim within_limits(result.reads, profile)
+  tested claim if within_limits(old @reads, profile) { within_limits(@reads, profile) }
 
-  var layout = Layout {}
-  layout.segments.reserve(2 * pieces.size)
   for index, piece in pieces {
-    var packed = if starts_read[index] { 0 } else { layout.extend_last_read(piece, profile) }
+    var packed = if starts_read[index] { 0 } else { @extend_last_read(piece, profile) }
     while packed < piece.size {
       decreases piece.size - packed
 
       offset = piece.offset + packed
       size = min(piece.size - packed, profile.max_read_size)
-      layout.reads.push(Read {
-        offset,
-        size,
-        first_segment: layout.segments.size,
-        segment_count: 1,
-      })
+      @reads.push(Read { offset, size, first_segment: @segments.size, segment_count: 1 })
 
-      layout.segments.push(Segment {
-        offset,
-        size,
-        target: :buffer(piece.buffer, piece.at + packed),
-      })
+      @segments.push(Segment { offset, size, target: :buffer(piece.buffer, piece.at + packed) })
 
       packed += size
     }
   }
-
-  layout
 }
 
 // Adds the gap before a piece to the last read, with as many of the piece's bytes as fit, and
@@ -73,6 +88,7 @@ fn Layout.extend_last_read(edit self, piece: Range, profile: Profile) -> Size {
 
   if gap > 0 {
     @segments.push(Segment { offset: last.end(), size: gap, target: :scratch })
+    @longest_gap = max(@longest_gap, gap)
   }
 
   @segments.push(Segment { offset: piece.offset, size, target: :buffer(piece.buffer, piece.at) })

@@ -6,12 +6,15 @@ const three_pieces = [
 ]
 
 fn packed(max_read_size: Int, max_segments: Int, starts_read: [Bool]) -> Layout {
-  pack(three_pieces, starts_read, Profile {
+  var layout = Layout {}
+  layout.pack(three_pieces, starts_read, Profile {
     request_cost: 0,
     byte_cost: 0,
     max_read_size,
     max_segments,
   })
+
+  layout
 }
 
 // Each read, as "start..end/segments", if no gap is skipped by choice.

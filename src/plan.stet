@@ -1,10 +1,9 @@
 // Turns a caller's ranges into a plan. Nothing here touches a store or a buffer.
-import ./cover
-import ./gaps
-import ./layout { Layout, Read, Segment }
+import ./layout { Read, Segment }
 import ./ordering { sorted_indexes }
 import ./profile { Profile }
 import ./ranges { Range, find_clash }
+import ./section { Section }
 import ./summary { Summary }
 
 // `first` and `second` are indexes into the caller's ranges.
@@ -28,13 +27,10 @@ pub type Plan {
   pub readonly scratch_size: Size,  // This is the longest gap that's read through.
   pub readonly cost: Int,
   pub readonly separate_cost: Int,  // This is what it would cost to fetch each range by itself.
-  segments: List<Segment>,
-  served: ServedRanges,
+  order: List<Size>,
+  section: Section,
 } where cost <= separate_cost
   claim layout.within_limits(@reads, @profile)
-
-// Read i has bytes for the ranges `indexes[starts[i]..starts[i + 1]]`, which are in file order.
-data ServedRanges { indexes: List<Size>, starts: List<Size> }
 
 // Plans the reads for ranges that may be in any order, and may overlap, repeat or be empty.
 pub fn Plan.new(take ranges: List<Range>, profile: Profile) -> Plan fails PlanError {
@@ -47,14 +43,11 @@ pub fn Plan.new(take ranges: List<Range>, profile: Profile) -> Plan fails PlanEr
 
   separate_cost = cost_separately(ranges, summary, profile) else fail :cost_overflow
   order = file_order(ranges, summary)
-  sorted = order.map(index => ranges[index])
-  pieces = cover.pieces(sorted)
-  Layout { reads, segments } = layout.pack(pieces, gaps.choose_run_starts(pieces, profile), profile)
-
+  section = Section(ranges, order, profile)
+  reads = section.layout.reads
   cost = Int(profile.cost(reads.size, reads.sum(request => request.size)))
-  scratch_size = longest_gap(segments)
-  served = served_ranges(reads, sorted, order)
-  Plan { ranges, profile, reads, scratch_size, cost, separate_cost, segments, served }
+  scratch_size = section.layout.longest_gap
+  Plan { ranges, profile, reads, scratch_size, cost, separate_cost, order, section }
 }
 
 // Where the bytes of `reads[read_index]` land, in order.
@@ -63,14 +56,14 @@ pub fn Plan.scatter_list(self, read_index: Size) -> [Segment] {
   tested claim 1 <= result.size <= @profile.max_segments
 
   request = @reads[read_index]
-  @segments[request.first_segment..request.first_segment + request.segment_count]
+  @section.layout.segments[request.first_segment..request.first_segment + request.segment_count]
 }
 
 // The indexes of the ranges that want bytes from `reads[read_index]`, in order of their offsets.
 pub fn Plan.ranges_served_by(self, read_index: Size) -> [Size] {
   require read_index < @reads.size
 
-  @served.indexes[@served.starts[read_index]..@served.starts[read_index + 1]]
+  @section.ranges_served_by(read_index, @order)
 }
 
 // Where every range fits in one read, the totals are enough to price them all.
@@ -92,35 +85,4 @@ fn file_order(ranges: [Range], summary: Summary) -> List<Size> {
 
   if summary.empty_count > 0 { order.retain(index => ranges[index].size > 0) }
   order
-}
-
-fn longest_gap(segments: [Segment]) -> Size {
-  var longest: Size = 0
-  for segment in segments {
-    if segment.target is :scratch { longest = max(longest, segment.size) }
-  }
-
-  longest
-}
-
-// `sorted[i]` is the caller's range `order[i]`.
-fn served_ranges(reads: [Read], sorted: [Range], order: [Size]) -> ServedRanges {
-  var positions = List<Size>(), starts: List<Size> = [0], previous_start = 0, next = 0
-  for request in reads {
-    // A read serves the ranges that the one before it left unfinished, and those that begin in it.
-    start = positions.size
-    for at in previous_start..start {
-      if sorted[positions[at]].end() > request.offset { positions.push(positions[at]) }
-    }
-
-    while next < sorted.size and sorted[next].offset < request.end() {
-      positions.push(next)
-      next += 1
-    }
-
-    starts.push(positions.size)
-    previous_start = start
-  }
-
-  ServedRanges { indexes: positions.map(position => order[position]), starts }
 }

@@ -18,6 +18,13 @@ pub fn Profile.separate_cost(self, ranges: [Range]) -> Int? {
   total
 }
 
+// The narrowest gap that's never read through, since it would fill a read or cost as much as a
+// request. What's on one side of such a gap has no bearing on the plan for the other.
+pub fn Profile.wide_gap(self) -> Limit {
+  if @byte_cost == 0 { return @max_read_size }
+  min(max(@request_cost.ceil_div(@byte_cost), 1), @max_read_size)
+}
+
 // The cost of some requests that transfer `bytes` between them.
 pub fn Profile.cost(self, requests: Size, bytes: Size) -> i128 {
   i128(@request_cost) * requests + i128(@byte_cost) * bytes
