@@ -27,8 +27,9 @@ pub type Plan {
   pub readonly scratch_size: Size,  // This is the longest gap that's read through.
   pub readonly cost: Int,
   pub readonly separate_cost: Int,  // This is what it would cost to fetch each range by itself.
-  order: List<Size>,
-  section: Section,
+  internal readonly buffer_sizes: List<Size>?,  // These are the Summary's.
+  internal readonly order: List<Size>,  // This is the `file_order` of the ranges.
+  internal readonly section: Section,
 } where cost <= separate_cost
   claim layout.within_limits(@reads, @profile)
 
@@ -47,7 +48,17 @@ pub fn Plan.new(take ranges: List<Range>, profile: Profile) -> Plan fails PlanEr
   reads = section.layout.reads
   cost = Int(profile.cost(reads.size, reads.sum(request => request.size)))
   scratch_size = section.layout.longest_gap
-  Plan { ranges, profile, reads, scratch_size, cost, separate_cost, order, section }
+  Plan {
+    ranges,
+    profile,
+    reads,
+    scratch_size,
+    cost,
+    separate_cost,
+    buffer_sizes: summary.buffer_sizes,
+    order,
+    section,
+  }
 }
 
 // Where the bytes of `reads[read_index]` land, in order.

@@ -1,7 +1,8 @@
 // Runs a plan against a store, one read at a time.
 import ./layout { Read }
 import ./plan { Plan }
-import ./transfer { Transfer, TransferError }
+import ./scatter { scatter_read }
+import ./transfer { TransferError, check_room }
 
 // Somewhere that a file can be read from. Each read is one `begin_read`, and then a `fill` for each
 // of its segments, in order.
@@ -24,23 +25,30 @@ pub fn Store.fetch<E>(
   edit buffers: [List<u8>],
   on_finished: fn(Size, [u8]) fails E,
 ) fails E | Self.Failure | TransferError {
-  var transfer = Transfer(plan, buffers)
-  report_finished(edit transfer, plan, buffers, on_finished)  // Empty ranges need no read.
+  check_room(plan, buffers)
+  if plan.order.size < plan.ranges.size {
+    for index, range in plan.ranges {
+      if range.size == 0 { on_finished(index, []) }
+    }
+  }
+
+  var scratch = List.filled(plan.scratch_size, u8(0))
   for read_index, request in plan.reads {
     @begin_read(request)
-    transfer.receive(read_index, edit buffers, (offset, edit into) => @fill(offset, edit into))
-    report_finished(edit transfer, plan, buffers, on_finished)
-  }
-}
+    scatter_read(
+      plan,
+      read_index,
+      edit buffers,
+      edit scratch,
+      (offset, edit into) => @fill(offset, edit into),
+    )
 
-fn report_finished<E>(
-  edit transfer: Transfer,
-  plan: Plan,
-  buffers: [List<u8>],
-  on_finished: fn(Size, [u8]) fails E,
-) fails E {
-  while transfer.next_finished() is some(index) {
-    range = plan.ranges[index]
-    on_finished(index, buffers[range.buffer][range.at..range.at + range.size])
+    // The reads are made in file order, so a range is finished by the one that has its last byte.
+    for index in plan.ranges_served_by(read_index) {
+      range = plan.ranges[index]
+      if range.end() <= request.end() {
+        on_finished(index, buffers[range.buffer][range.at..range.at + range.size])
+      }
+    }
   }
 }

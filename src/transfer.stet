@@ -1,7 +1,6 @@
 // Carries out a plan: scatters each read as it arrives, and tracks which ranges are finished.
-import ./layout { Segment }
 import ./plan { Plan }
-import ./ranges { Range }
+import ./scatter { scatter_read }
 
 pub type TransferError =
   | no_room(range_index: Size)
@@ -19,6 +18,25 @@ TransferError is Shown {
   }
 }
 
+// Fails unless every destination is inside `buffers`.
+pub fn check_room(plan: Plan, buffers: [List<u8>]) fails TransferError {
+  if plan.buffer_sizes is some(needed) and are_long_enough(buffers, needed) { return }
+  for index, range in plan.ranges {
+    if range.buffer >= buffers.size or range.at + range.size > buffers[range.buffer].size {
+      fail :no_room(index)
+    }
+  }
+}
+
+fn are_long_enough(buffers: [List<u8>], needed: [Size]) -> Bool {
+  if buffers.size < needed.size { return false }
+  for index, size in needed {
+    if buffers[index].size < size { return false }
+  }
+
+  true
+}
+
 // The progress of one run of a plan, whose reads may arrive in any order.
 pub type Transfer {
   plan: read Plan,
@@ -32,12 +50,9 @@ pub type Transfer {
 pub fn Transfer.new(plan: Plan, buffers: [List<u8>]) -> Transfer fails TransferError {
   from plan
 
+  check_room(plan, buffers)
   var unreported = Deque<Size>()
   for index, range in plan.ranges {
-    if range.buffer >= buffers.size or range.at + range.size > buffers[range.buffer].size {
-      fail :no_room(index)
-    }
-
     if range.size == 0 { unreported.push_back(index) }
   }
 
@@ -79,16 +94,7 @@ pub fn Transfer.receive<E>(
   // A second answer would overwrite ranges that the caller may be using by now.
   if @is_received[read_index] { fail TransferError.already_received(read_index) }
 
-  for Segment { offset, size, target } in @plan.scatter_list(read_index) {
-    received = match target {
-      :buffer(index, at) => fill(offset, edit buffers[index][at..at + size])
-      :scratch => fill(offset, edit @scratch[..size])
-    }
-
-    if received != size { fail TransferError.short_read(offset, size, received) }
-  }
-
-  copy_shared_bytes(@plan, read_index, edit buffers)
+  scatter_read(@plan, read_index, edit buffers, edit @scratch, fill)
   @is_received[read_index] = true
   for index in @plan.ranges_served_by(read_index) {
     @reads_awaited[index] -= 1
@@ -99,35 +105,3 @@ pub fn Transfer.receive<E>(
 // Returns the index of a range whose bytes are all in place, once for each range. The transfer
 // never reads or writes that destination again, so the caller may decode it in place.
 pub fn Transfer.next_finished(edit self) -> Size? { @unreported.pop_front() }
-
-// Copies a read's bytes from where they landed to the other destinations that want them. This can't
-// wait until those ranges finish, since by then the caller may have changed the source.
-fn copy_shared_bytes(plan: Plan, read_index: Size, edit buffers: [List<u8>]) {
-  var segments = plan.scatter_list(read_index)
-  for index in plan.ranges_served_by(read_index) {
-    range = plan.ranges[index]
-    while segments[0].offset + segments[0].size <= range.offset { segments = segments[1..] }
-    for segment in segments {
-      if segment.offset >= range.end() { break }
-      copy_overlap(segment, range, edit buffers)
-    }
-  }
-}
-
-// Gives a range the bytes that it has in common with a segment, unless that's where they landed.
-fn copy_overlap(segment: Segment, range: Range, edit buffers: [List<u8>]) {
-  :buffer(source, source_at) = segment.target else panic("no range overlaps a gap")
-  offset = max(segment.offset, range.offset)
-  size = min(segment.offset + segment.size, range.end()) - offset
-  from = source_at + offset - segment.offset
-  to = range.at + offset - range.offset
-  if source != range.buffer {
-    buffers.edit_two(
-      source,
-      range.buffer,
-      (landed, into) => into[to..to + size].copy_from(landed[from..from + size]),
-    )
-  } else if from != to {
-    buffers[source].copy_items(from, to, size)
-  }
-}

@@ -35,6 +35,22 @@ test "a fetch gives what separate fetches would, at the planned cost" (seed: u32
   }
 }
 
+test "nothing is read or reported if a destination is outside the buffers" (seed: u32) {
+  var rng = random.new(seed)
+  job = random_job(edit rng)
+  sizes = job.buffer_sizes.first_items(rng.below(5)).map(size => max(size - rng.below(2), 0))
+  outside = job.ranges.find_where(
+    range => range.buffer >= sizes.size or range.at + range.size > sizes[range.buffer]
+  ) else return
+
+  var store = SimulatedStore(job.profile, 1000, contents)
+  var buffers = blank_buffers(sizes)
+  var reports = 0
+  plan = Plan(job.ranges, job.profile)
+  expect store.fetch(plan, edit buffers, (_, _) => { reports += 1 }) fails :no_room(outside)
+  expect store.requests == 0 and reports == 0
+}
+
 data Enough { index: Int }
 
 test "a range is reported before the next read, and a failure there stops the fetch" {
