@@ -1,4 +1,5 @@
 // Plans the reads for a stretch of the file, one cluster of ranges at a time.
+import ./copying { SharedBytes }
 import ./cover { Cluster }
 import ./gaps
 import ./layout { Layout }
@@ -9,6 +10,8 @@ pub type Section {
   pub readonly layout: Layout = Layout {},
   served: List<Served> = [],  // There's one for each read.
   listed: List<Size> = [],
+  copies: List<SharedBytes> = [],
+  copy_bounds: List<Size> = [0],  // Read i makes `copies[copy_bounds[i]..copy_bounds[i + 1]]`.
 }
 
 // Says that a read has bytes for the ranges at `start..end` in the file order, or in `listed`.
@@ -38,6 +41,11 @@ pub fn Section.new(ranges: [Range], order: [Size], profile: Profile) -> Section 
     } else {
       section.layout.pack(pieces, gaps.choose_run_starts(pieces, profile), profile)
       section.serve_new_reads(ranges, order[..end], start, cluster.has_shared_bytes)
+    }
+
+    for read_index in section.copy_bounds.size - 1..section.served.size {
+      if cluster.has_shared_bytes { section.list_copies(read_index, ranges, order) }
+      section.copy_bounds.push(section.copies.size)
     }
 
     start = end
@@ -82,6 +90,27 @@ fn Section.serve_new_reads(
       is_direct = not has_shared_bytes and ranges[order[next - 1]].end() == request.end()
       @served.push(Served { start, end: next, kind: if is_direct { :direct } else { :indirect } })
     }
+  }
+}
+
+fn Section.list_copies(edit self, read_index: Size, ranges: [Range], order: [Size]) {
+  var copies = @copies.take()
+  if copies.is_empty() { copies.reserve(order.size) }
+  request = @layout.reads[read_index]
+  copying.list_copies(
+    @layout.segments[request.first_segment..][..request.segment_count],
+    @ranges_served_by(read_index, order),
+    ranges,
+    edit copies,
+  )
+  @copies = copies
+}
+
+// Copies a read's bytes from where they landed to the other destinations that want them.
+pub fn Section.copy_shared_bytes(self, read_index: Size, edit buffers: [List<u8>]) {
+  (first, end) = (@copy_bounds[read_index], @copy_bounds[read_index + 1])
+  if first < end {
+    copying.make_copies(@copies[first..], end - first, edit buffers)
   }
 }
 
