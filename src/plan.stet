@@ -1,7 +1,8 @@
 // Turns a caller's ranges into a plan. Nothing here touches a store or a buffer.
+import parallel
 import ./layout { Read, Segment }
 import ./ordering { sorted_indexes }
-import ./profile { Profile }
+import ./profile { Limit, Profile }
 import ./ranges { Range, find_clash }
 import ./section { Section }
 import ./summary { Summary }
@@ -29,14 +30,22 @@ pub type Plan {
   pub readonly separate_cost: Int,  // This is what it would cost to fetch each range by itself.
   internal readonly buffer_sizes: List<Size>?,  // These are the Summary's.
   internal readonly order: List<Size>,  // This is the `file_order` of the ranges.
-  internal readonly section: Section,
+  internal readonly sections: List<Section>,
 } where cost <= separate_cost
   claim layout.within_limits(@reads, @profile)
+
+// About this many ranges are given to a core at a time, so that its work stays in its cache.
+const ranges_per_batch = 4096
 
 // Plans the reads for ranges that may be in any order, and may overlap, repeat or be empty.
 pub fn Plan.new(take ranges: List<Range>, profile: Profile) -> Plan fails PlanError {
   tested claim if succeeds { result.profile == profile and result.ranges == ranges }
 
+  plan_in_batches(ranges, profile, ranges_per_batch)
+}
+
+fn plan_in_batches(take ranges: List<Range>, profile: Profile, batch_size: Limit) -> Plan
+    fails PlanError {
   summary = Summary(ranges)
   if summary.buffer_sizes is none and find_clash(ranges) is some((first, second)) {
     fail :destinations_clash(first, second)
@@ -44,10 +53,19 @@ pub fn Plan.new(take ranges: List<Range>, profile: Profile) -> Plan fails PlanEr
 
   separate_cost = cost_separately(ranges, summary, profile) else fail :cost_overflow
   order = file_order(ranges, summary)
-  section = Section(ranges, order, profile)
-  reads = section.layout.reads
+  bounds = section_bounds(ranges, order, summary.longest, profile.wide_gap(), batch_size)
+  var sections = parallel.filled_by(
+    bounds.size - 1,
+    index => Section(ranges, order[..bounds[index + 1]], bounds[index], profile),
+  )
+  var reads = List<Read>(), scratch_size: Size = 0
+  reads.reserve_exact(sections.sum(section => section.layout.reads.size))
+  for edit section in sections {
+    section.move_reads_to(edit reads)
+    scratch_size = max(scratch_size, section.layout.longest_gap)
+  }
+
   cost = Int(profile.cost(reads.size, reads.sum(request => request.size)))
-  scratch_size = section.layout.longest_gap
   Plan {
     ranges,
     profile,
@@ -57,7 +75,7 @@ pub fn Plan.new(take ranges: List<Range>, profile: Profile) -> Plan fails PlanEr
     separate_cost,
     buffer_sizes: summary.buffer_sizes,
     order,
-    section,
+    sections,
   }
 }
 
@@ -66,15 +84,40 @@ pub fn Plan.scatter_list(self, read_index: Size) -> [Segment] {
   require read_index < @reads.size
   tested claim 1 <= result.size <= @profile.max_segments
 
-  request = @reads[read_index]
-  @section.layout.segments[request.first_segment..request.first_segment + request.segment_count]
+  @section_of(read_index).scatter_list(@reads[read_index])
 }
 
 // The indexes of the ranges that want bytes from `reads[read_index]`, in order of their offsets.
 pub fn Plan.ranges_served_by(self, read_index: Size) -> [Size] {
   require read_index < @reads.size
 
-  @section.ranges_served_by(read_index, @order)
+  @section_of(read_index).ranges_served_by(read_index, @order)
+}
+
+internal fn Plan.section_of(self, read_index: Size) -> read Section {
+  @sections[@sections.partition_point(section => section.first_read <= read_index) - 1]
+}
+
+// Divides the file order into sections, at gaps that would be wide even after the longest range.
+fn section_bounds(
+  ranges: [Range],
+  order: [Size],
+  longest: Size,
+  wide_gap: Limit,
+  batch_size: Limit,
+) -> List<Size> {
+  var bounds: List<Size> = [0], at = batch_size
+  while at + batch_size / 2 < order.size {
+    if ranges[order[at]].offset - ranges[order[at - 1]].offset - longest >= wide_gap {
+      bounds.push(at)
+      at += batch_size
+    } else {
+      at += 1
+    }
+  }
+
+  bounds.push(order.size)
+  bounds
 }
 
 // Where every range fits in one read, the totals are enough to price them all.

@@ -1,53 +1,51 @@
-// Plans the reads for a stretch of the file, one cluster of ranges at a time.
+// Plans the reads for a stretch of the file, one cluster of ranges at a time. A section begins and
+// ends at gaps that no read would cross, so each can be planned on a core of its own.
 import ./copying { SharedBytes }
 import ./cover { Cluster }
 import ./gaps
-import ./layout { Layout }
+import ./layout { Layout, Read, Segment }
 import ./profile { Profile }
 import ./ranges { Range }
 
+// Its methods number the reads from `first_read`, and the segments from `first_segment`.
 pub type Section {
+  pub readonly first_read: Size = 0,
+  first_segment: Size = 0,
   pub readonly layout: Layout = Layout {},
-  served: List<Served> = [],  // There's one for each read.
+  deliveries: List<Delivery> = [],  // There's one for each read.
   listed: List<Size> = [],
   copies: List<SharedBytes> = [],
-  copy_bounds: List<Size> = [0],  // Read i makes `copies[copy_bounds[i]..copy_bounds[i + 1]]`.
 }
 
-// Says that a read has bytes for the ranges at `start..end` in the file order, or in `listed`.
-data Served { start: Size, end: Size, kind: ReadKind }
+// Says that a read has bytes for the ranges at `start..end` in the file order, or in `listed`. Its
+// copies follow those of the read before it, up to `copies_end`.
+data Delivery { kind: ReadKind, start: Size, end: Size, copies_end: Size }
 
-// - `direct`: each range is one whole segment, and shares no bytes.
+// - `direct`: each of its ranges is one whole segment, and shares no bytes.
 // - `continuing`: some of its ranges began in an earlier read. They needn't be neighbors in the
 //   file order, so all its ranges are in `listed`.
-type ReadKind = direct | indirect | continuing
+type ReadKind = direct | continuing | other
 
-// `order` has the indexes of some ranges that aren't empty, sorted by offset.
-pub fn Section.new(ranges: [Range], order: [Size], profile: Profile) -> Section {
-  sorted = order.map(index => ranges[index])
+// Plans the ranges in `order[first..]`, which has the indexes of some that aren't empty, sorted by
+// offset.
+pub fn Section.new(ranges: [Range], order: [Size], first: Size, profile: Profile) -> Section {
+  sorted = order[first..].map(index => ranges[index])
   wide_gap = profile.wide_gap()
-  var section = Section {}, pieces = List<Range>(), start = 0
+  var section = Section {}, pieces = List<Range>(), start = first
   section.layout.segments.reserve(2 * sorted.size)
-  while start < sorted.size {
-    cluster = cover.first_cluster(sorted[start..], wide_gap, edit pieces)
+  while start < order.size {
+    cluster = cover.first_cluster(sorted[start - first..], wide_gap, edit pieces)
     end = start + cluster.range_count
+    first_read = section.deliveries.size
     if one_read_is_cheapest(cluster, pieces, profile) {
       section.layout.add_read(pieces)
-      section.served.push(Served {
-        start,
-        end,
-        kind: if cluster.has_shared_bytes { :indirect } else { :direct },
-      })
+      section.add_delivery(:direct, start, end)
     } else {
       section.layout.pack(pieces, gaps.choose_run_starts(pieces, profile), profile)
-      section.serve_new_reads(ranges, order[..end], start, cluster.has_shared_bytes)
+      section.deliver_new_reads(ranges, order[..end], start)
     }
 
-    for read_index in section.copy_bounds.size - 1..section.served.size {
-      if cluster.has_shared_bytes { section.list_copies(read_index, ranges, order) }
-      section.copy_bounds.push(section.copies.size)
-    }
-
+    if cluster.has_shared_bytes { section.list_copies(first_read, ranges, order) }
     start = end
   }
 
@@ -61,64 +59,81 @@ fn one_read_is_cheapest(cluster: Cluster, pieces: [Range], profile: Profile) -> 
     and pieces.size + cluster.gap_count <= profile.max_segments
 }
 
-// Finds the ranges that each of the last cluster's reads serves. Those are `order[first..]`.
-fn Section.serve_new_reads(
-  edit self,
-  ranges: [Range],
-  order: [Size],
-  first: Size,
-  has_shared_bytes: Bool,
-) {
-  var next = first
-  for read_index in @served.size..@layout.reads.size {
-    request = @layout.reads[read_index]
-    start = next
-    while next < order.size and ranges[order[next]].offset < request.end() { next += 1 }
+fn Section.add_delivery(edit self, kind: ReadKind, start: Size, end: Size) {
+  @deliveries.push(Delivery { kind, start, end, copies_end: @copies.size })
+}
 
-    first_listed = @listed.size
-    if read_index > 0 and @layout.reads[read_index - 1].end() == request.offset {
-      @listed.append(
-        @ranges_served_by(read_index - 1, order)
-          .filter(index => ranges[index].end() > request.offset)
-      )
+// Shares out the last cluster's ranges, which are `order[first..]`, among its reads.
+fn Section.deliver_new_reads(edit self, ranges: [Range], order: [Size], first: Size) {
+  var next = first, wanted_to: Size = 0
+  for read_index in @deliveries.size..@layout.reads.size {
+    request = @layout.reads[read_index]
+    is_continuing = wanted_to > request.offset
+    start = next
+    while next < order.size and ranges[order[next]].offset < request.end() {
+      wanted_to = max(wanted_to, ranges[order[next]].end())
+      next += 1
     }
 
-    if @listed.size > first_listed {
+    if is_continuing {
+      first_listed = @listed.size
+      earlier = @ranges_served_by(read_index - 1, order)
+      @listed.append(earlier.filter(index => ranges[index].end() > request.offset))
       @listed.extend(order[start..next])
-      @served.push(Served { start: first_listed, end: @listed.size, kind: :continuing })
+      @add_delivery(:continuing, first_listed, @listed.size)
     } else {
-      is_direct = not has_shared_bytes and ranges[order[next - 1]].end() == request.end()
-      @served.push(Served { start, end: next, kind: if is_direct { :direct } else { :indirect } })
+      @add_delivery(if wanted_to > request.end() { :other } else { :direct }, start, next)
     }
   }
 }
 
-fn Section.list_copies(edit self, read_index: Size, ranges: [Range], order: [Size]) {
+// Lists the copies for the reads from `first_read` on, whose ranges may share bytes.
+fn Section.list_copies(edit self, first_read: Size, ranges: [Range], order: [Size]) {
   var copies = @copies.take()
-  if copies.is_empty() { copies.reserve(order.size) }
-  request = @layout.reads[read_index]
-  copying.list_copies(
-    @layout.segments[request.first_segment..][..request.segment_count],
-    @ranges_served_by(read_index, order),
-    ranges,
-    edit copies,
-  )
+  for read_index in first_read..@deliveries.size {
+    segments = @scatter_list(@layout.reads[read_index])
+    copying.list_copies(segments, @ranges_served_by(read_index, order), ranges, edit copies)
+
+    edit delivery = @deliveries[read_index]
+    delivery.copies_end = copies.size
+    if delivery.kind is :direct { delivery.kind = :other }
+  }
+
   @copies = copies
 }
 
-// Copies a read's bytes from where they landed to the other destinations that want them.
-pub fn Section.copy_shared_bytes(self, read_index: Size, edit buffers: [List<u8>]) {
-  (first, end) = (@copy_bounds[read_index], @copy_bounds[read_index + 1])
-  if first < end {
-    copying.make_copies(@copies[first..], end - first, edit buffers)
+// Moves its reads to the end of a plan's, and takes its numbering from there.
+pub fn Section.move_reads_to(edit self, edit reads: List<Read>) {
+  @first_read = reads.size
+  if reads.last() is some(last) { @first_segment = last.first_segment + last.segment_count }
+  for request in @layout.reads.take() {
+    reads.push(Read { ..request, first_segment: @first_segment + request.first_segment })
   }
 }
 
-// The indexes of the ranges that want bytes from a read. `order` is the one that `new` was given.
+// The index just past its last read.
+pub fn Section.end_read(self) -> Int { @first_read + @deliveries.size }
+
+pub fn Section.scatter_list(self, request: Read) -> [Segment] {
+  from self
+
+  @layout.segments[request.first_segment - @first_segment..][..request.segment_count]
+}
+
+// The indexes of the ranges that want bytes from a read. `order` is the plan's file order.
 pub fn Section.ranges_served_by(self, read_index: Size, order: [Size]) -> [Size] {
-  Served { start, end, kind } = @served[read_index]
+  Delivery { kind, start, end, .. } = @deliveries[read_index - @first_read]
   if kind is :continuing { @listed[start..end] } else { order[start..end] }
 }
 
 // Whether each range that a read serves is one whole segment of it, and shares no bytes.
-pub fn Section.is_direct(self, read_index: Size) -> Bool { @served[read_index].kind is :direct }
+pub fn Section.is_direct(self, read_index: Size) -> Bool {
+  @deliveries[read_index - @first_read].kind is :direct
+}
+
+// Copies a read's bytes from where they landed to the other destinations that want them.
+pub fn Section.copy_shared_bytes(self, read_index: Size, edit buffers: [List<u8>]) {
+  at = read_index - @first_read
+  first = if at == 0 { 0 } else { @deliveries[at - 1].copies_end }
+  copying.make_copies(@copies[first..], @deliveries[at].copies_end - first, edit buffers)
+}

@@ -33,21 +33,25 @@ pub fn Store.fetch<E>(
   }
 
   var scratch = List.filled(plan.scratch_size, u8(0))
-  for read_index, request in plan.reads {
-    @begin_read(request)
-    scatter_read(
-      plan,
-      read_index,
-      edit buffers,
-      edit scratch,
-      (offset, edit into) => @fill(offset, edit into),
-    )
+  for section in plan.sections {
+    for read_index in section.first_read..section.end_read() {
+      request = plan.reads[read_index]
+      @begin_read(request)
+      scatter_read(
+        section,
+        request,
+        read_index,
+        edit buffers,
+        edit scratch,
+        (offset, edit into) => @fill(offset, edit into),
+      )
 
-    // The reads are made in file order, so a range is finished by the one that has its last byte.
-    for index in plan.ranges_served_by(read_index) {
-      range = plan.ranges[index]
-      if range.end() <= request.end() {
-        on_finished(index, buffers[range.buffer][range.at..range.at + range.size])
+      // The reads are made in file order, so a range is finished by the one that has its last byte.
+      for index in section.ranges_served_by(read_index, plan.order) {
+        range = plan.ranges[index]
+        if range.end() <= request.end() {
+          on_finished(index, buffers[range.buffer][range.at..range.at + range.size])
+        }
       }
     }
   }

@@ -94,7 +94,8 @@ pub fn Transfer.receive<E>(
   // A second answer would overwrite ranges that the caller may be using by now.
   if @is_received[read_index] { fail TransferError.already_received(read_index) }
 
-  scatter_read(@plan, read_index, edit buffers, edit @scratch, fill)
+  section = @plan.section_of(read_index)
+  scatter_read(section, @plan.reads[read_index], read_index, edit buffers, edit @scratch, fill)
   @is_received[read_index] = true
   for index in @plan.ranges_served_by(read_index) {
     @reads_awaited[index] -= 1

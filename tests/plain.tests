@@ -1,6 +1,6 @@
 // The package's planner as it was before it was tuned, with one pass for each stage. The tuned one
 // has to give the same answers, down to how it breaks ties. This shares only types with it.
-import readmerge { PlanError, Profile, Range, Read, Segment }
+import readmerge { Plan, PlanError, Profile, Range, Read, Segment }
 
 pub data PlainPlan {
   reads: List<Read>,
@@ -33,6 +33,18 @@ pub fn plan(ranges: [Range], profile: Profile) -> PlainPlan fails PlanError {
       else 0,
     cost: Int(cost(profile, reads.size, reads.sum(request => request.size))),
     separate_cost,
+  }
+}
+
+// A tuned plan, in a form that can be compared with a plain one.
+pub fn visible_parts(plan: Plan) -> PlainPlan {
+  PlainPlan {
+    reads: plan.reads,
+    scatter_lists: List.filled_by(plan.reads.size, index => plan.scatter_list(index).list()),
+    served: List.filled_by(plan.reads.size, index => plan.ranges_served_by(index).list()),
+    scratch_size: plan.scratch_size,
+    cost: plan.cost,
+    separate_cost: plan.separate_cost,
   }
 }
 

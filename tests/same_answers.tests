@@ -3,7 +3,7 @@ import random { Rng }
 import readmerge { Plan, Profile, Range, Read, Store }
 import ../bench/survey_jobs
 import ./jobs { Job, random_job }
-import ./plain { PlainPlan }
+import ./plain
 
 fn expect_same_plan(ranges: [Range], profile: Profile) {
   expected = plain.plan(ranges, profile) catch failure {
@@ -15,18 +15,7 @@ fn expect_same_plan(ranges: [Range], profile: Profile) {
     panic("the ranges weren't refused")
   }
 
-  expect visible_parts(Plan(ranges, profile)) == expected
-}
-
-fn visible_parts(plan: Plan) -> PlainPlan {
-  PlainPlan {
-    reads: plan.reads,
-    scatter_lists: List.filled_by(plan.reads.size, index => plan.scatter_list(index).list()),
-    served: List.filled_by(plan.reads.size, index => plan.ranges_served_by(index).list()),
-    scratch_size: plan.scratch_size,
-    cost: plan.cost,
-    separate_cost: plan.separate_cost,
-  }
+  expect plain.visible_parts(Plan(ranges, profile)) == expected
 }
 
 // Keeps each read, and the offset and size of each of its fills.
@@ -47,7 +36,7 @@ RecordingStore is Store {
 fn expect_same_plan_and_fetch(ranges: [Range], profile: Profile) {
   expected = plain.plan(ranges, profile)
   plan = Plan(ranges, profile)
-  expect visible_parts(plan) == expected
+  expect plain.visible_parts(plan) == expected
 
   var store = RecordingStore {}, buffers = List<List<u8>>(), reports = List<Size>()
   survey_jobs.make_room(ranges, edit buffers)
