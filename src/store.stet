@@ -38,8 +38,8 @@ pub fn Store.fetch<E>(
       request = plan.reads[read_index]
       @begin_read(request)
       scatter_read(
+        plan,
         section,
-        request,
         read_index,
         edit buffers,
         edit scratch,

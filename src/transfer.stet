@@ -95,7 +95,7 @@ pub fn Transfer.receive<E>(
   if @is_received[read_index] { fail TransferError.already_received(read_index) }
 
   section = @plan.section_of(read_index)
-  scatter_read(section, @plan.reads[read_index], read_index, edit buffers, edit @scratch, fill)
+  scatter_read(@plan, section, read_index, edit buffers, edit @scratch, fill)
   @is_received[read_index] = true
   for index in @plan.ranges_served_by(read_index) {
     @reads_awaited[index] -= 1
