@@ -28,7 +28,7 @@ pub type Plan {
   pub readonly scratch_size: Size,  // This is the longest gap that's read through.
   pub readonly cost: Int,
   pub readonly separate_cost: Int,  // This is what it would cost to fetch each range by itself.
-  internal readonly buffer_sizes: List<Size>?,  // These are the Summary's.
+  internal readonly summary: Summary,
   internal readonly order: List<Size>,  // This is the `file_order` of the ranges.
   internal readonly sections: List<Section>,
 } where cost <= separate_cost
@@ -46,8 +46,8 @@ pub fn Plan.new(take ranges: List<Range>, profile: Profile) -> Plan fails PlanEr
 
 fn plan_in_batches(take ranges: List<Range>, profile: Profile, batch_size: Limit) -> Plan
     fails PlanError {
-  summary = Summary(ranges)
-  if summary.buffer_sizes is none and find_clash(ranges) is some((first, second)) {
+  summary = Summary(ranges, batch_size)
+  if not summary.fills_in_order and find_clash(ranges) is some((first, second)) {
     fail :destinations_clash(first, second)
   }
 
@@ -66,17 +66,7 @@ fn plan_in_batches(take ranges: List<Range>, profile: Profile, batch_size: Limit
   }
 
   cost = Int(profile.cost(reads.size, reads.sum(request => request.size)))
-  Plan {
-    ranges,
-    profile,
-    reads,
-    scratch_size,
-    cost,
-    separate_cost,
-    buffer_sizes: summary.buffer_sizes,
-    order,
-    sections,
-  }
+  Plan { ranges, profile, reads, scratch_size, cost, separate_cost, summary, order, sections }
 }
 
 // Where the bytes of `reads[read_index]` land, in order.

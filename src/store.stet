@@ -26,7 +26,7 @@ pub fn Store.fetch<E>(
   on_finished: fn(Size, [u8]) fails E,
 ) fails E | Self.Failure | TransferError {
   check_room(plan, buffers)
-  if plan.order.size < plan.ranges.size {
+  if plan.summary.empty_count > 0 {
     for index, range in plan.ranges {
       if range.size == 0 { on_finished(index, []) }
     }

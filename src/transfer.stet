@@ -20,21 +20,12 @@ TransferError is Shown {
 
 // Fails unless every destination is inside `buffers`.
 pub fn check_room(plan: Plan, buffers: [List<u8>]) fails TransferError {
-  if plan.buffer_sizes is some(needed) and are_long_enough(buffers, needed) { return }
+  if plan.summary.surely_fits(buffers) { return }
   for index, range in plan.ranges {
     if range.buffer >= buffers.size or range.at + range.size > buffers[range.buffer].size {
       fail :no_room(index)
     }
   }
-}
-
-fn are_long_enough(buffers: [List<u8>], needed: [Size]) -> Bool {
-  if buffers.size < needed.size { return false }
-  for index, size in needed {
-    if buffers[index].size < size { return false }
-  }
-
-  true
 }
 
 // The progress of one run of a plan, whose reads may arrive in any order.
