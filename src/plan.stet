@@ -1,9 +1,9 @@
 // Turns a caller's ranges into a plan. Nothing here touches a store or a buffer.
 import parallel
 import ./layout { Read, Segment }
-import ./ordering { sorted_indexes }
+import ./ordering { KeySpan, sorted_indexes }
 import ./profile { Limit, Profile }
-import ./ranges { Range, find_clash }
+import ./ranges { Range, find_clash, ranges_per_batch }
 import ./section { Section }
 import ./summary { Summary }
 
@@ -34,9 +34,6 @@ pub type Plan {
 } where cost <= separate_cost
   claim layout.within_limits(@reads, @profile)
 
-// About this many ranges are given to a core at a time, so that its work stays in its cache.
-const ranges_per_batch = 4096
-
 // Plans the reads for ranges that may be in any order, and may overlap, repeat or be empty.
 pub fn Plan.new(take ranges: List<Range>, profile: Profile) -> Plan fails PlanError {
   tested claim if succeeds { result.profile == profile and result.ranges == ranges }
@@ -52,7 +49,7 @@ fn plan_in_batches(take ranges: List<Range>, profile: Profile, batch_size: Limit
   }
 
   separate_cost = cost_separately(ranges, summary, profile) else fail :cost_overflow
-  order = file_order(ranges, summary)
+  order = file_order(ranges, summary, batch_size)
   bounds = section_bounds(ranges, order, summary.longest, profile.wide_gap(), batch_size)
   var sections = parallel.filled_by(
     bounds.size - 1,
@@ -120,11 +117,12 @@ fn cost_separately(ranges: [Range], summary: Summary, profile: Profile) -> Int? 
 }
 
 // The indexes of the ranges that aren't empty, sorted by offset.
-fn file_order(ranges: [Range], summary: Summary) -> List<Size> {
+fn file_order(ranges: [Range], summary: Summary, batch_size: Limit) -> List<Size> {
   var order = if summary.is_in_file_order {
     List<Size>.filled_by(ranges.size, index => index)
   } else {
-    sorted_indexes(ranges.size, summary.highest_offset, index => ranges[index].offset)
+    span = KeySpan { lowest: summary.lowest_offset, highest: summary.highest_offset }
+    sorted_indexes(ranges.size, span, batch_size, index => ranges[index].offset)
   }
 
   if summary.empty_count > 0 { order.retain(index => ranges[index].size > 0) }

@@ -1,5 +1,8 @@
 // What a caller asks for: stretches of the file, and where each one goes.
-import ./ordering { sorted_indexes }
+import ./ordering { KeySpan, sorted_indexes }
+
+// About this many ranges are given to a core at a time, so that its work stays in its cache.
+pub const ranges_per_batch = 4096
 
 // Asks for `size` bytes from `offset` in the file, to be put in `buffers[buffer][at..at + size]`.
 pub data Range { offset: Size, size: Size, buffer: Size = 0, at: Size = 0 }
@@ -38,7 +41,8 @@ fn destination_order(ranges: [Range]) -> List<Size> {
     highest_buffer = max(highest_buffer, range.buffer)
   }
 
-  var order = sorted_indexes(ranges.size, highest_at, index => ranges[index].at)
+  span = KeySpan { lowest: 0, highest: highest_at }
+  var order = sorted_indexes(ranges.size, span, ranges_per_batch, index => ranges[index].at)
   if highest_buffer > 0 { order.sort_by_int(index => ranges[index].buffer) }
   order
 }
