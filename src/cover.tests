@@ -5,15 +5,20 @@ fn sorted_ranges(extents: [(Int, Int)]) -> List<Range> {
   ranges.sorted_by(range => range.offset)
 }
 
+fn in_order(count: Size) -> List<Size> { List.filled_by(count, index => index) }
+
 fn pieces(sorted: [Range]) -> List<Range> {
   var found = List<Range>()
-  if not sorted.is_empty() { _ = first_cluster(sorted, Int.max_value(), edit found) }
+  if not sorted.is_empty() {
+    _ = first_cluster(sorted, in_order(sorted.size), Int.max_value(), edit found)
+  }
+
   found
 }
 
 fn cluster_of(extents: [(Int, Int)]) -> (Int, Int, Bool) {
   var found = List<Range>()
-  cluster = first_cluster(sorted_ranges(extents), 5, edit found)
+  cluster = first_cluster(sorted_ranges(extents), in_order(extents.size), 5, edit found)
   (cluster.range_count, cluster.gap_count, cluster.has_shared_bytes)
 }
 

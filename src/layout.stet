@@ -26,11 +26,12 @@ pub spec fn within_limits(reads: [Read], profile: Profile) -> Bool {
 }
 
 // Adds one read for all of some pieces, which are in file order and don't overlap.
-pub inline fn Layout.add_read(edit self, pieces: [Range]) {
-  offset = pieces[0].offset
+pub inline fn Layout.add_read(edit self, piece_count: Size, piece_at: fn(Size) -> Range) {
+  offset = piece_at(0).offset
   first_segment = @segments.size
   var end = offset
-  for piece in pieces {
+  for index in 0..piece_count {
+    piece = piece_at(index)
     if piece.offset > end {
       @segments.push(Segment { offset: end, size: piece.offset - end, target: :scratch })
       @longest_gap = max(@longest_gap, piece.offset - end)

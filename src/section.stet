@@ -1,7 +1,8 @@
 // Plans the reads for a stretch of the file, one cluster of ranges at a time. A section begins and
 // ends at gaps that no read would cross, so each can be planned on a core of its own.
+import hint
 import ./copying { SharedBytes }
-import ./cover { Cluster }
+import ./cover
 import ./gaps
 import ./layout { Layout, Read, Segment }
 import ./profile { Profile }
@@ -29,16 +30,19 @@ type ReadKind = direct | continuing | other
 // Plans the ranges in `order[first..]`, which has the indexes of some that aren't empty, sorted by
 // offset.
 pub fn Section.new(ranges: [Range], order: [Size], first: Size, profile: Profile) -> Section {
-  sorted = order[first..].map(index => ranges[index])
-  wide_gap = profile.wide_gap()
   var section = Section {}, pieces = List<Range>(), start = first
-  section.layout.segments.reserve(2 * sorted.size)
+  section.layout.segments.reserve_exact(2 * (order.size - first))
+  wide_gap = profile.wide_gap()
   while start < order.size {
-    cluster = cover.first_cluster(sorted[start - first..], wide_gap, edit pieces)
+    start = section.add_direct_reads(ranges, order, start, wide_gap, profile)
+    if start == order.size { break }
+
+    cluster = cover.first_cluster(ranges, order[start..], wide_gap, edit pieces)
     end = start + cluster.range_count
     first_read = section.deliveries.size
-    if one_read_is_cheapest(cluster, pieces, profile) {
-      section.layout.add_read(pieces)
+    size = pieces[pieces.size - 1].end() - pieces[0].offset
+    if one_read_is_cheapest(size, pieces.size + cluster.gap_count, profile) {
+      section.layout.add_read(pieces.size, index => pieces[index])
       section.add_delivery(:direct, start, end)
     } else {
       section.layout.pack(pieces, gaps.choose_run_starts(pieces, profile), profile)
@@ -52,11 +56,46 @@ pub fn Section.new(ranges: [Range], order: [Size], first: Size, profile: Profile
   section
 }
 
+// Plans clusters from `order[first]` on, for as long as each is one direct read, as most are under
+// a line. Their ranges are their pieces. Returns where it stopped.
+fn Section.add_direct_reads(
+  edit self,
+  ranges: [Range],
+  order: [Size],
+  first: Size,
+  wide_gap: Int,
+  profile: Profile,
+) -> Size {
+  hint.no_inline()  // Its loops run out of registers in the caller.
+
+  var start = first
+  while start < order.size {
+    leader = ranges[order[start]]
+    var next = start + 1, end = leader.end(), segment_count = 1
+    while next < order.size {
+      range = ranges[order[next]]
+      if range.offset - end >= wide_gap { break }
+      segment_count += 1 + Int(range.offset > end)
+      if range.offset < end or segment_count > profile.max_segments { return start }
+      end = range.end()
+      next += 1
+    }
+
+    if not one_read_is_cheapest(end - leader.offset, segment_count, profile) { return start }
+    cluster = order[start..next]
+    @layout.add_read(cluster.size, index => ranges[cluster[index]])
+    @add_delivery(:direct, start, next)
+    start = next
+  }
+
+  start
+}
+
 // Each gap in a cluster costs less than a request, unless requests are free.
-fn one_read_is_cheapest(cluster: Cluster, pieces: [Range], profile: Profile) -> Bool {
+fn one_read_is_cheapest(size: Int, segment_count: Int, profile: Profile) -> Bool {
   profile.request_cost > 0
-    and pieces[pieces.size - 1].end() - pieces[0].offset <= profile.max_read_size
-    and pieces.size + cluster.gap_count <= profile.max_segments
+    and size <= profile.max_read_size
+    and segment_count <= profile.max_segments
 }
 
 fn Section.add_delivery(edit self, kind: ReadKind, start: Size, end: Size) {
