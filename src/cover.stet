@@ -2,7 +2,7 @@
 import ./ranges { Range }
 
 // A *cluster* is a series of ranges in file order, which ends at a gap that no read would cross.
-pub data Cluster { range_count: Size, gap_count: Size, has_shared_bytes: Bool }
+pub data Cluster { range_count: Size, has_shared_bytes: Bool }
 
 // Finds the cluster at the start of `order`, which has the indexes of some ranges that aren't
 // empty, sorted by offset. It ends at the first gap of `wide_gap` bytes or more.
@@ -19,7 +19,7 @@ pub inline fn first_cluster(
 ) -> Cluster {
   require not order.is_empty() and wide_gap >= 1
 
-  var covered_to = ranges[order[0]].offset, next = 0, gap_count = 0, is_trimmed = false
+  var covered_to = ranges[order[0]].offset, next = 0, is_trimmed = false
   pieces.clear()
   while next < order.size and ranges[order[next]].offset - covered_to < wide_gap {
     decreases order.size - next
@@ -36,10 +36,9 @@ pub inline fn first_cluster(
     if longest.end() <= offset { continue }
     skipped = offset - longest.offset
     pieces.push(Range { ..longest, offset, size: longest.size - skipped, at: longest.at + skipped })
-    gap_count += Int(offset > covered_to)
     is_trimmed |= skipped > 0
     covered_to = longest.end()
   }
 
-  Cluster { range_count: next, gap_count, has_shared_bytes: is_trimmed | (pieces.size < next) }
+  Cluster { range_count: next, has_shared_bytes: is_trimmed | (pieces.size < next) }
 }

@@ -16,16 +16,16 @@ fn pieces(sorted: [Range]) -> List<Range> {
   found
 }
 
-fn cluster_of(extents: [(Int, Int)]) -> (Int, Int, Bool) {
+fn cluster_of(extents: [(Int, Int)]) -> (Int, Bool) {
   var found = List<Range>()
   cluster = first_cluster(sorted_ranges(extents), in_order(extents.size), 5, edit found)
-  (cluster.range_count, cluster.gap_count, cluster.has_shared_bytes)
+  (cluster.range_count, cluster.has_shared_bytes)
 }
 
 test cluster_of {
-  [(0, 2), (2, 2), (8, 2), (15, 2)] => (3, 1, false)
-  [(0, 2), (1, 2), (8, 2)]          => (2, 0, true)
-  [(0, 20), (1, 2), (24, 2)]        => (3, 1, true)
+  [(0, 2), (2, 2), (8, 2), (15, 2)] => (3, false)
+  [(0, 2), (1, 2), (8, 2)]          => (2, true)
+  [(0, 20), (1, 2), (24, 2)]        => (3, true)
 }
 
 test "repeated and nested ranges make one piece" {

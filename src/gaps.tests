@@ -7,8 +7,8 @@ fn profile_of(request_cost: Int, byte_cost: Int, max_read_size: Int, max_segment
 }
 
 fn cheapest_reads(pieces: [Range], profile: Profile) -> List<Read> {
-  var layout = Layout {}
-  layout.pack(pieces, choose_run_starts(pieces, profile), profile)
+  var layout = Layout(profile, pieces.size)
+  layout.pack(pieces, choose_run_starts(pieces, profile))
   layout.reads
 }
 

@@ -5,15 +5,22 @@ const three_pieces = [
   Range { offset: 17, size: 4, buffer: 2, at: 5 },
 ]
 
-fn packed(max_read_size: Int, max_segments: Int, starts_read: [Bool]) -> Layout {
-  var layout = Layout {}
-  layout.pack(three_pieces, starts_read, Profile {
-    request_cost: 0,
-    byte_cost: 0,
-    max_read_size,
-    max_segments,
-  })
+fn empty_layout(max_read_size: Int, max_segments: Int) -> Layout {
+  Layout(Profile { request_cost: 0, byte_cost: 0, max_read_size, max_segments }, 3)
+}
 
+test "one read is added for all the pieces only if it fits" {
+  (max_read_size, max_segments, fits) =
+    each((11, 4, true), (10, 4, false), (11, 3, false), (11, 2, false))
+  var layout = empty_layout(max_read_size, max_segments)
+  expect layout.add_read(3, index => three_pieces[index]) == fits
+  expect layout
+    == if fits { packed(11, 4, [false; 3]) } else { empty_layout(max_read_size, max_segments) }
+}
+
+fn packed(max_read_size: Int, max_segments: Int, starts_read: [Bool]) -> Layout {
+  var layout = empty_layout(max_read_size, max_segments)
+  layout.pack(three_pieces, starts_read)
   layout
 }
 

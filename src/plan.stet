@@ -36,7 +36,7 @@ pub type Plan {
 
 // Plans the reads for ranges that may be in any order, and may overlap, repeat or be empty.
 pub fn Plan.new(take ranges: List<Range>, profile: Profile) -> Plan fails PlanError {
-  tested claim if succeeds { result.profile == profile and result.ranges == ranges }
+  claim if succeeds { result.profile == profile and result.ranges == ranges }
 
   plan_in_batches(ranges, profile, ranges_per_batch)
 }
@@ -58,7 +58,7 @@ fn plan_in_batches(take ranges: List<Range>, profile: Profile, batch_size: Limit
   var reads = List<Read>(), scratch_size: Size = 0
   reads.reserve_exact(sections.sum(section => section.layout.reads.size))
   for edit section in sections {
-    section.move_reads_to(edit reads)
+    section.move_reads_to(edit reads, profile)
     scratch_size = max(scratch_size, section.layout.longest_gap)
   }
 
@@ -69,7 +69,7 @@ fn plan_in_batches(take ranges: List<Range>, profile: Profile, batch_size: Limit
 // Where the bytes of `reads[read_index]` land, in order.
 pub fn Plan.scatter_list(self, read_index: Size) -> [Segment] {
   require read_index < @reads.size
-  tested claim 1 <= result.size <= @profile.max_segments
+  claim 1 <= result.size <= @profile.max_segments
 
   @section_of(read_index).scatter_list(@reads[read_index])
 }

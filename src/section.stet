@@ -5,14 +5,14 @@ import ./copying { SharedBytes }
 import ./cover
 import ./gaps
 import ./layout { Layout, Read, Segment }
-import ./profile { Profile }
+import ./profile { Limit, Profile }
 import ./ranges { Range }
 
 // Its methods number the reads from `first_read`, and the segments from `first_segment`.
 pub type Section {
   pub readonly first_read: Size = 0,
   first_segment: Size = 0,
-  pub readonly layout: Layout = Layout {},
+  pub readonly layout: Layout,
   deliveries: List<Delivery> = [],  // There's one for each read.
   listed: List<Size> = [],
   copies: List<SharedBytes> = [],
@@ -30,22 +30,20 @@ type ReadKind = direct | continuing | other
 // Plans the ranges in `order[first..]`, which has the indexes of some that aren't empty, sorted by
 // offset.
 pub fn Section.new(ranges: [Range], order: [Size], first: Size, profile: Profile) -> Section {
-  var section = Section {}, pieces = List<Range>(), start = first
-  section.layout.segments.reserve_exact(2 * (order.size - first))
+  var section = Section { layout: Layout(profile, order.size - first) }
+  var pieces = List<Range>(), start = first
   wide_gap = profile.wide_gap()
   while start < order.size {
-    start = section.add_direct_reads(ranges, order, start, wide_gap, profile)
+    start = section.add_direct_reads(ranges, order, start, wide_gap)
     if start == order.size { break }
 
     cluster = cover.first_cluster(ranges, order[start..], wide_gap, edit pieces)
     end = start + cluster.range_count
     first_read = section.deliveries.size
-    size = pieces[pieces.size - 1].end() - pieces[0].offset
-    if one_read_is_cheapest(size, pieces.size + cluster.gap_count, profile) {
-      section.layout.add_read(pieces.size, index => pieces[index])
+    if section.add_only_read(pieces.size, index => pieces[index]) {
       section.add_delivery(:direct, start, end)
     } else {
-      section.layout.pack(pieces, gaps.choose_run_starts(pieces, profile), profile)
+      section.layout.pack(pieces, gaps.choose_run_starts(pieces, profile))
       section.deliver_new_reads(ranges, order[..end], start)
     }
 
@@ -64,26 +62,22 @@ fn Section.add_direct_reads(
   order: [Size],
   first: Size,
   wide_gap: Int,
-  profile: Profile,
 ) -> Size {
   hint.no_inline()  // Its loops run out of registers in the caller.
 
   var start = first
   while start < order.size {
-    leader = ranges[order[start]]
-    var next = start + 1, end = leader.end(), segment_count = 1
+    var next = start + 1, end = ranges[order[start]].end()
     while next < order.size {
       range = ranges[order[next]]
       if range.offset - end >= wide_gap { break }
-      segment_count += 1 + Int(range.offset > end)
-      if range.offset < end or segment_count > profile.max_segments { return start }
+      if range.offset < end or next - start >= @layout.profile.max_segments { return start }
       end = range.end()
       next += 1
     }
 
-    if not one_read_is_cheapest(end - leader.offset, segment_count, profile) { return start }
     cluster = order[start..next]
-    @layout.add_read(cluster.size, index => ranges[cluster[index]])
+    if not @add_only_read(cluster.size, index => ranges[cluster[index]]) { return start }
     @add_delivery(:direct, start, next)
     start = next
   }
@@ -91,11 +85,14 @@ fn Section.add_direct_reads(
   start
 }
 
-// Each gap in a cluster costs less than a request, unless requests are free.
-fn one_read_is_cheapest(size: Int, segment_count: Int, profile: Profile) -> Bool {
-  profile.request_cost > 0
-    and size <= profile.max_read_size
-    and segment_count <= profile.max_segments
+// Gives a cluster a single read, if that's allowed and is the cheapest way. Each gap in a cluster
+// costs less than a request, unless requests are free.
+inline fn Section.add_only_read(
+  edit self,
+  piece_count: Limit,
+  piece_at: pure fn(Size) -> Range,
+) -> Bool {
+  @layout.profile.request_cost > 0 and @layout.add_read(piece_count, piece_at)
 }
 
 fn Section.add_delivery(edit self, kind: ReadKind, start: Size, end: Size) {
@@ -142,10 +139,13 @@ fn Section.list_copies(edit self, first_read: Size, ranges: [Range], order: [Siz
 }
 
 // Moves its reads to the end of a plan's, and takes its numbering from there.
-pub fn Section.move_reads_to(edit self, edit reads: List<Read>) {
+pub fn Section.move_reads_to(edit self, edit reads: List<Read>, profile: Profile) {
+  require profile == @layout.profile
+  claim if layout.within_limits(old reads, profile) { layout.within_limits(reads, profile) }
+
   @first_read = reads.size
   if reads.last() is some(last) { @first_segment = last.first_segment + last.segment_count }
-  for request in @layout.reads.take() {
+  for request in @layout.take_reads() {
     reads.push(Read { ..request, first_segment: @first_segment + request.first_segment })
   }
 }
