@@ -3,6 +3,7 @@ import ../tests/jobs { Job, blank_buffers, file_bytes, random_job }
 import ../tests/plain
 import ./simulated { SimulatedStore }
 import ./store { Store }
+import ./transfer { Transfer }
 
 fn contents(offset: Size, edit into: [u8]) {
   into.copy_from(file_bytes(Range { offset, size: into.size }))
@@ -22,4 +23,22 @@ test "however the work is divided, the plan and the bytes are the same" (seed: u
     store.fetch(plan, edit buffers, (index, _) => reports.push(index))
     expect buffers == job.fetched_separately() and reports == expected.reports(ranges)
   }
+}
+
+test "the reads of several sections may arrive in any order" (seed: u32) {
+  var rng = random.new(seed)
+  job = random_job(edit rng)
+  plan = plan_in_batches(job.ranges, job.profile, 1 + rng.below(4))
+  var arrivals = List.filled_by(plan.reads.size, index => index)
+  rng.shuffle(edit arrivals)
+
+  var store = SimulatedStore(job.profile, 1000, contents), buffers = blank_buffers(job.buffer_sizes)
+  var transfer = Transfer(plan, buffers), reports = List<Int>()
+  for read_index in arrivals {
+    transfer.receive(read_index, edit buffers, (offset, edit into) => store.fill(offset, edit into))
+  }
+
+  while transfer.next_finished() is some(index) { reports.push(index) }
+  expect buffers == job.fetched_separately()
+  expect reports.sorted() == List.filled_by(job.ranges.size, index => index)
 }
