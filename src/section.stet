@@ -1,6 +1,5 @@
 // Plans the reads for a stretch of the file, one cluster of ranges at a time. A section begins and
 // ends at gaps that no read would cross, so each can be planned on a core of its own.
-import hint
 import ./copying { SharedBytes }
 import ./cover
 import ./gaps
@@ -63,8 +62,6 @@ fn Section.add_direct_reads(
   first: Size,
   wide_gap: Int,
 ) -> Size {
-  hint.no_inline()  // Its loops run out of registers in the caller.
-
   var start = first
   while start < order.size {
     var next = start + 1, end = ranges[order[start]].end()

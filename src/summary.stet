@@ -1,5 +1,4 @@
 // What one pass over the caller's ranges finds out, so that later stages needn't each make one.
-import hint
 import parallel
 import ./profile { Limit }
 import ./ranges { Range }
@@ -55,7 +54,6 @@ fn summarize(ranges: [Range], max_buffers: Size) -> Summary {
     summary.highest_offset = max(summary.highest_offset, range.offset)
 
     if range.buffer >= summary.extents.size {
-      hint.cold_path()
       if range.buffer >= max_buffers {
         summary.fills_in_order = false
         continue
