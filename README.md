@@ -41,7 +41,7 @@ demo/main.stet draws the section under a crooked line across a 50 GB survey. Its
 ## Planning
 - A `Range` asks for `size` bytes from `offset`, to be put in `buffers[buffer]` from `at` on. Ranges may be in any order, and may overlap, repeat, be empty or be longer than a read. Bytes that several want are fetched once, and copied.
 - A `Profile` prices a read at `request_cost + byte_cost * size`. Choose a unit that makes both whole numbers, such as picoseconds. A read has at most `max_read_size` bytes, and at most `max_segments` entries in its scatter list, counting gaps.
-- A `Plan` has its `reads`, each one's `scatter_list(index)`, and its `cost`, `separate_cost` and `scratch_size`. It can be run any number of times.
+- A `Plan` has its `reads`, each one's `scatter_list(index)`, and its `cost`, `separate_cost` and `scratch_size`. It can be run any number of times. It keeps the ranges as `plan.ranges`, and only copies your list if you go on using it.
 
 If no ranges overlap, no other reads within the limits cost less, even ones that cut a range in two. The same goes for overlapping ranges if `max_segments` is too high to matter. Otherwise the plan may not be the very cheapest, since where shared bytes land is settled before the reads are chosen, and another choice can save a segment.
 
@@ -97,18 +97,26 @@ Your store's and your closure's failures pass through unchanged.
 - Every destination gets exactly its bytes, and nothing else in the buffers changes, even if reads arrive out of order or fail partway. This is compared with fetching each range by itself.
 - Each range is reported once, when its last read arrives.
 - Every valid list of ranges gets a plan, and each scatter list holds exactly its read's bytes.
+- `fetch` makes just the plan's reads, with one `fill` for each entry of their scatter lists.
+- Plans, refusals and the order of reports are the same as those of the plain planner in tests/plain.tests, however the work is divided among cores.
 - The plan is the cheapest, as described above. This is compared with a search of every start and end for every read.
 
-test/large.stet checks every byte of a million ranges. Some indexes and sums are checked at run time, so the package isn't proved never to panic.
+test/large.stet and test/survey.stet check every byte of jobs of up to a million ranges, on real threads. Some indexes and sums are checked at run time, so the package isn't proved never to panic.
 
 ## Speed
-These are from bench/main.stet, on one core, for ranges of 200 bytes. They leave out the store's own time.
+bench/survey.stet times an interpreter's work on a 50 GB survey, shared between a file server and a local disk. These are the times for one job on four cores, without the store's own.
 
-| Ranges | Planning | Scattering and reporting |
-|-|-:|-:|
-| 10,000 in file order | 0.2 ms | 0.1 ms |
-| 10,000 shuffled | 0.4 ms | 0.1 ms |
-| 1,000,000 in file order | 38 ms | 12 ms |
-| 1,000,000 shuffled | 143 ms | 65 ms |
+| Job | Ranges | Planning | On one core | Scattering and reporting |
+|-|-:|-:|-:|-:|
+| A crooked line | 5,000 | 0.1 ms | 0.1 ms | 0.07 ms |
+| The 3 by 3 traces around one | 45,000 | 0.6 ms | 1.3 ms | 1.7 ms |
+| A horizon, in file order | 1,000,000 | 15 ms | 41 ms | 6 ms |
+| A horizon, across the file | 1,000,000 | 19 ms | 53 ms | 8 ms |
 
-After a sort, planning takes a step for each range, and for each read a step for each place that's still worth cutting at. Short ranges leave few such places. At worst, with ranges that are nearly a read long and a few bytes apart, the time is quadratic: 10,000 of a megabyte each take 0.14 s, and 30,000 take 1.2 s.
+Most of the 1.7 ms goes on copying 20 MB of shared bytes. A horizon's plan takes about 125 bytes a range, of which 80 are its scatter lists and 32 are the range itself. Each copy of shared bytes takes 40 more.
+
+A job of more than about 6,000 ranges is planned on all cores, and `STET_CORES` limits how many. It's divided at gaps that no read would cross, so one with no such gaps is mostly planned on one core. Your store and your closures are only called on your own thread.
+
+bench/main.stet times other shapes. A job of three ranges takes 0.2 microseconds in all. A million with no wide gaps take 57 ms in file order, 100 ms shuffled, and 66 ms if they all overlap.
+
+After a sort, planning takes a step for each range, and for each read a step for each place that's still worth cutting at. Short ranges leave few such places. At worst, with ranges that are nearly a read long and a few bytes apart, the time is quadratic: 10,000 of a megabyte each take 0.12 s, and 30,000 take 1.1 s.

@@ -51,7 +51,7 @@ fn time_both(title: Str, ranges: [Range]) {
 }
 
 fn time_tiny_jobs() {
-  jobs = List.filled_by(100_000, job => shuffled(strided(3, 200, 100 + job)))
+  jobs = List.filled_by(100_000, job => shuffled(strided(3, 200, 100 + job % 1000)))
   var store = IdleStore {}, buffers = [List.filled(600, u8(0))], finished = 0
   time = best_time(() => {
     for ranges in jobs {
