@@ -44,7 +44,7 @@ fn Digest.add_plan(edit self, plan: Plan) {
 fn check_job(title: Str, ranges: [Range], expected: u64) {
   var digest = Digest {}
   for profile in [jobs.file_server, jobs.local_disk] {
-    plan = Plan(ranges, profile)
+    plan = Plan(copy ranges, profile)
     digest.add_plan(plan)
 
     var store = WindowStore {}, buffers = List<List<u8>>()
