@@ -58,6 +58,47 @@ test "in any order and despite failures, each range gets its bytes and is report
   }
 }
 
+// No byte of the file has this value either.
+const decoded: u8 = 254
+
+test "a destination is never read or written once it's reported, even by a read that fails" (
+  seed: u32,
+) {
+  var rng = random.new(seed)
+  for _ in 0..10 {
+    job = random_job(edit rng)
+    plan = Plan(job.ranges, job.profile)
+    var buffers = blank_buffers(job.buffer_sizes), expected = job.fetched_separately()
+    var transfer = Transfer(plan, buffers)
+    var pending = List.filled_by(plan.reads.size, index => index)
+    loop {
+      // The caller decodes each range in place. Another range only meets that if it's at that
+      // place.
+      for index in newly_finished(edit transfer) {
+        Range { size, buffer, at, .. } = job.ranges[index]
+        expect buffers[buffer][at..at + size] == expected[buffer][at..at + size]
+        buffers[buffer][at..at + size].fill(decoded)
+        expected[buffer][at..at + size].fill(decoded)
+      }
+
+      if pending.is_empty() { break }
+      chosen = rng.below(pending.size)
+      transfer.receive(pending[chosen], edit buffers, (offset, edit into) => {
+        expect not into.has(decoded)
+        into.fill(0)
+        if rng.chance(0.1) { fail Dropped {} }
+        from_file(offset, edit into)
+      }) catch Dropped(_) {
+        continue
+      }
+
+      _ = pending.swap_remove(chosen)
+    }
+
+    expect buffers == expected
+  }
+}
+
 test "changing a finished range doesn't harm one that shares its bytes" {
   plan = Plan([Range { offset: 0, size: 4 }, Range { offset: 2, size: 6, buffer: 1 }], small_store)
   var buffers = blank_buffers([4, 6])
