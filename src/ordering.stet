@@ -50,6 +50,15 @@ pub fn sorted_indexes(
   sort_buckets(parts, count, index_mask)
 }
 
+// Divides `0..count` into parts of about the same size. Part k is `result[k]..result[k + 1]`.
+pub fn even_bounds(count: Size, part_count: Size) -> List<Size> {
+  require 1 <= part_count <= max_parts
+  claim result.size == part_count + 1 and result[0] == 0 and result[part_count] == count
+  claim every part in 0..part_count { result[part] <= result[part + 1] <= count }
+
+  List<Size>.filled_by(part_count + 1, part => count * part / part_count)
+}
+
 fn pack(
   start: Size,
   end: Size,
