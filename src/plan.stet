@@ -3,7 +3,7 @@ import parallel
 import ./layout { Read, Segment }
 import ./ordering { KeySpan, sorted_indexes }
 import ./profile { Limit, Profile }
-import ./ranges { Range, find_clash, ranges_per_batch }
+import ./ranges { Range, find_clash, is_file_order, ranges_per_batch }
 import ./section { Section }
 import ./summary { Summary }
 
@@ -118,11 +118,20 @@ fn cost_separately(ranges: [Range], summary: Summary, profile: Profile) -> Int? 
 
 // The indexes of the ranges that aren't empty, sorted by offset.
 fn file_order(ranges: [Range], summary: Summary, batch_size: Limit) -> List<Size> {
+  proved require summary.describes(ranges)
+  claim is_file_order(result, ranges)
+
   var order = if summary.is_in_file_order {
     List<Size>.filled_by(ranges.size, index => index)
   } else {
     span = KeySpan { lowest: summary.lowest_offset, highest: summary.highest_offset }
-    sorted_indexes(ranges.size, span, batch_size, index => ranges[index].offset)
+    sorted_indexes(
+      ranges.size,
+      span,
+      batch_size,
+      index => ranges[index].offset,
+      proof_only(ranges.map(range => range.offset)),
+    )
   }
 
   if summary.empty_count > 0 { order.retain(index => ranges[index].size > 0) }

@@ -11,6 +11,23 @@ pub data Range { offset: Size, size: Size, buffer: Size = 0, at: Size = 0 }
 // The offset just past the range's last byte.
 pub fn Range.end(self) -> Size { @offset + @size }
 
+// The indexes rise by their ranges' offsets, and then in the caller's order. So none comes twice.
+pub spec fn is_by_offset(indexes: [Size], ranges: [Range]) -> Bool {
+  (every index in indexes { index < ranges.size and ranges[index].size > 0 })
+    and every j in 0..indexes.size {
+      every i in 0..j {
+        ranges[indexes[i]].offset < ranges[indexes[j]].offset
+          or (ranges[indexes[i]].offset == ranges[indexes[j]].offset and indexes[i] < indexes[j])
+      }
+    }
+}
+
+// `order` has the index of every range that isn't empty, by offset.
+pub spec fn is_file_order(order: [Size], ranges: [Range]) -> Bool {
+  is_by_offset(order, ranges)
+    and every index, range in ranges { range.size == 0 or order.has(index) }
+}
+
 // Finds two ranges that send different bytes of the file to one place, and returns their indexes,
 // lower first. Destinations may overlap if they agree, as those of a repeated range do.
 pub fn find_clash(ranges: [Range]) -> (Size, Size)? {
@@ -42,7 +59,13 @@ fn destination_order(ranges: [Range]) -> List<Size> {
   }
 
   span = KeySpan { lowest: 0, highest: highest_at }
-  var order = sorted_indexes(ranges.size, span, ranges_per_batch, index => ranges[index].at)
+  var order = sorted_indexes(
+    ranges.size,
+    span,
+    ranges_per_batch,
+    index => ranges[index].at,
+    proof_only(ranges.map(range => range.at)),
+  )
   if highest_buffer > 0 { order.sort_by_int(index => ranges[index].buffer) }
   order
 }
