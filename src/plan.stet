@@ -3,7 +3,7 @@ import parallel
 import ./layout { Read, Segment }
 import ./ordering { KeySpan, sorted_indexes }
 import ./profile { Limit, Profile }
-import ./ranges { Range, find_clash, is_file_order, ranges_per_batch }
+import ./ranges { Range, find_clash, has_no_clash, is_file_order, ranges_per_batch }
 import ./section { Section }
 import ./summary { Summary }
 
@@ -33,10 +33,15 @@ pub type Plan {
   internal readonly sections: List<Section>,
 } where cost <= separate_cost
   claim layout.within_limits(@reads, @profile)
+  claim has_no_clash(@ranges)
+  claim is_file_order(@order, @ranges)
 
 // Plans the reads for ranges that may be in any order, and may overlap, repeat or be empty.
 pub fn Plan.new(take ranges: List<Range>, profile: Profile) -> Plan fails PlanError {
   claim if succeeds { result.profile == profile and result.ranges == ranges }
+  claim if fails :destinations_clash(first, second) {
+    first < second < ranges.size and ranges[first].clashes_with(ranges[second])
+  }
 
   plan_in_batches(ranges, profile, ranges_per_batch)
 }

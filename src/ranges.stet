@@ -28,15 +28,48 @@ pub spec fn is_file_order(order: [Size], ranges: [Range]) -> Bool {
     and every index, range in ranges { range.size == 0 or order.has(index) }
 }
 
+// The two ranges send different bytes of the file to one place.
+pub spec fn Range.clashes_with(self, other: Range) -> Bool {
+  @buffer == other.buffer
+    and max(@at, other.at) < min(@at + @size, other.at + other.size)
+    and @offset - @at != other.offset - other.at
+}
+
+pub spec fn has_no_clash(ranges: [Range]) -> Bool {
+  every range in ranges {
+    every other in ranges { not range.clashes_with(other) }
+  }
+}
+
 // Finds two ranges that send different bytes of the file to one place, and returns their indexes,
 // lower first. Destinations may overlap if they agree, as those of a repeated range do.
 pub fn find_clash(ranges: [Range]) -> (Size, Size)? {
+  claim if result is some((first, second)) {
+    first < second < ranges.size and ranges[first].clashes_with(ranges[second])
+  } else {
+    has_no_clash(ranges)
+  }
+
   order = destination_order(ranges).into_filtered(index => ranges[index].size > 0)
+  prove is_by_destination(order, ranges)
 
   // The earlier destinations that reach this one all overlap, so they agree with each other, and
   // it's enough to compare with the one that reaches furthest.
   var furthest = try order.first()
-  for index in order[1..] {
+  for done, index in order[1..] {
+    invariant any i in 0..done + 1 { order[i] == furthest }
+    invariant ranges[furthest].buffer == ranges[order[done]].buffer
+      and ranges[furthest].at <= ranges[order[done]].at
+    invariant every i in 0..done + 1 {
+      ranges[order[i]].buffer != ranges[furthest].buffer
+        or ranges[order[i]].at + ranges[order[i]].size
+          <= ranges[furthest].at + ranges[furthest].size
+    }
+
+    invariant every j in 0..done + 1 {
+      every i in 0..done + 1 { not ranges[order[i]].clashes_with(ranges[order[j]]) }
+    }
+
     earlier = ranges[furthest]
     range = ranges[index]
     overlaps = range.buffer == earlier.buffer and range.at < earlier.at + earlier.size
@@ -50,10 +83,26 @@ pub fn find_clash(ranges: [Range]) -> (Size, Size)? {
   none
 }
 
+spec fn is_by_destination(order: [Size], ranges: [Range]) -> Bool {
+  (every index in order { index < ranges.size }) and every j in 0..order.size {
+    every i in 0..j {
+      ranges[order[i]].buffer < ranges[order[j]].buffer
+        or (ranges[order[i]].buffer == ranges[order[j]].buffer
+          and ranges[order[i]].at <= ranges[order[j]].at)
+    }
+  }
+}
+
 // The ranges' indexes, sorted by buffer and then by place in it.
 fn destination_order(ranges: [Range]) -> List<Size> {
+  claim ordering.has_each_index(result, ranges.size) and is_by_destination(result, ranges)
+
   var highest_at: Size = 0, highest_buffer: Size = 0
-  for range in ranges {
+  for index, range in ranges {
+    invariant every i in 0..index {
+      ranges[i].at <= highest_at and ranges[i].buffer <= highest_buffer
+    }
+
     highest_at = max(highest_at, range.at)
     highest_buffer = max(highest_buffer, range.buffer)
   }
