@@ -1,8 +1,32 @@
 // Decides where each wanted byte lands when several ranges want it.
-import ./ranges { Range }
+import ./ranges { Range, is_by_offset }
 
 // A *cluster* is a series of ranges in file order, which ends at a gap that no read would cross.
 pub data Cluster { range_count: Size, has_shared_bytes: Bool }
+
+// The piece is the end of the range, or all of it, and goes where those bytes do.
+pub spec fn is_tail(piece: Range, range: Range) -> Bool {
+  range.sends(piece.offset, piece.buffer, piece.at) and piece.end() == range.end()
+}
+
+// Each piece is the tail of one of the cluster's ranges, and none of those wants a byte that's
+// before, between or after the pieces.
+pub spec fn are_pieces_of(pieces: [Range], cluster: [Size], ranges: [Range]) -> Bool {
+  pieces.size >= 1
+    and (every index in cluster {
+      index < ranges.size
+        and pieces[0].offset <= ranges[index].offset
+        and ranges[index].end() <= pieces[pieces.size - 1].end()
+    })
+    and (every piece in pieces {
+      any index in cluster { is_tail(piece, ranges[index]) }
+    })
+    and every k in 1..pieces.size {
+      pieces[k - 1].end() <= pieces[k].offset and every index in cluster {
+        not ranges[index].overlaps(pieces[k - 1].end(), pieces[k].offset)
+      }
+    }
+}
 
 // Finds the cluster at the start of `order`, which has the indexes of some ranges that aren't
 // empty, sorted by offset. It ends at the first gap of `wide_gap` bytes or more.
@@ -18,17 +42,54 @@ pub inline fn first_cluster(
   edit pieces: List<Range>,
 ) -> Cluster {
   require not order.is_empty() and wide_gap >= 1
+  proved require is_by_offset(order, ranges)
+  claim 1 <= result.range_count <= order.size
+  claim are_pieces_of(pieces, order[..result.range_count], ranges)
+  claim every k in 1..pieces.size { pieces[k].offset - pieces[k - 1].end() < wide_gap }
+  claim every k in result.range_count..order.size {
+    ranges[order[k]].offset > pieces[pieces.size - 1].end()
+  }
+
+  claim if not result.has_shared_bytes {
+    pieces.size == result.range_count and every k, piece in pieces { piece == ranges[order[k]] }
+  }
 
   var covered_to = ranges[order[0]].offset, next = 0, is_trimmed = false
   pieces.clear()
   while next < order.size and ranges[order[next]].offset - covered_to < wide_gap {
     decreases order.size - next
+    invariant 0 <= next <= order.size and pieces.size <= next
+    invariant if next == 0 {
+      covered_to == ranges[order[0]].offset
+    } else {
+      are_pieces_of(pieces, order[..next], ranges)
+        and covered_to == pieces[pieces.size - 1].end()
+        and pieces[pieces.size - 1].offset <= covered_to
+        and every k in next..order.size {
+          ranges[order[k]].offset >= pieces[pieces.size - 1].offset
+        }
+    }
+
+    invariant every k in 1..pieces.size { pieces[k].offset - pieces[k - 1].end() < wide_gap }
+    invariant every j in 0..pieces.size {
+      every i in 0..j { pieces[i].offset <= pieces[j].offset }
+    }
+
+    invariant if not is_trimmed and pieces.size == next {
+      every k, piece in pieces { piece == ranges[order[k]] }
+    }
 
     // Of the ranges that could hold the next wanted byte, take the one that reaches furthest.
+    spec first = next
     var longest = ranges[order[next]]
     offset = max(covered_to, longest.offset)
     next += 1
     while next < order.size and ranges[order[next]].offset <= offset {
+      invariant first < next <= order.size and any k in first..next { longest == ranges[order[k]] }
+      invariant every k in first..next {
+        ranges[order[k]].offset <= offset and ranges[order[k]].end() <= longest.end()
+      }
+
       if ranges[order[next]].end() > longest.end() { longest = ranges[order[next]] }
       next += 1
     }

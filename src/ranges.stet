@@ -28,6 +28,16 @@ pub spec fn is_file_order(order: [Size], ranges: [Range]) -> Bool {
     and every index, range in ranges { range.size == 0 or order.has(index) }
 }
 
+// The range wants some of the bytes at `start..end` in the file.
+pub spec fn Range.overlaps(self, start: Int, end: Int) -> Bool {
+  max(@offset, start) < min(@offset + @size, end)
+}
+
+// The range wants the byte at `offset` in the file, and wants it in `buffers[buffer][at]`.
+pub spec fn Range.sends(self, offset: Int, buffer: Int, at: Int) -> Bool {
+  @offset <= offset < @end() and buffer == @buffer and at - @at == offset - @offset
+}
+
 // The two ranges send different bytes of the file to one place.
 pub spec fn Range.clashes_with(self, other: Range) -> Bool {
   @buffer == other.buffer

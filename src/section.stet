@@ -5,7 +5,7 @@ import ./cover
 import ./gaps
 import ./layout { Layout, Read, Segment }
 import ./profile { Limit, Profile }
-import ./ranges { Range }
+import ./ranges { Range, is_by_offset }
 
 // Its methods number the reads from `first_read`, and the segments from `first_segment`.
 pub type Section {
@@ -29,6 +29,8 @@ type ReadKind = direct | continuing | other
 // Plans the ranges in `order[first..]`, which has the indexes of some that aren't empty, sorted by
 // offset.
 pub fn Section.new(ranges: [Range], order: [Size], first: Size, profile: Profile) -> Section {
+  proved require is_by_offset(order, ranges)
+
   var section = Section { layout: Layout(profile, order.size - first) }
   var pieces = List<Range>(), start = first
   wide_gap = profile.wide_gap()
