@@ -21,6 +21,8 @@ data Run { first_piece: Size, base_cost: Int, full_at: Int, first_segment: Int }
 // and neither overlap nor are empty. A gap that costs the same either way is skipped. The cost of
 // fetching the pieces separately has to fit in an Int.
 pub fn choose_run_starts(pieces: [Range], profile: Profile) -> List<Bool> {
+  claim result.size == pieces.size and (pieces.is_empty() or result[0])
+
   run_start = cheapest_last_runs(pieces, profile)
   var starts_run = List.filled(pieces.size, false), end = pieces.size
   while end > 0 {

@@ -7,7 +7,7 @@ fn profile_of(request_cost: Int, byte_cost: Int, max_read_size: Int, max_segment
 }
 
 fn cheapest_reads(pieces: [Range], profile: Profile) -> List<Read> {
-  var layout = Layout(profile, pieces.size)
+  var layout = Layout(profile, pieces.size, proof_only(pieces), proof_only(0))
   layout.pack(pieces, choose_run_starts(pieces, profile))
   layout.reads
 }

@@ -1,13 +1,18 @@
 // Packs pieces into reads and their scatter lists. The store's limits are enforced here, so they
 // hold whichever gaps the planner chooses to read through.
-import ./profile { Limit, Profile }
-import ./ranges { Range }
+part proofs/layout
+
+import ./cover { is_tail }
+import ./profile { Profile }
+import ./ranges { Range, is_unwanted }
 
 // Where a segment lands: in one of the caller's buffers, or at the start of the scratch buffer.
 pub type Target = buffer(index: Size, at: Size) | scratch
 
 // One entry in a scatter list, for `size` bytes from `offset` in the file.
 pub data Segment { offset: Size, size: Size, target: Target }
+
+pub spec fn Segment.end(self) -> Int { @offset + @size }
 
 // One request to the store. Its scatter list is `segment_count` of the plan's segments, from
 // `first_segment` on, which hold its bytes in order.
@@ -16,13 +21,29 @@ pub data Read { offset: Size, size: Size, first_segment: Size, segment_count: Si
 // The offset just past the read's last byte.
 pub fn Read.end(self) -> Int { @offset + @size }
 
+// The reads for the part of the file from `start` on. Only proofs see `start`, and the job's
+// `ranges`.
 pub type Layout {
   pub readonly profile: Profile,
   pub readonly reads: List<Read> = [],
   pub readonly segments: List<Segment> = [],
   pub readonly longest_gap: Size = 0,
+  pub readonly ranges: ProofOnly<List<Range>>,
+  pub readonly start: ProofOnly<Size>,
 }
   claim within_limits(@reads, @profile)
+  claim miss_nothing(@reads, @start, @ranges)
+  claim every request in @reads {
+    request.segments_end() <= @segments.size
+      and is_scatter_list(
+        @segments[request.first_segment..request.segments_end()],
+        request.offset,
+        request.end(),
+        @ranges,
+        @profile,
+      )
+  }
+  claim if @reads.last() is some(last) { last.segments_end() == @segments.size }
 
 pub spec fn within_limits(reads: [Read], profile: Profile) -> Bool {
   every request in reads {
@@ -31,9 +52,90 @@ pub spec fn within_limits(reads: [Read], profile: Profile) -> Bool {
   }
 }
 
+pub spec fn Read.segments_end(self) -> Int { @first_segment + @segment_count }
+
+// Where some reads end, or `start` if there are none.
+pub spec fn reach(reads: [Read], start: Int) -> Int {
+  if reads.size == 0 { start } else { reads[reads.size - 1].end() }
+}
+
+// The reads are in file order from `start` on, don't overlap, and only skip bytes that nobody
+// wants.
+pub spec fn miss_nothing(reads: [Read], start: Int, ranges: [Range]) -> Bool {
+  every j, request in reads {
+    is_unwanted(if j == 0 { start } else { reads[j - 1].end() }, request.offset, ranges)
+  }
+}
+
+// The segments hold exactly the bytes at `start..end` in the file, in order.
+pub spec fn hold_exactly(segments: [Segment], start: Int, end: Int) -> Bool {
+  segments.size >= 1
+    and segments[0].offset == start
+    and segments[segments.size - 1].end() == end
+    and (every segment in segments { segment.size >= 1 })
+    and every k in 1..segments.size { segments[k - 1].end() == segments[k].offset }
+}
+
+// Each segment is either a whole gap, or goes where some range wants it. That kind lasts until the
+// range ends, or the read is full.
+pub spec fn is_scatter_list(
+  segments: [Segment],
+  start: Int,
+  end: Int,
+  ranges: [Range],
+  profile: Profile,
+) -> Bool {
+  opaque
+
+  hold_exactly(segments, start, end) and every k, segment in segments {
+    match segment.target {
+      :scratch => is_unwanted(segment.offset, segment.end(), ranges)
+        and 0 < k < segments.size - 1
+        and segments[k + 1].target is not :scratch
+      :buffer(index, at) => any range in ranges {
+        range.sends(segment.offset, index, at)
+          and segment.end() == min(range.end(), start + profile.max_read_size)
+      }
+    }
+  }
+}
+
+// The piece is the tail of a range, and has the first wanted byte from `offset` on.
+pub spec fn is_next_piece(piece: Range, offset: Int, ranges: [Range]) -> Bool {
+  is_unwanted(offset, piece.offset, ranges) and any range in ranges { is_tail(piece, range) }
+}
+
+// The pieces hold all the wanted bytes from `offset` to the end of the last one.
+pub spec fn are_next_pieces(pieces: [Range], offset: Int, ranges: [Range]) -> Bool {
+  pieces.size >= 1 and every k, piece in pieces {
+    is_next_piece(piece, if k == 0 { offset } else { pieces[k - 1].end() }, ranges)
+  }
+}
+
+pub spec fn Layout.end(self) -> Int { reach(@reads, @start) }
+
+// It's the earlier layout, with any more reads after those that it had.
+pub spec fn Layout.continues(self, earlier: Layout) -> Bool {
+  @has_job_of(earlier)
+    and earlier.reads.is_prefix_of(@reads)
+    and earlier.segments.is_prefix_of(@segments)
+}
+
+spec fn Layout.has_job_of(self, other: Layout) -> Bool {
+  @profile == other.profile and @ranges == other.ranges and @start == other.start
+}
+
 // Makes room for some pieces, and a gap before each.
-pub fn Layout.new(profile: Profile, piece_count: Size) -> Layout {
-  var layout = Layout { profile }
+pub fn Layout.new(
+  profile: Profile,
+  piece_count: Size,
+  ranges: ProofOnly<List<Range>>,
+  start: ProofOnly<Size>,
+) -> Layout {
+  claim result.profile == profile and result.ranges == ranges and result.start == start
+  claim result.reads.is_empty()
+
+  var layout = Layout { profile, ranges, start }
   layout.segments.reserve_exact(2 * piece_count)
   layout
 }
@@ -42,16 +144,41 @@ pub fn Layout.new(profile: Profile, piece_count: Size) -> Layout {
 // and adds nothing, if that read wouldn't be within the limits.
 pub inline fn Layout.add_read(
   edit self,
-  piece_count: Limit,
+  piece_count: Size,
   piece_at: pure fn(Size) -> Range,
+  pieces: ProofOnly<List<Range>>,
 ) -> Bool {
+  require piece_count >= 1
+  proved require pieces.size == piece_count
+    and every k in 0..piece_count { piece_at(k) == pieces[k] }
+  proved require are_next_pieces(pieces, @end(), @ranges)
+  claim @continues(old self) and @reads.size == old @reads.size + Int(result)
+  claim if result {
+    @reads[old @reads.size].offset == pieces[0].offset and @end() == pieces[piece_count - 1].end()
+  }
+
   offset = piece_at(0).offset
   size = piece_at(piece_count - 1).end() - offset
   if not 1 <= size <= @profile.max_read_size or piece_count > @profile.max_segments { return false }
 
   first_segment = @segments.size
   var end = offset, longest_gap = @longest_gap
+  spec earlier = @segments
+  prove every j in 0..piece_count { pieces[j].end() <= offset + size } by {
+    pieces_rise(pieces, @end(), @ranges)
+  }
+
   for index in 0..piece_count {
+    invariant earlier.is_prefix_of(@segments)
+    invariant if index == 0 {
+      end == offset and @segments.size == first_segment
+    } else {
+      end == pieces[index - 1].end()
+        and offset < end
+        and is_scatter_list(@segments[first_segment..], offset, end, @ranges, @profile)
+    }
+
+    spec before = @segments[first_segment..]
     piece = piece_at(index)
     if piece.offset > end {
       @segments.push(Segment { offset: end, size: piece.offset - end, target: :scratch })
@@ -64,6 +191,16 @@ pub inline fn Layout.add_read(
       target: :buffer(piece.buffer, piece.at),
     })
 
+    proof one_more_piece(
+      before,
+      @segments[first_segment..],
+      offset,
+      end,
+      piece,
+      piece.size,
+      @ranges,
+      @profile,
+    )
     end = piece.end()
   }
 
@@ -78,36 +215,87 @@ pub inline fn Layout.add_read(
   true
 }
 
-pub fn Layout.take_reads(edit self) -> List<Read> {
-  claim within_limits(result, @profile)
-
-  @reads.take()
-}
-
 // Begins a read at each piece that `starts_read` marks, and wherever the last one is full, even in
 // the middle of a piece. The pieces are in file order, and don't overlap.
 pub fn Layout.pack(edit self, pieces: [Range], starts_read: [Bool]) {
   require starts_read.size == pieces.size
+  proved require are_next_pieces(pieces, @end(), @ranges) and starts_read[0]
+  claim @continues(old self) and @reads.size > old @reads.size
+  claim @reads[old @reads.size].offset == pieces[0].offset
+    and @end() == pieces[pieces.size - 1].end()
 
   for index, piece in pieces {
+    invariant @continues(old self)
+    invariant if index == 0 {
+      @reads == old @reads
+    } else {
+      @reads.size > old @reads.size
+        and @reads[old @reads.size].offset == pieces[0].offset
+        and @end() == pieces[index - 1].end()
+    }
+
     var packed = if starts_read[index] { 0 } else { @extend_last_read(piece) }
     while packed < piece.size {
       decreases piece.size - packed
+      invariant @continues(old self) and 0 <= packed <= piece.size
+      invariant if packed == 0 {
+        is_unwanted(@end(), piece.offset, @ranges)
+      } else {
+        @end() == piece.offset + packed
+      }
 
-      offset = piece.offset + packed
-      size = min(piece.size - packed, @profile.max_read_size)
-      @reads.push(Read { offset, size, first_segment: @segments.size, segment_count: 1 })
+      invariant if index == 0 and packed == 0 {
+        @reads == old @reads
+      } else {
+        @reads.size > old @reads.size and @reads[old @reads.size].offset == pieces[0].offset
+      }
 
-      @segments.push(Segment { offset, size, target: :buffer(piece.buffer, piece.at + packed) })
-
-      packed += size
+      packed += @begin_read(Range {
+        ..piece,
+        offset: piece.offset + packed,
+        size: piece.size - packed,
+        at: piece.at + packed,
+      })
     }
   }
+}
+
+// Adds a read with as many of a piece's bytes as fit, and returns how many that is.
+inline fn Layout.begin_read(edit self, piece: Range) -> Size {
+  proved require is_next_piece(piece, @end(), @ranges)
+  claim result == min(piece.size, @profile.max_read_size) and @continues(old self)
+  claim @reads
+    == old @reads + [
+      Read {
+        offset: piece.offset,
+        size: result,
+        first_segment: old @segments.size,
+        segment_count: 1,
+      },
+    ]
+
+  size = min(piece.size, @profile.max_read_size)
+  @reads.push(Read { offset: piece.offset, size, first_segment: @segments.size, segment_count: 1 })
+  @segments.push(Segment { offset: piece.offset, size, target: :buffer(piece.buffer, piece.at) })
+  size
 }
 
 // Adds the gap before a piece to the last read, with as many of the piece's bytes as fit, and
 // returns how many that is. If none fit, it leaves the gap out too.
 fn Layout.extend_last_read(edit self, piece: Range) -> Size {
+  proved require is_next_piece(piece, @end(), @ranges)
+  claim @has_job_of(old self) and (old @segments).is_prefix_of(@segments) and result <= piece.size
+  claim if result == 0 {
+    @reads == old @reads
+  } else {
+    last = @reads.size - 1
+    @reads.size == old @reads.size
+      and last >= 0
+      and @reads[..last] == (old @reads)[..last]
+      and @reads[last].offset == (old @reads)[last].offset
+      and @end() == piece.offset + result
+  }
+
   edit last = @reads.last() else return 0
   gap: Size = piece.offset - last.end()
   size = min(piece.size, @profile.max_read_size - last.size - gap)
@@ -120,6 +308,16 @@ fn Layout.extend_last_read(edit self, piece: Range) -> Size {
   }
 
   @segments.push(Segment { offset: piece.offset, size, target: :buffer(piece.buffer, piece.at) })
+  proof one_more_piece(
+    (old @segments)[last.first_segment..],
+    @segments[last.first_segment..],
+    last.offset,
+    last.end(),
+    piece,
+    size,
+    @ranges,
+    @profile,
+  )
   last.size += gap + size
   last.segment_count = segment_count
   size

@@ -6,16 +6,27 @@ const three_pieces = [
 ]
 
 fn empty_layout(max_read_size: Int, max_segments: Int) -> Layout {
-  Layout(Profile { request_cost: 0, byte_cost: 0, max_read_size, max_segments }, 3)
+  Layout(
+    Profile { request_cost: 0, byte_cost: 0, max_read_size, max_segments },
+    3,
+    proof_only(three_pieces),
+    proof_only(0),
+  )
 }
 
 test "one read is added for all the pieces only if it fits" {
   (max_read_size, max_segments, fits) =
     each((11, 4, true), (10, 4, false), (11, 3, false), (11, 2, false))
   var layout = empty_layout(max_read_size, max_segments)
-  expect layout.add_read(3, index => three_pieces[index]) == fits
-  expect layout
-    == if fits { packed(11, 4, [false; 3]) } else { empty_layout(max_read_size, max_segments) }
+  expect layout.add_read(3, index => three_pieces[index], proof_only(three_pieces)) == fits
+  expected = if fits {
+    packed(11, 4, [false; 3])
+  } else {
+    empty_layout(max_read_size, max_segments)
+  }
+
+  expect layout.reads == expected.reads and layout.segments == expected.segments
+  expect layout.longest_gap == expected.longest_gap and layout.profile == expected.profile
 }
 
 fn packed(max_read_size: Int, max_segments: Int, starts_read: [Bool]) -> Layout {

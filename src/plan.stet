@@ -1,9 +1,13 @@
 // Turns a caller's ranges into a plan. Nothing here touches a store or a buffer.
+part proofs/plan
+
 import parallel
-import ./layout { Read, Segment }
+import ./layout { Read, Segment, hold_exactly, miss_nothing, reach }
 import ./ordering { KeySpan, sorted_indexes }
 import ./profile { Limit, Profile }
-import ./ranges { Range, find_clash, has_no_clash, is_file_order, ranges_per_batch }
+import ./ranges {
+  Range, find_clash, has_no_clash, is_file_order, is_stretch, is_unwanted, ranges_per_batch,
+}
 import ./section { Section }
 import ./summary { Summary }
 
@@ -33,8 +37,25 @@ pub type Plan {
   internal readonly sections: List<Section>,
 } where cost <= separate_cost
   claim layout.within_limits(@reads, @profile)
+  claim miss_nothing(@reads, 0, @ranges) and is_unwanted(reach(@reads, 0), Size.largest(), @ranges)
+  claim divide_reads(@sections, @reads, @ranges, @profile)
   claim has_no_clash(@ranges)
-  claim is_file_order(@order, @ranges)
+
+// Each read belongs to one of the sections, which come in the same order.
+pub spec fn divide_reads(
+  sections: [Section],
+  reads: [Read],
+  ranges: [Range],
+  profile: Profile,
+) -> Bool {
+  reads.size == (if sections.size == 0 { 0 } else { sections[sections.size - 1].end_read() })
+    and every k, section in sections {
+      section.layout.ranges == ranges
+        and section.layout.profile == profile
+        and section.is_part_of(reads)
+        and section.first_read == if k == 0 { 0 } else { sections[k - 1].end_read() }
+    }
+}
 
 // Plans the reads for ranges that may be in any order, and may overlap, repeat or be empty.
 pub fn Plan.new(take ranges: List<Range>, profile: Profile) -> Plan fails PlanError {
@@ -56,27 +77,77 @@ fn plan_in_batches(take ranges: List<Range>, profile: Profile, batch_size: Limit
   separate_cost = cost_separately(ranges, summary, profile) else fail :cost_overflow
   order = file_order(ranges, summary, batch_size)
   bounds = section_bounds(ranges, order, summary.longest, profile.wide_gap(), batch_size)
+  cuts: ProofOnly<List<Size>> = proof_only(cuts_at(bounds, order, ranges))
+  prove every k in 0..bounds.size - 1 {
+    is_stretch(order[..bounds[k + 1]][bounds[k]..], cuts[k], cuts[k + 1], ranges)
+  } by {
+    section_is_stretch(bounds, k, order, ranges)
+  }
+
   var sections = parallel.filled_by(
     bounds.size - 1,
-    index => Section(ranges, order[..bounds[index + 1]], bounds[index], profile),
+    index => Section(
+      ranges,
+      order[..bounds[index + 1]],
+      bounds[index],
+      profile,
+      cut(cuts, index),
+      cut(cuts, index + 1),
+    ),
   )
-  var reads = List<Read>(), scratch_size: Size = 0
-  reads.reserve_exact(sections.sum(section => section.layout.reads.size))
-  for edit section in sections {
-    section.move_reads_to(edit reads, profile)
-    scratch_size = max(scratch_size, section.layout.longest_gap)
-  }
+
+  reads = join_reads(edit sections, proof_only(ranges), cuts, proof_only(profile))
+  var scratch_size: Size = 0
+  for section in sections { scratch_size = max(scratch_size, section.layout.longest_gap) }
 
   cost = Int(profile.cost(reads.size, reads.sum(request => request.size)))
   Plan { ranges, profile, reads, scratch_size, cost, separate_cost, summary, order, sections }
 }
 
+// Lists all the sections' reads. Section k is for the bytes at `cuts[k]..cuts[k + 1]`.
+fn join_reads(
+  edit sections: [Section],
+  ranges: ProofOnly<List<Range>>,
+  cuts: ProofOnly<List<Size>>,
+  profile: ProofOnly<Profile>,
+) -> List<Read> {
+  proved require cuts.size == sections.size + 1 and cuts[0] == 0
+  proved require every k, section in sections {
+    section.plans(ranges, cuts[k], profile)
+      and is_unwanted(section.layout.end(), cuts[k + 1], ranges)
+  }
+
+  claim layout.within_limits(result, profile) and divide_reads(sections, result, ranges, profile)
+  claim miss_nothing(result, 0, ranges)
+    and is_unwanted(reach(result, 0), cuts[sections.size], ranges)
+
+  var reads = List<Read>()
+  reads.reserve_exact(sections.sum(section => section.layout.reads.size))
+  for k in 0..sections.size {
+    invariant every later in k..sections.size { identical(sections[later], (old sections)[later]) }
+    invariant layout.within_limits(reads, profile)
+      and divide_reads(sections[..k], reads, ranges, profile)
+    invariant miss_nothing(reads, 0, ranges) and is_unwanted(reach(reads, 0), cuts[k], ranges)
+
+    spec earlier = reads
+    sections[k].add_reads_to(edit reads)
+    proof one_more_section(earlier, reads, sections[k], cuts[k + 1])
+  }
+
+  reads
+}
+
 // Where the bytes of `reads[read_index]` land, in order.
 pub fn Plan.scatter_list(self, read_index: Size) -> [Segment] {
   require read_index < @reads.size
-  claim 1 <= result.size <= @profile.max_segments
+  claim result.size == @reads[read_index].segment_count <= @profile.max_segments
+  claim hold_exactly(result, @reads[read_index].offset, @reads[read_index].end())
+  claim result.sum(segment => segment.size) == @reads[read_index].size <= @profile.max_read_size
 
-  @section_of(read_index).scatter_list(@reads[read_index])
+  request = @reads[read_index]
+  segments = @section_of(read_index).scatter_list(request)
+  proof layout.sizes_add_up(segments, request.offset, request.end())
+  segments
 }
 
 // The indexes of the ranges that want bytes from `reads[read_index]`, in order of their offsets.
@@ -87,6 +158,9 @@ pub fn Plan.ranges_served_by(self, read_index: Size) -> [Size] {
 }
 
 internal fn Plan.section_of(self, read_index: Size) -> read Section {
+  claim if read_index < @reads.size { result.first_read <= read_index < result.end_read() }
+  claim any section in @sections { identical(section, result) }
+
   @sections[@sections.partition_point(section => section.first_read <= read_index) - 1]
 }
 
@@ -98,8 +172,13 @@ fn section_bounds(
   wide_gap: Limit,
   batch_size: Limit,
 ) -> List<Size> {
+  proved require is_file_order(order, ranges) and every range in ranges { range.size <= longest }
+  claim are_bounds(result, order, ranges)
+
   var bounds: List<Size> = [0], at = batch_size
   while at + batch_size / 2 < order.size {
+    invariant are_bounds(bounds + [order.size], order, ranges) and bounds[bounds.size - 1] < at
+
     if ranges[order[at]].offset - ranges[order[at - 1]].offset - longest >= wide_gap {
       bounds.push(at)
       at += batch_size

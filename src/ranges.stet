@@ -22,6 +22,18 @@ pub spec fn is_by_offset(indexes: [Size], ranges: [Range]) -> Bool {
     }
 }
 
+// `indexes` has all the ranges that want bytes at `start..end`, by offset, and they want no others.
+pub spec fn is_stretch(indexes: [Size], start: Int, end: Int, ranges: [Range]) -> Bool {
+  start <= end
+    and is_by_offset(indexes, ranges)
+    and (every index in indexes { start <= ranges[index].offset and ranges[index].end() <= end })
+    and every index, range in ranges { not range.overlaps(start, end) or indexes.has(index) }
+}
+
+pub spec fn ranges_at(indexes: [Size], ranges: [Range]) -> [Range] {
+  indexes.map(index => ranges.get(index) else Range { offset: 0, size: 0 })
+}
+
 // `order` has the index of every range that isn't empty, by offset.
 pub spec fn is_file_order(order: [Size], ranges: [Range]) -> Bool {
   is_by_offset(order, ranges)
@@ -36,6 +48,11 @@ pub spec fn Range.overlaps(self, start: Int, end: Int) -> Bool {
 // The range wants the byte at `offset` in the file, and wants it in `buffers[buffer][at]`.
 pub spec fn Range.sends(self, offset: Int, buffer: Int, at: Int) -> Bool {
   @offset <= offset < @end() and buffer == @buffer and at - @at == offset - @offset
+}
+
+// No range wants any of the bytes at `start..end` in the file.
+pub spec fn is_unwanted(start: Int, end: Int, ranges: [Range]) -> Bool {
+  start <= end and every range in ranges { not range.overlaps(start, end) }
 }
 
 // The two ranges send different bytes of the file to one place.

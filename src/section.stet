@@ -1,11 +1,13 @@
 // Plans the reads for a stretch of the file, one cluster of ranges at a time. A section begins and
 // ends at gaps that no read would cross, so each can be planned on a core of its own.
+part proofs/section
+
 import ./copying { SharedBytes }
-import ./cover
+import ./cover { are_pieces_of }
 import ./gaps
-import ./layout { Layout, Read, Segment }
+import ./layout { Layout, Read, Segment, are_next_pieces }
 import ./profile { Limit, Profile }
-import ./ranges { Range, is_by_offset }
+import ./ranges { Range, is_by_offset, is_stretch, is_unwanted, ranges_at }
 
 // Its methods number the reads from `first_read`, and the segments from `first_segment`.
 pub type Section {
@@ -28,20 +30,32 @@ type ReadKind = direct | continuing | other
 
 // Plans the ranges in `order[first..]`, which has the indexes of some that aren't empty, sorted by
 // offset.
-pub fn Section.new(ranges: [Range], order: [Size], first: Size, profile: Profile) -> Section {
-  proved require is_by_offset(order, ranges)
+pub fn Section.new(
+  ranges: [Range],
+  order: [Size],
+  first: Size,
+  profile: Profile,
+  low: ProofOnly<Size>,
+  high: ProofOnly<Size>,
+) -> Section {
+  proved require first <= order.size and is_stretch(order[first..], low, high, ranges)
+  claim result.plans(ranges, low, profile) and is_unwanted(result.layout.end(), high, ranges)
 
-  var section = Section { layout: Layout(profile, order.size - first) }
+  var section = Section { layout: Layout(profile, order.size - first, proof_only(ranges), low) }
   var pieces = List<Range>(), start = first
   wide_gap = profile.wide_gap()
   while start < order.size {
-    start = section.add_direct_reads(ranges, order, start, wide_gap)
+    invariant section.plans(ranges, low, profile)
+    invariant start <= order.size and is_stretch(order[start..], section.layout.end(), high, ranges)
+
+    start = section.add_direct_reads(ranges, order, start, wide_gap, high)
     if start == order.size { break }
 
     cluster = cover.first_cluster(ranges, order[start..], wide_gap, edit pieces)
     end = start + cluster.range_count
+    proof split_off_cluster(order, start, end, pieces, section.layout.end(), high, ranges)
     first_read = section.deliveries.size
-    if section.add_only_read(pieces.size, index => pieces[index]) {
+    if section.add_only_read(pieces.size, index => pieces[index], proof_only(pieces)) {
       section.add_delivery(:direct, start, end)
     } else {
       section.layout.pack(pieces, gaps.choose_run_starts(pieces, profile))
@@ -55,6 +69,10 @@ pub fn Section.new(ranges: [Range], order: [Size], first: Size, profile: Profile
   section
 }
 
+pub spec fn Section.plans(self, ranges: [Range], start: Int, profile: Profile) -> Bool {
+  @layout.ranges == ranges and @layout.start == start and @layout.profile == profile
+}
+
 // Plans clusters from `order[first]` on, for as long as each is one direct read, as most are under
 // a line. Their ranges are their pieces. Returns where it stopped.
 fn Section.add_direct_reads(
@@ -62,12 +80,25 @@ fn Section.add_direct_reads(
   ranges: [Range],
   order: [Size],
   first: Size,
-  wide_gap: Int,
+  wide_gap: Limit,
+  high: ProofOnly<Size>,
 ) -> Size {
+  proved require @layout.ranges == ranges
+  proved require first <= order.size and is_stretch(order[first..], @layout.end(), high, ranges)
+  claim @layout.continues(old @layout)
+  claim first <= result <= order.size and is_stretch(order[result..], @layout.end(), high, ranges)
+
   var start = first
   while start < order.size {
+    invariant @layout.continues(old @layout)
+    invariant first <= start <= order.size
+      and is_stretch(order[start..], @layout.end(), high, ranges)
+
     var next = start + 1, end = ranges[order[start]].end()
     while next < order.size {
+      invariant start < next <= order.size and end == ranges[order[next - 1]].end()
+      invariant are_apart(order[start..next], ranges)
+
       range = ranges[order[next]]
       if range.offset - end >= wide_gap { break }
       if range.offset < end or next - start >= @layout.profile.max_segments { return start }
@@ -76,7 +107,24 @@ fn Section.add_direct_reads(
     }
 
     cluster = order[start..next]
-    if not @add_only_read(cluster.size, index => ranges[cluster[index]]) { return start }
+    proof whole_ranges_are_pieces(cluster, ranges)
+    proof split_off_cluster(
+      order,
+      start,
+      next,
+      ranges_at(cluster, ranges),
+      @layout.end(),
+      high,
+      ranges,
+    )
+    if not @add_only_read(
+      cluster.size,
+      index => ranges[cluster[index]],
+      proof_only(ranges_at(cluster, ranges)),
+    ) {
+      return start
+    }
+
     @add_delivery(:direct, start, next)
     start = next
   }
@@ -88,10 +136,11 @@ fn Section.add_direct_reads(
 // costs less than a request, unless requests are free.
 inline fn Section.add_only_read(
   edit self,
-  piece_count: Limit,
+  piece_count: Size,
   piece_at: pure fn(Size) -> Range,
+  pieces: ProofOnly<List<Range>>,
 ) -> Bool {
-  @layout.profile.request_cost > 0 and @layout.add_read(piece_count, piece_at)
+  @layout.profile.request_cost > 0 and @layout.add_read(piece_count, piece_at, pieces)
 }
 
 fn Section.add_delivery(edit self, kind: ReadKind, start: Size, end: Size) {
@@ -137,20 +186,36 @@ fn Section.list_copies(edit self, first_read: Size, ranges: [Range], order: [Siz
   @copies = copies
 }
 
-// Moves its reads to the end of a plan's, and takes its numbering from there.
-pub fn Section.move_reads_to(edit self, edit reads: List<Read>, profile: Profile) {
-  require profile == @layout.profile
-  claim if layout.within_limits(old reads, profile) { layout.within_limits(reads, profile) }
+// Adds its reads to the end of a plan's, and takes its numbering from there.
+pub fn Section.add_reads_to(edit self, edit reads: List<Read>) {
+  claim identical(self, Section {
+    ..old self,
+    first_read: old reads.size,
+    first_segment: @first_segment,
+  })
+
+  claim (old reads).is_prefix_of(reads) and reads.size == @end_read() and @is_part_of(reads)
 
   @first_read = reads.size
   if reads.last() is some(last) { @first_segment = last.first_segment + last.segment_count }
-  for request in @layout.take_reads() {
+  for request in @layout.reads {
     reads.push(Read { ..request, first_segment: @first_segment + request.first_segment })
   }
 }
 
+// A plan's reads include its own, with their new numbers.
+pub spec fn Section.is_part_of(self, reads: [Read]) -> Bool {
+  @end_read() <= reads.size and every j in @first_read..@end_read() {
+    own = @layout.reads[j - @first_read]
+    reads[j].offset == own.offset
+      and reads[j].size == own.size
+      and reads[j].segment_count == own.segment_count
+      and reads[j].first_segment == @first_segment + own.first_segment
+  }
+}
+
 // The index just past its last read.
-pub fn Section.end_read(self) -> Int { @first_read + @deliveries.size }
+pub fn Section.end_read(self) -> Int { @first_read + @layout.reads.size }
 
 pub fn Section.scatter_list(self, request: Read) -> [Segment] {
   from self

@@ -1,0 +1,60 @@
+// Why a scatter list stays right as it grows, and what follows from that.
+part of layout
+
+proof fn pieces_rise(pieces: [Range], offset: Int, ranges: [Range]) {
+  require are_next_pieces(pieces, offset, ranges)
+  claim every j in 0..pieces.size {
+    every i in 0..j { pieces[i].end() <= pieces[j].offset }
+  }
+}
+
+// `after` is `before`, with any gap from `end` to the piece, and then `size` of the piece's bytes.
+proof fn one_more_piece(
+  before: [Segment],
+  after: [Segment],
+  start: Int,
+  end: Size,
+  piece: Range,
+  size: Size,
+  ranges: [Range],
+  profile: Profile,
+) {
+  require if before.size == 0 {
+    start == end and end == piece.offset
+  } else {
+    is_scatter_list(before, start, end, ranges, profile)
+  }
+
+  require is_unwanted(end, piece.offset, ranges), any range in ranges { is_tail(piece, range) }
+  require size >= 1, piece.offset + size == min(piece.end(), start + profile.max_read_size)
+  require before.is_prefix_of(after), after.size == before.size + 1 + Int(piece.offset > end)
+  require piece.offset == end
+    or after[before.size] == Segment { offset: end, size: piece.offset - end, target: :scratch }
+  require after[after.size - 1]
+    == Segment { offset: piece.offset, size, target: :buffer(piece.buffer, piece.at) }
+  claim is_scatter_list(after, start, piece.offset + size, ranges, profile)
+}
+
+pub proof fn sizes_add_up(segments: [Segment], start: Int, end: Int) {
+  require hold_exactly(segments, start, end)
+  claim segments.sum(segment => segment.size) == end - start
+
+  last = segments.size - 1
+  if last > 0 { sizes_add_up(segments[..last], start, segments[last].offset) }
+}
+
+pub proof fn reads_rise(reads: [Read], start: Int, ranges: [Range]) {
+  require miss_nothing(reads, start, ranges)
+  claim every j in 0..reads.size {
+    start <= reads[j].offset and every i in 0..j { reads[i].end() <= reads[j].offset }
+  }
+}
+
+pub proof fn some_read_has(offset: Int, range: Range, reads: [Read], ranges: [Range]) {
+  require miss_nothing(reads, 0, ranges), ranges.has(range)
+  require range.offset <= offset < min(range.end(), reach(reads, 0))
+  claim any request in reads { request.offset <= offset < request.end() }
+
+  last = reads.size - 1
+  if offset < reads[last].offset { some_read_has(offset, range, reads[..last], ranges) }
+}
