@@ -1,6 +1,6 @@
 // Copies bytes that several ranges want, from where they landed to their other destinations.
 import ./layout { Segment }
-import ./ranges { Range }
+import ./ranges { Range, is_by_offset }
 
 pub data SharedBytes { source: Size, from: Size, target: Size, to: Size, size: Size }
 
@@ -10,6 +10,44 @@ const copies_ahead = 8
 const prefetch_size = 384
 const cache_line_size = 64
 
+// The copy takes the bytes that a range wants from a segment, and puts them where it wants them.
+pub spec fn is_share(bytes: SharedBytes, segment: Segment, range: Range) -> Bool {
+  offset = max(segment.offset, range.offset)
+  segment.target is :buffer(index, at)
+    and bytes.source == index
+    and bytes.from - at == offset - segment.offset
+    and range.sends(offset, bytes.target, bytes.to)
+    and offset + bytes.size == min(segment.end(), range.end())
+}
+
+// Any bytes that the range wants from the segment either land where it wants them, or are copied
+// there.
+pub spec fn gets_share(range: Range, segment: Segment, copies: [SharedBytes]) -> Bool {
+  not range.overlaps(segment.offset, segment.end())
+    or (segment.target is :buffer(index, at)
+      and index == range.buffer
+      and at - range.at == segment.offset - range.offset)
+    or any bytes in copies { is_share(bytes, segment, range) }
+}
+
+// The copies give each range its share of each segment, and do nothing else.
+pub spec fn share_out(
+  copies: [SharedBytes],
+  segments: [Segment],
+  served: [Size],
+  ranges: [Range],
+) -> Bool {
+  (every index in served {
+    index < ranges.size and every segment in segments { gets_share(ranges[index], segment, copies) }
+  }) and every bytes in copies { is_needed(bytes, segments, ranges) }
+}
+
+pub spec fn is_needed(bytes: SharedBytes, segments: [Segment], ranges: [Range]) -> Bool {
+  any segment in segments {
+    any range in ranges { is_share(bytes, segment, range) }
+  }
+}
+
 // Adds the copies that give each of a read's ranges its share. `served` has their indexes, in order
 // of their offsets.
 pub fn list_copies(
@@ -18,11 +56,37 @@ pub fn list_copies(
   ranges: [Range],
   edit copies: List<SharedBytes>,
 ) {
+  proved require is_by_offset(served, ranges) and segments.size >= 1
+  spec read_start = segments[0].offset
+  spec read_end = segments[segments.size - 1].end()
+  proved require layout.hold_exactly(segments, read_start, read_end)
+  proved require every index in served { ranges[index].overlaps(read_start, read_end) }
+  claim (old copies).is_prefix_of(copies)
+    and share_out(copies[old copies.size..], segments, served, ranges)
+
+  proof layout.segments_are_in_order(segments, read_start, read_end)
+  spec start = copies.size
   var first = 0
-  for index in served {
+  for done, index in served {
+    invariant (old copies).is_prefix_of(copies)
+      and share_out(copies[start..], segments, served[..done], ranges)
+    invariant first <= segments.size and every k in 0..first {
+      done > 0 and segments[k].end() <= ranges[served[done - 1]].offset
+    }
+
     range = ranges[index]
-    while segments[first].offset + segments[first].size <= range.offset { first += 1 }
-    for segment in segments[first..] {
+    while segments[first].offset + segments[first].size <= range.offset {
+      invariant first <= segments.size and every k in 0..first { segments[k].end() <= range.offset }
+
+      first += 1
+    }
+
+    for at, segment in segments[first..] {
+      invariant (old copies).is_prefix_of(copies)
+        and share_out(copies[start..], segments, served[..done], ranges)
+      invariant at == 0 or segments[first + at - 1].end() < range.end()
+      invariant every k in 0..first + at { gets_share(range, segments[k], copies[start..]) }
+
       :buffer(source, source_at) = segment.target else panic("no range overlaps a gap")
       offset = max(segment.offset, range.offset)
       end = min(segment.offset + segment.size, range.end())

@@ -76,6 +76,12 @@ pub spec fn hold_exactly(segments: [Segment], start: Int, end: Int) -> Bool {
     and every k in 1..segments.size { segments[k - 1].end() == segments[k].offset }
 }
 
+pub spec fn segments_rise(segments: [Segment]) -> Bool {
+  every j in 0..segments.size {
+    every i in 0..j { segments[i].end() <= segments[j].offset }
+  }
+}
+
 // Each segment is either a whole gap, or goes where some range wants it. That kind lasts until the
 // range ends, or the read is full.
 pub spec fn is_scatter_list(

@@ -1,12 +1,12 @@
 // Turns a caller's ranges into a plan. Nothing here touches a store or a buffer.
 part proofs/plan
 
-import parallel
 import ./layout { Read, Segment, hold_exactly, miss_nothing, reach }
 import ./ordering { KeySpan, sorted_indexes }
 import ./profile { Limit, Profile }
 import ./ranges {
-  Range, find_clash, has_no_clash, is_file_order, is_stretch, is_unwanted, ranges_per_batch,
+  Range, are_wanting, find_clash, has_no_clash, is_file_order, is_stretch, is_unwanted,
+  ranges_per_batch,
 }
 import ./section { Section }
 import ./summary { Summary }
@@ -39,6 +39,7 @@ pub type Plan {
   claim layout.within_limits(@reads, @profile)
   claim miss_nothing(@reads, 0, @ranges) and is_unwanted(reach(@reads, 0), Size.largest(), @ranges)
   claim divide_reads(@sections, @reads, @ranges, @profile)
+  claim every section in @sections { section.is_complete() and section.order.is_prefix_of(@order) }
   claim has_no_clash(@ranges)
 
 // Each read belongs to one of the sections, which come in the same order.
@@ -78,30 +79,43 @@ fn plan_in_batches(take ranges: List<Range>, profile: Profile, batch_size: Limit
   order = file_order(ranges, summary, batch_size)
   bounds = section_bounds(ranges, order, summary.longest, profile.wide_gap(), batch_size)
   cuts: ProofOnly<List<Size>> = proof_only(cuts_at(bounds, order, ranges))
-  prove every k in 0..bounds.size - 1 {
-    is_stretch(order[..bounds[k + 1]][bounds[k]..], cuts[k], cuts[k + 1], ranges)
-  } by {
-    section_is_stretch(bounds, k, order, ranges)
-  }
-
-  var sections = parallel.filled_by(
-    bounds.size - 1,
-    index => Section(
-      ranges,
-      order[..bounds[index + 1]],
-      bounds[index],
-      profile,
-      cut(cuts, index),
-      cut(cuts, index + 1),
-    ),
-  )
-
+  var sections = plan_sections(ranges, order, bounds, profile, cuts)
   reads = join_reads(edit sections, proof_only(ranges), cuts, proof_only(profile))
   var scratch_size: Size = 0
   for section in sections { scratch_size = max(scratch_size, section.layout.longest_gap) }
 
   cost = Int(profile.cost(reads.size, reads.sum(request => request.size)))
   Plan { ranges, profile, reads, scratch_size, cost, separate_cost, summary, order, sections }
+}
+
+// Plans the ranges at each `order[bounds[k]..bounds[k + 1]]`, on all cores.
+fn plan_sections(
+  ranges: [Range],
+  order: [Size],
+  bounds: [Size],
+  profile: Profile,
+  cuts: ProofOnly<List<Size>>,
+) -> List<Section> {
+  proved require is_file_order(order, ranges)
+    and are_bounds(bounds, order, ranges)
+    and cuts == cuts_at(bounds, order, ranges)
+  claim result.size == bounds.size - 1
+  claim every k, section in result {
+    is_planned(section, ranges, order, cuts[k], cuts[k + 1], profile)
+  }
+
+  var sections = List.filled(bounds.size - 1, Section.empty(profile))
+  sections.parallel_each((k, edit section) => {
+    invariant every done in 0..k {
+      is_planned(sections[done], ranges, order, cuts[done], cuts[done + 1], profile)
+    }
+
+    proof section_is_stretch(bounds, k, order, ranges)
+    section =
+      Section(ranges, order[..bounds[k + 1]], bounds[k], profile, cut(cuts, k), cut(cuts, k + 1))
+  })
+
+  sections
 }
 
 // Lists all the sections' reads. Section k is for the bytes at `cuts[k]..cuts[k + 1]`.
@@ -118,6 +132,11 @@ fn join_reads(
   }
 
   claim layout.within_limits(result, profile) and divide_reads(sections, result, ranges, profile)
+  claim every k, section in sections {
+    section.order == (old sections)[k].order
+      and section.is_complete() == (old sections)[k].is_complete()
+  }
+
   claim miss_nothing(result, 0, ranges)
     and is_unwanted(reach(result, 0), cuts[sections.size], ranges)
 
@@ -127,6 +146,11 @@ fn join_reads(
     invariant every later in k..sections.size { identical(sections[later], (old sections)[later]) }
     invariant layout.within_limits(reads, profile)
       and divide_reads(sections[..k], reads, ranges, profile)
+    invariant every done in 0..k {
+      sections[done].order == (old sections)[done].order
+        and sections[done].is_complete() == (old sections)[done].is_complete()
+    }
+
     invariant miss_nothing(reads, 0, ranges) and is_unwanted(reach(reads, 0), cuts[k], ranges)
 
     spec earlier = reads
@@ -153,6 +177,7 @@ pub fn Plan.scatter_list(self, read_index: Size) -> [Segment] {
 // The indexes of the ranges that want bytes from `reads[read_index]`, in order of their offsets.
 pub fn Plan.ranges_served_by(self, read_index: Size) -> [Size] {
   require read_index < @reads.size
+  claim are_wanting(result, @reads[read_index].offset, @reads[read_index].end(), @ranges)
 
   @section_of(read_index).ranges_served_by(read_index, @order)
 }

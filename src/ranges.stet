@@ -26,8 +26,28 @@ pub spec fn is_by_offset(indexes: [Size], ranges: [Range]) -> Bool {
 pub spec fn is_stretch(indexes: [Size], start: Int, end: Int, ranges: [Range]) -> Bool {
   start <= end
     and is_by_offset(indexes, ranges)
-    and (every index in indexes { start <= ranges[index].offset and ranges[index].end() <= end })
+    and are_inside(indexes, start, end, ranges)
     and every index, range in ranges { not range.overlaps(start, end) or indexes.has(index) }
+}
+
+// `indexes` has just the ranges that want bytes at `start..end`, by offset.
+pub spec fn are_wanting(indexes: [Size], start: Int, end: Int, ranges: [Range]) -> Bool {
+  is_by_offset(indexes, ranges)
+    and (every index in indexes { ranges[index].overlaps(start, end) })
+    and every index, range in ranges { not range.overlaps(start, end) or indexes.has(index) }
+}
+
+// The ranges are in file order, and share no bytes.
+pub spec fn are_apart(indexes: [Size], ranges: [Range]) -> Bool {
+  (every index in indexes { index < ranges.size }) and every j in 0..indexes.size {
+    every i in 0..j { ranges[indexes[i]].end() <= ranges[indexes[j]].offset }
+  }
+}
+
+pub spec fn are_inside(indexes: [Size], start: Int, end: Int, ranges: [Range]) -> Bool {
+  every index in indexes {
+    index < ranges.size and start <= ranges[index].offset and ranges[index].end() <= end
+  }
 }
 
 pub spec fn ranges_at(indexes: [Size], ranges: [Range]) -> [Range] {

@@ -2,12 +2,14 @@
 // ends at gaps that no read would cross, so each can be planned on a core of its own.
 part proofs/section
 
-import ./copying { SharedBytes }
+import ./copying { SharedBytes, share_out }
 import ./cover { are_pieces_of }
 import ./gaps
-import ./layout { Layout, Read, Segment, are_next_pieces }
+import ./layout { Layout, Read, Segment, are_next_pieces, is_scatter_list, reach }
 import ./profile { Limit, Profile }
-import ./ranges { Range, is_by_offset, is_stretch, is_unwanted, ranges_at }
+import ./ranges {
+  Range, are_apart, are_inside, are_wanting, is_by_offset, is_stretch, is_unwanted, ranges_at,
+}
 
 // Its methods number the reads from `first_read`, and the segments from `first_segment`.
 pub type Section {
@@ -17,6 +19,46 @@ pub type Section {
   deliveries: List<Delivery> = [],  // There's one for each read.
   listed: List<Size> = [],
   copies: List<SharedBytes> = [],
+  pub readonly order: ProofOnly<List<Size>>,  // This is the file order, up to the section's end.
+}
+  claim @layout.ranges.size <= Size.largest()
+  claim @deliveries.size <= @layout.reads.size
+    and copies_start(@deliveries, @deliveries.size) == @copies.size
+  claim every j, delivery in @deliveries {
+    request = @layout.reads[j]
+    indexes = if delivery.kind is :continuing { @listed[..] } else { @order[..] }
+    delivery.start <= delivery.end <= indexes.size
+      and copies_start(@deliveries, j) <= delivery.copies_end <= @copies.size
+      and is_delivered(
+        request,
+        @layout.segments[request.first_segment..request.segments_end()],
+        indexes[delivery.start..delivery.end],
+        @copies[copies_start(@deliveries, j)..delivery.copies_end],
+        delivery.kind is :direct,
+        @layout.ranges,
+      )
+  }
+
+// `served` has just the ranges that want a read's bytes, and its segments and copies give them
+// those.
+pub spec fn is_delivered(
+  request: Read,
+  segments: [Segment],
+  served: [Size],
+  copies: [SharedBytes],
+  is_direct: Bool,
+  ranges: [Range],
+) -> Bool {
+  opaque
+
+  are_wanting(served, request.offset, request.end(), ranges)
+    and share_out(copies, segments, served, ranges)
+    and (not is_direct
+      or (are_apart(served, ranges) and are_inside(served, request.offset, request.end(), ranges)))
+}
+
+spec fn copies_start(deliveries: [Delivery], j: Int) -> Int {
+  if deliveries.get(j - 1) is some(earlier) { earlier.copies_end } else { 0 }
 }
 
 // Says that a read has bytes for the ranges at `start..end` in the file order, or in `listed`. Its
@@ -27,6 +69,10 @@ data Delivery { kind: ReadKind, start: Size, end: Size, copies_end: Size }
 // - `continuing`: some of its ranges began in an earlier read. They needn't be neighbors in the
 //   file order, so all its ranges are in `listed`.
 type ReadKind = direct | continuing | other
+
+pub fn Section.empty(profile: Profile) -> Section {
+  Section { layout: Layout(profile, 0, proof_only([]), proof_only(0)), order: proof_only([]) }
+}
 
 // Plans the ranges in `order[first..]`, which has the indexes of some that aren't empty, sorted by
 // offset.
@@ -39,13 +85,20 @@ pub fn Section.new(
   high: ProofOnly<Size>,
 ) -> Section {
   proved require first <= order.size and is_stretch(order[first..], low, high, ranges)
+  claim result.order == order and result.is_complete()
   claim result.plans(ranges, low, profile) and is_unwanted(result.layout.end(), high, ranges)
 
-  var section = Section { layout: Layout(profile, order.size - first, proof_only(ranges), low) }
+  var section = Section {
+    layout: Layout(profile, order.size - first, proof_only(ranges), low),
+    order: proof_only(order),
+  }
+
   var pieces = List<Range>(), start = first
   wide_gap = profile.wide_gap()
   while start < order.size {
     invariant section.plans(ranges, low, profile)
+      and section.order == order
+      and section.is_complete()
     invariant start <= order.size and is_stretch(order[start..], section.layout.end(), high, ranges)
 
     start = section.add_direct_reads(ranges, order, start, wide_gap, high)
@@ -54,15 +107,25 @@ pub fn Section.new(
     cluster = cover.first_cluster(ranges, order[start..], wide_gap, edit pieces)
     end = start + cluster.range_count
     proof split_off_cluster(order, start, end, pieces, section.layout.end(), high, ranges)
-    first_read = section.deliveries.size
-    if section.add_only_read(pieces.size, index => pieces[index], proof_only(pieces)) {
-      section.add_delivery(:direct, start, end)
-    } else {
-      section.layout.pack(pieces, gaps.choose_run_starts(pieces, profile))
-      section.deliver_new_reads(ranges, order[..end], start)
+    has_shared_bytes = cluster.has_shared_bytes
+    prove has_shared_bytes or are_apart(order[start..end], ranges) by {
+      if not has_shared_bytes { pieces_are_apart(pieces, order[start..end], ranges) }
     }
 
-    if cluster.has_shared_bytes { section.list_copies(first_read, ranges, order) }
+    if section.add_only_read(pieces.size, index => pieces[index], proof_only(pieces)) {
+      section.add_delivery(
+        if has_shared_bytes { :other } else { :direct },
+        start,
+        end,
+        has_shared_bytes,
+        ranges,
+        order,
+      )
+    } else {
+      section.layout.pack(pieces, gaps.choose_run_starts(pieces, profile))
+      section.deliver_new_reads(ranges, order[..end], start, has_shared_bytes)
+    }
+
     start = end
   }
 
@@ -72,6 +135,9 @@ pub fn Section.new(
 pub spec fn Section.plans(self, ranges: [Range], start: Int, profile: Profile) -> Bool {
   @layout.ranges == ranges and @layout.start == start and @layout.profile == profile
 }
+
+// Each of its reads has a delivery.
+pub spec fn Section.is_complete(self) -> Bool { @deliveries.size == @layout.reads.size }
 
 // Plans clusters from `order[first]` on, for as long as each is one direct read, as most are under
 // a line. Their ranges are their pieces. Returns where it stopped.
@@ -83,14 +149,14 @@ fn Section.add_direct_reads(
   wide_gap: Limit,
   high: ProofOnly<Size>,
 ) -> Size {
-  proved require @layout.ranges == ranges
+  proved require @layout.ranges == ranges and @order == order and @is_complete()
   proved require first <= order.size and is_stretch(order[first..], @layout.end(), high, ranges)
-  claim @layout.continues(old @layout)
+  claim @layout.continues(old @layout) and @order == order and @is_complete()
   claim first <= result <= order.size and is_stretch(order[result..], @layout.end(), high, ranges)
 
   var start = first
   while start < order.size {
-    invariant @layout.continues(old @layout)
+    invariant @layout.continues(old @layout) and @order == order and @is_complete()
     invariant first <= start <= order.size
       and is_stretch(order[start..], @layout.end(), high, ranges)
 
@@ -125,7 +191,7 @@ fn Section.add_direct_reads(
       return start
     }
 
-    @add_delivery(:direct, start, next)
+    @add_delivery(:direct, start, next, false, ranges, order)
     start = next
   }
 
@@ -143,47 +209,113 @@ inline fn Section.add_only_read(
   @layout.profile.request_cost > 0 and @layout.add_read(piece_count, piece_at, pieces)
 }
 
-fn Section.add_delivery(edit self, kind: ReadKind, start: Size, end: Size) {
+// Says which ranges its next read serves, and lists that read's copies if they may share bytes.
+inline fn Section.add_delivery(
+  edit self,
+  kind: ReadKind,
+  start: Size,
+  end: Size,
+  has_shared_bytes: Bool,
+  ranges: [Range],
+  order: [Size],
+) {
+  proved require @layout.ranges == ranges
+    and order.is_prefix_of(@order)
+    and @deliveries.size < @layout.reads.size
+  proved require start <= end <= if kind is :continuing { @listed.size } else { order.size }
+  spec served = if kind is :continuing { (old @listed)[start..end] } else { order[start..end] }
+  spec request = (old @layout).reads[old @deliveries.size]
+  proved require are_wanting(served, request.offset, request.end(), ranges)
+    and (has_shared_bytes or are_apart(served, ranges))
+  proved require kind is not :direct
+    or (not has_shared_bytes and are_inside(served, request.offset, request.end(), ranges))
+  claim identical(self, Section { ..old self, deliveries: @deliveries, copies: @copies })
+  claim @deliveries.size == old @deliveries.size + 1
+
+  spec segments = @layout.segments[request.first_segment..request.segments_end()]
+  proof layout.segments_are_in_order(segments, request.offset, request.end())
+  if has_shared_bytes {
+    Read { first_segment, segment_count, .. } = @layout.reads[@deliveries.size]
+    copying.list_copies(
+      @layout.segments[first_segment..first_segment + segment_count],
+      if kind is :continuing { @listed[start..end] } else { order[start..end] },
+      ranges,
+      edit @copies,
+    )
+  } else {
+    proof no_copies_are_needed(segments, served, request, ranges, @layout.profile)
+  }
+
+  prove is_delivered(
+    request,
+    segments,
+    served,
+    @copies[old @copies.size..],
+    kind is :direct,
+    ranges,
+  )
   @deliveries.push(Delivery { kind, start, end, copies_end: @copies.size })
 }
 
 // Shares out the last cluster's ranges, which are `order[first..]`, among its reads.
-fn Section.deliver_new_reads(edit self, ranges: [Range], order: [Size], first: Size) {
+fn Section.deliver_new_reads(
+  edit self,
+  ranges: [Range],
+  order: [Size],
+  first: Size,
+  has_shared_bytes: Bool,
+) {
+  proved require @layout.ranges == ranges and order.is_prefix_of(@order) and first <= order.size
+  proved require is_stretch(
+    order[first..],
+    reach(@layout.reads[..@deliveries.size], @layout.start),
+    @layout.end(),
+    ranges,
+  )
+  proved require has_shared_bytes or are_apart(order[first..], ranges)
+  claim identical(@layout, old @layout) and @order == old @order and @is_complete()
+
+  proof layout.reads_rise(@layout.reads, @layout.start, ranges)
   var next = first, wanted_to: Size = 0
   for read_index in @deliveries.size..@layout.reads.size {
+    spec reached = reach(@layout.reads[..read_index], @layout.start)
+
+    invariant identical(@layout, old @layout)
+      and @order == old @order
+      and @deliveries.size == read_index
+    invariant first <= next <= order.size
+      and (read_index > old @deliveries.size or (next == first and wanted_to == 0))
+    invariant every k in first..next {
+      ranges[order[k]].offset < reached and ranges[order[k]].end() <= wanted_to
+    }
+
+    invariant every k in next..order.size { ranges[order[k]].offset >= reached }
+
     request = @layout.reads[read_index]
     is_continuing = wanted_to > request.offset
     start = next
     while next < order.size and ranges[order[next]].offset < request.end() {
+      invariant start <= next <= order.size
+        and (is_continuing or every k in first..start { ranges[order[k]].end() <= request.offset })
+      invariant every k in first..next {
+        ranges[order[k]].offset < request.end() and ranges[order[k]].end() <= wanted_to
+      }
+
       wanted_to = max(wanted_to, ranges[order[next]].end())
       next += 1
     }
 
     if is_continuing {
       first_listed = @listed.size
-      earlier = @ranges_served_by(read_index - 1, order)
+      earlier = @served_by(read_index - 1, order)
       @listed.append(earlier.filter(index => ranges[index].end() > request.offset))
       @listed.extend(order[start..next])
-      @add_delivery(:continuing, first_listed, @listed.size)
+      @add_delivery(:continuing, first_listed, @listed.size, has_shared_bytes, ranges, order)
     } else {
-      @add_delivery(if wanted_to > request.end() { :other } else { :direct }, start, next)
+      kind: ReadKind = if has_shared_bytes or wanted_to > request.end() { :other } else { :direct }
+      @add_delivery(kind, start, next, has_shared_bytes, ranges, order)
     }
   }
-}
-
-// Lists the copies for the reads from `first_read` on, whose ranges may share bytes.
-fn Section.list_copies(edit self, first_read: Size, ranges: [Range], order: [Size]) {
-  var copies = @copies.take()
-  for read_index in first_read..@deliveries.size {
-    segments = @scatter_list(@layout.reads[read_index])
-    copying.list_copies(segments, @ranges_served_by(read_index, order), ranges, edit copies)
-
-    edit delivery = @deliveries[read_index]
-    delivery.copies_end = copies.size
-    if delivery.kind is :direct { delivery.kind = :other }
-  }
-
-  @copies = copies
 }
 
 // Adds its reads to the end of a plan's, and takes its numbering from there.
@@ -225,7 +357,22 @@ pub fn Section.scatter_list(self, request: Read) -> [Segment] {
 
 // The indexes of the ranges that want bytes from a read. `order` is the plan's file order.
 pub fn Section.ranges_served_by(self, read_index: Size, order: [Size]) -> [Size] {
-  Delivery { kind, start, end, .. } = @deliveries[read_index - @first_read]
+  proved require @order.is_prefix_of(order)
+
+  @served_by(read_index - @first_read, order)
+}
+
+fn Section.served_by(self, own_index: Size, order: [Size]) -> [Size] {
+  proved require order.is_prefix_of(@order) or @order.is_prefix_of(order)
+  claim own_index < @deliveries.size
+    and are_wanting(
+      result,
+      @layout.reads[own_index].offset,
+      @layout.reads[own_index].end(),
+      @layout.ranges,
+    )
+
+  Delivery { kind, start, end, .. } = @deliveries[own_index]
   if kind is :continuing { @listed[start..end] } else { order[start..end] }
 }
 

@@ -58,3 +58,9 @@ pub proof fn some_read_has(offset: Int, range: Range, reads: [Read], ranges: [Ra
   last = reads.size - 1
   if offset < reads[last].offset { some_read_has(offset, range, reads[..last], ranges) }
 }
+
+pub proof fn segments_are_in_order(segments: [Segment], start: Int, end: Int) {
+  require hold_exactly(segments, start, end)
+  claim segments_rise(segments)
+  claim every segment in segments { start <= segment.offset and segment.end() <= end }
+}

@@ -57,3 +57,17 @@ proof fn one_more_section(earlier: [Read], reads: [Read], section: Section, end:
 }
 
 fn cut(cuts: ProofOnly<List<Size>>, k: Int) -> ProofOnly<Size> { proof_only(cuts.get(k) else 0) }
+
+spec fn is_planned(
+  section: Section,
+  ranges: [Range],
+  order: [Size],
+  low: Int,
+  high: Int,
+  profile: Profile,
+) -> Bool {
+  section.plans(ranges, low, profile)
+    and is_unwanted(section.layout.end(), high, ranges)
+    and section.is_complete()
+    and section.order.is_prefix_of(order)
+}

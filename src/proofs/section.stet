@@ -1,13 +1,6 @@
 // Why a section's clusters can be planned one at a time.
 part of section
 
-// The ranges are in file order, and share no bytes.
-spec fn are_apart(indexes: [Size], ranges: [Range]) -> Bool {
-  (every index in indexes { index < ranges.size }) and every j in 0..indexes.size {
-    every i in 0..j { ranges[indexes[i]].end() <= ranges[indexes[j]].offset }
-  }
-}
-
 proof fn whole_ranges_are_pieces(cluster: [Size], ranges: [Range]) {
   require cluster.size >= 1, is_by_offset(cluster, ranges), are_apart(cluster, ranges)
   claim are_pieces_of(ranges_at(cluster, ranges), cluster, ranges)
@@ -33,4 +26,28 @@ proof fn split_off_cluster(
   claim are_next_pieces(pieces, low, ranges)
   claim is_stretch(order[start..end], low, middle, ranges)
   claim is_stretch(order[end..], middle, high, ranges)
+}
+
+proof fn pieces_are_apart(pieces: [Range], cluster: [Size], ranges: [Range]) {
+  require are_pieces_of(pieces, cluster, ranges), pieces.size == cluster.size
+  require every k, piece in pieces { piece == ranges[cluster[k]] }
+  claim are_apart(cluster, ranges)
+
+  prove every j in 0..pieces.size {
+    every i in 0..j { pieces[i].end() <= pieces[j].offset }
+  }
+}
+
+proof fn no_copies_are_needed(
+  segments: [Segment],
+  served: [Size],
+  request: Read,
+  ranges: [Range],
+  profile: Profile,
+) {
+  require is_scatter_list(segments, request.offset, request.end(), ranges, profile)
+  require are_wanting(served, request.offset, request.end(), ranges), are_apart(served, ranges)
+  claim share_out([], segments, served, ranges)
+
+  layout.segments_are_in_order(segments, request.offset, request.end())
 }
