@@ -1,6 +1,10 @@
 // Copies bytes that several ranges want, from where they landed to their other destinations.
+part proofs/copying
+
+import ./contents { File, are_right, belong_at, have_arrived, only_changed_for }
 import ./layout { Segment }
-import ./ranges { Range, is_by_offset }
+import ./profile { Profile }
+import ./ranges { Range, are_wanting, has_no_clash, is_by_offset }
 
 pub data SharedBytes { source: Size, from: Size, target: Size, to: Size, size: Size }
 
@@ -101,19 +105,69 @@ pub fn list_copies(
   }
 }
 
-// Makes the first `count` of `copies`. The others are expected to follow soon.
-pub fn make_copies(copies: [SharedBytes], count: Size, edit buffers: [List<u8>]) {
-  for index, SharedBytes { source, from, target, to, size } in copies[..count] {
-    if copies.get(index + copies_ahead) is some(later) { prefetch(later, buffers) }
-    if source == target {
-      buffers[source].copy_items(from, to, size)
-    } else {
-      buffers.edit_two(
-        source,
-        target,
-        (landed, into) => into[to..to + size].copy_from(landed[from..from + size]),
-      )
+// Each segment's bytes are where its scatter list says.
+pub spec fn have_landed(
+  segments: [Segment],
+  buffers: [List<u8>],
+  ranges: [Range],
+  file: File,
+) -> Bool {
+  every segment in segments {
+    segment.target is not :buffer(index, at)
+      or are_right(segment.size, index, at, buffers, ranges, file)
+  }
+}
+
+// Makes the first `count` of `copies`, which are for a read with these `segments`. The others are
+// expected to follow soon.
+pub fn make_copies(
+  copies: [SharedBytes],
+  count: Size,
+  edit buffers: [List<u8>],
+  segments: ProofOnly<List<Segment>>,
+  ranges: ProofOnly<List<Range>>,
+) {
+  proved require count <= copies.size and segments.size >= 1 and has_no_clash(ranges)
+  spec start = segments[0].offset
+  spec end = segments[segments.size - 1].end()
+  proved require layout.hold_exactly(segments, start, end) and are_in_place(segments, ranges)
+  proved require every bytes in copies[..count] { is_needed(bytes, segments, ranges) }
+  claim only_changed_for(start, end, buffers, old buffers, ranges)
+  claim every file: File {
+    if have_landed(segments, old buffers, ranges, file) {
+      have_landed(segments, buffers, ranges, file)
+        and are_made(copies[..count], buffers, ranges, file)
     }
+  }
+
+  for index, bytes in copies[..count] {
+    invariant only_changed_for(start, end, buffers, old buffers, ranges)
+    invariant every file: File {
+      if have_landed(segments, old buffers, ranges, file) {
+        have_landed(segments, buffers, ranges, file)
+          and are_made(copies[..index], buffers, ranges, file)
+      }
+    }
+
+    if copies.get(index + copies_ahead) is some(later) { prefetch(later, buffers) }
+    spec earlier = buffers
+    make_copy(bytes, edit buffers)
+    proof copy_is_right(bytes, buffers, earlier, segments, start, end, ranges)
+  }
+}
+
+inline fn make_copy(bytes: SharedBytes, edit buffers: [List<u8>]) {
+  claim is_copied(bytes, buffers, old buffers)
+
+  SharedBytes { source, from, target, to, size } = bytes
+  if source == target {
+    buffers[source].copy_items(from, to, size)
+  } else {
+    buffers.edit_two(
+      source,
+      target,
+      (landed, into) => into[to..to + size].copy_from(landed[from..from + size]),
+    )
   }
 }
 

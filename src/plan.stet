@@ -182,9 +182,17 @@ pub fn Plan.ranges_served_by(self, read_index: Size) -> [Size] {
   @section_of(read_index).ranges_served_by(read_index, @order)
 }
 
+internal spec fn Plan.has_section(self, section: Section) -> Bool {
+  section.layout.ranges == @ranges
+    and section.layout.profile == @profile
+    and section.is_part_of(@reads)
+    and section.is_complete()
+    and section.order.is_prefix_of(@order)
+}
+
 internal fn Plan.section_of(self, read_index: Size) -> read Section {
   claim if read_index < @reads.size { result.first_read <= read_index < result.end_read() }
-  claim any section in @sections { identical(section, result) }
+  claim @has_section(result)
 
   @sections[@sections.partition_point(section => section.first_read <= read_index) - 1]
 }

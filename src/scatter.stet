@@ -13,6 +13,8 @@ pub inline fn scatter_read<E>(
   edit scratch: [u8],
   fill: fn(Size, edit [u8]) -> Int fails E,
 ) fails E | TransferError {
+  proved require plan.has_section(section) and section.has_read(read_index)
+
   request = plan.reads[read_index]
   if section.is_direct(read_index) {
     // Its ranges spell out its scatter list in half the memory, and reporting needs them anyway.

@@ -2,13 +2,15 @@
 // ends at gaps that no read would cross, so each can be planned on a core of its own.
 part proofs/section
 
-import ./copying { SharedBytes, share_out }
+import ./contents { File, have_arrived, only_changed_for }
+import ./copying { SharedBytes, have_landed, share_out }
 import ./cover { are_pieces_of }
 import ./gaps
 import ./layout { Layout, Read, Segment, are_next_pieces, is_scatter_list, reach }
 import ./profile { Limit, Profile }
 import ./ranges {
-  Range, are_apart, are_inside, are_wanting, is_by_offset, is_stretch, is_unwanted, ranges_at,
+  Range, are_apart, are_inside, are_wanting, has_no_clash, is_by_offset, is_stretch, is_unwanted,
+  ranges_at,
 }
 
 // Its methods number the reads from `first_read`, and the segments from `first_segment`.
@@ -21,7 +23,7 @@ pub type Section {
   copies: List<SharedBytes> = [],
   pub readonly order: ProofOnly<List<Size>>,  // This is the file order, up to the section's end.
 }
-  claim @layout.ranges.size <= Size.largest()
+  claim @layout.ranges.size <= Size.max_items()
   claim @deliveries.size <= @layout.reads.size
     and copies_start(@deliveries, @deliveries.size) == @copies.size
   claim every j, delivery in @deliveries {
@@ -346,6 +348,10 @@ pub spec fn Section.is_part_of(self, reads: [Read]) -> Bool {
   }
 }
 
+pub spec fn Section.has_read(self, read_index: Int) -> Bool {
+  @is_complete() and @first_read <= read_index < @end_read()
+}
+
 // The index just past its last read.
 pub fn Section.end_read(self) -> Int { @first_read + @layout.reads.size }
 
@@ -383,7 +389,52 @@ pub fn Section.is_direct(self, read_index: Size) -> Bool {
 
 // Copies a read's bytes from where they landed to the other destinations that want them.
 pub fn Section.copy_shared_bytes(self, read_index: Size, edit buffers: [List<u8>]) {
+  proved require @has_read(read_index) and has_no_clash(@layout.ranges)
+  spec request = @layout.reads[read_index - @first_read]
+  spec segments = @layout.segments[request.first_segment..request.segments_end()]
+  spec ranges = @layout.ranges
+  claim only_changed_for(request.offset, request.end(), buffers, old buffers, ranges)
+  claim every file: File {
+    if have_landed(segments, old buffers, ranges, file) {
+      have_arrived(request.offset, request.end(), buffers, ranges, file)
+    }
+  }
+
   at = read_index - @first_read
   first = if at == 0 { 0 } else { @deliveries[at - 1].copies_end }
-  copying.make_copies(@copies[first..], @deliveries[at].copies_end - first, edit buffers)
+  spec copies = @copies[first..@deliveries[at].copies_end]
+  spec delivery = @deliveries[at]
+  spec served = if delivery.kind is :continuing {
+    @listed[delivery.start..delivery.end]
+  } else {
+    @order[delivery.start..delivery.end]
+  }
+
+  proof copying.segments_are_in_place(
+    segments,
+    request.offset,
+    request.end(),
+    ranges,
+    @layout.profile,
+  )
+  prove share_out(copies, segments, served, ranges)
+    and are_wanting(served, request.offset, request.end(), ranges)
+  prove layout.hold_exactly(segments, request.offset, request.end())
+  prove @copies[first..][..copies.size] == copies
+  copying.make_copies(
+    @copies[first..],
+    @deliveries[at].copies_end - first,
+    edit buffers,
+    proof_only(segments),
+    proof_only(ranges),
+  )
+  proof copying.shares_are_everywhere(
+    copies,
+    segments,
+    served,
+    request.offset,
+    request.end(),
+    buffers,
+    ranges,
+  )
 }

@@ -64,3 +64,13 @@ pub proof fn segments_are_in_order(segments: [Segment], start: Int, end: Int) {
   claim segments_rise(segments)
   claim every segment in segments { start <= segment.offset and segment.end() <= end }
 }
+
+pub proof fn some_segment_has(offset: Int, segments: [Segment], start: Int, end: Int) {
+  require hold_exactly(segments, start, end), start <= offset < end
+  claim any segment in segments { segment.offset <= offset < segment.end() }
+
+  last = segments.size - 1
+  if offset < segments[last].offset {
+    some_segment_has(offset, segments[..last], start, segments[last].offset)
+  }
+}
