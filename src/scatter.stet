@@ -1,8 +1,26 @@
 // Puts one read's bytes in the caller's buffers.
-import ./layout { Segment }
+part proofs/scatter
+
+import ./contents { File, are_right, belong_at, have_arrived, only_changed_for }
+import ./copying { are_in_place, have_landed }
+import ./layout { Read, Segment, hold_exactly, is_scatter_list }
 import ./plan { Plan }
+import ./profile { Profile }
+import ./ranges { Range, are_apart, are_inside, are_wanting, has_no_clash }
 import ./section { Section }
 import ./transfer { TransferError }
+
+// Whenever the store has said that it filled a segment, the segment did hold this file's bytes.
+pub spec fn store_has(file: File) -> Bool {
+  every ask_store(offset, into, _) returned count {
+    count != into.size or every at, byte in into { file.bytes.get(offset + at) == byte }
+  }
+}
+
+// The store has filled all of each segment that it was asked for.
+pub spec fn all_were_filled() -> Bool {
+  not ask_store failed _ and every ask_store(_, into, _) returned count { count == into.size }
+}
 
 // Calls `fill` for each segment of one of a section's reads, and gives each range its share.
 pub inline fn scatter_read<E>(
@@ -14,34 +32,175 @@ pub inline fn scatter_read<E>(
   fill: fn(Size, edit [u8]) -> Int fails E,
 ) fails E | TransferError {
   proved require plan.has_section(section) and section.has_read(read_index)
+  spec start = plan.reads[read_index].offset
+  spec end = plan.reads[read_index].end()
+  spec segments = section.segments_of(read_index)
+
+  // The store is asked for just the entries of the scatter list, in order.
+  claim before ask_store(offset, into, _) {
+    is_entry(ask_store.calls.size, offset, into.size, segments)
+  }
+
+  claim if succeeds { ask_store.calls.size == segments.size and all_were_filled() }
+  claim only_changed_for(start, end, buffers, old buffers, plan.ranges)
+  claim every file: File {
+    if succeeds and store_has(file) { have_arrived(start, end, buffers, plan.ranges, file) }
+  }
 
   request = plan.reads[read_index]
+  prove is_scatter_list(segments, start, end, plan.ranges, plan.profile)
   if section.is_direct(read_index) {
-    // Its ranges spell out its scatter list in half the memory, and reporting needs them anyway.
-    var end = request.offset
-    for index in section.ranges_served_by(read_index, plan.order) {
-      range = plan.ranges[index]
-      if range.offset > end { fill_whole(end, edit scratch[..range.offset - end], fill) }
-      fill_whole(range.offset, edit buffers[range.buffer][range.at..range.at + range.size], fill)
-      end = range.end()
-    }
-
+    served = section.ranges_served_by(read_index, plan.order)
+    fill_ranges(
+      served,
+      request,
+      plan.ranges,
+      edit buffers,
+      edit scratch,
+      fill,
+      proof_only(segments),
+      proof_only(plan.profile),
+    )
     return
   }
 
-  for Segment { offset, size, target } in section.scatter_list(request) {
-    match target {
-      :buffer(index, at) => fill_whole(offset, edit buffers[index][at..at + size], fill)
-      :scratch => fill_whole(offset, edit scratch[..size], fill)
-    }
-  }
+  proof copying.segments_are_in_place(segments, start, end, plan.ranges, plan.profile)
+  fill_segments(
+    section.scatter_list(request),
+    edit buffers,
+    edit scratch,
+    fill,
+    proof_only(plan.ranges),
+  )
 
   // This can't wait until the ranges finish, since by then the caller may have changed the source.
   section.copy_shared_bytes(read_index, edit buffers)
 }
 
+pub spec fn is_entry(k: Int, offset: Int, size: Int, segments: [Segment]) -> Bool {
+  0 <= k < segments.size and segments[k].offset == offset and segments[k].size == size
+}
+
+// A direct read's ranges spell out its scatter list in half the memory, and reporting needs them
+// anyway.
+inline fn fill_ranges<E>(
+  served: [Size],
+  request: Read,
+  ranges: [Range],
+  edit buffers: [List<u8>],
+  edit scratch: [u8],
+  fill: fn(Size, edit [u8]) -> Int fails E,
+  segments: ProofOnly<List<Segment>>,
+  profile: ProofOnly<Profile>,
+) fails E | TransferError {
+  proved require has_no_clash(ranges) and spell_out(served, segments, request, ranges, profile)
+  claim before ask_store(offset, into, _) {
+    is_entry(ask_store.calls.size, offset, into.size, segments)
+  }
+
+  claim if succeeds { ask_store.calls.size == segments.size and all_were_filled() }
+  claim only_changed_for(request.offset, request.end(), buffers, old buffers, ranges)
+  claim every file: File {
+    if succeeds and store_has(file) {
+      have_arrived(request.offset, request.end(), buffers, ranges, file)
+    }
+  }
+
+  var end = request.offset
+  for done, index in served {
+    invariant is_between(ask_store.calls.size, done, end, served, segments, request, ranges)
+      and all_were_filled()
+    invariant only_changed_for(request.offset, request.end(), buffers, old buffers, ranges)
+    invariant every file: File {
+      if store_has(file) { have_arrived(request.offset, end, buffers, ranges, file) }
+    }
+
+    range = ranges[index]
+    proof next_entries(ask_store.calls.size, done, end, served, segments, request, ranges, profile)
+    proof contents.destinations_agree(range, ranges)
+    spec earlier = buffers
+    if range.offset > end { fill_whole(end, edit scratch[..range.offset - end], fill) }
+    fill_destination(
+      range.offset,
+      range.size,
+      range.buffer,
+      range.at,
+      edit buffers,
+      fill,
+      proof_only(ranges),
+    )
+    proof one_more_range(done, end, served, request, buffers, earlier, ranges)
+    end = range.end()
+  }
+
+  proof no_entry_is_left(ask_store.calls.size, end, served, segments, request, ranges, profile)
+}
+
+inline fn fill_segments<E>(
+  segments: [Segment],
+  edit buffers: [List<u8>],
+  edit scratch: [u8],
+  fill: fn(Size, edit [u8]) -> Int fails E,
+  ranges: ProofOnly<List<Range>>,
+) fails E | TransferError {
+  proved require segments.size >= 1
+  spec start = segments[0].offset
+  spec end = segments[segments.size - 1].end()
+  proved require hold_exactly(segments, start, end) and are_in_place(segments, ranges)
+  claim before ask_store(offset, into, _) {
+    is_entry(ask_store.calls.size, offset, into.size, segments)
+  }
+
+  claim if succeeds { ask_store.calls.size == segments.size and all_were_filled() }
+  claim only_changed_for(start, end, buffers, old buffers, ranges)
+  claim every file: File {
+    if succeeds and store_has(file) { have_landed(segments, buffers, ranges, file) }
+  }
+
+  proof layout.segments_are_in_order(segments, start, end)
+  for done, Segment { offset, size, target } in segments {
+    invariant ask_store.calls.size == done and all_were_filled()
+    invariant only_changed_for(start, end, buffers, old buffers, ranges)
+    invariant every file: File {
+      if store_has(file) { have_landed(segments[..done], buffers, ranges, file) }
+    }
+
+    match target {
+      :buffer(index, at) => fill_destination(offset, size, index, at, edit buffers, fill, ranges)
+      :scratch => fill_whole(offset, edit scratch[..size], fill)
+    }
+  }
+}
+
+inline fn fill_destination<E>(
+  offset: Size,
+  size: Size,
+  buffer: Size,
+  at: Size,
+  edit buffers: [List<u8>],
+  fill: fn(Size, edit [u8]) -> Int fails E,
+  ranges: ProofOnly<List<Range>>,
+) fails E | TransferError {
+  proved require belong_at(offset, size, buffer, at, ranges)
+  claim only_changed_for(offset, offset + size, buffers, old buffers, ranges)
+  claim every file: File {
+    if succeeds and store_has(file) { are_right(size, buffer, at, buffers, ranges, file) }
+  }
+
+  fill_whole(offset, edit buffers[buffer][at..at + size], fill)
+}
+
 inline fn fill_whole<E>(offset: Size, edit into: [u8], fill: fn(Size, edit [u8]) -> Int fails E)
     fails E | TransferError {
-  received = fill(offset, edit into)
+  received = ask_store(offset, edit into, fill)
   if received != into.size { fail TransferError.short_read(offset, into.size, received) }
+}
+
+// A claim can't name a closure's calls, so `fill` is only ever called through this.
+inline fn ask_store<E>(
+  offset: Size,
+  edit into: [u8],
+  fill: fn(Size, edit [u8]) -> Int fails E,
+) -> Int fails E {
+  fill(offset, edit into)
 }

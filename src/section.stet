@@ -355,6 +355,11 @@ pub spec fn Section.has_read(self, read_index: Int) -> Bool {
 // The index just past its last read.
 pub fn Section.end_read(self) -> Int { @first_read + @layout.reads.size }
 
+pub spec fn Section.segments_of(self, read_index: Int) -> [Segment] {
+  request = @layout.reads.get(read_index - @first_read) else return []
+  @layout.segments[request.first_segment..request.segments_end()]
+}
+
 pub fn Section.scatter_list(self, request: Read) -> [Segment] {
   from self
 
