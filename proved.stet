@@ -1,5 +1,5 @@
 // What's proved of the package as a whole, in terms of what a caller can see.
-import ./readmerge { Plan }
+import ./readmerge { Plan, Read, Store }
 import ./src/layout
 
 // The reads are in file order and don't overlap, and every byte that's wanted is in one of them.
@@ -22,4 +22,34 @@ pub proof fn reads_cover_every_range(plan: Plan) {
   } by {
     layout.some_read_has(offset, range, plan.reads, plan.ranges)
   }
+}
+
+// A generic function is proved for the stores and closures that it's given. These ones ask a port,
+// so they may write anything, return any count, and fail at any time, as a caller's own may.
+pub port Anything {
+  fails_now() -> Bool
+  byte() -> u8
+  count() -> Int
+}
+
+pub data AnyStore {}
+pub data AnyFailure {}
+
+pub AnyStore is Store {
+  fn begin_read(edit self, _request: Read) fails AnyFailure { maybe_fail() }
+
+  fn fill(edit self, _offset: Size, edit into: [u8]) -> Int fails AnyFailure {
+    for edit byte in into { byte = Anything.byte() }
+    maybe_fail()
+    Anything.count()
+  }
+}
+
+fn maybe_fail() fails AnyFailure {
+  if Anything.fails_now() { fail AnyFailure {} }
+}
+
+pub fn fetch_from_any_store(plan: Plan, edit buffers: [List<u8>]) {
+  var store = AnyStore {}
+  store.fetch(plan, edit buffers, (_, _) => maybe_fail())
 }

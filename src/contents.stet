@@ -1,5 +1,5 @@
 // Says what the caller's buffers should hold. Only claims use this.
-import ./ranges { Range, has_no_clash }
+import ./ranges { Range, has_no_clash, is_unwanted }
 
 // Any file at all. Unlike a list in code, it may be of any size.
 pub spec data File { bytes: List<u8> }
@@ -19,6 +19,31 @@ pub spec fn source(buffer: Int, at: Int, ranges: [Range]) -> Int {
 // The `size` bytes from `offset` in the file belong in a buffer from `at` on.
 pub spec fn belong_at(offset: Int, size: Int, buffer: Int, at: Int, ranges: [Range]) -> Bool {
   every place in at..at + size { source(buffer, place, ranges) == offset + place - at }
+}
+
+// `bytes` is what the file has where the range asks.
+pub spec fn File.has(self, range: Range, bytes: [u8]) -> Bool {
+  bytes.size == range.size and every at, byte in bytes { @bytes.get(range.offset + at) == byte }
+}
+
+// The range's destination has exactly its bytes.
+pub spec fn is_fetched(range: Range, buffers: [List<u8>], file: File) -> Bool {
+  range.fits(buffers) and file.has(range, buffers[range.buffer][range.at..range.at + range.size])
+}
+
+// The buffers have kept their sizes, and every byte that's in no range's destination.
+pub spec fn only_destinations_changed(
+  buffers: [List<u8>],
+  earlier: [List<u8>],
+  ranges: [Range],
+) -> Bool {
+  buffers.size == earlier.size and every buffer in 0..buffers.size {
+    buffers[buffer].size == earlier[buffer].size and every at in 0..buffers[buffer].size {
+      buffers[buffer][at] == earlier[buffer][at] or any range in ranges {
+        range.buffer == buffer and range.at <= at < range.at + range.size
+      }
+    }
+  }
 }
 
 pub proof fn destinations_agree(range: Range, ranges: [Range]) {
@@ -78,6 +103,47 @@ pub spec fn have_arrived(
   every buffer: Size {
     every at: Size {
       not start <= source(buffer, at, ranges) < end or is_right(buffer, at, buffers, ranges, file)
+    }
+  }
+}
+
+// A range is fetched once the bytes around it have arrived.
+pub proof fn arrived_is_fetched(
+  range: Range,
+  start: Int,
+  end: Int,
+  buffers: [List<u8>],
+  ranges: [Range],
+) {
+  require has_no_clash(ranges), ranges.has(range), range.fits(buffers)
+  require range.size == 0 or (start <= range.offset and range.end() <= end)
+  claim every file: File {
+    if have_arrived(start, end, buffers, ranges, file) { is_fetched(range, buffers, file) }
+  }
+
+  destinations_agree(range, ranges)
+  prove every file: File {
+    if have_arrived(start, end, buffers, ranges, file) {
+      are_right(range.size, range.buffer, range.at, buffers, ranges, file)
+    }
+  }
+}
+
+// A read that skips only unwanted bytes adds to those that have arrived.
+pub proof fn one_more_read(
+  reached: Int,
+  start: Int,
+  end: Int,
+  buffers: [List<u8>],
+  earlier: [List<u8>],
+  ranges: [Range],
+) {
+  require is_unwanted(reached, start, ranges),
+    only_changed_for(start, end, buffers, earlier, ranges)
+  claim every file: File {
+    if have_arrived(0, reached, earlier, ranges, file)
+        and have_arrived(start, end, buffers, ranges, file) {
+      have_arrived(0, end, buffers, ranges, file)
     }
   }
 }

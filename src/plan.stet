@@ -40,7 +40,7 @@ pub type Plan {
   claim miss_nothing(@reads, 0, @ranges) and is_unwanted(reach(@reads, 0), Size.largest(), @ranges)
   claim divide_reads(@sections, @reads, @ranges, @profile)
   claim every section in @sections { section.is_complete() and section.order.is_prefix_of(@order) }
-  claim has_no_clash(@ranges)
+  claim has_no_clash(@ranges) and @summary.describes(@ranges)
 
 // Each read belongs to one of the sections, which come in the same order.
 pub spec fn divide_reads(

@@ -60,6 +60,15 @@ pub spec fn is_file_order(order: [Size], ranges: [Range]) -> Bool {
     and every index, range in ranges { range.size == 0 or order.has(index) }
 }
 
+// The range's destination is inside the buffers.
+pub spec fn Range.fits(self, buffers: [List<u8>]) -> Bool {
+  @buffer < buffers.size and @at + @size <= buffers[@buffer].size
+}
+
+pub spec fn all_fit(ranges: [Range], buffers: [List<u8>]) -> Bool {
+  every range in ranges { range.fits(buffers) }
+}
+
 // The range wants some of the bytes at `start..end` in the file.
 pub spec fn Range.overlaps(self, start: Int, end: Int) -> Bool {
   max(@offset, start) < min(@offset + @size, end)

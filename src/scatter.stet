@@ -41,7 +41,8 @@ pub inline fn scatter_read<E>(
     is_entry(ask_store.calls.size, offset, into.size, segments)
   }
 
-  claim if succeeds { ask_store.calls.size == segments.size and all_were_filled() }
+  claim succeeds == all_were_filled()
+  claim if succeeds { ask_store.calls.size == segments.size }
   claim only_changed_for(start, end, buffers, old buffers, plan.ranges)
   claim every file: File {
     if succeeds and store_has(file) { have_arrived(start, end, buffers, plan.ranges, file) }
@@ -98,7 +99,8 @@ inline fn fill_ranges<E>(
     is_entry(ask_store.calls.size, offset, into.size, segments)
   }
 
-  claim if succeeds { ask_store.calls.size == segments.size and all_were_filled() }
+  claim succeeds == all_were_filled()
+  claim if succeeds { ask_store.calls.size == segments.size }
   claim only_changed_for(request.offset, request.end(), buffers, old buffers, ranges)
   claim every file: File {
     if succeeds and store_has(file) {
@@ -151,7 +153,8 @@ inline fn fill_segments<E>(
     is_entry(ask_store.calls.size, offset, into.size, segments)
   }
 
-  claim if succeeds { ask_store.calls.size == segments.size and all_were_filled() }
+  claim succeeds == all_were_filled()
+  claim if succeeds { ask_store.calls.size == segments.size }
   claim only_changed_for(start, end, buffers, old buffers, ranges)
   claim every file: File {
     if succeeds and store_has(file) { have_landed(segments, buffers, ranges, file) }

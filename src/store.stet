@@ -1,7 +1,9 @@
 // Runs a plan against a store, one read at a time.
-import ./layout { Read }
+import ./contents { File, have_arrived, is_fetched, only_changed_for, only_destinations_changed }
+import ./layout { Read, reach }
 import ./plan { Plan }
-import ./scatter { scatter_read }
+import ./ranges { Range, all_fit, is_unwanted }
+import ./scatter { all_were_filled, scatter_read, store_has }
 import ./transfer { TransferError, check_room }
 
 // Somewhere that a file can be read from. Each read is one `begin_read`, and then a `fill` for each
@@ -25,18 +27,67 @@ pub fn Store.fetch<E>(
   edit buffers: [List<u8>],
   on_finished: fn(Size, [u8]) fails E,
 ) fails E | Self.Failure | TransferError {
+  // Every destination gets exactly its bytes, and nothing else changes even if the fetch fails.
+  claim every file: File {
+    if succeeds and store_has(file) {
+      every range in plan.ranges { is_fetched(range, buffers, file) }
+    }
+  }
+
+  claim only_destinations_changed(buffers, old buffers, plan.ranges)
+
+  // Each range is reported once, with the right bytes, and before any read that it doesn't wait
+  // for.
+  claim before report(index, _, _) { index < plan.ranges.size and not report(index) called }
+  claim if succeeds {
+    every index in 0..plan.ranges.size { report(index) called }
+  }
+
+  claim before report(index, bytes, _) {
+    index < plan.ranges.size and every file: File {
+      if store_has(file) { file.has(plan.ranges[index], bytes) }
+    }
+  }
+
+  claim before Store.send(_, request) { are_reported_to(request.offset, plan.ranges) }
+
+  // The store gets just the plan's reads, in order.
+  claim before Store.send(_, request) { plan.reads.get(Store.send.calls.size) == request }
+  claim if succeeds { Store.send.calls.size == plan.reads.size }
+
+  // It fails just if there's no room, a count is wrong, or the store or `on_finished` fails.
+  claim succeeds
+    == (all_fit(plan.ranges, old buffers)
+      and all_were_filled()
+      and not Store.send failed _
+      and not report failed _)
+  claim before Store.send(_, _) { all_fit(plan.ranges, old buffers) }
+
   check_room(plan, buffers)
   if plan.summary.empty_count > 0 {
     for index, range in plan.ranges {
-      if range.size == 0 { on_finished(index, []) }
+      invariant every other, empty in plan.ranges {
+        (report(other) called) == (other < index and empty.size == 0)
+      }
+
+      if range.size == 0 { report(index, [], on_finished) }
     }
   }
 
   var scratch = List.filled(plan.scratch_size, u8(0))
-  for section in plan.sections {
+  spec var sent = 0
+  for k, section in plan.sections {
+    invariant sent == if k == 0 { 0 } else { plan.sections[k - 1].end_read() }
+    invariant has_fetched(sent, plan, buffers, old buffers)
+
     for read_index in section.first_read..section.end_read() {
+      invariant sent == read_index and has_fetched(sent, plan, buffers, old buffers)
+
       request = plan.reads[read_index]
-      @begin_read(request)
+      spec reached = reach(plan.reads[..read_index], 0)
+      spec earlier = buffers
+      prove is_unwanted(reached, request.offset, plan.ranges)
+      @send(request)
       scatter_read(
         plan,
         section,
@@ -46,13 +97,74 @@ pub fn Store.fetch<E>(
         (offset, edit into) => @fill(offset, edit into),
       )
 
+      proof contents.one_more_read(
+        reached,
+        request.offset,
+        request.end(),
+        buffers,
+        earlier,
+        plan.ranges,
+      )
+      prove every file: File {
+        if store_has(file) { have_arrived(0, request.end(), buffers, plan.ranges, file) }
+      }
+
       // The reads are made in file order, so a range is finished by the one that has its last byte.
-      for index in section.ranges_served_by(read_index, plan.order) {
+      served = section.ranges_served_by(read_index, plan.order)
+      for done, index in served {
+        invariant every other, range in plan.ranges {
+          (report(other) called)
+            == (range.size == 0
+              or range.end() <= reached
+              or (range.end() <= request.end() and served[..done].has(other)))
+        }
+
         range = plan.ranges[index]
         if range.end() <= request.end() {
-          on_finished(index, buffers[range.buffer][range.at..range.at + range.size])
+          proof contents.arrived_is_fetched(range, 0, request.end(), buffers, plan.ranges)
+          report(index, buffers[range.buffer][range.at..range.at + range.size], on_finished)
         }
       }
+
+      spec sent += 1
     }
   }
+
+  prove every range in plan.ranges {
+    every file: File {
+      if store_has(file) { is_fetched(range, buffers, file) }
+    }
+  } by {
+    contents.arrived_is_fetched(range, 0, reach(plan.reads, 0), buffers, plan.ranges)
+  }
+}
+
+// A claim can't name the calls of a closure or of a caller's store, so they only go through these.
+inline fn report<E>(index: Size, bytes: [u8], on_finished: fn(Size, [u8]) fails E) fails E {
+  on_finished(index, bytes)
+}
+
+inline fn Store.send(edit self, request: Read) fails Self.Failure { @begin_read(request) }
+
+// Just the ranges that want no bytes from `offset` on have been reported.
+spec fn are_reported_to(offset: Int, ranges: [Range]) -> Bool {
+  every index, range in ranges {
+    (report(index) called) == (range.size == 0 or range.end() <= offset)
+  }
+}
+
+// How things stand after the first `sent` of a plan's reads.
+spec fn has_fetched(sent: Int, plan: Plan, buffers: [List<u8>], at_first: [List<u8>]) -> Bool {
+  0 <= sent <= plan.reads.size
+    and Store.send.calls.size == sent
+    and all_were_filled()
+    and not Store.send failed _
+    and not report failed _
+    and are_reported_to(reach(plan.reads[..sent], 0), plan.ranges)
+    and only_changed_for(0, Size.largest(), buffers, at_first, plan.ranges)
+    and every file: File {
+      if store_has(file) {
+        have_arrived(0, reach(plan.reads[..sent], 0), buffers, plan.ranges, file)
+      }
+    }
 }

@@ -1,5 +1,6 @@
 // Carries out a plan: scatters each read as it arrives, and tracks which ranges are finished.
 import ./plan { Plan }
+import ./ranges { all_fit }
 import ./scatter { scatter_read }
 
 pub type TransferError =
@@ -20,6 +21,8 @@ TransferError is Shown {
 
 // Fails unless every destination is inside `buffers`.
 pub fn check_room(plan: Plan, buffers: [List<u8>]) fails TransferError {
+  claim succeeds == all_fit(plan.ranges, buffers)
+
   if plan.summary.surely_fits(buffers) { return }
   for index, range in plan.ranges {
     if range.buffer >= buffers.size or range.at + range.size > buffers[range.buffer].size {
