@@ -1,6 +1,7 @@
 // What's proved of the package as a whole, in terms of what a caller can see.
-import ./readmerge { Plan, Read, Store }
+import ./readmerge { Plan, Read, Store, Transfer }
 import ./src/layout
+import ./src/transfer { is_finished }
 
 // The reads are in file order and don't overlap, and every byte that's wanted is in one of them.
 pub proof fn reads_cover_every_range(plan: Plan) {
@@ -21,6 +22,27 @@ pub proof fn reads_cover_every_range(plan: Plan) {
     }
   } by {
     layout.some_read_has(offset, range, plan.reads, plan.ranges)
+  }
+}
+
+// `fetch` goes by offsets, and a Transfer counts reads. They agree on which ranges are finished
+// when the reads before `next` have been received.
+pub proof fn both_finish_the_same_ranges(plan: Plan, next: Size, is_received: [Bool]) {
+  require next < plan.reads.size, is_received.size == plan.reads.size
+  require every j, has_come in is_received { has_come == (j < next) }
+  claim every range in plan.ranges {
+    is_finished(range, plan.reads, is_received)
+      == (range.size == 0 or range.end() <= plan.reads[next].offset)
+  }
+
+  reads_cover_every_range(plan)
+  prove every range in plan.ranges {
+    is_finished(range, plan.reads, is_received)
+      == (range.size == 0 or range.end() <= plan.reads[next].offset)
+  } by {
+    if range.size > 0 {
+      layout.some_read_has(range.end() - 1, range, plan.reads, plan.ranges)
+    }
   }
 }
 
@@ -52,4 +74,12 @@ fn maybe_fail() fails AnyFailure {
 pub fn fetch_from_any_store(plan: Plan, edit buffers: [List<u8>]) {
   var store = AnyStore {}
   store.fetch(plan, edit buffers, (_, _) => maybe_fail())
+}
+
+pub fn receive_from_any_store(plan: Plan, arrivals: [Size], edit buffers: [List<u8>]) {
+  var store = AnyStore {}, run = Transfer(plan, buffers)
+  for read_index in arrivals {
+    run.receive(read_index, edit buffers, (offset, edit into) => store.fill(offset, edit into))
+    while run.next_finished() is not none {}
+  }
 }

@@ -1,7 +1,11 @@
 // Carries out a plan: scatters each read as it arrives, and tracks which ranges are finished.
+part proofs/transfer
+
+import ./contents { File, have_arrived, is_fetched, only_changed_for, only_destinations_changed }
+import ./layout { Read }
 import ./plan { Plan }
-import ./ranges { all_fit }
-import ./scatter { scatter_read }
+import ./ranges { Range, all_fit }
+import ./scatter { all_were_filled, is_entry, scatter_read, store_has }
 
 pub type TransferError =
   | no_room(range_index: Size)
@@ -38,27 +42,81 @@ pub type Transfer {
   is_received: List<Bool>,
   reads_awaited: List<Size>,
   unreported: Deque<Size>,  // These ranges are finished, and the caller hasn't been told.
+  // These are all that `next_finished` has returned.
+  reported: ProofOnly<List<Size>> = proof_only([]),
 } where is_received.size == plan.reads.size and reads_awaited.size == plan.ranges.size
+  claim every index, range in @plan.ranges {
+    @reads_awaited[index] == awaited(range, @plan.reads, @is_received)
+  }
+  claim every index in @unreported.items() { index < @plan.ranges.size }
+  claim every index, count in @reads_awaited {
+    times(index, @reported) + times(index, @unreported.items()) == Int(count == 0)
+  }
+
+// Every read that has bytes for the range has been received.
+pub spec fn is_finished(range: Range, reads: [Read], is_received: [Bool]) -> Bool {
+  every j, request in reads {
+    is_received.get(j) == true or not range.overlaps(request.offset, request.end())
+  }
+}
+
+// The bytes of every read that has been received are in all of their places.
+spec fn Transfer.has_delivered(self, buffers: [List<u8>], file: File) -> Bool {
+  every j, request in @plan.reads {
+    not @is_received[j] or have_arrived(request.offset, request.end(), buffers, @plan.ranges, file)
+  }
+}
 
 // Fails unless every destination is inside `buffers`, which each `receive` must then be given.
 pub fn Transfer.new(plan: Plan, buffers: [List<u8>]) -> Transfer fails TransferError {
   from plan
+  claim succeeds == all_fit(plan.ranges, buffers)
+  claim if succeeds {
+    identical(result.plan, plan) and not result.is_received.has(true) and result.reported.size == 0
+  }
 
   check_room(plan, buffers)
   var unreported = Deque<Size>()
   for index, range in plan.ranges {
+    invariant every listed in unreported.items() { listed < index }
+    invariant every other, empty in plan.ranges {
+      times(other, unreported.items()) == Int(other < index and empty.size == 0)
+    }
+
     if range.size == 0 { unreported.push_back(index) }
   }
 
   var reads_awaited = List<Size>.filled(plan.ranges.size, 0)
   for read_index in 0..plan.reads.size {
-    for index in plan.ranges_served_by(read_index) { reads_awaited[index] += 1 }
+    invariant reads_awaited.size == plan.ranges.size
+    invariant every index, range in plan.ranges {
+      reads_awaited[index] == awaited(range, plan.reads[..read_index], [])
+    }
+
+    served = plan.ranges_served_by(read_index)
+    spec earlier = reads_awaited
+    for done, index in served {
+      invariant reads_awaited.size == earlier.size
+      invariant every other, count in earlier {
+        reads_awaited[other] == count + Int(served[..done].has(other))
+      }
+
+      reads_awaited[index] += 1
+    }
+  }
+
+  is_received = List.filled(plan.reads.size, false)
+  prove every range in plan.ranges {
+    awaited(range, plan.reads, is_received) == awaited(range, plan.reads, [])
+      and (awaited(range, plan.reads, []) == 0) == (range.size == 0)
+  } by {
+    at_first(range, plan, is_received)
   }
 
   Transfer {
     plan,
     scratch: List.filled(plan.scratch_size, u8(0)),
-    is_received: List.filled(plan.reads.size, false),
+    is_received,
     reads_awaited,
     unreported,
   }
@@ -78,11 +136,55 @@ pub fn Transfer.receive<E>(
 ) fails E | TransferError {
   require read_index < @plan.reads.size
   claim if old @is_received[read_index] { fails and buffers == old buffers }
-  claim if succeeds { @is_received[read_index] }
+  claim succeeds == (not old @is_received[read_index] and all_were_filled())
+  claim if succeeds {
+    @is_received == (old @is_received).with_item_at(read_index, true)
+  }
+
+  claim identical(@plan, old @plan) and @reported == old @reported
   claim if fails {
     @is_received == old @is_received
       and @reads_awaited == old @reads_awaited
       and identical(@unreported, old @unreported)
+  }
+
+  // `fill` gets just the entries of the read's scatter list, in order.
+  spec plan = old @plan
+  spec request = plan.reads[read_index]
+  claim before scatter.ask_store(offset, into, _) {
+    is_entry(scatter.ask_store.calls.size, offset, into.size, plan.scatter_list(read_index))
+  }
+
+  // The read's bytes get to all of their places, whatever the buffers held, and nothing else
+  // changes.
+  claim every file: File {
+    if succeeds and store_has(file) {
+      have_arrived(request.offset, request.end(), buffers, plan.ranges, file)
+    }
+  }
+
+  claim every file: File {
+    if (old self).has_delivered(old buffers, file) and store_has(file) {
+      @has_delivered(buffers, file)
+    }
+  }
+
+  claim only_destinations_changed(buffers, old buffers, plan.ranges)
+
+  // A finished range's destination is never written again.
+  claim every range in plan.ranges {
+    if is_finished(range, plan.reads, old @is_received) and range.fits(old buffers) {
+      every at in range.at..range.at + range.size {
+        buffers[range.buffer][at] == (old buffers)[range.buffer][at]
+      }
+    }
+  }
+
+  proof layout.reads_rise(plan.reads, 0, plan.ranges)
+  prove every range in plan.ranges {
+    contents.belong_at(range.offset, range.size, range.buffer, range.at, plan.ranges)
+  } by {
+    contents.destinations_agree(range, plan.ranges)
   }
 
   // A second answer would overwrite ranges that the caller may be using by now.
@@ -90,8 +192,27 @@ pub fn Transfer.receive<E>(
 
   section = @plan.section_of(read_index)
   scatter_read(@plan, section, read_index, edit buffers, edit @scratch, fill)
+  served = @plan.ranges_served_by(read_index)
   @is_received[read_index] = true
-  for index in @plan.ranges_served_by(read_index) {
+  prove every range in plan.ranges {
+    awaited(range, plan.reads, @is_received)
+      == awaited(range, plan.reads, old @is_received)
+        - Int(range.overlaps(request.offset, request.end()))
+  } by {
+    one_is_received(range, plan.reads, old @is_received, read_index)
+  }
+
+  for done, index in served {
+    invariant @reads_awaited.size == plan.ranges.size
+      and every listed in @unreported.items() { listed < plan.ranges.size }
+    invariant every other, count in old @reads_awaited {
+      @reads_awaited[other] == count - Int(served[..done].has(other))
+    }
+
+    invariant every other, count in @reads_awaited {
+      times(other, @reported) + times(other, @unreported.items()) == Int(count == 0)
+    }
+
     @reads_awaited[index] -= 1
     if @reads_awaited[index] == 0 { @unreported.push_back(index) }
   }
@@ -99,4 +220,51 @@ pub fn Transfer.receive<E>(
 
 // Returns the index of a range whose bytes are all in place, once for each range. The transfer
 // never reads or writes that destination again, so the caller may decode it in place.
-pub fn Transfer.next_finished(edit self) -> Size? { @unreported.pop_front() }
+pub fn Transfer.next_finished(edit self) -> Size? {
+  claim identical(@plan, old @plan) and @is_received == old @is_received
+  claim if result is some(index) {
+    index < @plan.ranges.size
+      and is_finished(@plan.ranges[index], @plan.reads, @is_received)
+      and times(index, old @reported) == 0
+      and @reported == old @reported + [index]
+  } else {
+    @reported == old @reported and every index, range in @plan.ranges {
+      times(index, @reported) == Int(is_finished(range, @plan.reads, @is_received))
+    }
+  }
+
+  prove every range in @plan.ranges {
+    (awaited(range, @plan.reads, @is_received) == 0)
+      == is_finished(range, @plan.reads, @is_received)
+  } by {
+    none_awaited(range, @plan.reads, @is_received)
+  }
+
+  index = try @unreported.pop_front()
+  @reported = proof_only(@reported + [index])
+  index
+}
+
+pub spec fn times(index: Int, indexes: [Size]) -> Int { indexes.count(other => other == index) }
+
+// A range that's finished has exactly its bytes.
+pub proof fn finished_is_fetched(
+  transfer: Transfer,
+  range: Range,
+  buffers: [List<u8>],
+  file: File,
+) {
+  spec plan = transfer.plan
+
+  require plan.ranges.has(range), range.fits(buffers), transfer.has_delivered(buffers, file)
+  require is_finished(range, plan.reads, transfer.is_received)
+
+  claim is_fetched(range, buffers, file)
+
+  contents.destinations_agree(range, plan.ranges)
+  prove every at in range.at..range.at + range.size {
+    contents.is_right(range.buffer, at, buffers, plan.ranges, file)
+  } by {
+    layout.some_read_has(range.offset + at - range.at, range, plan.reads, plan.ranges)
+  }
+}
