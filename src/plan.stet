@@ -1,6 +1,7 @@
 // Turns a caller's ranges into a plan. Nothing here touches a store or a buffer.
 part proofs/plan
 
+import ./costs { cost_apart, cost_of }
 import ./layout { Read, Segment, hold_exactly, miss_nothing, reach }
 import ./ordering { KeySpan, sorted_indexes }
 import ./profile { Limit, Profile }
@@ -36,6 +37,7 @@ pub type Plan {
   internal readonly order: List<Size>,  // This is the `file_order` of the ranges.
   internal readonly sections: List<Section>,
 } where cost <= separate_cost
+  claim @cost == cost_of(@reads, @profile) and @separate_cost == cost_apart(@ranges, @profile)
   claim layout.within_limits(@reads, @profile)
   claim miss_nothing(@reads, 0, @ranges) and is_unwanted(reach(@reads, 0), Size.largest(), @ranges)
   claim divide_reads(@sections, @reads, @ranges, @profile)
@@ -60,6 +62,7 @@ pub spec fn divide_reads(
 
 // Plans the reads for ranges that may be in any order, and may overlap, repeat or be empty.
 pub fn Plan.new(take ranges: List<Range>, profile: Profile) -> Plan fails PlanError {
+  claim succeeds == (has_no_clash(ranges) and cost_apart(ranges, profile) <= Int.max_value())
   claim if succeeds { result.profile == profile and result.ranges == ranges }
   claim if fails :destinations_clash(first, second) {
     first < second < ranges.size and ranges[first].clashes_with(ranges[second])
@@ -84,6 +87,7 @@ fn plan_in_batches(take ranges: List<Range>, profile: Profile, batch_size: Limit
   var scratch_size: Size = 0
   for section in sections { scratch_size = max(scratch_size, section.layout.longest_gap) }
 
+  proof costs.totals_price_reads(reads, profile)
   cost = Int(profile.cost(reads.size, reads.sum(request => request.size)))
   Plan { ranges, profile, reads, scratch_size, cost, separate_cost, summary, order, sections }
 }
@@ -226,7 +230,15 @@ fn section_bounds(
 
 // Where every range fits in one read, the totals are enough to price them all.
 fn cost_separately(ranges: [Range], summary: Summary, profile: Profile) -> Int? {
+  proved require summary.describes(ranges)
+  claim if result is some(total) {
+    total == cost_apart(ranges, profile)
+  } else {
+    cost_apart(ranges, profile) > Int.max_value()
+  }
+
   if summary.longest <= profile.max_read_size and Size.of(summary.total_size) is some(bytes) {
+    proof costs.totals_price_short_ranges(ranges, profile)
     return Int.of(profile.cost(ranges.size - summary.empty_count, bytes))
   }
 

@@ -1,4 +1,5 @@
 // What a store charges, and the largest request that it takes.
+import ./costs { cost_apart }
 import ./ranges { Range }
 
 pub type Limit = Int where it >= 1
@@ -10,8 +11,17 @@ pub data Profile { request_cost: Size, byte_cost: Size, max_read_size: Limit, ma
 // What it would cost to fetch each range by itself, in as few reads as it fits in. Returns none if
 // that's too large for an Int.
 pub fn Profile.separate_cost(self, ranges: [Range]) -> Int? {
+  claim if result is some(total) {
+    total == cost_apart(ranges, self)
+  } else {
+    cost_apart(ranges, self) > Int.max_value()
+  }
+
   var total = 0
-  for range in ranges {
+  for done, range in ranges {
+    invariant total == cost_apart(ranges[..done], self)
+
+    prove range.size.ceil_div(@max_read_size) == costs.reads_needed(range.size, @max_read_size)
     total = try Int.of(total + @cost(range.size.ceil_div(@max_read_size), range.size))
   }
 
