@@ -42,3 +42,12 @@ pub proof fn totals_price_short_ranges(ranges: [Range], profile: Profile) {
     totals_price_short_ranges(ranges[..ranges.size - 1], profile)
   }
 }
+
+pub proof fn after_some_reads(size: Int, reads: Int, limit: Int) {
+  require limit >= 1, 0 <= reads <= reads_needed(size, limit)
+  claim reads_needed(size - reads * limit, limit) == reads_needed(size, limit) - reads
+}
+
+pub proof fn longest_read_is_enough(size: Size, profile: Profile) {
+  claim reads_needed(size, profile.longest_read()) == reads_needed(size, profile.max_read_size)
+}

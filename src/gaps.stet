@@ -9,6 +9,10 @@
 // cheaper than all those that have more room left. Those that remain form a queue with the cheapest
 // at its front, as in a sliding-window minimum. So a piece takes constant time, amortized, and a
 // step for each run in the queue whose read fills up inside it.
+part proofs/gaps
+
+import ./costs { cost_alone, cost_apart, reads_needed }
+import ./packing { are_close, are_worthwhile, excess, packed }
 import ./profile { Profile }
 import ./ranges { Range }
 
@@ -21,11 +25,17 @@ data Run { first_piece: Size, base_cost: Int, full_at: Int, first_segment: Int }
 // and neither overlap nor are empty. A gap that costs the same either way is skipped. The cost of
 // fetching the pieces separately has to fit in an Int.
 pub fn choose_run_starts(pieces: [Range], profile: Profile) -> List<Bool> {
+  proved require are_close(pieces, profile.wide_gap())
   claim result.size == pieces.size and (pieces.is_empty() or result[0])
+  claim are_worthwhile(result, 0, pieces, profile)
 
   run_start = cheapest_last_runs(pieces, profile)
   var starts_run = List.filled(pieces.size, false), end = pieces.size
   while end > 0 {
+    invariant 0 <= end <= pieces.size and (end == pieces.size or starts_run[end])
+    invariant are_worthwhile(starts_run, end, pieces, profile)
+      and every k in 0..end { not starts_run[k] }
+
     end = run_start[end - 1]
     starts_run[end] = true
   }
@@ -35,20 +45,51 @@ pub fn choose_run_starts(pieces: [Range], profile: Profile) -> List<Bool> {
 
 // Returns, for each piece, the first piece of the cheapest run to end with it.
 fn cheapest_last_runs(pieces: [Range], profile: Profile) -> List<Size> {
-  // No read can be longer than the longest file, so a higher limit means the same.
-  max_size = min(profile.max_read_size, Size.largest())
+  proved require are_close(pieces, profile.wide_gap())
+  claim result.size == pieces.size
+  claim every last, first in result {
+    first <= last and excess(pieces, first, last + 1, profile) <= 0
+  }
+
+  max_size = profile.longest_read()
   wide_gap = profile.wide_gap()
 
   var run_start = List<Size>(), runs = Deque<Run>(), cheapest = 0, segment = 0
   run_start.reserve(pieces.size)
   for index, piece in pieces {
+    invariant run_start.size == index and every last, first in run_start {
+      first <= last and excess(pieces, first, last + 1, profile) <= 0
+    }
+
+    invariant if index == 0 {
+      runs.size == 0
+    } else {
+      is_queue(runs.items(), pieces, index, segment, cheapest, profile)
+        and every run in runs.items() { run.full_at >= pieces[index - 1].end() }
+    }
+
     gap = if index == 0 { 0 } else { piece.offset - pieces[index - 1].end() }
+    spec earlier_segment = segment
     segment += 1 + Int(gap > 0)
+
+    // This is what the cheapest run would come to if the piece were fetched by itself.
+    spec bound =
+      cheapest + profile.request_cost * reads_needed(piece.size, max_size) - profile.byte_cost * gap
 
     // A run ends if its read has no room for the piece's first byte.
     while runs.first() is some(run)
         and (run.full_at <= piece.offset or segment - run.first_segment >= profile.max_segments) {
+      invariant runs.size == 0
+        or is_queue(runs.items(), pieces, index, earlier_segment, cheapest, profile)
+      invariant every other in runs.items() { other.full_at >= pieces[index - 1].end() }
+
       runs.pop_front()
+    }
+
+    prove every run in runs.items() {
+      stands_for(run, pieces, index + 1, segment, bound, profile)
+    } by {
+      run_grows(run, pieces, index, earlier_segment, cheapest, profile)
     }
 
     // After a wide gap, the new run replaces all the others, so its cost can start again from 0.
@@ -58,27 +99,61 @@ fn cheapest_last_runs(pieces: [Range], profile: Profile) -> List<Size> {
       cheapest + profile.request_cost - profile.byte_cost * gap
     }
 
-    enqueue(edit runs, Run {
+    fresh = Run {
       first_piece: index,
       base_cost,
       full_at: piece.offset + max_size,
       first_segment: segment,
-    })
+    }
+
+    proof run_begins(fresh, pieces, bound, profile)
+    enqueue(edit runs, fresh)
+    prove is_queue(runs.items(), pieces, index + 1, segment, bound, profile)
+    prove every run in runs.items() { piece.offset < run.full_at <= fresh.full_at }
 
     // A long piece adds the same number of whole reads to every run, which keeps them in order.
     if piece.size > max_size {
       whole_reads = (piece.size - 1) / max_size
-      for at in 0..runs.size { runs[at] = runs[at].continued(whole_reads, segment, profile) }
+      spec earlier = runs.items()
+      for at in 0..runs.size {
+        invariant runs.size == earlier.size
+        invariant every k, run in earlier {
+          if k < at {
+            is_continued(runs.items()[k], run, whole_reads, segment, profile)
+          } else {
+            runs.items()[k] == run
+          }
+        }
+
+        runs[at] = runs[at].continued(whole_reads, segment, profile)
+      }
+
+      proof all_continue(runs.items(), earlier, whole_reads, pieces, index, segment, bound, profile)
     }
 
     // A run that's still short of the piece's end takes one more read, and then has the most room.
     while runs[0].full_at < piece.end() {
+      invariant is_queue(runs.items(), pieces, index + 1, segment, bound, profile)
+      invariant any run in runs.items() { run.full_at >= piece.end() and run.base_cost <= bound }
+      invariant every run in runs.items() {
+        piece.end() <= run.full_at + max_size and run.full_at <= runs.items()[0].full_at + max_size
+      }
+
       longer = runs[0].continued(1, segment, profile)
+      proof run_continues(longer, runs.items()[0], 1, pieces, index + 1, segment, bound, profile)
       runs.pop_front()
       enqueue(edit runs, longer)
     }
 
     cheapest = runs[0].base_cost
+    prove cheapest <= bound
+    prove every run in runs.items() {
+      stands_for(run, pieces, index + 1, segment, cheapest, profile)
+    } by {
+      bound_falls(run, pieces, index + 1, segment, bound, cheapest, profile)
+    }
+
+    proof cheapest_is_worthwhile(runs.items()[0], pieces, index + 1, segment, profile)
     run_start.push(runs[0].first_piece)
   }
 
@@ -90,13 +165,18 @@ fn Run.continued(self, reads: Size, segment: Int, profile: Profile) -> Run {
   Run {
     first_piece: @first_piece,
     base_cost: @base_cost + reads * profile.request_cost,
-    full_at: @full_at + reads * profile.max_read_size,
+    full_at: @full_at + reads * profile.longest_read(),
     first_segment: segment,
   }
 }
 
 // Adds a run that has more room than any in the queue, and drops those that are no cheaper.
 fn enqueue(edit runs: Deque<Run>, run: Run) {
+  claim 1 <= runs.size <= old runs.size + 1
+  claim runs.items() == (old runs).items()[..runs.size - 1] + [run]
+  claim runs.size == 1 or runs.items()[runs.size - 2].base_cost < run.base_cost
+  claim every k in runs.size - 1..old runs.size { (old runs).items()[k].base_cost >= run.base_cost }
+
   while runs.last() is some(last) and last.base_cost >= run.base_cost { runs.pop_back() }
   runs.push_back(run)
 }
