@@ -2,7 +2,9 @@
 // hold whichever gaps the planner chooses to read through.
 part proofs/layout
 
+import ./costs { cost_apart, cost_of }
 import ./cover { is_tail }
+import ./packing { Packing, are_worthwhile }
 import ./profile { Profile }
 import ./ranges { Range, is_unwanted }
 
@@ -118,6 +120,8 @@ pub spec fn are_next_pieces(pieces: [Range], offset: Int, ranges: [Range]) -> Bo
   }
 }
 
+pub spec fn Layout.cost(self) -> Int { cost_of(@reads, @profile) }
+
 pub spec fn Layout.end(self) -> Int { reach(@reads, @start) }
 
 // It's the earlier layout, with any more reads after those that it had.
@@ -226,43 +230,78 @@ pub inline fn Layout.add_read(
 pub fn Layout.pack(edit self, pieces: [Range], starts_read: [Bool]) {
   require starts_read.size == pieces.size
   proved require are_next_pieces(pieces, @end(), @ranges) and starts_read[0]
+  proved require are_worthwhile(starts_read, 0, pieces, @profile)
+  claim @cost() <= (old self).cost() + cost_apart(pieces, @profile)
   claim @continues(old self) and @reads.size > old @reads.size
   claim @reads[old @reads.size].offset == pieces[0].offset
     and @end() == pieces[pieces.size - 1].end()
 
+  spec var first = 0
   for index, piece in pieces {
     invariant @continues(old self)
     invariant if index == 0 {
-      @reads == old @reads
+      @reads == old @reads and first == 0
     } else {
+      model = packing.packed(pieces, first, index, @profile)
       @reads.size > old @reads.size
         and @reads[old @reads.size].offset == pieces[0].offset
         and @end() == pieces[index - 1].end()
+        and 0 <= first < index
+        and starts_read[first]
+        and (every k in first + 1..index { not starts_read[k] })
+        and @packing().full_at == model.full_at
+        and @packing().segments == model.segments
+        and @cost() <= (old self).cost() + cost_apart(pieces[..first], @profile) + model.cost
     }
 
-    var packed = if starts_read[index] { 0 } else { @extend_last_read(piece) }
-    while packed < piece.size {
-      decreases piece.size - packed
-      invariant @continues(old self) and 0 <= packed <= piece.size
-      invariant if packed == 0 {
-        is_unwanted(@end(), piece.offset, @ranges)
-      } else {
-        @end() == piece.offset + packed
-      }
-
-      invariant if index == 0 and packed == 0 {
-        @reads == old @reads
-      } else {
-        @reads.size > old @reads.size and @reads[old @reads.size].offset == pieces[0].offset
-      }
-
-      packed += @begin_read(Range {
-        ..piece,
-        offset: piece.offset + packed,
-        size: piece.size - packed,
-        at: piece.at + packed,
-      })
+    prove if index > 0 and starts_read[index] {
+      packing.is_run(first, index, starts_read)
+        and @cost() <= (old self).cost() + cost_apart(pieces[..index], @profile)
     }
+
+    @add_piece(piece, starts_read[index])
+    spec first = if starts_read[index] { index } else { first }
+  }
+
+  prove packing.is_run(first, pieces.size, starts_read)
+}
+
+inline fn Layout.add_piece(edit self, piece: Range, starts_read: Bool) {
+  proved require is_next_piece(piece, @end(), @ranges) and (starts_read or @reads.size > 0)
+  spec earlier = old self
+  spec before = if starts_read {
+    Packing { cost: earlier.cost(), full_at: 0, segments: 0 }
+  } else {
+    earlier.packing()
+  }
+
+  spec after = before.with_piece(piece.offset - earlier.end(), piece, earlier.profile)
+  claim @has_grown(earlier, piece, starts_read) and @end() == piece.end() and @packing() == after
+
+  var packed = if starts_read { 0 } else { @extend_last_read(piece) }
+  while packed < piece.size {
+    decreases piece.size - packed
+    invariant 0 <= packed <= piece.size and @has_job_of(earlier)
+    invariant if packed == 0 {
+      @reads == earlier.reads
+        and earlier.segments.is_prefix_of(@segments)
+        and not before.has_room(piece.offset - earlier.end(), piece, @profile)
+    } else {
+      @has_grown(earlier, piece, starts_read)
+        and @end() == piece.offset + packed
+        and leads_to(@packing(), after, @end(), piece.end(), @profile)
+    }
+
+    proof if packed > 0 {
+      costs.after_some_reads(piece.size - packed, 1, @profile.longest_read())
+    }
+
+    packed += @begin_read(Range {
+      ..piece,
+      offset: piece.offset + packed,
+      size: piece.size - packed,
+      at: piece.at + packed,
+    })
   }
 }
 
@@ -290,6 +329,23 @@ inline fn Layout.begin_read(edit self, piece: Range) -> Size {
 // returns how many that is. If none fit, it leaves the gap out too.
 fn Layout.extend_last_read(edit self, piece: Range) -> Size {
   proved require is_next_piece(piece, @end(), @ranges)
+  proved require @reads.size > 0
+  spec gap_size = piece.offset - (old self).end()
+  claim result
+    == if (old self).packing().has_room(gap_size, piece, @profile) {
+      min(piece.size, (old self).packing().full_at - piece.offset)
+    } else {
+      0
+    }
+
+  claim if result > 0 {
+    @packing() == Packing {
+      cost: (old self).cost() + @profile.byte_cost * (gap_size + result),
+      full_at: (old self).packing().full_at,
+      segments: (old self).packing().segments + 1 + Int(gap_size > 0),
+    }
+  }
+
   claim @has_job_of(old self) and (old @segments).is_prefix_of(@segments) and result <= piece.size
   claim if result == 0 {
     @reads == old @reads

@@ -20,9 +20,14 @@ pub spec fn packed(pieces: [Range], first: Int, end: Int, profile: Profile) -> P
   packed(pieces, first, end - 1, profile).with_piece(gap, pieces[end - 1], profile)
 }
 
+// The last read can take a gap and the first byte of the piece after it.
+pub spec fn Packing.has_room(self, gap: Int, piece: Range, profile: Profile) -> Bool {
+  piece.offset < @full_at and @segments + 1 + Int(gap > 0) <= profile.max_segments
+}
+
 pub spec fn Packing.with_piece(self, gap: Int, piece: Range, profile: Profile) -> Packing {
   segments = @segments + 1 + Int(gap > 0)
-  opened = if piece.offset < @full_at and segments <= profile.max_segments {
+  opened = if @has_room(gap, piece, profile) {
     Packing { cost: @cost + profile.byte_cost * gap, full_at: @full_at, segments }
   } else {
     Packing {

@@ -74,3 +74,37 @@ pub proof fn some_segment_has(offset: Int, segments: [Segment], start: Int, end:
     some_segment_has(offset, segments[..last], start, segments[last].offset)
   }
 }
+
+spec fn Layout.packing(self) -> Packing {
+  last = @reads.last() else return Packing { cost: 0, full_at: 0, segments: 0 }
+  Packing {
+    cost: @cost(),
+    full_at: last.offset + @profile.longest_read(),
+    segments: last.segment_count,
+  }
+}
+
+// It's the earlier layout with some of a piece added, in a read of its own or not.
+spec fn Layout.has_grown(self, earlier: Layout, piece: Range, starts_read: Bool) -> Bool {
+  count = earlier.reads.size
+  @has_job_of(earlier)
+    and earlier.segments.is_prefix_of(@segments)
+    and if starts_read {
+      earlier.reads.is_prefix_of(@reads)
+        and @reads.size > count
+        and @reads[count].offset == piece.offset
+    } else {
+      1 <= count <= @reads.size
+        and @reads[..count - 1] == earlier.reads[..count - 1]
+        and @reads[count - 1].offset == earlier.reads[count - 1].offset
+    }
+}
+
+// Packing the rest of a piece, at `offset..end`, takes a layout from `now` to `after`.
+spec fn leads_to(now: Packing, after: Packing, offset: Int, end: Int, profile: Profile) -> Bool {
+  more = costs.reads_needed(end - now.full_at, profile.longest_read())
+  offset == min(end, now.full_at)
+    and after.cost == now.cost + profile.byte_cost * (end - offset) + profile.request_cost * more
+    and after.full_at == now.full_at + more * profile.longest_read()
+    and after.segments == if more == 0 { now.segments } else { 1 }
+}
