@@ -1,7 +1,8 @@
 // Says what reads cost, and what separate fetches would. Only claims use this.
 import ./layout { Read }
+import ./packing { are_close }
 import ./profile { Profile }
-import ./ranges { Range }
+import ./ranges { Range, ranges_at }
 
 pub spec fn cost_of(reads: [Read], profile: Profile) -> Int {
   reads.sum(request => profile.request_cost + profile.byte_cost * request.size)
@@ -9,6 +10,11 @@ pub spec fn cost_of(reads: [Read], profile: Profile) -> Int {
 
 pub spec fn cost_apart(ranges: [Range], profile: Profile) -> Int {
   ranges.sum(range => cost_alone(range.size, profile))
+}
+
+// The same, for the ranges that have these indexes.
+pub spec fn cost_apart_at(indexes: [Size], ranges: [Range], profile: Profile) -> Int {
+  indexes.sum(index => cost_alone(ranges.get(index)?.size else 0, profile))
 }
 
 // What it costs to fetch some bytes by themselves, in as few reads as they fit in.
@@ -50,4 +56,54 @@ pub proof fn after_some_reads(size: Int, reads: Int, limit: Int) {
 
 pub proof fn longest_read_is_enough(size: Size, profile: Profile) {
   claim reads_needed(size, profile.longest_read()) == reads_needed(size, profile.max_read_size)
+}
+
+pub proof fn fewer_bytes_cost_less(fewer: Size, size: Size) {
+  require fewer <= size
+  claim every profile: Profile { cost_alone(fewer, profile) <= cost_alone(size, profile) }
+
+  prove every profile: Profile {
+    reads_needed(fewer, profile.max_read_size) <= reads_needed(size, profile.max_read_size)
+  }
+}
+
+pub proof fn same_cost_by_index(indexes: [Size], ranges: [Range], profile: Profile) {
+  claim cost_apart(ranges_at(indexes, ranges), profile) == cost_apart_at(indexes, ranges, profile)
+}
+
+// No gap in a cluster costs more than the request that it saves.
+pub proof fn one_read_costs_less(pieces: [Range], profile: Profile) {
+  require pieces.size >= 1, are_close(pieces, profile.wide_gap())
+
+  spec last = pieces.size - 1
+  claim profile.request_cost + profile.byte_cost * (pieces[last].end() - pieces[0].offset)
+    <= cost_apart(pieces, profile)
+
+  prove cost_alone(pieces[last].size, profile)
+    >= profile.request_cost + profile.byte_cost * pieces[last].size
+  if last > 0 {
+    one_read_costs_less(pieces[..last], profile)
+    prove profile.byte_cost * (pieces[last].offset - pieces[last - 1].end()) <= profile.request_cost
+  }
+}
+
+// No range is counted twice.
+pub proof fn some_ranges_cost_less(indexes: [Size], ranges: [Range], profile: Profile) {
+  require every j in 0..indexes.size {
+    every i in 0..j { indexes[i] != indexes[j] }
+  }
+
+  claim cost_apart_at(indexes, ranges, profile) <= cost_apart(ranges, profile)
+  decreases indexes.size
+
+  if indexes.last() is some(index) {
+    others = indexes[..indexes.size - 1]
+    if index < ranges.size {
+      emptied = ranges.with_item_at(index, Range { offset: 0, size: 0 })
+      some_ranges_cost_less(others, emptied, profile)
+      prove cost_apart_at(others, emptied, profile) == cost_apart_at(others, ranges, profile)
+    } else {
+      some_ranges_cost_less(others, ranges, profile)
+    }
+  }
 }

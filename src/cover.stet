@@ -1,4 +1,6 @@
 // Decides where each wanted byte lands when several ranges want it.
+import ./costs { cost_apart, cost_apart_at }
+import ./profile { Profile }
 import ./ranges { Range, is_by_offset }
 
 // A *cluster* is a series of ranges in file order, which ends at a gap that no read would cross.
@@ -50,6 +52,10 @@ pub inline fn first_cluster(
     ranges[order[k]].offset > pieces[pieces.size - 1].end()
   }
 
+  claim every profile: Profile {
+    cost_apart(pieces, profile) <= cost_apart_at(order[..result.range_count], ranges, profile)
+  }
+
   claim if not result.has_shared_bytes {
     pieces.size == result.range_count and every k, piece in pieces { piece == ranges[order[k]] }
   }
@@ -75,6 +81,10 @@ pub inline fn first_cluster(
       every i in 0..j { pieces[i].offset <= pieces[j].offset }
     }
 
+    invariant every profile: Profile {
+      cost_apart(pieces, profile) <= cost_apart_at(order[..next], ranges, profile)
+    }
+
     invariant if not is_trimmed and pieces.size == next {
       every k, piece in pieces { piece == ranges[order[k]] }
     }
@@ -86,6 +96,11 @@ pub inline fn first_cluster(
     next += 1
     while next < order.size and ranges[order[next]].offset <= offset {
       invariant first < next <= order.size and any k in first..next { longest == ranges[order[k]] }
+      invariant every profile: Profile {
+        cost_apart_at(order[..first], ranges, profile) + costs.cost_alone(longest.size, profile)
+          <= cost_apart_at(order[..next], ranges, profile)
+      }
+
       invariant every k in first..next {
         ranges[order[k]].offset <= offset and ranges[order[k]].end() <= longest.end()
       }
@@ -96,6 +111,7 @@ pub inline fn first_cluster(
 
     if longest.end() <= offset { continue }
     skipped = offset - longest.offset
+    proof costs.fewer_bytes_cost_less(longest.size - skipped, longest.size)
     pieces.push(Range { ..longest, offset, size: longest.size - skipped, at: longest.at + skipped })
     is_trimmed |= skipped > 0
     covered_to = longest.end()

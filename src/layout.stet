@@ -163,6 +163,15 @@ pub inline fn Layout.add_read(
     and every k in 0..piece_count { piece_at(k) == pieces[k] }
   proved require are_next_pieces(pieces, @end(), @ranges)
   claim @continues(old self) and @reads.size == old @reads.size + Int(result)
+  claim @cost()
+    == (old self).cost()
+      + if result {
+        @profile.request_cost
+          + @profile.byte_cost * (pieces[piece_count - 1].end() - pieces[0].offset)
+      } else {
+        0
+      }
+
   claim if result {
     @reads[old @reads.size].offset == pieces[0].offset and @end() == pieces[piece_count - 1].end()
   }

@@ -1,7 +1,7 @@
 // Turns a caller's ranges into a plan. Nothing here touches a store or a buffer.
 part proofs/plan
 
-import ./costs { cost_apart, cost_of }
+import ./costs { cost_apart, cost_apart_at, cost_of }
 import ./layout { Read, Segment, hold_exactly, miss_nothing, reach }
 import ./ordering { KeySpan, sorted_indexes }
 import ./profile { Limit, Profile }
@@ -36,7 +36,8 @@ pub type Plan {
   internal readonly summary: Summary,
   internal readonly order: List<Size>,  // This is the `file_order` of the ranges.
   internal readonly sections: List<Section>,
-} where cost <= separate_cost
+}
+  claim @cost <= @separate_cost
   claim @cost == cost_of(@reads, @profile) and @separate_cost == cost_apart(@ranges, @profile)
   claim layout.within_limits(@reads, @profile)
   claim miss_nothing(@reads, 0, @ranges) and is_unwanted(reach(@reads, 0), Size.largest(), @ranges)
@@ -87,6 +88,7 @@ fn plan_in_batches(take ranges: List<Range>, profile: Profile, batch_size: Limit
   var scratch_size: Size = 0
   for section in sections { scratch_size = max(scratch_size, section.layout.longest_gap) }
 
+  proof costs.some_ranges_cost_less(order, ranges, profile)
   proof costs.totals_price_reads(reads, profile)
   cost = Int(profile.cost(reads.size, reads.sum(request => request.size)))
   Plan { ranges, profile, reads, scratch_size, cost, separate_cost, summary, order, sections }
@@ -104,6 +106,7 @@ fn plan_sections(
     and are_bounds(bounds, order, ranges)
     and cuts == cuts_at(bounds, order, ranges)
   claim result.size == bounds.size - 1
+  claim result.sum(section => section.layout.cost()) <= cost_apart_at(order, ranges, profile)
   claim every k, section in result {
     is_planned(section, ranges, order, cuts[k], cuts[k + 1], profile)
   }
@@ -113,6 +116,9 @@ fn plan_sections(
     invariant every done in 0..k {
       is_planned(sections[done], ranges, order, cuts[done], cuts[done + 1], profile)
     }
+
+    invariant sections[..k].sum(done => done.layout.cost())
+      <= cost_apart_at(order[..bounds[k]], ranges, profile)
 
     proof section_is_stretch(bounds, k, order, ranges)
     section =
@@ -141,6 +147,7 @@ fn join_reads(
       and section.is_complete() == (old sections)[k].is_complete()
   }
 
+  claim cost_of(result, profile) == (old sections).sum(section => section.layout.cost())
   claim miss_nothing(result, 0, ranges)
     and is_unwanted(reach(result, 0), cuts[sections.size], ranges)
 
@@ -155,6 +162,7 @@ fn join_reads(
         and sections[done].is_complete() == (old sections)[done].is_complete()
     }
 
+    invariant cost_of(reads, profile) == (old sections)[..k].sum(section => section.layout.cost())
     invariant miss_nothing(reads, 0, ranges) and is_unwanted(reach(reads, 0), cuts[k], ranges)
 
     spec earlier = reads

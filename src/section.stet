@@ -4,9 +4,11 @@ part proofs/section
 
 import ./contents { File, have_arrived, only_changed_for }
 import ./copying { SharedBytes, have_landed, share_out }
+import ./costs { cost_apart_at }
 import ./cover { are_pieces_of }
 import ./gaps
 import ./layout { Layout, Read, Segment, are_next_pieces, is_scatter_list, reach }
+
 import ./profile { Limit, Profile }
 import ./ranges {
   Range, are_apart, are_inside, are_wanting, has_no_clash, is_by_offset, is_stretch, is_unwanted,
@@ -87,6 +89,7 @@ pub fn Section.new(
   high: ProofOnly<Size>,
 ) -> Section {
   proved require first <= order.size and is_stretch(order[first..], low, high, ranges)
+  claim result.layout.cost() <= cost_apart_at(order[first..], ranges, profile)
   claim result.order == order and result.is_complete()
   claim result.plans(ranges, low, profile) and is_unwanted(result.layout.end(), high, ranges)
 
@@ -101,6 +104,8 @@ pub fn Section.new(
     invariant section.plans(ranges, low, profile)
       and section.order == order
       and section.is_complete()
+    invariant first <= start <= order.size
+      and section.layout.cost() <= cost_apart_at(order[first..start], ranges, profile)
     invariant start <= order.size and is_stretch(order[start..], section.layout.end(), high, ranges)
 
     start = section.add_direct_reads(ranges, order, start, wide_gap, high)
@@ -114,6 +119,7 @@ pub fn Section.new(
       if not has_shared_bytes { pieces_are_apart(pieces, order[start..end], ranges) }
     }
 
+    proof costs.one_read_costs_less(pieces, profile)
     if section.add_only_read(pieces.size, index => pieces[index], proof_only(pieces)) {
       section.add_delivery(
         if has_shared_bytes { :other } else { :direct },
@@ -151,10 +157,13 @@ fn Section.add_direct_reads(
   wide_gap: Limit,
   high: ProofOnly<Size>,
 ) -> Size {
+  proved require wide_gap == @layout.profile.wide_gap()
   proved require @layout.ranges == ranges and @order == order and @is_complete()
   proved require first <= order.size and is_stretch(order[first..], @layout.end(), high, ranges)
   claim @layout.continues(old @layout) and @order == order and @is_complete()
   claim first <= result <= order.size and is_stretch(order[result..], @layout.end(), high, ranges)
+  claim @layout.cost()
+    <= (old @layout).cost() + cost_apart_at(order[first..result], ranges, @layout.profile)
 
   var start = first
   while start < order.size {
@@ -162,10 +171,16 @@ fn Section.add_direct_reads(
     invariant first <= start <= order.size
       and is_stretch(order[start..], @layout.end(), high, ranges)
 
+    invariant @layout.cost()
+      <= (old @layout).cost() + cost_apart_at(order[first..start], ranges, @layout.profile)
+
     var next = start + 1, end = ranges[order[start]].end()
     while next < order.size {
       invariant start < next <= order.size and end == ranges[order[next - 1]].end()
       invariant are_apart(order[start..next], ranges)
+      invariant every k in start + 1..next {
+        ranges[order[k]].offset - ranges[order[k - 1]].end() < wide_gap
+      }
 
       range = ranges[order[next]]
       if range.offset - end >= wide_gap { break }
@@ -176,6 +191,8 @@ fn Section.add_direct_reads(
 
     cluster = order[start..next]
     proof whole_ranges_are_pieces(cluster, ranges)
+    proof costs.same_cost_by_index(cluster, ranges, @layout.profile)
+    proof costs.one_read_costs_less(ranges_at(cluster, ranges), @layout.profile)
     proof split_off_cluster(
       order,
       start,

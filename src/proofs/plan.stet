@@ -53,6 +53,8 @@ proof fn one_more_section(earlier: [Read], reads: [Read], section: Section, end:
     is_unwanted(reach(earlier, 0), section.layout.start, ranges)
   require is_unwanted(section.layout.end(), end, ranges)
 
+  claim cost_of(reads, section.layout.profile)
+    == cost_of(earlier, section.layout.profile) + section.layout.cost()
   claim miss_nothing(reads, 0, ranges) and is_unwanted(reach(reads, 0), end, ranges)
 }
 
