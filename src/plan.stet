@@ -111,7 +111,7 @@ fn plan_sections(
     is_planned(section, ranges, order, cuts[k], cuts[k + 1], profile)
   }
 
-  var sections = List.filled(bounds.size - 1, Section.empty(profile))
+  var sections = List.filled_by(bounds.size - 1, _ => Section.empty(profile))
   sections.parallel_each((k, edit section) => {
     invariant every done in 0..k {
       is_planned(sections[done], ranges, order, cuts[done], cuts[done + 1], profile)
