@@ -15,7 +15,6 @@ pub proof fn reads_cover_every_range(plan: Plan) {
     }
   }
 
-  layout.reads_rise(plan.reads, 0, plan.ranges)
   prove every range in plan.ranges {
     every offset in range.offset..range.end() {
       any request in plan.reads { request.offset <= offset < request.end() }

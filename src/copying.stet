@@ -74,9 +74,6 @@ pub fn list_copies(
   for done, index in served {
     invariant (old copies).is_prefix_of(copies)
       and share_out(copies[start..], segments, served[..done], ranges)
-    invariant first <= segments.size and every k in 0..first {
-      done > 0 and segments[k].end() <= ranges[served[done - 1]].offset
-    }
 
     range = ranges[index]
     while segments[first].offset + segments[first].size <= range.offset {
@@ -141,14 +138,6 @@ pub fn make_copies(
   }
 
   for index, bytes in copies[..count] {
-    invariant only_changed_for(start, end, buffers, old buffers, ranges)
-    invariant every file: File {
-      if have_landed(segments, old buffers, ranges, file) {
-        have_landed(segments, buffers, ranges, file)
-          and are_made(copies[..index], buffers, ranges, file)
-      }
-    }
-
     if copies.get(index + copies_ahead) is some(later) { prefetch(later, buffers) }
     spec earlier = buffers
     make_copy(bytes, edit buffers)

@@ -61,10 +61,6 @@ pub proof fn longest_read_is_enough(size: Size, profile: Profile) {
 pub proof fn fewer_bytes_cost_less(fewer: Size, size: Size) {
   require fewer <= size
   claim every profile: Profile { cost_alone(fewer, profile) <= cost_alone(size, profile) }
-
-  prove every profile: Profile {
-    reads_needed(fewer, profile.max_read_size) <= reads_needed(size, profile.max_read_size)
-  }
 }
 
 pub proof fn same_cost_by_index(indexes: [Size], ranges: [Range], profile: Profile) {
@@ -79,8 +75,6 @@ pub proof fn one_read_costs_less(pieces: [Range], profile: Profile) {
   claim profile.request_cost + profile.byte_cost * (pieces[last].end() - pieces[0].offset)
     <= cost_apart(pieces, profile)
 
-  prove cost_alone(pieces[last].size, profile)
-    >= profile.request_cost + profile.byte_cost * pieces[last].size
   if last > 0 {
     one_read_costs_less(pieces[..last], profile)
     prove profile.byte_cost * (pieces[last].offset - pieces[last - 1].end()) <= profile.request_cost
@@ -101,7 +95,6 @@ pub proof fn some_ranges_cost_less(indexes: [Size], ranges: [Range], profile: Pr
     if index < ranges.size {
       emptied = ranges.with_item_at(index, Range { offset: 0, size: 0 })
       some_ranges_cost_less(others, emptied, profile)
-      prove cost_apart_at(others, emptied, profile) == cost_apart_at(others, ranges, profile)
     } else {
       some_ranges_cost_less(others, ranges, profile)
     }

@@ -76,17 +76,8 @@ pub inline fn first_cluster(
         }
     }
 
-    invariant every k in 1..pieces.size { pieces[k].offset - pieces[k - 1].end() < wide_gap }
     invariant every j in 0..pieces.size {
       every i in 0..j { pieces[i].offset <= pieces[j].offset }
-    }
-
-    invariant every profile: Profile {
-      cost_apart(pieces, profile) <= cost_apart_at(order[..next], ranges, profile)
-    }
-
-    invariant if not is_trimmed and pieces.size == next {
-      every k, piece in pieces { piece == ranges[order[k]] }
     }
 
     // Of the ranges that could hold the next wanted byte, take the one that reaches furthest.

@@ -57,10 +57,6 @@ fn cheapest_last_runs(pieces: [Range], profile: Profile) -> List<Size> {
   var run_start = List<Size>(), runs = Deque<Run>(), cheapest = 0, segment = 0
   run_start.reserve(pieces.size)
   for index, piece in pieces {
-    invariant run_start.size == index and every last, first in run_start {
-      first <= last and excess(pieces, first, last + 1, profile) <= 0
-    }
-
     invariant if index == 0 {
       runs.size == 0
     } else {
@@ -81,7 +77,6 @@ fn cheapest_last_runs(pieces: [Range], profile: Profile) -> List<Size> {
         and (run.full_at <= piece.offset or segment - run.first_segment >= profile.max_segments) {
       invariant runs.size == 0
         or is_queue(runs.items(), pieces, index, earlier_segment, cheapest, profile)
-      invariant every other in runs.items() { other.full_at >= pieces[index - 1].end() }
 
       runs.pop_front()
     }
@@ -109,14 +104,12 @@ fn cheapest_last_runs(pieces: [Range], profile: Profile) -> List<Size> {
     proof run_begins(fresh, pieces, bound, profile)
     enqueue(edit runs, fresh)
     prove is_queue(runs.items(), pieces, index + 1, segment, bound, profile)
-    prove every run in runs.items() { piece.offset < run.full_at <= fresh.full_at }
 
     // A long piece adds the same number of whole reads to every run, which keeps them in order.
     if piece.size > max_size {
       whole_reads = (piece.size - 1) / max_size
       spec earlier = runs.items()
       for at in 0..runs.size {
-        invariant runs.size == earlier.size
         invariant every k, run in earlier {
           if k < at {
             is_continued(runs.items()[k], run, whole_reads, segment, profile)
@@ -146,11 +139,11 @@ fn cheapest_last_runs(pieces: [Range], profile: Profile) -> List<Size> {
     }
 
     cheapest = runs[0].base_cost
+
+    // The piece could always begin a run, so it adds no more than it would cost by itself.
     prove cheapest <= bound
     prove every run in runs.items() {
       stands_for(run, pieces, index + 1, segment, cheapest, profile)
-    } by {
-      bound_falls(run, pieces, index + 1, segment, bound, cheapest, profile)
     }
 
     proof cheapest_is_worthwhile(runs.items()[0], pieces, index + 1, segment, profile)

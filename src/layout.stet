@@ -247,7 +247,6 @@ pub fn Layout.pack(edit self, pieces: [Range], starts_read: [Bool]) {
 
   spec var first = 0
   for index, piece in pieces {
-    invariant @continues(old self)
     invariant if index == 0 {
       @reads == old @reads and first == 0
     } else {

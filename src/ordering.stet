@@ -76,7 +76,6 @@ pub fn sorted_indexes(
     Buckets(words, 1 << bucket_bits, shift)
   })
 
-  prove every part in 0..part_count { parts[part].unsorted == all[bounds[part]..bounds[part + 1]] }
   proof parts_join(parts, all, bounds, part_count)
   sort_buckets(parts, count, index_mask, proof_only(all))
 }
@@ -141,13 +140,7 @@ fn Buckets.new(unsorted: [u64], bucket_count: Size, shift: Int) -> Buckets {
     and result.bounds.size == bucket_count + 1
 
   var bounds = List.filled(bucket_count + 1, 0)
-  for at, word in unsorted {
-    invariant every bucket, bound in bounds {
-      bound == in_bucket(unsorted[..at], bucket, shift).size
-    }
-
-    bounds[Int(word >> shift)] += 1
-  }
+  for word in unsorted { bounds[Int(word >> shift)] += 1 }
 
   prove every bucket in 0..bounds.size {
     count_below(unsorted, bucket + 1, shift)
@@ -173,7 +166,6 @@ fn Buckets.new(unsorted: [u64], bucket_count: Size, shift: Int) -> Buckets {
   }
 
   for at, word in reverse unsorted {
-    invariant bounds.size == ends.size and words.size == unsorted.size
     invariant every bucket in 0..ends.size {
       bounds[bucket]
         == count_below(unsorted, bucket, shift) + in_bucket(unsorted[..at], bucket, shift).size

@@ -89,7 +89,6 @@ fn plan_in_batches(take ranges: List<Range>, profile: Profile, batch_size: Limit
   for section in sections { scratch_size = max(scratch_size, section.layout.longest_gap) }
 
   proof costs.some_ranges_cost_less(order, ranges, profile)
-  proof costs.totals_price_reads(reads, profile)
   cost = Int(profile.cost(reads.size, reads.sum(request => request.size)))
   Plan { ranges, profile, reads, scratch_size, cost, separate_cost, summary, order, sections }
 }
@@ -154,13 +153,8 @@ fn join_reads(
   var reads = List<Read>()
   reads.reserve_exact(sections.sum(section => section.layout.reads.size))
   for k in 0..sections.size {
-    invariant every later in k..sections.size { identical(sections[later], (old sections)[later]) }
     invariant layout.within_limits(reads, profile)
       and divide_reads(sections[..k], reads, ranges, profile)
-    invariant every done in 0..k {
-      sections[done].order == (old sections)[done].order
-        and sections[done].is_complete() == (old sections)[done].is_complete()
-    }
 
     invariant cost_of(reads, profile) == (old sections)[..k].sum(section => section.layout.cost())
     invariant miss_nothing(reads, 0, ranges) and is_unwanted(reach(reads, 0), cuts[k], ranges)

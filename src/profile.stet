@@ -21,7 +21,6 @@ pub fn Profile.separate_cost(self, ranges: [Range]) -> Int? {
   for done, range in ranges {
     invariant total == cost_apart(ranges[..done], self)
 
-    prove range.size.ceil_div(@max_read_size) == costs.reads_needed(range.size, @max_read_size)
     total = try Int.of(total + @cost(range.size.ceil_div(@max_read_size), range.size))
   }
 

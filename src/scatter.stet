@@ -110,9 +110,9 @@ inline fn fill_ranges<E>(
 
   var end = request.offset
   for done, index in served {
+    // The fills so far are the scatter list's first entries, and stop where the last range did.
     invariant is_between(ask_store.calls.size, done, end, served, segments, request, ranges)
       and all_were_filled()
-    invariant only_changed_for(request.offset, request.end(), buffers, old buffers, ranges)
     invariant every file: File {
       if store_has(file) { have_arrived(request.offset, end, buffers, ranges, file) }
     }
@@ -120,7 +120,6 @@ inline fn fill_ranges<E>(
     range = ranges[index]
     proof next_entries(ask_store.calls.size, done, end, served, segments, request, ranges, profile)
     proof contents.destinations_agree(range, ranges)
-    spec earlier = buffers
     if range.offset > end { fill_whole(end, edit scratch[..range.offset - end], fill) }
     fill_destination(
       range.offset,
@@ -131,7 +130,6 @@ inline fn fill_ranges<E>(
       fill,
       proof_only(ranges),
     )
-    proof one_more_range(done, end, served, request, buffers, earlier, ranges)
     end = range.end()
   }
 

@@ -101,12 +101,10 @@ pub fn Section.new(
   var pieces = List<Range>(), start = first
   wide_gap = profile.wide_gap()
   while start < order.size {
-    invariant section.plans(ranges, low, profile)
-      and section.order == order
-      and section.is_complete()
+    // The ranges that are left are all those that want bytes after the last read.
+    invariant start <= order.size and is_stretch(order[start..], section.layout.end(), high, ranges)
     invariant first <= start <= order.size
       and section.layout.cost() <= cost_apart_at(order[first..start], ranges, profile)
-    invariant start <= order.size and is_stretch(order[start..], section.layout.end(), high, ranges)
 
     start = section.add_direct_reads(ranges, order, start, wide_gap, high)
     if start == order.size { break }
@@ -115,9 +113,7 @@ pub fn Section.new(
     end = start + cluster.range_count
     proof split_off_cluster(order, start, end, pieces, section.layout.end(), high, ranges)
     has_shared_bytes = cluster.has_shared_bytes
-    prove has_shared_bytes or are_apart(order[start..end], ranges) by {
-      if not has_shared_bytes { pieces_are_apart(pieces, order[start..end], ranges) }
-    }
+    prove has_shared_bytes or are_apart(order[start..end], ranges)
 
     proof costs.one_read_costs_less(pieces, profile)
     if section.add_only_read(pieces.size, index => pieces[index], proof_only(pieces)) {
@@ -252,7 +248,6 @@ inline fn Section.add_delivery(
   claim @deliveries.size == old @deliveries.size + 1
 
   spec segments = @layout.segments[request.first_segment..request.segments_end()]
-  proof layout.segments_are_in_order(segments, request.offset, request.end())
   if has_shared_bytes {
     Read { first_segment, segment_count, .. } = @layout.reads[@deliveries.size]
     copying.list_copies(
@@ -439,10 +434,6 @@ pub fn Section.copy_shared_bytes(self, read_index: Size, edit buffers: [List<u8>
     ranges,
     @layout.profile,
   )
-  prove share_out(copies, segments, served, ranges)
-    and are_wanting(served, request.offset, request.end(), ranges)
-  prove layout.hold_exactly(segments, request.offset, request.end())
-  prove @copies[first..][..copies.size] == copies
   copying.make_copies(
     @copies[first..],
     @deliveries[at].copies_end - first,

@@ -71,6 +71,7 @@ pub fn Summary.new(ranges: [Range], batch_size: Limit) -> Summary {
   )
   var summary = Summary {}
   for part, later in parts {
+    // It sums up the parts so far, and `joined` shows that adding another keeps that true.
     invariant summary.describes(ranges[..bounds[part]])
 
     spec earlier = summary
@@ -82,8 +83,6 @@ pub fn Summary.new(ranges: [Range], batch_size: Limit) -> Summary {
       ranges[..bounds[part]],
       ranges[bounds[part]..bounds[part + 1]],
     )
-    prove ranges[..bounds[part]] + ranges[bounds[part]..bounds[part + 1]]
-      == ranges[..bounds[part + 1]]
   }
 
   summary
@@ -110,9 +109,7 @@ fn summarize(ranges: [Range], max_buffers: Size) -> Summary {
   claim result.describes(ranges)
 
   var summary = Summary {}
-  for index, range in ranges {
-    invariant summary.describes(ranges[..index])
-
+  for range in ranges {
     summary.empty_count += Int(range.size == 0)
     summary.total_size += range.size
     summary.longest = max(summary.longest, range.size)
@@ -147,27 +144,7 @@ fn Summary.add(edit self, later: Summary) {
   @highest_offset = max(@highest_offset, later.highest_offset)
   @fills_in_order &= later.fills_in_order
   @extents.grow_to(max(@extents.size, later.extents.size), Extent {})
-  spec grown = self
-  for buffer, extent in later.extents {
-    invariant identical(self, Summary {
-      ..grown,
-      extents: @extents,
-      fills_in_order: @fills_in_order,
-    })
-
-    invariant @extents.size == grown.extents.size
-    invariant every i in buffer..@extents.size { @extents[i] == grown.extents[i] }
-    invariant every i in 0..buffer {
-      @extents[i].holds(grown.extents[i]) and @extents[i].holds(later.extents[i])
-    }
-
-    invariant if @fills_in_order {
-      grown.fills_in_order
-        and every i in 0..buffer { grown.extents[i].end <= later.extents[i].start }
-    }
-
-    @extend(buffer, extent)
-  }
+  for buffer, extent in later.extents { @extend(buffer, extent) }
 }
 
 inline fn Summary.extend(edit self, buffer: Size, later: Extent) {

@@ -78,7 +78,6 @@ pub fn Transfer.new(plan: Plan, buffers: [List<u8>]) -> Transfer fails TransferE
   check_room(plan, buffers)
   var unreported = Deque<Size>()
   for index, range in plan.ranges {
-    invariant every listed in unreported.items() { listed < index }
     invariant every other, empty in plan.ranges {
       times(other, unreported.items()) == Int(other < index and empty.size == 0)
     }
@@ -88,7 +87,6 @@ pub fn Transfer.new(plan: Plan, buffers: [List<u8>]) -> Transfer fails TransferE
 
   var reads_awaited = List<Size>.filled(plan.ranges.size, 0)
   for read_index in 0..plan.reads.size {
-    invariant reads_awaited.size == plan.ranges.size
     invariant every index, range in plan.ranges {
       reads_awaited[index] == awaited(range, plan.reads[..read_index], [])
     }
@@ -96,7 +94,6 @@ pub fn Transfer.new(plan: Plan, buffers: [List<u8>]) -> Transfer fails TransferE
     served = plan.ranges_served_by(read_index)
     spec earlier = reads_awaited
     for done, index in served {
-      invariant reads_awaited.size == earlier.size
       invariant every other, count in earlier {
         reads_awaited[other] == count + Int(served[..done].has(other))
       }

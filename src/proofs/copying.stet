@@ -73,7 +73,6 @@ proof fn copy_is_right(
   if segments.first_where(segment => ranges.any(range => is_share(bytes, segment, range)))
         is some(segment)
       and ranges.first_where(range => is_share(bytes, segment, range)) is some(range) {
-    contents.destinations_agree(range, ranges)
     offset = max(segment.offset, range.offset)
     prove belong_at(offset, bytes.size, bytes.target, bytes.to, ranges)
     prove belong_at(offset, bytes.size, bytes.source, bytes.from, ranges)
@@ -94,12 +93,6 @@ pub proof fn segments_are_in_place(
 ) {
   require has_no_clash(ranges), layout.is_scatter_list(segments, start, end, ranges, profile)
   claim are_in_place(segments, ranges)
-
-  prove every range in ranges {
-    belong_at(range.offset, range.size, range.buffer, range.at, ranges)
-  } by {
-    contents.destinations_agree(range, ranges)
-  }
 }
 
 pub proof fn shares_are_everywhere(

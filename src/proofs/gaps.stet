@@ -64,11 +64,6 @@ proof fn run_begins(run: Run, pieces: [Range], bound: Int, profile: Profile) {
     == run.base_cost + profile.request_cost * (reads_needed(piece.size, profile.longest_read()) - 1)
 
   claim stands_for(run, pieces, run.first_piece + 1, run.first_segment, bound, profile)
-
-  costs.after_some_reads(piece.size, 1, profile.longest_read())
-  costs.longest_read_is_enough(piece.size, profile)
-  prove cost_apart(pieces[run.first_piece..run.first_piece + 1], profile)
-    == cost_alone(piece.size, profile)
 }
 
 proof fn run_grows(
@@ -95,8 +90,6 @@ proof fn run_grows(
   claim stands_for(run, pieces, index + 1, next_segment, bound, profile)
 
   costs.longest_read_is_enough(piece.size, profile)
-  prove cost_apart(pieces[run.first_piece..index + 1], profile)
-    == cost_apart(pieces[run.first_piece..index], profile) + cost_alone(piece.size, profile)
 }
 
 proof fn run_continues(
@@ -140,19 +133,6 @@ proof fn all_continue(
   prove every k, run in runs { stands_for(run, pieces, index + 1, segment, bound, profile) } by {
     run_continues(run, earlier[k], reads, pieces, index + 1, segment, bound, profile)
   }
-}
-
-proof fn bound_falls(
-  run: Run,
-  pieces: [Range],
-  end: Int,
-  segment: Int,
-  bound: Int,
-  lower: Int,
-  profile: Profile,
-) {
-  require stands_for(run, pieces, end, segment, bound, profile), lower <= bound
-  claim stands_for(run, pieces, end, segment, lower, profile)
 }
 
 proof fn cheapest_is_worthwhile(

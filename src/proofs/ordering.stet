@@ -156,6 +156,19 @@ proof fn unpacks_bucket(
     every i in 1..words.size { words[i - 1] <= words[i] }
   require indexes.size == words.size, every at, word in words { indexes[at] == word & index_mask }
   claim lists_buckets(indexes, all, bucket, bucket + 1, shift)
+
+  // These keep the search short.
+  prove every word in words {
+    bucket_of(word, shift) == bucket
+      and word & index_mask < all.size
+      and all[Int(word & index_mask)] == word
+  }
+
+  prove every j in 0..words.size {
+    every i in 0..j { words[i] < words[j] }
+  }
+
+  prove every word in all { bucket_of(word, shift) != bucket or words.has(word) }
 }
 
 proof fn lists_join(earlier: [Size], later: [Size], all: [u64], bucket: Int, shift: Int) {

@@ -74,34 +74,4 @@ proof fn no_entry_is_left(
   claim entries == segments.size and end == request.end()
 
   layout.segments_are_in_order(segments, request.offset, request.end())
-  prove every other in ranges { not other.overlaps(end, request.end()) }
-}
-
-proof fn one_more_range(
-  done: Int,
-  end: Int,
-  served: [Size],
-  request: Read,
-  buffers: [List<u8>],
-  earlier: [List<u8>],
-  ranges: [Range],
-) {
-  require are_wanting(served, request.offset, request.end(), ranges),
-    are_apart(served, ranges),
-    are_inside(served, request.offset, request.end(), ranges)
-  require 0 <= done < served.size,
-    end == if done == 0 { request.offset } else { ranges[served[done - 1]].end() }
-
-  spec range = ranges[served[done]]
-
-  require only_changed_for(range.offset, range.end(), buffers, earlier, ranges)
-
-  claim every file: File {
-    if have_arrived(request.offset, end, earlier, ranges, file)
-        and are_right(range.size, range.buffer, range.at, buffers, ranges, file) {
-      have_arrived(request.offset, range.end(), buffers, ranges, file)
-    }
-  }
-
-  prove every other in ranges { not other.overlaps(end, range.end()) or other == range }
 }

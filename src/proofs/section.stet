@@ -28,16 +28,6 @@ proof fn split_off_cluster(
   claim is_stretch(order[end..], middle, high, ranges)
 }
 
-proof fn pieces_are_apart(pieces: [Range], cluster: [Size], ranges: [Range]) {
-  require are_pieces_of(pieces, cluster, ranges), pieces.size == cluster.size
-  require every k, piece in pieces { piece == ranges[cluster[k]] }
-  claim are_apart(cluster, ranges)
-
-  prove every j in 0..pieces.size {
-    every i in 0..j { pieces[i].end() <= pieces[j].offset }
-  }
-}
-
 proof fn no_copies_are_needed(
   segments: [Segment],
   served: [Size],
@@ -48,6 +38,4 @@ proof fn no_copies_are_needed(
   require is_scatter_list(segments, request.offset, request.end(), ranges, profile)
   require are_wanting(served, request.offset, request.end(), ranges), are_apart(served, ranges)
   claim share_out([], segments, served, ranges)
-
-  layout.segments_are_in_order(segments, request.offset, request.end())
 }

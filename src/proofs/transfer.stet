@@ -27,22 +27,11 @@ proof fn one_is_received(range: Range, reads: [Read], is_received: [Bool], j: In
   }
 }
 
-proof fn none_is_received(range: Range, reads: [Read], is_received: [Bool]) {
-  require every flag in is_received { not flag }
-  claim awaited(range, reads, is_received) == awaited(range, reads, [])
-
-  if reads.size > 0 {
-    none_is_received(range, reads[..reads.size - 1], is_received)
-  }
-}
-
 proof fn at_first(range: Range, plan: Plan, is_received: [Bool]) {
   require plan.ranges.has(range), every flag in is_received { not flag }
   claim awaited(range, plan.reads, is_received) == awaited(range, plan.reads, [])
   claim (awaited(range, plan.reads, []) == 0) == (range.size == 0)
 
-  none_is_received(range, plan.reads, is_received)
-  none_awaited(range, plan.reads, [])
   if range.size > 0 {
     layout.some_read_has(range.offset, range, plan.reads, plan.ranges)
   }
