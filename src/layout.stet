@@ -45,12 +45,19 @@ pub type Layout {
         @profile,
       )
   }
+  claim gaps_fit(@segments, @longest_gap)
   claim if @reads.last() is some(last) { last.segments_end() == @segments.size }
 
 pub spec fn within_limits(reads: [Read], profile: Profile) -> Bool {
   every request in reads {
     1 <= request.size <= profile.max_read_size
       and 1 <= request.segment_count <= profile.max_segments
+  }
+}
+
+pub spec fn gaps_fit(segments: [Segment], scratch_size: Int) -> Bool {
+  every segment in segments {
+    segment.target is not :scratch or segment.size <= scratch_size
   }
 }
 

@@ -2,7 +2,7 @@
 part proofs/plan
 
 import ./costs { cost_apart, cost_apart_at, cost_of }
-import ./layout { Read, Segment, hold_exactly, miss_nothing, reach }
+import ./layout { Read, Segment, gaps_fit, hold_exactly, miss_nothing, reach }
 import ./ordering { KeySpan, sorted_indexes }
 import ./profile { Limit, Profile }
 import ./ranges {
@@ -43,6 +43,7 @@ pub type Plan {
   claim miss_nothing(@reads, 0, @ranges) and is_unwanted(reach(@reads, 0), Size.largest(), @ranges)
   claim divide_reads(@sections, @reads, @ranges, @profile)
   claim every section in @sections { section.is_complete() and section.order.is_prefix_of(@order) }
+  claim every section in @sections { section.layout.longest_gap <= @scratch_size }
   claim has_no_clash(@ranges) and @summary.describes(@ranges)
 
 // Each read belongs to one of the sections, which come in the same order.
@@ -171,6 +172,7 @@ fn join_reads(
 pub fn Plan.scatter_list(self, read_index: Size) -> [Segment] {
   require read_index < @reads.size
   claim result.size == @reads[read_index].segment_count <= @profile.max_segments
+  claim gaps_fit(result, @scratch_size)
   claim hold_exactly(result, @reads[read_index].offset, @reads[read_index].end())
   claim result.sum(segment => segment.size) == @reads[read_index].size <= @profile.max_read_size
 
@@ -191,6 +193,7 @@ pub fn Plan.ranges_served_by(self, read_index: Size) -> [Size] {
 internal spec fn Plan.has_section(self, section: Section) -> Bool {
   section.layout.ranges == @ranges
     and section.layout.profile == @profile
+    and section.layout.longest_gap <= @scratch_size
     and section.is_part_of(@reads)
     and section.is_complete()
     and section.order.is_prefix_of(@order)
