@@ -14,7 +14,7 @@ pub type Target = buffer(index: Size, at: Size) | scratch
 // One entry in a scatter list, for `size` bytes from `offset` in the file.
 pub data Segment { offset: Size, size: Size, target: Target }
 
-pub spec fn Segment.end(self) -> Int { @offset + @size }
+internal spec fn Segment.end(self) -> Int { @offset + @size }
 
 // One request to the store. Its scatter list is `segment_count` of the plan's segments, from
 // `first_segment` on, which hold its bytes in order.
@@ -61,7 +61,7 @@ pub spec fn gaps_fit(segments: [Segment], scratch_size: Int) -> Bool {
   }
 }
 
-pub spec fn Read.segments_end(self) -> Int { @first_segment + @segment_count }
+internal spec fn Read.segments_end(self) -> Int { @first_segment + @segment_count }
 
 // Where some reads end, or `start` if there are none.
 pub spec fn reach(reads: [Read], start: Int) -> Int {

@@ -28,7 +28,7 @@ pub fn Profile.separate_cost(self, ranges: [Range]) -> Int? {
 }
 
 // No read can be longer than the longest file, so a higher limit means the same.
-pub fn Profile.longest_read(self) -> Limit { min(@max_read_size, Size.largest()) }
+internal fn Profile.longest_read(self) -> Limit { min(@max_read_size, Size.largest()) }
 
 // The narrowest gap that's never read through, since it would fill a read or cost as much as a
 // request. What's on one side of such a gap has no bearing on the plan for the other.

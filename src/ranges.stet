@@ -61,7 +61,7 @@ pub spec fn is_file_order(order: [Size], ranges: [Range]) -> Bool {
 }
 
 // The range's destination is inside the buffers.
-pub spec fn Range.fits(self, buffers: [List<u8>]) -> Bool {
+internal spec fn Range.fits(self, buffers: [List<u8>]) -> Bool {
   @buffer < buffers.size and @at + @size <= buffers[@buffer].size
 }
 
@@ -70,12 +70,12 @@ pub spec fn all_fit(ranges: [Range], buffers: [List<u8>]) -> Bool {
 }
 
 // The range wants some of the bytes at `start..end` in the file.
-pub spec fn Range.overlaps(self, start: Int, end: Int) -> Bool {
+internal spec fn Range.overlaps(self, start: Int, end: Int) -> Bool {
   max(@offset, start) < min(@offset + @size, end)
 }
 
 // The range wants the byte at `offset` in the file, and wants it in `buffers[buffer][at]`.
-pub spec fn Range.sends(self, offset: Int, buffer: Int, at: Int) -> Bool {
+internal spec fn Range.sends(self, offset: Int, buffer: Int, at: Int) -> Bool {
   @offset <= offset < @end() and buffer == @buffer and at - @at == offset - @offset
 }
 
@@ -85,7 +85,7 @@ pub spec fn is_unwanted(start: Int, end: Int, ranges: [Range]) -> Bool {
 }
 
 // The two ranges send different bytes of the file to one place.
-pub spec fn Range.clashes_with(self, other: Range) -> Bool {
+internal spec fn Range.clashes_with(self, other: Range) -> Bool {
   @buffer == other.buffer
     and max(@at, other.at) < min(@at + @size, other.at + other.size)
     and @offset - @at != other.offset - other.at

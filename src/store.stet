@@ -49,19 +49,19 @@ pub fn Store.fetch<E>(
     }
   }
 
-  claim before Store.send(_, request) { are_reported_to(request.offset, plan.ranges) }
+  claim before send(_, request) { are_reported_to(request.offset, plan.ranges) }
 
   // The store gets just the plan's reads, in order.
-  claim before Store.send(_, request) { plan.reads.get(Store.send.calls.size) == request }
-  claim if succeeds { Store.send.calls.size == plan.reads.size }
+  claim before send(_, request) { plan.reads.get(send.calls.size) == request }
+  claim if succeeds { send.calls.size == plan.reads.size }
 
   // It fails just if there's no room, a count is wrong, or the store or `on_finished` fails.
   claim succeeds
     == (all_fit(plan.ranges, old buffers)
       and all_were_filled()
-      and not Store.send failed _
+      and not send failed _
       and not report failed _)
-  claim before Store.send(_, _) { all_fit(plan.ranges, old buffers) }
+  claim before send(_, _) { all_fit(plan.ranges, old buffers) }
 
   check_room(plan, buffers)
   if plan.summary.empty_count > 0 {
@@ -87,7 +87,7 @@ pub fn Store.fetch<E>(
       spec reached = reach(plan.reads[..read_index], 0)
       spec earlier = buffers
       prove is_unwanted(reached, request.offset, plan.ranges)
-      @send(request)
+      send(edit self, request)
       scatter_read(
         plan,
         section,
@@ -144,7 +144,7 @@ inline fn report<E>(index: Size, bytes: [u8], on_finished: fn(Size, [u8]) fails 
   on_finished(index, bytes)
 }
 
-inline fn Store.send(edit self, request: Read) fails Self.Failure { @begin_read(request) }
+inline fn send<S: Store>(edit store: S, request: Read) fails S.Failure { store.begin_read(request) }
 
 // Just the ranges that want no bytes from `offset` on have been reported.
 spec fn are_reported_to(offset: Int, ranges: [Range]) -> Bool {
@@ -156,9 +156,9 @@ spec fn are_reported_to(offset: Int, ranges: [Range]) -> Bool {
 // How things stand after the first `sent` of a plan's reads.
 spec fn has_fetched(sent: Int, plan: Plan, buffers: [List<u8>], at_first: [List<u8>]) -> Bool {
   0 <= sent <= plan.reads.size
-    and Store.send.calls.size == sent
+    and send.calls.size == sent
     and all_were_filled()
-    and not Store.send failed _
+    and not send failed _
     and not report failed _
     and are_reported_to(reach(plan.reads[..sent], 0), plan.ranges)
     and only_changed_for(0, Size.largest(), buffers, at_first, plan.ranges)
