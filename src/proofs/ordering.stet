@@ -2,7 +2,7 @@
 part of ordering
 
 spec fn word_of(key: Int, index: Int, index_bits: Int) -> u64 {
-  (u64.wrap(key) <<% index_bits) | u64.wrap(index)
+  if 0 <= index_bits < 64 { (u64.wrap(key) <<% index_bits) | u64.wrap(index) } else { 0 }
 }
 
 spec fn packed(keys: [Size], lowest: Size, index_bits: Int) -> [u64] {
@@ -41,28 +41,29 @@ spec fn lists_buckets(order: [Size], all: [u64], first: Int, end: Int, shift: In
     }
 }
 
-proof fn word_unpacks(key: Int, index: Int, index_bits: Int, key_bits: Int) {
-  require 1 <= index_bits <= 57, 0 <= key_bits <= 57, index_bits + key_bits <= 64
-  require 0 <= key < 1 << key_bits, 0 <= index < 1 << index_bits
-  claim word_of(key, index, index_bits) & ((u64(1) << index_bits) - 1) == index
-  claim word_of(key, index, index_bits) < 1 << (index_bits + key_bits)
-  claim word_of(key, index, index_bits) >> index_bits == key
+proof fn word_unpacks(key: u64, index: u64, index_bits: u8, key_bits: u8) {
+  require 1 <= index_bits <= 57, key_bits <= 57, index_bits + key_bits <= 64
+  require key < u64(1) << key_bits, index < u64(1) << index_bits
+
+  spec word = (key <<% index_bits) | index
+  claim word & ((u64(1) << index_bits) - 1) == index by bits
+  claim index_bits + key_bits == 64 or word < u64(1) << (index_bits + key_bits) by bits
 }
 
 proof fn words_compare(
-  key: Int,
-  index: Int,
-  later_key: Int,
-  later_index: Int,
-  index_bits: Int,
-  key_bits: Int,
+  key: u64,
+  index: u64,
+  later_key: u64,
+  later_index: u64,
+  index_bits: u8,
+  key_bits: u8,
 ) {
-  require 1 <= index_bits <= 57, 0 <= key_bits <= 57, index_bits + key_bits <= 64
-  require 0 <= key < 1 << key_bits, 0 <= index < 1 << index_bits
-  require 0 <= later_key < 1 << key_bits, 0 <= later_index < 1 << index_bits
-  claim if word_of(key, index, index_bits) < word_of(later_key, later_index, index_bits) {
+  require 1 <= index_bits <= 57, key_bits <= 57, index_bits + key_bits <= 64
+  require key < u64(1) << key_bits, index < u64(1) << index_bits
+  require later_key < u64(1) << key_bits, later_index < u64(1) << index_bits
+  claim if ((key <<% index_bits) | index) < ((later_key <<% index_bits) | later_index) {
     key < later_key or (key == later_key and index < later_index)
-  }
+  } by bits
 }
 
 proof fn words_stand_for_keys(keys: [Size], span: KeySpan, index_bits: Int, key_bits: Int) {
@@ -84,7 +85,7 @@ proof fn words_stand_for_keys(keys: [Size], span: KeySpan, index_bits: Int, key_
   prove every index, word in all {
     word & ((u64(1) << index_bits) - 1) == index and word < 1 << (index_bits + key_bits)
   } by {
-    word_unpacks(keys[index] - span.lowest, index, index_bits, key_bits)
+    word_unpacks(u64(keys[index] - span.lowest), u64(index), u8(index_bits), u8(key_bits))
   }
 
   prove every j in 0..keys.size {
@@ -92,7 +93,14 @@ proof fn words_stand_for_keys(keys: [Size], span: KeySpan, index_bits: Int, key_
       if all[i] < all[j] { keys[i] < keys[j] or (keys[i] == keys[j] and i < j) }
     }
   } by {
-    words_compare(keys[i] - span.lowest, i, keys[j] - span.lowest, j, index_bits, key_bits)
+    words_compare(
+      u64(keys[i] - span.lowest),
+      u64(i),
+      u64(keys[j] - span.lowest),
+      u64(j),
+      u8(index_bits),
+      u8(key_bits),
+    )
   }
 }
 
