@@ -35,8 +35,10 @@ pub inline fn scatter_read<E>(
   spec start = plan.reads[read_index].offset
   spec end = plan.reads[read_index].end()
   spec segments = section.segments_of(read_index)
+  proved require segments == plan.scatter_list(read_index)
 
   // The store is asked for just the entries of the scatter list, in order.
+
   claim before ask_store(offset, into, _) {
     is_entry(ask_store.calls.size, offset, into.size, segments)
   }

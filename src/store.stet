@@ -1,7 +1,7 @@
 // Runs a plan against a store, one read at a time.
 import ./contents { File, have_arrived, is_fetched, only_changed_for, only_destinations_changed }
 import ./layout { Read, reach }
-import ./plan { Plan }
+import ./plan { Plan, is_only_section }
 import ./ranges { Range, all_fit, is_unwanted }
 import ./scatter { all_were_filled, scatter_read, store_has }
 import ./transfer { TransferError, check_room }
@@ -51,9 +51,18 @@ pub fn Store.fetch<E>(
 
   claim before send(_, request) { are_reported_to(request.offset, plan.ranges) }
 
-  // The store gets just the plan's reads, in order.
+  // The store gets just the plan's reads, in order. Each is scattered before the next is sent, with
+  // as many fills as its scatter list has entries.
+  claim before scatter_read(_, _, read_index, _, _, _) { read_index == send.calls.size - 1 }
+  claim before send(_, _) {
+    send.calls.size < plan.reads.size
+      and scatter.ask_store.calls.size == entry_count(plan.reads[..send.calls.size])
+  }
+
   claim before send(_, request) { plan.reads.get(send.calls.size) == request }
-  claim if succeeds { send.calls.size == plan.reads.size }
+  claim if succeeds {
+    send.calls.size == plan.reads.size and scatter.ask_store.calls.size == entry_count(plan.reads)
+  }
 
   // It fails just if there's no room, a count is wrong, or the store or `on_finished` fails.
   claim succeeds
@@ -88,6 +97,7 @@ pub fn Store.fetch<E>(
       spec earlier = buffers
       prove is_unwanted(reached, request.offset, plan.ranges)
       send(edit self, request)
+      proof is_only_section(plan, k, read_index)
       scatter_read(
         plan,
         section,
@@ -146,6 +156,8 @@ inline fn report<E>(index: Size, bytes: [u8], on_finished: fn(Size, [u8]) fails 
 
 inline fn send<S: Store>(edit store: S, request: Read) fails S.Failure { store.begin_read(request) }
 
+spec fn entry_count(reads: [Read]) -> Int { reads.sum(request => request.segment_count) }
+
 // Just the ranges that want no bytes from `offset` on have been reported.
 spec fn are_reported_to(offset: Int, ranges: [Range]) -> Bool {
   every index, range in ranges {
@@ -157,6 +169,7 @@ spec fn are_reported_to(offset: Int, ranges: [Range]) -> Bool {
 spec fn has_fetched(sent: Int, plan: Plan, buffers: [List<u8>], at_first: [List<u8>]) -> Bool {
   0 <= sent <= plan.reads.size
     and send.calls.size == sent
+    and scatter.ask_store.calls.size == entry_count(plan.reads[..sent])
     and all_were_filled()
     and not send failed _
     and not report failed _

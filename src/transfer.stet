@@ -152,6 +152,8 @@ pub fn Transfer.receive<E>(
     is_entry(scatter.ask_store.calls.size, offset, into.size, plan.scatter_list(read_index))
   }
 
+  claim if succeeds { scatter.ask_store.calls.size == request.segment_count }
+
   // The read's bytes get to all of their places, whatever the buffers held, and nothing else
   // changes.
   claim every file: File {

@@ -73,3 +73,16 @@ spec fn is_planned(
     and section.is_complete()
     and section.order.is_prefix_of(order)
 }
+
+// No other section has that read, so the plan's scatter list for it is this section's.
+pub proof fn is_only_section(plan: Plan, k: Int, read_index: Size) {
+  require 0 <= k < plan.sections.size, plan.sections[k].has_read(read_index)
+  claim read_index < plan.reads.size
+    and plan.sections[k].segments_of(read_index) == plan.scatter_list(read_index)
+
+  prove every j in 0..plan.sections.size {
+    every i in 0..j { plan.sections[i].end_read() <= plan.sections[j].first_read }
+  }
+
+  prove identical(plan.section_of(read_index), plan.sections[k])
+}
