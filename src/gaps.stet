@@ -57,6 +57,7 @@ fn cheapest_last_runs(pieces: [Range], profile: Profile) -> List<Size> {
   var run_start = List<Size>(), runs = Deque<Run>(), cheapest = 0, segment = 0
   run_start.reserve(pieces.size)
   for index, piece in pieces {
+    // Each run in the queue agrees with the model of packing, up to the last piece.
     invariant if index == 0 {
       runs.size == 0
     } else {

@@ -158,7 +158,8 @@ pub fn Layout.new(
 }
 
 // Adds one read for all of some pieces, which are in file order and don't overlap. Returns false,
-// and adds nothing, if that read wouldn't be within the limits.
+// and adds nothing, if that read wouldn't be within the limits. `pieces` lists what `piece_at`
+// gives, for proofs.
 pub inline fn Layout.add_read(
   edit self,
   piece_count: Size,
@@ -281,6 +282,7 @@ pub fn Layout.pack(edit self, pieces: [Range], starts_read: [Bool]) {
   prove packing.is_run(first, pieces.size, starts_read)
 }
 
+// Adds all of a piece, to the last read unless `starts_read`, and then to as many more as it needs.
 inline fn Layout.add_piece(edit self, piece: Range, starts_read: Bool) {
   proved require is_next_piece(piece, @end(), @ranges) and (starts_read or @reads.size > 0)
   spec earlier = old self

@@ -29,7 +29,8 @@ pub spec fn keys_rise(order: [Size], keys: [Size]) -> Bool {
 }
 
 // Returns the numbers in `0..count` in order of their keys, and in their own order where keys tie.
-// It uses several cores if there are more than a few batches of them.
+// It uses several cores if there are more than a few batches of them. `keys` lists what `key`
+// gives, for proofs.
 pub fn sorted_indexes(
   count: Size,
   span: KeySpan,
@@ -145,8 +146,6 @@ fn Buckets.new(unsorted: [u64], bucket_count: Size, shift: Int) -> Buckets {
   prove every bucket in 0..bounds.size {
     count_below(unsorted, bucket + 1, shift)
       == count_below(unsorted, bucket, shift) + in_bucket(unsorted, bucket, shift).size
-  } by {
-    one_more_bucket(unsorted, bucket, shift)
   }
 
   for bucket in 1..bounds.size {

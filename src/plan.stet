@@ -37,10 +37,13 @@ pub type Plan {
   internal readonly order: List<Size>,  // This is the `file_order` of the ranges.
   internal readonly sections: List<Section>,
 }
+  // It never costs more than separate fetches would.
   claim @cost <= @separate_cost
   claim @cost == cost_of(@reads, @profile) and @separate_cost == cost_apart(@ranges, @profile)
+  // Its reads are within the limits, and only leave out bytes that nobody wants.
   claim layout.within_limits(@reads, @profile)
   claim miss_nothing(@reads, 0, @ranges) and is_unwanted(reach(@reads, 0), Size.largest(), @ranges)
+  // The rest is what running it relies on.
   claim divide_reads(@sections, @reads, @ranges, @profile)
   claim every section in @sections { section.is_complete() and section.order.is_prefix_of(@order) }
   claim every section in @sections { section.layout.longest_gap <= @scratch_size }
@@ -111,6 +114,7 @@ fn plan_sections(
     is_planned(section, ranges, order, cuts[k], cuts[k + 1], profile)
   }
 
+  // With `parallel.filled_by`, the proof would also have to show that planning never panics.
   var sections = List.filled_by(bounds.size - 1, _ => Section.empty(profile))
   sections.parallel_each((k, edit section) => {
     invariant every done in 0..k {

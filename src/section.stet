@@ -8,7 +8,6 @@ import ./costs { cost_apart_at }
 import ./cover { are_pieces_of }
 import ./gaps
 import ./layout { Layout, Read, Segment, are_next_pieces, is_scatter_list, reach }
-
 import ./profile { Limit, Profile }
 import ./ranges {
   Range, are_apart, are_inside, are_wanting, has_no_clash, is_by_offset, is_stretch, is_unwanted,
@@ -74,12 +73,13 @@ data Delivery { kind: ReadKind, start: Size, end: Size, copies_end: Size }
 //   file order, so all its ranges are in `listed`.
 type ReadKind = direct | continuing | other
 
+// A section with no reads, to hold a place in a list.
 pub fn Section.empty(profile: Profile) -> Section {
   Section { layout: Layout(profile, 0, proof_only([]), proof_only(0)), order: proof_only([]) }
 }
 
 // Plans the ranges in `order[first..]`, which has the indexes of some that aren't empty, sorted by
-// offset.
+// offset. They're all that want bytes at `low..high` in the file.
 pub fn Section.new(
   ranges: [Range],
   order: [Size],

@@ -36,8 +36,8 @@ pub fn Store.fetch<E>(
 
   claim only_destinations_changed(buffers, old buffers, plan.ranges)
 
-  // Each range is reported once, with the right bytes, and before any read that it doesn't wait
-  // for.
+  // Each range is reported once, with the right bytes, and before the read that follows its last
+  // one.
   claim before report(index, _, _) { index < plan.ranges.size and not report(index) called }
   claim if succeeds {
     every index in 0..plan.ranges.size { report(index) called }

@@ -244,6 +244,7 @@ pub fn Transfer.next_finished(edit self) -> Size? {
   index
 }
 
+// How often an index is listed.
 pub spec fn times(index: Int, indexes: [Size]) -> Int { indexes.count(other => other == index) }
 
 // A range that's finished has exactly its bytes.

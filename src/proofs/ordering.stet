@@ -176,6 +176,7 @@ proof fn unpacks_bucket(
     every i in 0..j { words[i] < words[j] }
   }
 
+  // And none of the bucket's words is lost.
   prove every word in all { bucket_of(word, shift) != bucket or words.has(word) }
 }
 

@@ -83,6 +83,4 @@ pub proof fn is_only_section(plan: Plan, k: Int, read_index: Size) {
   prove every j in 0..plan.sections.size {
     every i in 0..j { plan.sections[i].end_read() <= plan.sections[j].first_read }
   }
-
-  prove identical(plan.section_of(read_index), plan.sections[k])
 }
