@@ -80,28 +80,46 @@ for read_index, request in reverse plan.reads {
 | `Plan` | `:destinations_clash` | Two ranges put different bytes of the file in the same place. |
 | `Plan` | `:cost_overflow` | The cost of fetching the ranges separately doesn't fit in an Int. |
 | `fetch`, `Transfer` | `:no_room` | A destination isn't inside the buffers. Nothing has been read. |
-| `fetch`, `receive` | `:short_read` | The store didn't fill a segment, as at the end of the file. |
+| `fetch`, `receive` | `:short_read` | The store didn't fill a segment, as at the end of the file, or said that it had filled more than that. |
 | `receive` | `:already_received` | That read has been received before. |
 | `SimulatedStore` | `OverLimit` | A read is over the limits of the store's own profile. |
 
 Your store's and your closure's failures pass through unchanged.
 
 ## What's proved, and what's tested
-**Proved:**
-- Every read in a plan is within the profile's limits on size and on the length of its scatter list.
-- A `receive` that fails finishes no range, and leaves its read as it was, so it can be retried. A second answer to a read is refused, and leaves the buffers alone. These are proved for the closures that the package passes, with the simulated store and a sample one.
+**Proved of every plan,** for any ranges and profile, however the work is divided among cores:
+- Ranges are refused just if two destinations clash, or their separate cost doesn't fit in an Int.
+- The reads are in file order and don't overlap, and every wanted byte is in one of them.
+- Every read is within the profile's limits on size and on the length of its scatter list.
+- A scatter list holds exactly its read's bytes, in order, and each of its gaps fits in the scratch buffer.
+- `ranges_served_by` lists just the ranges that want a read's bytes, by offset and then in your order.
+- `cost` is the price of the plan's reads, and `separate_cost` is that of fetching each range by itself. The first is never more than the second.
 
-**Checked on every plan,** with a panic if it's false: its cost is no more than that of fetching each range separately. Tests work out both costs for themselves, and compare the plan's with what the simulated store charges.
+**Proved of `fetch` and `Transfer`,** for a store that may write anything, return any count, and fail at any time:
+- Every destination gets exactly its bytes, provided that the store wrote the file's bytes whenever it said that it had filled a segment. That holds of a range's bytes when it's reported, unless you've changed them yourself, and of all the buffers after a `fetch` that succeeds.
+- Nothing else in the buffers changes, even after a failure.
+- No range is reported twice, or before its bytes are in place. `fetch` reports a range before it begins the read that follows the range's last one, and has reported them all if it succeeds. `next_finished` only returns none once it has returned every range whose reads have all been received. The two agree on which ranges are finished.
+- `fetch` makes just the plan's reads, in order. Each read's fills are just the entries of its scatter list, in order, so the store's limits hold of what it really gets.
+- A call fails just if a destination is outside the buffers, a count isn't the segment's size, a read was already received, or your own code fails.
+- A `receive` that fails finishes no range, and leaves its read as it was, so it can be retried. A second answer to a read leaves the buffers alone.
+- A `receive` never changes a finished range's destination, and delivers its bytes whatever the buffers held. So you may decode a finished range in place. Another range with the same destination would then see what you wrote.
 
-**Only tested,** on random jobs:
-- Every destination gets exactly its bytes, and nothing else in the buffers changes, even if reads arrive out of order or fail partway. This is compared with fetching each range by itself.
-- Each range is reported once, when its last read arrives.
-- Every valid list of ranges gets a plan, and each scatter list holds exactly its read's bytes.
-- `fetch` makes just the plan's reads, with one `fill` for each entry of their scatter lists.
-- Plans, refusals and the order of reports are the same as those of the plain planner in tests/plain.tests, however the work is divided among cores.
+**Where the proofs stop:**
+- They're about calls that return or fail. Some indexes and sums are checked at run time, so the package isn't proved never to panic, or always to finish. In particular, `receive` may panic if it's given smaller buffers than its `Transfer` was.
+- A claim can't name the calls of your store or your closures. So the claims are about `send`, `ask_store` and `report`, which are one line each. That those pass their arguments on, and that nothing else calls your code, is only tested.
+- They assume the claims of Stet's own libraries, and that parallel work gives a plain loop's result.
+
+If a claim of your own rests on these, `stet prove` proves them again for your store, which takes about 40 seconds the first time. slow/caller.sh checks that it can.
+
+**Only tested,** mostly on random jobs:
 - The plan is the cheapest, as described above. This is compared with a search of every start and end for every read.
+- The plan's reads, and how it breaks ties, are the same as those of the plain planner in tests/plain.tests. So is the order in which one read's ranges are reported.
+- The scratch buffer is no longer than the longest gap, and `:no_room` and `:short_read` name the right range and segment.
+- The simulated store charges the plan's cost, and refuses a read that's over its limits.
 
-test/large.stet and test/survey.stet check every byte of jobs of up to a million ranges, on real threads. Some indexes and sums are checked at run time, so the package isn't proved never to panic.
+Tests also cover the proved rules, against fetching each range by itself. They give each kind of segment a count that's too small or too large, deliver reads out of order, fail them partway, and overwrite each range once it's reported. test/large.stet and test/survey.stet check every byte of jobs of up to a million ranges, on real threads.
+
+The main claims are on `Plan`, `Store.fetch` and `Transfer`, and in proved.stet. src/contents.stet and src/costs.stet define their terms, and most lemmas are in src/proofs/.
 
 ## Speed
 bench/survey.stet times an interpreter's work on a 50 GB survey, shared between a file server and a local disk. These are the times for one job on four cores, without the store's own.
