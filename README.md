@@ -67,6 +67,8 @@ FileStore is Store {
 
 ```stet
 var transfer = Transfer(plan, buffers)
+// Empty ranges are finished already, and there may be no reads at all.
+while transfer.next_finished() is some(index) { Console.print("range {index} is ready") }
 for read_index, request in reverse plan.reads {
   store.begin_read(request)
   transfer.receive(read_index, edit buffers, (offset, edit into) => store.fill(offset, edit into))

@@ -218,7 +218,8 @@ pub fn Transfer.receive<E>(
 }
 
 // Returns the index of a range whose bytes are all in place, once for each range. The transfer
-// never reads or writes that destination again, so the caller may decode it in place.
+// never reads or writes that destination again, so the caller may decode it in place. Empty ranges
+// are finished from the start, so call this before the first `receive` too.
 pub fn Transfer.next_finished(edit self) -> Size? {
   claim identical(@plan, old @plan) and @is_received == old @is_received
   claim if result is some(index) {
