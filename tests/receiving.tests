@@ -145,3 +145,22 @@ test "a buffer that's missing or too short is refused" {
   expect Transfer(plan, blank_buffers([1, 2])) fails :no_room(1)
   expect Transfer(plan, blank_buffers([1, 3])) succeeds
 }
+
+test "a buffer may be given away once its ranges are finished" {
+  // Each read has bytes for a dozen buffers, and the last read comes first.
+  ranges = List.filled_by(24, buffer => Range { offset: buffer / 12 * 50, size: 2, buffer })
+  plan = Plan(ranges, small_store)
+  var buffers = blank_buffers([2; 24])
+  var transfer = Transfer(plan, buffers)
+  transfer.receive(1, edit buffers, from_file)
+  expect buffers.split_off(12).all(bytes => bytes == [50, 51])
+
+  transfer.receive(0, edit buffers, from_file)
+  expect buffers.all(bytes => bytes == [0, 1]) and newly_finished(edit transfer).size == 24
+}
+
+test "a read is refused if its buffer has become too short" {
+  plan = Plan([Range { offset: 5, size: 3 }], small_store)
+  var transfer = Transfer(plan, blank_buffers([3])), buffers = blank_buffers([2])
+  expect transfer.receive(0, edit buffers, from_file) fails :no_room(0)
+}
