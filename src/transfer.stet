@@ -60,6 +60,13 @@ pub spec fn is_finished(range: Range, reads: [Read], is_received: [Bool]) -> Boo
   }
 }
 
+// Every range that wants bytes from the read has its destination inside the buffers.
+spec fn has_room_for(request: Read, ranges: [Range], buffers: [List<u8>]) -> Bool {
+  every range in ranges {
+    not range.overlaps(request.offset, request.end()) or range.fits(buffers)
+  }
+}
+
 // The bytes of every read that has been received are in all of their places.
 spec fn Transfer.has_delivered(self, buffers: [List<u8>], file: File) -> Bool {
   every j, request in @plan.reads {
@@ -132,8 +139,15 @@ pub fn Transfer.receive<E>(
   fill: fn(Size, edit [u8]) -> Int fails E,
 ) fails E | TransferError {
   require read_index < @plan.reads.size
-  claim if old @is_received[read_index] { fails and buffers == old buffers }
-  claim succeeds == (not old @is_received[read_index] and all_were_filled())
+  spec plan = old @plan
+  spec request = plan.reads[read_index]
+  spec is_refused =
+    old @is_received[read_index] or not has_room_for(request, plan.ranges, old buffers)
+  claim if is_refused {
+    fails and buffers == old buffers and scatter.ask_store.calls.size == 0
+  }
+
+  claim succeeds == (not is_refused and all_were_filled())
   claim if succeeds {
     @is_received == (old @is_received).with_item_at(read_index, true)
   }
@@ -146,8 +160,6 @@ pub fn Transfer.receive<E>(
   }
 
   // `fill` gets just the entries of the read's scatter list, in order.
-  spec plan = old @plan
-  spec request = plan.reads[read_index]
   claim before scatter.ask_store(offset, into, _) {
     is_entry(scatter.ask_store.calls.size, offset, into.size, plan.scatter_list(read_index))
   }

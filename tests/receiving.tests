@@ -164,3 +164,30 @@ test "a read is refused if its buffer has become too short" {
   var transfer = Transfer(plan, blank_buffers([3])), buffers = blank_buffers([2])
   expect transfer.receive(0, edit buffers, from_file) fails :no_room(0)
 }
+
+test "a read needs room for just its own ranges, and without it changes nothing" (seed: u32) {
+  var rng = random.new(seed)
+  for _ in 0..10 {
+    job = random_job(edit rng)
+    plan = Plan(job.ranges, job.profile)
+    var transfer = Transfer(plan, blank_buffers(job.buffer_sizes))
+    _ = newly_finished(edit transfer)
+    if plan.reads.is_empty() { continue }
+
+    read_index = rng.below(plan.reads.size)
+    sizes = job.buffer_sizes.first_items(rng.below(4)).map(size => min(size, rng.below(100)))
+    var buffers = blank_buffers(sizes)
+    outside = plan.ranges_served_by(read_index).first_where(index => {
+      Range { size, buffer, at, .. } = job.ranges[index]
+      buffer >= sizes.size or at + size > sizes[buffer]
+    })
+
+    if outside is some(index) {
+      expect transfer.receive(read_index, edit buffers, from_file) fails :no_room(index)
+      expect buffers == blank_buffers(sizes) and transfer.next_finished() is none
+      buffers = blank_buffers(job.buffer_sizes)
+    }
+
+    expect transfer.receive(read_index, edit buffers, from_file) succeeds
+  }
+}
