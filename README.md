@@ -76,12 +76,15 @@ for read_index, request in reverse plan.reads {
 }
 ```
 
+Once all of a buffer's ranges are finished you may give it away, so long as the other buffers keep their indexes.
+
 ## Failures
 | From | Failure | When |
 |-|-|-|
 | `Plan` | `:destinations_clash` | Two ranges put different bytes of the file in the same place. |
 | `Plan` | `:cost_overflow` | The cost of fetching the ranges separately doesn't fit in an Int. |
 | `fetch`, `Transfer` | `:no_room` | A destination isn't inside the buffers. Nothing has been read. |
+| `receive` | `:no_room` | The destination of one of this read's ranges is no longer inside the buffers. Nothing has changed. |
 | `fetch`, `receive` | `:short_read` | The store didn't fill a segment, as at the end of the file, or said that it had filled more than that. |
 | `receive` | `:already_received` | That read has been received before. |
 | `SimulatedStore` | `OverLimit` | A read is over the limits of the store's own profile. |
@@ -102,12 +105,12 @@ Your store's and your closure's failures pass through unchanged.
 - Nothing else in the buffers changes, even after a failure.
 - No range is reported twice, or before its bytes are in place. `fetch` reports a range before it begins the read that follows the range's last one, and has reported them all if it succeeds. `next_finished` only returns none once it has returned every range whose reads have all been received. The two agree on which ranges are finished.
 - `fetch` makes just the plan's reads, in order. Each read's fills are just the entries of its scatter list, in order, so the store's limits hold of what it really gets.
-- A call fails just if a destination is outside the buffers, a count isn't the segment's size, a read was already received, or your own code fails.
+- A call fails just if a destination that it needs is outside the buffers, a count isn't the segment's size, a read was already received, or your own code fails.
 - A `receive` that fails finishes no range, and leaves its read as it was, so it can be retried. A second answer to a read leaves the buffers alone.
 - A `receive` never changes a finished range's destination, and delivers its bytes whatever the buffers held. So you may decode a finished range in place. Another range with the same destination would then see what you wrote.
 
 **Where the proofs stop:**
-- They're about calls that return or fail. Some indexes and sums are checked at run time, so the package isn't proved never to panic, or always to finish. In particular, `receive` may panic if it's given smaller buffers than its `Transfer` was.
+- They're about calls that return or fail. Some indexes and sums are checked at run time, so the package isn't proved never to panic, or always to finish.
 - A claim can't name the calls of your store or your closures. So the claims are about `send`, `ask_store` and `report`, which are one line each. That those pass their arguments on, and that nothing else calls your code, is only tested.
 - They assume the claims of Stet's own libraries, and that parallel work gives a plain loop's result.
 

@@ -160,7 +160,9 @@ inline fn make_copy(bytes: SharedBytes, edit buffers: [List<u8>]) {
   }
 }
 
+// The copy may be for another read, whose buffers the caller has finished with and given away.
 fn prefetch(bytes: SharedBytes, buffers: [List<u8>]) {
+  if max(bytes.source, bytes.target) >= buffers.size { return }
   size = min(bytes.size, prefetch_size)
   for at in 0..size by cache_line_size { buffers[bytes.source].prefetch(bytes.from + at) }
   for at in 0..size by cache_line_size { buffers[bytes.target].prefetch(bytes.to + at) }

@@ -29,10 +29,22 @@ pub fn check_room(plan: Plan, buffers: [List<u8>]) fails TransferError {
 
   if plan.summary.surely_fits(buffers) { return }
   for index, range in plan.ranges {
-    if range.buffer >= buffers.size or range.at + range.size > buffers[range.buffer].size {
-      fail :no_room(index)
-    }
+    if is_outside(range, buffers) { fail :no_room(index) }
   }
+}
+
+// The same, for just the ranges that want bytes from one read.
+fn check_room_for(read_index: Size, plan: Plan, buffers: [List<u8>]) fails TransferError {
+  require read_index < plan.reads.size
+  claim succeeds == has_room_for(plan.reads[read_index], plan.ranges, buffers)
+
+  for index in plan.ranges_served_by(read_index) {
+    if is_outside(plan.ranges[index], buffers) { fail :no_room(index) }
+  }
+}
+
+fn is_outside(range: Range, buffers: [List<u8>]) -> Bool {
+  range.buffer >= buffers.size or range.at + range.size > buffers[range.buffer].size
 }
 
 // The progress of one run of a plan, whose reads may arrive in any order.
@@ -128,7 +140,8 @@ pub fn Transfer.new(plan: Plan, buffers: [List<u8>]) -> Transfer fails TransferE
 
 // Takes in the answer to `plan.reads[read_index]`. For each segment in order, `fill` gets its
 // offset in the file and the memory where it belongs, and returns how many bytes it put there,
-// which has to be all of them.
+// which has to be all of them. Only the destinations of this read's ranges have to be in `buffers`,
+// so the caller may give a buffer away once its ranges are finished.
 //
 // After a failure, the destinations of unfinished ranges may be partly written, and the read can be
 // received again.
@@ -200,6 +213,7 @@ pub fn Transfer.receive<E>(
 
   // A second answer would overwrite ranges that the caller may be using by now.
   if @is_received[read_index] { fail TransferError.already_received(read_index) }
+  check_room_for(read_index, @plan, buffers)
 
   section = @plan.section_of(read_index)
   scatter_read(@plan, section, read_index, edit buffers, edit @scratch, fill)
