@@ -101,7 +101,7 @@ Your store's and your closure's failures pass through unchanged.
 - `cost` is the price of the plan's reads, and `separate_cost` is that of fetching each range by itself. The first is never more than the second.
 
 **Proved of `fetch` and `Transfer`,** for a store that may write anything, return any count, and fail at any time:
-- Every destination gets exactly its bytes, provided that the store wrote the file's bytes whenever it said that it had filled a segment. That holds of a range's bytes when it's reported, unless you've changed them yourself, and of all the buffers after a `fetch` that succeeds.
+- Every destination gets exactly its bytes, provided that the store wrote the file's bytes whenever it said that it had filled a segment. A range has its bytes when it's reported, and still has them if a later read fails, unless you've changed them yourself.
 - Nothing else in the buffers changes, even after a failure.
 - No range is reported twice, or before its bytes are in place. `fetch` reports a range before it begins the read that follows the range's last one, and has reported them all if it succeeds. `next_finished` only returns none once it has returned every range whose reads have all been received. The two agree on which ranges are finished.
 - `fetch` makes just the plan's reads, in order. Each read's fills are just the entries of its scatter list, in order, so the store's limits hold of what it really gets.

@@ -51,6 +51,17 @@ pub fn Store.fetch<E>(
 
   claim before send(_, request) { are_reported_to(request.offset, plan.ranges) }
 
+  // A range that was reported still has its bytes, even if the fetch then failed.
+  claim every index, range in plan.ranges {
+    every file: File {
+      if store_has(file) and report(index) called { is_fetched(range, buffers, file) }
+    }
+  } by {
+    if range.fits(buffers) {
+      contents.arrived_is_fetched(range, range.offset, range.end(), buffers, plan.ranges)
+    }
+  }
+
   // The store gets just the plan's reads, in order. Each is scattered before the next is sent, with
   // as many fills as its scatter list has entries.
   claim before scatter_read(_, _, read_index, _, _, _) { read_index == send.calls.size - 1 }

@@ -1,7 +1,7 @@
 // A store that says that it filled fewer bytes than a segment holds, or more, is never believed.
 import random
 import readmerge { Plan, Profile, Range, Read, Segment, Store, Transfer }
-import ./jobs { Job, blank_buffers, file_byte, random_job }
+import ./jobs { Job, blank_buffers, file_byte, file_bytes, random_job }
 
 // Fills every segment, but gives `count` as its answer for the one at `wrong_at`.
 type MiscountingStore { wrong_at: Size, count: Int, last_filled: Size? = none }
@@ -27,6 +27,9 @@ fn expect_fetch_stops(job: Job, plan: Plan, read_index: Size, segment: Segment, 
   for index, range in job.ranges {
     is_finished = range.size == 0 or range.end() <= plan.reads[read_index].offset
     expect reported.count(other => other == index) == Int(is_finished)
+    if is_finished {
+      expect buffers[range.buffer][range.at..][..range.size] == file_bytes(range)
+    }
   }
 }
 
