@@ -107,7 +107,7 @@ Your store's and your closure's failures pass through unchanged.
 - `fetch` makes just the plan's reads, in order. Each read's fills are just the entries of its scatter list, in order, so the store's limits hold of what it really gets.
 - A call fails just if a destination that it needs is outside the buffers, a count isn't the segment's size, a read was already received, or your own code fails.
 - A `receive` that fails finishes no range, and leaves its read as it was, so it can be retried. A second answer to a read leaves the buffers alone.
-- A `receive` never changes a finished range's destination, and delivers its bytes whatever the buffers held. So you may decode a finished range in place. Another range with the same destination would then see what you wrote.
+- A `receive` only changes the places where its own read's bytes belong, and delivers them whatever the buffers held. So you may decode a finished range in place. Another range with the same destination would then see what you wrote.
 
 **Where the proofs stop:**
 - They're about calls that return or fail. Some indexes and sums are checked at run time, so the package isn't proved never to panic, or always to finish.

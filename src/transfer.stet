@@ -195,6 +195,9 @@ pub fn Transfer.receive<E>(
 
   claim only_destinations_changed(buffers, old buffers, plan.ranges)
 
+  // What other reads have delivered is left alone, even once the caller has changed some of it.
+  claim only_changed_for(request.offset, request.end(), buffers, old buffers, plan.ranges)
+
   // A finished range's destination is never written again.
   claim every range in plan.ranges {
     if is_finished(range, plan.reads, old @is_received) and range.fits(old buffers) {
