@@ -96,7 +96,7 @@ Your store's and your closure's failures pass through unchanged.
 - Ranges are refused just if two destinations clash, or their separate cost doesn't fit in an Int.
 - The reads are in file order and don't overlap, and every wanted byte is in one of them.
 - Every read is within the profile's limits on size and on the length of its scatter list.
-- A scatter list holds exactly its read's bytes, in order, and each of its gaps fits in the scratch buffer.
+- A scatter list holds exactly its read's bytes, in order. It sends wanted bytes to a destination that wants them, and only gaps to the scratch buffer, where each one fits.
 - `ranges_served_by` lists just the ranges that want a read's bytes, by offset and then in your order.
 - `cost` is the price of the plan's reads, and `separate_cost` is that of fetching each range by itself. The first is never more than the second.
 
@@ -104,7 +104,7 @@ Your store's and your closure's failures pass through unchanged.
 - Every destination gets exactly its bytes, provided that the store wrote the file's bytes whenever it said that it had filled a segment. A range has its bytes when it's reported, and still has them if a later read fails, unless you've changed them yourself.
 - Nothing else in the buffers changes, even after a failure.
 - No range is reported twice, or before its bytes are in place. `fetch` reports a range before it begins the read that follows the range's last one, and has reported them all if it succeeds. `next_finished` only returns none once it has returned every range whose reads have all been received. The two agree on which ranges are finished.
-- `fetch` makes just the plan's reads, in order. Each read's fills are just the entries of its scatter list, in order, so the store's limits hold of what it really gets.
+- `fetch` makes just the plan's reads, in order. Each read's fills have just the offsets and sizes in its scatter list, in order, so the store's limits hold of what it really gets.
 - A call fails just if a destination that it needs is outside the buffers, a count isn't the segment's size, a read was already received, or your own code fails.
 - A `receive` that fails finishes no range, and leaves its read as it was, so it can be retried. A second answer to a read leaves the buffers alone.
 - A `receive` only changes the places where its own read's bytes belong, and delivers them whatever the buffers held. So you may decode a finished range in place. Another range with the same destination would then see what you wrote.
@@ -119,6 +119,7 @@ If a claim of your own rests on these, `stet prove` proves them again for your s
 **Only tested,** mostly on random jobs:
 - The plan is the cheapest, as described above. This is compared with a search of every start and end for every read.
 - The plan's reads, and how it breaks ties, are the same as those of the plain planner in tests/plain.tests. So is the order in which one read's ranges are reported.
+- The memory that `fill` gets for wanted bytes is the destination itself, with no buffer in between.
 - The scratch buffer is no longer than the longest gap, and `:no_room` and `:short_read` name the right range and segment.
 - The simulated store charges the plan's cost, and refuses a read that's over its limits.
 

@@ -180,6 +180,16 @@ pub fn Plan.scatter_list(self, read_index: Size) -> [Segment] {
   claim hold_exactly(result, @reads[read_index].offset, @reads[read_index].end())
   claim result.sum(segment => segment.size) == @reads[read_index].size <= @profile.max_read_size
 
+  // Only gaps go to the scratch buffer. All other bytes go straight to where a range wants them.
+  claim every segment in result {
+    match segment.target {
+      :scratch => is_unwanted(segment.offset, segment.end(), @ranges)
+      :buffer(index, at) => any range in @ranges {
+        range.sends(segment.offset, index, at) and segment.end() <= range.end()
+      }
+    }
+  }
+
   request = @reads[read_index]
   segments = @section_of(read_index).scatter_list(request)
   proof layout.sizes_add_up(segments, request.offset, request.end())

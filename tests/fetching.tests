@@ -51,6 +51,33 @@ test "nothing is read or reported if a destination is outside the buffers" (seed
   expect store.requests == 0 and reports == 0
 }
 
+// Keeps what each segment's memory held before it was filled.
+type PeekingStore { found: List<List<u8>> = [] }
+
+PeekingStore is Store {
+  fn begin_read(edit self, _request: Read) fails nothing {}
+
+  fn fill(edit self, _offset: Size, edit into: [u8]) -> Int fails nothing {
+    @found.push(into)
+    into.size
+  }
+}
+
+test "the store writes wanted bytes straight into the caller's buffers" (seed: u32) {
+  var rng = random.new(seed)
+  job = random_job(edit rng)
+  plan = Plan(job.ranges, job.profile)
+  marked = job.buffer_sizes.map(size => List.filled_by(size, _ => u8(rng.below(256))))
+  var store = PeekingStore {}, buffers = copy marked
+  store.fetch(plan, edit buffers, (_, _) => {})
+  for read_index, request in plan.reads {
+    for entry, segment in plan.scatter_list(read_index) {
+      :buffer(index, at) = segment.target else continue
+      expect store.found[request.first_segment + entry] == marked[index][at..at + segment.size]
+    }
+  }
+}
+
 data Enough { index: Int }
 
 test "a range is reported before the next read, and a failure there stops the fetch" {
