@@ -1,5 +1,6 @@
 import random
-import ./layout { Layout, Read }
+import ./layout { Read }
+import ./plan { Plan }
 import ../tests/model
 
 fn profile_of(request_cost: Int, byte_cost: Int, max_read_size: Int, max_segments: Int) -> Profile {
@@ -7,9 +8,7 @@ fn profile_of(request_cost: Int, byte_cost: Int, max_read_size: Int, max_segment
 }
 
 fn cheapest_reads(pieces: [Range], profile: Profile) -> List<Read> {
-  var layout = Layout(profile, pieces.size, proof_only(pieces), proof_only(0))
-  layout.pack(pieces, choose_run_starts(pieces, profile))
-  layout.reads
+  Plan(pieces.map(piece => Range { ..piece, at: piece.offset }), profile).reads
 }
 
 // The reads that are chosen for pieces with these starts and ends.
