@@ -52,8 +52,6 @@ fn cheapest_last_runs(pieces: [Range], profile: Profile) -> List<Size> {
   }
 
   max_size = profile.longest_read()
-  wide_gap = profile.wide_gap()
-
   var run_start = List<Size>(), runs = Deque<Run>(), cheapest = 0, segment = 0
   run_start.reserve(pieces.size)
   for index, piece in pieces {
@@ -88,16 +86,9 @@ fn cheapest_last_runs(pieces: [Range], profile: Profile) -> List<Size> {
       run_grows(run, pieces, index, earlier_segment, cheapest, profile)
     }
 
-    // After a wide gap, the new run replaces all the others, so its cost can start again from 0.
-    base_cost = if gap >= wide_gap {
-      0
-    } else {
-      cheapest + profile.request_cost - profile.byte_cost * gap
-    }
-
     fresh = Run {
       first_piece: index,
-      base_cost,
+      base_cost: cheapest + profile.request_cost - profile.byte_cost * gap,
       full_at: piece.offset + max_size,
       first_segment: segment,
     }

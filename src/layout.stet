@@ -375,7 +375,7 @@ fn Layout.extend_last_read(edit self, piece: Range) -> Size {
       and @end() == piece.offset + result
   }
 
-  edit last = @reads.last() else return 0
+  edit last = @reads[@reads.size - 1]
   gap: Size = piece.offset - last.end()
   size = min(piece.size, @profile.max_read_size - last.size - gap)
   segment_count = last.segment_count + 1 + Int(gap > 0)

@@ -20,7 +20,7 @@ test "one read is added for all the pieces only if it fits" {
   var layout = empty_layout(max_read_size, max_segments)
   expect layout.add_read(3, index => three_pieces[index], proof_only(three_pieces)) == fits
   expected = if fits {
-    packed(11, 4, [false; 3])
+    packed(11, 4, [true, false, false])
   } else {
     empty_layout(max_read_size, max_segments)
   }
@@ -37,7 +37,7 @@ fn packed(max_read_size: Int, max_segments: Int, starts_read: [Bool]) -> Layout 
 
 // Each read, as "start..end/segments", if no gap is skipped by choice.
 fn reads_within(max_read_size: Int, max_segments: Int) -> Text {
-  reads = packed(max_read_size, max_segments, [false; 3]).reads
+  reads = packed(max_read_size, max_segments, [true, false, false]).reads
   reads.map(request => "{request.offset}..{request.end()}/{request.segment_count}").join(" ")
 }
 
