@@ -1,9 +1,12 @@
 # Notes
 
 ## Open questions
-- **Is "list length" the length of one read's scatter list?** It's taken to be, as with `IOV_MAX`. Each stretch of wanted bytes takes an entry, and so does each gap. The number of reads in a plan has no limit.
+- **Is "list length" the length of one read's scatter list?** It's taken to be, as with `IOV_MAX`. An entry holds a gap, or bytes for one range. The number of reads in a plan has no limit.
+- **Should ranges that touch, both in the file and in a buffer, share an entry?** They don't, so a short list costs extra reads. With 16 entries and 4 MB a read, 4,000 whole traces side by side take 250 reads, where 6 would do at a fourteenth of the cost. With 1,024 entries they take 6.
+- **Does the plan have to be the cheapest when ranges overlap?** The spec only compares it with separate fetches, so it may not be if lists are short. With 1 entry and 8 bytes a read, the ranges 0..10 and 5..20 take 4 reads, where 3 would do.
+- **Is quadratic planning acceptable for ranges that are nearly a read long and a byte or so apart?** It's taken to be. 100,000 of 64 KB take 12 s to plan, and 207 s to fetch at 2 ms a request. The alternatives are a plan that may cost a little more, or a more complicated queue.
 - **How can shared bytes "land directly" in two places?** A read puts each byte in one place. So bytes that several ranges want land in one of their destinations, and are copied from there to the others.
-- **Should the scratch buffer have a limit?** The spec gives none, so it's as long as the longest gap that's read through. If bytes cost nothing, that can be nearly the store's largest read.
+- **Should the scratch buffer have a limit?** The spec gives none, so it's as long as the longest gap that's read through. If bytes cost nothing, that can be nearly the store's largest read. If reads have no limit either, two bytes that are far enough apart run the program out of memory. A limit would mean skipping long gaps, at a higher cost.
 
 ## Rules that must always hold
 1. Every destination gets exactly the bytes that I asked for, even when ranges overlap or repeat.
@@ -18,6 +21,7 @@
 - Destinations may overlap if they put the same bytes of the file in the same place. Each range is still reported, so a caller that decodes in place would meet those bytes twice.
 - Once a range is reported, its destination is never read or written again.
 - The ranges that one read finishes are reported in order of their offsets, and then in the caller's order.
+- `receive` needs the whole destination of each range that it serves, even if it only has part of that range's bytes.
 - A gap that costs the same to read as to skip is skipped.
 - After a failure, the destinations of ranges that weren't reported may be partly written.
 - A range ends at or before offset 2^56, which is the largest `Size`.

@@ -40,10 +40,12 @@ demo/main.stet draws the section under a crooked line across a 50 GB survey. Its
 
 ## Planning
 - A `Range` asks for `size` bytes from `offset`, to be put in `buffers[buffer]` from `at` on. Ranges may be in any order, and may overlap, repeat, be empty or be longer than a read. Bytes that several want are fetched once, and copied.
-- A `Profile` prices a read at `request_cost + byte_cost * size`. Choose a unit that makes both whole numbers, such as picoseconds. A read has at most `max_read_size` bytes, and at most `max_segments` entries in its scatter list, counting gaps.
+- A `Profile` prices a read at `request_cost + byte_cost * size`. Choose a unit that makes both whole numbers, such as picoseconds. If `byte_cost` is 0, the scratch buffer may be nearly as long as `max_read_size`. A read has at most `max_read_size` bytes, and at most `max_segments` entries in its scatter list, counting gaps.
 - A `Plan` has its `reads`, each one's `scatter_list(index)`, and its `cost`, `separate_cost` and `scratch_size`. It can be run any number of times. It keeps the ranges as `plan.ranges`, and only copies your list if you go on using it.
 
-If no ranges overlap, no other reads within the limits cost less, even ones that cut a range in two. The same goes for overlapping ranges if `max_segments` is too high to matter. Otherwise the plan may not be the very cheapest, since where shared bytes land is settled before the reads are chosen, and another choice can save a segment.
+Ranges that touch still take a segment each, even if their destinations touch too. So if `max_segments` is low, join such ranges yourself.
+
+With segments counted that way, if no ranges overlap, no other reads within the limits cost less, even ones that cut a range in two. The same goes for overlapping ranges if `max_segments` is too high to matter. Otherwise the plan may not be the very cheapest, since where shared bytes land is settled before the reads are chosen, and another choice can save a segment.
 
 ## Your own store
 Each read is one call of `begin_read`, where a remote store would send its request, and then a `fill` for each segment in order. This store reads a local file. It makes a system call for each segment, since std has no vectored read.
@@ -143,4 +145,4 @@ A job of more than about 6,000 ranges is planned on all cores, and `STET_CORES` 
 
 bench/main.stet times other shapes. A job of three ranges takes 0.2 microseconds in all. A million with no wide gaps take 57 ms in file order, 100 ms shuffled, and 66 ms if they all overlap.
 
-After a sort, planning takes a step for each range, and for each read a step for each place that's still worth cutting at. Short ranges leave few such places. At worst, with ranges that are nearly a read long and a few bytes apart, the time is quadratic: 10,000 of a megabyte each take 0.12 s, and 30,000 take 1.1 s.
+After a sort, planning takes a step for each range, and for each read a step for each place that's still worth cutting at. Short ranges leave few such places. At worst, with ranges that are nearly a read long and a few bytes apart, the time is quadratic: 10,000 of a megabyte each take 0.12 s, 30,000 take 1.1 s, and 100,000 take 15 s.
