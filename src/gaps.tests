@@ -7,14 +7,14 @@ fn profile_of(request_cost: Int, byte_cost: Int, max_read_size: Int, max_segment
   Profile { request_cost, byte_cost, max_read_size, max_segments }
 }
 
-fn cheapest_reads(pieces: [Range], profile: Profile) -> List<Read> {
-  Plan(pieces.map(piece => Range { ..piece, at: piece.offset }), profile).reads
+fn cheapest_reads(pieces: [Range], profile: Profile, scratch_limit: Int) -> List<Read> {
+  Plan(pieces.map(piece => Range { ..piece, at: piece.offset }), profile, scratch_limit).reads
 }
 
 // The reads that are chosen for pieces with these starts and ends.
 fn chosen_reads(extents: [(Int, Int)], profile: Profile) -> Text {
   pieces = extents.map(((start, end)) => Range { offset: start, size: end - start })
-  reads = cheapest_reads(pieces, profile)
+  reads = cheapest_reads(pieces, profile, Int.max_value())
   reads.map(request => "{request.offset}..{request.end()}").join(" ")
 }
 
@@ -42,6 +42,7 @@ test "no other reads cost less" (seed: u32) {
   for _ in 0..20 {
     store = profile_of(rng.below(60), rng.below(4), 1 + rng.below(30), 1 + rng.below(12))
     max_gap = rng.below(10)
+    scratch_limit = rng.below(15)
     max_piece = 1 + rng.below(if rng.chance(0.3) { 50 } else { 8 })
 
     var pieces = List<Range>(), wanted_by = List<Int?>()
@@ -52,10 +53,11 @@ test "no other reads cost less" (seed: u32) {
       wanted_by.grow_by(size, index)
     }
 
-    reads = cheapest_reads(pieces, store)
+    reads = cheapest_reads(pieces, store, scratch_limit)
     expect reads.sum(request => store.request_cost + store.byte_cost * request.size)
       == model.least_cost(
         wanted_by, store.request_cost, store.byte_cost, store.max_read_size, store.max_segments,
+        scratch_limit,
       )
   }
 }

@@ -25,6 +25,11 @@ PlanError is Shown {
   }
 }
 
+// The most memory, in bytes, that a caller will spare for the gaps that are read through.
+pub type ScratchLimit = Int where it >= 0
+
+const default_scratch_limit = 64 << 20
+
 // The reads that fetch some ranges. It can be run any number of times.
 pub type Plan {
   pub readonly ranges: List<Range>,  // These are in the caller's order.
@@ -65,10 +70,16 @@ pub spec fn divide_reads(
     }
 }
 
-// Plans the reads for ranges that may be in any order, and may overlap, repeat or be empty.
-pub fn Plan.new(take ranges: List<Range>, profile: Profile) -> Plan fails PlanError {
+// Plans the reads for ranges that may be in any order, and may overlap, repeat or be empty. A gap
+// that's longer than `scratch_limit` is never read through, whatever it costs to skip.
+pub fn Plan.new(
+  take ranges: List<Range>,
+  profile: Profile,
+  scratch_limit: ScratchLimit = default_scratch_limit,
+) -> Plan fails PlanError {
   claim succeeds == (has_no_clash(ranges) and cost_apart(ranges, profile) <= Int.max_value())
   claim if succeeds { result.profile == profile and result.ranges == ranges }
+  claim if succeeds { result.scratch_size <= scratch_limit }
   claim if fails :destinations_clash(first, second) {
     first < second < ranges.size and ranges[first].clashes_with(ranges[second])
   }

@@ -13,7 +13,7 @@ test "however the work is divided, the plan and the bytes are the same" (seed: u
   var rng = random.new(seed)
   for _ in 0..10 {
     job = random_job(edit rng)
-    Job { ranges, profile, buffer_sizes } = job
+    Job { ranges, profile, buffer_sizes, .. } = job
     plan = plan_in_batches(ranges, profile, 1 + rng.below(4))
     expected = plain.plan(ranges, profile)
     expect plain.visible_parts(plan) == expected

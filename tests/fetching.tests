@@ -21,7 +21,7 @@ test "a fetch gives what separate fetches would, at the planned cost" (seed: u32
   var rng = random.new(seed)
   for _ in 0..20 {
     job = random_job(edit rng)
-    plan = Plan(job.ranges, job.profile)
+    plan = job.plan()
     var store = SimulatedStore(job.profile, 1000, contents)
     var buffers = blank_buffers(job.buffer_sizes), reported = List<Int>()
     store.fetch(plan, edit buffers, (index, bytes) => {
@@ -46,7 +46,7 @@ test "nothing is read or reported if a destination is outside the buffers" (seed
   var store = SimulatedStore(job.profile, 1000, contents)
   var buffers = blank_buffers(sizes)
   var reports = 0
-  plan = Plan(job.ranges, job.profile)
+  plan = job.plan()
   expect store.fetch(plan, edit buffers, (_, _) => { reports += 1 }) fails :no_room(outside)
   expect store.requests == 0 and reports == 0
 }
@@ -66,7 +66,7 @@ PeekingStore is Store {
 test "the store writes wanted bytes straight into the caller's buffers" (seed: u32) {
   var rng = random.new(seed)
   job = random_job(edit rng)
-  plan = Plan(job.ranges, job.profile)
+  plan = job.plan()
   marked = job.buffer_sizes.map(size => List.filled_by(size, _ => u8(rng.below(256))))
   var store = PeekingStore {}, buffers = copy marked
   store.fetch(plan, edit buffers, (_, _) => {})

@@ -1,8 +1,10 @@
 // Random jobs for the tests, in a file so small that ranges often overlap, repeat and meet limits.
 import random { Rng }
-import readmerge { Profile, Range }
+import readmerge { Plan, Profile, Range }
 
-pub data Job { ranges: List<Range>, profile: Profile, buffer_sizes: List<Int> }
+pub data Job { ranges: List<Range>, profile: Profile, scratch_limit: Int, buffer_sizes: List<Int> }
+
+pub fn Job.plan(self) -> Plan { Plan(@ranges, @profile, @scratch_limit) }
 
 pub fn random_job(edit rng: Rng) -> Job {
   profile = Profile {
@@ -38,7 +40,8 @@ pub fn random_job(edit rng: Rng) -> Job {
   }
 
   if rng.chance(0.5) { rng.shuffle(edit ranges) }
-  Job { ranges, profile, buffer_sizes }
+  scratch_limit = if rng.chance(0.3) { rng.below(12) } else { Int.max_value() }
+  Job { ranges, profile, scratch_limit, buffer_sizes }
 }
 
 // No byte of the file has this value, so it shows what was never written.

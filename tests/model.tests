@@ -8,15 +8,17 @@ pub fn least_cost(
   byte_cost: Int,
   max_read_size: Int,
   max_segments: Int,
+  scratch_limit: Int,
 ) -> Int {
   var least_from = List.filled(wanted_by.size + 1, 0)
   for start in reverse 0..wanted_by.size {
     var least = if wanted_by[start] is none { least_from[start + 1] } else { Int.max_value() }
-    var segments = 0
+    var segments = 0, gap = 0
     for last in start..wanted_by.size {
       if last == start or wanted_by[last] != wanted_by[last - 1] { segments += 1 }
+      gap = if wanted_by[last] is none { gap + 1 } else { 0 }
       size = last + 1 - start
-      if size > max_read_size or segments > max_segments { break }
+      if size > max_read_size or segments > max_segments or gap > scratch_limit { break }
       least = min(least, request_cost + byte_cost * size + least_from[last + 1])
     }
 

@@ -51,6 +51,7 @@ test "the largest offsets, costs and limits don't overflow" {
       Range { offset: largest - 1, size: 1, buffer: largest, at: largest - 1 },
     ],
     store,
+    scratch_limit: Int.max_value(),
   )
   expect plan.cost == if store.byte_cost == 0 { largest } else { 4 * largest }
 }
@@ -65,7 +66,7 @@ test "a cost that can't be counted is refused" {
 test "a plan never costs more than fetching each range separately" (seed: u32) {
   var rng = random.new(seed)
   for _ in 0..20 {
-    Job { ranges, profile, .. } = random_job(edit rng)
+    Job { ranges, profile, scratch_limit, .. } = random_job(edit rng)
     var separately = 0
     for range in ranges {
       for byte in 0..range.size {
@@ -74,7 +75,7 @@ test "a plan never costs more than fetching each range separately" (seed: u32) {
       }
     }
 
-    plan = Plan(ranges, profile)
+    plan = Plan(ranges, profile, scratch_limit)
     expect plan.cost
       == plan.reads.sum(request => profile.request_cost + profile.byte_cost * request.size)
     expect plan.cost <= separately and plan.separate_cost == separately
@@ -83,26 +84,28 @@ test "a plan never costs more than fetching each range separately" (seed: u32) {
 
 test "overlapping ranges get the cheapest plan if scatter lists may be long" (seed: u32) {
   var rng = random.new(seed)
-  Job { ranges, profile, .. } = random_job(edit rng)
+  Job { ranges, profile, scratch_limit, .. } = random_job(edit rng)
   var wanted_by = List<Int?>()
   for index, range in ranges {
     wanted_by.grow_to(max(wanted_by.size, range.end()), none)
     for offset in range.offset..range.end() { wanted_by[offset] = index }
   }
 
-  expect Plan(ranges, Profile { ..profile, max_segments: 1000 }).cost == model.least_cost(
+  plan = Plan(ranges, Profile { ..profile, max_segments: 1000 }, scratch_limit)
+  expect plan.cost == model.least_cost(
     wanted_by,
     profile.request_cost,
     profile.byte_cost,
     profile.max_read_size,
     1000,
+    scratch_limit,
   )
 }
 
 test "a scatter list holds exactly its read's bytes, and only gaps go to scratch" (seed: u32) {
   var rng = random.new(seed)
-  Job { ranges, profile, .. } = random_job(edit rng)
-  plan = Plan(ranges, profile)
+  Job { ranges, profile, scratch_limit, .. } = random_job(edit rng)
+  plan = Plan(ranges, profile, scratch_limit)
   var offset = 0
   for index, request in plan.reads {
     expect request.offset >= offset

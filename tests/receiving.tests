@@ -27,7 +27,7 @@ test "in any order and despite failures, each range gets its bytes and is report
   var rng = random.new(seed)
   for _ in 0..10 {
     job = random_job(edit rng)
-    plan = Plan(job.ranges, job.profile)
+    plan = job.plan()
     var buffers = blank_buffers(job.buffer_sizes)
     var transfer = Transfer(plan, buffers)
     var pending = List.filled_by(plan.reads.size, index => index), reported = List<Int>()
@@ -67,7 +67,7 @@ test "a destination is never read or written once it's reported, even by a read 
   var rng = random.new(seed)
   for _ in 0..10 {
     job = random_job(edit rng)
-    plan = Plan(job.ranges, job.profile)
+    plan = job.plan()
     var buffers = blank_buffers(job.buffer_sizes), expected = job.fetched_separately()
     var transfer = Transfer(plan, buffers)
     var pending = List.filled_by(plan.reads.size, index => index)
@@ -169,7 +169,7 @@ test "a read needs room for just its own ranges, and without it changes nothing"
   var rng = random.new(seed)
   for _ in 0..10 {
     job = random_job(edit rng)
-    plan = Plan(job.ranges, job.profile)
+    plan = job.plan()
     var transfer = Transfer(plan, blank_buffers(job.buffer_sizes))
     _ = newly_finished(edit transfer)
     if plan.reads.is_empty() { continue }

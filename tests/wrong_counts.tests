@@ -72,10 +72,11 @@ test "a wrong count is refused for each segment of each kind of read" {
   job = Job {
     ranges: extents.map(((offset, size)) => Range { offset, size, at: 10 * offset }),
     profile: Profile { request_cost: 100, byte_cost: 1, max_read_size: 8, max_segments: 8 },
+    scratch_limit: 8,
     buffer_sizes: [150],
   }
 
-  plan = Plan(job.ranges, job.profile)
+  plan = job.plan()
   for read_index in 0..plan.reads.size {
     expect plan.scatter_list(read_index).any(segment => segment.target is :scratch)
     for segment in plan.scatter_list(read_index) {
@@ -87,7 +88,7 @@ test "a wrong count is refused for each segment of each kind of read" {
 test "a wrong count is refused anywhere in a random job" (seed: u32) {
   var rng = random.new(seed)
   job = random_job(edit rng)
-  plan = Plan(job.ranges, job.profile)
+  plan = job.plan()
   if plan.reads.is_empty() { return }
   read_index = rng.below(plan.reads.size)
   for segment in plan.scatter_list(read_index) {
