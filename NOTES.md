@@ -6,7 +6,6 @@
 - **Does the plan have to be the cheapest when ranges overlap?** The spec only compares it with separate fetches, so it may not be if lists are short. With 1 entry and 8 bytes a read, the ranges 0..10 and 5..20 take 4 reads, where 3 would do.
 - **Is quadratic planning acceptable for ranges that are nearly a read long and a byte or so apart?** It's taken to be. 100,000 of 64 KB take 12 s to plan, and 207 s to fetch at 2 ms a request. The alternatives are a plan that may cost a little more, or a more complicated queue.
 - **How can shared bytes "land directly" in two places?** A read puts each byte in one place. So bytes that several ranges want land in one of their destinations, and are copied from there to the others.
-- **Should the scratch buffer have a limit?** The spec gives none, so it's as long as the longest gap that's read through. If bytes cost nothing, that can be nearly the store's largest read. If reads have no limit either, two bytes that are far enough apart run the program out of memory. A limit would mean skipping long gaps, at a higher cost.
 
 ## Rules that must always hold
 1. Every destination gets exactly the bytes that I asked for, even when ranges overlap or repeat.
@@ -14,6 +13,7 @@
 3. No read is larger, or has a longer scatter list, than the store allows.
 4. The plan never costs more than fetching each range separately.
 5. I hear of each range once, as soon as all its bytes are in place, and never before.
+6. No plan, fetch or transfer needs more scratch than my limit.
 
 ## Other rules
 - Fetching a range separately means in as few reads as it fits in, so an empty range costs nothing.

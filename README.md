@@ -40,7 +40,8 @@ demo/main.stet draws the section under a crooked line across a 50 GB survey. Its
 
 ## Planning
 - A `Range` asks for `size` bytes from `offset`, to be put in `buffers[buffer]` from `at` on. Ranges may be in any order, and may overlap, repeat, be empty or be longer than a read. Bytes that several want are fetched once, and copied.
-- A `Profile` prices a read at `request_cost + byte_cost * size`. Choose a unit that makes both whole numbers, such as picoseconds. If `byte_cost` is 0, the scratch buffer may be nearly as long as `max_read_size`. A read has at most `max_read_size` bytes, and at most `max_segments` entries in its scatter list, counting gaps.
+- A `Profile` prices a read at `request_cost + byte_cost * size`. Choose a unit that makes both whole numbers, such as picoseconds. A read has at most `max_read_size` bytes, and at most `max_segments` entries in its scatter list, counting gaps.
+- The scratch buffer is at most 64 MiB (67,108,864 bytes), unless you give another limit, as in `Plan(ranges, profile, scratch_limit: 4096)`. A longer gap is skipped whatever that costs, so with a limit of 0 no gap is read. The limit never makes planning fail, and a store takes no notice of it.
 - A `Plan` has its `reads`, each one's `scatter_list(index)`, and its `cost`, `separate_cost` and `scratch_size`. It can be run any number of times. It keeps the ranges as `plan.ranges`, and only copies your list if you go on using it.
 
 Ranges that touch still take a segment each, even if their destinations touch too. So if `max_segments` is low, join such ranges yourself.
@@ -99,6 +100,7 @@ Your store's and your closure's failures pass through unchanged.
 - The reads are in file order and don't overlap, and every wanted byte is in one of them.
 - Every read is within the profile's limits on size and on the length of its scatter list.
 - A scatter list holds exactly its read's bytes, in order. It sends wanted bytes to a destination that wants them, and only gaps to the scratch buffer, where each one fits.
+- `scratch_size` is within your limit. That's the size of the scratch buffer that a fetch uses, and that each `Transfer` holds.
 - `ranges_served_by` lists just the ranges that want a read's bytes, by offset and then in your order.
 - `cost` is the price of the plan's reads, and `separate_cost` is that of fetching each range by itself. The first is never more than the second.
 

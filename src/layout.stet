@@ -127,6 +127,11 @@ pub spec fn are_next_pieces(pieces: [Range], offset: Int, ranges: [Range]) -> Bo
   }
 }
 
+// One of the gaps between the pieces is this long.
+pub spec fn is_gap_between(size: Int, pieces: [Range]) -> Bool {
+  any k in 1..pieces.size { size == pieces[k].offset - pieces[k - 1].end() }
+}
+
 pub spec fn Layout.cost(self) -> Int { cost_of(@reads, @profile) }
 
 pub spec fn Layout.end(self) -> Int { reach(@reads, @start) }
@@ -171,6 +176,7 @@ pub inline fn Layout.add_read(
     and every k in 0..piece_count { piece_at(k) == pieces[k] }
   proved require are_next_pieces(pieces, @end(), @ranges)
   claim @continues(old self) and @reads.size == old @reads.size + Int(result)
+  claim @longest_gap == old @longest_gap or is_gap_between(@longest_gap, pieces)
   claim @cost()
     == (old self).cost()
       + if result {
@@ -197,6 +203,7 @@ pub inline fn Layout.add_read(
 
   for index in 0..piece_count {
     invariant earlier.is_prefix_of(@segments)
+    invariant longest_gap == old @longest_gap or is_gap_between(longest_gap, pieces)
     invariant if index == 0 {
       end == offset and @segments.size == first_segment
     } else {
@@ -250,11 +257,13 @@ pub fn Layout.pack(edit self, pieces: [Range], starts_read: [Bool]) {
   proved require are_worthwhile(starts_read, 0, pieces, @profile)
   claim @cost() <= (old self).cost() + cost_apart(pieces, @profile)
   claim @continues(old self) and @reads.size > old @reads.size
+  claim @longest_gap == old @longest_gap or is_gap_between(@longest_gap, pieces)
   claim @reads[old @reads.size].offset == pieces[0].offset
     and @end() == pieces[pieces.size - 1].end()
 
   spec var first = 0
   for index, piece in pieces {
+    invariant @longest_gap == old @longest_gap or is_gap_between(@longest_gap, pieces)
     invariant if index == 0 {
       @reads == old @reads and first == 0
     } else {
@@ -294,6 +303,8 @@ inline fn Layout.add_piece(edit self, piece: Range, starts_read: Bool) {
 
   spec after = before.with_piece(piece.offset - earlier.end(), piece, earlier.profile)
   claim @has_grown(earlier, piece, starts_read) and @end() == piece.end() and @packing() == after
+  claim @longest_gap == earlier.longest_gap
+    or (not starts_read and @longest_gap == piece.offset - earlier.end())
 
   var packed = if starts_read { 0 } else { @extend_last_read(piece) }
   while packed < piece.size {
@@ -363,6 +374,7 @@ fn Layout.extend_last_read(edit self, piece: Range) -> Size {
     }
   }
 
+  claim @longest_gap == old @longest_gap or @longest_gap == gap_size
   claim @has_job_of(old self) and (old @segments).is_prefix_of(@segments) and result <= piece.size
   claim if result == 0 {
     @reads == old @reads

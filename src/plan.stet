@@ -84,11 +84,15 @@ pub fn Plan.new(
     first < second < ranges.size and ranges[first].clashes_with(ranges[second])
   }
 
-  plan_in_batches(ranges, profile, ranges_per_batch)
+  plan_in_batches(ranges, profile, scratch_limit, ranges_per_batch)
 }
 
-fn plan_in_batches(take ranges: List<Range>, profile: Profile, batch_size: Limit) -> Plan
-    fails PlanError {
+fn plan_in_batches(
+  take ranges: List<Range>,
+  profile: Profile,
+  scratch_limit: ScratchLimit,
+  batch_size: Limit,
+) -> Plan fails PlanError {
   summary = Summary(ranges, batch_size)
   if not summary.fills_in_order and find_clash(ranges) is some((first, second)) {
     fail :destinations_clash(first, second)
@@ -96,9 +100,10 @@ fn plan_in_batches(take ranges: List<Range>, profile: Profile, batch_size: Limit
 
   separate_cost = cost_separately(ranges, summary, profile) else fail :cost_overflow
   order = file_order(ranges, summary, batch_size)
-  bounds = section_bounds(ranges, order, summary.longest, profile.wide_gap(), batch_size)
+  wide_gap = profile.wide_gap_within(scratch_limit)
+  bounds = section_bounds(ranges, order, summary.longest, wide_gap, batch_size)
   cuts: ProofOnly<List<Size>> = proof_only(cuts_at(bounds, order, ranges))
-  var sections = plan_sections(ranges, order, bounds, profile, cuts)
+  var sections = plan_sections(ranges, order, bounds, profile, wide_gap, cuts)
   reads = join_reads(edit sections, proof_only(ranges), cuts, proof_only(profile))
   var scratch_size: Size = 0
   for section in sections { scratch_size = max(scratch_size, section.layout.longest_gap) }
@@ -114,13 +119,16 @@ fn plan_sections(
   order: [Size],
   bounds: [Size],
   profile: Profile,
+  wide_gap: Limit,
   cuts: ProofOnly<List<Size>>,
 ) -> List<Section> {
+  proved require wide_gap <= profile.wide_gap()
   proved require is_file_order(order, ranges)
     and are_bounds(bounds, order, ranges)
     and cuts == cuts_at(bounds, order, ranges)
   claim result.size == bounds.size - 1
   claim result.sum(section => section.layout.cost()) <= cost_apart_at(order, ranges, profile)
+  claim every section in result { section.layout.longest_gap < wide_gap }
   claim every k, section in result {
     is_planned(section, ranges, order, cuts[k], cuts[k + 1], profile)
   }
@@ -128,6 +136,7 @@ fn plan_sections(
   // With `parallel.filled_by`, the proof would also have to show that planning never panics.
   var sections = List.filled_by(bounds.size - 1, _ => Section.empty(profile))
   sections.parallel_each((k, edit section) => {
+    invariant every done in 0..k { sections[done].layout.longest_gap < wide_gap }
     invariant every done in 0..k {
       is_planned(sections[done], ranges, order, cuts[done], cuts[done + 1], profile)
     }
@@ -136,8 +145,15 @@ fn plan_sections(
       <= cost_apart_at(order[..bounds[k]], ranges, profile)
 
     proof section_is_stretch(bounds, k, order, ranges)
-    section =
-      Section(ranges, order[..bounds[k + 1]], bounds[k], profile, cut(cuts, k), cut(cuts, k + 1))
+    section = Section(
+      ranges,
+      order[..bounds[k + 1]],
+      bounds[k],
+      profile,
+      wide_gap,
+      cut(cuts, k),
+      cut(cuts, k + 1),
+    )
   })
 
   sections
@@ -160,6 +176,7 @@ fn join_reads(
   claim every k, section in sections {
     section.order == (old sections)[k].order
       and section.is_complete() == (old sections)[k].is_complete()
+      and section.layout.longest_gap == (old sections)[k].layout.longest_gap
   }
 
   claim cost_of(result, profile) == (old sections).sum(section => section.layout.cost())

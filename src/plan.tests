@@ -13,9 +13,9 @@ test "however the work is divided, the plan and the bytes are the same" (seed: u
   var rng = random.new(seed)
   for _ in 0..10 {
     job = random_job(edit rng)
-    Job { ranges, profile, buffer_sizes, .. } = job
-    plan = plan_in_batches(ranges, profile, 1 + rng.below(4))
-    expected = plain.plan(ranges, profile)
+    Job { ranges, profile, scratch_limit, buffer_sizes } = job
+    plan = plan_in_batches(ranges, profile, scratch_limit, 1 + rng.below(4))
+    expected = plain.plan(ranges, profile, scratch_limit)
     expect plain.visible_parts(plan) == expected
 
     var store = SimulatedStore(profile, 1000, contents)
@@ -28,7 +28,7 @@ test "however the work is divided, the plan and the bytes are the same" (seed: u
 test "the reads of several sections may arrive in any order" (seed: u32) {
   var rng = random.new(seed)
   job = random_job(edit rng)
-  plan = plan_in_batches(job.ranges, job.profile, 1 + rng.below(4))
+  plan = plan_in_batches(job.ranges, job.profile, job.scratch_limit, 1 + rng.below(4))
   var arrivals = List.filled_by(plan.reads.size, index => index)
   rng.shuffle(edit arrivals)
 

@@ -1,5 +1,6 @@
 // What a store charges, and the largest request that it takes.
 import ./costs { cost_apart }
+import ./plan { ScratchLimit }
 import ./ranges { Range }
 
 pub type Limit = Int where it >= 1
@@ -35,6 +36,11 @@ internal fn Profile.longest_read(self) -> Limit { min(@max_read_size, Size.large
 pub fn Profile.wide_gap(self) -> Limit {
   if @byte_cost == 0 { return @max_read_size }
   min(max(@request_cost.ceil_div(@byte_cost), 1), @max_read_size)
+}
+
+// The same, if a gap also has to fit in `scratch_limit` bytes.
+internal fn Profile.wide_gap_within(self, scratch_limit: ScratchLimit) -> Limit {
+  min(@wide_gap() - 1, scratch_limit) + 1
 }
 
 // The cost of some requests that transfer `bytes` between them.

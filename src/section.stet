@@ -79,16 +79,20 @@ pub fn Section.empty(profile: Profile) -> Section {
 }
 
 // Plans the ranges in `order[first..]`, which has the indexes of some that aren't empty, sorted by
-// offset. They're all that want bytes at `low..high` in the file.
+// offset. They're all that want bytes at `low..high` in the file. It skips every gap of `wide_gap`
+// bytes or more.
 pub fn Section.new(
   ranges: [Range],
   order: [Size],
   first: Size,
   profile: Profile,
+  wide_gap: Limit,
   low: ProofOnly<Size>,
   high: ProofOnly<Size>,
 ) -> Section {
   proved require first <= order.size and is_stretch(order[first..], low, high, ranges)
+  proved require wide_gap <= profile.wide_gap()
+  claim result.layout.longest_gap < wide_gap
   claim result.layout.cost() <= cost_apart_at(order[first..], ranges, profile)
   claim result.order == order and result.is_complete()
   claim result.plans(ranges, low, profile) and is_unwanted(result.layout.end(), high, ranges)
@@ -99,10 +103,10 @@ pub fn Section.new(
   }
 
   var pieces = List<Range>(), start = first
-  wide_gap = profile.wide_gap()
   while start < order.size {
     // The ranges that are left are all those that want bytes after the last read.
     invariant start <= order.size and is_stretch(order[start..], section.layout.end(), high, ranges)
+    invariant section.layout.longest_gap < wide_gap
     invariant first <= start <= order.size
       and section.layout.cost() <= cost_apart_at(order[first..start], ranges, profile)
 
@@ -153,10 +157,11 @@ fn Section.add_direct_reads(
   wide_gap: Limit,
   high: ProofOnly<Size>,
 ) -> Size {
-  proved require wide_gap == @layout.profile.wide_gap()
+  proved require wide_gap <= @layout.profile.wide_gap() and @layout.longest_gap < wide_gap
   proved require @layout.ranges == ranges and @order == order and @is_complete()
   proved require first <= order.size and is_stretch(order[first..], @layout.end(), high, ranges)
   claim @layout.continues(old @layout) and @order == order and @is_complete()
+  claim @layout.longest_gap < wide_gap
   claim first <= result <= order.size and is_stretch(order[result..], @layout.end(), high, ranges)
   claim @layout.cost()
     <= (old @layout).cost() + cost_apart_at(order[first..result], ranges, @layout.profile)
@@ -164,6 +169,7 @@ fn Section.add_direct_reads(
   var start = first
   while start < order.size {
     invariant @layout.continues(old @layout) and @order == order and @is_complete()
+    invariant @layout.longest_gap < wide_gap
     invariant first <= start <= order.size
       and is_stretch(order[start..], @layout.end(), high, ranges)
 

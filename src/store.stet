@@ -75,6 +75,9 @@ pub fn Store.fetch<E>(
     send.calls.size == plan.reads.size and scatter.ask_store.calls.size == entry_count(plan.reads)
   }
 
+  // All its gaps go to a scratch buffer of just the size that the plan says.
+  claim before scatter_read(_, _, _, _, gaps, _) { gaps.size == plan.scratch_size }
+
   // It fails just if there's no room, a count is wrong, or the store or `on_finished` fails.
   claim succeeds
     == (all_fit(plan.ranges, old buffers)

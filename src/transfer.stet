@@ -57,6 +57,7 @@ pub type Transfer {
   // These are all that `next_finished` has returned.
   reported: ProofOnly<List<Size>> = proof_only([]),
 } where is_received.size == plan.reads.size and reads_awaited.size == plan.ranges.size
+  claim @scratch.size == @plan.scratch_size
   claim every index, range in @plan.ranges {
     @reads_awaited[index] == awaited(range, @plan.reads, @is_received)
   }

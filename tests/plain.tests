@@ -11,7 +11,7 @@ pub data PlainPlan {
   separate_cost: Int,
 }
 
-pub fn plan(ranges: [Range], profile: Profile) -> PlainPlan fails PlanError {
+pub fn plan(ranges: [Range], profile: Profile, scratch_limit: Int) -> PlainPlan fails PlanError {
   if find_clash(ranges) is some((first, second)) { fail :destinations_clash(first, second) }
 
   var separate_cost = 0
@@ -22,7 +22,8 @@ pub fn plan(ranges: [Range], profile: Profile) -> PlainPlan fails PlanError {
 
   order = indexes_where(ranges, range => range.size > 0).sorted_by(index => ranges[index].offset)
   found = pieces(order.map(index => ranges[index]))
-  Layout { reads, segments } = pack(found, choose_run_starts(found, profile), profile)
+  Layout { reads, segments } =
+    pack(found, choose_run_starts(found, profile, scratch_limit), profile)
   PlainPlan {
     reads,
     scatter_lists: reads.map(
@@ -112,8 +113,8 @@ fn pieces(sorted: [Range]) -> List<Range> {
 
 data Run { first_piece: Size, base_cost: i128, full_at: Int, first_segment: Int }
 
-fn choose_run_starts(pieces: [Range], profile: Profile) -> List<Bool> {
-  run_start = cheapest_last_runs(pieces, profile)
+fn choose_run_starts(pieces: [Range], profile: Profile, scratch_limit: Int) -> List<Bool> {
+  run_start = cheapest_last_runs(pieces, profile, scratch_limit)
   var starts_run = List.filled(pieces.size, false), end = pieces.size
   while end > 0 {
     end = run_start[end - 1]
@@ -123,13 +124,14 @@ fn choose_run_starts(pieces: [Range], profile: Profile) -> List<Bool> {
   starts_run
 }
 
-fn cheapest_last_runs(pieces: [Range], profile: Profile) -> List<Size> {
+fn cheapest_last_runs(pieces: [Range], profile: Profile, scratch_limit: Int) -> List<Size> {
   max_size = min(profile.max_read_size, Size.largest())
 
   var run_start = List<Size>(), runs = Deque<Run>(), cheapest: i128 = 0, segment = 0
   for index, piece in pieces {
     follows_gap = index > 0 and pieces[index - 1].end() < piece.offset
     segment += 1 + Int(follows_gap)
+    if follows_gap and piece.offset - pieces[index - 1].end() > scratch_limit { runs.clear() }
 
     while runs.first() is some(run)
         and (run.full_at <= piece.offset or segment - run.first_segment >= profile.max_segments) {

@@ -5,9 +5,9 @@ import ../bench/survey_jobs
 import ./jobs { Job, random_job }
 import ./plain
 
-fn expect_same_plan(ranges: [Range], profile: Profile) {
-  expected = plain.plan(ranges, profile) catch failure {
-    _ = Plan(ranges, profile) catch other {
+fn expect_same_plan(ranges: [Range], profile: Profile, scratch_limit: Int) {
+  expected = plain.plan(ranges, profile, scratch_limit) catch failure {
+    _ = Plan(ranges, profile, scratch_limit) catch other {
       expect other == failure
       return
     }
@@ -15,7 +15,7 @@ fn expect_same_plan(ranges: [Range], profile: Profile) {
     panic("the ranges weren't refused")
   }
 
-  expect plain.visible_parts(Plan(ranges, profile)) == expected
+  expect plain.visible_parts(Plan(ranges, profile, scratch_limit)) == expected
 }
 
 // Keeps each read, and the offset and size of each of its fills.
@@ -33,9 +33,9 @@ RecordingStore is Store {
   }
 }
 
-fn expect_same_plan_and_fetch(ranges: [Range], profile: Profile) {
-  expected = plain.plan(ranges, profile)
-  plan = Plan(ranges, profile)
+fn expect_same_plan_and_fetch(ranges: [Range], profile: Profile, scratch_limit: Int) {
+  expected = plain.plan(ranges, profile, scratch_limit)
+  plan = Plan(ranges, profile, scratch_limit)
   expect plain.visible_parts(plan) == expected
 
   var store = RecordingStore {}, buffers = List<List<u8>>(), reports = List<Size>()
@@ -50,8 +50,8 @@ fn expect_same_plan_and_fetch(ranges: [Range], profile: Profile) {
 test "small random jobs" (seed: u32) {
   var rng = random.new(seed)
   for _ in 0..10 {
-    Job { ranges, profile, .. } = random_job(edit rng)
-    expect_same_plan_and_fetch(ranges, profile)
+    Job { ranges, profile, scratch_limit, .. } = random_job(edit rng)
+    expect_same_plan_and_fetch(ranges, profile, scratch_limit)
   }
 }
 
@@ -65,7 +65,8 @@ test "an interpreter's jobs" {
     else => survey_jobs.horizon(edit rng, 70, :across_file)
   }
 
-  expect_same_plan_and_fetch(ranges, each(survey_jobs.file_server, survey_jobs.local_disk))
+  profile = each(survey_jobs.file_server, survey_jobs.local_disk)
+  expect_same_plan_and_fetch(ranges, profile, Int.max_value())
 }
 
 // A number up to 2^max_bits, with every magnitude as likely as any other.
@@ -86,12 +87,15 @@ test "huge numbers, and destinations that may clash" (seed: u32) {
     })
 
     if rng.chance(0.5) { ranges.sort_by(range => range.at) }
-    expect_same_plan(ranges, Profile {
+    profile = Profile {
       request_cost: any_magnitude(edit rng, 56),
       byte_cost: any_magnitude(edit rng, min(66 - size_bits, 56)),
       // No range takes more than a few reads, or the plan wouldn't fit in memory.
       max_read_size: 1 + (1 << size_bits) / 8 + any_magnitude(edit rng, 62),
       max_segments: 1 + any_magnitude(edit rng, if rng.chance(0.5) { 4 } else { 62 }),
-    })
+    }
+
+    expect_same_plan(ranges, profile, Int.max_value())
+    expect_same_plan(ranges, profile, any_magnitude(edit rng, 62))
   }
 }

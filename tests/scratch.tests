@@ -30,6 +30,33 @@ test "eight bytes that are 50 GB apart need no scratch, even if bytes are free" 
   expect reported == [0, 1] and buffers[0] == file_bytes(ranges[0]) + file_bytes(ranges[1])
 }
 
+fn described(plan: Plan) -> Text {
+  reads = plan.reads.map(request => "{request.offset}..{request.end()}").join(" ")
+  "{reads}, cost {plan.cost}, scratch {plan.scratch_size}"
+}
+
+test "the limit is 64 MiB unless the caller gives another" {
+  expect described(Plan(two_ranges(67_108_868), free_bytes))
+    == "0..67108872, cost 100, scratch 67108864"
+  expect described(Plan(two_ranges(67_108_869), free_bytes))
+    == "0..4 67108869..67108873, cost 200, scratch 0"
+  expect described(Plan(two_ranges(67_108_869), free_bytes, scratch_limit: 100_000_000))
+    == "0..67108873, cost 100, scratch 67108865"
+}
+
+// The gaps are 10 and 11 bytes long.
+fn plan_with_limit(scratch_limit: Int) -> Text {
+  ranges = two_ranges(14) + [Range { offset: 29, size: 4, at: 8 }]
+  profile = Profile { request_cost: 100, byte_cost: 1, max_read_size: 4096, max_segments: 16 }
+  described(Plan(ranges, profile, scratch_limit))
+}
+
+test plan_with_limit {
+  11 => "0..33, cost 133, scratch 11"
+  10 => "0..18 29..33, cost 222, scratch 10"
+  0  => "0..4 14..18 29..33, cost 312, scratch 0"
+}
+
 test "no read has more unwanted bytes in a row than the limit" (seed: u32) {
   var rng = random.new(seed)
   for _ in 0..10 {
