@@ -1,10 +1,11 @@
-// Decides where each wanted byte lands when several ranges want it.
+// Decides where each wanted byte lands when several ranges want it, and joins those that touch.
 import ./costs { cost_apart, cost_apart_at }
 import ./profile { Profile }
 import ./ranges { Range, is_by_offset }
 
 // A *cluster* is a series of ranges in file order, which ends at a gap that no read would cross.
-pub data Cluster { range_count: Size, has_shared_bytes: Bool }
+// It's *merged* if some of them share bytes or a piece. Otherwise its ranges are its pieces.
+pub data Cluster { range_count: Size, is_merged: Bool }
 
 // The piece is the end of the range, or all of it, and goes where those bytes do.
 pub spec fn is_tail(piece: Range, range: Range) -> Bool {
@@ -34,9 +35,9 @@ pub spec fn are_pieces_of(pieces: [Range], cluster: [Size], ranges: [Range]) -> 
 // empty, sorted by offset. It ends at the first gap of `wide_gap` bytes or more.
 //
 // `pieces` is set to the cluster's *pieces*, which are in file order, and hold each wanted byte
-// once. Each is the tail of a different range, so fetching them separately costs no more than
-// fetching the ranges would. There are as few as there can be, since each takes an entry in a
-// scatter list.
+// once. They're made of the tails of different ranges, so fetching them separately costs no more
+// than fetching the ranges would. Each piece takes an entry in a scatter list, so there are as few
+// tails as there can be, and those that touch make one piece.
 pub inline fn first_cluster(
   ranges: [Range],
   order: [Size],
@@ -56,7 +57,7 @@ pub inline fn first_cluster(
     cost_apart(pieces, profile) <= cost_apart_at(order[..result.range_count], ranges, profile)
   }
 
-  claim if not result.has_shared_bytes {
+  claim if not result.is_merged {
     pieces.size == result.range_count and every k, piece in pieces { piece == ranges[order[k]] }
   }
 
@@ -103,10 +104,16 @@ pub inline fn first_cluster(
     if longest.end() <= offset { continue }
     skipped = offset - longest.offset
     proof costs.fewer_bytes_cost_less(longest.size - skipped, longest.size)
-    pieces.push(Range { ..longest, offset, size: longest.size - skipped, at: longest.at + skipped })
+    tail = Range { ..longest, offset, size: longest.size - skipped, at: longest.at + skipped }
+    if edit pieces.last() is some(last) and last.touches(tail) {
+      last.size += tail.size
+    } else {
+      pieces.push(tail)
+    }
+
     is_trimmed |= skipped > 0
     covered_to = longest.end()
   }
 
-  Cluster { range_count: next, has_shared_bytes: is_trimmed | (pieces.size < next) }
+  Cluster { range_count: next, is_merged: is_trimmed | (pieces.size < next) }
 }

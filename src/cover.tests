@@ -19,7 +19,7 @@ fn pieces(sorted: [Range]) -> List<Range> {
 fn cluster_of(extents: [(Int, Int)]) -> (Int, Bool) {
   var found = List<Range>()
   cluster = first_cluster(sorted_ranges(extents), in_order(extents.size), 5, edit found)
-  (cluster.range_count, cluster.has_shared_bytes)
+  (cluster.range_count, cluster.is_merged)
 }
 
 test cluster_of {
@@ -36,6 +36,11 @@ test "repeated and nested ranges make one piece" {
 test "a range that its neighbors cover makes no piece" {
   expect pieces(sorted_ranges([(0, 10), (3, 10), (8, 10)]))
     == [Range { offset: 0, size: 10 }, Range { offset: 10, size: 8, buffer: 2, at: 2 }]
+}
+
+test "tails that touch make one piece" {
+  ranges = [(0, 4), (4, 4), (6, 5)].map(((offset, size)) => Range { offset, size, at: offset })
+  expect pieces(ranges) == [Range { offset: 0, size: 11 }]
 }
 
 type Offset = Int where 0 <= it <= 30

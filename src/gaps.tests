@@ -1,20 +1,15 @@
 import random
-import ./layout { Read }
 import ./plan { Plan }
-import ../tests/model
+import ../tests/model { Place }
 
 fn profile_of(request_cost: Int, byte_cost: Int, max_read_size: Int, max_segments: Int) -> Profile {
   Profile { request_cost, byte_cost, max_read_size, max_segments }
 }
 
-fn cheapest_reads(pieces: [Range], profile: Profile, scratch_limit: Int) -> List<Read> {
-  Plan(pieces.map(piece => Range { ..piece, at: piece.offset }), profile, scratch_limit).reads
-}
-
 // The reads that are chosen for pieces with these starts and ends.
 fn chosen_reads(extents: [(Int, Int)], profile: Profile) -> Text {
-  pieces = extents.map(((start, end)) => Range { offset: start, size: end - start })
-  reads = cheapest_reads(pieces, profile, Int.max_value())
+  pieces = extents.map(((start, end)) => Range { offset: start, size: end - start, at: start })
+  reads = Plan(pieces, profile).reads
   reads.map(request => "{request.offset}..{request.end()}").join(" ")
 }
 
@@ -45,18 +40,25 @@ test "no other reads cost less" (seed: u32) {
     scratch_limit = rng.below(15)
     max_piece = 1 + rng.below(if rng.chance(0.3) { 50 } else { 8 })
 
-    var pieces = List<Range>(), wanted_by = List<Int?>()
-    for index in 0..rng.below(20) {
-      wanted_by.grow_by(rng.below(max_gap + 1), none)
+    // With one buffer and no spare bytes in it, all the ranges that meet in the file touch.
+    buffer_count = 1 + rng.below(2)
+    max_spare = rng.below(3)
+
+    var ranges = List<Range>(), places = List<Place?>(), at = 0
+    for _ in 0..rng.below(20) {
+      places.grow_by(rng.below(max_gap + 1), none)
       size = 1 + rng.below(max_piece)
-      pieces.push(Range { offset: wanted_by.size, size })
-      wanted_by.grow_by(size, index)
+      buffer = rng.below(buffer_count)
+      ranges.push(Range { offset: places.size, size, buffer, at })
+      for byte in 0..size { places.push(Place { buffer, at: at + byte }) }
+      at += size + rng.below(max_spare + 1)
     }
 
-    reads = cheapest_reads(pieces, store, scratch_limit)
+    rng.shuffle(edit ranges)
+    reads = Plan(ranges, store, scratch_limit).reads
     expect reads.sum(request => store.request_cost + store.byte_cost * request.size)
       == model.least_cost(
-        wanted_by, store.request_cost, store.byte_cost, store.max_read_size, store.max_segments,
+        places, store.request_cost, store.byte_cost, store.max_read_size, store.max_segments,
         scratch_limit,
       )
   }

@@ -11,6 +11,11 @@ pub data Range { offset: Size, size: Size, buffer: Size = 0, at: Size = 0 }
 // The offset just past the range's last byte.
 pub fn Range.end(self) -> Size { @offset + @size }
 
+// Whether `next` begins just where this range ends, both in the file and in the same buffer.
+internal fn Range.touches(self, next: Range) -> Bool {
+  next.offset == @end() and next.buffer == @buffer and next.at == @at + @size
+}
+
 // The indexes rise by their ranges' offsets, and then in the caller's order. So none comes twice.
 pub spec fn is_by_offset(indexes: [Size], ranges: [Range]) -> Bool {
   (every index in indexes { index < ranges.size and ranges[index].size > 0 })

@@ -116,22 +116,22 @@ pub fn Section.new(
     cluster = cover.first_cluster(ranges, order[start..], wide_gap, edit pieces)
     end = start + cluster.range_count
     proof split_off_cluster(order, start, end, pieces, section.layout.end(), high, ranges)
-    has_shared_bytes = cluster.has_shared_bytes
-    prove has_shared_bytes or are_apart(order[start..end], ranges)
+    is_merged = cluster.is_merged
+    prove is_merged or are_apart(order[start..end], ranges)
 
     proof costs.one_read_costs_less(pieces, profile)
     if section.add_only_read(pieces.size, index => pieces[index], proof_only(pieces)) {
       section.add_delivery(
-        if has_shared_bytes { :other } else { :direct },
+        if is_merged { :other } else { :direct },
         start,
         end,
-        has_shared_bytes,
+        is_merged,
         ranges,
         order,
       )
     } else {
       section.layout.pack(pieces, gaps.choose_run_starts(pieces, profile))
-      section.deliver_new_reads(ranges, order[..end], start, has_shared_bytes)
+      section.deliver_new_reads(ranges, order[..end], start, is_merged)
     }
 
     start = end
@@ -187,6 +187,7 @@ fn Section.add_direct_reads(
       range = ranges[order[next]]
       if range.offset - end >= wide_gap { break }
       if range.offset < end or next - start >= @layout.profile.max_segments { return start }
+      if ranges[order[next - 1]].touches(range) { return start }
       end = range.end()
       next += 1
     }
@@ -236,7 +237,7 @@ inline fn Section.add_delivery(
   kind: ReadKind,
   start: Size,
   end: Size,
-  has_shared_bytes: Bool,
+  is_merged: Bool,
   ranges: [Range],
   order: [Size],
 ) {
@@ -247,14 +248,14 @@ inline fn Section.add_delivery(
   spec served = if kind is :continuing { (old @listed)[start..end] } else { order[start..end] }
   spec request = (old @layout).reads[old @deliveries.size]
   proved require are_wanting(served, request.offset, request.end(), ranges)
-    and (has_shared_bytes or are_apart(served, ranges))
+    and (is_merged or are_apart(served, ranges))
   proved require kind is not :direct
-    or (not has_shared_bytes and are_inside(served, request.offset, request.end(), ranges))
+    or (not is_merged and are_inside(served, request.offset, request.end(), ranges))
   claim identical(self, Section { ..old self, deliveries: @deliveries, copies: @copies })
   claim @deliveries.size == old @deliveries.size + 1
 
   spec segments = @layout.segments[request.first_segment..request.segments_end()]
-  if has_shared_bytes {
+  if is_merged {
     Read { first_segment, segment_count, .. } = @layout.reads[@deliveries.size]
     copying.list_copies(
       @layout.segments[first_segment..first_segment + segment_count],
@@ -283,7 +284,7 @@ fn Section.deliver_new_reads(
   ranges: [Range],
   order: [Size],
   first: Size,
-  has_shared_bytes: Bool,
+  is_merged: Bool,
 ) {
   proved require @layout.ranges == ranges and order.is_prefix_of(@order) and first <= order.size
   proved require is_stretch(
@@ -292,7 +293,7 @@ fn Section.deliver_new_reads(
     @layout.end(),
     ranges,
   )
-  proved require has_shared_bytes or are_apart(order[first..], ranges)
+  proved require is_merged or are_apart(order[first..], ranges)
   claim identical(@layout, old @layout) and @order == old @order and @is_complete()
 
   proof layout.reads_rise(@layout.reads, @layout.start, ranges)
@@ -330,10 +331,10 @@ fn Section.deliver_new_reads(
       earlier = @served_by(read_index - 1, order)
       @listed.append(earlier.filter(index => ranges[index].end() > request.offset))
       @listed.extend(order[start..next])
-      @add_delivery(:continuing, first_listed, @listed.size, has_shared_bytes, ranges, order)
+      @add_delivery(:continuing, first_listed, @listed.size, is_merged, ranges, order)
     } else {
-      kind: ReadKind = if has_shared_bytes or wanted_to > request.end() { :other } else { :direct }
-      @add_delivery(kind, start, next, has_shared_bytes, ranges, order)
+      kind: ReadKind = if is_merged or wanted_to > request.end() { :other } else { :direct }
+      @add_delivery(kind, start, next, is_merged, ranges, order)
     }
   }
 }

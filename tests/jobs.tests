@@ -1,4 +1,5 @@
-// Random jobs for the tests, in a file so small that ranges often overlap, repeat and meet limits.
+// Random jobs for the tests, in a file so small that ranges often overlap, repeat, touch and meet
+// limits.
 import random { Rng }
 import readmerge { Plan, Profile, Range }
 
@@ -26,12 +27,7 @@ pub fn random_job(edit rng: Rng) -> Job {
       range = match rng.below(3) {
         0 => earlier
         1 => Range { ..earlier, buffer, at }
-        else => Range {
-          ..earlier,
-          offset: earlier.offset + skipped,
-          size: earlier.size - skipped,
-          at: earlier.at + skipped,
-        }
+        else => tail_of(earlier, skipped)
       }
     }
 
@@ -39,9 +35,31 @@ pub fn random_job(edit rng: Rng) -> Job {
     buffer_sizes[range.buffer] = max(buffer_sizes[range.buffer], range.at + range.size)
   }
 
+  if rng.chance(0.5) {
+    for _ in 0..rng.below(ranges.size + 1) { cut_a_range(edit ranges, edit rng) }
+  }
+
   if rng.chance(0.5) { rng.shuffle(edit ranges) }
   scratch_limit = if rng.chance(0.3) { rng.below(12) } else { Int.max_value() }
   Job { ranges, profile, scratch_limit, buffer_sizes }
+}
+
+// Makes two ranges of one. They mostly touch, and sometimes overlap or have a gap between them.
+fn cut_a_range(edit ranges: List<Range>, edit rng: Rng) {
+  index = rng.below(ranges.size)
+  whole = ranges[index]
+  size = rng.below(whole.size + 1)
+  ranges[index].size = size
+  ranges.push(tail_of(whole, if rng.chance(0.8) { size } else { rng.below(whole.size + 1) }))
+}
+
+fn tail_of(range: Range, skipped: Size) -> Range {
+  Range {
+    ..range,
+    offset: range.offset + skipped,
+    size: range.size - skipped,
+    at: range.at + skipped,
+  }
 }
 
 // No byte of the file has this value, so it shows what was never written.

@@ -1,4 +1,4 @@
-// The package's planner as it was before it was tuned, with one pass for each stage. The tuned one
+// The package's planner without its tuning, and with one pass for each stage. The tuned one
 // has to give the same answers, down to how it breaks ties. This shares only types with it.
 import readmerge { Plan, PlanError, Profile, Range, Read, Segment }
 
@@ -21,7 +21,7 @@ pub fn plan(ranges: [Range], profile: Profile, scratch_limit: Int) -> PlainPlan 
   }
 
   order = indexes_where(ranges, range => range.size > 0).sorted_by(index => ranges[index].offset)
-  found = pieces(order.map(index => ranges[index]))
+  found = join_touching(pieces(order.map(index => ranges[index])))
   Layout { reads, segments } =
     pack(found, choose_run_starts(found, profile, scratch_limit), profile)
   PlainPlan {
@@ -109,6 +109,21 @@ fn pieces(sorted: [Range]) -> List<Range> {
   }
 
   found
+}
+
+fn join_touching(found: [Range]) -> List<Range> {
+  var joined = List<Range>()
+  for piece in found {
+    if edit joined.last() is some(last)
+        and (piece.offset, piece.buffer, piece.at)
+          == (last.end(), last.buffer, last.at + last.size) {
+      last.size += piece.size
+    } else {
+      joined.push(piece)
+    }
+  }
+
+  joined
 }
 
 data Run { first_piece: Size, base_cost: i128, full_at: Int, first_segment: Int }

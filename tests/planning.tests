@@ -1,7 +1,7 @@
 import random
 import readmerge { Plan, Profile, Range, Segment }
 import ./jobs { Job, random_job }
-import ./model
+import ./model { Place }
 
 const roomy = Profile { request_cost: 100, byte_cost: 1, max_read_size: 1000, max_segments: 16 }
 
@@ -85,15 +85,17 @@ test "a plan never costs more than fetching each range separately" (seed: u32) {
 test "overlapping ranges get the cheapest plan if scatter lists may be long" (seed: u32) {
   var rng = random.new(seed)
   Job { ranges, profile, scratch_limit, .. } = random_job(edit rng)
-  var wanted_by = List<Int?>()
-  for index, range in ranges {
-    wanted_by.grow_to(max(wanted_by.size, range.end()), none)
-    for offset in range.offset..range.end() { wanted_by[offset] = index }
+  var places = List<Place?>()
+  for range in ranges {
+    places.grow_to(max(places.size, range.end()), none)
+    for byte in 0..range.size {
+      places[range.offset + byte] = Place { buffer: range.buffer, at: range.at + byte }
+    }
   }
 
   plan = Plan(ranges, Profile { ..profile, max_segments: 1000 }, scratch_limit)
   expect plan.cost == model.least_cost(
-    wanted_by,
+    places,
     profile.request_cost,
     profile.byte_cost,
     profile.max_read_size,

@@ -1,0 +1,40 @@
+// Fetches up to a million traces that lie side by side, both in the file and in the buffer.
+import readmerge { Plan, Profile, Range, SimulatedStore, Store }
+
+fn file_byte(offset: Int) -> u8 { u8((u64(offset) *% 0x9e37_79b9_7f4a_7c15) >> 56) }
+
+fn contents(offset: Size, edit into: [u8]) {
+  for at in 0..into.size { into[at] = file_byte(offset + at) }
+}
+
+fn traces(count: Size, size: Size, start: Size) -> List<Range> {
+  List.filled_by(count, index => Range { offset: start + size * index, size, at: size * index })
+}
+
+fn check_job(take ranges: List<Range>, max_segments: Int, read_count: Int, cost: Int) {
+  profile = Profile { request_cost: 2_000_000, byte_cost: 1, max_read_size: 4 << 20, max_segments }
+  plan = Plan(ranges, profile)
+  if plan.reads.size != read_count or plan.cost != cost {
+    panic("{plan.reads.size} reads cost {plan.cost}")
+  }
+
+  if plan.reads.any(request => request.segment_count != 1) { panic("a read has several entries") }
+
+  var store = SimulatedStore(profile, 1 << 40, contents), reports = List.filled(plan.ranges.size, 0)
+  var buffers = [List.filled(plan.ranges.sum(range => range.size), u8(0))]
+  store.fetch(plan, edit buffers, (index, bytes) => {
+    range = plan.ranges[index]
+    if bytes != List.filled_by(range.size, at => file_byte(range.offset + at)) {
+      panic("range {index} is wrong")
+    }
+
+    reports[index] += 1
+  })
+
+  if reports.any(count => count != 1) { panic("a range wasn't reported exactly once") }
+}
+
+fn main() {
+  check_job(traces(4000, 6240, 3600), max_segments: 16, read_count: 6, cost: 36_960_000)
+  check_job(traces(1_000_000, 4, 0), max_segments: 1024, read_count: 1, cost: 6_000_000)
+}
