@@ -1,5 +1,5 @@
 // Says what the caller's buffers should hold. Only claims use this.
-import ./ranges { Range, has_no_clash, is_unwanted }
+import ./ranges { Range, are_sent, has_no_clash, is_sent, is_unwanted }
 
 // Any file at all. Unlike a list in code, it may be of any size.
 pub spec data File { bytes: List<u8> }
@@ -49,6 +49,13 @@ pub spec fn only_destinations_changed(
 pub proof fn destinations_agree(range: Range, ranges: [Range]) {
   require has_no_clash(ranges), ranges.has(range)
   claim belong_at(range.offset, range.size, range.buffer, range.at, ranges)
+}
+
+pub proof fn sent_bytes_belong(offset: Int, size: Int, buffer: Int, at: Int, ranges: [Range]) {
+  require has_no_clash(ranges), are_sent(offset, size, buffer, at, ranges)
+  claim belong_at(offset, size, buffer, at, ranges)
+
+  prove every place in at..at + size { is_sent(offset + place - at, buffer, place, ranges) }
 }
 
 // The buffers have kept their sizes, and only changed where the bytes at `start..end` in the file

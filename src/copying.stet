@@ -3,7 +3,6 @@ part proofs/copying
 
 import ./contents { File, are_right, belong_at, have_arrived, only_changed_for }
 import ./layout { Segment }
-import ./profile { Profile }
 import ./ranges { Range, are_wanting, has_no_clash, is_by_offset }
 
 pub data SharedBytes { source: Size, from: Size, target: Size, to: Size, size: Size }
@@ -28,9 +27,7 @@ pub spec fn is_share(bytes: SharedBytes, segment: Segment, range: Range) -> Bool
 // there.
 pub spec fn gets_share(range: Range, segment: Segment, copies: [SharedBytes]) -> Bool {
   not range.overlaps(segment.offset, segment.end())
-    or (segment.target is :buffer(index, at)
-      and index == range.buffer
-      and at - range.at == segment.offset - range.offset)
+    or segment.lines_up_with(range)
     or any bytes in copies { is_share(bytes, segment, range) }
 }
 

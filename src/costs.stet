@@ -63,6 +63,17 @@ pub proof fn fewer_bytes_cost_less(fewer: Size, size: Size) {
   claim every profile: Profile { cost_alone(fewer, profile) <= cost_alone(size, profile) }
 }
 
+pub proof fn joined_bytes_cost_less(first: Size, second: Size) {
+  require first + second <= Size.largest()
+  claim every profile: Profile {
+    cost_alone(first + second, profile) <= cost_alone(first, profile) + cost_alone(second, profile)
+  } by {
+    spec limit = profile.max_read_size
+    prove reads_needed(first + second, limit)
+      <= reads_needed(first, limit) + reads_needed(second, limit)
+  }
+}
+
 pub proof fn same_cost_by_index(indexes: [Size], ranges: [Range], profile: Profile) {
   claim cost_apart(ranges_at(indexes, ranges), profile) == cost_apart_at(indexes, ranges, profile)
 }

@@ -1,19 +1,19 @@
 // Decides where each wanted byte lands when several ranges want it, and joins those that touch.
 import ./costs { cost_apart, cost_apart_at }
 import ./profile { Profile }
-import ./ranges { Range, is_by_offset }
+import ./ranges { Range, are_sent, is_by_offset }
 
 // A *cluster* is a series of ranges in file order, which ends at a gap that no read would cross.
 // It's *merged* if some of them share bytes or a piece. Otherwise its ranges are its pieces.
 pub data Cluster { range_count: Size, is_merged: Bool }
 
-// The piece is the end of the range, or all of it, and goes where those bytes do.
-pub spec fn is_tail(piece: Range, range: Range) -> Bool {
-  range.sends(piece.offset, piece.buffer, piece.at) and piece.end() == range.end()
+// The piece isn't empty, and each of its bytes goes where some range wants it.
+pub spec fn is_piece(piece: Range, ranges: [Range]) -> Bool {
+  piece.size >= 1 and are_sent(piece.offset, piece.size, piece.buffer, piece.at, ranges)
 }
 
-// Each piece is the tail of one of the cluster's ranges, and none of those wants a byte that's
-// before, between or after the pieces.
+// The pieces are inside the cluster and don't touch, and none of its ranges wants a byte that's
+// before, between or after them.
 pub spec fn are_pieces_of(pieces: [Range], cluster: [Size], ranges: [Range]) -> Bool {
   pieces.size >= 1
     and (every index in cluster {
@@ -22,12 +22,16 @@ pub spec fn are_pieces_of(pieces: [Range], cluster: [Size], ranges: [Range]) -> 
         and ranges[index].end() <= pieces[pieces.size - 1].end()
     })
     and (every piece in pieces {
-      any index in cluster { is_tail(piece, ranges[index]) }
+      is_piece(piece, ranges)
+        and (any index in cluster { ranges[index].offset <= piece.offset })
+        and any index in cluster { ranges[index].end() == piece.end() }
     })
     and every k in 1..pieces.size {
-      pieces[k - 1].end() <= pieces[k].offset and every index in cluster {
-        not ranges[index].overlaps(pieces[k - 1].end(), pieces[k].offset)
-      }
+      pieces[k - 1].end() <= pieces[k].offset
+        and not pieces[k - 1].touches(pieces[k])
+        and every index in cluster {
+          not ranges[index].overlaps(pieces[k - 1].end(), pieces[k].offset)
+        }
     }
 }
 
@@ -106,6 +110,7 @@ pub inline fn first_cluster(
     proof costs.fewer_bytes_cost_less(longest.size - skipped, longest.size)
     tail = Range { ..longest, offset, size: longest.size - skipped, at: longest.at + skipped }
     if edit pieces.last() is some(last) and last.touches(tail) {
+      proof costs.joined_bytes_cost_less(last.size, tail.size)
       last.size += tail.size
     } else {
       pieces.push(tail)

@@ -3,10 +3,10 @@
 part proofs/layout
 
 import ./costs { cost_apart, cost_of }
-import ./cover { is_tail }
+import ./cover { is_piece }
 import ./packing { Packing, are_worthwhile }
 import ./profile { Profile }
-import ./ranges { Range, is_unwanted }
+import ./ranges { Range, are_sent, is_sent, is_unwanted }
 
 // Where a segment lands: in one of the caller's buffers, or at the start of the scratch buffer.
 pub type Target = buffer(index: Size, at: Size) | scratch
@@ -15,6 +15,13 @@ pub type Target = buffer(index: Size, at: Size) | scratch
 pub data Segment { offset: Size, size: Size, target: Target }
 
 internal spec fn Segment.end(self) -> Int { @offset + @size }
+
+// The segment puts its bytes where the range would, if that were long enough to want them.
+internal spec fn Segment.lines_up_with(self, range: Range) -> Bool {
+  @target is :buffer(index, at)
+    and index == range.buffer
+    and at - range.at == @offset - range.offset
+}
 
 // One request to the store. Its scatter list is `segment_count` of the plan's segments, from
 // `first_segment` on, which hold its bytes in order.
@@ -42,7 +49,6 @@ pub type Layout {
         request.offset,
         request.end(),
         @ranges,
-        @profile,
       )
   }
   claim gaps_fit(@segments, @longest_gap)
@@ -91,39 +97,40 @@ pub spec fn segments_rise(segments: [Segment]) -> Bool {
   }
 }
 
-// Each segment is either a whole gap, or goes where some range wants it. That kind lasts until the
-// range ends, or the read is full.
-pub spec fn is_scatter_list(
-  segments: [Segment],
-  start: Int,
-  end: Int,
-  ranges: [Range],
-  profile: Profile,
-) -> Bool {
-  opaque
-
-  hold_exactly(segments, start, end) and every k, segment in segments {
-    match segment.target {
-      :scratch => is_unwanted(segment.offset, segment.end(), ranges)
-        and 0 < k < segments.size - 1
-        and segments[k + 1].target is not :scratch
-      :buffer(index, at) => any range in ranges {
-        range.sends(segment.offset, index, at)
-          and segment.end() == min(range.end(), start + profile.max_read_size)
-      }
+// No segment begins in a buffer just where the one before it ends, and no gap takes two.
+pub spec fn are_joined(segments: [Segment]) -> Bool {
+  every k in 1..segments.size {
+    match segments[k - 1].target {
+      :scratch => segments[k].target is not :scratch
+      :buffer(index, at) => segments[k].target is not :buffer(next_index, next_at)
+        or next_index != index
+        or next_at != at + segments[k - 1].size
     }
   }
 }
 
-// The piece is the tail of a range, and has the first wanted byte from `offset` on.
-pub spec fn is_next_piece(piece: Range, offset: Int, ranges: [Range]) -> Bool {
-  is_unwanted(offset, piece.offset, ranges) and any range in ranges { is_tail(piece, range) }
+// Each segment is either a whole gap, or puts each of its bytes where some range wants it.
+pub spec fn is_scatter_list(segments: [Segment], start: Int, end: Int, ranges: [Range]) -> Bool {
+  opaque
+
+  hold_exactly(segments, start, end) and are_joined(segments) and every k, segment in segments {
+    match segment.target {
+      :scratch => is_unwanted(segment.offset, segment.end(), ranges) and 0 < k < segments.size - 1
+      :buffer(index, at) => are_sent(segment.offset, segment.size, index, at, ranges)
+    }
+  }
 }
 
-// The pieces hold all the wanted bytes from `offset` to the end of the last one.
+// The piece has the first wanted byte from `offset` on.
+pub spec fn is_next_piece(piece: Range, offset: Int, ranges: [Range]) -> Bool {
+  is_unwanted(offset, piece.offset, ranges) and is_piece(piece, ranges)
+}
+
+// The pieces hold all the wanted bytes from `offset` to the end of the last one, and don't touch.
 pub spec fn are_next_pieces(pieces: [Range], offset: Int, ranges: [Range]) -> Bool {
   pieces.size >= 1 and every k, piece in pieces {
     is_next_piece(piece, if k == 0 { offset } else { pieces[k - 1].end() }, ranges)
+      and (k == 0 or not pieces[k - 1].touches(piece))
   }
 }
 
@@ -209,7 +216,8 @@ pub inline fn Layout.add_read(
     } else {
       end == pieces[index - 1].end()
         and offset < end
-        and is_scatter_list(@segments[first_segment..], offset, end, @ranges, @profile)
+        and is_scatter_list(@segments[first_segment..], offset, end, @ranges)
+        and ends_in(@segments, pieces[index - 1])
     }
 
     spec before = @segments[first_segment..]
@@ -233,7 +241,6 @@ pub inline fn Layout.add_read(
       piece,
       piece.size,
       @ranges,
-      @profile,
     )
     end = piece.end()
   }
@@ -271,6 +278,7 @@ pub fn Layout.pack(edit self, pieces: [Range], starts_read: [Bool]) {
       @reads.size > old @reads.size
         and @reads[old @reads.size].offset == pieces[0].offset
         and @end() == pieces[index - 1].end()
+        and ends_in(@segments, pieces[index - 1])
         and 0 <= first < index
         and starts_read[first]
         and (every k in first + 1..index { not starts_read[k] })
@@ -294,6 +302,7 @@ pub fn Layout.pack(edit self, pieces: [Range], starts_read: [Bool]) {
 // Adds all of a piece, to the last read unless `starts_read`, and then to as many more as it needs.
 inline fn Layout.add_piece(edit self, piece: Range, starts_read: Bool) {
   proved require is_next_piece(piece, @end(), @ranges) and (starts_read or @reads.size > 0)
+  proved require starts_read or piece.offset > @end() or not ends_in(@segments, piece)
   spec earlier = old self
   spec before = if starts_read {
     Packing { cost: earlier.cost(), full_at: 0, segments: 0 }
@@ -303,6 +312,7 @@ inline fn Layout.add_piece(edit self, piece: Range, starts_read: Bool) {
 
   spec after = before.with_piece(piece.offset - earlier.end(), piece, earlier.profile)
   claim @has_grown(earlier, piece, starts_read) and @end() == piece.end() and @packing() == after
+  claim ends_in(@segments, piece)
   claim @longest_gap == earlier.longest_gap
     or (not starts_read and @longest_gap == piece.offset - earlier.end())
 
@@ -317,6 +327,7 @@ inline fn Layout.add_piece(edit self, piece: Range, starts_read: Bool) {
     } else {
       @has_grown(earlier, piece, starts_read)
         and @end() == piece.offset + packed
+        and ends_in(@segments, piece)
         and leads_to(@packing(), after, @end(), piece.end(), @profile)
     }
 
@@ -337,6 +348,7 @@ inline fn Layout.add_piece(edit self, piece: Range, starts_read: Bool) {
 inline fn Layout.begin_read(edit self, piece: Range) -> Size {
   proved require is_next_piece(piece, @end(), @ranges)
   claim result == min(piece.size, @profile.max_read_size) and @continues(old self)
+  claim ends_in(@segments, piece)
   claim @reads
     == old @reads + [
       Read {
@@ -357,7 +369,7 @@ inline fn Layout.begin_read(edit self, piece: Range) -> Size {
 // returns how many that is. If none fit, it leaves the gap out too.
 fn Layout.extend_last_read(edit self, piece: Range) -> Size {
   proved require is_next_piece(piece, @end(), @ranges)
-  proved require @reads.size > 0
+  proved require @reads.size > 0 and (piece.offset > @end() or not ends_in(@segments, piece))
   spec gap_size = piece.offset - (old self).end()
   claim result
     == if (old self).packing().has_room(gap_size, piece, @profile) {
@@ -385,6 +397,7 @@ fn Layout.extend_last_read(edit self, piece: Range) -> Size {
       and @reads[..last] == (old @reads)[..last]
       and @reads[last].offset == (old @reads)[last].offset
       and @end() == piece.offset + result
+      and ends_in(@segments, piece)
   }
 
   edit last = @reads[@reads.size - 1]
@@ -407,7 +420,6 @@ fn Layout.extend_last_read(edit self, piece: Range) -> Size {
     piece,
     size,
     @ranges,
-    @profile,
   )
   last.size += gap + size
   last.segment_count = segment_count

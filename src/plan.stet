@@ -6,7 +6,7 @@ import ./layout { Read, Segment, gaps_fit, hold_exactly, miss_nothing, reach }
 import ./ordering { KeySpan, sorted_indexes }
 import ./profile { Limit, Profile }
 import ./ranges {
-  Range, are_wanting, find_clash, has_no_clash, is_file_order, is_stretch, is_unwanted,
+  Range, are_sent, are_wanting, find_clash, has_no_clash, is_file_order, is_stretch, is_unwanted,
   ranges_per_batch,
 }
 import ./section { Section }
@@ -212,11 +212,14 @@ pub fn Plan.scatter_list(self, read_index: Size) -> [Segment] {
   claim every segment in result {
     match segment.target {
       :scratch => is_unwanted(segment.offset, segment.end(), @ranges)
-      :buffer(index, at) => any range in @ranges {
-        range.sends(segment.offset, index, at) and segment.end() <= range.end()
-      }
+      :buffer(index, at) => are_sent(segment.offset, segment.size, index, at, @ranges)
     }
   }
+
+  // Bytes that land side by side take one entry. So does a gap, and it has wanted bytes at each
+  // end.
+  claim layout.are_joined(result)
+  claim result[0].target is not :scratch and result[result.size - 1].target is not :scratch
 
   request = @reads[read_index]
   segments = @section_of(read_index).scatter_list(request)

@@ -42,10 +42,13 @@ pub spec fn are_wanting(indexes: [Size], start: Int, end: Int, ranges: [Range]) 
     and every index, range in ranges { not range.overlaps(start, end) or indexes.has(index) }
 }
 
-// The ranges are in file order, and share no bytes.
+// The ranges are in file order, and neither share bytes nor touch.
 pub spec fn are_apart(indexes: [Size], ranges: [Range]) -> Bool {
   (every index in indexes { index < ranges.size }) and every j in 0..indexes.size {
-    every i in 0..j { ranges[indexes[i]].end() <= ranges[indexes[j]].offset }
+    every i in 0..j {
+      ranges[indexes[i]].end() <= ranges[indexes[j]].offset
+        and not ranges[indexes[i]].touches(ranges[indexes[j]])
+    }
   }
 }
 
@@ -82,6 +85,18 @@ internal spec fn Range.overlaps(self, start: Int, end: Int) -> Bool {
 // The range wants the byte at `offset` in the file, and wants it in `buffers[buffer][at]`.
 internal spec fn Range.sends(self, offset: Int, buffer: Int, at: Int) -> Bool {
   @offset <= offset < @end() and buffer == @buffer and at - @at == offset - @offset
+}
+
+// Some range wants the byte at `offset` in the file, and wants it in `buffers[buffer][at]`.
+pub spec fn is_sent(offset: Int, buffer: Int, at: Int, ranges: [Range]) -> Bool {
+  opaque
+
+  any range in ranges { range.sends(offset, buffer, at) }
+}
+
+// The same goes for each of the `size` bytes from there on, though their ranges may differ.
+pub spec fn are_sent(offset: Int, size: Int, buffer: Int, at: Int, ranges: [Range]) -> Bool {
+  every byte in offset..offset + size { is_sent(byte, buffer, at + byte - offset, ranges) }
 }
 
 // No range wants any of the bytes at `start..end` in the file.

@@ -5,8 +5,7 @@ import ./contents { File, are_right, belong_at, have_arrived, only_changed_for }
 import ./copying { are_in_place, have_landed }
 import ./layout { Read, Segment, hold_exactly, is_scatter_list }
 import ./plan { Plan }
-import ./profile { Profile }
-import ./ranges { Range, are_apart, are_inside, are_wanting, has_no_clash }
+import ./ranges { Range, are_apart, are_inside, are_wanting, has_no_clash, is_sent }
 import ./section { Section }
 import ./transfer { TransferError }
 
@@ -51,7 +50,7 @@ pub inline fn scatter_read<E>(
   }
 
   request = plan.reads[read_index]
-  prove is_scatter_list(segments, start, end, plan.ranges, plan.profile)
+  prove is_scatter_list(segments, start, end, plan.ranges)
   if section.is_direct(read_index) {
     served = section.ranges_served_by(read_index, plan.order)
     fill_ranges(
@@ -62,12 +61,11 @@ pub inline fn scatter_read<E>(
       edit scratch,
       fill,
       proof_only(segments),
-      proof_only(plan.profile),
     )
     return
   }
 
-  proof copying.segments_are_in_place(segments, start, end, plan.ranges, plan.profile)
+  proof copying.segments_are_in_place(segments, start, end, plan.ranges)
   fill_segments(
     section.scatter_list(request),
     edit buffers,
@@ -94,9 +92,8 @@ inline fn fill_ranges<E>(
   edit scratch: [u8],
   fill: fn(Size, edit [u8]) -> Int fails E,
   segments: ProofOnly<List<Segment>>,
-  profile: ProofOnly<Profile>,
 ) fails E | TransferError {
-  proved require has_no_clash(ranges) and spell_out(served, segments, request, ranges, profile)
+  proved require has_no_clash(ranges) and spell_out(served, segments, request, ranges)
   claim before ask_store(offset, into, _) {
     is_entry(ask_store.calls.size, offset, into.size, segments)
   }
@@ -120,7 +117,7 @@ inline fn fill_ranges<E>(
     }
 
     range = ranges[index]
-    proof next_entries(ask_store.calls.size, done, end, served, segments, request, ranges, profile)
+    proof next_entries(ask_store.calls.size, done, end, served, segments, request, ranges)
     proof contents.destinations_agree(range, ranges)
     if range.offset > end { fill_whole(end, edit scratch[..range.offset - end], fill) }
     fill_destination(
@@ -135,7 +132,7 @@ inline fn fill_ranges<E>(
     end = range.end()
   }
 
-  proof no_entry_is_left(ask_store.calls.size, end, served, segments, request, ranges, profile)
+  proof no_entry_is_left(ask_store.calls.size, end, served, segments, request, ranges)
 }
 
 inline fn fill_segments<E>(

@@ -264,7 +264,7 @@ inline fn Section.add_delivery(
       edit @copies,
     )
   } else {
-    proof no_copies_are_needed(segments, served, request, ranges, @layout.profile)
+    proof no_copies_are_needed(segments, served, request, ranges)
   }
 
   prove is_delivered(
@@ -434,13 +434,7 @@ pub fn Section.copy_shared_bytes(self, read_index: Size, edit buffers: [List<u8>
     @order[delivery.start..delivery.end]
   }
 
-  proof copying.segments_are_in_place(
-    segments,
-    request.offset,
-    request.end(),
-    ranges,
-    @layout.profile,
-  )
+  proof copying.segments_are_in_place(segments, request.offset, request.end(), ranges)
   copying.make_copies(
     @copies[first..],
     @deliveries[at].copies_end - first,

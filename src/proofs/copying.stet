@@ -84,15 +84,19 @@ proof fn copy_is_right(
   }
 }
 
-pub proof fn segments_are_in_place(
-  segments: [Segment],
-  start: Int,
-  end: Int,
-  ranges: [Range],
-  profile: Profile,
-) {
-  require has_no_clash(ranges), layout.is_scatter_list(segments, start, end, ranges, profile)
+pub proof fn segments_are_in_place(segments: [Segment], start: Int, end: Int, ranges: [Range]) {
+  require has_no_clash(ranges), layout.is_scatter_list(segments, start, end, ranges)
   claim are_in_place(segments, ranges)
+
+  prove every segment in segments {
+    if segment.target is :buffer(index, at) {
+      belong_at(segment.offset, segment.size, index, at, ranges)
+    }
+  } by {
+    if segment.target is :buffer(index, at) {
+      contents.sent_bytes_belong(segment.offset, segment.size, index, at, ranges)
+    }
+  }
 }
 
 pub proof fn shares_are_everywhere(

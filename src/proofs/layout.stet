@@ -8,6 +8,11 @@ proof fn pieces_rise(pieces: [Range], offset: Int, ranges: [Range]) {
   }
 }
 
+// The last segment goes where the piece does, so whatever touches one at its end touches the other.
+spec fn ends_in(segments: [Segment], piece: Range) -> Bool {
+  segments.size >= 1 and segments[segments.size - 1].lines_up_with(piece)
+}
+
 // `after` is `before`, with any gap from `end` to the piece, and then `size` of the piece's bytes.
 proof fn one_more_piece(
   before: [Segment],
@@ -17,22 +22,39 @@ proof fn one_more_piece(
   piece: Range,
   size: Size,
   ranges: [Range],
-  profile: Profile,
 ) {
   require if before.size == 0 {
     start == end and end == piece.offset
   } else {
-    is_scatter_list(before, start, end, ranges, profile)
+    is_scatter_list(before, start, end, ranges)
+      and (piece.offset > end or not ends_in(before, piece))
   }
 
-  require is_unwanted(end, piece.offset, ranges), any range in ranges { is_tail(piece, range) }
-  require size >= 1, piece.offset + size == min(piece.end(), start + profile.max_read_size)
+  require is_unwanted(end, piece.offset, ranges), is_piece(piece, ranges)
+  require 1 <= size <= piece.size
   require before.is_prefix_of(after), after.size == before.size + 1 + Int(piece.offset > end)
   require piece.offset == end
     or after[before.size] == Segment { offset: end, size: piece.offset - end, target: :scratch }
   require after[after.size - 1]
     == Segment { offset: piece.offset, size, target: :buffer(piece.buffer, piece.at) }
-  claim is_scatter_list(after, start, piece.offset + size, ranges, profile)
+  claim is_scatter_list(after, start, piece.offset + size, ranges)
+}
+
+// Where no bytes are shared, a segment that has some for a range sends them to that range.
+pub proof fn segment_lines_up(segment: Segment, range: Range, ranges: [Range]) {
+  require range.overlaps(segment.offset, segment.end())
+  require segment.target is :buffer(index, at)
+    and are_sent(segment.offset, segment.size, index, at, ranges)
+
+  spec offset = max(segment.offset, range.offset)
+
+  require every other in ranges { not other.overlaps(offset, offset + 1) or other == range }
+
+  claim segment.lines_up_with(range)
+
+  if segment.target is :buffer(index, at) {
+    prove is_sent(offset, index, at + offset - segment.offset, ranges)
+  }
 }
 
 pub proof fn sizes_add_up(segments: [Segment], start: Int, end: Int) {

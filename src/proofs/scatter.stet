@@ -2,15 +2,8 @@
 part of scatter
 
 // The read is direct, and these are its ranges and its scatter list.
-spec fn spell_out(
-  served: [Size],
-  segments: [Segment],
-  request: Read,
-  ranges: [Range],
-  profile: Profile,
-) -> Bool {
-  is_scatter_list(segments, request.offset, request.end(), ranges, profile)
-    and request.size <= profile.max_read_size
+spec fn spell_out(served: [Size], segments: [Segment], request: Read, ranges: [Range]) -> Bool {
+  is_scatter_list(segments, request.offset, request.end(), ranges)
     and are_wanting(served, request.offset, request.end(), ranges)
     and are_apart(served, ranges)
     and are_inside(served, request.offset, request.end(), ranges)
@@ -44,9 +37,8 @@ proof fn next_entries(
   segments: [Segment],
   request: Read,
   ranges: [Range],
-  profile: Profile,
 ) {
-  require spell_out(served, segments, request, ranges, profile),
+  require spell_out(served, segments, request, ranges),
     is_between(entries, done, end, served, segments, request, ranges),
     done < served.size
 
@@ -58,6 +50,18 @@ proof fn next_entries(
   layout.segments_are_in_order(segments, request.offset, request.end())
   prove entries < segments.size and segments[entries].offset == end
   prove every other in ranges { not other.overlaps(end, range.end()) or other == range }
+
+  spec k = entries + Int(range.offset > end)
+  prove k < segments.size and segments[k].offset == range.offset
+  layout.segment_lines_up(segments[k], range, ranges)
+
+  // If the entry stopped short, the next one would carry on from it in the same buffer.
+  if segments[k].end() < range.end() { layout.segment_lines_up(segments[k + 1], range, ranges) }
+  prove segments[k].end() >= range.end()
+
+  // If it went further, another range would touch this one.
+  prove range.end() == request.end()
+    or not is_sent(range.end(), range.buffer, range.at + range.size, ranges)
 }
 
 proof fn no_entry_is_left(
@@ -67,9 +71,8 @@ proof fn no_entry_is_left(
   segments: [Segment],
   request: Read,
   ranges: [Range],
-  profile: Profile,
 ) {
-  require spell_out(served, segments, request, ranges, profile),
+  require spell_out(served, segments, request, ranges),
     is_between(entries, served.size, end, served, segments, request, ranges)
   claim entries == segments.size and end == request.end()
 

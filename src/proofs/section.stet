@@ -28,14 +28,19 @@ proof fn split_off_cluster(
   claim is_stretch(order[end..], middle, high, ranges)
 }
 
-proof fn no_copies_are_needed(
-  segments: [Segment],
-  served: [Size],
-  request: Read,
-  ranges: [Range],
-  profile: Profile,
-) {
-  require is_scatter_list(segments, request.offset, request.end(), ranges, profile)
+proof fn no_copies_are_needed(segments: [Segment], served: [Size], request: Read, ranges: [Range]) {
+  require is_scatter_list(segments, request.offset, request.end(), ranges)
   require are_wanting(served, request.offset, request.end(), ranges), are_apart(served, ranges)
   claim share_out([], segments, served, ranges)
+
+  layout.segments_are_in_order(segments, request.offset, request.end())
+  prove every index in served {
+    every segment in segments {
+      if ranges[index].overlaps(segment.offset, segment.end()) {
+        segment.lines_up_with(ranges[index])
+      }
+    }
+  } by {
+    layout.segment_lines_up(segment, ranges[index], ranges)
+  }
 }
