@@ -12,7 +12,7 @@ import ./src/store
 import ./src/transfer
 
 pub type Limit = profile.Limit
-pub type ScratchLimit = plan.ScratchLimit
+pub type ScratchLimit = profile.ScratchLimit
 
 // What to fetch, and from what kind of store.
 pub type Range = ranges.Range

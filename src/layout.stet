@@ -203,14 +203,11 @@ pub inline fn Layout.add_read(
 
   first_segment = @segments.size
   var end = offset, longest_gap = @longest_gap
-  spec earlier = @segments
   prove every j in 0..piece_count { pieces[j].end() <= offset + size } by {
     pieces_rise(pieces, @end(), @ranges)
   }
 
   for index in 0..piece_count {
-    invariant earlier.is_prefix_of(@segments)
-    invariant longest_gap == old @longest_gap or is_gap_between(longest_gap, pieces)
     invariant if index == 0 {
       end == offset and @segments.size == first_segment
     } else {

@@ -4,7 +4,7 @@ part proofs/plan
 import ./costs { cost_apart, cost_apart_at, cost_of }
 import ./layout { Read, Segment, gaps_fit, hold_exactly, miss_nothing, reach }
 import ./ordering { KeySpan, sorted_indexes }
-import ./profile { Limit, Profile }
+import ./profile { Limit, Profile, ScratchLimit }
 import ./ranges {
   Range, are_sent, are_wanting, find_clash, has_no_clash, is_file_order, is_stretch, is_unwanted,
   ranges_per_batch,
@@ -24,9 +24,6 @@ PlanError is Shown {
     }
   }
 }
-
-// The most memory, in bytes, that a caller will spare for the gaps that are read through.
-pub type ScratchLimit = Int where it >= 0
 
 const default_scratch_limit = 64 << 20
 
@@ -216,8 +213,7 @@ pub fn Plan.scatter_list(self, read_index: Size) -> [Segment] {
     }
   }
 
-  // Bytes that land side by side take one entry. So does a gap, and it has wanted bytes at each
-  // end.
+  // Bytes that land side by side take one entry. So does a gap, which is never at either end.
   claim layout.are_joined(result)
   claim result[0].target is not :scratch and result[result.size - 1].target is not :scratch
 

@@ -1,9 +1,11 @@
 // What a store charges, and the largest request that it takes.
 import ./costs { cost_apart }
-import ./plan { ScratchLimit }
 import ./ranges { Range }
 
 pub type Limit = Int where it >= 1
+
+// The most memory, in bytes, that a caller will spare for the gaps that are read through.
+pub type ScratchLimit = Int where it >= 0
 
 // The two costs are in any one unit, such as picoseconds. `max_segments` limits the length of a
 // read's scatter list.

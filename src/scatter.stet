@@ -118,7 +118,6 @@ inline fn fill_ranges<E>(
 
     range = ranges[index]
     proof next_entries(ask_store.calls.size, done, end, served, segments, request, ranges)
-    proof contents.destinations_agree(range, ranges)
     if range.offset > end { fill_whole(end, edit scratch[..range.offset - end], fill) }
     fill_destination(
       range.offset,

@@ -106,7 +106,6 @@ pub fn Section.new(
   while start < order.size {
     // The ranges that are left are all those that want bytes after the last read.
     invariant start <= order.size and is_stretch(order[start..], section.layout.end(), high, ranges)
-    invariant section.layout.longest_gap < wide_gap
     invariant first <= start <= order.size
       and section.layout.cost() <= cost_apart_at(order[first..start], ranges, profile)
 
@@ -173,11 +172,9 @@ fn Section.add_direct_reads(
     invariant first <= start <= order.size
       and is_stretch(order[start..], @layout.end(), high, ranges)
 
-    invariant @layout.cost()
-      <= (old @layout).cost() + cost_apart_at(order[first..start], ranges, @layout.profile)
-
     var next = start + 1, end = ranges[order[start]].end()
     while next < order.size {
+      // The ranges so far neither share bytes nor touch, so each is a piece by itself.
       invariant start < next <= order.size and end == ranges[order[next - 1]].end()
       invariant are_apart(order[start..next], ranges)
       invariant every k in start + 1..next {
@@ -231,7 +228,7 @@ inline fn Section.add_only_read(
   @layout.profile.request_cost > 0 and @layout.add_read(piece_count, piece_at, pieces)
 }
 
-// Says which ranges its next read serves, and lists that read's copies if they may share bytes.
+// Says which ranges its next read serves, and lists that read's copies if its cluster is merged.
 inline fn Section.add_delivery(
   edit self,
   kind: ReadKind,

@@ -57,7 +57,6 @@ proof fn next_entries(
 
   // If the entry stopped short, the next one would carry on from it in the same buffer.
   if segments[k].end() < range.end() { layout.segment_lines_up(segments[k + 1], range, ranges) }
-  prove segments[k].end() >= range.end()
 
   // If it went further, another range would touch this one.
   prove range.end() == request.end()

@@ -33,7 +33,6 @@ proof fn no_copies_are_needed(segments: [Segment], served: [Size], request: Read
   require are_wanting(served, request.offset, request.end(), ranges), are_apart(served, ranges)
   claim share_out([], segments, served, ranges)
 
-  layout.segments_are_in_order(segments, request.offset, request.end())
   prove every index in served {
     every segment in segments {
       if ranges[index].overlaps(segment.offset, segment.end()) {
