@@ -1,7 +1,7 @@
 # Notes
 
 ## Open questions
-There are none.
+- **Is quadratic planning also acceptable for series of touching ranges that are each nearly a read long, and a few bytes apart?** It's taken to be, since each series is planned as one range of that length. 30,000 such series take 1.2 s.
 
 ## Rules that must always hold
 These hold for each of my ranges, whether or not it shares an entry in a scatter list.
@@ -14,7 +14,7 @@ These hold for each of my ranges, whether or not it shares an entry in a scatter
 
 ## Other rules
 - Bytes that follow one another both in the file and in one buffer take one entry, and get one fill, however many ranges they belong to. A wrong count fails with that entry's offset and size, and its read finishes none of those ranges.
-- Shared bytes land in the destination of the range that reaches furthest, even if another destination would have let them share an entry with their neighbors.
+- Shared bytes land in one of their destinations, and are copied to the others. It needn't be one where they'd share an entry with their neighbors.
 - Fetching a range separately means in as few reads as it fits in, so an empty range costs nothing.
 - An empty range is finished before any read, even if it's past the end of the file. Its destination still has to be inside the buffers.
 - Destinations may overlap if they put the same bytes of the file in the same place. Each range is still reported, so a caller that decodes in place would meet those bytes twice.

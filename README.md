@@ -44,9 +44,9 @@ demo/main.stet draws the section under a crooked line across a 50 GB survey. Its
 - The scratch buffer is at most 64 MiB (67,108,864 bytes), unless you give another limit, as in `Plan(ranges, profile, scratch_limit: 4096)`. A longer gap is skipped whatever that costs, so with a limit of 0 no gap is read. The limit never makes planning fail, and a store takes no notice of it.
 - A `Plan` has its `reads`, each one's `scatter_list(index)`, and its `cost`, `separate_cost` and `scratch_size`. It can be run any number of times. It keeps the ranges as `plan.ranges`, and only copies your list if you go on using it.
 
-Ranges that touch still take a segment each, even if their destinations touch too. So if `max_segments` is low, join such ranges yourself.
+Ranges *touch* if they follow one another both in the file and in one buffer. They share a segment, in whatever order you list them, so the store fills them all at once. Each is still reported by itself, as soon as the reads that have its own bytes are in.
 
-With segments counted that way, if no ranges overlap, no other reads within the limits cost less, even ones that cut a range in two. The same goes for overlapping ranges if `max_segments` is too high to matter. Otherwise the plan may not be the very cheapest, since where shared bytes land is settled before the reads are chosen, and another choice can save a segment.
+With segments counted that way, if no ranges overlap, no other reads within the store's limits and your scratch limit cost less, even ones that cut a range in two. The same goes for overlapping ranges if `max_segments` is too high to matter. Otherwise the plan may not be the very cheapest, since where shared bytes land is settled before the reads are chosen, and another choice can save a segment.
 
 ## Your own store
 Each read is one call of `begin_read`, where a remote store would send its request, and then a `fill` for each segment in order. This store reads a local file. It makes a system call for each segment, since std has no vectored read.
@@ -95,11 +95,12 @@ Once all of a buffer's ranges are finished you may give it away, so long as the 
 Your store's and your closure's failures pass through unchanged.
 
 ## What's proved, and what's tested
-**Proved of every plan,** for any ranges and profile, however the work is divided among cores:
+**Proved of every plan,** for any ranges, profile and scratch limit, however the work is divided among cores:
 - Ranges are refused just if two destinations clash, or their separate cost doesn't fit in an Int.
 - The reads are in file order and don't overlap, and every wanted byte is in one of them.
 - Every read is within the profile's limits on size and on the length of its scatter list.
 - A scatter list holds exactly its read's bytes, in order. It sends wanted bytes to a destination that wants them, and only gaps to the scratch buffer, where each one fits.
+- No entry begins in a buffer just where the one before it ends, and a gap that's read is one whole entry.
 - `scratch_size` is within your limit. That's the size of the scratch buffer that a fetch uses, and that each `Transfer` holds.
 - `ranges_served_by` lists just the ranges that want a read's bytes, by offset and then in your order.
 - `cost` is the price of the plan's reads, and `separate_cost` is that of fetching each range by itself. The first is never more than the second.
@@ -124,10 +125,10 @@ If a claim of your own rests on these, `stet prove` proves them again for your s
 - The plan is the cheapest, as described above. This is compared with a search of every start and end for every read.
 - The plan's reads, and how it breaks ties, are the same as those of the plain planner in tests/plain.tests. So is the order in which one read's ranges are reported.
 - The memory that `fill` gets for wanted bytes is the destination itself, with no buffer in between.
-- The scratch buffer is no longer than the longest gap, and `:no_room` and `:short_read` name the right range and segment.
+- The scratch buffer is no longer than the longest gap that's read, and `:no_room` and `:short_read` name the right range and segment.
 - The simulated store charges the plan's cost, and refuses a read that's over its limits.
 
-Tests also cover the proved rules, against fetching each range by itself. They give each kind of segment a count that's too small or too large, deliver reads out of order, fail them partway, and overwrite each range once it's reported. test/large.stet and test/survey.stet check every byte of jobs of up to a million ranges, on real threads.
+Tests also cover the proved rules, against fetching each range by itself. They give each kind of segment a count that's too small or too large, deliver reads out of order, fail them partway, and overwrite each range once it's reported. test/large.stet, test/survey.stet and test/touching.stet check every byte of jobs of up to a million ranges, on real threads.
 
 The main claims are on `Plan`, `Store.fetch` and `Transfer`, and in proved.stet. src/contents.stet and src/costs.stet define their terms, and most lemmas are in src/proofs/.
 
@@ -145,6 +146,6 @@ Most of the 1.7 ms goes on copying 20 MB of shared bytes. A horizon's plan takes
 
 A job of more than about 6,000 ranges is planned on all cores, and `STET_CORES` limits how many. It's divided at gaps that no read would cross, so one with no such gaps is mostly planned on one core. Your store and your closures are only called on your own thread.
 
-bench/main.stet times other shapes. A job of three ranges takes 0.2 microseconds in all. A million with no wide gaps take 57 ms in file order, 100 ms shuffled, and 66 ms if they all overlap.
+bench/main.stet times other shapes. A job of three ranges takes 0.2 microseconds in all. A million with no wide gaps take 57 ms in file order, 100 ms shuffled, 66 ms if they all overlap, and 23 ms if they all touch.
 
-After a sort, planning takes a step for each range, and for each read a step for each place that's still worth cutting at. Short ranges leave few such places. At worst, with ranges that are nearly a read long and a few bytes apart, the time is quadratic: 10,000 of a megabyte each take 0.12 s, 30,000 take 1.1 s, and 100,000 take 15 s.
+After a sort, planning takes a step for each range, and for each read a step for each place that's still worth cutting at. Short ranges leave few such places. At worst, with ranges that are nearly a read long and a few bytes apart, the time is quadratic: 10,000 of a megabyte each take 0.12 s, 30,000 take 1.1 s, and 100,000 take 15 s. A series of ranges that touch counts as one range here.

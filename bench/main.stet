@@ -68,6 +68,7 @@ fn main() {
     time_both("in order", strided(count, 200, 6240))
     time_both("shuffled", shuffled(strided(count, 200, 6240)))
     time_both("overlapping", strided(count, 200, 50))
+    time_both("touching", strided(count, 200, 200))
   }
 
   // This is the planner's hardest case, since every range can be cut in many places.
