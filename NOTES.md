@@ -1,16 +1,18 @@
 # Notes
 
 ## Open questions
-- **Is quadratic planning also acceptable for series of touching ranges that are each nearly a read long, and a few bytes apart?** It's taken to be, since each series is planned as one range of that length. 30,000 such series take 1.2 s.
+- **Should a late answer count once its read has been sent again?** It's taken to, since the read is in flight and the bytes are the same. A late failure counts too, and uses the new attempt.
 
 ## Rules that must always hold
-These hold for each of my ranges, whether or not it shares an entry in a scatter list.
+These hold for each of my ranges, whether or not it shares an entry in a scatter list. They hold under a schedule, for parts too, except that a lost range needn't have its bytes.
 1. Every destination gets exactly the bytes that I asked for, even when ranges overlap or repeat.
 2. Nothing else in my buffers changes.
 3. No read is larger, or has a longer scatter list, than the store allows.
 4. The plan never costs more than fetching each range separately.
 5. I hear of each range once, as soon as all its bytes are in place, and never before.
-6. No plan, fetch or transfer needs more scratch than my limit.
+6. No plan, fetch, transfer or schedule needs more scratch than my limit.
+7. Merging never loses me a range: one is lost only if a read of nothing but its own bytes has failed all its attempts.
+8. No more reads are in flight than my window. If I keep asking, and answer or fail each read, the schedule ends with every range reported.
 
 ## Other rules
 - Bytes that follow one another both in the file and in one buffer take one entry, and get one fill, however many ranges they belong to. A wrong count fails with that entry's offset and size, and its read finishes none of those ranges.
@@ -19,8 +21,10 @@ These hold for each of my ranges, whether or not it shares an entry in a scatter
 - An empty range is finished before any read, even if it's past the end of the file. Its destination still has to be inside the buffers.
 - Destinations may overlap if they put the same bytes of the file in the same place. Each range is still reported, so a caller that decodes in place would meet those bytes twice.
 - Once a range is reported, its destination is never read or written again.
-- The ranges that one read finishes are reported in order of their offsets, and then in the caller's order.
-- `receive` needs the whole destination of each range that it serves, even if it only has part of that range's bytes.
+- The ranges that one answer or failure settles, whether finished or lost, are reported in order of their offsets, and then in the caller's order.
+- `receive` needs the whole destination of each range that it serves, even if it only has part of that range's bytes, or the range is doomed. A part serves just the ranges that want its own bytes.
 - A gap that costs the same to read as to skip is skipped.
 - After a failure, the destinations of ranges that weren't reported may be partly written.
 - A range ends at or before offset 2^56, which is the largest `Size`.
+- Setting the priority of a range that's empty, doomed or already reported does nothing.
+- A read is cut at the ends of doomed ranges too. A part that only they want is dropped at once, and so is a read that only they want when it fails.
