@@ -12,7 +12,7 @@ pub type Catalog {
   reaches: List<Size>,
 }
 
-// The reads at `first..end` in a catalog.
+// The items at `first..end` in a list.
 pub data Span { first: Size, end: Size }
 
 pub fn Catalog.new(plan: Plan) -> Catalog {
