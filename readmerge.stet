@@ -7,6 +7,7 @@ import ./src/layout
 import ./src/plan
 import ./src/profile
 import ./src/ranges
+import ./src/schedule
 import ./src/simulated
 import ./src/store
 import ./src/transfer
@@ -31,3 +32,8 @@ pub type TransferError = transfer.TransferError
 pub trait Store = store.Store
 pub type SimulatedStore = simulated.SimulatedStore
 pub type OverLimit = simulated.OverLimit
+
+// Fetching what's urgent first, and what can be saved after a failure.
+pub type Schedule = schedule.Schedule
+pub type ScheduleError = schedule.ScheduleError
+pub type Report = schedule.Report

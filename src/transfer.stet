@@ -34,12 +34,11 @@ pub fn check_room(plan: Plan, buffers: [List<u8>]) fails TransferError {
 }
 
 // The same, for just the ranges that want bytes from one read.
-fn check_room_for(read_index: Size, plan: Plan, buffers: [List<u8>]) fails TransferError {
-  require read_index < plan.reads.size
-  claim succeeds == has_room_for(plan.reads[read_index], plan.ranges, buffers)
+pub fn check_room_for(served: [Size], ranges: [Range], buffers: [List<u8>]) fails TransferError {
+  claim succeeds == every index in served { index < ranges.size and ranges[index].fits(buffers) }
 
-  for index in plan.ranges_served_by(read_index) {
-    if is_outside(plan.ranges[index], buffers) { fail :no_room(index) }
+  for index in served {
+    if is_outside(ranges[index], buffers) { fail :no_room(index) }
   }
 }
 
@@ -217,11 +216,11 @@ pub fn Transfer.receive<E>(
 
   // A second answer would overwrite ranges that the caller may be using by now.
   if @is_received[read_index] { fail TransferError.already_received(read_index) }
-  check_room_for(read_index, @plan, buffers)
+  served = @plan.ranges_served_by(read_index)
+  check_room_for(served, @plan.ranges, buffers)
 
   section = @plan.section_of(read_index)
   scatter_read(@plan, section, read_index, edit buffers, edit @scratch, fill)
-  served = @plan.ranges_served_by(read_index)
   @is_received[read_index] = true
   prove every range in plan.ranges {
     awaited(range, plan.reads, @is_received)

@@ -1,0 +1,102 @@
+// Cases of sending, failing and reporting under a schedule.
+import readmerge { Plan, Profile, Range, Report, Schedule }
+import ./jobs { blank_buffers, file_bytes }
+
+const usual = Profile { request_cost: 100, byte_cost: 1, max_read_size: 4096, max_segments: 16 }
+
+type Row = (Int, Int, Int, Int)
+
+const far_apart: List<Row> = [(0, 4, 0, 0), (1000, 4, 0, 4), (2000, 4, 0, 8), (3000, 4, 0, 12)]
+
+fn plan_of(rows: [Row], profile: Profile = usual) -> Plan {
+  Plan(rows.map(((offset, size, buffer, at)) => Range { offset, size, buffer, at }), profile)
+}
+
+fn from_file(offset: Size, edit into: [u8]) -> Int {
+  into.copy_from(file_bytes(Range { offset, size: into.size }))
+  into.size
+}
+
+// A caller who knows each read as "start..end".
+data Caller { plan: read Plan, schedule: Schedule, buffers: List<List<u8>>, sent: Map<Text, Size> }
+
+fn Caller.new(plan: Plan, window: Int) -> Caller {
+  buffers = blank_buffers([50, 50, 50])
+  Caller { plan, schedule: Schedule(plan, buffers, window), buffers, sent: Map() }
+}
+
+fn Caller.ask(edit self) -> Text? {
+  read_index = try @schedule.next_read()
+  request = @schedule.request(read_index)
+  name = "{request.offset}..{request.end()}"
+  @sent[name] = read_index
+  name
+}
+
+// Asks until it gets nothing.
+fn Caller.ask_all(edit self) -> Text {
+  var names = List<Text>()
+  while @ask() is some(name) { names.push(name) }
+  names.join(" ")
+}
+
+fn Caller.answer(edit self, name: Str) { @schedule.receive(@sent[name], edit @buffers, from_file) }
+
+// The new reports. Each finished range has to have its bytes.
+fn Caller.hear(edit self) -> List<Report> {
+  var reports = List<Report>()
+  while @schedule.next_report() is some(report) {
+    if report is :finished(index) {
+      range = @plan.ranges[index]
+      expect @buffers[range.buffer][range.at..range.at + range.size] == file_bytes(range)
+    }
+
+    reports.push(report)
+  }
+
+  reports
+}
+
+test "no more reads are in flight than the window, and only those can be answered" {
+  plan = plan_of(far_apart + [(5, 0, 0, 0)])
+  var caller = Caller(plan, window: 2)
+  expect caller.hear() == [:finished(4)]
+  expect caller.ask_all() == "0..4 1000..1004"
+  expect caller.schedule.receive(2, edit caller.buffers, from_file) fails :not_in_flight(2)
+  expect caller.schedule.receive(99, edit caller.buffers, from_file) fails :not_in_flight(99)
+  expect caller.buffers == blank_buffers([50, 50, 50])
+
+  caller.answer("1000..1004")
+  expect caller.hear() == [:finished(1)]
+  expect caller.answer("1000..1004") fails :not_in_flight(1)
+  expect caller.ask_all() == "2000..2004"
+  expect not caller.schedule.is_over()
+}
+
+test "a read has the highest priority of its ranges, as they stand when it's asked for" {
+  plan = plan_of(far_apart + [(1010, 4, 0, 16)])
+  var caller = Caller(plan, window: 4)
+  for index, priority in [-1, -5, 3, 0, 7] { caller.schedule.set_priority(index, priority) }
+  expect caller.ask() == "1000..1014"
+  expect caller.schedule.scatter_list(1) == plan.scatter_list(1)
+
+  caller.schedule.set_priority(2, -2)
+  expect caller.ask_all() == "3000..3004 0..4 2000..2004"
+}
+
+test "missing room refuses the start" {
+  expect Schedule(plan_of(far_apart), blank_buffers([15]), window: 1) fails :no_room(3)
+}
+
+test "an answer that finds no room leaves its read in flight" {
+  plan = plan_of([(0, 4, 0, 0), (1000, 4, 1, 0)])
+  var caller = Caller(plan, window: 2)
+  expect caller.ask_all() == "0..4 1000..1004"
+  buffer = replace(edit caller.buffers[1], [])
+  expect caller.answer("1000..1004") fails :no_room(1)
+  expect caller.hear().is_empty() and caller.ask() is none
+
+  caller.buffers[1] = buffer
+  caller.answer("1000..1004")
+  expect caller.hear() == [:finished(1)]
+}
