@@ -1,6 +1,7 @@
 // Says which of a plan's reads to send next, takes in their answers, and reports on each range.
-import ./backlog { Backlog }
-import ./catalog { Catalog }
+import ./backlog { Backlog, lowest_priority }
+import ./catalog { Catalog, Span }
+import ./demand { Demand }
 import ./layout { Read, Segment }
 import ./plan { Plan }
 import ./profile { Limit }
@@ -8,7 +9,8 @@ import ./scatter { scatter_read }
 import ./tally { Tally }
 import ./transfer { TransferError, check_room, check_room_for }
 
-pub type Report = finished(range_index: Size)
+// A finished range has all its bytes. A lost one's destination may be partly written.
+pub type Report = finished(range_index: Size) | lost(range_index: Size)
 
 // This isn't a case of TransferError, since callers' matches cover all of those.
 pub type ScheduleError = not_in_flight(read_index: Size)
@@ -21,24 +23,29 @@ ScheduleError is Shown {
   }
 }
 
-type State = unmade | waiting | in_flight | received
+// A part is `unmade` until its read is cut.
+type State = unmade | waiting | in_flight | received | given_up | dropped
+
+data Progress { state: State, failures: Int = 0 }
 
 // One run of a plan. The caller does the sending, and may give it the answers in any order.
 pub type Schedule {
   catalog: Catalog,
   window: Limit,
+  attempts: Limit,
   scratch: List<u8>,
-  states: List<State>,  // There's one for each read in the catalog.
+  progress: List<Progress>,  // There's one for each read in the catalog.
   waiting: Size,
   in_flight: Size = 0,
   backlog: Backlog,
+  demand: Demand,
   tally: Tally,
   reported: Size = 0,  // The caller has heard of this many of the settled ranges.
 }
 
-// At most `window` reads will be in flight. Fails unless every destination is inside `buffers`,
-// which each `receive` must then be given.
-pub fn Schedule.new(plan: Plan, buffers: [List<u8>], window: Limit) -> Schedule
+// At most `window` reads will be in flight, and each is sent at most `attempts` times. Fails unless
+// every destination is inside `buffers`, which each `receive` must then be given.
+pub fn Schedule.new(plan: Plan, buffers: [List<u8>], window: Limit, attempts: Limit) -> Schedule
     fails TransferError {
   from plan
 
@@ -46,38 +53,37 @@ pub fn Schedule.new(plan: Plan, buffers: [List<u8>], window: Limit) -> Schedule
   all = Catalog(plan)
   var queue = Backlog(all)
   for read_index in 0..plan.reads.size { queue.add(read_index, failures: 0) }
-  states = List<State>.filled_by(all.reads.size, read_index => if all.is_part(read_index) {
-    :unmade
-  } else {
-    :waiting
-  })
-
+  var progress = List.filled(plan.reads.size, Progress { state: :waiting })
+  progress.grow_to(all.reads.size, Progress { state: :unmade })
   Schedule {
-    catalog: all,
     window,
+    attempts,
     scratch: List.filled(plan.scratch_size, u8(0)),
-    states,
+    progress,
     waiting: plan.reads.size,
     backlog: queue,
+    demand: Demand(all),
     tally: Tally(plan),
+    catalog: all,
   }
 }
 
-// A read has the highest priority of the ranges that want its bytes. Each has 0 at first.
+// A read has the highest priority of the ranges that want its bytes and aren't doomed. Each range
+// has 0 at first.
 pub fn Schedule.set_priority(edit self, range_index: Size, priority: Int) {
   require range_index < @catalog.plan.ranges.size
 
-  @backlog.set_priority(range_index, priority)
+  if not @demand.is_doomed[range_index] { @backlog.set_priority(range_index, priority) }
 }
 
 // Returns the index of the read to send next, which is then in flight. That's the waiting one with
-// the highest priority, and then the lowest offset. Returns none if the window is full or none is
-// waiting.
+// the highest priority, then the fewest failures, and then the lowest offset. Returns none if the
+// window is full or none is waiting.
 pub fn Schedule.next_read(edit self) -> Size? {
   if @in_flight == @window or @waiting == 0 { return none }
   read_index = @backlog.first() else panic("the backlog has every waiting read")
   @backlog.remove(read_index)
-  @states[read_index] = :in_flight
+  @progress[read_index].state = :in_flight
   @waiting -= 1
   @in_flight += 1
   read_index
@@ -91,7 +97,9 @@ pub fn Schedule.scatter_list(self, read_index: Size) -> List<Segment> {
   @catalog.scatter_list(read_index)
 }
 
-// Takes in the answer to a read that's in flight, as `Transfer.receive` does.
+// Takes in the answer to a read that's in flight, as `Transfer.receive` does. If a count is wrong
+// or `fill` fails, so does this call, and the read uses an attempt. An answer that finds no room,
+// or whose read isn't in flight, changes nothing.
 pub fn Schedule.receive<E>(
   edit self,
   read_index: Size,
@@ -102,14 +110,75 @@ pub fn Schedule.receive<E>(
   plan = @catalog.plan
   served = @catalog.ranges_served_by(read_index)
   check_room_for(served, plan.ranges, buffers)
-  scatter_read(plan, plan.section_of(read_index), read_index, edit buffers, edit @scratch, fill)
-  @states[read_index] = :received
-  @in_flight -= 1
-  @tally.close(served)
+  section = plan.section_of(read_index)
+  scatter_read(plan, section, read_index, edit buffers, edit @scratch, fill) catch failure {
+    @use_attempt(read_index)
+    fail failure
+  }
+
+  @close(read_index, :received)
+}
+
+// Says that a read in flight has failed without an answer, as when it times out.
+pub fn Schedule.fail_read(edit self, read_index: Size) fails ScheduleError {
+  @check_in_flight(read_index)
+  @use_attempt(read_index)
 }
 
 fn Schedule.check_in_flight(self, read_index: Size) fails ScheduleError {
-  if @states.get(read_index) != :in_flight { fail :not_in_flight(read_index) }
+  if @progress.get(read_index)?.state != :in_flight { fail :not_in_flight(read_index) }
+}
+
+fn Schedule.use_attempt(edit self, read_index: Size) {
+  settled = @tally.settled.size
+  @progress[read_index].failures += 1
+  if not @demand.is_wanted(read_index, @catalog) {
+    @close(read_index, :dropped)
+  } else if @progress[read_index].failures < @attempts {
+    @progress[read_index].state = :waiting
+    @backlog.add(read_index, @progress[read_index].failures)
+    @in_flight -= 1
+    @waiting += 1
+  } else {
+    @give_up(read_index)
+  }
+
+  // It may have closed several reads, each of which settled some ranges.
+  @tally.sort_from(settled, @catalog.plan.ranges)
+}
+
+fn Schedule.give_up(edit self, read_index: Size) {
+  for index in @catalog.ranges_served_by(read_index) {
+    if @demand.is_doomed[index] { continue }
+    @demand.doom(index, @catalog)
+    @backlog.set_priority(index, lowest_priority)
+    range = @catalog.plan.ranges[index]
+    @drop_unwanted(@catalog.planned_within(range.offset, range.end()))
+  }
+
+  @close(read_index, :given_up)
+}
+
+// Drops those of some reads that are waiting, and that only doomed ranges want.
+fn Schedule.drop_unwanted(edit self, reads: Span) {
+  for read_index in reads.first..reads.end {
+    if @progress[read_index].state is :waiting and not @demand.is_wanted(read_index, @catalog) {
+      @close(read_index, :dropped)
+    }
+  }
+}
+
+// Ends a read that's waiting or in flight, and settles the ranges that have no other.
+fn Schedule.close(edit self, read_index: Size, outcome: State) {
+  if @progress[read_index].state is :waiting {
+    @backlog.remove(read_index)
+    @waiting -= 1
+  } else {
+    @in_flight -= 1
+  }
+
+  @progress[read_index].state = outcome
+  @tally.close(@catalog.ranges_served_by(read_index))
 }
 
 // Returns a report, once for each range. The schedule never reads or writes that destination again.
@@ -117,7 +186,7 @@ fn Schedule.check_in_flight(self, read_index: Size) fails ScheduleError {
 pub fn Schedule.next_report(edit self) -> Report? {
   index = try @tally.settled.get(@reported)
   @reported += 1
-  :finished(index)
+  if @demand.is_doomed[index] { :lost(index) } else { :finished(index) }
 }
 
 // Whether no read is waiting or in flight. There may still be reports to collect.

@@ -1,5 +1,6 @@
 // Counts the open reads that have bytes for each range, and lists the ranges that have none left.
 import ./plan { Plan }
+import ./ranges { Range }
 
 // A read is *open* while it's waiting or in flight.
 pub type Tally { open_reads: List<Size>, pub readonly settled: List<Size> }
@@ -29,4 +30,9 @@ pub fn Tally.close(edit self, served: [Size]) {
     @open_reads[index] -= 1
     if @open_reads[index] == 0 { @settled.push(index) }
   }
+}
+
+// Puts the settled ranges from `first` on in order of their offsets, and then in the caller's.
+pub fn Tally.sort_from(edit self, first: Size, ranges: [Range]) {
+  @settled[first..].sort_by(index => (ranges[index].offset, index))
 }

@@ -20,9 +20,9 @@ fn from_file(offset: Size, edit into: [u8]) -> Int {
 // A caller who knows each read as "start..end".
 data Caller { plan: read Plan, schedule: Schedule, buffers: List<List<u8>>, sent: Map<Text, Size> }
 
-fn Caller.new(plan: Plan, window: Int) -> Caller {
+fn Caller.new(plan: Plan, window: Int, attempts: Int = 1) -> Caller {
   buffers = blank_buffers([50, 50, 50])
-  Caller { plan, schedule: Schedule(plan, buffers, window), buffers, sent: Map() }
+  Caller { plan, schedule: Schedule(plan, buffers, window, attempts), buffers, sent: Map() }
 }
 
 fn Caller.ask(edit self) -> Text? {
@@ -41,6 +41,8 @@ fn Caller.ask_all(edit self) -> Text {
 }
 
 fn Caller.answer(edit self, name: Str) { @schedule.receive(@sent[name], edit @buffers, from_file) }
+
+fn Caller.time_out(edit self, name: Str) { @schedule.fail_read(@sent[name]) }
 
 // The new reports. Each finished range has to have its bytes.
 fn Caller.hear(edit self) -> List<Report> {
@@ -69,6 +71,7 @@ test "no more reads are in flight than the window, and only those can be answere
   caller.answer("1000..1004")
   expect caller.hear() == [:finished(1)]
   expect caller.answer("1000..1004") fails :not_in_flight(1)
+  expect caller.time_out("1000..1004") fails :not_in_flight(1)
   expect caller.ask_all() == "2000..2004"
   expect not caller.schedule.is_over()
 }
@@ -85,7 +88,7 @@ test "a read has the highest priority of its ranges, as they stand when it's ask
 }
 
 test "missing room refuses the start" {
-  expect Schedule(plan_of(far_apart), blank_buffers([15]), window: 1) fails :no_room(3)
+  expect Schedule(plan_of(far_apart), blank_buffers([15]), window: 1, attempts: 1) fails :no_room(3)
 }
 
 test "an answer that finds no room leaves its read in flight" {
@@ -99,4 +102,41 @@ test "an answer that finds no room leaves its read in flight" {
   caller.buffers[1] = buffer
   caller.answer("1000..1004")
   expect caller.hear() == [:finished(1)]
+}
+
+test "a read that failed waits behind others of its priority, until it has no attempts left" {
+  (priority, expected, first, second) = each(
+    (0, "0..4 1000..1004 2000..2004 0..4 1000..1004", 2, 0),
+    (1, "0..4 0..4 1000..1004 2000..2004 1000..1004", 0, 2),
+  )
+  plan = plan_of(far_apart[..3])
+  var caller = Caller(plan, window: 1, attempts: 2), sent = List<Text>()
+  caller.schedule.set_priority(0, priority)
+  while caller.ask() is some(name) {
+    is_late = name == "1000..1004" or (name == "0..4" and not sent.has(name))
+    if is_late { caller.time_out(name) } else { caller.answer(name) }
+    sent.push(name)
+  }
+
+  expect sent.join(" ") == expected
+  expect caller.hear() == [:finished(first), :finished(second), :lost(1)]
+  expect caller.schedule.is_over()
+}
+
+const short_reads = Profile { ..usual, max_read_size: 10 }
+
+test "a doomed range has no priority, its own reads are dropped, and it's lost after its last" {
+  plan = plan_of([(0, 45, 0, 0), (45, 5, 1, 0), (1000, 4, 1, 5)], short_reads)
+  var caller = Caller(plan, window: 2)
+  for index, priority in [9, 0, 1] { caller.schedule.set_priority(index, priority) }
+  expect caller.ask_all() == "0..10 10..20"
+  caller.time_out("0..10")
+  if each(false, true) { caller.schedule.set_priority(0, 99) }
+  expect caller.hear().is_empty() and caller.ask_all() == "1000..1004"
+  caller.answer("1000..1004")
+  expect caller.hear() == [:finished(2)] and caller.ask_all() == "40..50"
+  caller.answer("40..50")
+  expect caller.hear() == [:finished(1)] and caller.ask() is none and not caller.schedule.is_over()
+  caller.answer("10..20")
+  expect caller.hear() == [:lost(0)] and caller.schedule.is_over()
 }
