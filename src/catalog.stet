@@ -69,6 +69,13 @@ pub fn Catalog.parts_within(self, start: Int, end: Int) -> Span {
   overlapping(start, end, @reads, Span { first: @plan.reads.size, end: @reads.size })
 }
 
+// The parts that a read would be cut into, or none if there's nowhere to cut it.
+pub fn Catalog.parts_of(self, read_index: Size) -> Span? {
+  if @is_part(read_index) { return none }
+  parts = @parts_within(@reads[read_index].offset, @reads[read_index].end())
+  if parts.first < parts.end { parts } else { none }
+}
+
 fn overlapping(start: Int, end: Int, reads: [Read], among: Span) -> Span {
   candidates = reads[among.first..among.end]
   Span {

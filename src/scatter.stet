@@ -1,8 +1,9 @@
 // Puts one read's bytes in the caller's buffers.
 part proofs/scatter
 
+import ./catalog { Catalog, only_entry }
 import ./contents { File, are_right, belong_at, have_arrived, only_changed_for }
-import ./copying { are_in_place, have_landed }
+import ./copying { SharedBytes, are_in_place, have_landed }
 import ./layout { Read, Segment, hold_exactly, is_scatter_list }
 import ./plan { Plan }
 import ./ranges { Range, are_apart, are_inside, are_wanting, has_no_clash, is_sent }
@@ -76,6 +77,34 @@ pub inline fn scatter_read<E>(
 
   // This can't wait until the ranges finish, since by then the caller may have changed the source.
   section.copy_shared_bytes(read_index, edit buffers)
+}
+
+// The same for any read that a schedule may send, which serves the ranges in `served`.
+pub inline fn scatter_any<E>(
+  catalog: Catalog,
+  read_index: Size,
+  served: [Size],
+  edit buffers: [List<u8>],
+  edit scratch: [u8],
+  fill: fn(Size, edit [u8]) -> Int fails E,
+) fails E | TransferError {
+  plan = catalog.plan
+  if not catalog.is_part(read_index) {
+    scatter_read(plan, plan.section_of(read_index), read_index, edit buffers, edit scratch, fill)
+    return
+  }
+
+  segments = [only_entry(catalog.reads[read_index], served, plan.ranges)]
+  fill_segments(segments, edit buffers, edit scratch, fill, proof_only(plan.ranges))
+  var copies = List<SharedBytes>()
+  copying.list_copies(segments, served, plan.ranges, edit copies)
+  copying.make_copies(
+    copies,
+    copies.size,
+    edit buffers,
+    proof_only(segments),
+    proof_only(plan.ranges),
+  )
 }
 
 pub spec fn is_entry(k: Int, offset: Int, size: Int, segments: [Segment]) -> Bool {

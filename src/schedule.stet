@@ -5,7 +5,7 @@ import ./demand { Demand }
 import ./layout { Read, Segment }
 import ./plan { Plan }
 import ./profile { Limit }
-import ./scatter { scatter_read }
+import ./scatter { scatter_any }
 import ./tally { Tally }
 import ./transfer { TransferError, check_room, check_room_for }
 
@@ -24,7 +24,7 @@ ScheduleError is Shown {
 }
 
 // A part is `unmade` until its read is cut.
-type State = unmade | waiting | in_flight | received | given_up | dropped
+type State = unmade | waiting | in_flight | received | cut | given_up | dropped
 
 data Progress { state: State, failures: Int = 0 }
 
@@ -89,7 +89,8 @@ pub fn Schedule.next_read(edit self) -> Size? {
   read_index
 }
 
-// What to ask the store for. The plan's reads have the same indexes as in `plan.reads`.
+// What to ask the store for. The plan's reads have the same indexes as in `plan.reads`, and parts
+// have higher ones. A part's entry isn't one of the plan's, so its `first_segment` is 0.
 pub fn Schedule.request(self, read_index: Size) -> Read { @catalog.reads[read_index] }
 
 // Where a read's bytes land, in order.
@@ -107,11 +108,9 @@ pub fn Schedule.receive<E>(
   fill: fn(Size, edit [u8]) -> Int fails E,
 ) fails E | TransferError | ScheduleError {
   @check_in_flight(read_index)
-  plan = @catalog.plan
   served = @catalog.ranges_served_by(read_index)
-  check_room_for(served, plan.ranges, buffers)
-  section = plan.section_of(read_index)
-  scatter_read(plan, section, read_index, edit buffers, edit @scratch, fill) catch failure {
+  check_room_for(served, @catalog.plan.ranges, buffers)
+  scatter_any(@catalog, read_index, served, edit buffers, edit @scratch, fill) catch failure {
     @use_attempt(read_index)
     fail failure
   }
@@ -139,12 +138,26 @@ fn Schedule.use_attempt(edit self, read_index: Size) {
     @backlog.add(read_index, @progress[read_index].failures)
     @in_flight -= 1
     @waiting += 1
+  } else if @catalog.parts_of(read_index) is some(parts) {
+    @cut(read_index, parts)
   } else {
     @give_up(read_index)
   }
 
   // It may have closed several reads, each of which settled some ranges.
   @tally.sort_from(settled, @catalog.plan.ranges)
+}
+
+fn Schedule.cut(edit self, read_index: Size, parts: Span) {
+  for part_index in parts.first..parts.end {
+    @progress[part_index].state = :waiting
+    @backlog.add(part_index, failures: 0)
+    @waiting += 1
+    @tally.open(@catalog.ranges_served_by(part_index))
+  }
+
+  @close(read_index, :cut)
+  @drop_unwanted(parts)
 }
 
 fn Schedule.give_up(edit self, read_index: Size) {
@@ -154,6 +167,7 @@ fn Schedule.give_up(edit self, read_index: Size) {
     @backlog.set_priority(index, lowest_priority)
     range = @catalog.plan.ranges[index]
     @drop_unwanted(@catalog.planned_within(range.offset, range.end()))
+    @drop_unwanted(@catalog.parts_within(range.offset, range.end()))
   }
 
   @close(read_index, :given_up)

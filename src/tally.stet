@@ -24,6 +24,9 @@ fn count_in(served: [Size], edit counts: [Size]) {
   for index in served { counts[index] += 1 }
 }
 
+// Opens a read that serves these ranges.
+pub fn Tally.open(edit self, served: [Size]) { count_in(served, edit @open_reads) }
+
 // Closes a read that serves these ranges.
 pub fn Tally.close(edit self, served: [Size]) {
   for index in served {

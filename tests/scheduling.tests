@@ -1,5 +1,5 @@
 // Cases of sending, failing and reporting under a schedule.
-import readmerge { Plan, Profile, Range, Report, Schedule }
+import readmerge { Plan, Profile, Range, Report, Schedule, Segment, SimulatedStore, Store }
 import ./jobs { blank_buffers, file_bytes }
 
 const usual = Profile { request_cost: 100, byte_cost: 1, max_read_size: 4096, max_segments: 16 }
@@ -12,8 +12,12 @@ fn plan_of(rows: [Row], profile: Profile = usual) -> Plan {
   Plan(rows.map(((offset, size, buffer, at)) => Range { offset, size, buffer, at }), profile)
 }
 
-fn from_file(offset: Size, edit into: [u8]) -> Int {
+fn contents(offset: Size, edit into: [u8]) {
   into.copy_from(file_bytes(Range { offset, size: into.size }))
+}
+
+fn from_file(offset: Size, edit into: [u8]) -> Int {
+  contents(offset, edit into)
   into.size
 }
 
@@ -139,4 +143,71 @@ test "a doomed range has no priority, its own reads are dropped, and it's lost a
   expect caller.hear() == [:finished(1)] and caller.ask() is none and not caller.schedule.is_over()
   caller.answer("10..20")
   expect caller.hear() == [:lost(0)] and caller.schedule.is_over()
+}
+
+const around_a_gap: List<Row> = [(0, 4, 0, 0), (14, 4, 0, 4), (18, 4, 0, 8)]
+
+data BadSector {}
+
+test "a bad sector in a gap loses no range" {
+  plan = plan_of(around_a_gap)
+  var caller = Caller(plan, window: 1, attempts: 2), sent = List<Text>(), failures = 0
+  while caller.ask() is some(name) {
+    sent.push(name)
+    caller.schedule.receive(caller.sent[name], edit caller.buffers, (offset, edit into) => {
+      if offset <= 9 < offset + into.size { fail BadSector {} }
+      from_file(offset, edit into)
+    }) catch BadSector(_) {
+      failures += 1
+    }
+  }
+
+  expect sent.join(" ") == "0..22 0..22 0..4 14..18 18..22" and failures == 2
+  expect caller.hear() == [:finished(0), :finished(1), :finished(2)]
+}
+
+test "a file that ends early loses just the range that goes past its end" {
+  plan = plan_of(around_a_gap)
+  var store = SimulatedStore(usual, 21, contents)
+  var caller = Caller(plan, window: 1, attempts: 2), events = List<Text>()
+  while caller.ask() is some(name) {
+    events.push(name)
+    store.begin_read(caller.schedule.request(caller.sent[name]))
+    caller.schedule.receive(
+      caller.sent[name],
+      edit caller.buffers,
+      (offset, edit into) => store.fill(offset, edit into),
+    ) catch :short_read(offset, wanted, received) {
+      events.push("({received} of {wanted} at {offset})")
+    }
+  }
+
+  expect events.join(" ")
+    == "0..22 (7 of 8 at 14) 0..22 (7 of 8 at 14) 0..4 14..18 "
+      + "18..22 (3 of 4 at 18) 18..22 (3 of 4 at 18)"
+  expect caller.hear() == [:finished(0), :finished(1), :lost(2)]
+}
+
+test "shared bytes are still fetched once, and a lost range's destination is left alone" {
+  plan = plan_of([(0, 10, 0, 0), (6, 8, 1, 0), (6, 8, 2, 0), (3, 0, 1, 0)])
+  var caller = Caller(plan, window: 1)
+  expect caller.hear() == [:finished(3)]
+  for name in ["0..14", "0..6"] {
+    expect caller.ask_all() == name
+    caller.time_out(name)
+    expect caller.hear().is_empty()
+  }
+
+  expect caller.ask_all() == "6..10"
+  expect caller.schedule.scatter_list(caller.sent["6..10"])
+    == [Segment { offset: 6, size: 4, target: :buffer(0, 6) }]
+  expect caller.answer("0..14") fails :not_in_flight(0)
+  caller.answer("6..10")
+  expect caller.hear() == [:lost(0)]
+
+  caller.buffers[0].fill(99)
+  expect caller.ask_all() == "10..14"
+  caller.answer("10..14")
+  expect caller.hear() == [:finished(1), :finished(2)]
+  expect caller.buffers[0].all(byte => byte == 99)
 }
