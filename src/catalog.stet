@@ -24,7 +24,9 @@ pub fn Catalog.new(plan: Plan) -> Catalog {
     }
   }
 
-  Catalog { plan, reads: plan.reads + parts, reaches: lookup.block_ends(plan.order, plan.ranges) }
+  var reaches = List<Size>.filled(plan.order.size, 0)
+  _ = lookup.find_reaches(plan.order, plan.ranges, edit reaches)
+  Catalog { plan, reads: plan.reads + parts, reaches }
 }
 
 fn covers(range: Range, request: Read) -> Bool {
@@ -88,7 +90,16 @@ fn overlapping(start: Int, end: Int, reads: [Read], among: Span) -> Span {
 pub fn Catalog.ranges_served_by(self, read_index: Size) -> List<Size> {
   if not @is_part(read_index) { return @plan.ranges_served_by(read_index) }
   request = @reads[read_index]
-  lookup.ranges_wanting(request.offset, request.end(), @plan.order, @reaches, @plan.ranges)
+  var served = List<Size>()
+  lookup.add_wanting(
+    request.offset,
+    request.end(),
+    @plan.order,
+    @reaches,
+    @plan.ranges,
+    edit served,
+  )
+  served
 }
 
 pub fn Catalog.scatter_list(self, read_index: Size) -> List<Segment> {

@@ -8,10 +8,13 @@ test "it finds the same ranges as a look at every one" (seed: u32) {
   })
 
   order = List<Size>.filled_by(ranges.size, index => index).sorted_by(index => ranges[index].offset)
-  reaches = block_ends(order, ranges)
+  var reaches = List<Size>.filled(order.size, 0)
+  _ = find_reaches(order, ranges, edit reaches)
   for start in 0..220 {
     end = start + 1 + rng.below(4)
-    expect ranges_wanting(start, end, order, reaches, ranges)
+    var found = List<Size>()
+    add_wanting(start, end, order, reaches, ranges, edit found)
+    expect found
       == order.filter(index => ranges[index].offset < end and start < ranges[index].end())
   }
 }
