@@ -81,15 +81,107 @@ for read_index, request in reverse plan.reads {
 
 Once all of a buffer's ranges are finished you may give it away, so long as the other buffers keep their indexes.
 
+## Schedules
+A `Schedule` says what to send next. It puts urgent reads first, retries those that fail, and cuts up a read that keeps failing, to save what it can. You do the sending, and give it the answers in any order. It has no clock.
+
+```stet
+import seismic/readmerge { Plan, Profile, Range, Read, Schedule, Store }
+
+// The file is the alphabet, over and over. Bytes 9 and 2001 can't be read.
+data WornDisk {}
+data BadSector {}
+
+WornDisk is Store {
+  fn begin_read(edit self, request: Read) fails BadSector {
+    Console.print("reading {request.offset}..{request.end()}")
+  }
+
+  fn fill(edit self, offset: Size, edit into: [u8]) -> Int fails BadSector {
+    if [9, 2001].any(bad => offset <= bad < offset + into.size) { fail BadSector {} }
+    for at in 0..into.size { into[at] = 'a' + u8((offset + at) % 26) }
+    into.size
+  }
+}
+
+fn main() {
+  profile = Profile { request_cost: 100, byte_cost: 1, max_read_size: 4096, max_segments: 16 }
+  ranges = [
+    Range { offset: 0, size: 4, buffer: 0 },
+    Range { offset: 14, size: 4, buffer: 1 },
+    Range { offset: 1000, size: 4, buffer: 2 },
+    Range { offset: 2000, size: 4, buffer: 3 },
+  ]
+
+  plan = Plan(ranges, profile)
+  var buffers = ranges.map(range => List.filled(range.size, u8(0)))
+  var schedule = Schedule(plan, buffers, window: 2, attempts: 2)
+  schedule.set_priority(2, 10)  // Range 2 is on the screen.
+
+  // A store has one read at a time, so each read in flight gets its own, as it would a connection.
+  var in_flight = Deque<(Size, WornDisk)>()
+  loop {
+    // This comes first, since empty ranges are finished already, and there may be no reads at all.
+    while schedule.next_report() is some(report) {
+      match report {
+        :finished(index) => Console.print("range {index} is {buffers[index].utf8_lossy()}")
+        :lost(index) => Console.print("range {index} is lost")
+      }
+    }
+
+    if schedule.is_over() { break }
+    while schedule.next_read() is some(read_index) {
+      var store = WornDisk {}
+      store.begin_read(schedule.request(read_index)) catch BadSector(_) {
+        schedule.fail_read(read_index)  // Do the same for a read that times out.
+        continue
+      }
+
+      in_flight.push_back((read_index, store))
+    }
+
+    // After either of these failures, the schedule has already counted the attempt.
+    var (read_index, store) = in_flight.pop_front() else continue
+    schedule.receive(
+      read_index,
+      edit buffers,
+      (offset, edit into) => store.fill(offset, edit into),
+    ) catch BadSector(_) | :short_read(_, _, _) {}
+  }
+}
+```
+```text
+reading 1000..1004
+reading 0..18
+range 2 is mnop
+reading 2000..2004
+reading 0..18
+reading 2000..2004
+reading 0..4
+range 3 is lost
+reading 14..18
+range 0 is abcd
+range 1 is opqr
+```
+
+- **Sending.** `next_read` gives the index of a waiting read, which is then in flight, or none if the window is full or none is waiting. `request` and `scatter_list` say what it is. The plan's reads keep their indexes, and parts have higher ones.
+- **Priorities.** A range's priority is any Int, is 0 at first, and can be set at any time. A read has the highest of the ranges that want its bytes and aren't doomed. The highest goes first, then the one that has failed least often, and then the lowest offset.
+- **Failing.** A read in flight fails if you call `fail_read`, or if `receive` meets a wrong count or your own failure. It uses an attempt, and waits again if it has another.
+- **Cutting.** A read with no attempts left is cut wherever a range that isn't empty begins or ends inside it. Its gaps are dropped, and each other part waits as a new read of one entry. Shared bytes are still fetched once.
+- **Giving up.** If there's nowhere to cut it, each range that wants its bytes is *doomed*. A waiting read that only doomed ranges want is dropped.
+- **Reports.** Each range is reported once, as soon as no read with any of its bytes is waiting or in flight: as lost if it's doomed, and otherwise as finished. Its destination has to stay in the buffers until then, and is never read or written again. A lost range's may be partly written.
+
+If nothing fails, just the plan's reads are sent, once each. `plan.cost` leaves out retries and parts.
+
 ## Failures
 | From | Failure | When |
 |-|-|-|
 | `Plan` | `:destinations_clash` | Two ranges put different bytes of the file in the same place. |
 | `Plan` | `:cost_overflow` | The cost of fetching the ranges separately doesn't fit in an Int. |
-| `fetch`, `Transfer` | `:no_room` | A destination isn't inside the buffers. Nothing has been read. |
+| `fetch`, `Transfer`, `Schedule` | `:no_room` | A destination isn't inside the buffers. Nothing has been read. |
 | `receive` | `:no_room` | The destination of one of this read's ranges is no longer inside the buffers. Nothing has changed. |
 | `fetch`, `receive` | `:short_read` | The store didn't fill a segment, as at the end of the file, or said that it had filled more than that. |
-| `receive` | `:already_received` | That read has been received before. |
+| A transfer's `receive` | `:already_received` | That read has been received before. |
+| A schedule's `receive`, `fail_read` | `:not_in_flight` | That read isn't in flight, as when its answer comes after you've failed it. Nothing has changed. This is a `ScheduleError`. |
 | `SimulatedStore` | `OverLimit` | A read is over the limits of the store's own profile. |
 
 Your store's and your closure's failures pass through unchanged.
