@@ -1,26 +1,94 @@
 // Lists every read that a schedule may send: the plan's own, and the parts that each would be cut
 // into. Where the cuts fall doesn't depend on what fails, so each part has its index from the
 // start.
-import ./layout { Read, Segment }
+part proofs/catalog
+
+import ./layout { Read, Segment, gaps_fit, hold_exactly, miss_nothing, reach, within_limits }
 import ./lookup
 import ./plan { Plan }
-import ./ranges { Range }
+import ./ranges { Range, are_sent, are_wanting, is_file_order, is_unwanted }
 
 pub type Catalog {
   pub readonly plan: read Plan,
   pub readonly reads: List<Read>,  // These are the plan's reads, and then all parts in file order.
   reaches: List<Size>,
 }
+  claim @plan.reads.is_prefix_of(@reads) and within_limits(@reads, @plan.profile)
+  claim are_parts(@reads[@plan.reads.size..], @plan.reads, @plan.ranges)
+  claim lookup.is_tree(@plan.order, @reaches, @plan.ranges)
+
+// No range begins or ends inside the read, so each wants all of its bytes or none.
+pub spec fn is_indivisible(request: Read, ranges: [Range]) -> Bool {
+  every range in ranges {
+    not range.overlaps(request.offset, request.end())
+      or (range.offset <= request.offset and request.end() <= range.end())
+  }
+}
+
+pub spec fn share_bytes(request: Read, other: Read) -> Bool {
+  request.offset < other.end() and other.offset < request.end()
+}
+
+pub spec fn is_inside(request: Read, whole: Read) -> Bool {
+  whole.offset <= request.offset and request.end() <= whole.end()
+}
+
+spec fn rise(reads: [Read]) -> Bool {
+  every j, request in reads {
+    request.size >= 1 and every i in 0..j { reads[i].end() <= request.offset }
+  }
+}
+
+// The parts have every byte that's wanted from the read.
+spec fn stand_in_for(parts: [Read], whole: Read, ranges: [Range]) -> Bool {
+  opaque
+
+  every range in ranges {
+    every offset in max(range.offset, whole.offset)..min(range.end(), whole.end()) {
+      have_byte(parts, offset)
+    }
+  }
+}
+
+spec fn have_byte(reads: [Read], offset: Int) -> Bool {
+  opaque
+
+  any request in reads { request.offset <= offset < request.end() }
+}
+
+spec fn are_parts(parts: [Read], planned: [Read], ranges: [Range]) -> Bool {
+  opaque
+
+  rise(parts)
+    and (every request in parts {
+      request.segment_count == 1 and is_indivisible(request, ranges)
+    })
+    and (every request in parts {
+      any whole in planned { is_inside(request, whole) }
+    })
+    and every whole in planned {
+      is_indivisible(whole, ranges) or stand_in_for(parts, whole, ranges)
+    }
+}
 
 // The items at `first..end` in a list.
 pub data Span { first: Size, end: Size }
 
+pub spec fn Span.has(self, index: Int) -> Bool { @first <= index < @end }
+
 pub fn Catalog.new(plan: Plan) -> Catalog {
+  claim identical(result.plan, plan)
+
+  proof layout.reads_rise(plan.reads, 0, plan.ranges)
   var parts = List<Read>()
   for read_index, request in plan.reads {
+    invariant are_parts(parts, plan.reads[..read_index], plan.ranges)
+
     served = plan.ranges_served_by(read_index)
-    if not served.all(index => covers(plan.ranges[index], request)) {
-      parts.append(cut(request, served, plan.ranges))
+    if can_cut(request, served, plan.ranges) {
+      more = cut(request, served, plan.ranges)
+      proof one_more_is_cut(parts, more, plan.reads[..read_index], request, plan.ranges)
+      parts.append(more)
     }
   }
 
@@ -29,22 +97,54 @@ pub fn Catalog.new(plan: Plan) -> Catalog {
   Catalog { plan, reads: plan.reads + parts, reaches }
 }
 
-fn covers(range: Range, request: Read) -> Bool {
-  range.offset <= request.offset and request.end() <= range.end()
+fn can_cut(request: Read, served: [Size], ranges: [Range]) -> Bool {
+  proved require are_wanting(served, request.offset, request.end(), ranges)
+  claim result == not is_indivisible(request, ranges)
+
+  served.any(index => ranges[index].offset > request.offset or ranges[index].end() < request.end())
 }
 
 // Cuts a read wherever a range that it serves begins or ends, and leaves out the gaps.
 fn cut(request: Read, served: [Size], ranges: [Range]) -> List<Read> {
+  proved require are_wanting(served, request.offset, request.end(), ranges)
+  claim rise(result) and stand_in_for(result, request, ranges)
+  claim every made in result {
+    made.segment_count == 1 and is_indivisible(made, ranges) and is_inside(made, request)
+  }
+
   var cuts = List<Size>()
-  for index in served {
+  for done, index in served {
+    invariant are_cuts(cuts, request, served[..done], ranges)
+
     cuts.push(max(ranges[index].offset, request.offset))
     cuts.push(min(ranges[index].end(), request.end()))
   }
 
   cuts.sort_by_int(offset => offset)
   var parts = List<Read>(), offset = request.offset, begun = 0, wanted_to: Size = 0
-  for end in cuts {
+  prove are_cuts(cuts, request, served, ranges)
+  for done, end in cuts {
+    invariant offset == if done == 0 { request.offset } else { cuts[done - 1] }
+    invariant 0 <= begun <= served.size
+      and every k in 0..begun { ranges[served[k]].end() <= wanted_to }
+    invariant miss_nothing(parts, request.offset, ranges)
+      and is_unwanted(reach(parts, request.offset), offset, ranges)
+    invariant every made in parts {
+      made.size >= 1
+        and made.segment_count == 1
+        and is_indivisible(made, ranges)
+        and is_inside(made, request)
+    }
+
+    prove every other in cuts { other <= offset or other >= end }
+    prove every range in ranges {
+      not range.overlaps(offset, end) or (range.offset <= offset and end <= range.end())
+    }
+
     while begun < served.size and ranges[served[begun]].offset <= offset {
+      invariant 0 <= begun <= served.size
+        and every k in 0..begun { ranges[served[k]].end() <= wanted_to }
+
       wanted_to = max(wanted_to, ranges[served[begun]].end())
       begun += 1
     }
@@ -56,6 +156,7 @@ fn cut(request: Read, served: [Size], ranges: [Range]) -> List<Read> {
     offset = end
   }
 
+  proof parts_stand_in(parts, request, ranges)
   parts
 }
 
@@ -63,22 +164,54 @@ pub fn Catalog.is_part(self, read_index: Size) -> Bool { read_index >= @plan.rea
 
 // The plan's reads that have any of the bytes at `start..end`.
 pub fn Catalog.planned_within(self, start: Int, end: Int) -> Span {
+  claim result.end <= @plan.reads.size
+  claim every j in 0..@plan.reads.size {
+    result.has(j) == (start < @reads[j].end() and @reads[j].offset < end)
+  }
+
+  proof layout.reads_rise(@plan.reads, 0, @plan.ranges)
   overlapping(start, end, @reads, Span { first: 0, end: @plan.reads.size })
 }
 
 // The parts that have any of them.
 pub fn Catalog.parts_within(self, start: Int, end: Int) -> Span {
+  claim @plan.reads.size <= result.first and result.end <= @reads.size
+  claim every j in @plan.reads.size..@reads.size {
+    result.has(j) == (start < @reads[j].end() and @reads[j].offset < end)
+  }
+
   overlapping(start, end, @reads, Span { first: @plan.reads.size, end: @reads.size })
 }
 
 // The parts that a read would be cut into, or none if there's nowhere to cut it.
 pub fn Catalog.parts_of(self, read_index: Size) -> Span? {
-  if @is_part(read_index) { return none }
-  parts = @parts_within(@reads[read_index].offset, @reads[read_index].end())
-  if parts.first < parts.end { parts } else { none }
+  require read_index < @reads.size
+  claim (result is none) == is_indivisible(@reads[read_index], @plan.ranges)
+  claim if result is some(parts) {
+    not @is_part(read_index)
+      and @plan.reads.size <= parts.first
+      and parts.end <= @reads.size
+      and every j in @plan.reads.size..@reads.size {
+        parts.has(j) == share_bytes(@reads[j], @reads[read_index])
+      }
+  }
+
+  request = @reads[read_index]
+  if @is_part(read_index)
+      or not can_cut(request, @plan.ranges_served_by(read_index), @plan.ranges) {
+    return none
+  }
+
+  @parts_within(request.offset, request.end())
 }
 
 fn overlapping(start: Int, end: Int, reads: [Read], among: Span) -> Span {
+  proved require among.first <= among.end <= reads.size and rise(reads[among.first..among.end])
+  claim among.first <= result.first and result.end <= among.end
+  claim every j in among.first..among.end {
+    result.has(j) == (start < reads[j].end() and reads[j].offset < end)
+  }
+
   candidates = reads[among.first..among.end]
   Span {
     first: among.first + candidates.partition_point(request => request.end() <= start),
@@ -88,6 +221,9 @@ fn overlapping(start: Int, end: Int, reads: [Read], among: Span) -> Span {
 
 // The indexes of the ranges that want bytes from a read, in order of their offsets.
 pub fn Catalog.ranges_served_by(self, read_index: Size) -> List<Size> {
+  require read_index < @reads.size
+  claim are_wanting(result, @reads[read_index].offset, @reads[read_index].end(), @plan.ranges)
+
   if not @is_part(read_index) { return @plan.ranges_served_by(read_index) }
   request = @reads[read_index]
   var served = List<Size>()
@@ -103,12 +239,26 @@ pub fn Catalog.ranges_served_by(self, read_index: Size) -> List<Size> {
 }
 
 pub fn Catalog.scatter_list(self, read_index: Size) -> List<Segment> {
+  require read_index < @reads.size
+  claim result.size == @reads[read_index].segment_count and gaps_fit(result, @plan.scratch_size)
+  claim layout.is_scatter_list(
+    result,
+    @reads[read_index].offset,
+    @reads[read_index].end(),
+    @plan.ranges,
+  )
+
   if not @is_part(read_index) { return @plan.scatter_list(read_index) }
   [only_entry(@reads[read_index], @ranges_served_by(read_index), @plan.ranges)]
 }
 
 // A part lands in the first of the ranges that it serves.
 pub fn only_entry(request: Read, served: [Size], ranges: [Range]) -> Segment {
+  claim if is_indivisible(request, ranges)
+      and are_wanting(served, request.offset, request.end(), ranges) {
+    layout.is_scatter_list([result], request.offset, request.end(), ranges)
+  }
+
   range = ranges[served[0]]
   Segment {
     offset: request.offset,

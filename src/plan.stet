@@ -50,6 +50,7 @@ pub type Plan {
   claim every section in @sections { section.is_complete() and section.order.is_prefix_of(@order) }
   claim every section in @sections { section.layout.longest_gap <= @scratch_size }
   claim has_no_clash(@ranges) and @summary.describes(@ranges)
+  claim is_file_order(@order, @ranges)
 
 // Each read belongs to one of the sections, which come in the same order.
 pub spec fn divide_reads(
