@@ -63,7 +63,7 @@ pub fn Schedule.new(plan: Plan, buffers: [List<u8>], window: Limit, attempts: Li
     waiting: plan.reads.size,
     backlog: queue,
     demand: Demand(all),
-    tally: Tally(plan),
+    tally: Tally(all),
     catalog: all,
   }
 }
@@ -153,7 +153,7 @@ fn Schedule.cut(edit self, read_index: Size, parts: Span) {
     @progress[part_index].state = :waiting
     @backlog.add(part_index, failures: 0)
     @waiting += 1
-    @tally.open(@catalog.ranges_served_by(part_index))
+    @tally.open(part_index, @catalog)
   }
 
   @close(read_index, :cut)
@@ -192,7 +192,7 @@ fn Schedule.close(edit self, read_index: Size, outcome: State) {
   }
 
   @progress[read_index].state = outcome
-  @tally.close(@catalog.ranges_served_by(read_index))
+  @tally.close(read_index, @catalog)
 }
 
 // Returns a report, once for each range. The schedule never reads or writes that destination again.

@@ -1,41 +1,169 @@
 // Counts the open reads that have bytes for each range, and lists the ranges that have none left.
-import ./plan { Plan }
-import ./ranges { Range }
+import ./catalog { Catalog, is_inside }
+import ./layout { Read }
+import ./ranges { Range, are_wanting }
+import ./transfer { awaited, is_finished, times }
 
-// A read is *open* while it's waiting or in flight.
-pub type Tally { open_reads: List<Size>, pub readonly settled: List<Size> }
+// A read is *open* while it's waiting or in flight. Only proofs see the last three fields.
+pub type Tally {
+  open_reads: List<Size>,
+  pub readonly settled: List<Size>,
+  pub readonly ranges: ProofOnly<List<Range>>,
+  pub readonly reads: ProofOnly<List<Read>>,
+  pub readonly is_closed: ProofOnly<List<Bool>>,
+}
+  claim @is_closed.size == @reads.size and are_counts(@open_reads, @ranges, @reads, @is_closed)
+  claim every index in @settled { index < @ranges.size }
+  claim every index, count in @open_reads { times(index, @settled) == Int(count == 0) }
+
+spec fn are_counts(counts: [Size], ranges: [Range], reads: [Read], is_closed: [Bool]) -> Bool {
+  counts.size == ranges.size
+    and every index, range in ranges { counts[index] == awaited(range, reads, is_closed) }
+}
+
+pub spec fn Tally.is_for(self, catalog: Catalog) -> Bool {
+  @ranges == catalog.plan.ranges and @reads == catalog.reads
+}
 
 // All of the plan's reads are open, so just the empty ranges are settled.
-pub fn Tally.new(plan: Plan) -> Tally {
+pub fn Tally.new(catalog: Catalog) -> Tally {
+  claim result.is_for(catalog)
+  claim every j, flag in result.is_closed { flag == (j >= catalog.plan.reads.size) }
+
+  plan = catalog.plan
   var open_reads = List<Size>.filled(plan.ranges.size, 0)
+  spec var is_closed = catalog.reads.map(_ => true)
+  prove every range in plan.ranges { awaited(range, catalog.reads, is_closed) == 0 } by {
+    transfer.none_awaited(range, catalog.reads, is_closed)
+  }
+
   for read_index in 0..plan.reads.size {
-    count_in(plan.ranges_served_by(read_index), edit open_reads)
+    invariant is_closed.size == catalog.reads.size
+      and every j, flag in is_closed { flag == (j >= read_index) }
+    invariant are_counts(open_reads, plan.ranges, catalog.reads, is_closed)
+
+    proof one_read_changes(read_index, false, plan.ranges, catalog.reads, is_closed)
+    count_in(read_index, catalog, edit open_reads)
+    spec is_closed = is_closed.with_item_at(read_index, false)
   }
 
   var settled = List<Size>()
   for index, count in open_reads {
+    invariant every other, left in open_reads {
+      times(other, settled) == Int(other < index and left == 0)
+    }
+
     if count == 0 { settled.push(index) }
   }
 
-  Tally { open_reads, settled }
+  Tally {
+    open_reads,
+    settled,
+    ranges: proof_only(plan.ranges),
+    reads: proof_only(catalog.reads),
+    is_closed: proof_only(is_closed),
+  }
 }
 
-fn count_in(served: [Size], edit counts: [Size]) {
-  for index in served { counts[index] += 1 }
+fn count_in(read_index: Size, catalog: Catalog, edit counts: [Size]) {
+  require read_index < catalog.reads.size and counts.size == catalog.plan.ranges.size
+  spec request = catalog.reads[read_index]
+  claim every index, range in catalog.plan.ranges {
+    counts[index] == (old counts)[index] + Int(range.overlaps(request.offset, request.end()))
+  }
+
+  served = catalog.ranges_served_by(read_index)
+  for done, index in served {
+    invariant every other, count in old counts {
+      counts[other] == count + Int(served[..done].has(other))
+    }
+
+    counts[index] += 1
+  }
 }
 
-// Opens a read that serves these ranges.
-pub fn Tally.open(edit self, served: [Size]) { count_in(served, edit @open_reads) }
+// Opens a part of a read that's still open, so none of its ranges is settled.
+pub fn Tally.open(edit self, read_index: Size, catalog: Catalog) {
+  proved require @is_for(catalog) and read_index < @reads.size and @is_closed[read_index]
+  proved require any j, whole in @reads {
+    not @is_closed[j] and is_inside(@reads[read_index], whole)
+  }
 
-// Closes a read that serves these ranges.
-pub fn Tally.close(edit self, served: [Size]) {
-  for index in served {
+  claim @is_for(catalog) and @is_closed == (old @is_closed).with_item_at(read_index, false)
+  claim @settled == old @settled
+
+  spec request = @reads[read_index]
+  prove every range in @ranges {
+    if range.overlaps(request.offset, request.end()) { awaited(range, @reads, @is_closed) > 0 }
+  } by {
+    transfer.none_awaited(range, @reads, @is_closed)
+  }
+
+  proof one_read_changes(read_index, false, @ranges, @reads, @is_closed)
+  count_in(read_index, catalog, edit @open_reads)
+  @is_closed = proof_only(@is_closed.with_item_at(read_index, false))
+}
+
+pub fn Tally.close(edit self, read_index: Size, catalog: Catalog) {
+  proved require @is_for(catalog) and read_index < @reads.size and not @is_closed[read_index]
+  claim @is_for(catalog) and @is_closed == (old @is_closed).with_item_at(read_index, true)
+  claim (old @settled).is_prefix_of(@settled)
+
+  proof one_read_changes(read_index, true, @ranges, @reads, @is_closed)
+  served = catalog.ranges_served_by(read_index)
+  for done, index in served {
+    invariant @open_reads.size == @ranges.size
+      and every listed in @settled { listed < @ranges.size }
+    invariant every other, count in old @open_reads {
+      @open_reads[other] == count - Int(served[..done].has(other))
+    }
+
+    invariant every other, count in @open_reads { times(other, @settled) == Int(count == 0) }
+
     @open_reads[index] -= 1
     if @open_reads[index] == 0 { @settled.push(index) }
   }
+
+  @is_closed = proof_only(@is_closed.with_item_at(read_index, true))
 }
 
 // Puts the settled ranges from `first` on in order of their offsets, and then in the caller's.
 pub fn Tally.sort_from(edit self, first: Size, ranges: [Range]) {
+  require first <= @settled.size
+  claim identical(self, Tally { ..old self, settled: @settled })
+  claim @settled.size == old @settled.size and @settled[..first] == (old @settled)[..first]
+
   @settled[first..].sort_by(index => (ranges[index].offset, index))
+  prove is_permutation(@settled, old @settled)
+}
+
+// A range is listed once if no open read has bytes for it, and otherwise isn't listed.
+pub proof fn settled_once(tally: Tally) {
+  claim every index, range in tally.ranges {
+    times(index, tally.settled) == Int(is_finished(range, tally.reads, tally.is_closed))
+  }
+
+  prove every range in tally.ranges {
+    (awaited(range, tally.reads, tally.is_closed) == 0)
+      == is_finished(range, tally.reads, tally.is_closed)
+  } by {
+    transfer.none_awaited(range, tally.reads, tally.is_closed)
+  }
+}
+
+proof fn one_read_changes(j: Int, closes: Bool, ranges: [Range], reads: [Read], is_closed: [Bool]) {
+  require 0 <= j < reads.size, is_closed.size == reads.size, is_closed[j] != closes
+  claim every range in ranges {
+    change = Int(range.overlaps(reads[j].offset, reads[j].end()))
+    awaited(range, reads, is_closed.with_item_at(j, closes))
+      == awaited(range, reads, is_closed) + if closes { -change } else { change }
+  } by {
+    prove is_closed.with_item_at(j, closes).with_item_at(j, not closes) == is_closed
+    transfer.one_is_received(
+      range,
+      reads,
+      if closes { is_closed } else { is_closed.with_item_at(j, false) },
+      j,
+    )
+  }
 }

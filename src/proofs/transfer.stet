@@ -2,7 +2,7 @@
 part of transfer
 
 // How many of the reads have bytes for the range, and haven't been received.
-spec fn awaited(range: Range, reads: [Read], is_received: [Bool]) -> Int {
+pub spec fn awaited(range: Range, reads: [Read], is_received: [Bool]) -> Int {
   claim result >= 0
 
   last = reads.last() else return 0
@@ -10,13 +10,13 @@ spec fn awaited(range: Range, reads: [Read], is_received: [Bool]) -> Int {
   awaited(range, reads[..reads.size - 1], is_received) + Int(is_awaited)
 }
 
-proof fn none_awaited(range: Range, reads: [Read], is_received: [Bool]) {
+pub proof fn none_awaited(range: Range, reads: [Read], is_received: [Bool]) {
   claim (awaited(range, reads, is_received) == 0) == is_finished(range, reads, is_received)
 
   if reads.size > 0 { none_awaited(range, reads[..reads.size - 1], is_received) }
 }
 
-proof fn one_is_received(range: Range, reads: [Read], is_received: [Bool], j: Int) {
+pub proof fn one_is_received(range: Range, reads: [Read], is_received: [Bool], j: Int) {
   require 0 <= j < is_received.size, not is_received[j]
   claim awaited(range, reads, is_received.with_item_at(j, true))
     == awaited(range, reads, is_received)
