@@ -1,5 +1,5 @@
 // What's proved of the package as a whole, in terms of what a caller can see.
-import ./readmerge { Plan, Read, Store, Transfer }
+import ./readmerge { Plan, Read, Schedule, Store, Transfer }
 import ./src/layout
 import ./src/transfer { is_finished }
 
@@ -81,4 +81,9 @@ pub fn receive_from_any_store(plan: Plan, arrivals: [Size], edit buffers: [List<
     run.receive(read_index, edit buffers, (offset, edit into) => store.fill(offset, edit into))
     while run.next_finished() is not none {}
   }
+}
+
+pub fn answer_from_any_store(edit run: Schedule, read_index: Size, edit buffers: [List<u8>]) {
+  var store = AnyStore {}
+  run.receive(read_index, edit buffers, (offset, edit into) => store.fill(offset, edit into))
 }

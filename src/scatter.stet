@@ -88,6 +88,24 @@ pub inline fn scatter_any<E>(
   edit scratch: [u8],
   fill: fn(Size, edit [u8]) -> Int fails E,
 ) fails E | TransferError {
+  proved require read_index < catalog.reads.size
+  spec start = catalog.reads[read_index].offset
+  spec end = catalog.reads[read_index].end()
+  proved require are_wanting(served, start, end, catalog.plan.ranges)
+  claim before ask_store(offset, into, _) {
+    is_entry_of(catalog, read_index, ask_store.calls.size, offset, into.size)
+  }
+
+  claim succeeds == all_were_filled()
+  claim if succeeds {
+    ask_store.calls.size == catalog.reads[read_index].segment_count
+  }
+
+  claim only_changed_for(start, end, buffers, old buffers, catalog.plan.ranges)
+  claim every file: File {
+    if succeeds and store_has(file) { have_arrived(start, end, buffers, catalog.plan.ranges, file) }
+  }
+
   plan = catalog.plan
   if not catalog.is_part(read_index) {
     scatter_read(plan, plan.section_of(read_index), read_index, edit buffers, edit scratch, fill)
@@ -95,6 +113,7 @@ pub inline fn scatter_any<E>(
   }
 
   segments = [only_entry(catalog.reads[read_index], served, plan.ranges)]
+  proof copying.segments_are_in_place(segments, start, end, plan.ranges)
   fill_segments(segments, edit buffers, edit scratch, fill, proof_only(plan.ranges))
   var copies = List<SharedBytes>()
   copying.list_copies(segments, served, plan.ranges, edit copies)
@@ -105,6 +124,25 @@ pub inline fn scatter_any<E>(
     proof_only(segments),
     proof_only(plan.ranges),
   )
+  proof copying.shares_are_everywhere(copies, segments, served, start, end, buffers, plan.ranges)
+}
+
+// A part's only entry is the whole of it.
+pub spec fn is_entry_of(
+  catalog: Catalog,
+  read_index: Size,
+  k: Int,
+  offset: Int,
+  size: Int,
+) -> Bool {
+  if read_index < catalog.plan.reads.size {
+    is_entry(k, offset, size, catalog.plan.scatter_list(read_index))
+  } else {
+    k == 0
+      and catalog.reads.get(read_index) is some(request)
+      and offset == request.offset
+      and size == request.size
+  }
 }
 
 pub spec fn is_entry(k: Int, offset: Int, size: Int, segments: [Segment]) -> Bool {

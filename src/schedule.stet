@@ -1,13 +1,17 @@
 // Says which of a plan's reads to send next, takes in their answers, and reports on each range.
+part proofs/schedule
+
 import ./backlog { Backlog, lowest_priority }
-import ./catalog { Catalog, Span }
-import ./demand { Demand }
-import ./layout { Read, Segment }
+import ./catalog { Catalog, Span, is_indivisible, is_inside, share_bytes }
+import ./contents { File, have_arrived, is_fetched, only_changed_for, only_destinations_changed }
+import ./demand { Demand, only_doomed_want }
+import ./layout { Read, Segment, gaps_fit, is_scatter_list }
 import ./plan { Plan }
 import ./profile { Limit }
-import ./scatter { scatter_any }
+import ./ranges { Range, all_fit }
+import ./scatter { all_were_filled, is_entry_of, scatter_any, store_has }
 import ./tally { Tally }
-import ./transfer { TransferError, check_room, check_room_for }
+import ./transfer { TransferError, check_room, check_room_for, has_room_for, times }
 
 // A finished range has all its bytes. A lost one's destination may be partly written.
 pub type Report = finished(range_index: Size) | lost(range_index: Size)
@@ -42,12 +46,107 @@ pub type Schedule {
   tally: Tally,
   reported: Size = 0,  // The caller has heard of this many of the settled ranges.
 }
+  // No more reads are in flight than the window.
+  claim @in_flight == @progress.count(each => each.state is :in_flight) <= @window
+  claim @waiting == @progress.count(each => each.state is :waiting)
+  // A range is only doomed if a read of nothing but its own bytes has failed all its attempts.
+  claim @progress.size == @catalog.reads.size
+    and @demand.is_for(@catalog)
+    and @tally.is_for(@catalog)
+  claim every index, range in @catalog.plan.ranges {
+    not @demand.is_doomed[index] or has_failed_alone(range, @catalog.reads, @progress, @attempts)
+  }
+  // No other range misses a read, and no read is sent again once it has no attempts left.
+  claim every j, each in @progress {
+    each.state is not :given_up | :dropped
+      or only_doomed_want(@catalog.reads[j], @catalog.plan.ranges, @demand.is_doomed)
+  }
+  claim every each in @progress {
+    each.state is not :unmade | :waiting or each.failures < @attempts
+  }
+  claim parts_follow_cuts(@progress, @catalog.reads, @catalog.plan.reads.size, @catalog.plan.ranges)
+  claim every j, each in @progress { @tally.is_closed[j] == not each.is_open() }
+  claim @scratch.size == @catalog.plan.scratch_size and @reported <= @tally.settled.size
+
+spec fn Progress.is_open(self) -> Bool { @state is :waiting | :in_flight }
+
+spec fn has_failed_alone(range: Range, reads: [Read], progress: [Progress], attempts: Int) -> Bool {
+  any j, request in reads {
+    range.offset <= request.offset
+      and request.end() <= range.end()
+      and j < progress.size
+      and progress[j].failures >= attempts
+  }
+}
+
+// No read with any of the range's bytes is waiting or in flight.
+spec fn Schedule.is_settled(self, range: Range) -> Bool {
+  every j, request in @catalog.reads {
+    not @progress[j].is_open() or not range.overlaps(request.offset, request.end())
+  }
+}
+
+internal spec fn Schedule.is_in_flight(self, read_index: Int) -> Bool {
+  0 <= read_index < @progress.size and @progress[read_index].state is :in_flight
+}
+
+// The ranges that `next_report` has returned.
+internal spec fn Schedule.heard(self) -> [Size] { @tally.settled[..@reported] }
+
+// The bytes of every read that has been received are in all of their places.
+internal spec fn Schedule.has_delivered(self, buffers: [List<u8>], file: File) -> Bool {
+  every j, request in @catalog.reads {
+    @progress[j].state is not :received
+      or have_arrived(request.offset, request.end(), buffers, @catalog.plan.ranges, file)
+  }
+}
+
+// No more sends, answers and failures than this are still to come.
+internal spec fn Schedule.steps_left(self) -> Int {
+  claim result >= 0
+
+  steps_of(@progress, @attempts)
+}
+
+spec fn Schedule.has_job_of(self, earlier: Schedule) -> Bool {
+  identical(@catalog, earlier.catalog)
+    and @window == earlier.window
+    and @attempts == earlier.attempts
+}
+
+// Since `earlier`, nothing has been reported, and no read but this one has been sent, answered or
+// failed.
+spec fn Schedule.only_moved(self, read_index: Int, earlier: Schedule) -> Bool {
+  @has_job_of(earlier)
+    and @reported == earlier.reported
+    and earlier.tally.settled.is_prefix_of(@tally.settled)
+    and others_are_kept(read_index, @progress, earlier.progress)
+}
+
+// Since `earlier`, the read has used one attempt.
+spec fn Schedule.has_failed(self, read_index: Int, earlier: Schedule) -> Bool {
+  earlier.is_in_flight(read_index)
+    and @only_moved(read_index, earlier)
+    and @progress[read_index].state is not :in_flight | :received
+    and @progress[read_index].failures == earlier.progress[read_index].failures + 1
+    and @steps_left() < earlier.steps_left()
+}
 
 // At most `window` reads will be in flight, and each is sent at most `attempts` times. Fails unless
 // every destination is inside `buffers`, which each `receive` must then be given.
 pub fn Schedule.new(plan: Plan, buffers: [List<u8>], window: Limit, attempts: Limit) -> Schedule
     fails TransferError {
   from plan
+  claim succeeds == all_fit(plan.ranges, buffers)
+  claim if succeeds {
+    identical(result.catalog.plan, plan)
+      and result.window == window
+      and result.attempts == attempts
+      and result.heard().size == 0
+      and every j, each in result.progress {
+        each == Progress { state: if j < plan.reads.size { :waiting } else { :unmade } }
+      }
+  }
 
   check_room(plan, buffers)
   all = Catalog(plan)
@@ -72,6 +171,7 @@ pub fn Schedule.new(plan: Plan, buffers: [List<u8>], window: Limit, attempts: Li
 // has 0 at first.
 pub fn Schedule.set_priority(edit self, range_index: Size, priority: Int) {
   require range_index < @catalog.plan.ranges.size
+  claim identical(self, Schedule { ..old self, backlog: @backlog })
 
   if not @demand.is_doomed[range_index] { @backlog.set_priority(range_index, priority) }
 }
@@ -80,8 +180,20 @@ pub fn Schedule.set_priority(edit self, range_index: Size, priority: Int) {
 // the highest priority, then the fewest failures, and then the lowest offset. Returns none if the
 // window is full or none is waiting.
 pub fn Schedule.next_read(edit self) -> Size? {
+  claim (result is none) == (old @in_flight == @window or old @waiting == 0)
+  claim if result is some(sent) {
+    @is_in_flight(sent)
+      and @only_moved(sent, old self)
+      and (old @progress)[sent] == Progress { ..@progress[sent], state: :waiting }
+      and @in_flight == old @in_flight + 1
+      and @steps_left() < (old self).steps_left()
+  } else {
+    identical(self, old self)
+  }
+
   if @in_flight == @window or @waiting == 0 { return none }
   read_index = @backlog.first() else panic("the backlog has every waiting read")
+  if @progress[read_index].state is not :waiting { panic("the backlog only has waiting reads") }
   @backlog.remove(read_index)
   @progress[read_index].state = :in_flight
   @waiting -= 1
@@ -91,10 +203,20 @@ pub fn Schedule.next_read(edit self) -> Size? {
 
 // What to ask the store for. The plan's reads have the same indexes as in `plan.reads`, and parts
 // have higher ones. A part's entry isn't one of the plan's, so its `first_segment` is 0.
-pub fn Schedule.request(self, read_index: Size) -> Read { @catalog.reads[read_index] }
+pub fn Schedule.request(self, read_index: Size) -> Read {
+  require read_index < @catalog.reads.size
+  claim layout.within_limits([result], @catalog.plan.profile)
+
+  @catalog.reads[read_index]
+}
 
 // Where a read's bytes land, in order.
 pub fn Schedule.scatter_list(self, read_index: Size) -> List<Segment> {
+  require read_index < @catalog.reads.size
+  spec request = @request(read_index)
+  claim result.size == request.segment_count and gaps_fit(result, @scratch.size)
+  claim is_scatter_list(result, request.offset, request.end(), @catalog.plan.ranges)
+
   @catalog.scatter_list(read_index)
 }
 
@@ -107,6 +229,57 @@ pub fn Schedule.receive<E>(
   edit buffers: [List<u8>],
   fill: fn(Size, edit [u8]) -> Int fails E,
 ) fails E | TransferError | ScheduleError {
+  spec earlier = old self
+  spec ranges = earlier.catalog.plan.ranges
+  spec request = earlier.catalog.reads.get(read_index)
+    else Read { offset: 0, size: 0, first_segment: 0, segment_count: 0 }
+  spec is_refused =
+    not earlier.is_in_flight(read_index) or not has_room_for(request, ranges, old buffers)
+  claim succeeds == (not is_refused and all_were_filled())
+  claim if is_refused {
+    identical(self, earlier) and buffers == old buffers and scatter.ask_store.calls.size == 0
+  } else if fails {
+    @has_failed(read_index, earlier)
+  } else {
+    @only_moved(read_index, earlier)
+      and @progress[read_index] == Progress { ..earlier.progress[read_index], state: :received }
+      and @steps_left() < earlier.steps_left()
+  }
+
+  // `fill` gets just the entries of the read's scatter list, in order.
+  claim before scatter.ask_store(offset, into, _) {
+    is_entry_of(earlier.catalog, read_index, scatter.ask_store.calls.size, offset, into.size)
+  }
+
+  claim if succeeds { scatter.ask_store.calls.size == request.segment_count }
+
+  // The read's bytes get to all of their places, whatever the buffers held, and nothing else
+  // changes.
+  claim only_changed_for(request.offset, request.end(), buffers, old buffers, ranges)
+  claim only_destinations_changed(buffers, old buffers, ranges)
+  claim every file: File {
+    if succeeds and store_has(file) {
+      have_arrived(request.offset, request.end(), buffers, ranges, file)
+    }
+  }
+
+  claim every file: File {
+    if earlier.has_delivered(old buffers, file) and store_has(file) {
+      @has_delivered(buffers, file)
+    }
+  } by {
+    if not is_refused {
+      others_are_unharmed(earlier, read_index, buffers, old buffers)
+    }
+  }
+
+  // The destination of a range that's finished or lost is never written again.
+  claim earlier.leaves_settled_alone(buffers, old buffers) by {
+    if not is_refused {
+      others_are_unharmed(earlier, read_index, buffers, old buffers)
+    }
+  }
+
   @check_in_flight(read_index)
   served = @catalog.ranges_served_by(read_index)
   check_room_for(served, @catalog.plan.ranges, buffers)
@@ -118,8 +291,21 @@ pub fn Schedule.receive<E>(
   @close(read_index, :received)
 }
 
+spec fn Schedule.leaves_settled_alone(self, buffers: [List<u8>], earlier: [List<u8>]) -> Bool {
+  every range in @catalog.plan.ranges {
+    if @is_settled(range) and range.fits(earlier) {
+      range.fits(buffers) and every at in range.at..range.at + range.size {
+        buffers[range.buffer][at] == earlier[range.buffer][at]
+      }
+    }
+  }
+}
+
 // Says that a read in flight has failed without an answer, as when it times out.
 pub fn Schedule.fail_read(edit self, read_index: Size) fails ScheduleError {
+  claim succeeds == (old self).is_in_flight(read_index)
+  claim if succeeds { @has_failed(read_index, old self) } else { identical(self, old self) }
+
   @check_in_flight(read_index)
   @use_attempt(read_index)
 }
@@ -129,6 +315,9 @@ fn Schedule.check_in_flight(self, read_index: Size) fails ScheduleError {
 }
 
 fn Schedule.use_attempt(edit self, read_index: Size) {
+  proved require @is_in_flight(read_index)
+  claim @has_failed(read_index, old self)
+
   settled = @tally.settled.size
   @progress[read_index].failures += 1
   if not @demand.is_wanted(read_index, @catalog) {
@@ -149,33 +338,73 @@ fn Schedule.use_attempt(edit self, read_index: Size) {
 }
 
 fn Schedule.cut(edit self, read_index: Size, parts: Span) {
+  proved require @is_in_flight(read_index) and @catalog.parts_of(read_index) == parts
+  claim @has_closed(read_index, :cut, old self)
+
+  proof catalog.reads_nest(@catalog)
   for part_index in parts.first..parts.end {
+    invariant @progress.size == old @progress.size and every j, each in old @progress {
+      @progress[j]
+        == if parts.first <= j < part_index { Progress { ..each, state: :waiting } } else { each }
+    }
+
+    invariant @in_flight == @progress.count(each => each.state is :in_flight)
+    invariant @waiting == @progress.count(each => each.state is :waiting)
+    invariant steps_of(@progress, @attempts) == steps_of(old @progress, @attempts)
+    invariant @tally.is_for(@catalog) and @tally.settled == old @tally.settled
+    invariant every j, each in @progress { @tally.is_closed[j] == not each.is_open() }
+
+    prove @progress[part_index].state is :unmade
+      and is_inside(@catalog.reads[part_index], @catalog.reads[read_index])
     @progress[part_index].state = :waiting
     @backlog.add(part_index, failures: 0)
     @waiting += 1
     @tally.open(part_index, @catalog)
   }
 
-  @close(read_index, :cut)
+  // The read closes last, so that its ranges aren't settled in between.
+  @progress[read_index].state = :cut
+  @in_flight -= 1
+  @tally.close(read_index, @catalog)
   @drop_unwanted(parts)
 }
 
 fn Schedule.give_up(edit self, read_index: Size) {
-  for index in @catalog.ranges_served_by(read_index) {
-    if @demand.is_doomed[index] { continue }
-    @demand.doom(index, @catalog)
-    @backlog.set_priority(index, lowest_priority)
-    range = @catalog.plan.ranges[index]
-    @drop_unwanted(@catalog.planned_within(range.offset, range.end()))
-    @drop_unwanted(@catalog.parts_within(range.offset, range.end()))
+  proved require @is_in_flight(read_index) and @progress[read_index].failures >= @attempts
+  proved require is_indivisible(@catalog.reads[read_index], @catalog.plan.ranges)
+  claim @has_closed(read_index, :given_up, old self)
+
+  served = @catalog.ranges_served_by(read_index)
+  for done, index in served {
+    invariant @only_dropped(old self)
+    invariant every other in served[..done] { @demand.is_doomed[other] }
+
+    if not @demand.is_doomed[index] { @doom(index) }
   }
 
   @close(read_index, :given_up)
 }
 
+fn Schedule.doom(edit self, range_index: Size) {
+  proved require @catalog.plan.ranges.get(range_index) is some(lost)
+    and has_failed_alone(lost, @catalog.reads, @progress, @attempts)
+  claim @only_dropped(old self)
+  claim @demand.is_doomed == (old @demand.is_doomed).with_item_at(range_index, true)
+
+  range = @catalog.plan.ranges[range_index]
+  @demand.doom(range_index, @catalog)
+  @backlog.set_priority(range_index, lowest_priority)
+  @drop_unwanted(@catalog.planned_within(range.offset, range.end()))
+  @drop_unwanted(@catalog.parts_within(range.offset, range.end()))
+}
+
 // Drops those of some reads that are waiting, and that only doomed ranges want.
 fn Schedule.drop_unwanted(edit self, reads: Span) {
+  claim @only_dropped(old self) and @demand.is_doomed == old @demand.is_doomed
+
   for read_index in reads.first..reads.end {
+    invariant @only_dropped(old self) and @demand.is_doomed == old @demand.is_doomed
+
     if @progress[read_index].state is :waiting and not @demand.is_wanted(read_index, @catalog) {
       @close(read_index, :dropped)
     }
@@ -184,6 +413,12 @@ fn Schedule.drop_unwanted(edit self, reads: Span) {
 
 // Ends a read that's waiting or in flight, and settles the ranges that have no other.
 fn Schedule.close(edit self, read_index: Size, outcome: State) {
+  proved require read_index < @progress.size and @progress[read_index].is_open()
+  proved require outcome is :received
+    or (outcome is :given_up | :dropped
+      and only_doomed_want(@catalog.reads[read_index], @catalog.plan.ranges, @demand.is_doomed))
+  claim @has_closed(read_index, outcome, old self) and @demand.is_doomed == old @demand.is_doomed
+
   if @progress[read_index].state is :waiting {
     @backlog.remove(read_index)
     @waiting -= 1
@@ -198,10 +433,76 @@ fn Schedule.close(edit self, read_index: Size, outcome: State) {
 // Returns a report, once for each range. The schedule never reads or writes that destination again.
 // Empty ranges are finished from the start, so call this before the first read too.
 pub fn Schedule.next_report(edit self) -> Report? {
+  spec ranges = (old @catalog).plan.ranges
+  claim identical(self, Schedule { ..old self, reported: @reported })
+
+  // Each range is reported once, as soon as it's settled.
+  claim if result is some(:finished(index) | :lost(index)) {
+    index < ranges.size
+      and @is_settled(ranges[index])
+      and times(index, (old self).heard()) == 0
+      and @heard() == (old self).heard() + [index]
+  } else {
+    @reported == old @reported
+      and every index, range in ranges { times(index, @heard()) == Int(@is_settled(range)) }
+  }
+
+  claim if result is some(:lost(index)) {
+    has_failed_alone(ranges[index], @catalog.reads, @progress, @attempts)
+  }
+
+  claim if result is some(:finished(index)) { @has_received(ranges[index]) }
+
+  proof tally.settled_once(@tally)
   index = try @tally.settled.get(@reported)
+  proof if not @demand.is_doomed[index] { settled_is_received(self, index) }
   @reported += 1
   if @demand.is_doomed[index] { :lost(index) } else { :finished(index) }
 }
 
 // Whether no read is waiting or in flight. There may still be reports to collect.
-pub fn Schedule.is_over(self) -> Bool { @waiting == 0 and @in_flight == 0 }
+pub fn Schedule.is_over(self) -> Bool {
+  claim result == not @progress.any(each => each.is_open())
+  claim if result {
+    every range in @catalog.plan.ranges { @is_settled(range) }
+  }
+
+  @waiting == 0 and @in_flight == 0
+}
+
+// Each of the range's bytes is in a read that has been received.
+spec fn Schedule.has_received(self, range: Range) -> Bool {
+  every offset in range.offset..range.end() { is_received(offset, @catalog.reads, @progress) }
+}
+
+spec fn is_received(offset: Int, reads: [Read], progress: [Progress]) -> Bool {
+  opaque
+
+  any j, request in reads {
+    request.offset <= offset < request.end()
+      and j < progress.size
+      and progress[j].state is :received
+  }
+}
+
+// A range that's finished has exactly its bytes.
+pub proof fn finished_is_fetched(
+  schedule: Schedule,
+  range: Range,
+  buffers: [List<u8>],
+  file: File,
+) {
+  spec ranges = schedule.catalog.plan.ranges
+
+  require ranges.has(range), range.fits(buffers)
+  require schedule.has_received(range), schedule.has_delivered(buffers, file)
+
+  claim is_fetched(range, buffers, file)
+
+  contents.destinations_agree(range, ranges)
+  prove every at in range.at..range.at + range.size {
+    contents.is_right(range.buffer, at, buffers, ranges, file)
+  } by {
+    prove is_received(range.offset + at - range.at, schedule.catalog.reads, schedule.progress)
+  }
+}

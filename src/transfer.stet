@@ -73,7 +73,7 @@ pub spec fn is_finished(range: Range, reads: [Read], is_received: [Bool]) -> Boo
 }
 
 // Every range that wants bytes from the read has its destination inside the buffers.
-spec fn has_room_for(request: Read, ranges: [Range], buffers: [List<u8>]) -> Bool {
+pub spec fn has_room_for(request: Read, ranges: [Range], buffers: [List<u8>]) -> Bool {
   every range in ranges {
     not range.overlaps(request.offset, request.end()) or range.fits(buffers)
   }
