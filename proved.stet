@@ -1,7 +1,11 @@
 // What's proved of the package as a whole, in terms of what a caller can see.
-import ./readmerge { Plan, Read, Schedule, Store, Transfer }
+import ./readmerge { Limit, Plan, Read, Schedule, Store, Transfer }
+import ./src/contents { File, is_fetched, only_destinations_changed }
 import ./src/layout
-import ./src/transfer { is_finished }
+import ./src/ranges { all_fit }
+import ./src/scatter { store_has }
+import ./src/schedule
+import ./src/transfer { is_finished, times }
 
 // The reads are in file order and don't overlap, and every byte that's wanted is in one of them.
 pub proof fn reads_cover_every_range(plan: Plan) {
@@ -51,6 +55,7 @@ pub port Anything {
   fails_now() -> Bool
   byte() -> u8
   count() -> Int
+  choice() -> Size
 }
 
 pub data AnyStore {}
@@ -83,7 +88,79 @@ pub fn receive_from_any_store(plan: Plan, arrivals: [Size], edit buffers: [List<
   }
 }
 
-pub fn answer_from_any_store(edit run: Schedule, read_index: Size, edit buffers: [List<u8>]) {
-  var store = AnyStore {}
-  run.receive(read_index, edit buffers, (offset, edit into) => store.fill(offset, edit into))
+// A caller who keeps asking, answers or fails each read in any order, and changes any priorities.
+// Returns the ranges that it heard of.
+pub fn follow_any_schedule(
+  plan: Plan,
+  window: Limit,
+  attempts: Limit,
+  edit buffers: [List<u8>],
+) -> List<Size> {
+  // The schedule ends, with every range reported once.
+  claim terminates
+  claim succeeds == all_fit(plan.ranges, old buffers)
+  claim if succeeds {
+    every index in 0..plan.ranges.size { times(index, result) == 1 }
+  }
+
+  // A range has its bytes when it's reported as finished, and nothing else changes.
+  claim before on_finished(index, now) {
+    index < plan.ranges.size and every file: File {
+      if store_has(file) { is_fetched(plan.ranges[index], now, file) }
+    }
+  }
+
+  claim only_destinations_changed(buffers, old buffers, plan.ranges)
+
+  var store = AnyStore {}, run = Schedule(plan, buffers, window, attempts)
+  var in_flight = List<Size>(), heard = List<Size>()
+  loop {
+    decreases (run.steps_left(), run.reports_left())
+    invariant run.runs(plan) and run.awaits(in_flight) and run.heard() == heard
+    invariant only_destinations_changed(buffers, old buffers, plan.ranges)
+    invariant every file: File {
+      if store_has(file) { run.has_delivered(buffers, file) }
+    }
+
+    if run.next_report() is some(report) {
+      match report {
+        :finished(index) => {
+          prove every file: File {
+            if store_has(file) { is_fetched(plan.ranges[index], buffers, file) }
+          } by {
+            schedule.finished_is_fetched(run, plan.ranges[index], buffers, file)
+          }
+
+          on_finished(index, buffers)
+          heard.push(index)
+        }
+        :lost(index) => heard.push(index)
+      }
+
+      continue
+    }
+
+    if run.is_over() { return heard }
+    run.set_priority(Anything.choice() % plan.ranges.size, Anything.count())
+    if (in_flight.is_empty() or Anything.choice() == 0) and run.next_read() is some(sent) {
+      in_flight.push(sent)
+      continue
+    }
+
+    // The caller is never left with nothing to do.
+    prove in_flight.size > 0
+    read_index = in_flight.remove(Anything.choice() % in_flight.size)
+    prove run.is_in_flight(read_index)
+    if Anything.fails_now() {
+      run.fail_read(read_index)
+    } else {
+      run.receive(
+        read_index,
+        edit buffers,
+        (offset, edit into) => store.fill(offset, edit into),
+      ) catch _ {}
+    }
+  }
 }
+
+fn on_finished(_index: Size, _buffers: [List<u8>]) {}

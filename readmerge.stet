@@ -11,6 +11,9 @@ import ./src/schedule
 import ./src/simulated
 import ./src/store
 import ./src/transfer
+import ./src/contents
+
+pub type File = contents.File
 
 pub type Limit = profile.Limit
 pub type ScratchLimit = profile.ScratchLimit

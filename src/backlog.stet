@@ -108,7 +108,7 @@ fn Backlog.update(edit self, changed: Size, below: Leaders?) {
   var node = changed, leaders = @with_seats(changed, below)
   while leaders != @leaders[node] {
     @leaders[node] = leaders
-    if node == 1 { break }
+    if node <= 1 { break }
     node /= 2
     leaders = @with_seats(node, @leaders_below(node))
   }

@@ -86,15 +86,26 @@ spec fn Schedule.is_settled(self, range: Range) -> Bool {
   }
 }
 
-internal spec fn Schedule.is_in_flight(self, read_index: Int) -> Bool {
+pub spec fn Schedule.is_in_flight(self, read_index: Int) -> Bool {
   0 <= read_index < @progress.size and @progress[read_index].state is :in_flight
 }
 
+pub spec fn Schedule.runs(self, plan: Plan) -> Bool { identical(@catalog.plan, plan) }
+
+// These are the reads in flight, once each.
+pub spec fn Schedule.awaits(self, reads: [Size]) -> Bool {
+  reads.size == @in_flight and every j, read_index in reads {
+    @is_in_flight(read_index) and every i in 0..j { reads[i] != read_index }
+  }
+}
+
 // The ranges that `next_report` has returned.
-internal spec fn Schedule.heard(self) -> [Size] { @tally.settled[..@reported] }
+pub spec fn Schedule.heard(self) -> [Size] { @tally.settled[..@reported] }
+
+pub spec fn Schedule.reports_left(self) -> Int { @tally.settled.size - @reported }
 
 // The bytes of every read that has been received are in all of their places.
-internal spec fn Schedule.has_delivered(self, buffers: [List<u8>], file: File) -> Bool {
+pub spec fn Schedule.has_delivered(self, buffers: [List<u8>], file: File) -> Bool {
   every j, request in @catalog.reads {
     @progress[j].state is not :received
       or have_arrived(request.offset, request.end(), buffers, @catalog.plan.ranges, file)
@@ -102,7 +113,7 @@ internal spec fn Schedule.has_delivered(self, buffers: [List<u8>], file: File) -
 }
 
 // No more sends, answers and failures than this are still to come.
-internal spec fn Schedule.steps_left(self) -> Int {
+pub spec fn Schedule.steps_left(self) -> Int {
   claim result >= 0
 
   steps_of(@progress, @attempts)
@@ -129,6 +140,7 @@ spec fn Schedule.has_failed(self, read_index: Int, earlier: Schedule) -> Bool {
     and @only_moved(read_index, earlier)
     and @progress[read_index].state is not :in_flight | :received
     and @progress[read_index].failures == earlier.progress[read_index].failures + 1
+    and @in_flight == earlier.in_flight - 1
     and @steps_left() < earlier.steps_left()
 }
 
@@ -243,6 +255,7 @@ pub fn Schedule.receive<E>(
   } else {
     @only_moved(read_index, earlier)
       and @progress[read_index] == Progress { ..earlier.progress[read_index], state: :received }
+      and @in_flight == earlier.in_flight - 1
       and @steps_left() < earlier.steps_left()
   }
 

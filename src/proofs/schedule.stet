@@ -42,6 +42,7 @@ spec fn others_are_kept(read_index: Int, progress: [Progress], earlier: [Progres
 spec fn Schedule.only_dropped(self, earlier: Schedule) -> Bool {
   @only_moved(-1, earlier)
     and @steps_left() <= earlier.steps_left()
+    and @in_flight == earlier.in_flight
     and every j, each in earlier.progress { each.state is :waiting or @progress[j] == each }
 }
 
@@ -49,6 +50,7 @@ spec fn Schedule.has_closed(self, read_index: Int, outcome: State, earlier: Sche
   0 <= read_index < @progress.size
     and @only_moved(read_index, earlier)
     and @progress[read_index] == Progress { ..earlier.progress[read_index], state: outcome }
+    and @in_flight == earlier.in_flight - Int(earlier.is_in_flight(read_index))
     and @steps_left() < earlier.steps_left()
 }
 
