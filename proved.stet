@@ -117,7 +117,6 @@ pub fn follow_any_schedule(
   loop {
     decreases (run.steps_left(), run.reports_left())
     invariant run.runs(plan) and run.awaits(in_flight) and run.heard() == heard
-    invariant only_destinations_changed(buffers, old buffers, plan.ranges)
     invariant every file: File {
       if store_has(file) { run.has_delivered(buffers, file) }
     }

@@ -129,22 +129,13 @@ fn cut(request: Read, served: [Size], ranges: [Range]) -> List<Read> {
       and every k in 0..begun { ranges[served[k]].end() <= wanted_to }
     invariant miss_nothing(parts, request.offset, ranges)
       and is_unwanted(reach(parts, request.offset), offset, ranges)
-    invariant every made in parts {
-      made.size >= 1
-        and made.segment_count == 1
-        and is_indivisible(made, ranges)
-        and is_inside(made, request)
-    }
 
-    prove every other in cuts { other <= offset or other >= end }
+    // No range begins or ends between two cuts.
     prove every range in ranges {
       not range.overlaps(offset, end) or (range.offset <= offset and end <= range.end())
     }
 
     while begun < served.size and ranges[served[begun]].offset <= offset {
-      invariant 0 <= begun <= served.size
-        and every k in 0..begun { ranges[served[k]].end() <= wanted_to }
-
       wanted_to = max(wanted_to, ranges[served[begun]].end())
       begun += 1
     }
@@ -169,7 +160,6 @@ pub fn Catalog.planned_within(self, start: Int, end: Int) -> Span {
     result.has(j) == (start < @reads[j].end() and @reads[j].offset < end)
   }
 
-  proof layout.reads_rise(@plan.reads, 0, @plan.ranges)
   overlapping(start, end, @reads, Span { first: 0, end: @plan.reads.size })
 }
 

@@ -33,14 +33,11 @@ pub fn Tally.new(catalog: Catalog) -> Tally {
   plan = catalog.plan
   var open_reads = List<Size>.filled(plan.ranges.size, 0)
   spec var is_closed = catalog.reads.map(_ => true)
-  prove every range in plan.ranges { awaited(range, catalog.reads, is_closed) == 0 } by {
-    transfer.none_awaited(range, catalog.reads, is_closed)
-  }
+  prove every range in plan.ranges { awaited(range, catalog.reads, is_closed) == 0 }
 
   for read_index in 0..plan.reads.size {
     invariant is_closed.size == catalog.reads.size
       and every j, flag in is_closed { flag == (j >= read_index) }
-    invariant are_counts(open_reads, plan.ranges, catalog.reads, is_closed)
 
     proof one_read_changes(read_index, false, plan.ranges, catalog.reads, is_closed)
     count_in(read_index, catalog, edit open_reads)
@@ -118,8 +115,6 @@ pub fn Tally.close(edit self, read_index: Size, catalog: Catalog) {
       @open_reads[other] == count - Int(served[..done].has(other))
     }
 
-    invariant every other, count in @open_reads { times(other, @settled) == Int(count == 0) }
-
     @open_reads[index] -= 1
     if @open_reads[index] == 0 { @settled.push(index) }
   }
@@ -134,20 +129,12 @@ pub fn Tally.sort_from(edit self, first: Size, ranges: [Range]) {
   claim @settled.size == old @settled.size and @settled[..first] == (old @settled)[..first]
 
   @settled[first..].sort_by(index => (ranges[index].offset, index))
-  prove is_permutation(@settled, old @settled)
 }
 
 // A range is listed once if no open read has bytes for it, and otherwise isn't listed.
 pub proof fn settled_once(tally: Tally) {
   claim every index, range in tally.ranges {
     times(index, tally.settled) == Int(is_finished(range, tally.reads, tally.is_closed))
-  }
-
-  prove every range in tally.ranges {
-    (awaited(range, tally.reads, tally.is_closed) == 0)
-      == is_finished(range, tally.reads, tally.is_closed)
-  } by {
-    transfer.none_awaited(range, tally.reads, tally.is_closed)
   }
 }
 
@@ -157,13 +144,5 @@ proof fn one_read_changes(j: Int, closes: Bool, ranges: [Range], reads: [Read], 
     change = Int(range.overlaps(reads[j].offset, reads[j].end()))
     awaited(range, reads, is_closed.with_item_at(j, closes))
       == awaited(range, reads, is_closed) + if closes { -change } else { change }
-  } by {
-    prove is_closed.with_item_at(j, closes).with_item_at(j, not closes) == is_closed
-    transfer.one_is_received(
-      range,
-      reads,
-      if closes { is_closed } else { is_closed.with_item_at(j, false) },
-      j,
-    )
   }
 }

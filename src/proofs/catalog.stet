@@ -14,24 +14,6 @@ proof fn parts_stand_in(parts: [Read], whole: Read, ranges: [Range]) {
   require miss_nothing(parts, whole.offset, ranges), every made in parts { made.size >= 1 }
   require is_unwanted(reach(parts, whole.offset), whole.end(), ranges)
   claim rise(parts) and stand_in_for(parts, whole, ranges)
-
-  layout.reads_rise(parts, whole.offset, ranges)
-  prove every range in ranges {
-    every offset in max(range.offset, whole.offset)..min(range.end(), whole.end()) {
-      have_byte(parts, offset)
-    }
-  } by {
-    some_part_has(offset, range, parts, whole.offset, ranges)
-  }
-}
-
-proof fn some_part_has(offset: Int, range: Range, parts: [Read], start: Int, ranges: [Range]) {
-  require miss_nothing(parts, start, ranges), ranges.has(range)
-  require max(range.offset, start) <= offset < min(range.end(), reach(parts, start))
-  claim have_byte(parts, offset)
-
-  last = parts.size - 1
-  if offset < parts[last].offset { some_part_has(offset, range, parts[..last], start, ranges) }
 }
 
 proof fn one_more_is_cut(
@@ -48,21 +30,6 @@ proof fn one_more_is_cut(
   }
 
   claim are_parts(parts + more, planned + [next], ranges)
-
-  prove every request in parts { request.end() <= next.offset }
-  prove every whole in planned {
-    is_indivisible(whole, ranges) or stand_in_for(parts + more, whole, ranges)
-  } by {
-    still_stand_in(parts, more, whole, ranges)
-  }
-
-  still_stand_in(parts, more, next, ranges)
-}
-
-proof fn still_stand_in(parts: [Read], more: [Read], whole: Read, ranges: [Range]) {
-  claim if stand_in_for(parts, whole, ranges) or stand_in_for(more, whole, ranges) {
-    stand_in_for(parts + more, whole, ranges)
-  }
 }
 
 // A wanted byte of a read that can be cut is in one of the parts.
@@ -79,9 +46,6 @@ pub proof fn byte_is_in_a_part(catalog: Catalog, read_index: Int, range: Range, 
     }
 
   spec parts = catalog.reads[catalog.plan.reads.size..]
-  prove whole == catalog.plan.reads[read_index]
-  prove is_indivisible(whole, catalog.plan.ranges)
-    or stand_in_for(parts, whole, catalog.plan.ranges)
   prove is_indivisible(whole, catalog.plan.ranges) or have_byte(parts, offset)
 }
 

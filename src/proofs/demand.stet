@@ -47,9 +47,5 @@ proof fn served_make_demand(served: [Size], request: Read, ranges: [Range], is_d
     after = is_doomed.with_item_at(last, true)
     one_is_doomed(last, request, ranges, is_doomed)
     served_make_demand(rest, request, ranges, after)
-    prove every index in rest { after[index] == is_doomed[index] }
-    prove rest.count(index => not after[index]) == rest.count(index => not is_doomed[index])
-  } else {
-    no_demand(request, ranges, is_doomed)
   }
 }

@@ -77,12 +77,6 @@ proof fn others_are_unharmed(
   prove every j, other in schedule.catalog.reads {
     schedule.progress[j].state is not :received or not share_bytes(request, other)
   }
-
-  prove every range in ranges {
-    contents.belong_at(range.offset, range.size, range.buffer, range.at, ranges)
-  } by {
-    contents.destinations_agree(range, ranges)
-  }
 }
 
 // Each of the plan's reads that the range needs has been received, or else cut into parts that
@@ -103,8 +97,6 @@ proof fn settled_is_received(schedule: Schedule, index: Int) {
   } by {
     layout.some_read_has(offset, range, plan.reads, plan.ranges)
     if plan.reads.find_where(request => request.offset <= offset < request.end()) is some(j) {
-      prove schedule.catalog.reads[j] == plan.reads[j]
-      prove schedule.progress[j].state is :received | :cut
       catalog.byte_is_in_a_part(schedule.catalog, j, range, offset)
     }
   }

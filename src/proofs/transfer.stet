@@ -16,7 +16,7 @@ pub proof fn none_awaited(range: Range, reads: [Read], is_received: [Bool]) {
   if reads.size > 0 { none_awaited(range, reads[..reads.size - 1], is_received) }
 }
 
-pub proof fn one_is_received(range: Range, reads: [Read], is_received: [Bool], j: Int) {
+proof fn one_is_received(range: Range, reads: [Read], is_received: [Bool], j: Int) {
   require 0 <= j < is_received.size, not is_received[j]
   claim awaited(range, reads, is_received.with_item_at(j, true))
     == awaited(range, reads, is_received)
