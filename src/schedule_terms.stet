@@ -1,0 +1,125 @@
+// Defines the terms in a schedule's claims.
+part of schedule
+
+spec fn Progress.is_open(self) -> Bool { @state is :waiting | :in_flight }
+
+spec fn has_failed_alone(range: Range, reads: [Read], progress: [Progress], attempts: Int) -> Bool {
+  any j, request in reads {
+    range.offset <= request.offset
+      and request.end() <= range.end()
+      and j < progress.size
+      and progress[j].failures >= attempts
+  }
+}
+
+// No read with any of the range's bytes is waiting or in flight.
+spec fn Schedule.is_settled(self, range: Range) -> Bool {
+  every j, request in @catalog.reads {
+    not @progress[j].is_open() or not range.overlaps(request.offset, request.end())
+  }
+}
+
+pub spec fn Schedule.is_in_flight(self, read_index: Int) -> Bool {
+  0 <= read_index < @progress.size and @progress[read_index].state is :in_flight
+}
+
+pub spec fn Schedule.runs(self, plan: Plan) -> Bool { identical(@catalog.plan, plan) }
+
+// These are the reads in flight, once each.
+pub spec fn Schedule.awaits(self, reads: [Size]) -> Bool {
+  reads.size == @in_flight and every j, read_index in reads {
+    @is_in_flight(read_index) and every i in 0..j { reads[i] != read_index }
+  }
+}
+
+// The ranges that `next_report` has returned.
+pub spec fn Schedule.heard(self) -> [Size] { @tally.settled[..@reported] }
+
+pub spec fn Schedule.reports_left(self) -> Int { @tally.settled.size - @reported }
+
+// The bytes of every read that has been received are in all of their places.
+pub spec fn Schedule.has_delivered(self, buffers: [List<u8>], file: File) -> Bool {
+  every j, request in @catalog.reads {
+    @progress[j].state is not :received
+      or have_arrived(request.offset, request.end(), buffers, @catalog.plan.ranges, file)
+  }
+}
+
+// No more sends, answers and failures than this are still to come.
+pub spec fn Schedule.steps_left(self) -> Int {
+  claim result >= 0
+
+  steps_of(@progress, @attempts)
+}
+
+spec fn Schedule.has_job_of(self, earlier: Schedule) -> Bool {
+  identical(@catalog, earlier.catalog)
+    and @window == earlier.window
+    and @attempts == earlier.attempts
+}
+
+// Since `earlier`, nothing has been reported, and no read but this one has been sent, answered or
+// failed.
+spec fn Schedule.only_moved(self, read_index: Int, earlier: Schedule) -> Bool {
+  @has_job_of(earlier)
+    and @reported == earlier.reported
+    and earlier.tally.settled.is_prefix_of(@tally.settled)
+    and others_are_kept(read_index, @progress, earlier.progress)
+}
+
+// Since `earlier`, the read has used one attempt.
+spec fn Schedule.has_failed(self, read_index: Int, earlier: Schedule) -> Bool {
+  earlier.is_in_flight(read_index)
+    and @only_moved(read_index, earlier)
+    and @progress[read_index].state is not :in_flight | :received
+    and @progress[read_index].failures == earlier.progress[read_index].failures + 1
+    and @in_flight == earlier.in_flight - 1
+    and @steps_left() < earlier.steps_left()
+}
+
+spec fn Schedule.leaves_settled_alone(self, buffers: [List<u8>], earlier: [List<u8>]) -> Bool {
+  every range in @catalog.plan.ranges {
+    if @is_settled(range) and range.fits(earlier) {
+      range.fits(buffers) and every at in range.at..range.at + range.size {
+        buffers[range.buffer][at] == earlier[range.buffer][at]
+      }
+    }
+  }
+}
+
+// Each of the range's bytes is in a read that has been received.
+spec fn Schedule.has_received(self, range: Range) -> Bool {
+  every offset in range.offset..range.end() { is_received(offset, @catalog.reads, @progress) }
+}
+
+spec fn is_received(offset: Int, reads: [Read], progress: [Progress]) -> Bool {
+  opaque
+
+  any j, request in reads {
+    request.offset <= offset < request.end()
+      and j < progress.size
+      and progress[j].state is :received
+  }
+}
+
+// A range that's finished has exactly its bytes.
+pub proof fn finished_is_fetched(
+  schedule: Schedule,
+  range: Range,
+  buffers: [List<u8>],
+  file: File,
+) {
+  spec ranges = schedule.catalog.plan.ranges
+
+  require ranges.has(range), range.fits(buffers)
+  require schedule.has_received(range), schedule.has_delivered(buffers, file)
+
+  claim is_fetched(range, buffers, file)
+
+  contents.destinations_agree(range, ranges)
+  prove every at in range.at..range.at + range.size {
+    contents.is_right(range.buffer, at, buffers, ranges, file)
+  } by {
+    prove is_received(range.offset + at - range.at, schedule.catalog.reads, schedule.progress)
+  }
+}
