@@ -12,7 +12,9 @@ stet add "$package" seismic/readmerge
 cat > caller.stet <<'END'
 pub module
 
-import seismic/readmerge { Plan, PlanError, Profile, Range, Store, TransferError }
+import seismic/readmerge {
+  Plan, PlanError, Profile, Range, Schedule, ScheduleError, Store, TransferError,
+}
 
 pub fn saving(ranges: [Range], profile: Profile) -> Int fails PlanError {
   claim if succeeds { result >= 0 }
@@ -28,6 +30,13 @@ pub fn load<S: Store>(edit store: S, offset: u32, size: u16, profile: Profile) -
   var buffers = [List.filled(size, u8(0))]
   store.fetch(Plan([Range { offset, size }], profile), edit buffers, (_, _) => {})
   buffers[0]
+}
+
+pub fn answer<S: Store>(edit store: S, edit run: Schedule, index: Size, edit buffers: [List<u8>])
+    fails S.Failure | ScheduleError | TransferError {
+  claim every buffer, bytes in buffers { bytes.size == (old buffers)[buffer].size }
+
+  run.receive(index, edit buffers, (offset, edit into) => store.fill(offset, edit into))
 }
 END
 stet prove --thorough
