@@ -2,6 +2,7 @@
 
 ## Open questions
 - **Should a late answer count once its read has been sent again?** It's taken to, since the read is in flight and the bytes are the same. A late failure counts too, and uses the new attempt.
+- **Is it acceptable that cutting a read is quadratic where its ranges nearly all overlap one another?** It's taken to be, since each part then serves most of them, and copying to separate destinations would be quadratic anyway. 10,000 such ranges take 2 s and 30,000 take 27 s, even if they share one destination.
 
 ## Rules that must always hold
 These hold for each of my ranges, whether or not it shares an entry in a scatter list. They hold under a schedule, for parts too, except that a lost range needn't have its bytes.

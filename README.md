@@ -1,5 +1,5 @@
 # readmerge
-A Stet package that joins thousands of small file ranges into a few large reads. You give it the ranges, and a store's costs and limits. It works out which gaps are cheaper to read through than to skip. Wanted bytes land directly in your buffers, gaps go to one scratch buffer, and each range is reported as soon as it has arrived.
+A Stet package that joins thousands of small file ranges into a few large reads. You give it the ranges, and a store's costs and limits. It works out which gaps are cheaper to read through than to skip. Wanted bytes land directly in your buffers, gaps go to one scratch buffer, and each range is reported as soon as it has arrived. A schedule sends urgent reads first, retries, and saves what it can from a failing store.
 
 Add it to a project with `stet add PATH_TO_THIS_FOLDER seismic/readmerge`.
 
@@ -66,7 +66,7 @@ FileStore is Store {
 }
 ```
 
-`fetch` makes one read at a time, and stops at the first failure. To have several in flight, or to retry one, send `plan.reads` yourself and give the answers to a `Transfer`, in any order:
+`fetch` makes one read at a time, and stops at the first failure. To have several in flight, or to retry one, use a schedule (see below). Or send `plan.reads` yourself and give the answers to a `Transfer`, in any order:
 
 ```stet
 var transfer = Transfer(plan, buffers)
@@ -206,8 +206,16 @@ Your store's and your closure's failures pass through unchanged.
 - A `receive` that fails finishes no range, and leaves its read as it was, so it can be retried. A second answer to a read leaves the buffers alone.
 - A `receive` only changes the places where its own read's bytes belong, and delivers them whatever the buffers held. So you may decode a finished range in place. Another range with the same destination would then see what you wrote.
 
+**Proved of a `Schedule`,** for the same kind of store, and any order of answers, failures and changes of priority:
+- A range is only lost if a read of nothing but its own bytes has failed all its attempts.
+- No more reads are in flight than the window, and `next_read` gives none just if that's full or no read is waiting. That the priorities then pick a waiting read is checked on every call.
+- If you keep asking, and answer or fail each read, the schedule ends with every range reported once. A range is reported as soon as no read with any of its bytes is waiting or in flight, and never before.
+- A finished range has exactly its bytes, on the same terms as above. A `receive` only changes the places where its own read's bytes belong, and never the destination of a range that's finished or lost.
+- Every read and part is within the profile's limits, and its fills are those of its scatter list. The scratch buffer is the plan's size.
+- A call is refused just if its read isn't in flight, or room is missing, and then changes nothing. Any other failure uses exactly one of that read's attempts.
+
 **Where the proofs stop:**
-- They're about calls that return or fail. Some indexes and sums are checked at run time, so the package isn't proved never to panic, or always to finish.
+- They're about calls that return or fail. Some indexes and sums are checked at run time, so the package isn't proved never to panic, or, apart from a schedule, always to finish.
 - A claim can't name the calls of your store or your closures. So the claims are about `send`, `ask_store` and `report`, which are one line each. That those pass their arguments on, and that nothing else calls your code, is only tested.
 - They assume the claims of Stet's own libraries, and that parallel work gives a plain loop's result.
 
@@ -218,11 +226,12 @@ If a claim of your own rests on these, `stet prove` proves them again for your s
 - The plan's reads, and how it breaks ties, are the same as those of the plain planner in tests/plain.tests. So is the order in which one read's ranges are reported.
 - The memory that `fill` gets for wanted bytes is the destination itself, with no buffer in between.
 - The scratch buffer is no longer than the longest gap that's read, and `:no_room` and `:short_read` name the right range and segment.
+- A schedule sends reads in the order described above, retries one that has attempts left, cuts it nowhere but at the ends of ranges, drops gaps and what only doomed ranges want, and orders its reports by offset. This is compared with the plain schedule in tests/plain_schedule.tests. That it never reads a reported destination is tested too.
 - The simulated store charges the plan's cost, and refuses a read that's over its limits.
 
-Tests also cover the proved rules, against fetching each range by itself. They give each kind of segment a count that's too small or too large, deliver reads out of order, fail them partway, and overwrite each range once it's reported. test/large.stet, test/survey.stet and test/touching.stet check every byte of jobs of up to a million ranges, on real threads.
+Tests also cover the proved rules, against fetching each range by itself. They give each kind of segment a count that's too small or too large, deliver reads out of order, fail them partway, and overwrite each range once it's reported. test/large.stet, test/survey.stet and test/touching.stet check every byte of jobs of up to a million ranges, on real threads, and test/schedules.stet does so under a schedule.
 
-The main claims are on `Plan`, `Store.fetch` and `Transfer`, and in proved.stet. src/contents.stet and src/costs.stet define their terms, and most lemmas are in src/proofs/.
+The main claims are on `Plan`, `Store.fetch`, `Transfer` and `Schedule`, and in proved.stet. src/contents.stet, src/costs.stet and src/schedule_terms.stet define their terms, and most lemmas are in src/proofs/.
 
 ## Speed
 bench/survey.stet times an interpreter's work on a 50 GB survey, shared between a file server and a local disk. These are the times for one job on four cores, without the store's own.
@@ -241,3 +250,7 @@ A job of more than about 6,000 ranges is planned on all cores, and `STET_CORES` 
 bench/main.stet times other shapes. A job of three ranges takes 0.2 microseconds in all. A million with no wide gaps take 57 ms in file order, 100 ms shuffled, 66 ms if they all overlap, and 23 ms if they all touch.
 
 After a sort, planning takes a step for each range, and for each read a step for each place that's still worth cutting at. Short ranges leave few such places. At worst, with ranges that are nearly a read long and a few bytes apart, the time is quadratic: 10,000 of a megabyte each take 0.12 s, 30,000 take 1.1 s, and 100,000 take 15 s. A series of ranges that touch counts as one range here.
+
+A schedule of a million ranges starts in 0.2 to 0.5 s, and takes about 200 bytes a range, since it works out every possible part at the start. Asking for a read or changing a priority takes from 0.1 to 4 microseconds, however many ranges a read has or reads a range needs. test/schedules.stet prints some times: 200,000 reads sent last first take 0.12 s in all, and a million ranges in one read, with two million changes of priority and then a million parts, take 1.1 s.
+
+An answer or a failure takes a step for each range that wants the read's bytes, as it does for each part. So cutting a read whose ranges nearly all overlap one another is quadratic: 10,000 such ranges take 2 s, and 30,000 take 27 s. A million that overlap 100 deep take 4 s. If a million all overlap, the schedule takes a second to start, and 750 bytes a range.
