@@ -26,6 +26,7 @@ pub spec fn wanting(start: Int, end: Int, order: [Size], ranges: [Range]) -> [Si
 pub fn find_reaches(order: [Size], ranges: [Range], edit reaches: [Size]) -> Size {
   proved require reaches.size == order.size
   claim is_tree(order, reaches, ranges) and end_by(result, order, ranges)
+  claim terminates
 
   if order.is_empty() { return 0 }
   root = order.size / 2
@@ -46,6 +47,7 @@ pub fn add_wanting(
 ) {
   proved require start < end and is_tree(order, reaches, ranges) and is_by_offset(order, ranges)
   claim found == old found + wanting(start, end, order, ranges)
+  claim terminates
 
   root = order.size / 2
   if order.is_empty() or reaches[root] <= start { return }
