@@ -30,6 +30,8 @@ pub fn find_reaches(order: [Size], ranges: [Range], edit reaches: [Size]) -> Siz
 
   if order.is_empty() { return 0 }
   root = order.size / 2
+
+  // allow(deep-input): each call halves the list.
   left = find_reaches(order[..root], ranges, edit reaches[..root])
   right = find_reaches(order[root + 1..], ranges, edit reaches[root + 1..])
   reaches[root] = max(ranges[order[root]].end(), max(left, right))
@@ -51,6 +53,8 @@ pub fn add_wanting(
 
   root = order.size / 2
   if order.is_empty() or reaches[root] <= start { return }
+
+  // allow(deep-input): each call halves the list.
   add_wanting(start, end, order[..root], reaches[..root], ranges, edit found)
   range = ranges[order[root]]
   if range.offset >= end { return }
