@@ -1,11 +1,11 @@
 # Notes
 
 ## Open questions
-- **Should a late answer count once its read has been sent again?** It's taken to, since the read is in flight and the bytes are the same. A late failure counts too, and uses the new attempt.
-- **Is it acceptable that cutting a read is quadratic where its ranges nearly all overlap one another?** It's taken to be, since each part then serves most of them, and copying to separate destinations would be quadratic anyway. 10,000 such ranges take 2 s and 30,000 take 27 s, even if they share one destination.
+- **What if a waiting read can't send its canceled bytes to scratch within the limits?** That happens when canceling splits a shared entry into more than the store allows, or when the scratch limit is 0. Rules 3 and 6 are taken to outrank "keeps its start and end". So when its turn comes, a read that no scatter list fits is cut into parts, as if it had no attempts left. That can take a read for each range that's left.
+- **What if a canceled range shares some of its destination with one that I still need?** Reporting it at once would break rule 1 or rule 9. So its report also waits until each such range is finished, lost or canceled, or until no read with any of its own bytes is waiting or in flight.
 
 ## Rules that must always hold
-These hold for each of my ranges, whether or not it shares an entry in a scatter list. They hold under a schedule, for parts too, except that a lost range needn't have its bytes.
+These hold for each of my ranges, whether or not it shares an entry in a scatter list. They hold under a schedule, for parts too, except that a lost or canceled range needn't have its bytes.
 1. Every destination gets exactly the bytes that I asked for, even when ranges overlap or repeat.
 2. Nothing else in my buffers changes.
 3. No read is larger, or has a longer scatter list, than the store allows.
@@ -14,6 +14,7 @@ These hold for each of my ranges, whether or not it shares an entry in a scatter
 6. No plan, fetch, transfer or schedule needs more scratch than my limit.
 7. Merging never loses me a range: one is lost only if a read of nothing but its own bytes has failed all its attempts.
 8. No more reads are in flight than my window. If I keep asking, and answer or fail each read, the schedule ends with every range reported.
+9. Once I hear that a range is canceled, its destination is never read or written again.
 
 ## Other rules
 - Bytes that follow one another both in the file and in one buffer take one entry, and get one fill, however many ranges they belong to. A wrong count fails with that entry's offset and size, and its read finishes none of those ranges.
@@ -22,10 +23,13 @@ These hold for each of my ranges, whether or not it shares an entry in a scatter
 - An empty range is finished before any read, even if it's past the end of the file. Its destination still has to be inside the buffers.
 - Destinations may overlap if they put the same bytes of the file in the same place. Each range is still reported, so a caller that decodes in place would meet those bytes twice.
 - Once a range is reported, its destination is never read or written again.
-- The ranges that one answer or failure settles, whether finished or lost, are reported in order of their offsets, and then in the caller's order.
+- The ranges that one call settles, whether finished, lost or canceled, are reported in order of their offsets, and then in the caller's order.
 - `receive` needs the whole destination of each range that it serves, even if it only has part of that range's bytes, or the range is doomed. A part serves just the ranges that want its own bytes.
+- A read doesn't serve a range that was canceled before it was last sent. While it's in flight, it still delays that range's report, if that hasn't come yet.
+- A read that leaves out a canceled range has as few entries as it can, so its shared bytes may land somewhere new.
 - A gap that costs the same to read as to skip is skipped.
 - After a failure, the destinations of ranges that weren't reported may be partly written.
 - A range ends at or before offset 2^56, which is the largest `Size`.
-- Setting the priority of a range that's empty, doomed or already reported does nothing.
-- A read is cut at the ends of doomed ranges too. A part that only they want is dropped at once, and so is a read that only they want when it fails.
+- Setting the priority of a range that's empty, doomed, canceled or already reported does nothing.
+- A read is cut at the ends of doomed and canceled ranges too. A part that only they want is dropped at once, and so is a read that only they want when it fails.
+- Canceling a range, or asking for a read, can drop a doomed range's last read, and so report that range lost.
