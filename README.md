@@ -166,6 +166,7 @@ range 1 is opqr
 - **Sending.** `next_read` gives the index of a waiting read, which is then in flight, or none if the window is full or none is waiting. `request` and `scatter_list` say what it is. The plan's reads keep their indexes, and parts have higher ones.
 - **Priorities.** A range's priority is any Int, is 0 at first, and can be set at any time. A read has the highest of the ranges that want its bytes and aren't doomed. The highest goes first, then the one that has failed least often, and then the lowest offset.
 - **Failing.** A read in flight fails if you call `fail_read`, or if `receive` meets a wrong count or your own failure. It uses an attempt, and waits again if it has another.
+- **Late answers.** A schedule can't tell one sending of a read from another. Once the read has been sent again, a late answer counts, and so does a late failure, which uses the new attempt. So fail each sending only once.
 - **Cutting.** A read with no attempts left is cut wherever a range that isn't empty begins or ends inside it. Its gaps are dropped, and each other part waits as a new read of one entry. Shared bytes are still fetched once.
 - **Giving up.** If there's nowhere to cut it, each range that wants its bytes is *doomed*. A waiting read that only doomed ranges want is dropped.
 - **Reports.** Each range is reported once, as soon as no read with any of its bytes is waiting or in flight: as lost if it's doomed, and otherwise as finished. Its destination has to stay in the buffers until then, and is never read or written again. A lost range's may be partly written.

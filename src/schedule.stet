@@ -229,7 +229,8 @@ pub fn Schedule.receive<E>(
   @close(read_index, :received)
 }
 
-// Says that a read in flight has failed without an answer, as when it times out.
+// Says that a read in flight has failed without an answer, as when it times out. Fail each sending
+// only once: if the read has been sent again, a late answer or failure counts for the new attempt.
 pub fn Schedule.fail_read(edit self, read_index: Size) fails ScheduleError {
   claim succeeds == (old self).is_in_flight(read_index)
   claim if succeeds { @has_failed(read_index, old self) } else { identical(self, old self) }

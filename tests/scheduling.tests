@@ -127,6 +127,19 @@ test "a read that failed waits behind others of its priority, until it has no at
   expect caller.schedule.is_over()
 }
 
+test "a late answer or failure counts once its read has been sent again" {
+  plan = plan_of(far_apart[..1])
+  var caller = Caller(plan, window: 1, attempts: 2)
+  expect caller.ask() == "0..4"
+  caller.time_out("0..4")
+  expect caller.answer("0..4") fails :not_in_flight(0)
+
+  expect caller.ask() == "0..4"
+  is_answered = each(false, true)
+  if is_answered { caller.answer("0..4") } else { caller.time_out("0..4") }
+  expect caller.hear() == [if is_answered { Report.finished(0) } else { Report.lost(0) }]
+}
+
 const short_reads = Profile { ..usual, max_read_size: 10 }
 
 test "a doomed range has no priority, its own reads are dropped, and it's lost after its last" {
