@@ -1,7 +1,7 @@
 // Keeps track of which ranges are doomed, and so of which reads are still wanted.
 part proofs/demand
 
-import ./catalog { Catalog, Span }
+import ./catalog { Catalog }
 import ./layout { Read }
 import ./ranges { Range, is_by_offset }
 
@@ -21,6 +21,19 @@ pub spec fn Demand.is_for(self, catalog: Catalog) -> Bool {
   @ranges == catalog.plan.ranges and @reads == catalog.reads
 }
 
+pub spec fn Demand.has_counted(self, read_index: Int) -> Bool {
+  0 <= read_index < @counts.size and @counts[read_index] is not none
+}
+
+// The indexes rise, and are those of reads that have bytes for the range.
+pub spec fn are_reads_for(range: Range, indexes: [Size], reads: [Read]) -> Bool {
+  every k, j in indexes {
+    j < reads.size
+      and range.overlaps(reads[j].offset, reads[j].end())
+      and every i in 0..k { indexes[i] < j }
+  }
+}
+
 pub spec fn only_doomed_want(request: Read, ranges: [Range], is_doomed: [Bool]) -> Bool {
   every index, range in ranges {
     not range.overlaps(request.offset, request.end()) or is_doomed.get(index) == true
@@ -29,6 +42,7 @@ pub spec fn only_doomed_want(request: Read, ranges: [Range], is_doomed: [Bool]) 
 
 pub fn Demand.new(catalog: Catalog) -> Demand {
   claim result.is_for(catalog) and not result.is_doomed.has(true)
+  claim every j in 0..catalog.reads.size { not result.has_counted(j) }
 
   Demand {
     is_doomed: List.filled(catalog.plan.ranges.size, false),
@@ -43,6 +57,9 @@ pub fn Demand.is_wanted(edit self, read_index: Size, catalog: Catalog) -> Bool {
   proved require @is_for(catalog) and read_index < @reads.size
   claim @is_for(catalog) and @is_doomed == old @is_doomed
   claim result == not only_doomed_want(catalog.reads[read_index], @ranges, @is_doomed)
+  claim every j in 0..@reads.size {
+    j == read_index or @has_counted(j) == (old self).has_counted(j)
+  }
 
   proof no_demand(@reads[read_index], @ranges, @is_doomed)
   if @counts[read_index] is none {
@@ -54,10 +71,19 @@ pub fn Demand.is_wanted(edit self, read_index: Size, catalog: Catalog) -> Bool {
   @counts[read_index] != 0
 }
 
-pub fn Demand.doom(edit self, range_index: Size, catalog: Catalog) {
+// `made` has to include each of the range's reads that has been asked about.
+pub fn Demand.doom(edit self, range_index: Size, made: [Size]) {
   require range_index < @is_doomed.size and not @is_doomed[range_index]
-  proved require @is_for(catalog) and @ranges[range_index].size > 0
-  claim @is_for(catalog) and @is_doomed == (old @is_doomed).with_item_at(range_index, true)
+  proved require are_reads_for(@ranges[range_index], made, @reads)
+  proved require every j, request in @reads {
+    if @has_counted(j) and @ranges[range_index].overlaps(request.offset, request.end()) {
+      made.has(j)
+    }
+  }
+
+  claim @ranges == old @ranges and @reads == old @reads
+  claim @is_doomed == (old @is_doomed).with_item_at(range_index, true)
+  claim every j in 0..@reads.size { @has_counted(j) == (old self).has_counted(j) }
 
   prove every request in @reads {
     demand_for(request, @ranges, @is_doomed.with_item_at(range_index, true))
@@ -67,22 +93,20 @@ pub fn Demand.doom(edit self, range_index: Size, catalog: Catalog) {
     one_is_doomed(range_index, request, @ranges, @is_doomed)
   }
 
-  range = catalog.plan.ranges[range_index]
   @is_doomed[range_index] = true
-  count_out(catalog.planned_within(range.offset, range.end()), edit @counts)
-  count_out(catalog.parts_within(range.offset, range.end()), edit @counts)
+  count_out(made, edit @counts)
 }
 
-fn count_out(reads: Span, edit counts: [Size?]) {
-  claim every j, earlier in old counts {
-    if earlier is some(was) {
-      counts[j] is some(count) and count == was - Int(reads.has(j))
-    } else {
-      counts[j] is none
-    }
+fn count_out(reads: [Size], edit counts: [Size?]) {
+  proved require every k, j in reads {
+    every i in 0..k { reads[i] < j }
   }
 
-  for read_index in reads.first..reads.end {
+  claim are_counted_out(reads, counts, old counts)
+
+  for done, read_index in reads {
+    invariant are_counted_out(reads[..done], counts, old counts)
+
     if counts[read_index] is some(count) { counts[read_index] = count - 1 }
   }
 }

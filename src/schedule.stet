@@ -4,7 +4,7 @@ part schedule_terms, proofs/schedule
 import ./backlog { Backlog, lowest_priority }
 import ./catalog { Catalog, Span, is_indivisible, is_inside, share_bytes }
 import ./contents { File, have_arrived, is_fetched, only_changed_for, only_destinations_changed }
-import ./demand { Demand, only_doomed_want }
+import ./demand { Demand, are_reads_for, only_doomed_want }
 import ./layout { Read, Segment, gaps_fit, is_scatter_list }
 import ./plan { Plan }
 import ./profile { Limit }
@@ -67,6 +67,7 @@ pub type Schedule {
   // The rest is what its methods rely on.
   claim parts_follow_cuts(@progress, @catalog.reads, @catalog.plan.reads.size, @catalog.plan.ranges)
   claim every j, each in @progress { @tally.is_closed[j] == not each.is_open() }
+  claim every j, each in @progress { each.state is not :unmade or not @demand.has_counted(j) }
   claim @scratch.size == @catalog.plan.scratch_size and @reported <= @tally.settled.size
 
 // At most `window` reads will be in flight, and each is sent at most `attempts` times. Fails unless
@@ -295,7 +296,12 @@ fn Schedule.cut(edit self, read_index: Size, parts: Span) {
   @progress[read_index].state = :cut
   @in_flight -= 1
   @tally.close(read_index, @catalog)
-  @drop_unwanted(parts)
+  spec replaced = self
+  for part_index in parts.first..parts.end {
+    invariant @only_dropped(replaced)
+
+    @drop_if_unwanted(part_index)
+  }
 }
 
 fn Schedule.give_up(edit self, read_index: Size) {
@@ -320,23 +326,47 @@ fn Schedule.doom(edit self, range_index: Size) {
   claim @only_dropped(old self)
   claim @demand.is_doomed == (old @demand.is_doomed).with_item_at(range_index, true)
 
-  range = @catalog.plan.ranges[range_index]
-  @demand.doom(range_index, @catalog)
+  made = @reads_made_for(@catalog.plan.ranges[range_index])
+  @demand.doom(range_index, made)
   @backlog.set_priority(range_index, lowest_priority)
-  @drop_unwanted(@catalog.planned_within(range.offset, range.end()))
-  @drop_unwanted(@catalog.parts_within(range.offset, range.end()))
+  for read_index in made {
+    invariant @only_dropped(old self)
+    invariant @demand.is_doomed == (old @demand.is_doomed).with_item_at(range_index, true)
+
+    @drop_if_unwanted(read_index)
+  }
 }
 
-// Drops those of some reads that are waiting, and that only doomed ranges want.
-fn Schedule.drop_unwanted(edit self, reads: Span) {
+// The reads with any of a range's bytes, apart from unmade parts. Where many ranges overlap, each
+// can span a million of those.
+fn Schedule.reads_made_for(self, range: Range) -> List<Size> {
+  proved require range.size > 0
+  claim are_reads_for(range, result, @catalog.reads)
+  claim every j, request in @catalog.reads {
+    if @progress[j].state is not :unmade and range.overlaps(request.offset, request.end()) {
+      result.has(j)
+    }
+  }
+
+  planned = @catalog.planned_within(range.offset, range.end())
+  var made = List<Size>()
+  for read_index in planned.first..planned.end { made.push(read_index) }
+  for read_index in planned.first..planned.end {
+    if @progress[read_index].state is not :cut { continue }
+    whole = @catalog.reads[read_index]
+    parts = @catalog.parts_within(max(range.offset, whole.offset), min(range.end(), whole.end()))
+    for part_index in parts.first..parts.end { made.push(part_index) }
+  }
+
+  made
+}
+
+// Drops a read if it's waiting, and only doomed ranges want it.
+fn Schedule.drop_if_unwanted(edit self, read_index: Size) {
   claim @only_dropped(old self) and @demand.is_doomed == old @demand.is_doomed
 
-  for read_index in reads.first..reads.end {
-    invariant @only_dropped(old self) and @demand.is_doomed == old @demand.is_doomed
-
-    if @progress[read_index].state is :waiting and not @demand.is_wanted(read_index, @catalog) {
-      @close(read_index, :dropped)
-    }
+  if @progress[read_index].state is :waiting and not @demand.is_wanted(read_index, @catalog) {
+    @close(read_index, :dropped)
   }
 }
 

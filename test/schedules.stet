@@ -117,8 +117,15 @@ fn main() {
     while not run.schedule.is_over() { _ = run.step() }
   })
 
+  // They all begin in the read that fails, and each ends at its own place in the next.
+  fanned = List.filled_by(million, index => Range { offset: bad_byte, size: (4 << 20) + index })
+  everything = List.filled_by(million, index => Int(index))
+  check_job("fanned out, and lost", Plan(fanned, profile), everything, (edit run) => {
+    run.expect_read(bad_byte, 4 << 20)
+  })
+
   repeated = Plan(List.filled(million, Range { offset: bad_byte, size: 12 << 20 }), profile)
-  check_job("repeated, and lost", repeated, List.filled_by(million, index => index), (edit run) => {
+  check_job("repeated, and lost", repeated, everything, (edit run) => {
     run.expect_read(bad_byte, 4 << 20)
   })
 }

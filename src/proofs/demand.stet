@@ -11,6 +11,16 @@ spec fn demand_for(request: Read, ranges: [Range], is_doomed: [Bool]) -> Int {
   demand_for(request, ranges[..ranges.size - 1], is_doomed) + Int(is_counted)
 }
 
+spec fn are_counted_out(reads: [Size], counts: [Size?], earlier: [Size?]) -> Bool {
+  counts.size == earlier.size and every j in 0..counts.size {
+    if earlier[j] is some(was) {
+      counts[j] is some(count) and count == was - Int(reads.any(other => other == j))
+    } else {
+      counts[j] is none
+    }
+  }
+}
+
 proof fn no_demand(request: Read, ranges: [Range], is_doomed: [Bool]) {
   claim (demand_for(request, ranges, is_doomed) == 0)
     == only_doomed_want(request, ranges, is_doomed)
