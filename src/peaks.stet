@@ -1,0 +1,108 @@
+// A list of heights that can change, in which the next one above some level is quick to find.
+//
+// As in lookup.stet, the middle place is the root of a tree, and the two sides are its subtrees.
+// Each place's *peak* is the greatest height in its tree.
+
+pub type Peaks { pub readonly heights: List<Size>, peaks: List<Size> }
+  claim is_tree(@heights, @peaks)
+
+spec fn is_tree(heights: [Size], peaks: [Size]) -> Bool {
+  if heights.size != peaks.size { return false }
+  root = heights.size / 2
+  heights.size == 0
+    or ((every height in heights { height <= peaks[root] })
+      and is_tree(heights[..root], peaks[..root])
+      and is_tree(heights[root + 1..], peaks[root + 1..]))
+}
+
+pub fn Peaks.new(take heights: List<Size>) -> Peaks {
+  claim result.heights == heights
+
+  var peaks = List<Size>.filled(heights.size, 0)
+  find_peaks(heights, edit peaks)
+  Peaks { heights, peaks }
+}
+
+fn find_peaks(heights: [Size], edit peaks: [Size]) {
+  proved require peaks.size == heights.size
+  claim is_tree(heights, peaks)
+  claim terminates
+
+  if heights.is_empty() { return }
+  root = heights.size / 2
+
+  // allow(deep-input): each call halves the list.
+  find_peaks(heights[..root], edit peaks[..root])
+  find_peaks(heights[root + 1..], edit peaks[root + 1..])
+  peaks[root] = max(heights[root], max(top(peaks[..root]), top(peaks[root + 1..])))
+}
+
+fn top(peaks: [Size]) -> Size {
+  if peaks.is_empty() { 0 } else { peaks[peaks.size / 2] }
+}
+
+pub fn Peaks.set(edit self, place: Size, height: Size) {
+  require place < @heights.size
+  claim @heights == (old @heights).with_item_at(place, height)
+
+  set_in(edit @heights, edit @peaks, place, height)
+}
+
+fn set_in(edit heights: [Size], edit peaks: [Size], place: Size, height: Size) {
+  proved require is_tree(heights, peaks) and place < heights.size
+  claim is_tree(heights, peaks) and heights == (old heights).with_item_at(place, height)
+  claim terminates
+
+  root = heights.size / 2
+  if place < root {
+    // allow(deep-input): each call halves the list.
+    set_in(edit heights[..root], edit peaks[..root], place, height)
+  } else if place > root {
+    set_in(edit heights[root + 1..], edit peaks[root + 1..], place - root - 1, height)
+  } else {
+    heights[root] = height
+  }
+
+  peaks[root] = max(heights[root], max(top(peaks[..root]), top(peaks[root + 1..])))
+}
+
+// The first place from `start` on that's higher than `level`, or the list's size if there's none.
+pub fn Peaks.first_above(self, level: Int, start: Size = 0) -> Size {
+  claim result <= @heights.size and every place in start..result { @heights[place] <= level }
+
+  search(@heights, @peaks, level, start)
+}
+
+fn search(heights: [Size], peaks: [Size], level: Int, start: Size) -> Size {
+  proved require is_tree(heights, peaks)
+  claim result <= heights.size and every place in start..result { heights[place] <= level }
+  claim terminates
+
+  root = heights.size / 2
+  if start >= heights.size or peaks[root] <= level { return heights.size }
+
+  // allow(deep-input): each call halves the list.
+  found = search(heights[..root], peaks[..root], level, start)
+  if found < root or (start <= root and heights[root] > level) { return found }
+  root + 1 + search(heights[root + 1..], peaks[root + 1..], level, max(start - root - 1, 0))
+}
+
+// The greatest of the first `count` heights, or 0 if there are none.
+pub fn Peaks.highest_before(self, count: Size) -> Size {
+  require count <= @heights.size
+
+  var highest: Size = 0, first = 0, end: Int = @heights.size
+  while first < end {
+    decreases end - first
+
+    root = first + (end - first) / 2
+    if root < count {
+      highest = max(highest, max(@heights[root], top(@peaks[first..root])))
+      first = root + 1
+    } else {
+      end = root
+    }
+  }
+
+  highest
+}
