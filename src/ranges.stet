@@ -104,11 +104,14 @@ pub spec fn is_unwanted(start: Int, end: Int, ranges: [Range]) -> Bool {
   start <= end and every range in ranges { not range.overlaps(start, end) }
 }
 
+// The two destinations overlap.
+internal spec fn Range.shares_place_with(self, other: Range) -> Bool {
+  @buffer == other.buffer and max(@at, other.at) < min(@at + @size, other.at + other.size)
+}
+
 // The two ranges send different bytes of the file to one place.
 internal spec fn Range.clashes_with(self, other: Range) -> Bool {
-  @buffer == other.buffer
-    and max(@at, other.at) < min(@at + @size, other.at + other.size)
-    and @offset - @at != other.offset - other.at
+  @shares_place_with(other) and @offset - @at != other.offset - other.at
 }
 
 pub spec fn has_no_clash(ranges: [Range]) -> Bool {
@@ -159,7 +162,7 @@ pub fn find_clash(ranges: [Range]) -> (Size, Size)? {
   none
 }
 
-spec fn is_by_destination(order: [Size], ranges: [Range]) -> Bool {
+pub spec fn is_by_destination(order: [Size], ranges: [Range]) -> Bool {
   (every index in order { index < ranges.size }) and every j in 0..order.size {
     every i in 0..j {
       ranges[order[i]].buffer < ranges[order[j]].buffer
@@ -170,7 +173,7 @@ spec fn is_by_destination(order: [Size], ranges: [Range]) -> Bool {
 }
 
 // The ranges' indexes, sorted by buffer and then by place in it.
-fn destination_order(ranges: [Range]) -> List<Size> {
+pub fn destination_order(ranges: [Range]) -> List<Size> {
   claim ordering.has_each_index(result, ranges.size) and is_by_destination(result, ranges)
 
   var highest_at: Size = 0, highest_buffer: Size = 0

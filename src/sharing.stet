@@ -1,0 +1,132 @@
+// Finds out when a canceled range's destination is *free*, which is once it overlaps none that's
+// still needed. A million may overlap one another, so it can't afford to visit those that do.
+//
+// The ranges are ranked by destination, and each one *spans* the ranks from its own to the last
+// that begins inside it. Two destinations then overlap just if their spans do.
+import ./peaks { Peaks }
+import ./ranges { Range, destination_order, is_by_destination }
+
+pub type Sharing {
+  order: List<Size>,
+  ranks: List<Size>,  // This says where each range is in `order`.
+  ends: List<Size>,   // This says where each rank's span ends.
+  needed: Peaks,      // This has the end of each span that's needed, and 0 for the others.
+  watched: Peaks,     // The sooner a watched span ends, the higher it is here. The others have 0.
+  pub readonly ranges: ProofOnly<List<Range>>,
+  pub readonly is_needed: ProofOnly<List<Bool>>,
+}
+  claim are_spans(@order, @ranks, @ends, @ranges)
+  claim @is_needed.size == @ranges.size and @needed.heights.size == @ranges.size
+  claim every index, rank in @ranks {
+    not @is_needed[index] or @needed.heights[rank] == @ends[rank]
+  }
+
+spec fn are_spans(order: [Size], ranks: [Size], ends: [Size], ranges: [Range]) -> Bool {
+  order.size == ranges.size
+    and ranks.size == ranges.size
+    and ends.size == ranges.size
+    and (every index, rank in ranks { rank < order.size and order[rank] == index })
+    and every i, range in ranges {
+      every j, other in ranges {
+        not range.shares_place_with(other) or ranks[j] < ends[ranks[i]]
+      }
+    }
+}
+
+spec fn is_span_end(end: Int, range: Range, order: [Size], ranges: [Range]) -> Bool {
+  every rank, index in order {
+    index < ranges.size and (rank < end or not range.shares_place_with(ranges[index]))
+  }
+}
+
+pub spec fn is_free(range: Range, ranges: [Range], is_needed: [Bool]) -> Bool {
+  every index, other in ranges {
+    is_needed.get(index) != true or not range.shares_place_with(other)
+  }
+}
+
+// No empty range may be needed.
+pub fn Sharing.new(ranges: [Range], is_needed: [Bool]) -> Sharing {
+  require is_needed.size == ranges.size
+  claim result.ranges == ranges and result.is_needed == is_needed
+
+  order = destination_order(ranges)
+  var ranks = List<Size>.filled(order.size, 0), ends = List<Size>(), heights = List<Size>()
+  for rank, index in order {
+    invariant ranks.size == order.size and ends.size == rank and heights.size == rank
+    invariant every k in 0..rank {
+      ranks[order[k]] < rank
+        and order[ranks[order[k]]] == order[k]
+        and is_span_end(ends[k], ranges[order[k]], order, ranges)
+        and (not is_needed[order[k]] or heights[k] == ends[k])
+    }
+
+    ranks[index] = rank
+    ends.push(span_end(ranges[index], order, ranges))
+    heights.push(if is_needed[index] { ends[rank] } else { 0 })
+  }
+
+  Sharing {
+    watched: Peaks(List<Size>.filled(order.size, 0)),
+    needed: Peaks(heights),
+    order,
+    ranks,
+    ends,
+    ranges: proof_only(ranges),
+    is_needed: proof_only(is_needed),
+  }
+}
+
+fn span_end(range: Range, order: [Size], ranges: [Range]) -> Size {
+  proved require is_by_destination(order, ranges)
+  claim is_span_end(result, range, order, ranges)
+
+  order.partition_point(index => {
+    other = ranges[index]
+    other.buffer < range.buffer
+      or (other.buffer == range.buffer and other.at < range.at + range.size)
+  })
+}
+
+// Whether a range's destination is free. If it isn't, `vacate` will say when it is.
+pub fn Sharing.watch(edit self, range_index: Size) -> Bool {
+  require range_index < @ranks.size
+  claim identical(self, Sharing { ..old self, watched: @watched })
+  claim if result { is_free(@ranges[range_index], @ranges, @is_needed) }
+
+  rank = @ranks[range_index]
+  if @needed.first_above(rank) >= @ends[rank] { return true }
+  @watched.set(rank, @order.size + 1 - @ends[rank])
+  false
+}
+
+// Says that a range no longer needs its destination, and adds the watched ones that this frees.
+pub fn Sharing.vacate(edit self, range_index: Size, edit freed: List<Size>) {
+  require range_index < @ranks.size
+  claim @ranges == old @ranges and @is_needed == (old @is_needed).with_item_at(range_index, false)
+
+  vacated = @ranks[range_index]
+  @is_needed = proof_only(@is_needed.with_item_at(range_index, false))
+  if @needed.heights[vacated] == 0 { return }
+  @needed.set(vacated, 0)
+
+  // Each pass but the last steps over a span that now reaches further than all before it, which
+  // only comes about once for each span.
+  var start = max(vacated, @needed.highest_before(vacated))
+  while start < @ends[vacated] {
+    next = @needed.first_above(start)
+    if next > start { @collect(@needed.highest_before(next), next, edit freed) }
+    start = @ends.get(next) else break
+  }
+}
+
+// Stops watching the spans that are within `start..end`, and adds their ranges.
+fn Sharing.collect(edit self, start: Size, end: Size, edit freed: List<Size>) {
+  claim identical(self, Sharing { ..old self, watched: @watched })
+
+  loop {
+    rank = @watched.first_above(@order.size - end, start)
+    freed.push(@order.get(rank) else break)
+    @watched.set(rank, 0)
+  }
+}
