@@ -35,6 +35,7 @@ pub type Plan {
   pub readonly scratch_size: Size,  // This is the longest gap that's read through.
   pub readonly cost: Int,
   pub readonly separate_cost: Int,  // This is what it would cost to fetch each range by itself.
+  internal readonly scratch_limit: ScratchLimit,
   internal readonly summary: Summary,
   internal readonly order: List<Size>,  // This is the `file_order` of the ranges.
   internal readonly sections: List<Section>,
@@ -43,7 +44,7 @@ pub type Plan {
   claim @cost <= @separate_cost
   claim @cost == cost_of(@reads, @profile) and @separate_cost == cost_apart(@ranges, @profile)
   // Its reads are within the limits, and only leave out bytes that nobody wants.
-  claim layout.within_limits(@reads, @profile)
+  claim layout.within_limits(@reads, @profile) and @scratch_size <= @scratch_limit
   claim miss_nothing(@reads, 0, @ranges) and is_unwanted(reach(@reads, 0), Size.largest(), @ranges)
   // The rest is what running it relies on.
   claim divide_reads(@sections, @reads, @ranges, @profile)
@@ -77,7 +78,10 @@ pub fn Plan.new(
 ) -> Plan fails PlanError {
   claim succeeds == (has_no_clash(ranges) and cost_apart(ranges, profile) <= Int.max_value())
   claim if succeeds { result.profile == profile and result.ranges == ranges }
-  claim if succeeds { result.scratch_size <= scratch_limit }
+  claim if succeeds {
+    result.scratch_size <= scratch_limit and result.scratch_limit == scratch_limit
+  }
+
   claim if fails :destinations_clash(first, second) {
     first < second < ranges.size and ranges[first].clashes_with(ranges[second])
   }
@@ -108,7 +112,18 @@ fn plan_in_batches(
 
   proof costs.some_ranges_cost_less(order, ranges, profile)
   cost = Int(profile.cost(reads.size, reads.sum(request => request.size)))
-  Plan { ranges, profile, reads, scratch_size, cost, separate_cost, summary, order, sections }
+  Plan {
+    ranges,
+    profile,
+    reads,
+    scratch_size,
+    cost,
+    separate_cost,
+    scratch_limit,
+    summary,
+    order,
+    sections,
+  }
 }
 
 // Plans the ranges at each `order[bounds[k]..bounds[k + 1]]`, on all cores.

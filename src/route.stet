@@ -1,0 +1,87 @@
+// Works out a new scatter list for a read that no longer serves all of its ranges.
+import ./layout { Read, Segment, Target, gaps_fit, hold_exactly }
+import ./profile { Limit, ScratchLimit }
+import ./ranges { Range, are_sent, are_wanting, is_unwanted }
+
+// Each segment either has bytes that nobody wants, or puts each where some range wants it.
+pub spec fn are_routed(segments: [Segment], ranges: [Range]) -> Bool {
+  every segment in segments {
+    match segment.target {
+      :scratch => is_unwanted(segment.offset, segment.end(), ranges)
+      :buffer(index, at) => are_sent(segment.offset, segment.size, index, at, ranges)
+    }
+  }
+}
+
+// The `kept` ranges that want the read's bytes are just those in `served`, and are as in `ranges`.
+pub spec fn are_served(served: [Size], request: Read, ranges: [Range], kept: [Range]) -> Bool {
+  are_wanting(served, request.offset, request.end(), kept)
+    and every index in served { index < ranges.size and ranges[index] == kept[index] }
+}
+
+// The shortest scatter list that serves just the ranges in `served`, and sends all other bytes to
+// scratch, in several entries where one would need too much. Returns none if that's too long.
+// `kept` is for proofs, and has empty ranges in place of those that are left out.
+pub fn shortest_list(
+  request: Read,
+  served: [Size],
+  ranges: [Range],
+  max_segments: Limit,
+  scratch_limit: ScratchLimit,
+  kept: ProofOnly<List<Range>>,
+) -> List<Segment>? {
+  proved require request.size >= 1 and are_served(served, request, ranges, kept)
+  claim if result is some(list) {
+    list.size <= max_segments
+      and gaps_fit(list, scratch_limit)
+      and hold_exactly(list, request.offset, request.end())
+      and are_routed(list, kept)
+  }
+
+  runs = join_runs(served, ranges, kept)
+  var segments = List<Segment>(), offset = request.offset, next = 0
+  while offset < request.end() {
+    // Of the runs that have the next byte, take the one that reaches furthest.
+    var size = 0, target = Target.scratch
+    while next < runs.size and runs[next].offset <= offset {
+      run = runs[next]
+      if run.end() - offset > size {
+        size = run.end() - offset
+        target = :buffer(run.buffer, run.at + offset - run.offset)
+      }
+
+      next += 1
+    }
+
+    if size == 0 {
+      gap_end = if next < runs.size { runs[next].offset } else { request.end() }
+      size = min(gap_end - offset, scratch_limit)
+    }
+
+    if size == 0 or segments.size == max_segments { return none }
+    size = min(size, request.end() - offset)
+    segments.push(Segment { offset, size, target })
+    offset += size
+  }
+
+  segments
+}
+
+// Joins ranges that touch, or whose destinations overlap, into *runs*, in order of their offsets.
+fn join_runs(served: [Size], ranges: [Range], kept: ProofOnly<List<Range>>) -> List<Range> {
+  var runs = List<Range>(), latest = Map<(Size, Int), Size>()
+  for index in served {
+    range = ranges[index]
+    if latest.get(alignment(range)) is some(k) and range.offset <= runs[k].end() {
+      runs[k].size = max(runs[k].size, range.end() - runs[k].offset)
+    } else {
+      latest[alignment(range)] = runs.size
+      runs.push(range)
+    }
+  }
+
+  runs
+}
+
+// Only ranges that agree on this can share an entry.
+fn alignment(range: Range) -> (Size, Int) { (range.buffer, range.at - range.offset) }
