@@ -125,6 +125,7 @@ fn main() {
       match report {
         :finished(index) => Console.print("range {index} is {buffers[index].utf8_lossy()}")
         :lost(index) => Console.print("range {index} is lost")
+        :canceled(index) => Console.print("range {index} is canceled")
       }
     }
 

@@ -133,7 +133,7 @@ pub fn follow_any_schedule(
           on_finished(index, buffers)
           heard.push(index)
         }
-        :lost(index) => heard.push(index)
+        :lost(index) | :canceled(index) => heard.push(index)
       }
 
       continue

@@ -1,4 +1,5 @@
-// Keeps track of which ranges are doomed, and so of which reads are still wanted.
+// Keeps track of which ranges are doomed, and so of which reads are still wanted. A canceled range
+// counts as doomed here.
 part proofs/demand
 
 import ./catalog { Catalog }

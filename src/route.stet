@@ -1,7 +1,41 @@
 // Works out a new scatter list for a read that no longer serves all of its ranges.
 import ./layout { Read, Segment, Target, gaps_fit, hold_exactly }
+import ./plan { Plan }
 import ./profile { Limit, ScratchLimit }
 import ./ranges { Range, are_sent, are_wanting, is_unwanted }
+
+// Where a read's bytes go, when some of its ranges are left out.
+pub data Route {
+  served: List<Size>,
+  segments: List<Segment>,       // This is empty if no list is within the limits.
+  kept: ProofOnly<List<Range>>,  // These are the job's ranges, with those left out made empty.
+}
+
+pub spec fn Route.is_for(self, request: Read, plan: Plan) -> Bool {
+  are_kept(@kept, plan.ranges)
+    and are_served(@served, request, plan.ranges, @kept)
+    and @segments.size <= plan.profile.max_segments
+    and gaps_fit(@segments, plan.scratch_limit)
+    and hold_exactly(@segments, request.offset, request.end())
+    and are_routed(@segments, @kept)
+}
+
+pub spec fn are_kept(kept: [Range], ranges: [Range]) -> Bool {
+  kept.size == ranges.size
+    and every index, range in kept { range.size == 0 or range == ranges[index] }
+}
+
+pub spec fn without(ranges: [Range], is_left_out: [Bool]) -> [Range] {
+  opaque
+
+  claim result.size == ranges.size and every index, range in ranges {
+    if is_left_out.get(index) == true { result[index].size == 0 } else { result[index] == range }
+  }
+
+  last = ranges.last() else return []
+  size = if is_left_out.get(ranges.size - 1) == true { 0 } else { last.size }
+  without(ranges[..ranges.size - 1], is_left_out) + [Range { ..last, size }]
+}
 
 // Each segment either has bytes that nobody wants, or puts each where some range wants it.
 pub spec fn are_routed(segments: [Segment], ranges: [Range]) -> Bool {
@@ -21,7 +55,6 @@ pub spec fn are_served(served: [Size], request: Read, ranges: [Range], kept: [Ra
 
 // The shortest scatter list that serves just the ranges in `served`, and sends all other bytes to
 // scratch, in several entries where one would need too much. Returns none if that's too long.
-// `kept` is for proofs, and has empty ranges in place of those that are left out.
 pub fn shortest_list(
   request: Read,
   served: [Size],

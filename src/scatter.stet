@@ -7,6 +7,7 @@ import ./copying { SharedBytes, are_in_place, have_landed }
 import ./layout { Read, Segment, hold_exactly, is_scatter_list }
 import ./plan { Plan }
 import ./ranges { Range, are_apart, are_inside, are_wanting, has_no_clash, is_sent }
+import ./route { Route }
 import ./section { Section }
 import ./transfer { TransferError }
 
@@ -125,6 +126,33 @@ pub inline fn scatter_any<E>(
     proof_only(plan.ranges),
   )
   proof copying.shares_are_everywhere(copies, segments, served, start, end, buffers, plan.ranges)
+}
+
+// The same for a read that leaves some of its ranges out. Their bytes may need more scratch than
+// any gap does.
+pub fn scatter_route<E>(
+  plan: Plan,
+  request: Read,
+  detour: Route,
+  edit buffers: [List<u8>],
+  edit scratch: List<u8>,
+  fill: fn(Size, edit [u8]) -> Int fails E,
+) fails E | TransferError {
+  proved require detour.is_for(request, plan)
+
+  Route { served, segments, kept } = detour
+  for entry in segments {
+    if entry.target is :scratch and entry.size > scratch.size {
+      // Growing it would leave spare capacity, which could pass the caller's limit.
+      scratch = []
+      scratch = List.filled(entry.size, u8(0))
+    }
+  }
+
+  fill_segments(segments, edit buffers, edit scratch, fill, kept)
+  var copies = List<SharedBytes>()
+  copying.list_copies(segments, served, plan.ranges, edit copies)
+  copying.make_copies(copies, copies.size, edit buffers, proof_only(segments), kept)
 }
 
 // A part's only entry is the whole of it.

@@ -2,6 +2,7 @@
 part schedule_terms, proofs/schedule
 
 import ./backlog { Backlog, lowest_priority }
+import ./canceling { Cancellations }
 import ./catalog { Catalog, Span, is_indivisible, is_inside, share_bytes }
 import ./contents { File, have_arrived, is_fetched, only_changed_for, only_destinations_changed }
 import ./demand { Demand, are_reads_for, only_doomed_want }
@@ -9,12 +10,16 @@ import ./layout { Read, Segment, gaps_fit, is_scatter_list }
 import ./plan { Plan }
 import ./profile { Limit }
 import ./ranges { Range, all_fit }
-import ./scatter { all_were_filled, is_entry_of, scatter_any, store_has }
+import ./route { Route }
+import ./scatter { all_were_filled, is_entry_of, scatter_any, scatter_route, store_has }
 import ./tally { Tally }
 import ./transfer { TransferError, check_room, check_room_for, has_room_for, times }
 
-// A finished range has all its bytes. A lost one's destination may be partly written.
-pub type Report = finished(range_index: Size) | lost(range_index: Size)
+// A finished range has all its bytes. A lost or canceled one's destination may be partly written.
+pub type Report =
+  | finished(range_index: Size)
+  | lost(range_index: Size)
+  | canceled(range_index: Size)
 
 // This isn't a case of TransferError, since callers' matches cover all of those.
 pub type ScheduleError = not_in_flight(read_index: Size)
@@ -44,7 +49,8 @@ pub type Schedule {
   backlog: Backlog,
   demand: Demand,
   tally: Tally,
-  reported: Size = 0,  // The caller has heard of this many of the settled ranges.
+  cancellations: Cancellations? = none,  // This is none until a range is canceled.
+  reported: Size = 0,                    // The caller has heard of this many of the settled ranges.
 }
   // No more reads are in flight than the window.
   claim @in_flight == @progress.count(each => each.state is :in_flight) <= @window
@@ -105,13 +111,45 @@ pub fn Schedule.new(plan: Plan, buffers: [List<u8>], window: Limit, attempts: Li
   }
 }
 
-// A read has the highest priority of the ranges that want its bytes and aren't doomed. Each range
-// has 0 at first.
+// A read has the highest priority of the ranges that want its bytes and aren't doomed or canceled.
+// Each range has 0 at first.
 pub fn Schedule.set_priority(edit self, range_index: Size, priority: Int) {
   require range_index < @catalog.plan.ranges.size
   claim identical(self, Schedule { ..old self, backlog: @backlog })
 
   if not @demand.is_doomed[range_index] { @backlog.set_priority(range_index, priority) }
+}
+
+// Says that a range is no longer needed. It's reported as canceled as soon as no read with any of
+// its bytes is in flight, unless a range that's still needed shares its destination. Canceling one
+// that's already finished, lost or canceled does nothing.
+pub fn Schedule.cancel(edit self, range_index: Size) {
+  require range_index < @catalog.plan.ranges.size
+
+  if @is_canceled(range_index) or @tally.has_settled(range_index) { return }
+  if @cancellations is none {
+    @cancellations =
+      Cancellations(@catalog, @progress.map(each => each.state is :in_flight), @tally)
+  }
+
+  if edit @cancellations is some(canceled) { canceled.add(range_index) }
+  settled = @tally.settled.size
+  if not @demand.is_doomed[range_index] { @doom(range_index) }
+  @release([range_index], settled)
+}
+
+fn Schedule.is_canceled(self, range_index: Size) -> Bool {
+  @cancellations is some(canceled) and canceled.is_canceled[range_index]
+}
+
+// Ends a call that has settled the ranges from `first` on, and may have stopped holding up those in
+// `changed`.
+fn Schedule.release(edit self, take changed: List<Size>, first: Size) {
+  if edit @cancellations is some(canceled) {
+    canceled.release(changed, first, edit @tally, @catalog)
+  }
+
+  @tally.sort_from(first, @catalog.plan.ranges)
 }
 
 // Returns the index of the read to send next, which is then in flight. That's the waiting one with
@@ -130,32 +168,64 @@ pub fn Schedule.next_read(edit self) -> Size? {
   }
 
   if @in_flight == @window or @waiting == 0 { return none }
+  read_index = @most_urgent()
+  if @send(read_index) { return read_index }
+
+  // The limits outrank keeping a read whole.
+  settled = @tally.settled.size
+  @cut(read_index, @catalog.parts_of(read_index) else panic("a read of one entry fits"))
+  @release([], settled)
+  part_index = @most_urgent()
+  if not @send(part_index) { panic("one of the parts goes next, and has one entry") }
+  part_index
+}
+
+fn Schedule.most_urgent(self) -> Size {
   read_index = @backlog.first() else panic("the backlog has every waiting read")
   if @progress[read_index].state is not :waiting { panic("the backlog only has waiting reads") }
+  read_index
+}
+
+// Returns false, and changes nothing, if the read can't leave out its canceled ranges within the
+// limits.
+fn Schedule.send(edit self, read_index: Size) -> Bool {
+  if edit @cancellations is some(canceled) and not canceled.depart(read_index, @catalog) {
+    return false
+  }
+
   @backlog.remove(read_index)
   @progress[read_index].state = :in_flight
   @waiting -= 1
   @in_flight += 1
-  read_index
+  true
+}
+
+fn Schedule.route_of(self, read_index: Size) -> Route? {
+  if @cancellations is some(canceled) { canceled.route_of(read_index, @catalog) } else { none }
 }
 
 // What to ask the store for. The plan's reads have the same indexes as in `plan.reads`, and parts
-// have higher ones. A part's entry isn't one of the plan's, so its `first_segment` is 0.
+// have higher ones. A part's entry isn't one of the plan's, so its `first_segment` is 0. So is
+// that of a read that leaves out a canceled range.
 pub fn Schedule.request(self, read_index: Size) -> Read {
   require read_index < @catalog.reads.size
   claim layout.within_limits([result], @catalog.plan.profile)
 
-  @catalog.reads[read_index]
+  whole = @catalog.reads[read_index]
+  detour = @route_of(read_index) else return whole
+  Read { ..whole, first_segment: 0, segment_count: detour.segments.size }
 }
 
-// Where a read's bytes land, in order.
+// Where a read's bytes land, in order. Canceling a range can change that, but not while the read is
+// in flight. The list is empty if the read could now only be sent in parts.
 pub fn Schedule.scatter_list(self, read_index: Size) -> List<Segment> {
   require read_index < @catalog.reads.size
   spec request = @request(read_index)
   claim result.size == request.segment_count and gaps_fit(result, @scratch.size)
   claim is_scatter_list(result, request.offset, request.end(), @catalog.plan.ranges)
 
-  @catalog.scatter_list(read_index)
+  detour = @route_of(read_index) else return @catalog.scatter_list(read_index)
+  detour.segments
 }
 
 // Takes in the answer to a read that's in flight, as `Transfer.receive` does. If a count is wrong
@@ -220,14 +290,37 @@ pub fn Schedule.receive<E>(
   }
 
   @check_in_flight(read_index)
-  served = @catalog.ranges_served_by(read_index)
+  rerouted = @route_of(read_index)
+  served = rerouted?.served else @catalog.ranges_served_by(read_index)
   check_room_for(served, @catalog.plan.ranges, buffers)
-  scatter_any(@catalog, read_index, served, edit buffers, edit @scratch, fill) catch failure {
+  {
+    if rerouted is some(detour) {
+      scatter_route(
+        @catalog.plan,
+        @catalog.reads[read_index],
+        detour,
+        edit buffers,
+        edit @scratch,
+        fill,
+      )
+    } else {
+      scatter_any(@catalog, read_index, served, edit buffers, edit @scratch, fill)
+    }
+  } catch failure {
     @use_attempt(read_index)
     fail failure
   }
 
+  settled = @tally.settled.size
   @close(read_index, :received)
+  @land(read_index, settled)
+}
+
+// Releases the canceled ranges that a read held up while it was in flight.
+fn Schedule.land(edit self, read_index: Size, first: Size) {
+  edit canceled = @cancellations else return
+  canceled.land(read_index)
+  @release(@catalog.ranges_served_by(read_index), first)
 }
 
 // Says that a read in flight has failed without an answer, as when it times out. Fail each sending
@@ -265,10 +358,12 @@ fn Schedule.use_attempt(edit self, read_index: Size) {
 
   // It may have closed several reads, each of which settled some ranges.
   @tally.sort_from(settled, @catalog.plan.ranges)
+  @land(read_index, settled)
 }
 
 fn Schedule.cut(edit self, read_index: Size, parts: Span) {
-  proved require @is_in_flight(read_index) and @catalog.parts_of(read_index) == parts
+  proved require read_index < @progress.size and @progress[read_index].is_open()
+  proved require @catalog.parts_of(read_index) == parts
   claim @has_closed(read_index, :cut, old self)
 
   proof catalog.reads_nest(@catalog)
@@ -293,8 +388,14 @@ fn Schedule.cut(edit self, read_index: Size, parts: Span) {
   }
 
   // The read closes last, so that its ranges aren't settled in between.
+  if @progress[read_index].state is :waiting {
+    @backlog.remove(read_index)
+    @waiting -= 1
+  } else {
+    @in_flight -= 1
+  }
+
   @progress[read_index].state = :cut
-  @in_flight -= 1
   @tally.close(read_index, @catalog)
   spec replaced = self
   for part_index in parts.first..parts.end {
@@ -396,7 +497,7 @@ pub fn Schedule.next_report(edit self) -> Report? {
   claim identical(self, Schedule { ..old self, reported: @reported })
 
   // Each range is reported once, as soon as it's settled.
-  claim if result is some(:finished(index) | :lost(index)) {
+  claim if result is some(:finished(index) | :lost(index) | :canceled(index)) {
     index < ranges.size
       and @is_settled(ranges[index])
       and times(index, (old self).heard()) == 0
@@ -416,6 +517,7 @@ pub fn Schedule.next_report(edit self) -> Report? {
   index = try @tally.settled.get(@reported)
   proof if not @demand.is_doomed[index] { settled_is_received(self, index) }
   @reported += 1
+  if @is_canceled(index) { return :canceled(index) }
   if @demand.is_doomed[index] { :lost(index) } else { :finished(index) }
 }
 

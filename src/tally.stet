@@ -4,9 +4,11 @@ import ./layout { Read }
 import ./ranges { Range, are_wanting }
 import ./transfer { awaited, is_finished, times }
 
-// A read is *open* while it's waiting or in flight. Only proofs see the last three fields.
+// A read is *open* while it's waiting or in flight. A range that's *released* is settled without
+// waiting for its reads. Only proofs see the last three fields.
 pub type Tally {
   open_reads: List<Size>,
+  pub readonly is_released: List<Bool>,
   pub readonly settled: List<Size>,
   pub readonly ranges: ProofOnly<List<Range>>,
   pub readonly reads: ProofOnly<List<Read>>,
@@ -14,7 +16,10 @@ pub type Tally {
 }
   claim @is_closed.size == @reads.size and are_counts(@open_reads, @ranges, @reads, @is_closed)
   claim every index in @settled { index < @ranges.size }
-  claim every index, count in @open_reads { times(index, @settled) == Int(count == 0) }
+  claim @is_released.size == @ranges.size
+  claim every index, count in @open_reads {
+    times(index, @settled) == Int(count == 0 or @is_released[index])
+  }
 
 spec fn are_counts(counts: [Size], ranges: [Range], reads: [Read], is_closed: [Bool]) -> Bool {
   counts.size == ranges.size
@@ -27,7 +32,7 @@ pub spec fn Tally.is_for(self, catalog: Catalog) -> Bool {
 
 // All of the plan's reads are open, so just the empty ranges are settled.
 pub fn Tally.new(catalog: Catalog) -> Tally {
-  claim result.is_for(catalog)
+  claim result.is_for(catalog) and not result.is_released.has(true)
   claim every j, flag in result.is_closed { flag == (j >= catalog.plan.reads.size) }
 
   plan = catalog.plan
@@ -55,6 +60,7 @@ pub fn Tally.new(catalog: Catalog) -> Tally {
 
   Tally {
     open_reads,
+    is_released: List.filled(plan.ranges.size, false),
     settled,
     ranges: proof_only(plan.ranges),
     reads: proof_only(catalog.reads),
@@ -79,7 +85,7 @@ fn count_in(read_index: Size, catalog: Catalog, edit counts: [Size]) {
   }
 }
 
-// Opens a part of a read that's still open, so none of its ranges is settled.
+// Opens a part of a read that's still open, so this unsettles no range.
 pub fn Tally.open(edit self, read_index: Size, catalog: Catalog) {
   proved require @is_for(catalog) and read_index < @reads.size and @is_closed[read_index]
   proved require any j, whole in @reads {
@@ -87,7 +93,7 @@ pub fn Tally.open(edit self, read_index: Size, catalog: Catalog) {
   }
 
   claim @is_for(catalog) and @is_closed == (old @is_closed).with_item_at(read_index, false)
-  claim @settled == old @settled
+  claim @settled == old @settled and @is_released == old @is_released
 
   spec request = @reads[read_index]
   prove every range in @ranges {
@@ -104,7 +110,7 @@ pub fn Tally.open(edit self, read_index: Size, catalog: Catalog) {
 pub fn Tally.close(edit self, read_index: Size, catalog: Catalog) {
   proved require @is_for(catalog) and read_index < @reads.size and not @is_closed[read_index]
   claim @is_for(catalog) and @is_closed == (old @is_closed).with_item_at(read_index, true)
-  claim (old @settled).is_prefix_of(@settled)
+  claim (old @settled).is_prefix_of(@settled) and @is_released == old @is_released
 
   proof one_read_changes(read_index, true, @ranges, @reads, @is_closed)
   served = catalog.ranges_served_by(read_index)
@@ -116,10 +122,27 @@ pub fn Tally.close(edit self, read_index: Size, catalog: Catalog) {
     }
 
     @open_reads[index] -= 1
-    if @open_reads[index] == 0 { @settled.push(index) }
+    if @open_reads[index] == 0 and not @is_released[index] { @settled.push(index) }
   }
 
   @is_closed = proof_only(@is_closed.with_item_at(read_index, true))
+}
+
+pub fn Tally.has_settled(self, range_index: Size) -> Bool {
+  require range_index < @open_reads.size
+  claim result == @settled.has(range_index)
+
+  @open_reads[range_index] == 0 or @is_released[range_index]
+}
+
+pub fn Tally.release(edit self, range_index: Size) {
+  proved require range_index < @ranges.size and not @settled.has(range_index)
+  claim identical(self, Tally { ..old self, is_released: @is_released, settled: @settled })
+  claim @is_released == (old @is_released).with_item_at(range_index, true)
+  claim @settled == old @settled + [range_index]
+
+  @is_released[range_index] = true
+  @settled.push(range_index)
 }
 
 // Puts the settled ranges from `first` on in order of their offsets, and then in the caller's.
@@ -131,10 +154,11 @@ pub fn Tally.sort_from(edit self, first: Size, ranges: [Range]) {
   @settled[first..].sort_by(index => (ranges[index].offset, index))
 }
 
-// A range is listed once if no open read has bytes for it, and otherwise isn't listed.
+// A range is listed once if it's released or no open read has bytes for it, and otherwise isn't.
 pub proof fn settled_once(tally: Tally) {
   claim every index, range in tally.ranges {
-    times(index, tally.settled) == Int(is_finished(range, tally.reads, tally.is_closed))
+    times(index, tally.settled)
+      == Int(tally.is_released[index] or is_finished(range, tally.reads, tally.is_closed))
   }
 }
 

@@ -52,6 +52,7 @@ fn Run.step(edit self) -> Read {
         @lost.push(index)
         @reports[index] += 1
       }
+      :canceled(index) => panic("range {index} wasn't canceled")
     }
   }
 

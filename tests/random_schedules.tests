@@ -112,7 +112,7 @@ fn Run.hear(edit self) {
 
   for report in reports {
     range = match report {
-      :finished(index) | :lost(index) => @job.ranges[index]
+      :finished(index) | :lost(index) | :canceled(index) => @job.ranges[index]
     }
 
     Range { size, buffer, at, .. } = range

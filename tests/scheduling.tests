@@ -1,6 +1,6 @@
 // Cases of sending, failing and reporting under a schedule.
 import readmerge { Plan, Profile, Range, Report, Schedule, Segment, SimulatedStore, Store }
-import ./jobs { blank_buffers, file_bytes }
+import ./jobs { blank, blank_buffers, file_bytes }
 
 const usual = Profile { request_cost: 100, byte_cost: 1, max_read_size: 4096, max_segments: 16 }
 
@@ -47,6 +47,29 @@ fn Caller.ask_all(edit self) -> Text {
 fn Caller.answer(edit self, name: Str) { @schedule.receive(@sent[name], edit @buffers, from_file) }
 
 fn Caller.time_out(edit self, name: Str) { @schedule.fail_read(@sent[name]) }
+
+// Answers each read as it's sent, until the schedule is over.
+fn Caller.answer_all(edit self) -> Text {
+  var names = List<Text>()
+  while @ask() is some(name) {
+    @answer(name)
+    names.push(name)
+  }
+
+  expect @schedule.is_over()
+  names.join(" ")
+}
+
+// A read's scatter list, with the entries that go to scratch in parentheses.
+fn Caller.entries(self, read_index: Size) -> Text {
+  names = @schedule.scatter_list(read_index).map(entry => {
+    name = "{entry.offset}..{entry.offset + entry.size}"
+    if entry.target is :scratch { "({name})" } else { name }
+  })
+
+  expect names.size == @schedule.request(read_index).segment_count
+  names.join(" ")
+}
 
 // The new reports. Each finished range has to have its bytes.
 fn Caller.hear(edit self) -> List<Report> {
@@ -223,4 +246,139 @@ test "shared bytes are still fetched once, and a lost range's destination is lef
   caller.answer("10..14")
   expect caller.hear() == [:finished(1), :finished(2)]
   expect caller.buffers[0].all(byte => byte == 99)
+}
+
+test "a range is canceled once, and not if it's already settled" {
+  plan = plan_of(far_apart[..3] + [(5, 0, 0, 0)])
+  var caller = Caller(plan, window: 2)
+  for index in [3, 1, 1] { caller.schedule.cancel(index) }
+  expect caller.hear() == [:finished(3), :canceled(1)]
+  expect caller.ask_all() == "0..4 2000..2004"
+  caller.answer("0..4")
+  caller.answer("2000..2004")
+  caller.schedule.cancel(0)
+  expect caller.hear() == [:finished(0), :finished(2)] and caller.schedule.is_over()
+  expect caller.buffers[0][4..8].all(byte => byte == blank)
+}
+
+const around_another: List<Row> = [(0, 4, 0, 0), (14, 40, 1, 0), (64, 4, 0, 4), (1000, 4, 0, 8)]
+
+test "a canceled range has no priority, needs no room, and leaves the plan as it was" {
+  plan = plan_of(around_another)
+  var caller = Caller(plan, window: 1)
+  for index, priority in [0, 9, 0, 1] { caller.schedule.set_priority(index, priority) }
+  caller.schedule.cancel(1)
+  expect caller.hear() == [:canceled(1)]
+  caller.buffers[1].clear()
+  caller.schedule.set_priority(1, 20)
+  expect caller.entries(0) == "0..4 (4..64) 64..68"
+
+  expect caller.ask() == "1000..1004"
+  caller.answer("1000..1004")
+  expect caller.hear() == [:finished(3)]
+  expect caller.ask() == "0..68" and caller.entries(0) == "0..4 (4..64) 64..68"
+  caller.answer("0..68")
+  expect caller.hear() == [:finished(0), :finished(2)]
+
+  var store = SimulatedStore(usual, 2000, contents), buffers = blank_buffers([12, 40])
+  var delivered = List<Size>()
+  store.fetch(plan, edit buffers, (index, bytes) => {
+    expect bytes == file_bytes(plan.ranges[index])
+    delivered.push(index)
+  })
+
+  expect delivered == [0, 1, 2, 3]
+}
+
+test "a canceled range waits for its read in flight, which isn't sent again" {
+  plan = plan_of(far_apart[..2])
+  var caller = Caller(plan, window: 1, attempts: each(1, 2))
+  expect caller.ask() == "0..4"
+  caller.schedule.cancel(0)
+  expect caller.hear().is_empty() and caller.ask() is none
+  if each(false, true) { caller.answer("0..4") } else { caller.time_out("0..4") }
+  expect caller.hear() == [:canceled(0)] and caller.answer_all() == "1000..1004"
+}
+
+test "an answer reports a canceled range in order, among those that it finishes" {
+  plan = plan_of(around_another[..3])
+  var caller = Caller(plan, window: 1, attempts: 2)
+  expect caller.ask() == "0..68"
+  caller.schedule.cancel(1)
+  expect caller.schedule.scatter_list(0) == plan.scatter_list(0)
+  caller.answer("0..68")
+  expect caller.hear() == [:finished(0), :canceled(1), :finished(2)]
+}
+
+test "retries and parts leave a canceled range's destination alone" {
+  plan = plan_of(around_another[..3])
+  var caller = Caller(plan, window: 1, attempts: 2)
+  expect caller.ask() == "0..68"
+  caller.schedule.cancel(1)
+  caller.time_out("0..68")
+  expect caller.hear() == [:canceled(1)]
+  caller.buffers[1].fill(99)
+
+  expect caller.ask() == "0..68"
+  expect caller.schedule.receive(0, edit caller.buffers, (offset, edit into) => {
+    if offset == 64 { fail BadSector {} }
+    from_file(offset, edit into)
+  }) fails BadSector {}
+
+  expect caller.answer_all() == "0..4 64..68" and caller.hear() == [:finished(0), :finished(2)]
+  expect caller.buffers[1].all(byte => byte == 99)
+}
+
+test "a doomed range can still be canceled" {
+  plan = plan_of([(0, 45, 0, 0), (45, 5, 1, 0)], short_reads)
+  var caller = Caller(plan, window: 2)
+  expect caller.ask_all() == "0..10 10..20"
+  caller.time_out("0..10")
+  caller.schedule.cancel(0)
+  expect caller.hear().is_empty()
+  caller.answer("10..20")
+  expect caller.hear() == [:canceled(0)]
+  expect caller.ask() == "40..50" and caller.entries(4) == "(40..45) 45..50"
+  caller.answer("40..50")
+  expect caller.hear() == [:finished(1)] and caller.schedule.is_over()
+}
+
+test "a read with canceled bytes is only cut if no scatter list is within the limits" {
+  (max_segments, scratch_limit, entries, sent) = each(
+    (3, 10, "0..4 (4..14) 14..18", "0..18"),
+    (4, 9, "0..4 (4..13) (13..14) 14..18", "0..18"),
+    (2, 10, "", "0..4 14..18"),
+    (3, 9, "", "0..4 14..18"),
+    (99, 0, "", "0..4 14..18"),
+  )
+  touching = [(0, 4), (4, 10), (14, 4)].map(((offset, size)) => Range { offset, size, at: offset })
+  plan = Plan(touching, Profile { ..usual, max_segments }, scratch_limit)
+  var caller = Caller(plan, window: 1)
+  caller.schedule.cancel(1)
+  expect caller.hear() == [:canceled(1)] and caller.entries(0) == entries
+  expect caller.answer_all() == sent and caller.hear() == [:finished(0), :finished(2)]
+  expect caller.buffers[0][4..14].all(byte => byte == blank)
+}
+
+test "shared bytes that would have landed in a canceled range land in another" {
+  plan = plan_of([(0, 10, 0, 0), (6, 8, 1, 0), (6, 8, 2, 0)])
+  var caller = Caller(plan, window: 1)
+  caller.schedule.cancel(0)
+  expect caller.hear() == [:canceled(0)] and caller.entries(0) == "(0..6) 6..14"
+  caller.buffers[0].clear()
+  expect caller.answer_all() == "0..14" and caller.hear() == [:finished(1), :finished(2)]
+}
+
+test "a canceled range isn't reported while another still needs its destination" {
+  plan = plan_of([(0, 8, 0, 0), (4, 8, 0, 4), (20, 4, 1, 0)])
+  var caller = Caller(plan, window: 1)
+  caller.schedule.cancel(0)
+  expect caller.hear().is_empty()
+  if each(false, true) {
+    caller.schedule.cancel(1)
+    expect caller.hear() == [:canceled(0), :canceled(1)]
+  } else {
+    expect caller.answer_all() == "0..24"
+    expect caller.hear() == [:canceled(0), :finished(1), :finished(2)]
+  }
 }
