@@ -205,15 +205,15 @@ fn Schedule.route_of(self, read_index: Size) -> Route? {
 }
 
 // What to ask the store for. The plan's reads have the same indexes as in `plan.reads`, and parts
-// have higher ones. A part's entry isn't one of the plan's, so its `first_segment` is 0. So is
-// that of a read that leaves out a canceled range.
+// have higher ones. A part's entry isn't one of the plan's, so its `first_segment` is 0.
+// Canceling a range can change a read's `segment_count`, along with its scatter list.
 pub fn Schedule.request(self, read_index: Size) -> Read {
   require read_index < @catalog.reads.size
   claim layout.within_limits([result], @catalog.plan.profile)
 
   whole = @catalog.reads[read_index]
   detour = @route_of(read_index) else return whole
-  Read { ..whole, first_segment: 0, segment_count: detour.segments.size }
+  Read { ..whole, segment_count: detour.segments.size }
 }
 
 // Where a read's bytes land, in order. Canceling a range can change that, but not while the read is

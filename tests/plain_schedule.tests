@@ -1,7 +1,14 @@
 // A slow schedule that follows the rules word for word, and shares no code with the real one.
 import readmerge { Plan, Range, Report }
+import ./plain_lists { fewest_entries }
 
-pub data PlainRead { start: Int, end: Int, failures: Int = 0, is_in_flight: Bool = false }
+pub data PlainRead {
+  start: Int,
+  end: Int,
+  failures: Int = 0,
+  is_in_flight: Bool = false,
+  served: List<Range> = [],  // These wanted it, and weren't canceled, when it was last sent.
+}
 
 pub fn PlainRead.has_bytes_for(self, range: Range) -> Bool {
   max(@start, range.offset) < min(@end, range.offset + range.size)
@@ -11,30 +18,47 @@ pub data PlainSchedule {
   ranges: List<Range>,
   window: Int,
   attempts: Int,
+  max_segments: Int,
+  scratch_limit: Int,
   reads: List<PlainRead>,  // These are waiting or in flight.
   priorities: List<Int>,
   doomed: Set<Int> = Set(),
+  canceled: Set<Int> = Set(),
   reported: Set<Int> = Set(),
+  unheard: List<Int> = [],
 }
 
-pub fn PlainSchedule.new(plan: Plan, window: Int, attempts: Int) -> PlainSchedule {
+pub fn PlainSchedule.new(
+  plan: Plan,
+  window: Int,
+  attempts: Int,
+  scratch_limit: Int,
+) -> PlainSchedule {
   PlainSchedule {
     ranges: plan.ranges,
     window,
     attempts,
+    max_segments: plan.profile.max_segments,
+    scratch_limit,
     reads: plan.reads.map(request => PlainRead { start: request.offset, end: request.end() }),
     priorities: List.filled(plan.ranges.size, 0),
   }
 }
 
-// This is none if only doomed ranges want the read.
+// This is none if only doomed or canceled ranges want the read.
 fn PlainSchedule.priority_of(self, request: PlainRead) -> Int? {
   var found = List<Int>()
   for index, range in @ranges {
-    if request.has_bytes_for(range) and not @doomed.has(index) { found.push(@priorities[index]) }
+    if @doomed.has(index) or @canceled.has(index) { continue }
+    if request.has_bytes_for(range) { found.push(@priorities[index]) }
   }
 
   found.max()
+}
+
+pub fn PlainSchedule.cancel(edit self, index: Int) {
+  if not @reported.has(index) { @canceled.add(index) }
+  @drop_unwanted()
 }
 
 pub fn PlainSchedule.next_read(edit self) -> PlainRead? {
@@ -44,8 +68,22 @@ pub fn PlainSchedule.next_read(edit self) -> PlainRead? {
     (@priority_of(request) else panic("it would be dropped"), -request.failures, -request.start)
   })
 
+  var served = List<Range>()
+  for index, range in @ranges {
+    if best.has_bytes_for(range) and not @canceled.has(index) { served.push(range) }
+  }
+
+  if served.size < @ranges.count(range => best.has_bytes_for(range)) {
+    if fewest_entries(best.start, best.end, served, @scratch_limit) is not some(count)
+        or count > @max_segments {
+      @fail_read(best.start, is_final: true)
+      @settle()
+      return @next_read()
+    }
+  }
+
   for edit request in @reads {
-    if request == best { request.is_in_flight = true }
+    if request == best { request = PlainRead { ..best, is_in_flight: true, served } }
   }
 
   best
@@ -55,14 +93,14 @@ pub fn PlainSchedule.answer(edit self, start: Int) {
   @reads.retain(request => request.start != start)
 }
 
-pub fn PlainSchedule.fail_read(edit self, start: Int) {
+pub fn PlainSchedule.fail_read(edit self, start: Int, is_final: Bool = false) {
   failed =
     @reads.remove(@reads.find_where(request => request.start == start) else panic("not sent"))
   edges = @ranges
     .filter(range => range.size > 0)
     .flat_map(range => [Int(range.offset), range.offset + range.size])
   cuts = edges.filter(edge => failed.start < edge < failed.end)
-  if failed.failures + 1 < @attempts {
+  if failed.failures + 1 < @attempts and not is_final {
     @reads.push(PlainRead { ..failed, failures: failed.failures + 1, is_in_flight: false })
   } else if cuts.is_empty() {
     for index, range in @ranges {
@@ -76,19 +114,50 @@ pub fn PlainSchedule.fail_read(edit self, start: Int) {
   }
 
   // Nobody wants a gap, or a part with no bytes.
+  @drop_unwanted()
+}
+
+fn PlainSchedule.drop_unwanted(edit self) {
   @reads = @reads.filter(request => request.is_in_flight or @priority_of(request) is not none)
 }
 
-pub fn PlainSchedule.new_reports(edit self) -> List<Report> {
-  var settled = List<Int>()
-  for index, range in @ranges {
-    if @reported.has(index) or @reads.any(request => request.has_bytes_for(range)) { continue }
-    settled.push(index)
+fn PlainSchedule.is_awaited(self, range: Range) -> Bool {
+  @reads.any(request => request.has_bytes_for(range))
+}
+
+fn PlainSchedule.is_due(self, index: Int) -> Bool {
+  range = @ranges[index]
+  if not @is_awaited(range) { return true }
+  if not @canceled.has(index) { return false }
+  for other_index, other in @ranges {
+    if @canceled.has(other_index) or not @is_awaited(other) or other.buffer != range.buffer {
+      continue
+    }
+
+    if other.at < range.at + range.size and range.at < other.at + other.size { return false }
   }
 
-  @reported.extend(settled)
+  not @reads.any(request => request.is_in_flight and request.has_bytes_for(range))
+}
+
+fn PlainSchedule.settle(edit self) {
+  for index in 0..@ranges.size {
+    if @reported.has(index) or not @is_due(index) { continue }
+    @reported.add(index)
+    @unheard.push(index)
+  }
+}
+
+pub fn PlainSchedule.new_reports(edit self) -> List<Report> {
+  @settle()
 
   // Empty ranges come in the caller's order, as they do from a transfer.
-  settled.sort_by(index => if @ranges[index].size == 0 { 0 } else { @ranges[index].offset })
-  settled.map(index => if @doomed.has(index) { Report.lost(index) } else { Report.finished(index) })
+  var settled = replace(edit @unheard, [])
+  settled.sort_by(
+    index => (if @ranges[index].size == 0 { 0 } else { @ranges[index].offset }, index)
+  )
+  settled.map(index => {
+    if @canceled.has(index) { return Report.canceled(index) }
+    if @doomed.has(index) { Report.lost(index) } else { Report.finished(index) }
+  })
 }

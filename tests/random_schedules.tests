@@ -1,8 +1,10 @@
-// Runs random jobs under a schedule, with answers, failures and changes of priority in any order.
+// Runs random jobs under a schedule, with answers, failures, cancellations and changes of priority
+// in any order.
 import random { Rng }
-import readmerge { Plan, Range, Read, Report, Schedule }
+import readmerge { Plan, Range, Read, Report, Schedule, Segment }
 import ./jobs { Job, blank, blank_buffers, file_bytes, random_job }
-import ./plain_schedule { PlainRead, PlainSchedule }
+import ./plain_lists { is_list_for }
+import ./plain_schedule { PlainSchedule }
 
 const priorities = [Int.min_value(), -1, 0, 0, 1, 2, Int.max_value()]
 
@@ -21,6 +23,7 @@ data Run {
   expected: List<List<u8>>,
   in_flight: List<Size> = [],
   failed: List<Read> = [],
+  lists: Map<Size, List<Segment>> = Map(),  // This has each read's, as it was last sent.
 }
 
 fn Run.new(job: Job, plan: Plan, window: Int, attempts: Int) -> Run {
@@ -28,7 +31,7 @@ fn Run.new(job: Job, plan: Plan, window: Int, attempts: Int) -> Run {
   Run {
     job,
     schedule: Schedule(plan, buffers, window, attempts),
-    model: PlainSchedule(plan, window, attempts),
+    model: PlainSchedule(plan, window, attempts, job.scratch_limit),
     buffers,
     expected: job.fetched_separately(),
   }
@@ -45,11 +48,25 @@ fn Run.ask(edit self) {
   expect @in_flight.size <= @model.window and request.size <= @job.profile.max_read_size
   expect segments.size == request.segment_count <= @job.profile.max_segments
   expect segments.all(entry => entry.target is not :scratch or entry.size <= @job.scratch_limit)
+  expect is_list_for(
+    segments,
+    request.offset,
+    request.end(),
+    @served_by(read_index),
+    @job.scratch_limit,
+  )
+  @lists[read_index] = segments
+}
+
+fn Run.served_by(self, read_index: Size) -> List<Range> {
+  start = @schedule.request(read_index).offset
+  (@model.reads.first_where(request => request.start == start) else panic("not sent")).served
 }
 
 // Answers a read, and returns whether that worked. Each fill goes wrong with a chance of `risk`.
 fn Run.answer(edit self, read_index: Size, risk: F64, edit rng: Rng) -> Bool {
   segments = @schedule.scatter_list(read_index)
+  expect segments == @lists[read_index]
   var fills = 0, is_spoiled = false
   @schedule.receive(read_index, edit @buffers, (offset, edit into) => {
     expect (offset, into.size) == (segments[fills].offset, segments[fills].size)
@@ -96,9 +113,7 @@ fn Run.be_refused(edit self, read_index: Size, missing_buffer: Size) {
     return
   }
 
-  request = @schedule.request(read_index)
-  plain = PlainRead { start: request.offset, end: request.end() }
-  if @job.ranges.any(range => plain.has_bytes_for(range) and range.buffer == missing_buffer) {
+  if @served_by(read_index).any(range => range.buffer == missing_buffer) {
     expect @schedule.receive(read_index, edit buffers, no_fill) fails :no_room(_)
   }
 }
@@ -118,7 +133,7 @@ fn Run.hear(edit self) {
     Range { size, buffer, at, .. } = range
     if report is :finished(_) {
       expect @buffers[buffer][at..at + size] == @expected[buffer][at..at + size]
-    } else {
+    } else if report is :lost(_) {
       own = @failed.filter(
         request => range.offset <= request.offset and request.end() <= range.end()
       )
@@ -136,7 +151,29 @@ fn Run.hear(edit self) {
   }
 }
 
+// Shortens each buffer to what the ranges that haven't been reported need.
+fn Run.give_away_room(edit self) {
+  var sizes = @buffers.map(_ => 0)
+  for index, range in @job.ranges {
+    if @model.reported.has(index) { continue }
+    sizes[range.buffer] = max(sizes[range.buffer], range.at + range.size)
+  }
+
+  for buffer, size in sizes {
+    @buffers[buffer].truncate(size)
+    @expected[buffer].truncate(size)
+  }
+}
+
 test "whatever fails, a schedule agrees with the plain one, and reports every range" (seed: u32) {
+  run_at_random(seed, cancels: false)
+}
+
+test "so does one whose ranges are canceled at any time" (seed: u32) {
+  run_at_random(seed, cancels: true)
+}
+
+fn run_at_random(seed: u32, cancels: Bool) {
   var rng = random.new(seed)
   job = random_job(edit rng)
   plan = job.plan()
@@ -144,7 +181,7 @@ test "whatever fails, a schedule agrees with the plain one, and reports every ra
   var run = Run(job, plan, window: 1 + rng.below(5), attempts: 1 + rng.below(3))
   run.hear()
   while not run.schedule.is_over() {
-    match rng.below(6) {
+    match rng.below(if cancels { 8 } else { 6 }) {
       0 => run.be_refused(rng.below(2 * plan.reads.size + 2), rng.below(job.buffer_sizes.size))
       1 | 2 => {
         index = rng.below(job.ranges.size)
@@ -152,10 +189,16 @@ test "whatever fails, a schedule agrees with the plain one, and reports every ra
         run.schedule.set_priority(index, run.model.priorities[index])
       }
       3 if not run.in_flight.is_empty() => run.end_a_read(risk, edit rng)
+      6 | 7 => {
+        index = rng.below(job.ranges.size)
+        run.model.cancel(index)
+        run.schedule.cancel(index)
+      }
       else => run.ask()
     }
 
     run.hear()
+    if cancels { run.give_away_room() }
   }
 
   expect run.model.reported.size == job.ranges.size and run.schedule.next_read() is none
