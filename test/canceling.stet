@@ -1,0 +1,144 @@
+// Cancels up to a million ranges, in shapes that would take hours if each had to visit the others
+// in its read or its destination. It checks every report and every byte, and prints the times.
+import readmerge { Plan, Profile, Range, Schedule }
+
+const profile = Profile {
+  request_cost: 2_000_000,
+  byte_cost: 1,
+  max_read_size: 4 << 20,
+  max_segments: 1024,
+}
+
+const million = 1_000_000
+
+// The buffers start as zeros, and the file has none.
+fn file_byte(offset: Int) -> u8 { u8(1 + offset % 251) }
+
+fn from_file(offset: Size, edit into: [u8]) -> Int {
+  for at in 0..into.size { into[at] = file_byte(offset + at) }
+  into.size
+}
+
+fn strided(stride: Size) -> List<Range> {
+  List.filled_by(million, index => Range { offset: stride * index, size: 4, at: 4 * index })
+}
+
+data Run { plan: read Plan, schedule: Schedule, buffers: List<List<u8>>, reports: Int = 0 }
+
+fn Run.expect_canceled(edit self, index: Size) {
+  if @schedule.next_report() != :canceled(index) { panic("range {index} should be canceled") }
+  @reports += 1
+}
+
+fn Run.expect_silence(edit self) {
+  if @schedule.next_report() is some(report) { panic("{report} came too soon") }
+}
+
+fn Run.ask(edit self) -> Size {
+  read_index = @schedule.next_read() else panic("no read is waiting")
+  if @schedule.request(read_index).segment_count > profile.max_segments {
+    panic("too many entries")
+  }
+
+  read_index
+}
+
+fn Run.answer(edit self, read_index: Size) {
+  @schedule.receive(read_index, edit @buffers, from_file)
+}
+
+fn Run.hear_finished(edit self) {
+  while @schedule.next_report() is some(report) {
+    :finished(index) = report else panic("{report} wasn't expected")
+    Range { offset, size, buffer, at } = @plan.ranges[index]
+    for i in 0..size {
+      if @buffers[buffer][at + i] != file_byte(offset + i) { panic("range {index} is wrong") }
+    }
+
+    @reports += 1
+  }
+}
+
+fn check_job<E>(title: Str, plan: Plan, work: fn(edit Run) fails E) {
+  var buffers = [List<u8>(), List<u8>()]
+  for range in plan.ranges { buffers[range.buffer].grow_to(range.at + range.size, 0) }
+
+  start = Clock.monotonic()
+  var run = Run { plan, schedule: Schedule(plan, buffers, window: 16, attempts: 1), buffers }
+  work(edit run)
+  run.expect_silence()
+  if not run.schedule.is_over() or run.reports != plan.ranges.size {
+    panic("{title}: it isn't over")
+  }
+
+  Console.print("{title}: {(Clock.monotonic() - start).ms()} ms")
+}
+
+fn main() {
+  // The touching ranges would need a million entries, so their read is cut.
+  for (stride, reads) in [(8, 1954), (4, million / 2)] {
+    check_job("the odd ones, in {reads} reads", Plan(strided(stride), profile), (edit run) => {
+      for index in 1..million by 2 {
+        run.schedule.cancel(index)
+        run.expect_canceled(index)
+      }
+
+      for _ in 0..reads { run.answer(run.ask()) }
+      run.hear_finished()
+      for at, byte in run.buffers[0] {
+        if (byte == 0) != (at % 8 >= 4) { panic("place {at} is wrong") }
+      }
+    })
+  }
+
+  check_job("all of one read", Plan(strided(4), profile), (edit run) => {
+    for index in 0..million {
+      run.schedule.cancel(index)
+      run.expect_canceled(index)
+    }
+  })
+
+  check_job("all of one read in flight", Plan(strided(4), profile), (edit run) => {
+    read_index = run.ask()
+    for index in reverse 0..million { run.schedule.cancel(index) }
+    run.expect_silence()
+    run.schedule.fail_read(read_index)
+    for index in 0..million { run.expect_canceled(index) }
+  })
+
+  // Their destinations all overlap, and one more range still needs their read.
+  shapes = [(million, 0, 1), (million, 1, 1), (million, 1, million - 1), (100_000, 1, 7919)]
+  for (count, slide, step) in shapes {
+    var ranges = List.filled_by(count, index => {
+      Range { offset: slide * index, size: million, at: slide * index }
+    })
+
+    ranges.push(Range { offset: 0, size: 4, buffer: 1 })
+    check_job("overlapping", Plan(ranges, profile), (edit run) => {
+      for index in 0..count {
+        run.expect_silence()
+        run.schedule.cancel(index * step % count)
+      }
+
+      for index in 0..count { run.expect_canceled(index) }
+      run.answer(run.ask())
+      run.hear_finished()
+    })
+  }
+
+  // One of the long range's million reads is always in flight.
+  with_long = strided(4) + [Range { offset: 0, size: 4 * million, buffer: 1 }]
+  tiny_reads = Plan(with_long, Profile { ..profile, max_read_size: 4 })
+  check_job("one long range", tiny_reads, (edit run) => {
+    var in_flight = run.ask()
+    run.schedule.cancel(million)
+    for _ in 1..million {
+      run.answer(replace(edit in_flight, run.ask()))
+      run.hear_finished()
+    }
+
+    run.answer(in_flight)
+    run.expect_canceled(million)
+    run.hear_finished()
+  })
+}
