@@ -88,8 +88,8 @@ pub fn receive_from_any_store(plan: Plan, arrivals: [Size], edit buffers: [List<
   }
 }
 
-// A caller who keeps asking, answers or fails each read in any order, and changes any priorities.
-// Returns the ranges that it heard of.
+// A caller who keeps asking, answers or fails each read in any order, changes any priorities and
+// cancels any ranges. Returns the ranges that it heard of.
 pub fn follow_any_schedule(
   plan: Plan,
   window: Limit,
@@ -113,12 +113,18 @@ pub fn follow_any_schedule(
   claim only_destinations_changed(buffers, old buffers, plan.ranges)
 
   var store = AnyStore {}, run = Schedule(plan, buffers, window, attempts)
-  var in_flight = List<Size>(), heard = List<Size>()
+  var in_flight = List<Size>(), heard = List<Size>(), cancels_left = Anything.choice()
   loop {
-    decreases (run.steps_left(), run.reports_left())
+    decreases (cancels_left, run.steps_left(), run.reports_left())
     invariant run.runs(plan) and run.awaits(in_flight) and run.heard() == heard
     invariant every file: File {
       if store_has(file) { run.has_delivered(buffers, file) }
+    }
+
+    if cancels_left > 0 and plan.ranges.size > 0 and Anything.choice() == 0 {
+      run.cancel(Anything.choice() % plan.ranges.size)
+      cancels_left -= 1
+      continue
     }
 
     if run.next_report() is some(report) {
@@ -127,7 +133,7 @@ pub fn follow_any_schedule(
           prove every file: File {
             if store_has(file) { is_fetched(plan.ranges[index], buffers, file) }
           } by {
-            schedule.finished_is_fetched(run, plan.ranges[index], buffers, file)
+            schedule.finished_is_fetched(run, index, buffers, file)
           }
 
           on_finished(index, buffers)

@@ -1,10 +1,12 @@
 // Keeps track of which ranges are canceled, keeps later reads out of their destinations, and
 // decides when each one can be reported.
+part proofs/canceling
+
 import ./catalog { Catalog }
 import ./peaks { Peaks }
 import ./ranges { Range }
-import ./route { Route, shortest_list, without }
-import ./sharing { Sharing }
+import ./route { Route, avoid, shortest_list, without }
+import ./sharing { Sharing, is_free }
 import ./tally { Tally }
 
 pub type Cancellations {
@@ -12,12 +14,17 @@ pub type Cancellations {
   flights: Peaks,  // This has 1 for each read in flight, and 0 for the others.
   // These are for the reads in flight that were sent after one of their ranges was canceled. The
   // caller may have passed a read's scatter list on, so it mustn't change.
-  routes: Map<Size, Route> = Map(),
+  pub readonly routes: Map<Size, Route> = Map(),
   sharing: Sharing,
 }
 
 // Nothing is canceled yet.
 pub fn Cancellations.new(catalog: Catalog, is_in_flight: [Bool], tally: Tally) -> Cancellations {
+  proved require tally.is_for(catalog) and is_in_flight.size == catalog.reads.size
+  claim result.is_for(catalog) and result.knows_needs(tally.settled)
+  claim result.is_canceled.size == catalog.plan.ranges.size and not result.is_canceled.has(true)
+  claim every j, flag in is_in_flight { result.has_sent(j) == flag }
+
   ranges = catalog.plan.ranges
   Cancellations {
     is_canceled: List.filled(ranges.size, false),
@@ -26,10 +33,29 @@ pub fn Cancellations.new(catalog: Catalog, is_in_flight: [Bool], tally: Tally) -
   }
 }
 
-pub fn Cancellations.add(edit self, range_index: Size) { @is_canceled[range_index] = true }
+pub fn Cancellations.add(edit self, range_index: Size) {
+  require range_index < @is_canceled.size
+  claim identical(self, Cancellations { ..old self, is_canceled: @is_canceled })
+  claim @is_canceled == (old @is_canceled).with_item_at(range_index, true)
+
+  @is_canceled[range_index] = true
+}
 
 // A read's route, or none if it leaves out no range.
 pub fn Cancellations.route_of(self, read_index: Size, catalog: Catalog) -> Route? {
+  proved require @is_for(catalog) and read_index < catalog.reads.size
+  spec whole = catalog.reads[read_index]
+  claim if @has_sent(read_index) {
+    identical(result, @routes.get(read_index))
+  } else if result is some(detour) {
+    detour.kept == without(catalog.plan.ranges, @is_canceled)
+      and (detour.segments.size == 0 or detour.is_for(whole, catalog.plan))
+  } else {
+    every index, range in catalog.plan.ranges {
+      not @is_canceled[index] or not range.overlaps(whole.offset, whole.end())
+    }
+  }
+
   if @flights.heights[read_index] > 0 { return @routes.get(read_index) }
   wanting = catalog.ranges_served_by(read_index)
   if not wanting.any(index => @is_canceled[index]) { return none }
@@ -45,6 +71,16 @@ pub fn Cancellations.route_of(self, read_index: Size, catalog: Catalog) -> Route
 
 // Says that a read is in flight. Returns false, and changes nothing, if its route has no list.
 pub fn Cancellations.depart(edit self, read_index: Size, catalog: Catalog) -> Bool {
+  proved require @is_for(catalog) and read_index < catalog.reads.size
+  proved require every index, range in catalog.plan.ranges {
+    not range.overlaps(catalog.reads[read_index].offset, catalog.reads[read_index].end())
+      or @is_needed_or_canceled(index)
+  }
+
+  claim @is_for(catalog) and @only_moved(read_index, old self)
+  claim if result { @has_sent(read_index) } else { identical(self, old self) }
+  claim @protects_as_much_as(old self, catalog)
+
   if @route_of(read_index, catalog) is some(detour) {
     if detour.segments.is_empty() { return false }
     @routes[read_index] = detour
@@ -55,7 +91,11 @@ pub fn Cancellations.depart(edit self, read_index: Size, catalog: Catalog) -> Bo
 }
 
 // Says that a read is no longer in flight.
-pub fn Cancellations.land(edit self, read_index: Size) {
+pub fn Cancellations.land(edit self, read_index: Size, catalog: Catalog) {
+  proved require @is_for(catalog) and read_index < catalog.reads.size
+  claim @is_for(catalog) and @only_moved(read_index, old self)
+  claim @protects_as_much_as(old self, catalog)
+
   @flights.set(read_index, 0)
   @routes.swap_remove(read_index)
 }
@@ -69,10 +109,28 @@ pub fn Cancellations.release(
   edit tally: Tally,
   catalog: Catalog,
 ) {
+  proved require @is_for(catalog) and tally.is_for(catalog) and @agrees_with(tally, catalog)
+  claim @is_for(catalog) and @agrees_with(tally, catalog)
+  claim identical(self, Cancellations { ..old self, sharing: @sharing })
+  claim tally.has_only_released(old tally)
+
   changed.retain(index => @is_canceled[index])
   var freed = List<Size>()
-  for index in changed + tally.settled[first..] { @sharing.vacate(index, edit freed) }
+  for index in changed + tally.settled[first..] {
+    invariant identical(self, Cancellations { ..old self, sharing: @sharing })
+    invariant @sharing.ranges == old @sharing.ranges and @knows_needs(tally.settled)
+    invariant every other, flag in @sharing.is_needed {
+      not flag or (old @sharing.is_needed)[other]
+    }
+
+    @sharing.vacate(index, edit freed)
+  }
+
   for index in changed + freed {
+    invariant identical(self, Cancellations { ..old self, sharing: @sharing })
+    invariant @sharing.ranges == old @sharing.ranges and @agrees_with(tally, catalog)
+    invariant tally.has_only_released(old tally)
+
     if tally.has_settled(index) or @is_in_flight(catalog.plan.ranges[index], catalog) { continue }
     if @is_canceled[index] and @sharing.watch(index) { tally.release(index) }
   }
@@ -80,6 +138,10 @@ pub fn Cancellations.release(
 
 // Whether a read with any of the range's bytes is.
 fn Cancellations.is_in_flight(self, range: Range, catalog: Catalog) -> Bool {
+  claim result or every j, request in catalog.reads {
+    not @has_sent(j) or not range.overlaps(request.offset, request.end())
+  }
+
   planned = catalog.planned_within(range.offset, range.end())
   parts = catalog.parts_within(range.offset, range.end())
   [planned, parts].any(reads => @flights.first_above(0, reads.first) < reads.end)

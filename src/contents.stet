@@ -114,6 +114,23 @@ pub spec fn have_arrived(
   }
 }
 
+// Those that one range wants are in its destination.
+pub spec fn have_reached(
+  range: Range,
+  start: Int,
+  end: Int,
+  buffers: [List<u8>],
+  ranges: [Range],
+  file: File,
+) -> Bool {
+  opaque
+
+  every at in range.at..range.at + range.size {
+    not start <= source(range.buffer, at, ranges) < end
+      or is_right(range.buffer, at, buffers, ranges, file)
+  }
+}
+
 // A range is fetched once the bytes around it have arrived.
 pub proof fn arrived_is_fetched(
   range: Range,

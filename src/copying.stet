@@ -49,6 +49,31 @@ pub spec fn is_needed(bytes: SharedBytes, segments: [Segment], ranges: [Range]) 
   }
 }
 
+// Each copy is for one of the ranges in `served`.
+pub spec fn only_serve(
+  copies: [SharedBytes],
+  segments: [Segment],
+  served: [Size],
+  ranges: [Range],
+) -> Bool {
+  every bytes in copies { is_for_one_of(bytes, segments, served, ranges) }
+}
+
+spec fn is_for_one_of(
+  bytes: SharedBytes,
+  segments: [Segment],
+  served: [Size],
+  ranges: [Range],
+) -> Bool {
+  opaque
+
+  any segment in segments {
+    any index in served {
+      index < ranges.size and is_share(bytes, segment, ranges[index])
+    }
+  }
+}
+
 // Adds the copies that give each of a read's ranges its share. `served` has their indexes, in order
 // of their offsets.
 pub fn list_copies(
@@ -64,6 +89,7 @@ pub fn list_copies(
   proved require every index in served { ranges[index].overlaps(read_start, read_end) }
   claim (old copies).is_prefix_of(copies)
     and share_out(copies[old copies.size..], segments, served, ranges)
+  claim only_serve(copies[old copies.size..], segments, served, ranges)
 
   proof layout.segments_are_in_order(segments, read_start, read_end)
   spec start = copies.size
@@ -71,6 +97,7 @@ pub fn list_copies(
   for done, index in served {
     invariant (old copies).is_prefix_of(copies)
       and share_out(copies[start..], segments, served[..done], ranges)
+    invariant only_serve(copies[start..], segments, served, ranges)
 
     range = ranges[index]
     while segments[first].offset + segments[first].size <= range.offset {
@@ -82,6 +109,7 @@ pub fn list_copies(
     for at, segment in segments[first..] {
       invariant (old copies).is_prefix_of(copies)
         and share_out(copies[start..], segments, served[..done], ranges)
+      invariant only_serve(copies[start..], segments, served, ranges)
       invariant at == 0 or segments[first + at - 1].end() < range.end()
       invariant every k in 0..first + at { gets_share(range, segments[k], copies[start..]) }
 

@@ -69,6 +69,7 @@ fn set_in(edit heights: [Size], edit peaks: [Size], place: Size, height: Size) {
 // The first place from `start` on that's higher than `level`, or the list's size if there's none.
 pub fn Peaks.first_above(self, level: Int, start: Size = 0) -> Size {
   claim result <= @heights.size and every place in start..result { @heights[place] <= level }
+  claim result == @heights.size or (result >= start and @heights[result] > level)
 
   search(@heights, @peaks, level, start)
 }
@@ -76,6 +77,7 @@ pub fn Peaks.first_above(self, level: Int, start: Size = 0) -> Size {
 fn search(heights: [Size], peaks: [Size], level: Int, start: Size) -> Size {
   proved require is_tree(heights, peaks)
   claim result <= heights.size and every place in start..result { heights[place] <= level }
+  claim result == heights.size or (result >= start and heights[result] > level)
   claim terminates
 
   root = heights.size / 2

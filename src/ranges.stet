@@ -173,7 +173,7 @@ pub spec fn is_by_destination(order: [Size], ranges: [Range]) -> Bool {
 }
 
 // The ranges' indexes, sorted by buffer and then by place in it.
-pub fn destination_order(ranges: [Range]) -> List<Size> {
+fn destination_order(ranges: [Range]) -> List<Size> {
   claim ordering.has_each_index(result, ranges.size) and is_by_destination(result, ranges)
 
   var highest_at: Size = 0, highest_buffer: Size = 0

@@ -1,8 +1,13 @@
 // Works out a new scatter list for a read that no longer serves all of its ranges.
+part proofs/route
+
+import ./contents { File, have_arrived, have_reached, only_changed_for, source }
+import ./copying { SharedBytes, are_in_place, only_serve, share_out }
+import ./cover { is_piece }
 import ./layout { Read, Segment, Target, gaps_fit, hold_exactly }
 import ./plan { Plan }
 import ./profile { Limit, ScratchLimit }
-import ./ranges { Range, are_sent, are_wanting, is_unwanted }
+import ./ranges { Range, are_sent, are_wanting, has_no_clash, is_by_offset, is_sent, is_unwanted }
 
 // Where a read's bytes go, when some of its ranges are left out.
 pub data Route {
@@ -12,6 +17,8 @@ pub data Route {
 }
 
 pub spec fn Route.is_for(self, request: Read, plan: Plan) -> Bool {
+  opaque
+
   are_kept(@kept, plan.ranges)
     and are_served(@served, request, plan.ranges, @kept)
     and @segments.size <= plan.profile.max_segments
@@ -35,6 +42,13 @@ pub spec fn without(ranges: [Range], is_left_out: [Bool]) -> [Range] {
   last = ranges.last() else return []
   size = if is_left_out.get(ranges.size - 1) == true { 0 } else { last.size }
   without(ranges[..ranges.size - 1], is_left_out) + [Range { ..last, size }]
+}
+
+// None of the ranges would put any of the read's bytes in `range`'s destination.
+pub spec fn avoid(ranges: [Range], range: Range, request: Read) -> Bool {
+  not range.overlaps(request.offset, request.end()) or every other in ranges {
+    not other.overlaps(request.offset, request.end()) or not range.shares_place_with(other)
+  }
 }
 
 // Each segment either has bytes that nobody wants, or puts each where some range wants it.
@@ -74,9 +88,27 @@ pub fn shortest_list(
   runs = join_runs(served, ranges, kept)
   var segments = List<Segment>(), offset = request.offset, next = 0
   while offset < request.end() {
+    decreases request.end() - offset
+    invariant request.offset <= offset <= request.end() and 0 <= next <= runs.size
+    invariant if segments.size == 0 {
+      offset == request.offset
+    } else {
+      hold_exactly(segments, request.offset, offset)
+    }
+
+    invariant segments.size <= max_segments and gaps_fit(segments, scratch_limit)
+    invariant are_routed(segments, kept)
+    invariant offset == request.end() or every k in 0..next { runs[k].end() <= offset }
+
     // Of the runs that have the next byte, take the one that reaches furthest.
     var size = 0, target = Target.scratch
     while next < runs.size and runs[next].offset <= offset {
+      invariant 0 <= next <= runs.size and every k in 0..next { runs[k].end() <= offset + size }
+      invariant match target {
+        :scratch => size == 0
+        :buffer(index, at) => size > 0 and are_sent(offset, size, index, at, kept)
+      }
+
       run = runs[next]
       if run.end() - offset > size {
         size = run.end() - offset
@@ -102,8 +134,16 @@ pub fn shortest_list(
 
 // Joins ranges that touch, or whose destinations overlap, into *runs*, in order of their offsets.
 fn join_runs(served: [Size], ranges: [Range], kept: ProofOnly<List<Range>>) -> List<Range> {
+  proved require is_by_offset(served, kept)
+  proved require every index in served { index < ranges.size and ranges[index] == kept[index] }
+  claim are_runs_of(result, served, kept)
+
   var runs = List<Range>(), latest = Map<(Size, Int), Size>()
-  for index in served {
+  for done, index in served {
+    invariant are_runs_of(runs, served[..done], kept)
+    invariant every run in runs { done > 0 and run.offset <= kept[served[done - 1]].offset }
+    invariant every key, k in latest { k < runs.size and alignment(runs[k]) == key }
+
     range = ranges[index]
     if latest.get(alignment(range)) is some(k) and range.offset <= runs[k].end() {
       runs[k].size = max(runs[k].size, range.end() - runs[k].offset)

@@ -139,6 +139,19 @@ pub fn scatter_route<E>(
   fill: fn(Size, edit [u8]) -> Int fails E,
 ) fails E | TransferError {
   proved require detour.is_for(request, plan)
+  spec start = request.offset
+  spec end = request.end()
+  claim before ask_store(offset, into, _) {
+    is_entry(ask_store.calls.size, offset, into.size, detour.segments)
+  }
+
+  claim succeeds == all_were_filled()
+  claim if succeeds { ask_store.calls.size == detour.segments.size }
+  claim old scratch.size <= scratch.size <= max(old scratch.size, plan.scratch_limit)
+  claim only_changed_for(start, end, buffers, old buffers, detour.kept)
+  claim every file: File {
+    if succeeds and store_has(file) { have_arrived(start, end, buffers, detour.kept, file) }
+  }
 
   Route { served, segments, kept } = detour
   for entry in segments {
@@ -149,10 +162,13 @@ pub fn scatter_route<E>(
     }
   }
 
+  proof route.routed_are_in_place(segments, kept, plan.ranges)
   fill_segments(segments, edit buffers, edit scratch, fill, kept)
   var copies = List<SharedBytes>()
   copying.list_copies(segments, served, plan.ranges, edit copies)
+  proof route.copies_are_for_kept(copies, segments, served, plan.ranges, kept)
   copying.make_copies(copies, copies.size, edit buffers, proof_only(segments), kept)
+  proof copying.shares_are_everywhere(copies, segments, served, start, end, buffers, kept)
 }
 
 // A part's only entry is the whole of it.

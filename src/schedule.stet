@@ -4,14 +4,16 @@ part schedule_terms, proofs/schedule
 import ./backlog { Backlog, lowest_priority }
 import ./canceling { Cancellations }
 import ./catalog { Catalog, Span, is_indivisible, is_inside, share_bytes }
-import ./contents { File, have_arrived, is_fetched, only_changed_for, only_destinations_changed }
+import ./contents {
+  File, have_arrived, have_reached, is_fetched, only_changed_for, only_destinations_changed,
+}
 import ./demand { Demand, are_reads_for, only_doomed_want }
-import ./layout { Read, Segment, gaps_fit, is_scatter_list }
+import ./layout { Read, Segment, gaps_fit, hold_exactly, is_scatter_list }
 import ./plan { Plan }
 import ./profile { Limit }
 import ./ranges { Range, all_fit }
-import ./route { Route }
-import ./scatter { all_were_filled, is_entry_of, scatter_any, scatter_route, store_has }
+import ./route { Route, are_kept, are_routed, avoid }
+import ./scatter { all_were_filled, is_entry, is_entry_of, scatter_any, scatter_route, store_has }
 import ./tally { Tally }
 import ./transfer { TransferError, check_room, check_room_for, has_room_for, times }
 
@@ -58,9 +60,12 @@ pub type Schedule {
   claim @progress.size == @catalog.reads.size
     and @demand.is_for(@catalog)
     and @tally.is_for(@catalog)
-  // A range is only doomed if a read of nothing but its own bytes has failed all its attempts.
+  // Unless it's canceled, a range is only doomed if a read of nothing but its own bytes has failed
+  // all its attempts.
   claim every index, range in @catalog.plan.ranges {
-    not @demand.is_doomed[index] or has_failed_alone(range, @catalog.reads, @progress, @attempts)
+    not @demand.is_doomed[index]
+      or is_among(index, @cancellations)
+      or has_failed_alone(range, @catalog.reads, @progress, @attempts)
   }
   // No other range misses a read, and no read is sent again once it has no attempts left.
   claim every j, each in @progress {
@@ -74,7 +79,16 @@ pub type Schedule {
   claim parts_follow_cuts(@progress, @catalog.reads, @catalog.plan.reads.size, @catalog.plan.ranges)
   claim every j, each in @progress { @tally.is_closed[j] == not each.is_open() }
   claim every j, each in @progress { each.state is not :unmade or not @demand.has_counted(j) }
-  claim @scratch.size == @catalog.plan.scratch_size and @reported <= @tally.settled.size
+  claim @reported <= @tally.settled.size
+  claim @catalog.plan.scratch_size <= @scratch.size <= @catalog.plan.scratch_limit
+  claim @cancellations is not none
+    or (@scratch.size == @catalog.plan.scratch_size and not @tally.is_released.has(true))
+  claim if @cancellations is some(canceled) {
+    canceled.is_for(@catalog) and canceled.agrees_with(@tally, @catalog)
+  }
+  claim if @cancellations is some(canceled) {
+    every j, each in @progress { each.state is not :in_flight or canceled.has_sent(j) }
+  }
 
 // At most `window` reads will be in flight, and each is sent at most `attempts` times. Fails unless
 // every destination is inside `buffers`, which each `receive` must then be given.
@@ -87,6 +101,7 @@ pub fn Schedule.new(plan: Plan, buffers: [List<u8>], window: Limit, attempts: Li
       and result.window == window
       and result.attempts == attempts
       and result.heard().size == 0
+      and result.cancellations is none
       and every j, each in result.progress {
         each == Progress { state: if j < plan.reads.size { :waiting } else { :unmade } }
       }
@@ -125,7 +140,18 @@ pub fn Schedule.set_priority(edit self, range_index: Size, priority: Int) {
 // that's already finished, lost or canceled does nothing.
 pub fn Schedule.cancel(edit self, range_index: Size) {
   require range_index < @catalog.plan.ranges.size
+  spec earlier = old self
+  spec is_too_late = earlier.has_canceled(range_index) or earlier.is_due(range_index)
+  claim if is_too_late { identical(self, earlier) }
+  claim every index in 0..earlier.catalog.plan.ranges.size {
+    @has_canceled(index)
+      == (earlier.has_canceled(index) or (index == range_index and not is_too_late))
+  }
 
+  claim @keeps_others(-1, earlier) and @in_flight == earlier.in_flight
+  claim @steps_left() <= earlier.steps_left()
+
+  proof due_once(self)
   if @is_canceled(range_index) or @tally.has_settled(range_index) { return }
   if @cancellations is none {
     @cancellations =
@@ -139,12 +165,16 @@ pub fn Schedule.cancel(edit self, range_index: Size) {
 }
 
 fn Schedule.is_canceled(self, range_index: Size) -> Bool {
+  claim result == @has_canceled(range_index)
+
   @cancellations is some(canceled) and canceled.is_canceled[range_index]
 }
 
 // Ends a call that has settled the ranges from `first` on, and may have stopped holding up those in
 // `changed`.
 fn Schedule.release(edit self, take changed: List<Size>, first: Size) {
+  claim @only_released(first, old self)
+
   if edit @cancellations is some(canceled) {
     canceled.release(changed, first, edit @tally, @catalog)
   }
@@ -160,7 +190,9 @@ pub fn Schedule.next_read(edit self) -> Size? {
   claim if result is some(sent) {
     @is_in_flight(sent)
       and @only_moved(sent, old self)
-      and (old @progress)[sent] == Progress { ..@progress[sent], state: :waiting }
+      and (old @progress)[sent].failures == @progress[sent].failures
+      and ((old @progress)[sent].state is :waiting
+        or ((old @progress)[sent].state is :unmade and @cancellations is not none))
       and @in_flight == old @in_flight + 1
       and @steps_left() < (old self).steps_left()
   } else {
@@ -181,6 +213,8 @@ pub fn Schedule.next_read(edit self) -> Size? {
 }
 
 fn Schedule.most_urgent(self) -> Size {
+  claim result < @progress.size and @progress[result].state is :waiting
+
   read_index = @backlog.first() else panic("the backlog has every waiting read")
   if @progress[read_index].state is not :waiting { panic("the backlog only has waiting reads") }
   read_index
@@ -189,6 +223,18 @@ fn Schedule.most_urgent(self) -> Size {
 // Returns false, and changes nothing, if the read can't leave out its canceled ranges within the
 // limits.
 fn Schedule.send(edit self, read_index: Size) -> Bool {
+  proved require read_index < @progress.size and @progress[read_index].state is :waiting
+  proved require @in_flight < @window
+  claim if result {
+    @only_moved(read_index, old self)
+      and @progress[read_index] == Progress { ..(old @progress)[read_index], state: :in_flight }
+      and @in_flight == old @in_flight + 1
+      and @steps_left() < (old self).steps_left()
+  } else {
+    identical(self, old self) and @cancellations is not none
+  }
+
+  proof due_once(self)
   if edit @cancellations is some(canceled) and not canceled.depart(read_index, @catalog) {
     return false
   }
@@ -201,6 +247,15 @@ fn Schedule.send(edit self, read_index: Size) -> Bool {
 }
 
 fn Schedule.route_of(self, read_index: Size) -> Route? {
+  proved require read_index < @catalog.reads.size
+  claim if @is_in_flight(read_index) { identical(result, @route_in_flight(read_index)) }
+  claim if result is some(detour) {
+    @cancellations is not none
+      and @keeps_the_rest(detour.kept)
+      and (detour.is_for(@catalog.reads[read_index], @catalog.plan)
+        or (detour.segments.size == 0 and not @is_in_flight(read_index)))
+  }
+
   if @cancellations is some(canceled) { canceled.route_of(read_index, @catalog) } else { none }
 }
 
@@ -209,7 +264,10 @@ fn Schedule.route_of(self, read_index: Size) -> Route? {
 // Canceling a range can change a read's `segment_count`, along with its scatter list.
 pub fn Schedule.request(self, read_index: Size) -> Read {
   require read_index < @catalog.reads.size
+  claim result.offset == @catalog.reads[read_index].offset
+    and result.size == @catalog.reads[read_index].size
   claim layout.within_limits([result], @catalog.plan.profile)
+    or (result.segment_count == 0 and @cancellations is not none and not @is_in_flight(read_index))
 
   whole = @catalog.reads[read_index]
   detour = @route_of(read_index) else return whole
@@ -221,8 +279,15 @@ pub fn Schedule.request(self, read_index: Size) -> Read {
 pub fn Schedule.scatter_list(self, read_index: Size) -> List<Segment> {
   require read_index < @catalog.reads.size
   spec request = @request(read_index)
-  claim result.size == request.segment_count and gaps_fit(result, @scratch.size)
-  claim is_scatter_list(result, request.offset, request.end(), @catalog.plan.ranges)
+  claim result.size == request.segment_count and gaps_fit(result, @catalog.plan.scratch_limit)
+  claim if @route_of(read_index) is some(rerouted) {
+    result == rerouted.segments
+      and are_routed(result, rerouted.kept)
+      and (result.size == 0 or hold_exactly(result, request.offset, request.end()))
+  } else {
+    gaps_fit(result, @scratch.size)
+      and is_scatter_list(result, request.offset, request.end(), @catalog.plan.ranges)
+  }
 
   detour = @route_of(read_index) else return @catalog.scatter_list(read_index)
   detour.segments
@@ -241,8 +306,17 @@ pub fn Schedule.receive<E>(
   spec ranges = earlier.catalog.plan.ranges
   spec request = earlier.catalog.reads.get(read_index)
     else Read { offset: 0, size: 0, first_segment: 0, segment_count: 0 }
+  spec kept = earlier.kept_by(read_index)
   spec is_refused =
-    not earlier.is_in_flight(read_index) or not has_room_for(request, ranges, old buffers)
+    not earlier.is_in_flight(read_index) or not has_room_for(request, kept, old buffers)
+
+  // The read serves every range that isn't canceled, and none that the caller may have heard of.
+  claim if earlier.is_in_flight(read_index) {
+    earlier.keeps_the_rest(kept) and earlier.avoids_the_due(kept, request)
+  } by {
+    reads_avoid_the_due(earlier, read_index)
+  }
+
   claim succeeds == (not is_refused and all_were_filled())
   claim if is_refused {
     identical(self, earlier) and buffers == old buffers and scatter.ask_store.calls.size == 0
@@ -257,10 +331,21 @@ pub fn Schedule.receive<E>(
 
   // `fill` gets just the entries of the read's scatter list, in order.
   claim before scatter.ask_store(offset, into, _) {
-    is_entry_of(earlier.catalog, read_index, scatter.ask_store.calls.size, offset, into.size)
+    if earlier.route_in_flight(read_index) is some(sent) {
+      is_entry(scatter.ask_store.calls.size, offset, into.size, sent.segments)
+    } else {
+      is_entry_of(earlier.catalog, read_index, scatter.ask_store.calls.size, offset, into.size)
+    }
   }
 
-  claim if succeeds { scatter.ask_store.calls.size == request.segment_count }
+  claim if succeeds {
+    scatter.ask_store.calls.size
+      == if earlier.route_in_flight(read_index) is some(sent) {
+        sent.segments.size
+      } else {
+        request.segment_count
+      }
+  }
 
   // The read's bytes get to all of their places, whatever the buffers held, and nothing else
   // changes.
@@ -268,7 +353,7 @@ pub fn Schedule.receive<E>(
   claim only_destinations_changed(buffers, old buffers, ranges)
   claim every file: File {
     if succeeds and store_has(file) {
-      have_arrived(request.offset, request.end(), buffers, ranges, file)
+      have_arrived(request.offset, request.end(), buffers, kept, file)
     }
   }
 
@@ -282,7 +367,8 @@ pub fn Schedule.receive<E>(
     }
   }
 
-  // The destination of a range that's finished or lost is never written again.
+  // The destination of a range that's finished, lost or canceled is never written again.
+  claim every index in earlier.heard() { earlier.is_due(index) } by { due_once(earlier) }
   claim earlier.leaves_settled_alone(buffers, old buffers) by {
     if not is_refused {
       others_are_unharmed(earlier, read_index, buffers, old buffers)
@@ -307,10 +393,12 @@ pub fn Schedule.receive<E>(
       scatter_any(@catalog, read_index, served, edit buffers, edit @scratch, fill)
     }
   } catch failure {
+    proof others_are_unharmed(earlier, read_index, buffers, old buffers)
     @use_attempt(read_index)
     fail failure
   }
 
+  proof others_are_unharmed(earlier, read_index, buffers, old buffers)
   settled = @tally.settled.size
   @close(read_index, :received)
   @land(read_index, settled)
@@ -318,8 +406,13 @@ pub fn Schedule.receive<E>(
 
 // Releases the canceled ranges that a read held up while it was in flight.
 fn Schedule.land(edit self, read_index: Size, first: Size) {
+  proved require read_index < @progress.size
+    and not @is_in_flight(read_index)
+    and first <= @tally.settled.size
+  claim @only_released(first, old self)
+
   edit canceled = @cancellations else return
-  canceled.land(read_index)
+  canceled.land(read_index, @catalog)
   @release(@catalog.ranges_served_by(read_index), first)
 }
 
@@ -365,6 +458,9 @@ fn Schedule.cut(edit self, read_index: Size, parts: Span) {
   proved require read_index < @progress.size and @progress[read_index].is_open()
   proved require @catalog.parts_of(read_index) == parts
   claim @has_closed(read_index, :cut, old self)
+  claim every j, each in old @progress {
+    @progress[j].state is not :waiting or each.state is :waiting | :unmade
+  }
 
   proof catalog.reads_nest(@catalog)
   for part_index in parts.first..parts.end {
@@ -377,6 +473,7 @@ fn Schedule.cut(edit self, read_index: Size, parts: Span) {
     invariant @waiting == @progress.count(each => each.state is :waiting)
     invariant steps_of(@progress, @attempts) == steps_of(old @progress, @attempts)
     invariant @tally.is_for(@catalog) and @tally.settled == old @tally.settled
+    invariant @tally.is_released == old @tally.is_released
     invariant every j, each in @progress { @tally.is_closed[j] == not each.is_open() }
 
     prove @progress[part_index].state is :unmade
@@ -423,7 +520,8 @@ fn Schedule.give_up(edit self, read_index: Size) {
 
 fn Schedule.doom(edit self, range_index: Size) {
   proved require @catalog.plan.ranges.get(range_index) is some(lost)
-    and has_failed_alone(lost, @catalog.reads, @progress, @attempts)
+    and lost.size > 0
+    and (@has_canceled(range_index) or has_failed_alone(lost, @catalog.reads, @progress, @attempts))
   claim @only_dropped(old self)
   claim @demand.is_doomed == (old @demand.is_doomed).with_item_at(range_index, true)
 
@@ -449,14 +547,43 @@ fn Schedule.reads_made_for(self, range: Range) -> List<Size> {
     }
   }
 
+  proof catalog.reads_nest(@catalog)
+  proof layout.reads_rise(@catalog.plan.reads, 0, @catalog.plan.ranges)
   planned = @catalog.planned_within(range.offset, range.end())
   var made = List<Size>()
-  for read_index in planned.first..planned.end { made.push(read_index) }
   for read_index in planned.first..planned.end {
+    invariant @are_made_for(range, made, read_index)
+
+    made.push(read_index)
+  }
+
+  for read_index in planned.first..planned.end {
+    invariant are_reads_for(range, made, @catalog.reads)
+    invariant every j in made {
+      j < @catalog.plan.reads.size
+        or (read_index > 0 and @catalog.reads[j].end() <= @catalog.reads[read_index - 1].end())
+    }
+
+    invariant every j in 0..@catalog.reads.size {
+      if @is_made_for(range, j)
+          and (j < @catalog.plan.reads.size
+            or (read_index > 0
+              and @catalog.reads[j].end() <= @catalog.reads[read_index - 1].end())) {
+        made.has(j)
+      }
+    }
+
     if @progress[read_index].state is not :cut { continue }
     whole = @catalog.reads[read_index]
     parts = @catalog.parts_within(max(range.offset, whole.offset), min(range.end(), whole.end()))
-    for part_index in parts.first..parts.end { made.push(part_index) }
+    for part_index in parts.first..parts.end {
+      invariant @are_made_for(range, made, part_index)
+      invariant every j in made {
+        j < @catalog.plan.reads.size or @catalog.reads[j].end() <= whole.end()
+      }
+
+      made.push(part_index)
+    }
   }
 
   made
@@ -496,15 +623,17 @@ pub fn Schedule.next_report(edit self) -> Report? {
   spec ranges = (old @catalog).plan.ranges
   claim identical(self, Schedule { ..old self, reported: @reported })
 
-  // Each range is reported once, as soon as it's settled.
+  // Each range is reported once, as soon as it's due.
   claim if result is some(:finished(index) | :lost(index) | :canceled(index)) {
     index < ranges.size
-      and @is_settled(ranges[index])
+      and @is_due(index)
+      and (result is some(:canceled(_))) == @has_canceled(index)
+      and (@has_canceled(index) or @is_settled(ranges[index]))
       and times(index, (old self).heard()) == 0
       and @heard() == (old self).heard() + [index]
   } else {
     @reported == old @reported
-      and every index, range in ranges { times(index, @heard()) == Int(@is_settled(range)) }
+      and every index in 0..ranges.size { times(index, @heard()) == Int(@is_due(index)) }
   }
 
   claim if result is some(:lost(index)) {
@@ -513,9 +642,12 @@ pub fn Schedule.next_report(edit self) -> Report? {
 
   claim if result is some(:finished(index)) { @has_received(ranges[index]) }
 
-  proof tally.settled_once(@tally)
+  proof due_once(self)
   index = try @tally.settled.get(@reported)
-  proof if not @demand.is_doomed[index] { settled_is_received(self, index) }
+  proof if not @demand.is_doomed[index] and not @has_canceled(index) {
+    settled_is_received(self, index)
+  }
+
   @reported += 1
   if @is_canceled(index) { return :canceled(index) }
   if @demand.is_doomed[index] { :lost(index) } else { :finished(index) }

@@ -19,6 +19,39 @@ spec fn Schedule.is_settled(self, range: Range) -> Bool {
   }
 }
 
+// The range is settled, or is canceled and no longer waits for that.
+spec fn Schedule.is_due(self, index: Int) -> Bool {
+  @catalog.plan.ranges.get(index) is some(range)
+    and (@is_settled(range) or @tally.is_released[index])
+}
+
+spec fn is_among(index: Int, cancellations: Cancellations?) -> Bool {
+  cancellations is some(canceled) and canceled.is_canceled.get(index) == true
+}
+
+pub spec fn Schedule.has_canceled(self, index: Int) -> Bool { is_among(index, @cancellations) }
+
+// This is none unless one of the read's ranges was canceled before it was sent.
+spec fn Schedule.route_in_flight(self, read_index: Size) -> Route? {
+  if @cancellations is some(canceled) { canceled.routes.get(read_index) } else { none }
+}
+
+// The ranges, with those that a read in flight leaves out made empty.
+spec fn Schedule.kept_by(self, read_index: Size) -> [Range] {
+  if @route_in_flight(read_index) is some(detour) { detour.kept } else { @catalog.plan.ranges }
+}
+
+// Only canceled ranges are left out.
+spec fn Schedule.keeps_the_rest(self, kept: [Range]) -> Bool {
+  are_kept(kept, @catalog.plan.ranges)
+    and every index, range in @catalog.plan.ranges { @has_canceled(index) or kept[index] == range }
+}
+
+// None of the read's bytes goes to the destination of a range that's due.
+spec fn Schedule.avoids_the_due(self, kept: [Range], request: Read) -> Bool {
+  every index, range in @catalog.plan.ranges { not @is_due(index) or avoid(kept, range, request) }
+}
+
 pub spec fn Schedule.is_in_flight(self, read_index: Int) -> Bool {
   0 <= read_index < @progress.size and @progress[read_index].state is :in_flight
 }
@@ -37,11 +70,13 @@ pub spec fn Schedule.heard(self) -> [Size] { @tally.settled[..@reported] }
 
 pub spec fn Schedule.reports_left(self) -> Int { @tally.settled.size - @reported }
 
-// The bytes of every read that has been received are in all of their places.
+// The bytes of every read that has been received have reached each range that isn't canceled.
 pub spec fn Schedule.has_delivered(self, buffers: [List<u8>], file: File) -> Bool {
   every j, request in @catalog.reads {
-    @progress[j].state is not :received
-      or have_arrived(request.offset, request.end(), buffers, @catalog.plan.ranges, file)
+    @progress[j].state is not :received or every index, range in @catalog.plan.ranges {
+      @has_canceled(index)
+        or have_reached(range, request.offset, request.end(), buffers, @catalog.plan.ranges, file)
+    }
   }
 }
 
@@ -60,11 +95,24 @@ spec fn Schedule.has_job_of(self, earlier: Schedule) -> Bool {
 
 // Since `earlier`, nothing has been reported, and no read but this one has been sent, answered or
 // failed.
-spec fn Schedule.only_moved(self, read_index: Int, earlier: Schedule) -> Bool {
+spec fn Schedule.keeps_others(self, read_index: Int, earlier: Schedule) -> Bool {
   @has_job_of(earlier)
     and @reported == earlier.reported
     and earlier.tally.settled.is_prefix_of(@tally.settled)
     and others_are_kept(read_index, @progress, earlier.progress)
+}
+
+// Nor has any range been canceled.
+spec fn Schedule.only_moved(self, read_index: Int, earlier: Schedule) -> Bool {
+  @keeps_others(read_index, earlier) and @cancels_as(earlier)
+}
+
+spec fn Schedule.cancels_as(self, earlier: Schedule) -> Bool {
+  if @cancellations is some(canceled) {
+    earlier.cancellations is some(before) and canceled.is_canceled == before.is_canceled
+  } else {
+    earlier.cancellations is none
+  }
 }
 
 // Since `earlier`, the read has used one attempt.
@@ -78,8 +126,8 @@ spec fn Schedule.has_failed(self, read_index: Int, earlier: Schedule) -> Bool {
 }
 
 spec fn Schedule.leaves_settled_alone(self, buffers: [List<u8>], earlier: [List<u8>]) -> Bool {
-  every range in @catalog.plan.ranges {
-    if @is_settled(range) and range.fits(earlier) {
+  every index, range in @catalog.plan.ranges {
+    if @is_due(index) and range.fits(earlier) {
       range.fits(buffers) and every at in range.at..range.at + range.size {
         buffers[range.buffer][at] == earlier[range.buffer][at]
       }
@@ -103,16 +151,14 @@ spec fn is_received(offset: Int, reads: [Read], progress: [Progress]) -> Bool {
 }
 
 // A range that's finished has exactly its bytes.
-pub proof fn finished_is_fetched(
-  schedule: Schedule,
-  range: Range,
-  buffers: [List<u8>],
-  file: File,
-) {
+pub proof fn finished_is_fetched(schedule: Schedule, index: Size, buffers: [List<u8>], file: File) {
   spec ranges = schedule.catalog.plan.ranges
 
-  require ranges.has(range), range.fits(buffers)
-  require schedule.has_received(range), schedule.has_delivered(buffers, file)
+  require index < ranges.size, not schedule.has_canceled(index)
+
+  spec range = ranges[index]
+
+  require range.fits(buffers), schedule.has_received(range), schedule.has_delivered(buffers, file)
 
   claim is_fetched(range, buffers, file)
 

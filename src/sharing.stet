@@ -3,8 +3,9 @@
 //
 // The ranges are ranked by destination, and each one *spans* the ranks from its own to the last
 // that begins inside it. Two destinations then overlap just if their spans do.
+import ./ordering { has_each_index }
 import ./peaks { Peaks }
-import ./ranges { Range, destination_order, is_by_destination }
+import ./ranges { Range, is_by_destination }
 
 pub type Sharing {
   order: List<Size>,
@@ -50,7 +51,7 @@ pub fn Sharing.new(ranges: [Range], is_needed: [Bool]) -> Sharing {
   require is_needed.size == ranges.size
   claim result.ranges == ranges and result.is_needed == is_needed
 
-  order = destination_order(ranges)
+  order = by_destination(ranges)
   var ranks = List<Size>.filled(order.size, 0), ends = List<Size>(), heights = List<Size>()
   for rank, index in order {
     invariant ranks.size == order.size and ends.size == rank and heights.size == rank
@@ -75,6 +76,16 @@ pub fn Sharing.new(ranges: [Range], is_needed: [Bool]) -> Sharing {
     ranges: proof_only(ranges),
     is_needed: proof_only(is_needed),
   }
+}
+
+// Planning has a parallel sort for this, but unlike a schedule it isn't proved to end.
+fn by_destination(ranges: [Range]) -> List<Size> {
+  claim has_each_index(result, ranges.size) and is_by_destination(result, ranges)
+
+  var order = List<Size>.filled_by(ranges.size, index => index)
+  order.sort_by_int(index => ranges[index].at)
+  order.sort_by_int(index => ranges[index].buffer)
+  order
 }
 
 fn span_end(range: Range, order: [Size], ranges: [Range]) -> Size {
@@ -114,9 +125,11 @@ pub fn Sharing.vacate(edit self, range_index: Size, edit freed: List<Size>) {
   // only comes about once for each span.
   var start = max(vacated, @needed.highest_before(vacated))
   while start < @ends[vacated] {
+    decreases @ends[vacated] - start
+
     next = @needed.first_above(start)
     if next > start { @collect(@needed.highest_before(next), next, edit freed) }
-    start = @ends.get(next) else break
+    start = @needed.heights.get(next) else break
   }
 }
 
@@ -124,9 +137,14 @@ pub fn Sharing.vacate(edit self, range_index: Size, edit freed: List<Size>) {
 fn Sharing.collect(edit self, start: Size, end: Size, edit freed: List<Size>) {
   claim identical(self, Sharing { ..old self, watched: @watched })
 
-  loop {
-    rank = @watched.first_above(@order.size - end, start)
-    freed.push(@order.get(rank) else break)
+  var next = start
+  while next < end {
+    decreases end - next
+
+    rank = @watched.first_above(@order.size - end, next)
+    if rank == @watched.heights.size { break }
+    freed.push(@order[rank])
     @watched.set(rank, 0)
+    next = rank + 1
   }
 }

@@ -30,6 +30,13 @@ pub spec fn Tally.is_for(self, catalog: Catalog) -> Bool {
   @ranges == catalog.plan.ranges and @reads == catalog.reads
 }
 
+pub spec fn Tally.has_only_released(self, earlier: Tally) -> Bool {
+  @ranges == earlier.ranges
+    and @reads == earlier.reads
+    and @is_closed == earlier.is_closed
+    and earlier.settled.is_prefix_of(@settled)
+}
+
 // All of the plan's reads are open, so just the empty ranges are settled.
 pub fn Tally.new(catalog: Catalog) -> Tally {
   claim result.is_for(catalog) and not result.is_released.has(true)
@@ -137,7 +144,7 @@ pub fn Tally.has_settled(self, range_index: Size) -> Bool {
 
 pub fn Tally.release(edit self, range_index: Size) {
   proved require range_index < @ranges.size and not @settled.has(range_index)
-  claim identical(self, Tally { ..old self, is_released: @is_released, settled: @settled })
+  claim @has_only_released(old self)
   claim @is_released == (old @is_released).with_item_at(range_index, true)
   claim @settled == old @settled + [range_index]
 
@@ -150,6 +157,7 @@ pub fn Tally.sort_from(edit self, first: Size, ranges: [Range]) {
   require first <= @settled.size
   claim identical(self, Tally { ..old self, settled: @settled })
   claim @settled.size == old @settled.size and @settled[..first] == (old @settled)[..first]
+  claim every index in old @settled { @settled.has(index) }
 
   @settled[first..].sort_by(index => (ranges[index].offset, index))
 }

@@ -54,10 +54,52 @@ spec fn Schedule.has_closed(self, read_index: Int, outcome: State, earlier: Sche
     and @steps_left() < earlier.steps_left()
 }
 
-// A read in flight shares no bytes with one that has been received, or with a settled range.
+// Nothing has changed but the ranges that are settled from `first` on.
+spec fn Schedule.only_released(self, first: Int, earlier: Schedule) -> Bool {
+  identical(self, Schedule { ..earlier, tally: @tally, cancellations: @cancellations })
+    and @cancels_as(earlier)
+    and 0 <= first <= earlier.tally.settled.size
+    and earlier.tally.settled[..first].is_prefix_of(@tally.settled)
+}
+
+spec fn Schedule.is_made_for(self, range: Range, read_index: Int) -> Bool {
+  @catalog.reads.get(read_index) is some(request)
+    and @progress[read_index].state is not :unmade
+    and range.overlaps(request.offset, request.end())
+}
+
+// The list has all that are, of the reads before `end`.
+spec fn Schedule.are_made_for(self, range: Range, made: [Size], end: Int) -> Bool {
+  are_reads_for(range, made, @catalog.reads)
+    and (every j in made { j < end })
+    and every j in 0..@catalog.reads.size { j >= end or not @is_made_for(range, j) or made.has(j) }
+}
+
+proof fn due_once(schedule: Schedule) {
+  claim every index in 0..schedule.catalog.plan.ranges.size {
+    times(index, schedule.tally.settled) == Int(schedule.is_due(index))
+      and schedule.tally.settled.has(index) == schedule.is_due(index)
+      and (not schedule.tally.is_released[index] or schedule.has_canceled(index))
+  }
+
+  tally.settled_once(schedule.tally)
+}
+
+proof fn reads_avoid_the_due(schedule: Schedule, read_index: Size) {
+  require schedule.is_in_flight(read_index)
+
+  spec kept = schedule.kept_by(read_index)
+  claim schedule.keeps_the_rest(kept)
+  claim schedule.avoids_the_due(kept, schedule.catalog.reads[read_index])
+
+  prove schedule.keeps_the_rest(kept)
+}
+
+// A read in flight shares no bytes with one that has been received, and no place with a range
+// that's due.
 proof fn others_are_unharmed(
   schedule: Schedule,
-  read_index: Int,
+  read_index: Size,
   buffers: [List<u8>],
   earlier: [List<u8>],
 ) {
@@ -65,14 +107,27 @@ proof fn others_are_unharmed(
 
   spec request = schedule.catalog.reads[read_index]
   spec ranges = schedule.catalog.plan.ranges
+  spec kept = schedule.kept_by(read_index)
 
-  require only_changed_for(request.offset, request.end(), buffers, earlier, ranges)
+  require only_changed_for(request.offset, request.end(), buffers, earlier, kept)
+
+  claim only_changed_for(request.offset, request.end(), buffers, earlier, ranges)
+  claim every file: File {
+    if have_arrived(request.offset, request.end(), buffers, kept, file) {
+      every index, range in ranges {
+        schedule.has_canceled(index)
+          or have_reached(range, request.offset, request.end(), buffers, ranges, file)
+      }
+    }
+  }
 
   claim schedule.leaves_settled_alone(buffers, earlier)
   claim every file: File {
     if schedule.has_delivered(earlier, file) { schedule.has_delivered(buffers, file) }
   }
 
+  reads_avoid_the_due(schedule, read_index)
+  route.kept_ranges_agree(request, buffers, earlier, kept, ranges)
   catalog.reads_nest(schedule.catalog)
   prove every j, other in schedule.catalog.reads {
     schedule.progress[j].state is not :received or not share_bytes(request, other)
