@@ -25,7 +25,7 @@ These hold for each of my ranges, whether or not it shares an entry in a scatter
 - Once a range is reported, its destination is never read or written again.
 - The ranges that one call settles, whether finished, lost or canceled, are reported in order of their offsets, and then in the caller's order.
 - `receive` needs the whole destination of each range that it serves, even if it only has part of that range's bytes, or the range is doomed. A part serves just the ranges that want its own bytes.
-- A read doesn't serve a range that was canceled before it was last sent. While it's in flight, it still delays that range's report, if that hasn't come yet.
+- A read that's sent between a range's cancellation and its report delays that report. It leaves the range out, unless no list would then fit and none of its ranges has been reported, when it keeps the plan's list.
 - A read that leaves out a canceled range has as few entries as it can, so its shared bytes may land somewhere new.
 - A gap that costs the same to read as to skip is skipped.
 - After a failure, the destinations of ranges that weren't reported may be partly written.

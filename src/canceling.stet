@@ -42,7 +42,7 @@ pub fn Cancellations.add(edit self, range_index: Size) {
 }
 
 // A read's route, or none if it leaves out no range.
-pub fn Cancellations.route_of(self, read_index: Size, catalog: Catalog) -> Route? {
+pub fn Cancellations.route_of(self, read_index: Size, tally: Tally, catalog: Catalog) -> Route? {
   proved require @is_for(catalog) and read_index < catalog.reads.size
   spec whole = catalog.reads[read_index]
   claim if @has_sent(read_index) {
@@ -52,7 +52,9 @@ pub fn Cancellations.route_of(self, read_index: Size, catalog: Catalog) -> Route
       and (detour.segments.size == 0 or detour.is_for(whole, catalog.plan))
   } else {
     every index, range in catalog.plan.ranges {
-      not @is_canceled[index] or not range.overlaps(whole.offset, whole.end())
+      not @is_canceled[index]
+        or tally.is_released.get(index) != true
+        or not range.overlaps(whole.offset, whole.end())
     }
   }
 
@@ -66,11 +68,15 @@ pub fn Cancellations.route_of(self, read_index: Size, catalog: Catalog) -> Route
   request = catalog.reads[read_index]
   list =
     shortest_list(request, served, plan.ranges, plan.profile.max_segments, plan.scratch_limit, kept)
+
+  // Until a canceled range is reported, its destination can still save the read from being cut.
+  if list is none and not wanting.any(index => tally.is_released[index]) { return none }
   Route { served, segments: list else [], kept }
 }
 
 // Says that a read is in flight. Returns false, and changes nothing, if its route has no list.
-pub fn Cancellations.depart(edit self, read_index: Size, catalog: Catalog) -> Bool {
+pub fn Cancellations.depart(edit self, read_index: Size, tally: Tally, catalog: Catalog) -> Bool {
+  proved require tally.is_for(catalog) and @agrees_with(tally, catalog)
   proved require @is_for(catalog) and read_index < catalog.reads.size
   proved require every index, range in catalog.plan.ranges {
     not range.overlaps(catalog.reads[read_index].offset, catalog.reads[read_index].end())
@@ -79,9 +85,9 @@ pub fn Cancellations.depart(edit self, read_index: Size, catalog: Catalog) -> Bo
 
   claim @is_for(catalog) and @only_moved(read_index, old self)
   claim if result { @has_sent(read_index) } else { identical(self, old self) }
-  claim @protects_as_much_as(old self, catalog)
+  claim @agrees_with(tally, catalog)
 
-  if @route_of(read_index, catalog) is some(detour) {
+  if @route_of(read_index, tally, catalog) is some(detour) {
     if detour.segments.is_empty() { return false }
     @routes[read_index] = detour
   }

@@ -235,7 +235,7 @@ fn Schedule.send(edit self, read_index: Size) -> Bool {
   }
 
   proof due_once(self)
-  if edit @cancellations is some(canceled) and not canceled.depart(read_index, @catalog) {
+  if edit @cancellations is some(canceled) and not canceled.depart(read_index, @tally, @catalog) {
     return false
   }
 
@@ -256,7 +256,11 @@ fn Schedule.route_of(self, read_index: Size) -> Route? {
         or (detour.segments.size == 0 and not @is_in_flight(read_index)))
   }
 
-  if @cancellations is some(canceled) { canceled.route_of(read_index, @catalog) } else { none }
+  if @cancellations is some(canceled) {
+    canceled.route_of(read_index, @tally, @catalog)
+  } else {
+    none
+  }
 }
 
 // What to ask the store for. The plan's reads have the same indexes as in `plan.reads`, and parts

@@ -7,7 +7,7 @@ pub data PlainRead {
   end: Int,
   failures: Int = 0,
   is_in_flight: Bool = false,
-  served: List<Range> = [],  // These wanted it, and weren't canceled, when it was last sent.
+  served: List<Range> = [],  // These are the ranges that it was last sent for.
 }
 
 pub fn PlainRead.has_bytes_for(self, range: Range) -> Bool {
@@ -76,9 +76,13 @@ pub fn PlainSchedule.next_read(edit self) -> PlainRead? {
   if served.size < @ranges.count(range => best.has_bytes_for(range)) {
     if fewest_entries(best.start, best.end, served, @scratch_limit) is not some(count)
         or count > @max_segments {
-      @fail_read(best.start, is_final: true)
-      @settle()
-      return @next_read()
+      if @reported.any(index => best.has_bytes_for(@ranges[index])) {
+        @fail_read(best.start, is_final: true)
+        @settle()
+        return @next_read()
+      }
+
+      served = @ranges.filter(range => best.has_bytes_for(range))
     }
   }
 

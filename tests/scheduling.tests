@@ -360,6 +360,19 @@ test "a read with canceled bytes is only cut if no scatter list is within the li
   expect caller.buffers[0][4..14].all(byte => byte == blank)
 }
 
+test "a read isn't cut for a canceled range that hasn't been reported" {
+  ranges = [Range { offset: 0, size: 15 }, Range { offset: 15, size: 5, buffer: 1 }]
+  plan = Plan(ranges, short_reads, scratch_limit: 0)
+  var caller = Caller(plan, window: 2)
+  expect caller.ask() == "0..10"
+  caller.schedule.cancel(0)
+  expect caller.ask() == "10..20"
+  caller.answer("0..10")
+  expect caller.hear().is_empty()
+  caller.answer("10..20")
+  expect caller.hear() == [:canceled(0), :finished(1)]
+}
+
 test "shared bytes that would have landed in a canceled range land in another" {
   plan = plan_of([(0, 10, 0, 0), (6, 8, 1, 0), (6, 8, 2, 0)])
   var caller = Caller(plan, window: 1)
