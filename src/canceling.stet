@@ -123,7 +123,6 @@ pub fn Cancellations.release(
   changed.retain(index => @is_canceled[index])
   var freed = List<Size>()
   for index in changed + tally.settled[first..] {
-    invariant identical(self, Cancellations { ..old self, sharing: @sharing })
     invariant @sharing.ranges == old @sharing.ranges and @knows_needs(tally.settled)
     invariant every other, flag in @sharing.is_needed {
       not flag or (old @sharing.is_needed)[other]
@@ -135,7 +134,6 @@ pub fn Cancellations.release(
   for index in changed + freed {
     invariant identical(self, Cancellations { ..old self, sharing: @sharing })
     invariant @sharing.ranges == old @sharing.ranges and @agrees_with(tally, catalog)
-    invariant tally.has_only_released(old tally)
 
     if tally.has_settled(index) or @is_in_flight(catalog.plan.ranges[index], catalog) { continue }
     if @is_canceled[index] and @sharing.watch(index) { tally.release(index) }

@@ -97,7 +97,6 @@ pub fn list_copies(
   for done, index in served {
     invariant (old copies).is_prefix_of(copies)
       and share_out(copies[start..], segments, served[..done], ranges)
-    invariant only_serve(copies[start..], segments, served, ranges)
 
     range = ranges[index]
     while segments[first].offset + segments[first].size <= range.offset {
@@ -109,7 +108,6 @@ pub fn list_copies(
     for at, segment in segments[first..] {
       invariant (old copies).is_prefix_of(copies)
         and share_out(copies[start..], segments, served[..done], ranges)
-      invariant only_serve(copies[start..], segments, served, ranges)
       invariant at == 0 or segments[first + at - 1].end() < range.end()
       invariant every k in 0..first + at { gets_share(range, segments[k], copies[start..]) }
 

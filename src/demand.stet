@@ -86,6 +86,7 @@ pub fn Demand.doom(edit self, range_index: Size, made: [Size]) {
   claim @is_doomed == (old @is_doomed).with_item_at(range_index, true)
   claim every j in 0..@reads.size { @has_counted(j) == (old self).has_counted(j) }
 
+  // Each of the range's reads is now wanted by one range fewer.
   prove every request in @reads {
     demand_for(request, @ranges, @is_doomed.with_item_at(range_index, true))
       == demand_for(request, @ranges, @is_doomed)
@@ -105,9 +106,7 @@ fn count_out(reads: [Size], edit counts: [Size?]) {
 
   claim are_counted_out(reads, counts, old counts)
 
-  for done, read_index in reads {
-    invariant are_counted_out(reads[..done], counts, old counts)
-
+  for read_index in reads {
     if counts[read_index] is some(count) { counts[read_index] = count - 1 }
   }
 }

@@ -1,7 +1,7 @@
 // Works out a new scatter list for a read that no longer serves all of its ranges.
 part proofs/route
 
-import ./contents { File, have_arrived, have_reached, only_changed_for, source }
+import ./contents { File, have_arrived, have_reached, only_changed_for }
 import ./copying { SharedBytes, are_in_place, only_serve, share_out }
 import ./cover { is_piece }
 import ./layout { Read, Segment, Target, gaps_fit, hold_exactly }
@@ -89,21 +89,17 @@ pub fn shortest_list(
   var segments = List<Segment>(), offset = request.offset, next = 0
   while offset < request.end() {
     decreases request.end() - offset
-    invariant request.offset <= offset <= request.end() and 0 <= next <= runs.size
     invariant if segments.size == 0 {
       offset == request.offset
     } else {
       hold_exactly(segments, request.offset, offset)
     }
 
-    invariant segments.size <= max_segments and gaps_fit(segments, scratch_limit)
-    invariant are_routed(segments, kept)
     invariant offset == request.end() or every k in 0..next { runs[k].end() <= offset }
 
     // Of the runs that have the next byte, take the one that reaches furthest.
     var size = 0, target = Target.scratch
     while next < runs.size and runs[next].offset <= offset {
-      invariant 0 <= next <= runs.size and every k in 0..next { runs[k].end() <= offset + size }
       invariant match target {
         :scratch => size == 0
         :buffer(index, at) => size > 0 and are_sent(offset, size, index, at, kept)

@@ -475,7 +475,6 @@ fn Schedule.cut(edit self, read_index: Size, parts: Span) {
 
     invariant @in_flight == @progress.count(each => each.state is :in_flight)
     invariant @waiting == @progress.count(each => each.state is :waiting)
-    invariant steps_of(@progress, @attempts) == steps_of(old @progress, @attempts)
     invariant @tally.is_for(@catalog) and @tally.settled == old @tally.settled
     invariant @tally.is_released == old @tally.is_released
     invariant every j, each in @progress { @tally.is_closed[j] == not each.is_open() }
@@ -532,12 +531,7 @@ fn Schedule.doom(edit self, range_index: Size) {
   made = @reads_made_for(@catalog.plan.ranges[range_index])
   @demand.doom(range_index, made)
   @backlog.set_priority(range_index, lowest_priority)
-  for read_index in made {
-    invariant @only_dropped(old self)
-    invariant @demand.is_doomed == (old @demand.is_doomed).with_item_at(range_index, true)
-
-    @drop_if_unwanted(read_index)
-  }
+  for read_index in made { @drop_if_unwanted(read_index) }
 }
 
 // The reads with any of a range's bytes, apart from unmade parts. Where many ranges overlap, each

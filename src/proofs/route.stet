@@ -17,7 +17,6 @@ pub proof fn routed_are_in_place(segments: [Segment], kept: [Range], ranges: [Ra
   require has_no_clash(ranges), are_kept(kept, ranges), are_routed(segments, kept)
   claim has_no_clash(kept) and are_in_place(segments, kept)
 
-  prove has_no_clash(kept)
   prove every segment in segments {
     if segment.target is :buffer(index, at) {
       contents.belong_at(segment.offset, segment.size, index, at, kept)
@@ -62,16 +61,7 @@ pub proof fn kept_ranges_agree(
     }
   }
 
-  prove every buffer: Size {
-    every at: Size {
-      source(buffer, at, kept) == -1 or source(buffer, at, kept) == source(buffer, at, ranges)
-    }
-  }
-
-  prove has_no_clash(kept)
   prove every range in kept {
     contents.belong_at(range.offset, range.size, range.buffer, range.at, kept)
-  } by {
-    contents.destinations_agree(range, kept)
   }
 }
