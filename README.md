@@ -1,5 +1,5 @@
 # readmerge
-A Stet package that joins thousands of small file ranges into a few large reads. You give it the ranges, and a store's costs and limits. It works out which gaps are cheaper to read through than to skip. Wanted bytes land directly in your buffers, gaps go to one scratch buffer, and each range is reported as soon as it has arrived. A schedule sends urgent reads first, retries, and saves what it can from a failing store.
+A Stet package that joins thousands of small file ranges into a few large reads. You give it the ranges, and a store's costs and limits. It works out which gaps are cheaper to read through than to skip. Wanted bytes land directly in your buffers, gaps go to one scratch buffer, and each range is reported as soon as it has arrived. A schedule sends urgent reads first, retries, saves what it can from a failing store, and lets you cancel ranges.
 
 Add it to a project with `stet add PATH_TO_THIS_FOLDER seismic/readmerge`.
 
@@ -170,9 +170,20 @@ range 1 is opqr
 - **Late answers.** A schedule can't tell one sending of a read from another. Once the read has been sent again, a late answer counts, and so does a late failure, which uses the new attempt. So fail each sending only once.
 - **Cutting.** A read with no attempts left is cut wherever a range that isn't empty begins or ends inside it. Its gaps are dropped, and each other part waits as a new read of one entry. Shared bytes are still fetched once.
 - **Giving up.** If there's nowhere to cut it, each range that wants its bytes is *doomed*. A waiting read that only doomed ranges want is dropped.
-- **Reports.** Each range is reported once, as soon as no read with any of its bytes is waiting or in flight: as lost if it's doomed, and otherwise as finished. Its destination has to stay in the buffers until then, and is never read or written again. A lost range's may be partly written.
+- **Reports.** Each range is reported once. Unless you cancel it, that's as soon as no read with any of its bytes is waiting or in flight: as lost if it's doomed, and otherwise as finished. Its destination has to stay in the buffers until then, and is never read or written again. A lost range's may be partly written.
 
-If nothing fails, just the plan's reads are sent, once each. `plan.cost` leaves out retries and parts.
+If nothing fails or is canceled, just the plan's reads are sent, once each. `plan.cost` leaves out retries and parts.
+
+## Canceling
+`schedule.cancel(index)` says that you no longer need a range. You can call it at any time. It does nothing if the range is already finished, lost or canceled, even if you haven't heard yet.
+
+- **Reads.** For priorities, dropping and cutting, a canceled range counts as doomed. A read in flight stays there, with the same scatter list, until you answer or fail it.
+- **The report.** You hear `:canceled(index)` as soon as no read with any of its bytes is in flight, which is often at once. Its destination may be partly written, and is never read or written again. You can reuse it or take it out of the buffers, so long as the other buffers keep their indexes.
+- **Scratch.** A waiting read that other ranges still need keeps its start and end, and sends the bytes that nobody wants any more to scratch. So get a read's `request` and `scatter_list` anew each time that you send it. An entry for scratch can then be longer than `plan.scratch_size`, but not than your scratch limit. A longer stretch takes several entries.
+
+There are two exceptions, where another rule comes first:
+- **A read that no longer fits is cut.** Canceling some ranges that touch can take more entries than the store allows, and so can a small scratch limit. A limit of 0 allows no scratch at all. If no scatter list fits, the read is cut into parts when its turn comes, and until then its `scatter_list` is empty. That can take a read for each range that's left.
+- **A shared destination delays the report.** If a canceled range's destination overlaps that of a range that isn't yet finished, lost or canceled, its report also waits for that one. It never comes later than a doomed range's would.
 
 ## Failures
 | From | Failure | When |
@@ -208,12 +219,12 @@ Your store's and your closure's failures pass through unchanged.
 - A `receive` that fails finishes no range, and leaves its read as it was, so it can be retried. A second answer to a read leaves the buffers alone.
 - A `receive` only changes the places where its own read's bytes belong, and delivers them whatever the buffers held. So you may decode a finished range in place. Another range with the same destination would then see what you wrote.
 
-**Proved of a `Schedule`,** for the same kind of store, and any order of answers, failures and changes of priority:
+**Proved of a `Schedule`,** for the same kind of store, and any order of answers, failures, cancellations and changes of priority:
 - A range is only lost if a read of nothing but its own bytes has failed all its attempts.
-- No more reads are in flight than the window, and `next_read` gives none just if that's full or no read is waiting. That the priorities then pick a waiting read is checked on every call.
-- If you keep asking, and answer or fail each read, the schedule ends with every range reported once. A range is reported as soon as no read with any of its bytes is waiting or in flight, and never before.
-- A finished range has exactly its bytes, on the same terms as above. A `receive` only changes the places where its own read's bytes belong, and never the destination of a range that's finished or lost.
-- Every read and part is within the profile's limits, and its fills are those of its scatter list. The scratch buffer is the plan's size.
+- No more reads are in flight than the window, and `next_read` gives none just if that's full or no read is waiting. That the priorities then pick a waiting read, and that it or one of its parts fits the limits, is checked on every call.
+- If you keep asking, and answer or fail each read, the schedule ends with every range reported once. A range is reported as soon as no read with any of its bytes is waiting or in flight, and never before unless it's canceled. It's reported as canceled just if you canceled it before then, and canceling it later, or again, changes nothing.
+- A finished range has exactly its bytes, on the same terms as above. A `receive` only changes the places where its own read's bytes belong, and never the destination of a range that you've heard is finished, lost or canceled. Nor does it need room for one.
+- Every read and part that's sent is within the profile's limits, and its fills are those of its scatter list. The scratch buffer is the plan's size until you cancel a range, and is always within your limit.
 - A call is refused just if its read isn't in flight, or room is missing, and then changes nothing. Any other failure uses exactly one of that read's attempts.
 
 **Where the proofs stop:**
@@ -221,17 +232,18 @@ Your store's and your closure's failures pass through unchanged.
 - A claim can't name the calls of your store or your closures. So the claims are about `send`, `ask_store` and `report`, which are one line each. That those pass their arguments on, and that nothing else calls your code, is only tested.
 - They assume the claims of Stet's own libraries, and that parallel work gives a plain loop's result.
 
-If a claim of your own rests on these, `stet prove` proves them again for your store, which takes about 40 seconds the first time. slow/caller.sh checks that it can.
+If a claim of your own rests on these, `stet prove` proves them again for your store, which takes about a minute the first time. slow/caller.sh checks that it can.
 
 **Only tested,** mostly on random jobs:
 - The plan is the cheapest, as described above. This is compared with a search of every start and end for every read.
 - The plan's reads, and how it breaks ties, are the same as those of the plain planner in tests/plain.tests. So is the order in which one read's ranges are reported.
 - The memory that `fill` gets for wanted bytes is the destination itself, with no buffer in between.
 - The scratch buffer is no longer than the longest gap that's read, and `:no_room` and `:short_read` name the right range and segment.
-- A schedule sends reads in the order described above, retries one that has attempts left, cuts it nowhere but at the ends of ranges, drops gaps and what only doomed ranges want, and orders its reports by offset. This is compared with the plain schedule in tests/plain_schedule.tests. That it never reads a reported destination is tested too.
+- A schedule sends reads in the order described above, retries one that has attempts left, cuts it nowhere but at the ends of ranges, drops gaps and what only doomed or canceled ranges want, and orders its reports by offset. This is compared with the plain schedule in tests/plain_schedule.tests. That it never reads a reported destination is tested too.
+- A canceled range is reported as soon as described above, a read's scatter list doesn't change while it's in flight, and canceling only has a read cut if no list fits. These are compared with the plain schedule too, and with a search of every list.
 - The simulated store charges the plan's cost, and refuses a read that's over its limits.
 
-Tests also cover the proved rules, against fetching each range by itself. They give each kind of segment a count that's too small or too large, deliver reads out of order, fail them partway, and overwrite each range once it's reported. test/large.stet, test/survey.stet and test/touching.stet check every byte of jobs of up to a million ranges, on real threads, and test/schedules.stet does so under a schedule.
+Tests also cover the proved rules, against fetching each range by itself. They give each kind of segment a count that's too small or too large, deliver reads out of order, fail them partway, and overwrite each range once it's reported. test/large.stet, test/survey.stet and test/touching.stet check every byte of jobs of up to a million ranges, on real threads, and test/schedules.stet and test/canceling.stet do so under a schedule.
 
 The main claims are on `Plan`, `Store.fetch`, `Transfer` and `Schedule`, and in proved.stet. src/contents.stet, src/costs.stet and src/schedule_terms.stet define their terms, and most lemmas are in src/proofs/.
 
@@ -256,3 +268,5 @@ After a sort, planning takes a step for each range, and for each read a step for
 A schedule of a million ranges starts in 0.2 to 0.5 s, and takes about 200 bytes a range, since it works out every possible part at the start. Asking for a read or changing a priority takes from 0.1 to 4 microseconds, however many ranges a read has or reads a range needs. test/schedules.stet prints some times: 200,000 reads sent last first take 0.12 s in all, and a million ranges in one read, with two million changes of priority and then a million parts, take 1.1 s.
 
 An answer or a failure takes a step for each range that wants the read's bytes, as it does for each part. So cutting a read whose ranges nearly all overlap one another is quadratic: 10,000 such ranges take 2 s, and 30,000 take 27 s. A million that overlap 100 deep take 4 s. If a million all overlap, the schedule takes a second to start, and 750 bytes a range.
+
+With a million ranges, the first `cancel` takes 0.15 s, and up to 100 more bytes a range. Each later one takes about a microsecond, or up to 14 if they all overlap, and a step for each read or part that's been made for that range. test/canceling.stet prints some times: canceling half of a million ranges and fetching the rest takes 1.2 s in all, and canceling them all takes 1.1 s. After the first `cancel`, `next_read`, `request` and `scatter_list` each take a step for each of the read's ranges. A read that's cut because it no longer fits takes as long as any other cut.

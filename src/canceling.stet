@@ -140,7 +140,7 @@ pub fn Cancellations.release(
   }
 }
 
-// Whether a read with any of the range's bytes is.
+// Whether a read with any of the range's bytes is in flight.
 fn Cancellations.is_in_flight(self, range: Range, catalog: Catalog) -> Bool {
   claim result or every j, request in catalog.reads {
     not @has_sent(j) or not range.overlaps(request.offset, request.end())

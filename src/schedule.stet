@@ -354,6 +354,7 @@ pub fn Schedule.receive<E>(
   // The read's bytes get to all of their places, whatever the buffers held, and nothing else
   // changes.
   claim only_changed_for(request.offset, request.end(), buffers, old buffers, ranges)
+  claim only_changed_for(request.offset, request.end(), buffers, old buffers, kept)
   claim only_destinations_changed(buffers, old buffers, ranges)
   claim every file: File {
     if succeeds and store_has(file) {
