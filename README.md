@@ -221,14 +221,18 @@ Your store's and your closure's failures pass through unchanged.
 
 **Proved of a `Schedule`,** for the same kind of store, and any order of answers, failures, cancellations and changes of priority:
 - A range is only lost if a read of nothing but its own bytes has failed all its attempts.
-- No more reads are in flight than the window, and `next_read` gives none just if that's full or no read is waiting. That the priorities then pick a waiting read, and that it or one of its parts fits the limits, is checked on every call.
-- If you keep asking, and answer or fail each read, the schedule ends with every range reported once. A range is reported as soon as no read with any of its bytes is waiting or in flight, and never before unless it's canceled. It's reported as canceled just if you canceled it before then, and canceling it later, or again, changes nothing.
-- A finished range has exactly its bytes, on the same terms as above. A `receive` only changes the places where its own read's bytes belong, and never the destination of a range that you've heard is finished, lost or canceled. Nor does it need room for one.
-- Every read and part that's sent is within the profile's limits, and its fills are those of its scatter list. The scratch buffer is the plan's size until you cancel a range, and is always within your limit.
-- A call is refused just if its read isn't in flight, or room is missing, and then changes nothing. Any other failure uses exactly one of that read's attempts.
+- No more reads are in flight than the window, and `next_read` gives none just if that's full or no read is waiting. That it can then find a read or a part within the limits is checked on every call, and not proved.
+- If you keep asking, and answer or fail each read, the schedule ends with every range reported once.
+- A range is reported as soon as no read with any of its bytes is waiting or in flight. Only a canceled one can be reported sooner.
+- A range is reported as canceled just if you canceled it before it was finished or lost. Canceling it later, or again, changes nothing.
+- A finished range has exactly its bytes, provided that the store wrote the file's bytes and you haven't changed them. Reusing a canceled range's destination also changes any range that shares it, and you may hear only afterwards that this one finished.
+- A `receive` only changes the places where its own read's bytes belong, and never the destination of a range that you've heard is finished, lost or canceled. It needs no room for that destination, except where a range that you haven't heard of shares it.
+- Every read and part that's sent is within the profile's limits, and its fills have the offsets and sizes in its scatter list. The scratch buffer is the plan's size until you cancel a range, and is always within your limit.
+- `receive` and `fail_read` are refused just if the read isn't in flight, or `receive` finds no room, and then they change nothing. Any other failure uses exactly one of that read's attempts.
 
 **Where the proofs stop:**
-- They're about calls that return or fail. Some indexes and sums are checked at run time, so the package isn't proved never to panic, or, apart from a schedule, always to finish.
+- The bound on cost is for the plan's own reads, and not for what a schedule sends. After a failure or a cancellation, that can cost more than fetching each range separately.
+- They're about calls that return or fail. Some indexes and sums are checked at run time, so the package isn't proved never to panic. Only a schedule is proved not to run forever.
 - A claim can't name the calls of your store or your closures. So the claims are about `send`, `ask_store` and `report`, which are one line each. That those pass their arguments on, and that nothing else calls your code, is only tested.
 - They assume the claims of Stet's own libraries, and that parallel work gives a plain loop's result.
 
