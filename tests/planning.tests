@@ -82,9 +82,8 @@ test "a plan never costs more than fetching each range separately" (seed: u32) {
   }
 }
 
-test "overlapping ranges get the cheapest plan if scatter lists may be long" (seed: u32) {
-  var rng = random.new(seed)
-  Job { ranges, profile, scratch_limit, .. } = random_job(edit rng)
+// Where each byte of the file lands, if the last range that wants it decides.
+fn places_of(ranges: [Range]) -> List<Place?> {
   var places = List<Place?>()
   for range in ranges {
     places.grow_to(max(places.size, range.end()), none)
@@ -93,15 +92,67 @@ test "overlapping ranges get the cheapest plan if scatter lists may be long" (se
     }
   }
 
-  plan = Plan(ranges, Profile { ..profile, max_segments: 1000 }, scratch_limit)
-  expect plan.cost == model.least_cost(
-    places,
-    profile.request_cost,
-    profile.byte_cost,
-    profile.max_read_size,
-    1000,
-    scratch_limit,
-  )
+  places
+}
+
+fn least_cost(places: [Place?], profile: Profile, scratch_limit: Int) -> Int {
+  Profile { request_cost, byte_cost, max_read_size, max_segments } = profile
+  model.least_cost(places, request_cost, byte_cost, max_read_size, max_segments, scratch_limit)
+}
+
+test "overlapping ranges get the cheapest plan if scatter lists may be long" (seed: u32) {
+  var rng = random.new(seed)
+  Job { ranges, profile, scratch_limit, .. } = random_job(edit rng)
+  long_lists = Profile { ..profile, max_segments: 1000 }
+  expect Plan(ranges, long_lists, scratch_limit).cost
+    == least_cost(places_of(ranges), long_lists, scratch_limit)
+}
+
+// The least that a plan can cost if it reads none of the bytes at these offsets.
+fn least_without(skipped: [Int], places: [Place?], job: Job) -> Int {
+  var total = 0, start = 0
+  for end in skipped.sorted() + [places.size] {
+    total += least_cost(places[start..end], job.profile, job.scratch_limit)
+    start = end
+  }
+
+  total
+}
+
+test "if bytes are free, a gap is only read if skipping it too would cost more" (seed: u32) {
+  var rng = random.new(seed)
+  for _ in 0..10 {
+    var job = random_job(edit rng)
+    job.profile.byte_cost = 0
+
+    // The cheapest plan is promised in either case.
+    if rng.chance(0.5) {
+      job.profile.max_segments = 1000
+    } else {
+      var apart = List<Range>()
+      for range in job.ranges {
+        if apart.all(other => other.end() <= range.offset or range.end() <= other.offset) {
+          apart.push(range)
+        }
+      }
+
+      job.ranges = apart
+    }
+
+    plan = job.plan()
+    places = places_of(job.ranges)
+    var skipped = List<Int>(), crossed = List<Int>()
+    for offset in 1..places.size {
+      if places[offset] is not none or places[offset - 1] is none { continue }
+      is_read = plan.reads.any(request => request.offset <= offset < request.end())
+      if is_read { crossed.push(offset) } else { skipped.push(offset) }
+    }
+
+    expect plan.cost == least_cost(places, job.profile, job.scratch_limit)
+    for gap in crossed {
+      expect least_without(skipped + [gap], places, job) > plan.cost
+    }
+  }
 }
 
 test "a scatter list holds exactly its read's bytes, and only gaps go to scratch" (seed: u32) {
