@@ -27,7 +27,7 @@ These hold for each of my ranges, whether or not it shares an entry in a scatter
 - `receive` needs the whole destination of each range that it serves, even if it only has part of that range's bytes, or the range is doomed. A part serves just the ranges that want its own bytes.
 - A read that's sent between a range's cancellation and its report delays that report. It leaves the range out, unless no list would then fit and none of its ranges has been reported, when it keeps the plan's list.
 - A read that leaves out a canceled range has as few entries as it can, so its shared bytes may land somewhere new.
-- A gap that costs the same to read as to skip is skipped.
+- A gap that costs as much to read as a request is skipped. If bytes are free, so is each further gap, in file order, that can be skipped with no more reads.
 - After a failure, the destinations of ranges that weren't reported may be partly written.
 - A range ends at or before offset 2^56, which is the largest `Size`.
 - Setting the priority of a range that's empty, doomed, canceled or already reported does nothing.

@@ -48,6 +48,8 @@ Ranges *touch* if they follow one another both in the file and in one buffer. Th
 
 With segments counted that way, if no ranges overlap, no other reads within the store's limits and your scratch limit cost less, even ones that cut a range in two. The same goes for overlapping ranges if `max_segments` is too high to matter. Otherwise the plan may not be the very cheapest, since where shared bytes land is settled before the reads are chosen, and another choice can save a segment.
 
+If bytes are free, many plans can tie. Then, wherever the cheapest is promised, a gap is only read if every plan that skips it too, along with those that are skipped, costs more.
+
 ## Your own store
 Each read is one call of `begin_read`, where a remote store would send its request, and then a `fill` for each segment in order. This store reads a local file. It makes a system call for each segment, since std has no vectored read.
 
@@ -239,7 +241,7 @@ Your store's and your closure's failures pass through unchanged.
 If a claim of your own rests on these, `stet prove` proves them again for your store, which takes about a minute the first time. slow/caller.sh checks that it can.
 
 **Only tested,** mostly on random jobs:
-- The plan is the cheapest, as described above. This is compared with a search of every start and end for every read.
+- The plan is the cheapest, and reads no needless gap when bytes are free, as described above. This is compared with a search of every start and end for every read.
 - The plan's reads, and how it breaks ties, are the same as those of the plain planner in tests/plain.tests. So is the order in which one read's ranges are reported.
 - The memory that `fill` gets for wanted bytes is the destination itself, with no buffer in between.
 - The scratch buffer is no longer than the longest gap that's read, and `:no_room` and `:short_read` name the right range and segment.

@@ -15,6 +15,7 @@ import ./costs { cost_alone, cost_apart, reads_needed }
 import ./packing { are_close, are_worthwhile, excess, packed }
 import ./profile { Profile }
 import ./ranges { Range }
+import ./ties
 
 // A run that may still grow. `base_cost` is the cost of all the requests so far, less that of the
 // gaps that were skipped. Its last read is full at the offset `full_at`, and begins with the
@@ -38,6 +39,11 @@ pub fn choose_run_starts(pieces: [Range], profile: Profile) -> List<Bool> {
 
     end = run_start[end - 1]
     starts_run[end] = true
+  }
+
+  if profile.byte_cost == 0 {
+    ties.skip_needless_gaps(pieces, profile, edit starts_run)
+    proof free_runs_are_worthwhile(starts_run, pieces, profile)
   }
 
   starts_run

@@ -136,7 +136,25 @@ fn choose_run_starts(pieces: [Range], profile: Profile, scratch_limit: Int) -> L
     starts_run[end] = true
   }
 
+  if profile.byte_cost == 0 {
+    for index in 1..pieces.size { skip_if_free(index, pieces, edit starts_run, profile) }
+  }
+
   starts_run
+}
+
+// Skips the gap before a piece if that takes no more reads, and keeps to those already skipped.
+fn skip_if_free(index: Int, pieces: [Range], edit starts_run: [Bool], profile: Profile) {
+  follows_gap = List.filled_by(pieces.size, k => k == 0 or pieces[k - 1].end() < pieces[k].offset)
+  if starts_run[index] or not follows_gap[index] { return }
+
+  var first = index, end = index, changed = copy starts_run
+  while not (starts_run[first] and follows_gap[first]) { first -= 1 }
+  while end < pieces.size and not (starts_run[end] and follows_gap[end]) { end += 1 }
+  for k in first + 1..end { changed[k] = k == index }
+  if pack(pieces, changed, profile).reads.size == pack(pieces, starts_run, profile).reads.size {
+    starts_run.copy_from(changed)
+  }
 }
 
 fn cheapest_last_runs(pieces: [Range], profile: Profile, scratch_limit: Int) -> List<Size> {
