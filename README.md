@@ -39,7 +39,7 @@ fn main() {
 demo/main.stet draws the section under a crooked line across a 50 GB survey. Its 4,000 ranges take 35 reads, and 96 simulated milliseconds in place of 8 seconds. Build it with `stet build demo/main.stet -o tmp/demo`, and run `tmp/demo`.
 
 ## Planning
-- A `Range` asks for `size` bytes from `offset`, to be put in `buffers[buffer]` from `at` on. Ranges may be in any order, and may overlap, repeat, be empty or be longer than a read. Bytes that several want are fetched once, and copied.
+- A `Range` asks for `size` bytes from `offset`, to be put in `buffers[buffer]` from `at` on. Ranges may be in any order, and may overlap, repeat, be empty or be longer than a read. Bytes that several want are fetched once, and copied. A place that several ranges share is only written once.
 - A `Profile` prices a read at `request_cost + byte_cost * size`. Choose a unit that makes both whole numbers, such as picoseconds. A read has at most `max_read_size` bytes, and at most `max_segments` entries in its scatter list, counting gaps.
 - The scratch buffer is at most 64 MiB (67,108,864 bytes), unless you give another limit, as in `Plan(ranges, profile, scratch_limit: 4096)`. A longer gap is skipped whatever that costs, so with a limit of 0 no gap is read. The limit never makes planning fail, and a store takes no notice of it.
 - A `Plan` has its `reads`, each one's `scatter_list(index)`, and its `cost`, `separate_cost` and `scratch_size`. It can be run any number of times. It keeps the ranges as `plan.ranges`, and only copies your list if you go on using it.
@@ -243,6 +243,7 @@ If a claim of your own rests on these, `stet prove` proves them again for your s
 **Only tested,** mostly on random jobs:
 - The plan is the cheapest, and reads no needless gap when bytes are free, as described above. This is compared with a search of every start and end for every read.
 - The plan's reads, and how it breaks ties, are the same as those of the plain planner in tests/plain.tests. So is the order in which one read's ranges are reported.
+- Each place is written once, however many ranges share it. test/windows.stet times that under a fetch, a transfer and a schedule.
 - The memory that `fill` gets for wanted bytes is the destination itself, with no buffer in between.
 - The scratch buffer is no longer than the longest gap that's read, and `:no_room` and `:short_read` name the right range and segment.
 - A schedule sends reads in the order described above, retries one that has attempts left, cuts it nowhere but at the ends of ranges, drops gaps and what only doomed or canceled ranges want, and orders its reports by offset. This is compared with the plain schedule in tests/plain_schedule.tests. That it never reads a reported destination is tested too.

@@ -3,7 +3,8 @@ part proofs/copying
 
 import ./contents { File, are_right, belong_at, have_arrived, only_changed_for }
 import ./layout { Segment }
-import ./ranges { Range, are_wanting, has_no_clash, is_by_offset }
+import ./ranges { Range, are_sent, are_wanting, has_no_clash, is_by_offset, ranges_at }
+import ./runs { are_runs_of, includes, join_runs }
 
 pub data SharedBytes { source: Size, from: Size, target: Size, to: Size, size: Size }
 
@@ -13,14 +14,21 @@ const copies_ahead = 8
 const prefetch_size = 384
 const cache_line_size = 64
 
-// The copy takes the bytes that a range wants from a segment, and puts them where it wants them.
-pub spec fn is_share(bytes: SharedBytes, segment: Segment, range: Range) -> Bool {
-  offset = max(segment.offset, range.offset)
+// The copy takes bytes from where a segment lands, and puts them where they're wanted.
+pub spec fn is_from(bytes: SharedBytes, segment: Segment, ranges: [Range]) -> Bool {
   segment.target is :buffer(index, at)
     and bytes.source == index
-    and bytes.from - at == offset - segment.offset
-    and range.sends(offset, bytes.target, bytes.to)
-    and offset + bytes.size == min(segment.end(), range.end())
+    and at <= bytes.from
+    and bytes.from + bytes.size <= at + segment.size
+    and are_sent(segment.offset + bytes.from - at, bytes.size, bytes.target, bytes.to, ranges)
+}
+
+// The copy fills all the places where a range wants a segment's bytes.
+pub spec fn has_share(bytes: SharedBytes, segment: Segment, range: Range) -> Bool {
+  shift = range.at - range.offset
+  bytes.target == range.buffer
+    and bytes.to <= max(segment.offset, range.offset) + shift
+    and min(segment.end(), range.end()) + shift <= bytes.to + bytes.size
 }
 
 // Any bytes that the range wants from the segment either land where it wants them, or are copied
@@ -28,7 +36,7 @@ pub spec fn is_share(bytes: SharedBytes, segment: Segment, range: Range) -> Bool
 pub spec fn gets_share(range: Range, segment: Segment, copies: [SharedBytes]) -> Bool {
   not range.overlaps(segment.offset, segment.end())
     or segment.lines_up_with(range)
-    or any bytes in copies { is_share(bytes, segment, range) }
+    or any bytes in copies { has_share(bytes, segment, range) }
 }
 
 // The copies give each range its share of each segment, and do nothing else.
@@ -44,85 +52,67 @@ pub spec fn share_out(
 }
 
 pub spec fn is_needed(bytes: SharedBytes, segments: [Segment], ranges: [Range]) -> Bool {
-  any segment in segments {
-    any range in ranges { is_share(bytes, segment, range) }
-  }
-}
-
-// Each copy is for one of the ranges in `served`.
-pub spec fn only_serve(
-  copies: [SharedBytes],
-  segments: [Segment],
-  served: [Size],
-  ranges: [Range],
-) -> Bool {
-  every bytes in copies { is_for_one_of(bytes, segments, served, ranges) }
-}
-
-spec fn is_for_one_of(
-  bytes: SharedBytes,
-  segments: [Segment],
-  served: [Size],
-  ranges: [Range],
-) -> Bool {
-  opaque
-
-  any segment in segments {
-    any index in served {
-      index < ranges.size and is_share(bytes, segment, ranges[index])
-    }
-  }
+  any segment in segments { is_from(bytes, segment, ranges) }
 }
 
 // Adds the copies that give each of a read's ranges its share. `served` has their indexes, in order
-// of their offsets.
+// of their offsets. No place is written twice, provided that `are_shared` is true if any
+// destinations overlap.
 pub fn list_copies(
   segments: [Segment],
   served: [Size],
   ranges: [Range],
+  are_shared: Bool,
   edit copies: List<SharedBytes>,
+  kept: ProofOnly<List<Range>>,
 ) {
-  proved require is_by_offset(served, ranges) and segments.size >= 1
+  proved require is_by_offset(served, kept) and segments.size >= 1
+  proved require every index in served { index < ranges.size and ranges[index] == kept[index] }
   spec read_start = segments[0].offset
   spec read_end = segments[segments.size - 1].end()
   proved require layout.hold_exactly(segments, read_start, read_end)
-  proved require every index in served { ranges[index].overlaps(read_start, read_end) }
   claim (old copies).is_prefix_of(copies)
-    and share_out(copies[old copies.size..], segments, served, ranges)
-  claim only_serve(copies[old copies.size..], segments, served, ranges)
+    and share_out(copies[old copies.size..], segments, served, kept)
+
+  // Joining takes a lookup for each range, which most jobs can do without.
+  joined = if are_shared { join_runs(served, ranges, kept) } else { List<Range>() }
+  spec wanted = if are_shared { joined[..] } else { ranges_at(served, kept) }
+  prove are_runs_of(wanted, served, kept)
 
   proof layout.segments_are_in_order(segments, read_start, read_end)
   spec start = copies.size
   var first = 0
-  for done, index in served {
+  for done in 0..if are_shared { joined.size } else { served.size } {
     invariant (old copies).is_prefix_of(copies)
-      and share_out(copies[start..], segments, served[..done], ranges)
+      and serve_runs(copies[start..], segments, wanted[..done], kept)
 
-    range = ranges[index]
-    while segments[first].offset + segments[first].size <= range.offset {
-      invariant first <= segments.size and every k in 0..first { segments[k].end() <= range.offset }
+    run = if are_shared { joined[done] } else { ranges[served[done]] }
+    while segments[first].offset + segments[first].size <= run.offset {
+      invariant first <= segments.size and every k in 0..first { segments[k].end() <= run.offset }
 
       first += 1
     }
 
     for at, segment in segments[first..] {
       invariant (old copies).is_prefix_of(copies)
-        and share_out(copies[start..], segments, served[..done], ranges)
-      invariant at == 0 or segments[first + at - 1].end() < range.end()
-      invariant every k in 0..first + at { gets_share(range, segments[k], copies[start..]) }
+        and serve_runs(copies[start..], segments, wanted[..done], kept)
+      invariant at == 0 or segments[first + at - 1].end() < run.end()
+      invariant every k in 0..first + at { gets_share(run, segments[k], copies[start..]) }
 
       :buffer(source, source_at) = segment.target else panic("no range overlaps a gap")
-      offset = max(segment.offset, range.offset)
-      end = min(segment.offset + segment.size, range.end())
+      offset = max(segment.offset, run.offset)
+      end = min(segment.offset + segment.size, run.end())
       from = source_at + offset - segment.offset
-      to = range.at + offset - range.offset
-      if source != range.buffer or from != to {
-        copies.push(SharedBytes { source, from, target: range.buffer, to, size: end - offset })
+      to = run.at + offset - run.offset
+      if source != run.buffer or from != to {
+        copies.push(SharedBytes { source, from, target: run.buffer, to, size: end - offset })
       }
 
-      if end == range.end() { break }
+      if end == run.end() { break }
     }
   }
+
+  proof runs_pass_shares_on(copies[start..], segments, wanted, served, kept)
 }
 
 // Each segment's bytes are where its scatter list says.

@@ -6,8 +6,8 @@ import ./layout { Read, Segment, gaps_fit, hold_exactly, miss_nothing, reach }
 import ./ordering { KeySpan, sorted_indexes }
 import ./profile { Limit, Profile, ScratchLimit }
 import ./ranges {
-  Range, are_sent, are_wanting, find_clash, has_no_clash, is_file_order, is_stretch, is_unwanted,
-  ranges_per_batch,
+  Overlap, Range, are_sent, are_wanting, find_overlap, has_no_clash, is_file_order, is_stretch,
+  is_unwanted, ranges_per_batch,
 }
 import ./section { Section }
 import ./summary { Summary }
@@ -37,7 +37,8 @@ pub type Plan {
   pub readonly separate_cost: Int,  // This is what it would cost to fetch each range by itself.
   internal readonly scratch_limit: ScratchLimit,
   internal readonly summary: Summary,
-  internal readonly order: List<Size>,  // This is the `file_order` of the ranges.
+  internal readonly shares_destinations: Bool,  // Whether any two overlap.
+  internal readonly order: List<Size>,          // This is the `file_order` of the ranges.
   internal readonly sections: List<Section>,
 }
   // It never costs more than separate fetches would.
@@ -96,16 +97,16 @@ fn plan_in_batches(
   batch_size: Limit,
 ) -> Plan fails PlanError {
   summary = Summary(ranges, batch_size)
-  if not summary.fills_in_order and find_clash(ranges) is some((first, second)) {
-    fail :destinations_clash(first, second)
-  }
+  overlap: Overlap = if summary.fills_in_order { :apart } else { find_overlap(ranges) }
+  if overlap is :clash(first, second) { fail :destinations_clash(first, second) }
+  shares_destinations = overlap is :shared
 
   separate_cost = cost_separately(ranges, summary, profile) else fail :cost_overflow
   order = file_order(ranges, summary, batch_size)
   wide_gap = profile.wide_gap_within(scratch_limit)
   bounds = section_bounds(ranges, order, summary.longest, wide_gap, batch_size)
   cuts: ProofOnly<List<Size>> = proof_only(cuts_at(bounds, order, ranges))
-  var sections = plan_sections(ranges, order, bounds, profile, wide_gap, cuts)
+  var sections = plan_sections(ranges, order, bounds, profile, wide_gap, shares_destinations, cuts)
   reads = join_reads(edit sections, proof_only(ranges), cuts, proof_only(profile))
   var scratch_size: Size = 0
   for section in sections { scratch_size = max(scratch_size, section.layout.longest_gap) }
@@ -121,6 +122,7 @@ fn plan_in_batches(
     separate_cost,
     scratch_limit,
     summary,
+    shares_destinations,
     order,
     sections,
   }
@@ -133,6 +135,7 @@ fn plan_sections(
   bounds: [Size],
   profile: Profile,
   wide_gap: Limit,
+  shares_destinations: Bool,
   cuts: ProofOnly<List<Size>>,
 ) -> List<Section> {
   proved require wide_gap <= profile.wide_gap()
@@ -164,6 +167,7 @@ fn plan_sections(
       bounds[k],
       profile,
       wide_gap,
+      shares_destinations,
       cut(cuts, k),
       cut(cuts, k + 1),
     )

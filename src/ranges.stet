@@ -120,10 +120,12 @@ pub spec fn has_no_clash(ranges: [Range]) -> Bool {
   }
 }
 
-// Finds two ranges that send different bytes of the file to one place, and returns their indexes,
-// lower first. Destinations may overlap if they agree, as those of a repeated range do.
-pub fn find_clash(ranges: [Range]) -> (Size, Size)? {
-  claim if result is some((first, second)) {
+// Destinations may be `shared` if they agree, as those of a repeated range do. A `clash` has the
+// indexes of two ranges that send different bytes of the file to one place, lower first.
+pub type Overlap = apart | shared | clash(first: Size, second: Size)
+
+pub fn find_overlap(ranges: [Range]) -> Overlap {
+  claim if result is :clash(first, second) {
     first < second < ranges.size and ranges[first].clashes_with(ranges[second])
   } else {
     has_no_clash(ranges)
@@ -134,7 +136,8 @@ pub fn find_clash(ranges: [Range]) -> (Size, Size)? {
 
   // The earlier destinations that reach this one all overlap, so they agree with each other, and
   // it's enough to compare with the one that reaches furthest.
-  var furthest = try order.first()
+  if order.is_empty() { return :apart }
+  var furthest = order[0], is_shared = false
   for done, index in order[1..] {
     invariant any i in 0..done + 1 { order[i] == furthest }
     invariant ranges[furthest].buffer == ranges[order[done]].buffer
@@ -153,13 +156,14 @@ pub fn find_clash(ranges: [Range]) -> (Size, Size)? {
     range = ranges[index]
     overlaps = range.buffer == earlier.buffer and range.at < earlier.at + earlier.size
     if overlaps and range.offset - range.at != earlier.offset - earlier.at {
-      return (min(furthest, index), max(furthest, index))
+      return :clash(min(furthest, index), max(furthest, index))
     }
 
+    is_shared |= overlaps
     if not overlaps or range.at + range.size > earlier.at + earlier.size { furthest = index }
   }
 
-  none
+  if is_shared { :shared } else { :apart }
 }
 
 pub spec fn is_by_destination(order: [Size], ranges: [Range]) -> Bool {

@@ -2,12 +2,12 @@
 part proofs/route
 
 import ./contents { File, have_arrived, have_reached, only_changed_for }
-import ./copying { SharedBytes, are_in_place, only_serve, share_out }
-import ./cover { is_piece }
+import ./copying { are_in_place }
 import ./layout { Read, Segment, Target, gaps_fit, hold_exactly }
 import ./plan { Plan }
 import ./profile { Limit, ScratchLimit }
 import ./ranges { Range, are_sent, are_wanting, has_no_clash, is_by_offset, is_sent, is_unwanted }
+import ./runs { join_runs }
 
 // Where a read's bytes go, when some of its ranges are left out.
 pub data Route {
@@ -127,30 +127,3 @@ pub fn shortest_list(
 
   segments
 }
-
-// Joins ranges that touch, or whose destinations overlap, into *runs*, in order of their offsets.
-fn join_runs(served: [Size], ranges: [Range], kept: ProofOnly<List<Range>>) -> List<Range> {
-  proved require is_by_offset(served, kept)
-  proved require every index in served { index < ranges.size and ranges[index] == kept[index] }
-  claim are_runs_of(result, served, kept)
-
-  var runs = List<Range>(), latest = Map<(Size, Int), Size>()
-  for done, index in served {
-    invariant are_runs_of(runs, served[..done], kept)
-    invariant every run in runs { done > 0 and run.offset <= kept[served[done - 1]].offset }
-    invariant every key, k in latest { k < runs.size and alignment(runs[k]) == key }
-
-    range = ranges[index]
-    if latest.get(alignment(range)) is some(k) and range.offset <= runs[k].end() {
-      runs[k].size = max(runs[k].size, range.end() - runs[k].offset)
-    } else {
-      latest[alignment(range)] = runs.size
-      runs.push(range)
-    }
-  }
-
-  runs
-}
-
-// Only ranges that agree on this can share an entry.
-fn alignment(range: Range) -> (Size, Int) { (range.buffer, range.at - range.offset) }

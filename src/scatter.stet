@@ -117,7 +117,14 @@ pub inline fn scatter_any<E>(
   proof copying.segments_are_in_place(segments, start, end, plan.ranges)
   fill_segments(segments, edit buffers, edit scratch, fill, proof_only(plan.ranges))
   var copies = List<SharedBytes>()
-  copying.list_copies(segments, served, plan.ranges, edit copies)
+  copying.list_copies(
+    segments,
+    served,
+    plan.ranges,
+    plan.shares_destinations,
+    edit copies,
+    proof_only(plan.ranges),
+  )
   copying.make_copies(
     copies,
     copies.size,
@@ -165,8 +172,7 @@ pub fn scatter_route<E>(
   proof route.routed_are_in_place(segments, kept, plan.ranges)
   fill_segments(segments, edit buffers, edit scratch, fill, kept)
   var copies = List<SharedBytes>()
-  copying.list_copies(segments, served, plan.ranges, edit copies)
-  proof route.copies_are_for_kept(copies, segments, served, plan.ranges, kept)
+  copying.list_copies(segments, served, plan.ranges, plan.shares_destinations, edit copies, kept)
   copying.make_copies(copies, copies.size, edit buffers, proof_only(segments), kept)
   proof copying.shares_are_everywhere(copies, segments, served, start, end, buffers, kept)
 }

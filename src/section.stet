@@ -22,6 +22,7 @@ pub type Section {
   deliveries: List<Delivery> = [],  // There's one for each read.
   listed: List<Size> = [],
   copies: List<SharedBytes> = [],
+  shares_destinations: Bool = false,
   pub readonly order: ProofOnly<List<Size>>,  // This is the file order, up to the section's end.
 }
   claim @layout.ranges.size <= Size.max_items()
@@ -87,6 +88,7 @@ pub fn Section.new(
   first: Size,
   profile: Profile,
   wide_gap: Limit,
+  shares_destinations: Bool,
   low: ProofOnly<Size>,
   high: ProofOnly<Size>,
 ) -> Section {
@@ -99,6 +101,7 @@ pub fn Section.new(
 
   var section = Section {
     layout: Layout(profile, order.size - first, proof_only(ranges), low),
+    shares_destinations,
     order: proof_only(order),
   }
 
@@ -258,7 +261,9 @@ inline fn Section.add_delivery(
       @layout.segments[first_segment..first_segment + segment_count],
       if kind is :continuing { @listed[start..end] } else { order[start..end] },
       ranges,
+      @shares_destinations,
       edit @copies,
+      proof_only(ranges),
     )
   } else {
     proof no_copies_are_needed(segments, served, request, ranges)

@@ -83,7 +83,7 @@ fn main() {
   for step in [plan.ranges.size, 100] {
     check_job("a schedule", plan, (edit run) => {
       var schedule = Schedule(plan, run.buffers, window: 1, attempts: 1)
-      for index in step..windows.size by step { schedule.cancel(index) }
+      for index in step..windows.size - 1 by step { schedule.cancel(index) }
       while schedule.next_read() is some(index) {
         schedule.receive(
           index,

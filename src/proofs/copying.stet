@@ -20,6 +20,29 @@ pub spec fn are_made(
   }
 }
 
+// The copies give each run its share of each segment, and do nothing else.
+spec fn serve_runs(
+  copies: [SharedBytes],
+  segments: [Segment],
+  wanted: [Range],
+  ranges: [Range],
+) -> Bool {
+  (every run in wanted {
+    every segment in segments { gets_share(run, segment, copies) }
+  }) and every bytes in copies { is_needed(bytes, segments, ranges) }
+}
+
+proof fn runs_pass_shares_on(
+  copies: [SharedBytes],
+  segments: [Segment],
+  wanted: [Range],
+  served: [Size],
+  ranges: [Range],
+) {
+  require are_runs_of(wanted, served, ranges), serve_runs(copies, segments, wanted, ranges)
+  claim share_out(copies, segments, served, ranges)
+}
+
 spec fn is_copied(bytes: SharedBytes, buffers: [List<u8>], earlier: [List<u8>]) -> Bool {
   bytes.source < earlier.size
     and bytes.from + bytes.size <= earlier[bytes.source].size
@@ -70,10 +93,10 @@ proof fn copy_is_right(
   }
 
   layout.segments_are_in_order(segments, start, end)
-  if segments.first_where(segment => ranges.any(range => is_share(bytes, segment, range)))
-        is some(segment)
-      and ranges.first_where(range => is_share(bytes, segment, range)) is some(range) {
-    offset = max(segment.offset, range.offset)
+  if segments.first_where(segment => is_from(bytes, segment, ranges)) is some(segment)
+      and segment.target is :buffer(_, at) {
+    offset = segment.offset + bytes.from - at
+    contents.sent_bytes_belong(offset, bytes.size, bytes.target, bytes.to, ranges)
     prove belong_at(offset, bytes.size, bytes.target, bytes.to, ranges)
     prove belong_at(offset, bytes.size, bytes.source, bytes.from, ranges)
     prove every file: File {

@@ -1,18 +1,6 @@
 // Why a route serves the ranges that it keeps, and no others.
 part of route
 
-// The runs rise by offset, only put bytes where they're wanted, and cover the served ranges.
-spec fn are_runs_of(runs: [Range], served: [Size], kept: [Range]) -> Bool {
-  (every j, run in runs {
-    is_piece(run, kept) and every i in 0..j { runs[i].offset <= run.offset }
-  })
-    and every index in served {
-      index < kept.size and any run in runs {
-        run.offset <= kept[index].offset and kept[index].end() <= run.end()
-      }
-    }
-}
-
 pub proof fn routed_are_in_place(segments: [Segment], kept: [Range], ranges: [Range]) {
   require has_no_clash(ranges), are_kept(kept, ranges), are_routed(segments, kept)
   claim has_no_clash(kept) and are_in_place(segments, kept)
@@ -26,18 +14,6 @@ pub proof fn routed_are_in_place(segments: [Segment], kept: [Range], ranges: [Ra
       contents.sent_bytes_belong(segment.offset, segment.size, index, at, kept)
     }
   }
-}
-
-pub proof fn copies_are_for_kept(
-  copies: [SharedBytes],
-  segments: [Segment],
-  served: [Size],
-  ranges: [Range],
-  kept: [Range],
-) {
-  require share_out(copies, segments, served, ranges), only_serve(copies, segments, served, ranges)
-  require every index in served { index < kept.size and ranges[index] == kept[index] }
-  claim share_out(copies, segments, served, kept)
 }
 
 // What's true of the kept ranges, in terms of them all.
