@@ -395,3 +395,34 @@ test "a canceled range isn't reported while another still needs its destination"
     expect caller.hear() == [:canceled(0), :finished(1), :finished(2)]
   }
 }
+
+test "a canceled range is reported after one that the same answer finishes in its destination" {
+  plan = plan_of([(0, 4, 0, 0), (0, 4, 0, 0)])
+  var caller = Caller(plan, window: 1)
+  caller.schedule.cancel(0)
+  expect caller.answer_all() == "0..4" and caller.hear() == [:finished(1), :canceled(0)]
+}
+
+test "a canceled range waits for one that shares its destination, even after its own last read" {
+  plan = plan_of([(0, 10, 0, 0), (5, 15, 0, 5)], short_reads)
+  var caller = Caller(plan, window: 1)
+  caller.schedule.cancel(0)
+  expect caller.ask() == "0..10"
+  caller.answer("0..10")
+  expect caller.hear().is_empty()
+
+  match each(0..3) {
+    0 => expect caller.answer_all() == "10..20" and caller.hear() == [:finished(1), :canceled(0)]
+    1 => {
+      expect caller.ask() == "10..20"
+      caller.time_out("10..20")
+      expect caller.hear() == [:lost(1), :canceled(0)]
+    }
+    else => {
+      caller.schedule.cancel(1)
+      expect caller.hear() == [:canceled(0), :canceled(1)]
+    }
+  }
+
+  expect caller.schedule.is_over()
+}
