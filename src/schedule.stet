@@ -641,6 +641,13 @@ pub fn Schedule.next_report(edit self) -> Report? {
 
   claim if result is some(:finished(index)) { @has_received(ranges[index]) }
 
+  // Reusing a canceled range's destination spoils no range that's reported later.
+  claim if result is some(:canceled(index)) {
+    every other, range in ranges {
+      not range.shares_place_with(ranges[index]) or @has_canceled(other) or @heard().has(other)
+    }
+  }
+
   proof due_once(self)
   index = try @tally.settled.get(@reported)
   proof if not @demand.is_doomed[index] and not @has_canceled(index) {

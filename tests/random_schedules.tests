@@ -8,10 +8,11 @@ import ./plain_schedule { PlainSchedule }
 
 const priorities = [Int.min_value(), -1, 0, 0, 1, 2, Int.max_value()]
 
-// No byte of the file has these values. A failed fill leaves the first, and the caller writes the
-// second over each range that's reported.
+// No byte of the file has these values. A failed fill leaves the first. The caller writes the
+// second over each range that's finished or lost, and the third over each that's canceled.
 const garbage: u8 = 253
 const decoded: u8 = 254
+const reused: u8 = 252
 
 data Dropped {}
 
@@ -70,7 +71,7 @@ fn Run.answer(edit self, read_index: Size, risk: F64, edit rng: Rng) -> Bool {
   var fills = 0, is_spoiled = false
   @schedule.receive(read_index, edit @buffers, (offset, edit into) => {
     expect (offset, into.size) == (segments[fills].offset, segments[fills].size)
-    expect not is_spoiled and not into.has(decoded)
+    expect not is_spoiled and not into.has(decoded) and not into.has(reused)
     fills += 1
     is_spoiled = rng.chance(risk)
     if is_spoiled {
@@ -132,6 +133,7 @@ fn Run.hear(edit self) {
 
     Range { size, buffer, at, .. } = range
     if report is :finished(_) {
+      expect not @buffers[buffer][at..at + size].has(reused)
       expect @buffers[buffer][at..at + size] == @expected[buffer][at..at + size]
     } else if report is :lost(_) {
       own = @failed.filter(
@@ -140,13 +142,14 @@ fn Run.hear(edit self) {
       expect own.any(request => own.count(other => other == request) == @model.attempts)
     }
 
-    @buffers[buffer][at..at + size].fill(decoded)
-    @expected[buffer][at..at + size].fill(decoded)
+    written = if report is :canceled(_) { reused } else { decoded }
+    @buffers[buffer][at..at + size].fill(written)
+    @expected[buffer][at..at + size].fill(written)
   }
 
   for buffer, bytes in @expected {
     for at, byte in bytes {
-      if byte == blank or byte == decoded { expect @buffers[buffer][at] == byte }
+      if [blank, decoded, reused].has(byte) { expect @buffers[buffer][at] == byte }
     }
   }
 }
