@@ -2,7 +2,6 @@
 
 ## Open questions
 - **What if a waiting read can't send its canceled bytes to scratch within the limits?** That happens when canceling splits a shared entry into more than the store allows, or when the scratch limit is 0. Rules 3 and 6 are taken to outrank "keeps its start and end". So when its turn comes, a read that no scatter list fits is cut into parts, as if it had no attempts left. That can take a read for each range that's left.
-- **What if a canceled range shares some of its destination with one that I still need?** Reporting it at once would break rule 1 or rule 9. So its report also waits until each such range is finished, lost or canceled, or until no read with any of its own bytes is waiting or in flight.
 
 ## Rules that must always hold
 These hold for each of my ranges, whether or not it shares an entry in a scatter list. They hold under a schedule, for parts too, except that a lost or canceled range needn't have its bytes.
@@ -15,6 +14,7 @@ These hold for each of my ranges, whether or not it shares an entry in a scatter
 7. Merging never loses me a range: one is lost only if a read of nothing but its own bytes has failed all its attempts.
 8. No more reads are in flight than my window. If I keep asking, and answer or fail each read, the schedule ends with every range reported.
 9. Once I hear that a range is canceled, its destination is never read or written again.
+10. Reusing a canceled range's destination, once I've heard of it, never spoils a range that I later hear has finished.
 
 ## Other rules
 - Bytes that follow one another both in the file and in one buffer take one entry, and get one fill, however many ranges they belong to. A wrong count fails with that entry's offset and size, and its read finishes none of those ranges.
@@ -23,7 +23,7 @@ These hold for each of my ranges, whether or not it shares an entry in a scatter
 - An empty range is finished before any read, even if it's past the end of the file. Its destination still has to be inside the buffers.
 - Destinations may overlap if they put the same bytes of the file in the same place. Each range is still reported, so a caller that decodes in place would meet those bytes twice.
 - Once a range is reported, its destination is never read or written again.
-- The ranges that one call settles, whether finished, lost or canceled, are reported in order of their offsets, and then in the caller's order.
+- Of the ranges that one call settles, the finished and lost are reported first, and then the canceled. Each group is in order of their offsets, and then in the caller's order.
 - `receive` needs the whole destination of each range that it serves, even if it only has part of that range's bytes, or the range is doomed. A part serves just the ranges that want its own bytes.
 - A read that's sent between a range's cancellation and its report delays that report. It leaves the range out, unless no list would then fit and none of its ranges has been reported, when it keeps the plan's list.
 - A read that leaves out a canceled range has as few entries as it can, so its shared bytes may land somewhere new.

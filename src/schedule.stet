@@ -136,8 +136,8 @@ pub fn Schedule.set_priority(edit self, range_index: Size, priority: Int) {
 }
 
 // Says that a range is no longer needed. It's reported as canceled as soon as no read with any of
-// its bytes is in flight, unless a range that's still needed shares its destination. Canceling one
-// that's already finished, lost or canceled does nothing.
+// its bytes is in flight, and each range that shares its destination is finished, lost or canceled.
+// Canceling one that's already finished, lost or canceled does nothing.
 pub fn Schedule.cancel(edit self, range_index: Size) {
   require range_index < @catalog.plan.ranges.size
   spec earlier = old self
@@ -159,6 +159,7 @@ pub fn Schedule.cancel(edit self, range_index: Size) {
   }
 
   if edit @cancellations is some(canceled) { canceled.add(range_index) }
+  @tally.cancel(range_index)
   settled = @tally.settled.size
   if not @demand.is_doomed[range_index] { @doom(range_index) }
   @release([range_index], settled)

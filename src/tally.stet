@@ -4,10 +4,11 @@ import ./layout { Read }
 import ./ranges { Range, are_wanting }
 import ./transfer { awaited, is_finished, times }
 
-// A read is *open* while it's waiting or in flight. A range that's *released* is settled without
-// waiting for its reads. Only proofs see the last three fields.
+// A read is *open* while it's waiting or in flight. A canceled range is settled when it's
+// *released*, whatever its reads are doing. Only proofs see the last three fields.
 pub type Tally {
   open_reads: List<Size>,
+  pub readonly is_canceled: List<Bool>,
   pub readonly is_released: List<Bool>,
   pub readonly settled: List<Size>,
   pub readonly ranges: ProofOnly<List<Range>>,
@@ -16,9 +17,10 @@ pub type Tally {
 }
   claim @is_closed.size == @reads.size and are_counts(@open_reads, @ranges, @reads, @is_closed)
   claim every index in @settled { index < @ranges.size }
-  claim @is_released.size == @ranges.size
+  claim @is_canceled.size == @ranges.size and @is_released.size == @ranges.size
   claim every index, count in @open_reads {
-    times(index, @settled) == Int(count == 0 or @is_released[index])
+    times(index, @settled)
+      == Int(if @is_canceled[index] { @is_released[index] } else { count == 0 })
   }
 
 spec fn are_counts(counts: [Size], ranges: [Range], reads: [Read], is_closed: [Bool]) -> Bool {
@@ -67,6 +69,7 @@ pub fn Tally.new(catalog: Catalog) -> Tally {
 
   Tally {
     open_reads,
+    is_canceled: List.filled(plan.ranges.size, false),
     is_released: List.filled(plan.ranges.size, false),
     settled,
     ranges: proof_only(plan.ranges),
@@ -129,7 +132,7 @@ pub fn Tally.close(edit self, read_index: Size, catalog: Catalog) {
     }
 
     @open_reads[index] -= 1
-    if @open_reads[index] == 0 and not @is_released[index] { @settled.push(index) }
+    if @open_reads[index] == 0 and not @is_canceled[index] { @settled.push(index) }
   }
 
   @is_closed = proof_only(@is_closed.with_item_at(read_index, true))
@@ -139,7 +142,15 @@ pub fn Tally.has_settled(self, range_index: Size) -> Bool {
   require range_index < @open_reads.size
   claim result == @settled.has(range_index)
 
-  @open_reads[range_index] == 0 or @is_released[range_index]
+  if @is_canceled[range_index] { @is_released[range_index] } else { @open_reads[range_index] == 0 }
+}
+
+pub fn Tally.cancel(edit self, range_index: Size) {
+  proved require range_index < @ranges.size and not @settled.has(range_index)
+  claim identical(self, Tally { ..old self, is_canceled: @is_canceled })
+  claim @is_canceled == (old @is_canceled).with_item_at(range_index, true)
+
+  @is_canceled[range_index] = true
 }
 
 pub fn Tally.release(edit self, range_index: Size) {
@@ -152,14 +163,15 @@ pub fn Tally.release(edit self, range_index: Size) {
   @settled.push(range_index)
 }
 
-// Puts the settled ranges from `first` on in order of their offsets, and then in the caller's.
+// Puts the settled ranges from `first` on in order of their offsets, and then in the caller's. The
+// canceled come last, since the caller may reuse a destination as soon as it hears.
 pub fn Tally.sort_from(edit self, first: Size, ranges: [Range]) {
   require first <= @settled.size
   claim identical(self, Tally { ..old self, settled: @settled })
   claim @settled.size == old @settled.size and @settled[..first] == (old @settled)[..first]
   claim every index in old @settled { @settled.has(index) }
 
-  @settled[first..].sort_by(index => (ranges[index].offset, index))
+  @settled[first..].sort_by(index => (@is_canceled[index], ranges[index].offset, index))
 }
 
 // A range is listed once if it's released or no open read has bytes for it, and otherwise isn't.

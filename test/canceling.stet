@@ -47,15 +47,24 @@ fn Run.answer(edit self, read_index: Size) {
   @schedule.receive(read_index, edit @buffers, from_file)
 }
 
+fn Run.check_bytes(edit self, index: Size) {
+  Range { offset, size, buffer, at } = @plan.ranges[index]
+  for i in 0..size {
+    if @buffers[buffer][at + i] != file_byte(offset + i) { panic("range {index} is wrong") }
+  }
+
+  @reports += 1
+}
+
+fn Run.expect_finished(edit self, index: Size) {
+  if @schedule.next_report() != :finished(index) { panic("range {index} should be finished") }
+  @check_bytes(index)
+}
+
 fn Run.hear_finished(edit self) {
   while @schedule.next_report() is some(report) {
     :finished(index) = report else panic("{report} wasn't expected")
-    Range { offset, size, buffer, at } = @plan.ranges[index]
-    for i in 0..size {
-      if @buffers[buffer][at + i] != file_byte(offset + i) { panic("range {index} is wrong") }
-    }
-
-    @reports += 1
+    @check_bytes(index)
   }
 }
 
@@ -138,7 +147,7 @@ fn main() {
     }
 
     run.answer(in_flight)
+    run.expect_finished(million - 1)
     run.expect_canceled(million)
-    run.hear_finished()
   })
 }

@@ -131,8 +131,7 @@ fn PlainSchedule.is_awaited(self, range: Range) -> Bool {
 
 fn PlainSchedule.is_due(self, index: Int) -> Bool {
   range = @ranges[index]
-  if not @is_awaited(range) { return true }
-  if not @canceled.has(index) { return false }
+  if not @canceled.has(index) { return not @is_awaited(range) }
   for other_index, other in @ranges {
     if @canceled.has(other_index) or not @is_awaited(other) or other.buffer != range.buffer {
       continue
@@ -158,7 +157,11 @@ pub fn PlainSchedule.new_reports(edit self) -> List<Report> {
   // Empty ranges come in the caller's order, as they do from a transfer.
   var settled = replace(edit @unheard, [])
   settled.sort_by(
-    index => (if @ranges[index].size == 0 { 0 } else { @ranges[index].offset }, index)
+    index => (
+      @canceled.has(index),
+      if @ranges[index].size == 0 { 0 } else { @ranges[index].offset },
+      index,
+    )
   )
   settled.map(index => {
     if @canceled.has(index) { return Report.canceled(index) }

@@ -300,14 +300,14 @@ test "a canceled range waits for its read in flight, which isn't sent again" {
   expect caller.hear() == [:canceled(0)] and caller.answer_all() == "1000..1004"
 }
 
-test "an answer reports a canceled range in order, among those that it finishes" {
+test "an answer reports a canceled range after those that it finishes" {
   plan = plan_of(around_another[..3])
   var caller = Caller(plan, window: 1, attempts: 2)
   expect caller.ask() == "0..68"
   caller.schedule.cancel(1)
   expect caller.schedule.scatter_list(0) == plan.scatter_list(0)
   caller.answer("0..68")
-  expect caller.hear() == [:finished(0), :canceled(1), :finished(2)]
+  expect caller.hear() == [:finished(0), :finished(2), :canceled(1)]
 }
 
 test "retries and parts leave a canceled range's destination alone" {
@@ -370,7 +370,7 @@ test "a read isn't cut for a canceled range that hasn't been reported" {
   caller.answer("0..10")
   expect caller.hear().is_empty()
   caller.answer("10..20")
-  expect caller.hear() == [:canceled(0), :finished(1)]
+  expect caller.hear() == [:finished(1), :canceled(0)]
 }
 
 test "shared bytes that would have landed in a canceled range land in another" {
@@ -392,7 +392,7 @@ test "a canceled range isn't reported while another still needs its destination"
     expect caller.hear() == [:canceled(0), :canceled(1)]
   } else {
     expect caller.answer_all() == "0..24"
-    expect caller.hear() == [:canceled(0), :finished(1), :finished(2)]
+    expect caller.hear() == [:finished(1), :finished(2), :canceled(0)]
   }
 }
 
