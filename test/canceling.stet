@@ -80,10 +80,31 @@ fn check_job<E>(title: Str, plan: Plan, work: fn(edit Run) fails E) {
     panic("{title}: it isn't over")
   }
 
-  Console.print("{title}: {(Clock.monotonic() - start).ms()} ms")
+  time = Clock.monotonic() - start
+  Console.print("{title}: {time.ms()} ms")
+  if time > 60s { panic("{title} stalled") }
+}
+
+// Ranges of a million bytes, each `slide` further into the file and the buffer than the last.
+fn sliding(count: Size, slide: Size) -> List<Range> {
+  List.filled_by(count, index => Range { offset: slide * index, size: million, at: slide * index })
+}
+
+const server = Profile { ..profile, max_segments: 16 }
+
+fn check_four_bytes_left() {
+  ranges = sliding(100_000, 1) + [Range { offset: 0, size: 4, buffer: 1 }]
+  check_job("four bytes left", Plan(ranges, server, scratch_limit: 4096), (edit run) => {
+    for index in 0..100_000 { run.schedule.cancel(index) }
+    for index in 0..100_000 { run.expect_canceled(index) }
+    while run.schedule.next_read() is some(read_index) { run.answer(read_index) }
+    run.expect_finished(100_000)
+  })
 }
 
 fn main() {
+  check_four_bytes_left()
+
   // The touching ranges would need a million entries, so their read is cut.
   for (stride, reads) in [(8, 1954), (4, million / 2)] {
     check_job("the odd ones, in {reads} reads", Plan(strided(stride), profile), (edit run) => {
@@ -118,11 +139,7 @@ fn main() {
   // Their destinations all overlap, and one more range still needs their read.
   shapes = [(million, 0, 1), (million, 1, 1), (million, 1, million - 1), (100_000, 1, 7919)]
   for (count, slide, step) in shapes {
-    var ranges = List.filled_by(count, index => {
-      Range { offset: slide * index, size: million, at: slide * index }
-    })
-
-    ranges.push(Range { offset: 0, size: 4, buffer: 1 })
+    ranges = sliding(count, slide) + [Range { offset: 0, size: 4, buffer: 1 }]
     check_job("overlapping", Plan(ranges, profile), (edit run) => {
       for index in 0..count {
         run.expect_silence()
