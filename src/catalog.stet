@@ -4,18 +4,21 @@
 part proofs/catalog
 
 import ./layout { Read, Segment, gaps_fit, hold_exactly, miss_nothing, reach, within_limits }
-import ./lookup
 import ./plan { Plan }
 import ./ranges { Range, are_sent, are_wanting, is_file_order, is_unwanted }
+import ./roster { Roster }
 
 pub type Catalog {
   pub readonly plan: read Plan,
-  pub readonly reads: List<Read>,  // These are the plan's reads, and then all parts in file order.
-  reaches: List<Size>,
+  pub readonly reads: List<Read>,   // These are the plan's reads, and then all parts in file order.
+  pub readonly places: List<Size>,  // This says where each range is in the plan's file order.
+  all_ranges: Roster,
 }
   claim @plan.reads.is_prefix_of(@reads) and within_limits(@reads, @plan.profile)
   claim are_parts(@reads[@plan.reads.size..], @plan.reads, @plan.ranges)
-  claim lookup.is_tree(@plan.order, @reaches, @plan.ranges)
+  claim @places.size == @plan.ranges.size
+    and every place, index in @plan.order { @places[index] == place }
+  claim @all_ranges.is_for(@plan) and every flag in @all_ranges.is_listed { flag }
 
 // No range begins or ends inside the read, so each wants all of its bytes or none.
 pub spec fn is_indivisible(request: Read, ranges: [Range]) -> Bool {
@@ -92,9 +95,14 @@ pub fn Catalog.new(plan: Plan) -> Catalog {
     }
   }
 
-  var reaches = List<Size>.filled(plan.order.size, 0)
-  _ = lookup.find_reaches(plan.order, plan.ranges, edit reaches)
-  Catalog { plan, reads: plan.reads + parts, reaches }
+  var places = List<Size>.filled(plan.ranges.size, 0)
+  for place, index in plan.order {
+    invariant places.size == plan.ranges.size and every k in 0..place { places[plan.order[k]] == k }
+
+    places[index] = place
+  }
+
+  Catalog { plan, reads: plan.reads + parts, places, all_ranges: Roster(plan, is_listed: true) }
 }
 
 fn can_cut(request: Read, served: [Size], ranges: [Range]) -> Bool {
@@ -216,16 +224,7 @@ pub fn Catalog.ranges_served_by(self, read_index: Size) -> List<Size> {
 
   if not @is_part(read_index) { return @plan.ranges_served_by(read_index) }
   request = @reads[read_index]
-  var served = List<Size>()
-  lookup.add_wanting(
-    request.offset,
-    request.end(),
-    @plan.order,
-    @reaches,
-    @plan.ranges,
-    edit served,
-  )
-  served
+  @all_ranges.wanting(request.offset, request.end(), @plan)
 }
 
 pub fn Catalog.scatter_list(self, read_index: Size) -> List<Segment> {

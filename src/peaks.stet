@@ -1,7 +1,7 @@
 // A list of heights that can change, in which the next one above some level is quick to find.
 //
-// As in lookup.stet, the middle place is the root of a tree, and the two sides are its subtrees.
-// Each place's *peak* is the greatest height in its tree.
+// The middle place is the root of a tree, and the two sides are its subtrees. Each place's *peak*
+// is the greatest height in its tree.
 
 pub type Peaks { pub readonly heights: List<Size>, peaks: List<Size> }
   claim is_tree(@heights, @peaks)
@@ -87,6 +87,49 @@ fn search(heights: [Size], peaks: [Size], level: Int, start: Size) -> Size {
   found = search(heights[..root], peaks[..root], level, start)
   if found < root or (start <= root and heights[root] > level) { return found }
   root + 1 + search(heights[root + 1..], peaks[root + 1..], level, max(start - root - 1, 0))
+}
+
+// The places before `end` that are higher than `level`, in order.
+pub fn Peaks.places_above(self, level: Int, end: Size) -> List<Size> {
+  claim are_above(result, level, 0, end, @heights)
+
+  var found = List<Size>()
+  add_above(@heights, @peaks, level, 0, end, edit found)
+  found
+}
+
+// `heights` has those of the places from `first` on.
+spec fn are_above(places: [Size], level: Int, first: Int, end: Int, heights: [Size]) -> Bool {
+  (every k, place in places {
+    first <= place < min(end, first + heights.size)
+      and heights[place - first] > level
+      and every i in 0..k { places[i] < place }
+  })
+    and every at, height in heights {
+      height <= level or first + at >= end or places.has(first + at)
+    }
+}
+
+fn add_above(
+  heights: [Size],
+  peaks: [Size],
+  level: Int,
+  first: Size,
+  end: Size,
+  edit found: List<Size>,
+) {
+  proved require is_tree(heights, peaks)
+  claim (old found).is_prefix_of(found)
+    and are_above(found[old found.size..], level, first, end, heights)
+  claim terminates
+
+  root = heights.size / 2
+  if heights.is_empty() or first >= end or peaks[root] <= level { return }
+
+  // allow(deep-input): each call halves the list.
+  add_above(heights[..root], peaks[..root], level, first, end, edit found)
+  if first + root < end and heights[root] > level { found.push(first + root) }
+  add_above(heights[root + 1..], peaks[root + 1..], level, first + root + 1, end, edit found)
 }
 
 // The greatest of the first `count` heights, or 0 if there are none.

@@ -9,6 +9,8 @@ test "it finds the same places and heights as a look at every one" (seed: u32) {
     level = rng.below(10)
     found = heights[start..].find_where(height => height > level).map(at => start + at)
     expect peaks.first_above(level, start) == (found else heights.size)
+    expect peaks.places_above(level, start)
+      == List<Size>.filled_by(start, place => place).filter(place => heights[place] > level)
     expect peaks.highest_before(start) == (heights[..start].max() else 0)
 
     if start < heights.size {
