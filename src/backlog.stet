@@ -76,6 +76,40 @@ fn new_seat(node: Size, edit counts: [Size]) -> Seat {
 // The waiting read with the highest priority, then the fewest failures, and then the lowest offset.
 pub fn Backlog.first(self) -> Size? { (try @leaders.get(1))?.urgent }
 
+// The waiting reads that have any of the bytes at `start..end`. Where many ranges overlap, each can
+// span a million parts that aren't waiting, so this doesn't visit those.
+pub fn Backlog.waiting_within(self, start: Int, end: Int, catalog: Catalog) -> List<Size> {
+  var found = List<Size>()
+  for reads in [catalog.planned_within(start, end), catalog.parts_within(start, end)] {
+    var next = reads.first
+    while next < reads.end and @first_among(Span { first: next, end: reads.end }) is some(leaf) {
+      found.push(leaf)
+      next = leaf + 1
+    }
+  }
+
+  found
+}
+
+// The lowest index among these that's waiting.
+fn Backlog.first_among(self, reads: Span) -> Size? {
+  var first = @turns.size + reads.first, end = @turns.size + reads.end, leftmost: Size? = none
+  while first < end {
+    if first % 2 == 1 and @leaders[first] is not none {
+      leftmost = first
+      break
+    }
+
+    if end % 2 == 1 and @leaders[end - 1] is not none { leftmost = end - 1 }
+    first = (first + 1) / 2
+    end /= 2
+  }
+
+  var node = try leftmost
+  while node < @turns.size { node = 2 * node + Int(@leaders[2 * node] is none) }
+  node - @turns.size
+}
+
 pub fn Backlog.add(edit self, read_index: Size, failures: Int) {
   @turns[read_index].failures = failures
   leaf = @turns.size + read_index

@@ -28,6 +28,11 @@ test "it chooses the same read as a look at every one" (seed: u32) {
       backlog.remove(read_index)
     }
 
+    start = rng.below(200)
+    end = start + 1 + rng.below(50)
+    within = waiting.keys()
+      .filter(other => all.reads[other].offset < end and start < all.reads[other].end())
+    expect backlog.waiting_within(start, end, all) == within.sorted()
     expect backlog.first() == waiting.keys().min_by(candidate => {
       served = all.ranges_served_by(candidate).map(index => -i128(priorities[index]))
       (served.sorted()[0], waiting[candidate], all.reads[candidate].offset)

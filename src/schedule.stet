@@ -7,7 +7,7 @@ import ./catalog { Catalog, Span, is_indivisible, is_inside, share_bytes }
 import ./contents {
   File, have_arrived, have_reached, is_fetched, only_changed_for, only_destinations_changed,
 }
-import ./demand { Demand, are_reads_for, only_doomed_want }
+import ./demand { Demand, only_doomed_want }
 import ./layout { Read, Segment, gaps_fit, hold_exactly, is_scatter_list }
 import ./plan { Plan }
 import ./profile { Limit }
@@ -58,7 +58,7 @@ pub type Schedule {
   claim @in_flight == @progress.count(each => each.state is :in_flight) <= @window
   claim @waiting == @progress.count(each => each.state is :waiting)
   claim @progress.size == @catalog.reads.size
-    and @demand.is_for(@catalog)
+    and @demand.is_for(@catalog.plan)
     and @tally.is_for(@catalog)
   // Unless it's canceled, a range is only doomed if a read of nothing but its own bytes has failed
   // all its attempts.
@@ -78,7 +78,6 @@ pub type Schedule {
   // The rest is what its methods rely on.
   claim parts_follow_cuts(@progress, @catalog.reads, @catalog.plan.reads.size, @catalog.plan.ranges)
   claim every j, each in @progress { @tally.is_closed[j] == not each.is_open() }
-  claim every j, each in @progress { each.state is not :unmade or not @demand.has_counted(j) }
   claim @reported <= @tally.settled.size
   claim @catalog.plan.scratch_size <= @scratch.size <= @catalog.plan.scratch_limit
   claim @cancellations is not none
@@ -120,7 +119,7 @@ pub fn Schedule.new(plan: Plan, buffers: [List<u8>], window: Limit, attempts: Li
     progress,
     waiting: plan.reads.size,
     backlog: queue,
-    demand: Demand(all),
+    demand: Demand(plan),
     tally: Tally(all),
     catalog: all,
   }
@@ -512,12 +511,15 @@ fn Schedule.give_up(edit self, read_index: Size) {
   proved require is_indivisible(@catalog.reads[read_index], @catalog.plan.ranges)
   claim @has_closed(read_index, :given_up, old self)
 
-  served = @catalog.ranges_served_by(read_index)
+  request = @catalog.reads[read_index]
+  served = @demand.hopeful.wanting(request.offset, request.end(), @catalog.plan)
   for done, index in served {
     invariant @only_dropped(old self)
-    invariant every other in served[..done] { @demand.is_doomed[other] }
+    invariant every other, flag in old @demand.is_doomed {
+      @demand.is_doomed[other] == (flag or served[..done].has(other))
+    }
 
-    if not @demand.is_doomed[index] { @doom(index) }
+    @doom(index)
   }
 
   @close(read_index, :given_up)
@@ -530,63 +532,15 @@ fn Schedule.doom(edit self, range_index: Size) {
   claim @only_dropped(old self)
   claim @demand.is_doomed == (old @demand.is_doomed).with_item_at(range_index, true)
 
-  made = @reads_made_for(@catalog.plan.ranges[range_index])
-  @demand.doom(range_index, made)
+  @demand.doom(range_index, @catalog)
   @backlog.set_priority(range_index, lowest_priority)
-  for read_index in made { @drop_if_unwanted(read_index) }
-}
+  range = @catalog.plan.ranges[range_index]
+  for read_index in @backlog.waiting_within(range.offset, range.end(), @catalog) {
+    invariant @only_dropped(old self)
+    invariant @demand.is_doomed == (old @demand.is_doomed).with_item_at(range_index, true)
 
-// The reads with any of a range's bytes, apart from unmade parts. Where many ranges overlap, each
-// can span a million of those.
-fn Schedule.reads_made_for(self, range: Range) -> List<Size> {
-  proved require range.size > 0
-  claim are_reads_for(range, result, @catalog.reads)
-  claim every j, request in @catalog.reads {
-    if @progress[j].state is not :unmade and range.overlaps(request.offset, request.end()) {
-      result.has(j)
-    }
+    @drop_if_unwanted(read_index)
   }
-
-  proof catalog.reads_nest(@catalog)
-  proof layout.reads_rise(@catalog.plan.reads, 0, @catalog.plan.ranges)
-  planned = @catalog.planned_within(range.offset, range.end())
-  var made = List<Size>()
-  for read_index in planned.first..planned.end {
-    invariant @are_made_for(range, made, read_index)
-
-    made.push(read_index)
-  }
-
-  for read_index in planned.first..planned.end {
-    invariant are_reads_for(range, made, @catalog.reads)
-    invariant every j in made {
-      j < @catalog.plan.reads.size
-        or (read_index > 0 and @catalog.reads[j].end() <= @catalog.reads[read_index - 1].end())
-    }
-
-    invariant every j in 0..@catalog.reads.size {
-      if @is_made_for(range, j)
-          and (j < @catalog.plan.reads.size
-            or (read_index > 0
-              and @catalog.reads[j].end() <= @catalog.reads[read_index - 1].end())) {
-        made.has(j)
-      }
-    }
-
-    if @progress[read_index].state is not :cut { continue }
-    whole = @catalog.reads[read_index]
-    parts = @catalog.parts_within(max(range.offset, whole.offset), min(range.end(), whole.end()))
-    for part_index in parts.first..parts.end {
-      invariant @are_made_for(range, made, part_index)
-      invariant every j in made {
-        j < @catalog.plan.reads.size or @catalog.reads[j].end() <= whole.end()
-      }
-
-      made.push(part_index)
-    }
-  }
-
-  made
 }
 
 // Drops a read if it's waiting, and only doomed ranges want it.

@@ -62,19 +62,6 @@ spec fn Schedule.only_released(self, first: Int, earlier: Schedule) -> Bool {
     and earlier.tally.settled[..first].is_prefix_of(@tally.settled)
 }
 
-spec fn Schedule.is_made_for(self, range: Range, read_index: Int) -> Bool {
-  @catalog.reads.get(read_index) is some(request)
-    and @progress[read_index].state is not :unmade
-    and range.overlaps(request.offset, request.end())
-}
-
-// The list has all that are, of the reads before `end`.
-spec fn Schedule.are_made_for(self, range: Range, made: [Size], end: Int) -> Bool {
-  are_reads_for(range, made, @catalog.reads)
-    and (every j in made { j < end })
-    and every j in 0..@catalog.reads.size { j >= end or not @is_made_for(range, j) or made.has(j) }
-}
-
 proof fn due_once(schedule: Schedule) {
   claim every index in 0..schedule.catalog.plan.ranges.size {
     times(index, schedule.tally.settled) == Int(schedule.is_due(index))
