@@ -41,6 +41,11 @@ pub fn Cancellations.add(edit self, range_index: Size) {
   @is_canceled[range_index] = true
 }
 
+// The ranges that want a read's bytes and aren't canceled, in order of their offsets.
+pub fn Cancellations.ranges_served_by(self, read_index: Size, catalog: Catalog) -> List<Size> {
+  catalog.ranges_served_by(read_index).filter(index => not @is_canceled[index])
+}
+
 // A read's route, or none if it leaves out no range.
 pub fn Cancellations.route_of(self, read_index: Size, tally: Tally, catalog: Catalog) -> Route? {
   proved require @is_for(catalog) and read_index < catalog.reads.size

@@ -53,6 +53,19 @@ spec fn stand_in_for(parts: [Read], whole: Read, ranges: [Range]) -> Bool {
   }
 }
 
+// The reads are smaller than `whole`, are inside it, and have once each of its bytes that a range
+// still wants.
+pub spec fn can_replace(reads: [Read], whole: Read, ranges: [Range], is_canceled: [Bool]) -> Bool {
+  rise(reads)
+    and (every request in reads { is_inside(request, whole) and request.size < whole.size })
+    and every index, range in ranges {
+      is_canceled.get(index) == true
+        or every offset in max(range.offset, whole.offset)..min(range.end(), whole.end()) {
+          have_byte(reads, offset)
+        }
+    }
+}
+
 spec fn have_byte(reads: [Read], offset: Int) -> Bool {
   opaque
 

@@ -77,7 +77,10 @@ pub type Schedule {
   }
   // The rest is what its methods rely on.
   claim parts_follow_cuts(@progress, @catalog.reads, @catalog.plan.reads.size, @catalog.plan.ranges)
-  claim every j, each in @progress { @tally.is_closed[j] == not each.is_open() }
+  claim every j, each in @progress {
+    @tally.is_open[j] == each.is_open()
+      and @tally.is_current[j] == (each.state is not :unmade | :cut)
+  }
   claim @reported <= @tally.settled.size
   claim @catalog.plan.scratch_size <= @scratch.size <= @catalog.plan.scratch_limit
   claim @cancellations is not none
@@ -476,19 +479,14 @@ fn Schedule.cut(edit self, read_index: Size, parts: Span) {
 
     invariant @in_flight == @progress.count(each => each.state is :in_flight)
     invariant @waiting == @progress.count(each => each.state is :waiting)
-    invariant @tally.is_for(@catalog) and @tally.settled == old @tally.settled
-    invariant @tally.is_released == old @tally.is_released
-    invariant every j, each in @progress { @tally.is_closed[j] == not each.is_open() }
 
     prove @progress[part_index].state is :unmade
       and is_inside(@catalog.reads[part_index], @catalog.reads[read_index])
     @progress[part_index].state = :waiting
     @backlog.add(part_index, failures: 0)
     @waiting += 1
-    @tally.open(part_index, @catalog)
   }
 
-  // The read closes last, so that its ranges aren't settled in between.
   if @progress[read_index].state is :waiting {
     @backlog.remove(read_index)
     @waiting -= 1
@@ -497,7 +495,7 @@ fn Schedule.cut(edit self, read_index: Size, parts: Span) {
   }
 
   @progress[read_index].state = :cut
-  @tally.close(read_index, @catalog)
+  @tally.replace(read_index, parts)
   spec replaced = self
   for part_index in parts.first..parts.end {
     invariant @only_dropped(replaced)
@@ -560,6 +558,12 @@ fn Schedule.close(edit self, read_index: Size, outcome: State) {
       and only_doomed_want(@catalog.reads[read_index], @catalog.plan.ranges, @demand.is_doomed))
   claim @has_closed(read_index, outcome, old self) and @demand.is_doomed == old @demand.is_doomed
 
+  served = if @cancellations is some(canceled) {
+    canceled.ranges_served_by(read_index, @catalog)
+  } else {
+    @catalog.ranges_served_by(read_index)
+  }
+
   if @progress[read_index].state is :waiting {
     @backlog.remove(read_index)
     @waiting -= 1
@@ -568,7 +572,7 @@ fn Schedule.close(edit self, read_index: Size, outcome: State) {
   }
 
   @progress[read_index].state = outcome
-  @tally.close(read_index, @catalog)
+  @tally.close(read_index, served, @catalog)
 }
 
 // Returns a report, once for each range. The schedule never reads or writes that destination again.
