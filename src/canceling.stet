@@ -3,14 +3,22 @@
 part proofs/canceling
 
 import ./catalog { Catalog }
+import ./layout { Read }
 import ./peaks { Peaks }
+import ./plan { Plan }
 import ./ranges { Range }
+import ./roster { Roster, are_listed }
 import ./route { Route, avoid, shortest_list, without }
 import ./sharing { Sharing, is_free }
 import ./tally { Tally }
 
 pub type Cancellations {
   pub readonly is_canceled: List<Bool>,
+  // With these, no read has to visit a canceled range that it can't release.
+  canceled: Roster,
+  uncanceled: Roster,
+  released: Roster,
+  held: Roster,    // These have free destinations, and only wait for a read in flight.
   flights: Peaks,  // This has 1 for each read in flight, and 0 for the others.
   // These are for the reads in flight that were sent after one of their ranges was canceled. The
   // caller may have passed a read's scatter list on, so it mustn't change.
@@ -25,29 +33,48 @@ pub fn Cancellations.new(catalog: Catalog, is_in_flight: [Bool], tally: Tally) -
   claim result.is_canceled.size == catalog.plan.ranges.size and not result.is_canceled.has(true)
   claim every j, flag in is_in_flight { result.has_sent(j) == flag }
 
-  ranges = catalog.plan.ranges
+  plan = catalog.plan
+  ranges = plan.ranges
+  nobody = Roster(plan, is_listed: false)
   Cancellations {
     is_canceled: List.filled(ranges.size, false),
+    canceled: nobody,
+    uncanceled: Roster(plan, is_listed: true),
+    released: nobody,
+    held: nobody,
     flights: Peaks(List<Size>.filled_by(is_in_flight.size, j => Int(is_in_flight[j]))),
     sharing: Sharing(ranges, List.filled_by(ranges.size, index => not tally.has_settled(index))),
   }
 }
 
-pub fn Cancellations.add(edit self, range_index: Size) {
-  require range_index < @is_canceled.size
-  claim identical(self, Cancellations { ..old self, is_canceled: @is_canceled })
-  claim @is_canceled == (old @is_canceled).with_item_at(range_index, true)
+pub fn Cancellations.add(edit self, range_index: Size, catalog: Catalog) {
+  proved require @is_for(catalog) and range_index < @is_canceled.size
+  claim identical(self, Cancellations {
+    ..old self,
+    is_canceled: @is_canceled,
+    canceled: @canceled,
+    uncanceled: @uncanceled,
+  })
+
+  claim @is_for(catalog) and @is_canceled == (old @is_canceled).with_item_at(range_index, true)
 
   @is_canceled[range_index] = true
+  @canceled.set(range_index, true, catalog)
+  @uncanceled.set(range_index, false, catalog)
 }
 
 // The ranges that want a read's bytes and aren't canceled, in order of their offsets.
-pub fn Cancellations.ranges_served_by(self, read_index: Size, catalog: Catalog) -> List<Size> {
-  catalog.ranges_served_by(read_index).filter(index => not @is_canceled[index])
+pub fn Cancellations.ranges_served_by(self, request: Read, plan: Plan) -> List<Size> {
+  @uncanceled.wanting(request.offset, request.end(), plan)
+}
+
+// The canceled ranges whose reports wait for this read, and perhaps for others in flight.
+pub fn Cancellations.ranges_held_by(self, request: Read, plan: Plan) -> List<Size> {
+  @held.wanting(request.offset, request.end(), plan)
 }
 
 // A read's route, or none if it leaves out no range.
-pub fn Cancellations.route_of(self, read_index: Size, tally: Tally, catalog: Catalog) -> Route? {
+pub fn Cancellations.route_of(self, read_index: Size, catalog: Catalog) -> Route? {
   proved require @is_for(catalog) and read_index < catalog.reads.size
   spec whole = catalog.reads[read_index]
   claim if @has_sent(read_index) {
@@ -58,29 +85,33 @@ pub fn Cancellations.route_of(self, read_index: Size, tally: Tally, catalog: Cat
   } else {
     every index, range in catalog.plan.ranges {
       not @is_canceled[index]
-        or tally.is_released.get(index) != true
+        or not @released.is_listed[index]
         or not range.overlaps(whole.offset, whole.end())
     }
   }
 
   if @flights.heights[read_index] > 0 { return @routes.get(read_index) }
-  wanting = catalog.ranges_served_by(read_index)
-  if not wanting.any(index => @is_canceled[index]) { return none }
-
   plan = catalog.plan
-  served = wanting.filter(index => not @is_canceled[index])
-  kept: ProofOnly<List<Range>> = proof_only(without(plan.ranges, @is_canceled))
   request = catalog.reads[read_index]
+  if not @canceled.wants(request.offset, request.end(), plan) { return none }
+
+  served = @ranges_served_by(request, plan)
+  kept: ProofOnly<List<Range>> = proof_only(without(plan.ranges, @is_canceled))
   list =
     shortest_list(request, served, plan.ranges, plan.profile.max_segments, plan.scratch_limit, kept)
 
   // Until a canceled range is reported, its destination can still save the read from being cut.
-  if list is none and not wanting.any(index => tally.is_released[index]) { return none }
+  if list is none and not @released.wants(request.offset, request.end(), plan) { return none }
   Route { served, segments: list else [], kept }
 }
 
 // Says that a read is in flight. Returns false, and changes nothing, if its route has no list.
-pub fn Cancellations.depart(edit self, read_index: Size, tally: Tally, catalog: Catalog) -> Bool {
+pub fn Cancellations.depart(
+  edit self,
+  read_index: Size,
+  catalog: Catalog,
+  tally: ProofOnly<Tally>,
+) -> Bool {
   proved require tally.is_for(catalog) and @agrees_with(tally, catalog)
   proved require @is_for(catalog) and read_index < catalog.reads.size
   proved require every index, range in catalog.plan.ranges {
@@ -92,7 +123,7 @@ pub fn Cancellations.depart(edit self, read_index: Size, tally: Tally, catalog: 
   claim if result { @has_sent(read_index) } else { identical(self, old self) }
   claim @agrees_with(tally, catalog)
 
-  if @route_of(read_index, tally, catalog) is some(detour) {
+  if @route_of(read_index, catalog) is some(detour) {
     if detour.segments.is_empty() { return false }
     @routes[read_index] = detour
   }
@@ -112,10 +143,11 @@ pub fn Cancellations.land(edit self, read_index: Size, catalog: Catalog) {
 }
 
 // Settles the canceled ranges that nothing holds up any more. Since the last call, those from
-// `first` on in the tally have been settled, and those in `changed` canceled or had a read land.
+// `first` on in the tally have been settled, and those in `changed` canceled or were held by a
+// read that has landed.
 pub fn Cancellations.release(
   edit self,
-  take changed: List<Size>,
+  changed: [Size],
   first: Size,
   edit tally: Tally,
   catalog: Catalog,
@@ -125,7 +157,6 @@ pub fn Cancellations.release(
   claim identical(self, Cancellations { ..old self, sharing: @sharing })
   claim tally.has_only_released(old tally)
 
-  changed.retain(index => @is_canceled[index])
   var freed = List<Size>()
   for index in changed + tally.settled[first..] {
     invariant @sharing.ranges == old @sharing.ranges and @knows_needs(tally.settled)
@@ -140,8 +171,12 @@ pub fn Cancellations.release(
     invariant identical(self, Cancellations { ..old self, sharing: @sharing })
     invariant @sharing.ranges == old @sharing.ranges and @agrees_with(tally, catalog)
 
-    if tally.has_settled(index) or @is_in_flight(catalog.plan.ranges[index], catalog) { continue }
-    if @is_canceled[index] and @sharing.watch(index) { tally.release(index) }
+    if tally.has_settled(index) or not @is_canceled[index] or not @sharing.watch(index) { continue }
+    is_held = @is_in_flight(catalog.plan.ranges[index], catalog)
+    @held.set(index, is_held, catalog)
+    if is_held { continue }
+    @released.set(index, true, catalog)
+    tally.release(index)
   }
 }
 

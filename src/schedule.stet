@@ -160,7 +160,7 @@ pub fn Schedule.cancel(edit self, range_index: Size) {
       Cancellations(@catalog, @progress.map(each => each.state is :in_flight), @tally)
   }
 
-  if edit @cancellations is some(canceled) { canceled.add(range_index) }
+  if edit @cancellations is some(canceled) { canceled.add(range_index, @catalog) }
   @tally.cancel(range_index)
   settled = @tally.settled.size
   if not @demand.is_doomed[range_index] { @doom(range_index) }
@@ -175,7 +175,7 @@ fn Schedule.is_canceled(self, range_index: Size) -> Bool {
 
 // Ends a call that has settled the ranges from `first` on, and may have stopped holding up those in
 // `changed`.
-fn Schedule.release(edit self, take changed: List<Size>, first: Size) {
+fn Schedule.release(edit self, changed: [Size], first: Size) {
   claim @only_released(first, old self)
 
   if edit @cancellations is some(canceled) {
@@ -238,7 +238,8 @@ fn Schedule.send(edit self, read_index: Size) -> Bool {
   }
 
   proof due_once(self)
-  if edit @cancellations is some(canceled) and not canceled.depart(read_index, @tally, @catalog) {
+  if edit @cancellations is some(canceled)
+      and not canceled.depart(read_index, @catalog, proof_only(@tally)) {
     return false
   }
 
@@ -259,11 +260,7 @@ fn Schedule.route_of(self, read_index: Size) -> Route? {
         or (detour.segments.size == 0 and not @is_in_flight(read_index)))
   }
 
-  if @cancellations is some(canceled) {
-    canceled.route_of(read_index, @tally, @catalog)
-  } else {
-    none
-  }
+  if @cancellations is some(canceled) { canceled.route_of(read_index, @catalog) } else { none }
 }
 
 // What to ask the store for. The plan's reads have the same indexes as in `plan.reads`, and parts
@@ -421,7 +418,8 @@ fn Schedule.land(edit self, read_index: Size, first: Size) {
 
   edit canceled = @cancellations else return
   canceled.land(read_index, @catalog)
-  @release(@catalog.ranges_served_by(read_index), first)
+  held = canceled.ranges_held_by(@catalog.reads[read_index], @catalog.plan)
+  @release(held, first)
 }
 
 // Says that a read in flight has failed without an answer, as when it times out. Fail each sending
@@ -559,7 +557,7 @@ fn Schedule.close(edit self, read_index: Size, outcome: State) {
   claim @has_closed(read_index, outcome, old self) and @demand.is_doomed == old @demand.is_doomed
 
   served = if @cancellations is some(canceled) {
-    canceled.ranges_served_by(read_index, @catalog)
+    canceled.ranges_served_by(@catalog.reads[read_index], @catalog.plan)
   } else {
     @catalog.ranges_served_by(read_index)
   }
