@@ -36,7 +36,7 @@ fn Run.expect_silence(edit self) {
 
 fn Run.ask(edit self) -> Size {
   read_index = @schedule.next_read() else panic("no read is waiting")
-  if @schedule.request(read_index).segment_count > profile.max_segments {
+  if @schedule.request(read_index).segment_count > @plan.profile.max_segments {
     panic("too many entries")
   }
 
@@ -45,6 +45,13 @@ fn Run.ask(edit self) -> Size {
 
 fn Run.answer(edit self, read_index: Size) {
   @schedule.receive(read_index, edit @buffers, from_file)
+}
+
+fn Run.expect_read(edit self, start: Int, end: Int) {
+  read_index = @ask()
+  request = @schedule.request(read_index)
+  if request.offset != start or request.end() != end { panic("{request} came out of turn") }
+  @answer(read_index)
 }
 
 fn Run.check_bytes(edit self, index: Size) {
@@ -97,12 +104,63 @@ fn check_four_bytes_left() {
   check_job("four bytes left", Plan(ranges, server, scratch_limit: 4096), (edit run) => {
     for index in 0..100_000 { run.schedule.cancel(index) }
     for index in 0..100_000 { run.expect_canceled(index) }
-    while run.schedule.next_read() is some(read_index) { run.answer(read_index) }
+    run.expect_read(0, 4)
     run.expect_finished(100_000)
   })
 }
 
+fn traces(count: Size, start: Size) -> List<Range> {
+  List.filled_by(count, index => Range {
+    offset: start + 6240 * index,
+    size: 6240,
+    at: 6240 * index,
+  })
+}
+
+// Cancels some of a job's ranges, and expects this many reads at this cost.
+fn check_cost(plan: Plan, canceled: [Int], reads: Int, cost: Int) {
+  check_job("traces in {reads} reads", plan, (edit run) => {
+    for index in canceled {
+      run.schedule.cancel(index)
+      run.expect_canceled(index)
+    }
+
+    var spent = 0
+    for _ in 0..reads {
+      read_index = run.ask()
+      spent += server.request_cost + run.schedule.request(read_index).size
+      run.answer(read_index)
+    }
+
+    if spent != cost { panic("{reads} reads cost {spent}") }
+    run.hear_finished()
+  })
+}
+
+fn check_traces() {
+  check_cost(Plan(traces(4000, 3600), server), List.filled_by(80, k => 1 + 50 * k), 12, 48_922_560)
+  check_cost(Plan(traces(4000, 3600), server, scratch_limit: 0), [0], 6, 36_953_760)
+
+  windows = List.filled_by(600, index => {
+    Range { offset: 6240 * index + 1000, size: 800, buffer: 1, at: 800 * index }
+  })
+
+  check_job("traces and their windows", Plan(traces(600, 0) + windows, server), (edit run) => {
+    for index in 1..16 by 2 {
+      run.schedule.cancel(index)
+      run.expect_canceled(index)
+    }
+
+    for (start, end) in [(0, 45_480), (49_920, 95_400), (99_840, 3_744_000)] {
+      run.expect_read(start, end)
+    }
+
+    run.hear_finished()
+  })
+}
+
 fn main() {
+  check_traces()
   check_four_bytes_left()
 
   // The touching ranges would need a million entries, so their read is cut.

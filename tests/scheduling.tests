@@ -8,8 +8,9 @@ type Row = (Int, Int, Int, Int)
 
 const far_apart: List<Row> = [(0, 4, 0, 0), (1000, 4, 0, 4), (2000, 4, 0, 8), (3000, 4, 0, 12)]
 
-fn plan_of(rows: [Row], profile: Profile = usual) -> Plan {
-  Plan(rows.map(((offset, size, buffer, at)) => Range { offset, size, buffer, at }), profile)
+fn plan_of(rows: [Row], profile: Profile = usual, scratch_limit: Int = 64 << 20) -> Plan {
+  ranges = rows.map(((offset, size, buffer, at)) => Range { offset, size, buffer, at })
+  Plan(ranges, profile, scratch_limit)
 }
 
 fn contents(offset: Size, edit into: [u8]) {
@@ -24,8 +25,8 @@ fn from_file(offset: Size, edit into: [u8]) -> Int {
 // A caller who knows each read as "start..end".
 data Caller { plan: read Plan, schedule: Schedule, buffers: List<List<u8>>, sent: Map<Text, Size> }
 
-fn Caller.new(plan: Plan, window: Int, attempts: Int = 1) -> Caller {
-  buffers = blank_buffers([50, 50, 50])
+fn Caller.new(plan: Plan, window: Int, attempts: Int = 1, room: Int = 50) -> Caller {
+  buffers = blank_buffers([room, room, room])
   Caller { plan, schedule: Schedule(plan, buffers, window, attempts), buffers, sent: Map() }
 }
 
@@ -425,4 +426,54 @@ test "a canceled range waits for one that shares its destination, even after its
   }
 
   expect caller.schedule.is_over()
+}
+
+test "a piece isn't cut at the ends of canceled ranges, until its attempts run out" {
+  plan = plan_of([(0, 40, 0, 0), (10, 4, 1, 0), (38, 4, 2, 0)], scratch_limit: 0)
+  var caller = Caller(plan, window: 1)
+  for index in [1, 2] { caller.schedule.cancel(index) }
+  expect caller.ask_all() == "0..40"
+  if each(false, true) {
+    caller.answer("0..40")
+  } else {
+    caller.time_out("0..40")
+    expect caller.answer_all() == "0..10 10..14 14..38 38..40"
+  }
+
+  expect caller.hear() == [:canceled(1), :canceled(2), :finished(0)] and caller.schedule.is_over()
+}
+
+test "a piece that no longer fits is replaced by pieces in turn" {
+  plan = plan_of(List<Row>.filled_by(6, i => (10 * i, 10, 0, 10 * i)), scratch_limit: 0)
+  var caller = Caller(plan, window: 1, room: 60)
+  caller.schedule.cancel(1)
+  expect caller.hear() == [:canceled(1)] and caller.ask() == "0..10"
+  caller.schedule.cancel(3)
+  expect caller.hear() == [:canceled(3)]
+  caller.answer("0..10")
+  expect caller.answer_all() == "20..30 40..60"
+  expect caller.hear() == [:finished(0), :finished(2), :finished(4), :finished(5)]
+}
+
+test "each piece is as long as the limits allow, and crosses nothing as dear as a request" {
+  var rows = List<Row>(), offset = 0
+  for size in [10, 99, 10, 10, 10, 10, 10, 100, 10] {
+    rows.push((offset, size, 0, offset))
+    offset += size
+  }
+
+  plan = plan_of(rows, Profile { ..usual, max_segments: 5 })
+  var caller = Caller(plan, window: 3, room: offset)
+  for index in [1, 3, 5, 7] { caller.schedule.cancel(index) }
+  caller.schedule.set_priority(8, 1)
+  expect caller.hear() == [:canceled(1), :canceled(3), :canceled(5), :canceled(7)]
+  expect caller.ask_all() == "259..269 0..139 149..159"
+  expect caller.entries(caller.sent["0..139"]) == "0..10 (10..109) 109..119 (119..129) 129..139"
+
+  for name in ["259..269", "0..139", "149..159"] { caller.answer(name) }
+  expect caller.hear() == [:finished(8), :finished(0), :finished(2), :finished(4), :finished(6)]
+  for index in [1, 3, 5, 7] {
+    Range { at, size, .. } = plan.ranges[index]
+    expect caller.buffers[0][at..at + size].all(byte => byte == blank)
+  }
 }
