@@ -1,7 +1,7 @@
 // Runs random jobs under a schedule, with answers, failures, cancellations and changes of priority
 // in any order.
 import random { Rng }
-import readmerge { Plan, Range, Read, Report, Schedule, Segment }
+import readmerge { Plan, Profile, Range, Read, Report, Schedule, Segment }
 import ./jobs { Job, blank, blank_buffers, file_bytes, random_job }
 import ./plain_lists { is_list_for }
 import ./plain_schedule { PlainSchedule }
@@ -217,4 +217,36 @@ test "if nothing fails, just the plan's reads are sent, once each" (seed: u32) {
   expect run.in_flight.map(index => run.schedule.request(index)) == plan.reads
   for _ in plan.reads { run.end_a_read(0.0, edit rng) }
   expect run.schedule.is_over() and run.buffers == job.fetched_separately()
+}
+
+// What it would cost to fetch each range's share of a read by itself.
+fn separate_cost(request: Read, ranges: [Range], profile: Profile) -> Int {
+  sizes = ranges.map(range => min(range.end(), request.end()) - max(range.offset, request.offset))
+  sizes.filter(size => size > 0).sum(size => profile.request_cost + profile.byte_cost * size)
+}
+
+test "a read's pieces cost no more than fetching what each uncanceled range wants of it" (
+  seed: u32,
+) {
+  var rng = random.new(seed)
+  for _ in 0..10 {
+    job = random_job(edit rng)
+    plan = job.plan()
+    var schedule =
+      Schedule(plan, blank_buffers(job.buffer_sizes), window: Int.max_value(), attempts: 1)
+    var kept = List<Range>(), sent = List<Read>()
+    for index, range in job.ranges {
+      if rng.chance(0.3) { schedule.cancel(index) } else { kept.push(range) }
+    }
+
+    while schedule.next_read() is some(index) {
+      if index >= plan.reads.size { sent.push(schedule.request(index)) }
+    }
+
+    for whole in plan.reads {
+      pieces = sent.filter(piece => whole.offset <= piece.offset < whole.end())
+      expect pieces.sum(piece => job.profile.request_cost + job.profile.byte_cost * piece.size)
+        <= separate_cost(whole, kept, job.profile)
+    }
+  }
 }
