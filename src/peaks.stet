@@ -11,6 +11,7 @@ spec fn is_tree(heights: [Size], peaks: [Size]) -> Bool {
   root = heights.size / 2
   heights.size == 0
     or ((every height in heights { height <= peaks[root] })
+      and heights.has(peaks[root])
       and is_tree(heights[..root], peaks[..root])
       and is_tree(heights[root + 1..], peaks[root + 1..]))
 }
@@ -132,22 +133,34 @@ fn add_above(
   add_above(heights[root + 1..], peaks[root + 1..], level, first + root + 1, end, edit found)
 }
 
-// The greatest of the first `count` heights, or 0 if there are none.
-pub fn Peaks.highest_before(self, count: Size) -> Size {
-  require count <= @heights.size
+// The greatest of the heights at `start..end`, or 0 if there are none.
+pub fn Peaks.highest(self, start: Size, end: Size) -> Size {
+  claim is_highest(result, start, end, @heights)
 
-  var highest: Size = 0, first = 0, end: Int = @heights.size
-  while first < end {
-    decreases end - first
+  highest_in(@heights, @peaks, start, end)
+}
 
-    root = first + (end - first) / 2
-    if root < count {
-      highest = max(highest, max(@heights[root], top(@peaks[first..root])))
-      first = root + 1
-    } else {
-      end = root
-    }
-  }
+spec fn is_highest(peak: Size, start: Int, end: Int, heights: [Size]) -> Bool {
+  (every place, height in heights { not start <= place < end or height <= peak })
+    and (peak == 0 or any place, height in heights { start <= place < end and height == peak })
+}
 
-  highest
+fn highest_in(heights: [Size], peaks: [Size], start: Size, end: Size) -> Size {
+  proved require is_tree(heights, peaks)
+  claim is_highest(result, start, end, heights)
+  claim terminates
+
+  if start >= min(end, heights.size) { return 0 }
+  root = heights.size / 2
+  if start == 0 and end >= heights.size { return peaks[root] }
+
+  // allow(deep-input): each call halves the list.
+  left = highest_in(heights[..root], peaks[..root], start, end)
+  right = highest_in(
+    heights[root + 1..],
+    peaks[root + 1..],
+    max(start - root - 1, 0),
+    max(end - root - 1, 0),
+  )
+  max(if start <= root < end { heights[root] } else { 0 }, max(left, right))
 }

@@ -11,7 +11,8 @@ test "it finds the same places and heights as a look at every one" (seed: u32) {
     expect peaks.first_above(level, start) == (found else heights.size)
     expect peaks.places_above(level, start)
       == List<Size>.filled_by(start, place => place).filter(place => heights[place] > level)
-    expect peaks.highest_before(start) == (heights[..start].max() else 0)
+    first = rng.below(start + 1)
+    expect peaks.highest(first, start) == (heights[first..start].max() else 0)
 
     if start < heights.size {
       heights[start] = if rng.chance(0.5) { 0 } else { rng.below(10) }

@@ -46,4 +46,4 @@ pub fn join_runs(served: [Size], ranges: [Range], kept: ProofOnly<List<Range>>) 
 }
 
 // Only ranges that agree on this can be in one run.
-fn alignment(range: Range) -> (Size, Int) { (range.buffer, range.at - range.offset) }
+pub fn alignment(range: Range) -> (Size, Int) { (range.buffer, range.at - range.offset) }

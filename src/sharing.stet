@@ -123,12 +123,12 @@ pub fn Sharing.vacate(edit self, range_index: Size, edit freed: List<Size>) {
 
   // Each pass but the last steps over a span that now reaches further than all before it, which
   // only comes about once for each span.
-  var start = max(vacated, @needed.highest_before(vacated))
+  var start = max(vacated, @needed.highest(0, vacated))
   while start < @ends[vacated] {
     decreases @ends[vacated] - start
 
     next = @needed.first_above(start)
-    if next > start { @collect(@needed.highest_before(next), next, edit freed) }
+    if next > start { @collect(@needed.highest(0, next), next, edit freed) }
     start = @needed.heights.get(next) else break
   }
 }

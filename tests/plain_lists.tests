@@ -1,5 +1,5 @@
 // Judges a read's scatter list a byte at a time, and shares no code with the package.
-import readmerge { Range, Segment }
+import readmerge { Profile, Range, Segment }
 
 fn wants(range: Range, offset: Int) -> Bool { range.offset <= offset < range.offset + range.size }
 
@@ -59,4 +59,29 @@ pub fn fewest_entries(start: Int, end: Int, ranges: [Range], scratch_limit: Int)
   }
 
   fewest_from[start]
+}
+
+// Where each of the pieces starts and ends that take the place of the read at `start..end`.
+pub fn plain_pieces(start: Int, end: Int, ranges: [Range], profile: Profile, scratch_limit: Int) -> List<(Int, Int)> {
+  var pieces = List<(Int, Int)>(), unwanted = 0
+  for offset in start..end {
+    if not ranges.any(range => wants(range, offset)) {
+      unwanted += 1
+      continue
+    }
+
+    is_dear = unwanted > 0 and unwanted * profile.byte_cost >= profile.request_cost
+    if not is_dear
+        and edit pieces.last() is some(piece)
+        and fewest_entries(piece.0, offset + 1, ranges, scratch_limit) is some(count)
+        and count <= profile.max_segments {
+      piece.1 = offset + 1
+    } else {
+      pieces.push((offset, offset + 1))
+    }
+
+    unwanted = 0
+  }
+
+  pieces
 }

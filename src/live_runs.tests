@@ -1,0 +1,29 @@
+import random
+import ../tests/jobs { random_job }
+import ../tests/plain_lists { fewest_entries, plain_pieces }
+
+test "as ranges are canceled, it agrees with a search of every scatter list" (seed: u32) {
+  var rng = random.new(seed)
+  job = random_job(edit rng)
+  plan = job.plan()
+  all = Catalog(plan)
+  var is_canceled = job.ranges.map(_ => rng.chance(0.1)), live = LiveRuns(all, is_canceled)
+  var order = plan.order.filter(index => not is_canceled[index])
+  rng.shuffle(edit order)
+  while order.pop() is some(canceled) {
+    live.cancel(canceled, all)
+    kept = order.map(index => job.ranges[index])
+    request = plan.reads[rng.below(plan.reads.size)]
+    fewest = fewest_entries(request.offset, request.end(), kept, job.scratch_limit)
+    expect live.fits(request, plan) == (fewest is some(count) and count <= job.profile.max_segments)
+    for (start, end) in plain_pieces(
+      request.offset,
+      request.end(),
+      kept,
+      job.profile,
+      job.scratch_limit,
+    ) {
+      expect live.piece_end(start, request.end(), plan) == end
+    }
+  }
+}
