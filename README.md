@@ -166,7 +166,7 @@ range 0 is abcd
 range 1 is opqr
 ```
 
-- **Sending.** `next_read` gives the index of a waiting read, which is then in flight, or none if the window is full or none is waiting. `request` and `scatter_list` say what it is. The plan's reads keep their indexes, and parts have higher ones.
+- **Sending.** `next_read` gives the index of a waiting read, which is then in flight, or none if the window is full or none is waiting. `request` and `scatter_list` say what it is. The plan's reads keep their indexes, and parts and pieces have higher ones.
 - **Priorities.** A range's priority is any Int, is 0 at first, and can be set at any time. A read has the highest of the ranges that want its bytes and aren't doomed. The highest goes first, then the one that has failed least often, and then the lowest offset.
 - **Failing.** A read in flight fails if you call `fail_read`, or if `receive` meets a wrong count or your own failure. It uses an attempt, and waits again if it has another.
 - **Late answers.** A schedule can't tell one sending of a read from another. Once the read has been sent again, a late answer counts, and so does a late failure, which uses the new attempt. So fail each sending only once.
@@ -174,17 +174,20 @@ range 1 is opqr
 - **Giving up.** If there's nowhere to cut it, each range that wants its bytes is *doomed*. A waiting read that only doomed ranges want is dropped.
 - **Reports.** Each range is reported once. Unless you cancel it, that's as soon as no read with any of its bytes is waiting or in flight: as lost if it's doomed, and otherwise as finished. Its destination has to stay in the buffers until then, and is never read or written again. A lost range's may be partly written.
 
-If nothing fails or is canceled, just the plan's reads are sent, once each. `plan.cost` leaves out retries and parts.
+If nothing fails or is canceled, just the plan's reads are sent, once each. `plan.cost` leaves out retries, parts and pieces.
 
 ## Canceling
 `schedule.cancel(index)` says that you no longer need a range. You can call it at any time. It does nothing if the range is already finished, lost or canceled, even if you haven't heard yet.
 
 - **Reads.** For priorities, dropping and cutting, a canceled range counts as doomed. A read in flight stays there, with the same scatter list, until you answer or fail it.
 - **The report.** You hear `:canceled(index)` as soon as no read with any of its bytes is in flight, and each range that shares its destination is finished, lost or canceled. That's often at once. Of the ranges that one call settles, the canceled come last. Its destination may be partly written, and is never read or written again. You can reuse it or take it out of the buffers, so long as the other buffers keep their indexes.
-- **Scratch.** A waiting read that other ranges still need keeps its start and end, and sends the bytes that nobody wants any more to scratch. So get a read's `request` and `scatter_list` anew each time that you send it. An entry for scratch can then be longer than `plan.scratch_size`, but not than your scratch limit. A longer stretch takes several entries.
+- **Scratch.** A waiting read that other ranges still need keeps its start and end if it can, and sends the bytes that nobody wants any more to scratch. So get a read's `request` and `scatter_list` anew each time that you send it. An entry for scratch can then be longer than `plan.scratch_size`, but not than your scratch limit. A longer stretch takes several entries.
 
-There's one exception, where another rule comes first:
-- **A read that no longer fits is cut.** Canceling some ranges that touch can take more entries than the store allows, and so can a small scratch limit. A limit of 0 allows no scratch at all. If no scatter list fits, the read is cut into parts when its turn comes, and until then its `scatter_list` is empty. That can take a read for each range that's left.
+Canceling some ranges that touch can take more entries than the store allows, and so can a small scratch limit. A limit of 0 allows no scratch at all. If no scatter list fits a read, it's replaced by *pieces* when its turn comes, and until then its `scatter_list` is empty.
+- Each piece begins at the read's next byte that an uncanceled range wants, and ends with the furthest such byte that the limits allow.
+- None crosses a stretch that no uncanceled range wants, if reading that costs as much as a request, or more.
+- So they never cost more than fetching separately what each uncanceled range wants from that read.
+- A piece is an ordinary waiting read, with all its attempts. It can be dropped, replaced by pieces in turn, or cut into parts when its attempts run out.
 
 ## Failures
 | From | Failure | When |

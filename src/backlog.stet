@@ -4,18 +4,23 @@
 // priority can't afford to visit either. The reads are the leaves of a binary tree, and each range
 // has a *seat* at the few nodes that have just its reads under them. A read's priority is then the
 // highest that's seated at or above its leaf.
+//
+// A piece has no leaf of its own, so its parts wait for it. The most urgent has its priority, and
+// comes before or after any other read just as the piece would.
 import ./catalog { Catalog, Span }
+import ./peaks { Peaks }
 
 // Node 1 is the root, node n's children are 2n and 2n + 1, and the second half are the leaves.
 pub type Backlog {
-  turns: List<Turn>,        // There's one for each read.
+  turns: List<Turn>,        // There's one for each leaf.
   leaders: List<Leaders?>,  // A node has none if no read is waiting under it.
   // Node n's seats hold a tournament in `priorities[starts[n]..starts[n + 1]]`, which is a tree
   // that's numbered in the same way.
   starts: List<Size>,
   priorities: List<Int>,
   seats: List<Seat>,
-  seats_of: List<Span>,  // This says which of the seats are each range's.
+  seats_of: List<Span>,   // This says which of the seats are each range's.
+  pieces: Peaks? = none,  // At the last leaf of each waiting piece, this has its index.
 }
 
 data Seat { node: Size, place: Size }
@@ -74,7 +79,16 @@ fn new_seat(node: Size, edit counts: [Size]) -> Seat {
 }
 
 // The waiting read with the highest priority, then the fewest failures, and then the lowest offset.
-pub fn Backlog.first(self) -> Size? { (try @leaders.get(1))?.urgent }
+pub fn Backlog.first(self, catalog: Catalog) -> Size? {
+  (try @leaders.get(1)).map(root => @read_at(root.urgent, catalog))
+}
+
+// The read that a leaf waits for.
+fn Backlog.read_at(self, leaf: Size, catalog: Catalog) -> Size {
+  marks = @pieces else return leaf
+  piece = marks.heights.get(marks.first_above(0, leaf)) else return leaf
+  if catalog.leaves_of(piece).first <= leaf { piece } else { leaf }
+}
 
 // The waiting reads that have any of the bytes at `start..end`. Where many ranges overlap, each can
 // span a million parts that aren't waiting, so this doesn't visit those.
@@ -83,15 +97,16 @@ pub fn Backlog.waiting_within(self, start: Int, end: Int, catalog: Catalog) -> L
   for reads in [catalog.planned_within(start, end), catalog.parts_within(start, end)] {
     var next = reads.first
     while next < reads.end and @first_among(Span { first: next, end: reads.end }) is some(leaf) {
-      found.push(leaf)
-      next = leaf + 1
+      read_index = @read_at(leaf, catalog)
+      found.push(read_index)
+      next = catalog.leaves_of(read_index).end
     }
   }
 
   found
 }
 
-// The lowest index among these that's waiting.
+// The first of these leaves that's waiting.
 fn Backlog.first_among(self, reads: Span) -> Size? {
   var first = @turns.size + reads.first, end = @turns.size + reads.end, leftmost: Size? = none
   while first < end {
@@ -110,13 +125,54 @@ fn Backlog.first_among(self, reads: Span) -> Size? {
   node - @turns.size
 }
 
-pub fn Backlog.add(edit self, read_index: Size, failures: Int) {
-  @turns[read_index].failures = failures
-  leaf = @turns.size + read_index
-  @update(leaf, alone(read_index))
+pub fn Backlog.add(edit self, read_index: Size, failures: Int, catalog: Catalog) {
+  @add_leaves(catalog.leaves_of(read_index), failures)
+  @mark(read_index, is_waiting: true, catalog)
 }
 
-pub fn Backlog.remove(edit self, read_index: Size) { @update(@turns.size + read_index, none) }
+pub fn Backlog.remove(edit self, read_index: Size, catalog: Catalog) {
+  @remove_leaves(catalog.leaves_of(read_index))
+  @mark(read_index, is_waiting: false, catalog)
+}
+
+// Replaces a waiting read by its pieces. A piece's parts are waiting already, and mostly stay so.
+pub fn Backlog.split(edit self, read_index: Size, pieces: Span, catalog: Catalog) {
+  whole = catalog.reads[read_index]
+  parts = catalog.parts_within(whole.offset, whole.end())
+  if not catalog.is_piece(read_index) or @turns[parts.first].failures > 0 {
+    @remove(read_index, catalog)
+    @add_leaves(parts, failures: 0)
+  }
+
+  if @pieces is none { @pieces = Peaks(List<Size>.filled(@turns.size, 0)) }
+  @mark(read_index, is_waiting: false, catalog)
+  var next = parts.first
+  for piece in pieces.first..pieces.end {
+    leaves = catalog.leaves_of(piece)
+    @remove_leaves(Span { first: next, end: leaves.first })
+    @mark(piece, is_waiting: true, catalog)
+    next = leaves.end
+  }
+
+  @remove_leaves(Span { first: next, end: parts.end })
+}
+
+fn Backlog.mark(edit self, read_index: Size, is_waiting: Bool, catalog: Catalog) {
+  if catalog.is_piece(read_index) and edit @pieces is some(marks) {
+    marks.set(catalog.leaves_of(read_index).end - 1, if is_waiting { read_index } else { 0 })
+  }
+}
+
+fn Backlog.add_leaves(edit self, leaves: Span, failures: Int) {
+  for leaf in leaves.first..leaves.end {
+    @turns[leaf].failures = failures
+    @update(@turns.size + leaf, alone(leaf))
+  }
+}
+
+fn Backlog.remove_leaves(edit self, leaves: Span) {
+  for leaf in leaves.first..leaves.end { @update(@turns.size + leaf, none) }
+}
 
 pub fn Backlog.set_priority(edit self, range_index: Size, priority: Int) {
   Span { first, end } = @seats_of[range_index]

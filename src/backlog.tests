@@ -9,7 +9,7 @@ test "it chooses the same read as a look at every one" (seed: u32) {
   all = Catalog(plan)
   var backlog = Backlog(all), priorities = List.filled(plan.ranges.size, 0)
   var waiting = Map<Size, Int>()  // This has each waiting read's failures.
-  expect backlog.first() is none
+  expect backlog.first(all) is none
   if all.reads.is_empty() { return }
 
   for _ in 0..200 {
@@ -23,9 +23,9 @@ test "it chooses the same read as a look at every one" (seed: u32) {
       offset = all.reads[read_index].offset
       if waiting.any((other, _) => all.reads[other].offset == offset) { continue }
       waiting[read_index] = rng.below(3)
-      backlog.add(read_index, waiting[read_index])
+      backlog.add(read_index, waiting[read_index], all)
     } else {
-      backlog.remove(read_index)
+      backlog.remove(read_index, all)
     }
 
     start = rng.below(200)
@@ -33,7 +33,7 @@ test "it chooses the same read as a look at every one" (seed: u32) {
     within = waiting.keys()
       .filter(other => all.reads[other].offset < end and start < all.reads[other].end())
     expect backlog.waiting_within(start, end, all) == within.sorted()
-    expect backlog.first() == waiting.keys().min_by(candidate => {
+    expect backlog.first(all) == waiting.keys().min_by(candidate => {
       served = all.ranges_served_by(candidate).map(index => -i128(priorities[index]))
       (served.sorted()[0], waiting[candidate], all.reads[candidate].offset)
     })

@@ -2,13 +2,14 @@
 // decides when each one can be reported.
 part proofs/canceling
 
-import ./catalog { Catalog }
+import ./catalog { Catalog, can_replace }
+import ./flights { Flights }
 import ./layout { Read }
-import ./peaks { Peaks }
+import ./live_runs { LiveRuns }
 import ./plan { Plan }
 import ./ranges { Range }
 import ./roster { Roster, are_listed }
-import ./route { Route, avoid, shortest_list, without }
+import ./route { Route, avoid, without }
 import ./sharing { Sharing, is_free }
 import ./tally { Tally }
 
@@ -18,12 +19,13 @@ pub type Cancellations {
   canceled: Roster,
   uncanceled: Roster,
   released: Roster,
-  held: Roster,    // These have free destinations, and only wait for a read in flight.
-  flights: Peaks,  // This has 1 for each read in flight, and 0 for the others.
-  // These are for the reads in flight that were sent after one of their ranges was canceled. The
-  // caller may have passed a read's scatter list on, so it mustn't change.
+  held: Roster,  // These have free destinations, and only wait for a read in flight.
+  pub readonly flights: Flights,
+  // These are for the reads in flight that are pieces, or were sent after one of their ranges was
+  // canceled. The caller may have passed a read's scatter list on, so it mustn't change.
   pub readonly routes: Map<Size, Route> = Map(),
   sharing: Sharing,
+  runs: LiveRuns? = none,  // This is none until a read is replaced by pieces.
 }
 
 // Nothing is canceled yet.
@@ -42,7 +44,7 @@ pub fn Cancellations.new(catalog: Catalog, is_in_flight: [Bool], tally: Tally) -
     uncanceled: Roster(plan, is_listed: true),
     released: nobody,
     held: nobody,
-    flights: Peaks(List<Size>.filled_by(is_in_flight.size, j => Int(is_in_flight[j]))),
+    flights: Flights(is_in_flight, catalog),
     sharing: Sharing(ranges, List.filled_by(ranges.size, index => not tally.has_settled(index))),
   }
 }
@@ -54,6 +56,7 @@ pub fn Cancellations.add(edit self, range_index: Size, catalog: Catalog) {
     is_canceled: @is_canceled,
     canceled: @canceled,
     uncanceled: @uncanceled,
+    runs: @runs,
   })
 
   claim @is_for(catalog) and @is_canceled == (old @is_canceled).with_item_at(range_index, true)
@@ -61,6 +64,7 @@ pub fn Cancellations.add(edit self, range_index: Size, catalog: Catalog) {
   @is_canceled[range_index] = true
   @canceled.set(range_index, true, catalog)
   @uncanceled.set(range_index, false, catalog)
+  if edit @runs is some(live) { live.cancel(range_index, catalog) }
 }
 
 // The ranges that want a read's bytes and aren't canceled, in order of their offsets.
@@ -73,7 +77,7 @@ pub fn Cancellations.ranges_held_by(self, request: Read, plan: Plan) -> List<Siz
   @held.wanting(request.offset, request.end(), plan)
 }
 
-// A read's route, or none if it leaves out no range.
+// A read's route, or none if it has the catalog's scatter list.
 pub fn Cancellations.route_of(self, read_index: Size, catalog: Catalog) -> Route? {
   proved require @is_for(catalog) and read_index < catalog.reads.size
   spec whole = catalog.reads[read_index]
@@ -90,19 +94,51 @@ pub fn Cancellations.route_of(self, read_index: Size, catalog: Catalog) -> Route
     }
   }
 
-  if @flights.heights[read_index] > 0 { return @routes.get(read_index) }
+  if @flights.has(read_index, catalog) { return @routes.get(read_index) }
   plan = catalog.plan
   request = catalog.reads[read_index]
-  if not @canceled.wants(request.offset, request.end(), plan) { return none }
+  is_piece = catalog.is_piece(read_index)
+  if not is_piece and not @canceled.wants(request.offset, request.end(), plan) { return none }
 
-  served = @ranges_served_by(request, plan)
+  // A piece may be replaced over and over, so finding that out mustn't take a visit to its ranges.
   kept: ProofOnly<List<Range>> = proof_only(without(plan.ranges, @is_canceled))
-  list =
-    shortest_list(request, served, plan.ranges, plan.profile.max_segments, plan.scratch_limit, kept)
+  var detour = Route { served: [], segments: [], kept }
+  if not (is_piece and @runs is some(live) and not live.fits(request, plan)) {
+    detour = Route(request, @ranges_served_by(request, plan), plan, kept)
+  }
 
-  // Until a canceled range is reported, its destination can still save the read from being cut.
-  if list is none and not @released.wants(request.offset, request.end(), plan) { return none }
-  Route { served, segments: list else [], kept }
+  // Until a canceled range is reported, its destination can still keep the read whole.
+  if not detour.segments.is_empty() or @released.wants(request.offset, request.end(), plan) {
+    return detour
+  }
+
+  if not is_piece { return none }
+  Route(request, catalog.ranges_served_by(read_index), plan, proof_only(plan.ranges))
+}
+
+// The pieces that take the place of a read that no longer fits. Their routes have the real number
+// of entries.
+pub fn Cancellations.pieces_of(edit self, whole: Read, catalog: Catalog) -> List<Read> {
+  proved require @is_for(catalog)
+  claim identical(self, Cancellations { ..old self, runs: @runs })
+  claim can_replace(result, whole, catalog.plan.ranges, @is_canceled)
+  claim every piece in result { piece.segment_count == 1 }
+
+  if @runs is none { @runs = LiveRuns(catalog, @is_canceled) }
+  live = @runs else panic("they've just been made")
+  var pieces = List<Read>(), end = whole.offset
+  while @uncanceled.next_wanted(end, catalog.plan) is some(offset) and offset < whole.end() {
+    decreases whole.end() - end
+
+    end = live.piece_end(offset, whole.end(), catalog.plan)
+    if not offset < end <= whole.end() or end - offset == whole.size {
+      panic("a piece is some of its read")
+    }
+
+    pieces.push(Read { offset, size: end - offset, first_segment: 0, segment_count: 1 })
+  }
+
+  pieces
 }
 
 // Says that a read is in flight. Returns false, and changes nothing, if its route has no list.
@@ -128,7 +164,7 @@ pub fn Cancellations.depart(
     @routes[read_index] = detour
   }
 
-  @flights.set(read_index, 1)
+  @flights.set(read_index, true, catalog)
   true
 }
 
@@ -138,7 +174,7 @@ pub fn Cancellations.land(edit self, read_index: Size, catalog: Catalog) {
   claim @is_for(catalog) and @only_moved(read_index, old self)
   claim @protects_as_much_as(old self, catalog)
 
-  @flights.set(read_index, 0)
+  @flights.set(read_index, false, catalog)
   @routes.swap_remove(read_index)
 }
 
@@ -172,21 +208,10 @@ pub fn Cancellations.release(
     invariant @sharing.ranges == old @sharing.ranges and @agrees_with(tally, catalog)
 
     if tally.has_settled(index) or not @is_canceled[index] or not @sharing.watch(index) { continue }
-    is_held = @is_in_flight(catalog.plan.ranges[index], catalog)
+    is_held = @flights.have_bytes_for(catalog.plan.ranges[index], catalog)
     @held.set(index, is_held, catalog)
     if is_held { continue }
     @released.set(index, true, catalog)
     tally.release(index)
   }
-}
-
-// Whether a read with any of the range's bytes is in flight.
-fn Cancellations.is_in_flight(self, range: Range, catalog: Catalog) -> Bool {
-  claim result or every j, request in catalog.reads {
-    not @has_sent(j) or not range.overlaps(request.offset, request.end())
-  }
-
-  planned = catalog.planned_within(range.offset, range.end())
-  parts = catalog.parts_within(range.offset, range.end())
-  [planned, parts].any(reads => @flights.first_above(0, reads.first) < reads.end)
 }

@@ -1,6 +1,6 @@
-// Lists every read that a schedule may send: the plan's own, and the parts that each would be cut
-// into. Where the cuts fall doesn't depend on what fails, so each part has its index from the
-// start.
+// Lists every read that a schedule may send: the plan's own, the parts that each would be cut into,
+// and the pieces that have replaced any. Where the cuts fall doesn't depend on what fails, so each
+// part has its index from the start. A piece runs from the start of one part to the end of another.
 part proofs/catalog
 
 import ./layout { Read, Segment, gaps_fit, hold_exactly, miss_nothing, reach, within_limits }
@@ -10,12 +10,20 @@ import ./roster { Roster }
 
 pub type Catalog {
   pub readonly plan: read Plan,
-  pub readonly reads: List<Read>,   // These are the plan's reads, and then all parts in file order.
+  // These are the plan's reads, then all parts in file order, and then the pieces so far.
+  pub readonly reads: List<Read>,
+  pub readonly first_piece: Size,
+  piece_parts: List<Span> = [],
   pub readonly places: List<Size>,  // This says where each range is in the plan's file order.
   all_ranges: Roster,
 }
   claim @plan.reads.is_prefix_of(@reads) and within_limits(@reads, @plan.profile)
-  claim are_parts(@reads[@plan.reads.size..], @plan.reads, @plan.ranges)
+  claim @plan.reads.size <= @first_piece and @first_piece + @piece_parts.size == @reads.size
+  claim are_parts(@reads[@plan.reads.size..@first_piece], @plan.reads, @plan.ranges)
+  claim every k, parts in @piece_parts {
+    @plan.reads.size <= parts.first < parts.end <= @first_piece
+      and make_up(@reads[parts.first..parts.end], @reads[@first_piece + k], @plan.ranges)
+  }
   claim @places.size == @plan.ranges.size
     and every place, index in @plan.order { @places[index] == place }
   claim @all_ranges.is_for(@plan) and every flag in @all_ranges.is_listed { flag }
@@ -72,6 +80,14 @@ spec fn have_byte(reads: [Read], offset: Int) -> Bool {
   any request in reads { request.offset <= offset < request.end() }
 }
 
+// The parts begin and end where the piece does, and have every byte that's wanted from it.
+spec fn make_up(parts: [Read], piece: Read, ranges: [Range]) -> Bool {
+  parts.size >= 1
+    and parts[0].offset == piece.offset
+    and parts[parts.size - 1].end() == piece.end()
+    and stand_in_for(parts, piece, ranges)
+}
+
 spec fn are_parts(parts: [Read], planned: [Read], ranges: [Range]) -> Bool {
   opaque
 
@@ -93,7 +109,7 @@ pub data Span { first: Size, end: Size }
 pub spec fn Span.has(self, index: Int) -> Bool { @first <= index < @end }
 
 pub fn Catalog.new(plan: Plan) -> Catalog {
-  claim identical(result.plan, plan)
+  claim identical(result.plan, plan) and result.first_piece == result.reads.size
 
   proof layout.reads_rise(plan.reads, 0, plan.ranges)
   var parts = List<Read>()
@@ -115,7 +131,13 @@ pub fn Catalog.new(plan: Plan) -> Catalog {
     places[index] = place
   }
 
-  Catalog { plan, reads: plan.reads + parts, places, all_ranges: Roster(plan, is_listed: true) }
+  Catalog {
+    plan,
+    first_piece: plan.reads.size + parts.size,
+    reads: plan.reads + parts,
+    places,
+    all_ranges: Roster(plan, is_listed: true),
+  }
 }
 
 fn can_cut(request: Read, served: [Size], ranges: [Range]) -> Bool {
@@ -172,7 +194,57 @@ fn cut(request: Read, served: [Size], ranges: [Range]) -> List<Read> {
   parts
 }
 
-pub fn Catalog.is_part(self, read_index: Size) -> Bool { read_index >= @plan.reads.size }
+pub fn Catalog.is_part(self, read_index: Size) -> Bool {
+  @plan.reads.size <= read_index < @first_piece
+}
+
+pub fn Catalog.is_piece(self, read_index: Size) -> Bool { read_index >= @first_piece }
+
+// A piece's *leaves* are its parts. Any other read is its own only leaf.
+pub fn Catalog.leaves_of(self, read_index: Size) -> Span {
+  require read_index < @reads.size
+
+  if @is_piece(read_index) {
+    @piece_parts[read_index - @first_piece]
+  } else {
+    Span { first: read_index, end: read_index + 1 }
+  }
+}
+
+// Adds pieces of a read that can be cut, and returns their indexes.
+pub fn Catalog.add_pieces(edit self, read_index: Size, pieces: [Read]) -> Span {
+  require read_index < @reads.size
+  proved require every piece in pieces {
+    is_inside(piece, @reads[read_index]) and piece.size >= 1 and piece.segment_count == 1
+  }
+
+  claim @continues(old self) and @reads == old @reads + pieces
+  claim result == Span { first: old @reads.size, end: @reads.size }
+  claim not is_indivisible(@reads[read_index], @plan.ranges)
+
+  _ = @parts_of(read_index) else panic("a read of one entry fits")
+  first = @reads.size
+  for piece in pieces {
+    parts = @parts_within(piece.offset, piece.end())
+    if parts.first >= parts.end
+        or @reads[parts.first].offset != piece.offset
+        or @reads[parts.end - 1].end() != piece.end() {
+      panic("a piece begins and ends where parts do")
+    }
+
+    @reads.push(piece)
+    @piece_parts.push(parts)
+  }
+
+  Span { first, end: @reads.size }
+}
+
+// It's the earlier catalog, with any more pieces.
+pub spec fn Catalog.continues(self, earlier: Catalog) -> Bool {
+  identical(self, Catalog { ..earlier, reads: @reads, piece_parts: @piece_parts })
+    and earlier.reads.is_prefix_of(@reads)
+    and earlier.piece_parts.is_prefix_of(@piece_parts)
+}
 
 // The plan's reads that have any of the bytes at `start..end`.
 pub fn Catalog.planned_within(self, start: Int, end: Int) -> Span {
@@ -186,12 +258,12 @@ pub fn Catalog.planned_within(self, start: Int, end: Int) -> Span {
 
 // The parts that have any of them.
 pub fn Catalog.parts_within(self, start: Int, end: Int) -> Span {
-  claim @plan.reads.size <= result.first and result.end <= @reads.size
-  claim every j in @plan.reads.size..@reads.size {
+  claim @plan.reads.size <= result.first and result.end <= @first_piece
+  claim every j in @plan.reads.size..@first_piece {
     result.has(j) == (start < @reads[j].end() and @reads[j].offset < end)
   }
 
-  overlapping(start, end, @reads, Span { first: @plan.reads.size, end: @reads.size })
+  overlapping(start, end, @reads, Span { first: @plan.reads.size, end: @first_piece })
 }
 
 // The parts that a read would be cut into, or none if there's nowhere to cut it.
@@ -199,20 +271,17 @@ pub fn Catalog.parts_of(self, read_index: Size) -> Span? {
   require read_index < @reads.size
   claim (result is none) == is_indivisible(@reads[read_index], @plan.ranges)
   claim if result is some(parts) {
-    not @is_part(read_index)
-      and @plan.reads.size <= parts.first
-      and parts.end <= @reads.size
-      and every j in @plan.reads.size..@reads.size {
-        parts.has(j) == share_bytes(@reads[j], @reads[read_index])
-      }
+    @plan.reads.size <= parts.first <= parts.end <= @first_piece
+      and can_replace(@reads[parts.first..parts.end], @reads[read_index], @plan.ranges, [])
+  }
+
+  if read_index >= @plan.reads.size {
+    leaves = @leaves_of(read_index)
+    return if leaves.end - leaves.first > 1 { leaves } else { none }
   }
 
   request = @reads[read_index]
-  if @is_part(read_index)
-      or not can_cut(request, @plan.ranges_served_by(read_index), @plan.ranges) {
-    return none
-  }
-
+  if not can_cut(request, @plan.ranges_served_by(read_index), @plan.ranges) { return none }
   @parts_within(request.offset, request.end())
 }
 
@@ -235,13 +304,14 @@ pub fn Catalog.ranges_served_by(self, read_index: Size) -> List<Size> {
   require read_index < @reads.size
   claim are_wanting(result, @reads[read_index].offset, @reads[read_index].end(), @plan.ranges)
 
-  if not @is_part(read_index) { return @plan.ranges_served_by(read_index) }
+  if read_index < @plan.reads.size { return @plan.ranges_served_by(read_index) }
   request = @reads[read_index]
   @all_ranges.wanting(request.offset, request.end(), @plan)
 }
 
+// A piece has no list here, since that depends on which ranges are canceled.
 pub fn Catalog.scatter_list(self, read_index: Size) -> List<Segment> {
-  require read_index < @reads.size
+  require read_index < @first_piece
   claim result.size == @reads[read_index].segment_count and gaps_fit(result, @plan.scratch_size)
   claim layout.is_scatter_list(
     result,

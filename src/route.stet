@@ -67,9 +67,26 @@ pub spec fn are_served(served: [Size], request: Read, ranges: [Range], kept: [Ra
     and every index in served { index < ranges.size and ranges[index] == kept[index] }
 }
 
+// The route that serves just the ranges in `served`.
+pub fn Route.new(
+  request: Read,
+  take served: List<Size>,
+  plan: Plan,
+  kept: ProofOnly<List<Range>>,
+) -> Route {
+  proved require request.size >= 1
+    and are_served(served, request, plan.ranges, kept)
+    and are_kept(kept, plan.ranges)
+  claim result.kept == kept and (result.segments.size == 0 or result.is_for(request, plan))
+
+  list =
+    shortest_list(request, served, plan.ranges, plan.profile.max_segments, plan.scratch_limit, kept)
+  Route { served, segments: list else [], kept }
+}
+
 // The shortest scatter list that serves just the ranges in `served`, and sends all other bytes to
 // scratch, in several entries where one would need too much. Returns none if that's too long.
-pub fn shortest_list(
+fn shortest_list(
   request: Read,
   served: [Size],
   ranges: [Range],

@@ -80,7 +80,7 @@ pub inline fn scatter_read<E>(
   section.copy_shared_bytes(read_index, edit buffers)
 }
 
-// The same for any read that a schedule may send, which serves the ranges in `served`.
+// The same for one of the plan's reads or a part, which serves the ranges in `served`.
 pub inline fn scatter_any<E>(
   catalog: Catalog,
   read_index: Size,
@@ -89,7 +89,7 @@ pub inline fn scatter_any<E>(
   edit scratch: [u8],
   fill: fn(Size, edit [u8]) -> Int fails E,
 ) fails E | TransferError {
-  proved require read_index < catalog.reads.size
+  proved require read_index < catalog.first_piece
   spec start = catalog.reads[read_index].offset
   spec end = catalog.reads[read_index].end()
   proved require are_wanting(served, start, end, catalog.plan.ranges)

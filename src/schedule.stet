@@ -3,7 +3,7 @@ part schedule_terms, proofs/schedule
 
 import ./backlog { Backlog, lowest_priority }
 import ./canceling { Cancellations }
-import ./catalog { Catalog, Span, is_indivisible, is_inside, share_bytes }
+import ./catalog { Catalog, Span, can_replace, is_indivisible, is_inside, share_bytes }
 import ./contents {
   File, have_arrived, have_reached, is_fetched, only_changed_for, only_destinations_changed,
 }
@@ -34,7 +34,7 @@ ScheduleError is Shown {
   }
 }
 
-// A part is `unmade` until its read is cut.
+// A part or a piece is `unmade` until its read is cut, which is how either takes a read's place.
 type State = unmade | waiting | in_flight | received | cut | given_up | dropped
 
 data Progress { state: State, failures: Int = 0 }
@@ -112,7 +112,7 @@ pub fn Schedule.new(plan: Plan, buffers: [List<u8>], window: Limit, attempts: Li
   check_room(plan, buffers)
   all = Catalog(plan)
   var queue = Backlog(all)
-  for read_index in 0..plan.reads.size { queue.add(read_index, failures: 0) }
+  for read_index in 0..plan.reads.size { queue.add(read_index, failures: 0, all) }
   var progress = List.filled(plan.reads.size, Progress { state: :waiting })
   progress.grow_to(all.reads.size, Progress { state: :unmade })
   Schedule {
@@ -208,17 +208,26 @@ pub fn Schedule.next_read(edit self) -> Size? {
 
   // The limits outrank keeping a read whole.
   settled = @tally.settled.size
-  @cut(read_index, @catalog.parts_of(read_index) else panic("a read of one entry fits"))
+  @cut(read_index, @add_pieces(read_index))
   @release([], settled)
-  part_index = @most_urgent()
-  if not @send(part_index) { panic("one of the parts goes next, and has one entry") }
-  part_index
+  piece = @most_urgent()
+  if not @send(piece) { panic("one of the pieces goes next, and fits") }
+  piece
+}
+
+// Gives indexes to the pieces that are to take a read's place.
+fn Schedule.add_pieces(edit self, read_index: Size) -> Span {
+  edit canceled = @cancellations else panic("every read fits until a range is canceled")
+  pieces = @catalog.add_pieces(read_index, canceled.pieces_of(@catalog.reads[read_index], @catalog))
+  @progress.grow_to(pieces.end, Progress { state: :unmade })
+  @tally.add_pieces(@catalog)
+  pieces
 }
 
 fn Schedule.most_urgent(self) -> Size {
   claim result < @progress.size and @progress[result].state is :waiting
 
-  read_index = @backlog.first() else panic("the backlog has every waiting read")
+  read_index = @backlog.first(@catalog) else panic("the backlog has every waiting read")
   if @progress[read_index].state is not :waiting { panic("the backlog only has waiting reads") }
   read_index
 }
@@ -243,7 +252,7 @@ fn Schedule.send(edit self, read_index: Size) -> Bool {
     return false
   }
 
-  @backlog.remove(read_index)
+  @backlog.remove(read_index, @catalog)
   @progress[read_index].state = :in_flight
   @waiting -= 1
   @in_flight += 1
@@ -264,7 +273,7 @@ fn Schedule.route_of(self, read_index: Size) -> Route? {
 }
 
 // What to ask the store for. The plan's reads have the same indexes as in `plan.reads`, and parts
-// have higher ones. A part's entry isn't one of the plan's, so its `first_segment` is 0.
+// and pieces have higher ones. Their entries aren't the plan's, so their `first_segment` is 0.
 // Canceling a range can change a read's `segment_count`, along with its scatter list.
 pub fn Schedule.request(self, read_index: Size) -> Read {
   require read_index < @catalog.reads.size
@@ -279,7 +288,7 @@ pub fn Schedule.request(self, read_index: Size) -> Read {
 }
 
 // Where a read's bytes land, in order. Canceling a range can change that, but not while the read is
-// in flight. The list is empty if the read could now only be sent in parts.
+// in flight. The list is empty if the read could now only be sent in pieces.
 pub fn Schedule.scatter_list(self, read_index: Size) -> List<Segment> {
   require read_index < @catalog.reads.size
   spec request = @request(read_index)
@@ -406,18 +415,15 @@ pub fn Schedule.receive<E>(
   proof others_are_unharmed(earlier, read_index, buffers, old buffers)
   settled = @tally.settled.size
   @close(read_index, :received)
-  @land(read_index, settled)
+  @release_after(read_index, settled)
 }
 
-// Releases the canceled ranges that a read held up while it was in flight.
-fn Schedule.land(edit self, read_index: Size, first: Size) {
-  proved require read_index < @progress.size
-    and not @is_in_flight(read_index)
-    and first <= @tally.settled.size
+// Ends a call in which a read has landed, and the ranges from `first` on have been settled.
+fn Schedule.release_after(edit self, read_index: Size, first: Size) {
+  proved require read_index < @progress.size and first <= @tally.settled.size
   claim @only_released(first, old self)
 
-  edit canceled = @cancellations else return
-  canceled.land(read_index, @catalog)
+  canceled = @cancellations else return
   held = canceled.ranges_held_by(@catalog.reads[read_index], @catalog.plan)
   @release(held, first)
 }
@@ -446,7 +452,8 @@ fn Schedule.use_attempt(edit self, read_index: Size) {
     @close(read_index, :dropped)
   } else if @progress[read_index].failures < @attempts {
     @progress[read_index].state = :waiting
-    @backlog.add(read_index, @progress[read_index].failures)
+    @backlog.add(read_index, @progress[read_index].failures, @catalog)
+    if edit @cancellations is some(canceled) { canceled.land(read_index, @catalog) }
     @in_flight -= 1
     @waiting += 1
   } else if @catalog.parts_of(read_index) is some(parts) {
@@ -457,48 +464,36 @@ fn Schedule.use_attempt(edit self, read_index: Size) {
 
   // It may have closed several reads, each of which settled some ranges.
   @tally.sort_from(settled, @catalog.plan.ranges)
-  @land(read_index, settled)
+  @release_after(read_index, settled)
 }
 
-fn Schedule.cut(edit self, read_index: Size, parts: Span) {
+// Replaces a waiting read by its pieces, or one in flight by its parts.
+fn Schedule.cut(edit self, read_index: Size, smaller: Span) {
   proved require read_index < @progress.size and @progress[read_index].is_open()
-  proved require @catalog.parts_of(read_index) == parts
+  proved require @can_cut(read_index, smaller)
   claim @has_closed(read_index, :cut, old self)
   claim every j, each in old @progress {
     @progress[j].state is not :waiting or each.state is :waiting | :unmade
   }
 
-  proof catalog.reads_nest(@catalog)
-  for part_index in parts.first..parts.end {
-    invariant @progress.size == old @progress.size and every j, each in old @progress {
-      @progress[j]
-        == if parts.first <= j < part_index { Progress { ..each, state: :waiting } } else { each }
-    }
-
-    invariant @in_flight == @progress.count(each => each.state is :in_flight)
-    invariant @waiting == @progress.count(each => each.state is :waiting)
-
-    prove @progress[part_index].state is :unmade
-      and is_inside(@catalog.reads[part_index], @catalog.reads[read_index])
-    @progress[part_index].state = :waiting
-    @backlog.add(part_index, failures: 0)
-    @waiting += 1
-  }
-
   if @progress[read_index].state is :waiting {
-    @backlog.remove(read_index)
+    @backlog.split(read_index, smaller, @catalog)
     @waiting -= 1
   } else {
+    for index in smaller.first..smaller.end { @backlog.add(index, failures: 0, @catalog) }
+    if edit @cancellations is some(canceled) { canceled.land(read_index, @catalog) }
     @in_flight -= 1
   }
 
+  for index in smaller.first..smaller.end { @progress[index].state = :waiting }
+  @waiting += smaller.end - smaller.first
   @progress[read_index].state = :cut
-  @tally.replace(read_index, parts)
+  @tally.replace(read_index, smaller)
   spec replaced = self
-  for part_index in parts.first..parts.end {
+  for index in smaller.first..smaller.end {
     invariant @only_dropped(replaced)
 
-    @drop_if_unwanted(part_index)
+    @drop_if_unwanted(index)
   }
 }
 
@@ -563,9 +558,10 @@ fn Schedule.close(edit self, read_index: Size, outcome: State) {
   }
 
   if @progress[read_index].state is :waiting {
-    @backlog.remove(read_index)
+    @backlog.remove(read_index, @catalog)
     @waiting -= 1
   } else {
+    if edit @cancellations is some(canceled) { canceled.land(read_index, @catalog) }
     @in_flight -= 1
   }
 

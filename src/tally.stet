@@ -90,6 +90,29 @@ pub fn Tally.new(catalog: Catalog) -> Tally {
   }
 }
 
+// Takes note of the catalog's new pieces, which aren't made yet. Only proofs need to know.
+pub fn Tally.add_pieces(edit self, catalog: Catalog) {
+  proved require @ranges == catalog.plan.ranges and @reads.is_prefix_of(catalog.reads)
+  claim identical(self, Tally {
+    ..old self,
+    reads: @reads,
+    is_current: @is_current,
+    is_open: @is_open,
+  })
+
+  claim @is_for(catalog)
+  claim every j in 0..@reads.size {
+    @is_current[j] == ((old @is_current).get(j) == true)
+      and @is_open[j] == ((old @is_open).get(j) == true)
+  }
+
+  spec unmade = catalog.reads[@reads.size..].map(_ => false)
+  proof unmade_reads_have_no_bytes(self, catalog.reads, unmade)
+  @reads = proof_only(catalog.reads)
+  @is_current = proof_only(@is_current + unmade)
+  @is_open = proof_only(@is_open + unmade)
+}
+
 // Says that some smaller reads have taken the place of an open one, which only proofs need to know.
 pub fn Tally.replace(edit self, read_index: Size, smaller: Span) {
   proved require read_index < @reads.size and @is_open[read_index]

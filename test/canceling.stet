@@ -163,8 +163,8 @@ fn main() {
   check_traces()
   check_four_bytes_left()
 
-  // The touching ranges would need a million entries, so their read is cut.
-  for (stride, reads) in [(8, 1954), (4, million / 2)] {
+  // The touching ranges would need a million entries, so their read is replaced by pieces.
+  for (stride, reads) in [(8, 1954), (4, 977)] {
     check_job("the odd ones, in {reads} reads", Plan(strided(stride), profile), (edit run) => {
       for index in 1..million by 2 {
         run.schedule.cancel(index)
@@ -177,6 +177,29 @@ fn main() {
         if (byte == 0) != (at % 8 >= 4) { panic("place {at} is wrong") }
       }
     })
+  }
+
+  // Each cancel falls in the one long piece, just beyond the range that's sent next.
+  for is_forward in [true, false] {
+    check_job(
+      "just ahead of each read",
+      Plan(strided(4), profile, scratch_limit: 0),
+      (edit run) => {
+        for done in 0..million by 2 {
+          (sent, canceled) = if is_forward {
+            (done, done + 1)
+          } else {
+            (million - done - 1, million - done - 2)
+          }
+
+          run.schedule.cancel(canceled)
+          run.expect_canceled(canceled)
+          run.schedule.set_priority(sent, 1)
+          run.expect_read(4 * sent, 4 * sent + 4)
+          run.expect_finished(sent)
+        }
+      },
+    )
   }
 
   check_job("all of one read", Plan(strided(4), profile), (edit run) => {

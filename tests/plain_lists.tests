@@ -62,7 +62,13 @@ pub fn fewest_entries(start: Int, end: Int, ranges: [Range], scratch_limit: Int)
 }
 
 // Where each of the pieces starts and ends that take the place of the read at `start..end`.
-pub fn plain_pieces(start: Int, end: Int, ranges: [Range], profile: Profile, scratch_limit: Int) -> List<(Int, Int)> {
+pub fn plain_pieces(
+  start: Int,
+  end: Int,
+  ranges: [Range],
+  profile: Profile,
+  scratch_limit: Int,
+) -> List<(Int, Int)> {
   var pieces = List<(Int, Int)>(), unwanted = 0
   for offset in start..end {
     if not ranges.any(range => wants(range, offset)) {

@@ -1,6 +1,6 @@
 // A slow schedule that follows the rules word for word, and shares no code with the real one.
-import readmerge { Plan, Range, Report }
-import ./plain_lists { fewest_entries }
+import readmerge { Plan, Profile, Range, Report }
+import ./plain_lists { fewest_entries, plain_pieces }
 
 pub data PlainRead {
   start: Int,
@@ -18,7 +18,7 @@ pub data PlainSchedule {
   ranges: List<Range>,
   window: Int,
   attempts: Int,
-  max_segments: Int,
+  profile: Profile,
   scratch_limit: Int,
   reads: List<PlainRead>,  // These are waiting or in flight.
   priorities: List<Int>,
@@ -38,7 +38,7 @@ pub fn PlainSchedule.new(
     ranges: plan.ranges,
     window,
     attempts,
-    max_segments: plan.profile.max_segments,
+    profile: plan.profile,
     scratch_limit,
     reads: plan.reads.map(request => PlainRead { start: request.offset, end: request.end() }),
     priorities: List.filled(plan.ranges.size, 0),
@@ -75,9 +75,14 @@ pub fn PlainSchedule.next_read(edit self) -> PlainRead? {
 
   if served.size < @ranges.count(range => best.has_bytes_for(range)) {
     if fewest_entries(best.start, best.end, served, @scratch_limit) is not some(count)
-        or count > @max_segments {
+        or count > @profile.max_segments {
       if @reported.any(index => best.has_bytes_for(@ranges[index])) {
-        @fail_read(best.start, is_final: true)
+        @reads.retain(request => request != best)
+        for (start, end) in plain_pieces(best.start, best.end, served, @profile, @scratch_limit) {
+          @reads.push(PlainRead { start, end })
+        }
+
+        @drop_unwanted()
         @settle()
         return @next_read()
       }
@@ -97,14 +102,14 @@ pub fn PlainSchedule.answer(edit self, start: Int) {
   @reads.retain(request => request.start != start)
 }
 
-pub fn PlainSchedule.fail_read(edit self, start: Int, is_final: Bool = false) {
+pub fn PlainSchedule.fail_read(edit self, start: Int) {
   failed =
     @reads.remove(@reads.find_where(request => request.start == start) else panic("not sent"))
   edges = @ranges
     .filter(range => range.size > 0)
     .flat_map(range => [Int(range.offset), range.offset + range.size])
   cuts = edges.filter(edge => failed.start < edge < failed.end)
-  if failed.failures + 1 < @attempts and not is_final {
+  if failed.failures + 1 < @attempts {
     @reads.push(PlainRead { ..failed, failures: failed.failures + 1, is_in_flight: false })
   } else if cuts.is_empty() {
     for index, range in @ranges {

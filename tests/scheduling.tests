@@ -344,7 +344,7 @@ test "a doomed range can still be canceled" {
   expect caller.hear() == [:finished(1)] and caller.schedule.is_over()
 }
 
-test "a read with canceled bytes is only cut if no scatter list is within the limits" {
+test "a read with canceled bytes is only replaced if no scatter list is within the limits" {
   (max_segments, scratch_limit, entries, sent) = each(
     (3, 10, "0..4 (4..14) 14..18", "0..18"),
     (4, 9, "0..4 (4..13) (13..14) 14..18", "0..18"),
@@ -361,7 +361,7 @@ test "a read with canceled bytes is only cut if no scatter list is within the li
   expect caller.buffers[0][4..14].all(byte => byte == blank)
 }
 
-test "a read isn't cut for a canceled range that hasn't been reported" {
+test "a read isn't replaced for a canceled range that hasn't been reported" {
   ranges = [Range { offset: 0, size: 15 }, Range { offset: 15, size: 5, buffer: 1 }]
   plan = Plan(ranges, short_reads, scratch_limit: 0)
   var caller = Caller(plan, window: 2)

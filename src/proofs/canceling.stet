@@ -1,13 +1,11 @@
 // Why no read reaches the destination of a range that has been released.
 part of canceling
 
-pub spec fn Cancellations.has_sent(self, read_index: Int) -> Bool {
-  0 <= read_index < @flights.heights.size and @flights.heights[read_index] > 0
-}
+pub spec fn Cancellations.has_sent(self, read_index: Int) -> Bool { @flights.includes(read_index) }
 
 pub spec fn Cancellations.is_for(self, catalog: Catalog) -> Bool {
   @is_canceled.size == catalog.plan.ranges.size
-    and @flights.heights.size == catalog.reads.size
+    and @flights.is_for(catalog)
     and @sharing.ranges == catalog.plan.ranges
     and @has_routes_for(catalog)
 }
@@ -67,7 +65,5 @@ pub spec fn Cancellations.agrees_with(self, tally: Tally, catalog: Catalog) -> B
 pub spec fn Cancellations.only_moved(self, read_index: Int, earlier: Cancellations) -> Bool {
   @is_canceled == earlier.is_canceled
     and identical(@sharing, earlier.sharing)
-    and every j in 0..earlier.flights.heights.size {
-      j == read_index or @has_sent(j) == earlier.has_sent(j)
-    }
+    and every j: Size { j == read_index or @has_sent(j) == earlier.has_sent(j) }
 }

@@ -143,3 +143,16 @@ proof fn settled_is_received(schedule: Schedule, index: Int) {
     }
   }
 }
+
+spec fn Schedule.can_cut(self, read_index: Int, smaller: Span) -> Bool {
+  @catalog.reads.get(read_index) is some(whole)
+    and not is_indivisible(whole, @catalog.plan.ranges)
+    and smaller.first <= smaller.end <= @progress.size
+    and (every j in smaller.first..smaller.end { @progress[j].state is :unmade })
+    and can_replace(
+      @catalog.reads[smaller.first..smaller.end],
+      whole,
+      @catalog.plan.ranges,
+      @tally.is_canceled,
+    )
+}

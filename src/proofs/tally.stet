@@ -149,6 +149,27 @@ proof fn one_read_closes(tally: Tally, read_index: Size) {
   }
 }
 
+proof fn unmade_reads_have_no_bytes(tally: Tally, reads: [Read], unmade: [Bool]) {
+  require tally.reads.is_prefix_of(reads), every flag in unmade { not flag }
+  claim are_disjoint(reads, tally.is_current + unmade)
+  claim every index, range in tally.ranges {
+    (tally.is_canceled[index] or is_covered(range, reads, tally.is_current + unmade))
+      and bytes_in(range.offset, range.end(), reads, tally.is_open + unmade)
+        == bytes_in(range.offset, range.end(), tally.reads, tally.is_open)
+  } by {
+    bytes_leave(
+      range.offset,
+      range.end(),
+      0,
+      0,
+      reads,
+      tally.is_open + unmade,
+      tally.reads,
+      tally.is_open,
+    )
+  }
+}
+
 proof fn wanted_bytes_stay(tally: Tally, read_index: Size, smaller: Span) {
   spec reads = tally.reads
 
