@@ -57,9 +57,10 @@ pub fn Roster.set(edit self, range_index: Size, is_listed: Bool, catalog: Catalo
   claim @is_for(catalog.plan)
     and @is_listed == (old @is_listed).with_item_at(range_index, is_listed)
 
-  place = catalog.places[range_index]
-  end = if is_listed { catalog.plan.ranges[range_index].end() } else { 0 }
-  if @ends.heights[place] != end { @ends.set(place, end) }
+  @ends.set(
+    catalog.places[range_index],
+    if is_listed { catalog.plan.ranges[range_index].end() } else { 0 },
+  )
   @is_listed = proof_only(@is_listed.with_item_at(range_index, is_listed))
 }
 
@@ -68,8 +69,24 @@ pub fn Roster.wanting(self, start: Size, end: Int, plan: Plan) -> List<Size> {
   proved require @is_for(plan) and start < end
   claim are_listed(result, start, end, plan.ranges, @is_listed)
 
-  begun = plan.order.partition_point(index => plan.ranges[index].offset < end)
-  @ends.places_above(start, begun).map(place => plan.order[place])
+  var found = List<Size>(), next = 0
+  loop {
+    decreases plan.order.size - next
+    invariant 0 <= next <= plan.order.size and is_by_offset(found, plan.ranges)
+    invariant every index in found {
+      @is_listed[index]
+        and plan.ranges[index].overlaps(start, end)
+        and any k in 0..next { plan.order[k] == index }
+    }
+
+    invariant every k in 0..next { @ends.heights[k] <= start or found.has(plan.order[k]) }
+
+    place = @ends.first_above(start, next)
+    index = plan.order.get(place) else return found
+    if plan.ranges[index].offset >= end { return found }
+    found.push(index)
+    next = place + 1
+  }
 }
 
 // The first byte from `start` on that a listed range wants.
