@@ -225,17 +225,18 @@ Your store's and your closure's failures pass through unchanged.
 
 **Proved of a `Schedule`,** for the same kind of store, and any order of answers, failures, cancellations and changes of priority:
 - A range is only lost if a read of nothing but its own bytes has failed all its attempts.
-- No more reads are in flight than the window, and `next_read` gives none just if that's full or no read is waiting. That it can then find a read or a part within the limits is checked on every call, and not proved.
-- If you keep asking, and answer or fail each read, the schedule ends with every range reported once.
-- A range is reported as soon as no read with any of its bytes is waiting or in flight. Only a canceled one can be reported sooner.
+- No more reads are in flight than the window, and `next_read` gives none just if that's full or no read is waiting. That it can then find a read or a piece within the limits is checked on every call, and not proved.
+- If you keep asking, and answer or fail each read, the schedule ends with every range reported once. That rests on each piece being smaller than its read, and on each search for a read or a piece moving on, which are checked on every call.
+- A range that isn't canceled is reported as soon as no read with any of its bytes is waiting or in flight, and no sooner.
+- A canceled range is only reported once each range that shares its destination has been reported or canceled. So reusing its destination spoils no range that you later hear has finished. Its report waits for nothing but those, and reads in flight that have its bytes.
 - A range is reported as canceled just if you canceled it before it was finished or lost. Canceling it later, or again, changes nothing.
-- A finished range has exactly its bytes, provided that the store wrote the file's bytes and you haven't changed them. Reusing a canceled range's destination also changes any range that shares it, and you may hear only afterwards that this one finished.
+- A finished range has exactly its bytes, provided that the store wrote the file's bytes and you haven't changed them.
 - A `receive` only changes the places where its own read's bytes belong, and never the destination of a range that you've heard is finished, lost or canceled. It needs no room for that destination, except where a range that you haven't heard of shares it.
-- Every read and part that's sent is within the profile's limits, and its fills have the offsets and sizes in its scatter list. The scratch buffer is the plan's size until you cancel a range, and is always within your limit.
+- Every read, part and piece that's sent is within the profile's limits, and its fills have the offsets and sizes in its scatter list. The scratch buffer is the plan's size until you cancel a range, and is always within your limit.
 - `receive` and `fail_read` are refused just if the read isn't in flight, or `receive` finds no room, and then they change nothing. Any other failure uses exactly one of that read's attempts.
 
 **Where the proofs stop:**
-- The bound on cost is for the plan's own reads, and not for what a schedule sends. After a failure or a cancellation, that can cost more than fetching each range separately.
+- The bound on cost is for the plan's own reads, and not for what a schedule sends. After a failure, that can cost more than fetching each range separately. The bound on a read's pieces is only tested.
 - They're about calls that return or fail. Some indexes and sums are checked at run time, so the package isn't proved never to panic. Only a schedule is proved not to run forever.
 - A claim can't name the calls of your store or your closures. So the claims are about `send`, `ask_store` and `report`, which are one line each. That those pass their arguments on, and that nothing else calls your code, is only tested.
 - They assume the claims of Stet's own libraries, and that parallel work gives a plain loop's result.
@@ -248,11 +249,12 @@ If a claim of your own rests on these, `stet prove` proves them again for your s
 - Each place is written once, however many ranges share it. test/windows.stet times that under a fetch, a transfer and a schedule.
 - The memory that `fill` gets for wanted bytes is the destination itself, with no buffer in between.
 - The scratch buffer is no longer than the longest gap that's read, and `:no_room` and `:short_read` name the right range and segment.
-- A schedule sends reads in the order described above, retries one that has attempts left, cuts it nowhere but at the ends of ranges, drops gaps and what only doomed or canceled ranges want, and orders its reports by offset. This is compared with the plain schedule in tests/plain_schedule.tests. That it never reads a reported destination is tested too.
-- A canceled range is reported as soon as described above, a read's scatter list doesn't change while it's in flight, and canceling only has a read cut if no list fits. These are compared with the plain schedule too, and with a search of every list.
+- A schedule sends reads in the order described above, retries one that has attempts left, cuts it nowhere but at the ends of ranges, drops gaps and what only doomed or canceled ranges want, and orders its reports by offset, with the canceled last. This is compared with the plain schedule in tests/plain_schedule.tests. That it never reads a reported destination is tested too.
+- A canceled range's report waits for its reads in flight, a read's scatter list doesn't change while it's in flight, a read is only replaced if no list fits, and its pieces are as described above. These are compared with the plain schedule too, and with a search of every list.
+- A read's pieces cost no more than fetching separately what each uncanceled range wants from it.
 - The simulated store charges the plan's cost, and refuses a read that's over its limits.
 
-Tests also cover the proved rules, against fetching each range by itself. They give each kind of segment a count that's too small or too large, deliver reads out of order, fail them partway, and overwrite each range once it's reported. test/large.stet, test/survey.stet and test/touching.stet check every byte of jobs of up to a million ranges, on real threads, and test/schedules.stet and test/canceling.stet do so under a schedule.
+Tests also cover the proved rules, against fetching each range by itself. They give each kind of segment a count that's too small or too large, deliver reads out of order, fail them partway, and overwrite each range once it's reported. test/large.stet, test/survey.stet and test/touching.stet check every byte of jobs of up to a million ranges, on real threads, and test/schedules.stet, test/canceling.stet and test/leftovers.stet do so under a schedule.
 
 The main claims are on `Plan`, `Store.fetch`, `Transfer` and `Schedule`, and in proved.stet. src/contents.stet, src/costs.stet and src/schedule_terms.stet define their terms, and most lemmas are in src/proofs/.
 

@@ -116,7 +116,7 @@ pub fn follow_any_schedule(
   var in_flight = List<Size>(), heard = List<Size>(), cancels_left = Anything.choice()
   loop {
     decreases (cancels_left, run.steps_left(), run.reports_left())
-    invariant run.runs(plan) and run.awaits(in_flight) and run.heard() == heard
+    invariant run.is_prompt() and run.runs(plan) and run.awaits(in_flight) and run.heard() == heard
     invariant every file: File {
       if store_has(file) { run.has_delivered(buffers, file) }
     }

@@ -9,6 +9,7 @@
 // comes before or after any other read just as the piece would.
 import ./catalog { Catalog, Span }
 import ./peaks { Peaks }
+import ./profile { Limit }
 
 // Node 1 is the root, node n's children are 2n and 2n + 1, and the second half are the leaves.
 pub type Backlog {
@@ -97,9 +98,13 @@ pub fn Backlog.waiting_within(self, start: Int, end: Int, catalog: Catalog) -> L
   for reads in [catalog.planned_within(start, end), catalog.parts_within(start, end)] {
     var next = reads.first
     while next < reads.end and @first_among(Span { first: next, end: reads.end }) is some(leaf) {
+      decreases reads.end - next
+
       read_index = @read_at(leaf, catalog)
       found.push(read_index)
-      next = catalog.leaves_of(read_index).end
+      end_leaf = catalog.leaves_of(read_index).end
+      if end_leaf <= next { panic("a read's leaves include the one that was found") }
+      next = end_leaf
     }
   }
 
@@ -120,8 +125,13 @@ fn Backlog.first_among(self, reads: Span) -> Size? {
     end /= 2
   }
 
-  var node = try leftmost
-  while node < @turns.size { node = 2 * node + Int(@leaders[2 * node] is none) }
+  var node: Limit = try leftmost
+  while node < @turns.size {
+    decreases @turns.size - node
+
+    node = 2 * node + Int(@leaders[2 * node] is none)
+  }
+
   node - @turns.size
 }
 
@@ -163,7 +173,8 @@ fn Backlog.mark(edit self, read_index: Size, is_waiting: Bool, catalog: Catalog)
   }
 }
 
-fn Backlog.add_leaves(edit self, leaves: Span, failures: Int) {
+// Adds some of the plan's reads, or some parts.
+pub fn Backlog.add_leaves(edit self, leaves: Span, failures: Int) {
   for leaf in leaves.first..leaves.end {
     @turns[leaf].failures = failures
     @update(@turns.size + leaf, alone(leaf))

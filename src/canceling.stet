@@ -2,12 +2,12 @@
 // decides when each one can be reported.
 part proofs/canceling
 
-import ./catalog { Catalog, can_replace }
+import ./catalog { Catalog, can_replace, have_byte }
 import ./flights { Flights }
 import ./layout { Read }
 import ./live_runs { LiveRuns }
 import ./plan { Plan }
-import ./ranges { Range }
+import ./ranges { Range, is_by_offset }
 import ./roster { Roster, are_listed }
 import ./route { Route, avoid, without }
 import ./sharing { Sharing, is_free }
@@ -17,9 +17,9 @@ pub type Cancellations {
   pub readonly is_canceled: List<Bool>,
   // With these, no read has to visit a canceled range that it can't release.
   canceled: Roster,
-  uncanceled: Roster,
+  pub readonly uncanceled: Roster,
   released: Roster,
-  held: Roster,  // These have free destinations, and only wait for a read in flight.
+  pub readonly held: Roster,  // These have free destinations, and only wait for a read in flight.
   pub readonly flights: Flights,
   // These are for the reads in flight that are pieces, or were sent after one of their ranges was
   // canceled. The caller may have passed a read's scatter list on, so it mustn't change.
@@ -27,12 +27,17 @@ pub type Cancellations {
   sharing: Sharing,
   runs: LiveRuns? = none,  // This is none until a read is replaced by pieces.
 }
+  claim @canceled.is_listed == @is_canceled and @uncanceled.is_listed.size == @is_canceled.size
+  claim every index, flag in @is_canceled { @uncanceled.is_listed[index] == not flag }
+  claim every index, flag in @held.is_listed { not flag or @is_canceled.get(index) == true }
 
 // Nothing is canceled yet.
 pub fn Cancellations.new(catalog: Catalog, is_in_flight: [Bool], tally: Tally) -> Cancellations {
-  proved require tally.is_for(catalog) and is_in_flight.size == catalog.reads.size
-  claim result.is_for(catalog) and result.knows_needs(tally.settled)
-  claim result.is_canceled.size == catalog.plan.ranges.size and not result.is_canceled.has(true)
+  proved require tally.is_for(catalog) and not tally.is_canceled.has(true)
+  proved require is_in_flight.size == catalog.reads.size == catalog.first_piece
+  proved require every j, flag in is_in_flight { not flag or tally.is_open[j] }
+  claim result.is_for(catalog) and result.agrees_with(tally, catalog)
+  claim result.lags_by([], tally.settled, catalog)
   claim every j, flag in is_in_flight { result.has_sent(j) == flag }
 
   plan = catalog.plan
@@ -51,15 +56,10 @@ pub fn Cancellations.new(catalog: Catalog, is_in_flight: [Bool], tally: Tally) -
 
 pub fn Cancellations.add(edit self, range_index: Size, catalog: Catalog) {
   proved require @is_for(catalog) and range_index < @is_canceled.size
-  claim identical(self, Cancellations {
-    ..old self,
-    is_canceled: @is_canceled,
-    canceled: @canceled,
-    uncanceled: @uncanceled,
-    runs: @runs,
-  })
-
+  proved require catalog.plan.ranges[range_index].size > 0
   claim @is_for(catalog) and @is_canceled == (old @is_canceled).with_item_at(range_index, true)
+  claim @has_reports_of(old self) and identical(@flights, old @flights)
+  claim @protects_as_much_as(old self, catalog)
 
   @is_canceled[range_index] = true
   @canceled.set(range_index, true, catalog)
@@ -69,11 +69,19 @@ pub fn Cancellations.add(edit self, range_index: Size, catalog: Catalog) {
 
 // The ranges that want a read's bytes and aren't canceled, in order of their offsets.
 pub fn Cancellations.ranges_served_by(self, request: Read, plan: Plan) -> List<Size> {
+  proved require @uncanceled.is_for(plan) and request.size >= 1
+  claim is_by_offset(result, plan.ranges) and every index, range in plan.ranges {
+    result.has(index) == (range.overlaps(request.offset, request.end()) and not @is_canceled[index])
+  }
+
   @uncanceled.wanting(request.offset, request.end(), plan)
 }
 
 // The canceled ranges whose reports wait for this read, and perhaps for others in flight.
 pub fn Cancellations.ranges_held_by(self, request: Read, plan: Plan) -> List<Size> {
+  proved require @held.is_for(plan) and request.size >= 1
+  claim are_listed(result, request.offset, request.end(), plan.ranges, @held.is_listed)
+
   @held.wanting(request.offset, request.end(), plan)
 }
 
@@ -84,14 +92,11 @@ pub fn Cancellations.route_of(self, read_index: Size, catalog: Catalog) -> Route
   claim if @has_sent(read_index) {
     identical(result, @routes.get(read_index))
   } else if result is some(detour) {
-    detour.kept == without(catalog.plan.ranges, @is_canceled)
+    (detour.kept == without(catalog.plan.ranges, @is_canceled)
+        or (detour.kept == catalog.plan.ranges and @has_released_none(whole, catalog)))
       and (detour.segments.size == 0 or detour.is_for(whole, catalog.plan))
   } else {
-    every index, range in catalog.plan.ranges {
-      not @is_canceled[index]
-        or not @released.is_listed[index]
-        or not range.overlaps(whole.offset, whole.end())
-    }
+    not catalog.is_piece(read_index) and @has_released_none(whole, catalog)
   }
 
   if @flights.has(read_index, catalog) { return @routes.get(read_index) }
@@ -129,6 +134,19 @@ pub fn Cancellations.pieces_of(edit self, whole: Read, catalog: Catalog) -> List
   var pieces = List<Read>(), end = whole.offset
   while @uncanceled.next_wanted(end, catalog.plan) is some(offset) and offset < whole.end() {
     decreases whole.end() - end
+    invariant whole.offset <= end <= whole.end()
+    invariant every piece in pieces { piece.segment_count == 1 and piece.end() <= end }
+    invariant every j, piece in pieces {
+      1 <= piece.size < whole.size
+        and whole.offset <= piece.offset
+        and every i in 0..j { pieces[i].end() <= piece.offset }
+    }
+
+    invariant every index, range in catalog.plan.ranges {
+      @is_canceled[index] or every byte in max(range.offset, whole.offset)..min(range.end(), end) {
+        have_byte(pieces, byte)
+      }
+    }
 
     end = live.piece_end(offset, whole.end(), catalog.plan)
     if not offset < end <= whole.end() or end - offset == whole.size {
@@ -155,6 +173,7 @@ pub fn Cancellations.depart(
       or @is_needed_or_canceled(index)
   }
 
+  proved require @flights.miss(catalog.reads[read_index], catalog, read_index)
   claim @is_for(catalog) and @only_moved(read_index, old self)
   claim if result { @has_sent(read_index) } else { identical(self, old self) }
   claim @agrees_with(tally, catalog)
@@ -171,7 +190,8 @@ pub fn Cancellations.depart(
 // Says that a read is no longer in flight.
 pub fn Cancellations.land(edit self, read_index: Size, catalog: Catalog) {
   proved require @is_for(catalog) and read_index < catalog.reads.size
-  claim @is_for(catalog) and @only_moved(read_index, old self)
+  proved require @has_sent(read_index)
+  claim @is_for(catalog) and @only_moved(read_index, old self) and not @has_sent(read_index)
   claim @protects_as_much_as(old self, catalog)
 
   @flights.set(read_index, false, catalog)
@@ -189,23 +209,35 @@ pub fn Cancellations.release(
   catalog: Catalog,
 ) {
   proved require @is_for(catalog) and tally.is_for(catalog) and @agrees_with(tally, catalog)
-  claim @is_for(catalog) and @agrees_with(tally, catalog)
-  claim identical(self, Cancellations { ..old self, sharing: @sharing })
+  proved require first <= tally.settled.size
+    and every index in changed { @is_canceled.get(index) == true }
+  claim @is_for(catalog) and @agrees_with(tally, catalog) and @only_released(old self)
   claim tally.has_only_released(old tally)
+  spec was_prompt = (old self).lags_by(changed, (old tally).settled[..first], catalog)
+  claim if was_prompt { @lags_by([], tally.settled, catalog) }
 
   var freed = List<Size>()
-  for index in changed + tally.settled[first..] {
-    invariant @sharing.ranges == old @sharing.ranges and @knows_needs(tally.settled)
-    invariant every other, flag in @sharing.is_needed {
-      not flag or (old @sharing.is_needed)[other]
+  gone = changed + tally.settled[first..]
+  for done, index in gone {
+    invariant @sharing.ranges == old @sharing.ranges
+    invariant every other, flag in old @sharing.is_needed {
+      @sharing.is_needed[other] == (flag and not gone[..done].has(other))
+    }
+
+    invariant every other in 0..@is_canceled.size {
+      @sharing.is_watched(other) or freed.has(other) or not (old @sharing).is_watched(other)
     }
 
     @sharing.vacate(index, edit freed)
   }
 
-  for index in changed + freed {
-    invariant identical(self, Cancellations { ..old self, sharing: @sharing })
-    invariant @sharing.ranges == old @sharing.ranges and @agrees_with(tally, catalog)
+  candidates = changed + freed
+  for done, index in candidates {
+    invariant @is_for(catalog) and @agrees_with(tally, catalog) and @only_released(old self)
+    invariant tally.has_only_released(old tally)
+    invariant if was_prompt {
+      @knows_all(tally.settled) and @wait_but_for(candidates[done..], catalog)
+    }
 
     if tally.has_settled(index) or not @is_canceled[index] or not @sharing.watch(index) { continue }
     is_held = @flights.have_bytes_for(catalog.plan.ranges[index], catalog)

@@ -74,7 +74,7 @@ pub spec fn can_replace(reads: [Read], whole: Read, ranges: [Range], is_canceled
     }
 }
 
-spec fn have_byte(reads: [Read], offset: Int) -> Bool {
+pub spec fn have_byte(reads: [Read], offset: Int) -> Bool {
   opaque
 
   any request in reads { request.offset <= offset < request.end() }
@@ -220,11 +220,13 @@ pub fn Catalog.add_pieces(edit self, read_index: Size, pieces: [Read]) -> Span {
 
   claim @continues(old self) and @reads == old @reads + pieces
   claim result == Span { first: old @reads.size, end: @reads.size }
-  claim not is_indivisible(@reads[read_index], @plan.ranges)
+  claim not @is_part(read_index)
 
-  _ = @parts_of(read_index) else panic("a read of one entry fits")
+  whole = @parts_of(read_index) else panic("a read of one entry fits")
   first = @reads.size
-  for piece in pieces {
+  for done, piece in pieces {
+    invariant @continues(old self) and @reads == old @reads + pieces[..done]
+
     parts = @parts_within(piece.offset, piece.end())
     if parts.first >= parts.end
         or @reads[parts.first].offset != piece.offset
@@ -232,6 +234,7 @@ pub fn Catalog.add_pieces(edit self, read_index: Size, pieces: [Read]) -> Span {
       panic("a piece begins and ends where parts do")
     }
 
+    proof own_parts_stand_in(self, piece, parts, whole)
     @reads.push(piece)
     @piece_parts.push(parts)
   }
@@ -249,6 +252,8 @@ pub spec fn Catalog.continues(self, earlier: Catalog) -> Bool {
 // The plan's reads that have any of the bytes at `start..end`.
 pub fn Catalog.planned_within(self, start: Int, end: Int) -> Span {
   claim result.end <= @plan.reads.size
+  claim every j in 0..@plan.reads.size { (j < result.first) == (@reads[j].end() <= start) }
+  claim result.first <= @plan.reads.size
   claim every j in 0..@plan.reads.size {
     result.has(j) == (start < @reads[j].end() and @reads[j].offset < end)
   }
@@ -258,7 +263,12 @@ pub fn Catalog.planned_within(self, start: Int, end: Int) -> Span {
 
 // The parts that have any of them.
 pub fn Catalog.parts_within(self, start: Int, end: Int) -> Span {
-  claim @plan.reads.size <= result.first and result.end <= @first_piece
+  claim @plan.reads.size <= result.first <= @first_piece and result.end <= @first_piece
+  claim start >= end or result.first <= result.end
+  claim every j in @plan.reads.size..@first_piece {
+    (j < result.first) == (@reads[j].end() <= start)
+  }
+
   claim every j in @plan.reads.size..@first_piece {
     result.has(j) == (start < @reads[j].end() and @reads[j].offset < end)
   }
@@ -269,25 +279,38 @@ pub fn Catalog.parts_within(self, start: Int, end: Int) -> Span {
 // The parts that a read would be cut into, or none if there's nowhere to cut it.
 pub fn Catalog.parts_of(self, read_index: Size) -> Span? {
   require read_index < @reads.size
-  claim (result is none) == is_indivisible(@reads[read_index], @plan.ranges)
+  claim @is_piece(read_index)
+    or (result is none) == is_indivisible(@reads[read_index], @plan.ranges)
   claim if result is some(parts) {
-    @plan.reads.size <= parts.first <= parts.end <= @first_piece
-      and can_replace(@reads[parts.first..parts.end], @reads[read_index], @plan.ranges, [])
+    not @is_part(read_index) and @are_parts_of(read_index, parts)
+  } else {
+    is_indivisible(@reads[read_index], @plan.ranges)
   }
 
   if read_index >= @plan.reads.size {
     leaves = @leaves_of(read_index)
+    proof leaves_are_parts(self, read_index)
     return if leaves.end - leaves.first > 1 { leaves } else { none }
   }
 
   request = @reads[read_index]
   if not can_cut(request, @plan.ranges_served_by(read_index), @plan.ranges) { return none }
-  @parts_within(request.offset, request.end())
+  parts = @parts_within(request.offset, request.end())
+  proof planned_has_parts(self, read_index, parts)
+  parts
+}
+
+pub spec fn Catalog.are_parts_of(self, read_index: Int, parts: Span) -> Bool {
+  @reads.get(read_index) is some(whole)
+    and @plan.reads.size <= parts.first <= parts.end <= @first_piece
+    and can_replace(@reads[parts.first..parts.end], whole, @plan.ranges, [])
 }
 
 fn overlapping(start: Int, end: Int, reads: [Read], among: Span) -> Span {
   proved require among.first <= among.end <= reads.size and rise(reads[among.first..among.end])
-  claim among.first <= result.first and result.end <= among.end
+  claim among.first <= result.first <= among.end and result.end <= among.end
+  claim every j in among.first..among.end { (j < result.first) == (reads[j].end() <= start) }
+  claim start >= end or result.first <= result.end
   claim every j in among.first..among.end {
     result.has(j) == (start < reads[j].end() and reads[j].offset < end)
   }

@@ -11,7 +11,7 @@ pub type Flights { marks: Peaks }
 pub spec fn Flights.includes(self, read_index: Int) -> Bool {
   opaque
 
-  read_index >= 0 and @marks.heights.has(read_index + 1)
+  read_index >= 0 and any mark in @marks.heights { mark == read_index + 1 }
 }
 
 pub spec fn Flights.is_for(self, catalog: Catalog) -> Bool {
@@ -38,6 +38,12 @@ pub spec fn Flights.serve(self, range: Range, catalog: Catalog) -> Bool {
   }
 }
 
+pub proof fn more_pieces(flights: Flights, catalog: Catalog, earlier: Catalog) {
+  require flights.is_for(earlier), catalog.continues(earlier)
+  claim flights.is_for(catalog)
+    and every j: Size { j < earlier.reads.size or not flights.includes(j) }
+}
+
 // There are no pieces yet.
 pub fn Flights.new(is_in_flight: [Bool], catalog: Catalog) -> Flights {
   proved require is_in_flight.size == catalog.reads.size == catalog.first_piece
@@ -62,7 +68,7 @@ pub fn Flights.has(self, read_index: Size, catalog: Catalog) -> Bool {
 
 pub fn Flights.set(edit self, read_index: Size, is_in_flight: Bool, catalog: Catalog) {
   proved require @is_for(catalog) and read_index < catalog.reads.size
-  proved require @miss(catalog.reads[read_index], catalog, read_index)
+  proved require @includes(read_index) or @miss(catalog.reads[read_index], catalog, read_index)
   claim @is_for(catalog) and every j in 0..catalog.reads.size {
     @includes(j) == if j == read_index { is_in_flight } else { (old self).includes(j) }
   }

@@ -118,6 +118,7 @@ fn LiveRuns.furthest(self, start: Size, end: Size, wide_gap: Size, plan: Plan) -
     // Of the runs that have that byte, take the one that reaches furthest.
     begun = plan.order.partition_point(other => plan.ranges[other].offset <= wanted)
     offset = min(@reaches.highest(0, begun), end)
+    if offset <= wanted { panic("some run has a byte that's wanted") }
     spare -= entries
   }
 

@@ -12,7 +12,7 @@ pub type Roster {
   ranges: ProofOnly<List<Range>>,
   order: ProofOnly<List<Size>>,
 }
-  claim is_file_order(@order, @ranges)
+  claim @ranges.size <= Size.max_items() and is_file_order(@order, @ranges)
   claim @is_listed.size == @ranges.size and @ends.heights.size == @order.size
   claim every place, index in @order {
     @ends.heights[place] == if @is_listed[index] { @ranges[index].end() } else { 0 }

@@ -76,7 +76,10 @@ pub type Schedule {
     each.state is not :unmade | :waiting or each.failures < @attempts
   }
   // The rest is what its methods rely on.
-  claim parts_follow_cuts(@progress, @catalog.reads, @catalog.plan.reads.size, @catalog.plan.ranges)
+  claim every j, each in @progress {
+    (each.state is not :unmade or each.failures == 0)
+      and (each.state is not :cut or not @catalog.is_part(j))
+  }
   claim every j, each in @progress {
     @tally.is_open[j] == each.is_open()
       and @tally.is_current[j] == (each.state is not :unmade | :cut)
@@ -84,12 +87,18 @@ pub type Schedule {
   claim @reported <= @tally.settled.size
   claim @catalog.plan.scratch_size <= @scratch.size <= @catalog.plan.scratch_limit
   claim @cancellations is not none
-    or (@scratch.size == @catalog.plan.scratch_size and not @tally.is_released.has(true))
+    or (@scratch.size == @catalog.plan.scratch_size
+      and not @tally.is_canceled.has(true)
+      and @catalog.reads.size == @catalog.first_piece)
   claim if @cancellations is some(canceled) {
     canceled.is_for(@catalog) and canceled.agrees_with(@tally, @catalog)
   }
   claim if @cancellations is some(canceled) {
-    every j, each in @progress { each.state is not :in_flight or canceled.has_sent(j) }
+    every j, each in @progress { canceled.has_sent(j) == (each.state is :in_flight) }
+  }
+  // No canceled range waits for longer than it has to.
+  claim every pub method {
+    if (old self).is_prompt() { @is_prompt() }
   }
 
 // At most `window` reads will be in flight, and each is sent at most `attempts` times. Fails unless
@@ -104,6 +113,7 @@ pub fn Schedule.new(plan: Plan, buffers: [List<u8>], window: Limit, attempts: Li
       and result.attempts == attempts
       and result.heard().size == 0
       and result.cancellations is none
+      and result.is_prompt()
       and every j, each in result.progress {
         each == Progress { state: if j < plan.reads.size { :waiting } else { :unmade } }
       }
@@ -112,7 +122,7 @@ pub fn Schedule.new(plan: Plan, buffers: [List<u8>], window: Limit, attempts: Li
   check_room(plan, buffers)
   all = Catalog(plan)
   var queue = Backlog(all)
-  for read_index in 0..plan.reads.size { queue.add(read_index, failures: 0, all) }
+  queue.add_leaves(Span { first: 0, end: plan.reads.size }, failures: 0)
   var progress = List.filled(plan.reads.size, Progress { state: :waiting })
   progress.grow_to(all.reads.size, Progress { state: :unmade })
   Schedule {
@@ -176,7 +186,9 @@ fn Schedule.is_canceled(self, range_index: Size) -> Bool {
 // Ends a call that has settled the ranges from `first` on, and may have stopped holding up those in
 // `changed`.
 fn Schedule.release(edit self, changed: [Size], first: Size) {
+  proved require first <= @tally.settled.size and every index in changed { @has_canceled(index) }
   claim @only_released(first, old self)
+  claim if (old self).lags_by(changed, first) { @is_prompt() }
 
   if edit @cancellations is some(canceled) {
     canceled.release(changed, first, edit @tally, @catalog)
@@ -192,10 +204,7 @@ pub fn Schedule.next_read(edit self) -> Size? {
   claim (result is none) == (old @in_flight == @window or old @waiting == 0)
   claim if result is some(sent) {
     @is_in_flight(sent)
-      and @only_moved(sent, old self)
-      and (old @progress)[sent].failures == @progress[sent].failures
-      and ((old @progress)[sent].state is :waiting
-        or ((old @progress)[sent].state is :unmade and @cancellations is not none))
+      and @only_sent(sent, old self)
       and @in_flight == old @in_flight + 1
       and @steps_left() < (old self).steps_left()
   } else {
@@ -208,7 +217,8 @@ pub fn Schedule.next_read(edit self) -> Size? {
 
   // The limits outrank keeping a read whole.
   settled = @tally.settled.size
-  @cut(read_index, @add_pieces(read_index))
+  pieces = @add_pieces(read_index)
+  @cut(read_index, pieces)
   @release([], settled)
   piece = @most_urgent()
   if not @send(piece) { panic("one of the pieces goes next, and fits") }
@@ -217,8 +227,14 @@ pub fn Schedule.next_read(edit self) -> Size? {
 
 // Gives indexes to the pieces that are to take a read's place.
 fn Schedule.add_pieces(edit self, read_index: Size) -> Span {
+  proved require read_index < @progress.size
+  spec earlier = old self
+  claim @only_grew(earlier) and @can_cut(read_index, result)
+  claim @steps_left() == earlier.steps_left() and if earlier.is_prompt() { @is_prompt() }
+
   edit canceled = @cancellations else panic("every read fits until a range is canceled")
   pieces = @catalog.add_pieces(read_index, canceled.pieces_of(@catalog.reads[read_index], @catalog))
+  proof canceling.more_pieces(canceled, @catalog, earlier.catalog)
   @progress.grow_to(pieces.end, Progress { state: :unmade })
   @tally.add_pieces(@catalog)
   pieces
@@ -246,7 +262,10 @@ fn Schedule.send(edit self, read_index: Size) -> Bool {
     identical(self, old self) and @cancellations is not none
   }
 
+  claim if (old self).is_prompt() { @is_prompt() }
+
   proof due_once(self)
+  proof reads_are_apart(self, read_index)
   if edit @cancellations is some(canceled)
       and not canceled.depart(read_index, @catalog, proof_only(@tally)) {
     return false
@@ -262,6 +281,7 @@ fn Schedule.send(edit self, read_index: Size) -> Bool {
 fn Schedule.route_of(self, read_index: Size) -> Route? {
   proved require read_index < @catalog.reads.size
   claim if @is_in_flight(read_index) { identical(result, @route_in_flight(read_index)) }
+  claim result is not none or not @catalog.is_piece(read_index)
   claim if result is some(detour) {
     @cancellations is not none
       and @keeps_the_rest(detour.kept)
@@ -413,6 +433,17 @@ pub fn Schedule.receive<E>(
   }
 
   proof others_are_unharmed(earlier, read_index, buffers, old buffers)
+  @finish(read_index)
+}
+
+fn Schedule.finish(edit self, read_index: Size) {
+  proved require @is_in_flight(read_index)
+  claim @only_moved(read_index, old self)
+    and @progress[read_index] == Progress { ..(old @progress)[read_index], state: :received }
+    and @in_flight == old @in_flight - 1
+    and @steps_left() < (old self).steps_left()
+  claim if (old self).is_prompt() { @is_prompt() }
+
   settled = @tally.settled.size
   @close(read_index, :received)
   @release_after(read_index, settled)
@@ -422,6 +453,7 @@ pub fn Schedule.receive<E>(
 fn Schedule.release_after(edit self, read_index: Size, first: Size) {
   proved require read_index < @progress.size and first <= @tally.settled.size
   claim @only_released(first, old self)
+  claim if (old self).lags_after(read_index, first) { @is_prompt() }
 
   canceled = @cancellations else return
   held = canceled.ranges_held_by(@catalog.reads[read_index], @catalog.plan)
@@ -445,6 +477,7 @@ fn Schedule.check_in_flight(self, read_index: Size) fails ScheduleError {
 fn Schedule.use_attempt(edit self, read_index: Size) {
   proved require @is_in_flight(read_index)
   claim @has_failed(read_index, old self)
+  claim if (old self).is_prompt() { @is_prompt() }
 
   settled = @tally.settled.size
   @progress[read_index].failures += 1
@@ -457,6 +490,7 @@ fn Schedule.use_attempt(edit self, read_index: Size) {
     @in_flight -= 1
     @waiting += 1
   } else if @catalog.parts_of(read_index) is some(parts) {
+    proof reads_are_apart(self, read_index)
     @cut(read_index, parts)
   } else {
     @give_up(read_index)
@@ -480,14 +514,28 @@ fn Schedule.cut(edit self, read_index: Size, smaller: Span) {
     @backlog.split(read_index, smaller, @catalog)
     @waiting -= 1
   } else {
-    for index in smaller.first..smaller.end { @backlog.add(index, failures: 0, @catalog) }
+    @backlog.add_leaves(smaller, failures: 0)
     if edit @cancellations is some(canceled) { canceled.land(read_index, @catalog) }
     @in_flight -= 1
   }
 
-  for index in smaller.first..smaller.end { @progress[index].state = :waiting }
-  @waiting += smaller.end - smaller.first
   @progress[read_index].state = :cut
+  spec before = @progress
+  for index in smaller.first..smaller.end {
+    invariant @progress.size == before.size and every j, each in before {
+      @progress[j]
+        == if smaller.first <= j < index { Progress { ..each, state: :waiting } } else { each }
+    }
+
+    invariant @in_flight == @progress.count(each => each.state is :in_flight)
+    invariant @waiting == @progress.count(each => each.state is :waiting)
+    invariant steps_of(@progress, @attempts)
+      == steps_of(before, @attempts) + 2 * @attempts * (index - smaller.first)
+
+    @progress[index].state = :waiting
+    @waiting += 1
+  }
+
   @tally.replace(read_index, smaller)
   spec replaced = self
   for index in smaller.first..smaller.end {
@@ -588,6 +636,15 @@ pub fn Schedule.next_report(edit self) -> Report? {
       and every index in 0..ranges.size { times(index, @heard()) == Int(@is_due(index)) }
   }
 
+  // A canceled range only waits for a read in flight, or for a range that shares its destination.
+  claim if @is_prompt() {
+    every index in 0..ranges.size {
+      not @has_canceled(index) or @is_due(index) or @is_held_up(index)
+    }
+  } by {
+    canceled_are_prompt(self)
+  }
+
   claim if result is some(:lost(index)) {
     has_failed_alone(ranges[index], @catalog.reads, @progress, @attempts)
   }
@@ -617,6 +674,12 @@ pub fn Schedule.is_over(self) -> Bool {
   claim result == not @progress.any(each => each.is_open())
   claim if result {
     every range in @catalog.plan.ranges { @is_settled(range) }
+  }
+
+  claim if result and @is_prompt() {
+    every index in 0..@catalog.plan.ranges.size { @is_due(index) }
+  } by {
+    canceled_are_prompt(self)
   }
 
   @waiting == 0 and @in_flight == 0

@@ -19,11 +19,27 @@ spec fn Schedule.is_settled(self, range: Range) -> Bool {
   }
 }
 
-// The range is settled, or is canceled and no longer waits for that.
+// The range is settled, or else is canceled and has been released.
 spec fn Schedule.is_due(self, index: Int) -> Bool {
   @catalog.plan.ranges.get(index) is some(range)
-    and (@is_settled(range) or @tally.is_released[index])
+    and if @has_canceled(index) { @tally.is_released[index] } else { @is_settled(range) }
 }
+
+// A read with some of the range's bytes is in flight, or one that shares its destination is neither
+// settled nor canceled.
+spec fn Schedule.is_held_up(self, index: Int) -> Bool {
+  ranges = @catalog.plan.ranges
+  range = ranges.get(index) else return false
+  (any j, request in @catalog.reads {
+    @is_in_flight(j) and range.overlaps(request.offset, request.end())
+  })
+    or any other, sharer in ranges {
+      sharer.shares_place_with(range) and not @has_canceled(other) and not @is_settled(sharer)
+    }
+}
+
+// Each canceled range that could be released has been. This holds between the caller's calls.
+pub spec fn Schedule.is_prompt(self) -> Bool { @lags_by([], @tally.settled.size) }
 
 spec fn is_among(index: Int, cancellations: Cancellations?) -> Bool {
   cancellations is some(canceled) and canceled.is_canceled.get(index) == true
@@ -31,7 +47,7 @@ spec fn is_among(index: Int, cancellations: Cancellations?) -> Bool {
 
 pub spec fn Schedule.has_canceled(self, index: Int) -> Bool { is_among(index, @cancellations) }
 
-// This is none unless one of the read's ranges was canceled before it was sent.
+// This is none unless the read is a piece, or one of its ranges was canceled before it was sent.
 spec fn Schedule.route_in_flight(self, read_index: Size) -> Route? {
   if @cancellations is some(canceled) { canceled.routes.get(read_index) } else { none }
 }
@@ -84,7 +100,7 @@ pub spec fn Schedule.has_delivered(self, buffers: [List<u8>], file: File) -> Boo
 pub spec fn Schedule.steps_left(self) -> Int {
   claim result >= 0
 
-  steps_of(@progress, @attempts)
+  steps_of(@progress, @attempts) + 2 * @attempts * @tally.cuts_left()
 }
 
 spec fn Schedule.has_job_of(self, earlier: Schedule) -> Bool {
@@ -113,6 +129,25 @@ spec fn Schedule.cancels_as(self, earlier: Schedule) -> Bool {
   } else {
     earlier.cancellations is none
   }
+}
+
+// The same goes for a read that has been sent, except that it may be one of some new pieces.
+spec fn Schedule.only_sent(self, read_index: Int, earlier: Schedule) -> Bool {
+  @catalog.continues(earlier.catalog)
+    and @window == earlier.window
+    and @attempts == earlier.attempts
+    and @reported == earlier.reported
+    and earlier.tally.settled.is_prefix_of(@tally.settled)
+    and @cancels_as(earlier)
+    and every j, each in @progress {
+      was = earlier.progress.get(j) else Progress { state: :unmade }
+      if j == read_index {
+        each.failures == was.failures
+          and (was.state is :waiting or (was.state is :unmade and @cancellations is not none))
+      } else {
+        is_kept(each, was)
+      }
+    }
 }
 
 // Since `earlier`, the read has used one attempt.

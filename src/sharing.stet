@@ -3,6 +3,8 @@
 //
 // The ranges are ranked by destination, and each one *spans* the ranks from its own to the last
 // that begins inside it. Two destinations then overlap just if their spans do.
+part proofs/sharing
+
 import ./ordering { has_each_index }
 import ./peaks { Peaks }
 import ./ranges { Range, is_by_destination }
@@ -19,25 +21,19 @@ pub type Sharing {
   claim are_spans(@order, @ranks, @ends, @ranges)
   claim @is_needed.size == @ranges.size and @needed.heights.size == @ranges.size
   claim every index, rank in @ranks {
-    not @is_needed[index] or @needed.heights[rank] == @ends[rank]
+    @needed.heights[rank] == (if @is_needed[index] { @ends[rank] } else { 0 })
+      and (not @is_needed[index] or @ranges[index].size > 0)
+  }
+  claim @watched.heights.size == @ranges.size and every rank, height in @watched.heights {
+    height == 0 or (height == @order.size + 1 - @ends[rank] and @ranges[@order[rank]].size > 0)
+  }
+  // No range is still watched once it's free.
+  claim every rank, height in @watched.heights {
+    height == 0 or is_overlapped(rank, @ends[rank], @needed.heights)
   }
 
-spec fn are_spans(order: [Size], ranks: [Size], ends: [Size], ranges: [Range]) -> Bool {
-  order.size == ranges.size
-    and ranks.size == ranges.size
-    and ends.size == ranges.size
-    and (every index, rank in ranks { rank < order.size and order[rank] == index })
-    and every i, range in ranges {
-      every j, other in ranges {
-        not range.shares_place_with(other) or ranks[j] < ends[ranks[i]]
-      }
-    }
-}
-
-spec fn is_span_end(end: Int, range: Range, order: [Size], ranges: [Range]) -> Bool {
-  every rank, index in order {
-    index < ranges.size and (rank < end or not range.shares_place_with(ranges[index]))
-  }
+pub spec fn Sharing.is_watched(self, index: Int) -> Bool {
+  @ranks.get(index) is some(rank) and @watched.heights.get(rank) != 0
 }
 
 pub spec fn is_free(range: Range, ranges: [Range], is_needed: [Bool]) -> Bool {
@@ -46,9 +42,9 @@ pub spec fn is_free(range: Range, ranges: [Range], is_needed: [Bool]) -> Bool {
   }
 }
 
-// No empty range may be needed.
 pub fn Sharing.new(ranges: [Range], is_needed: [Bool]) -> Sharing {
   require is_needed.size == ranges.size
+  proved require every index, range in ranges { range.size > 0 or not is_needed[index] }
   claim result.ranges == ranges and result.is_needed == is_needed
 
   order = by_destination(ranges)
@@ -56,10 +52,9 @@ pub fn Sharing.new(ranges: [Range], is_needed: [Bool]) -> Sharing {
   for rank, index in order {
     invariant ranks.size == order.size and ends.size == rank and heights.size == rank
     invariant every k in 0..rank {
-      ranks[order[k]] < rank
-        and order[ranks[order[k]]] == order[k]
+      ranks[order[k]] == k
         and is_span_end(ends[k], ranges[order[k]], order, ranges)
-        and (not is_needed[order[k]] or heights[k] == ends[k])
+        and heights[k] == if is_needed[order[k]] { ends[k] } else { 0 }
     }
 
     ranks[index] = rank
@@ -81,6 +76,9 @@ pub fn Sharing.new(ranges: [Range], is_needed: [Bool]) -> Sharing {
 // Planning has a parallel sort for this, but unlike a schedule it isn't proved to end.
 fn by_destination(ranges: [Range]) -> List<Size> {
   claim has_each_index(result, ranges.size) and is_by_destination(result, ranges)
+  claim every j in 0..result.size {
+    every i in 0..j { result[i] != result[j] }
+  }
 
   var order = List<Size>.filled_by(ranges.size, index => index)
   order.sort_by_int(index => ranges[index].at)
@@ -92,18 +90,26 @@ fn span_end(range: Range, order: [Size], ranges: [Range]) -> Size {
   proved require is_by_destination(order, ranges)
   claim is_span_end(result, range, order, ranges)
 
-  order.partition_point(index => {
-    other = ranges[index]
-    other.buffer < range.buffer
-      or (other.buffer == range.buffer and other.at < range.at + range.size)
-  })
+  order.partition_point(index => begins_by(ranges[index], range))
+}
+
+// Whether one range's destination begins before another's ends.
+fn begins_by(range: Range, other: Range) -> Bool {
+  range.buffer < other.buffer or (range.buffer == other.buffer and range.at < other.at + other.size)
 }
 
 // Whether a range's destination is free. If it isn't, `vacate` will say when it is.
 pub fn Sharing.watch(edit self, range_index: Size) -> Bool {
   require range_index < @ranks.size
+  proved require @ranges[range_index].size > 0
   claim identical(self, Sharing { ..old self, watched: @watched })
-  claim if result { is_free(@ranges[range_index], @ranges, @is_needed) }
+  claim if result {
+    is_free(@ranges[range_index], @ranges, @is_needed)
+  } else {
+    @is_watched(range_index)
+  }
+
+  claim every index in 0..@ranks.size { @is_watched(index) or not (old self).is_watched(index) }
 
   rank = @ranks[range_index]
   if @needed.first_above(rank) >= @ends[rank] { return true }
@@ -115,6 +121,10 @@ pub fn Sharing.watch(edit self, range_index: Size) -> Bool {
 pub fn Sharing.vacate(edit self, range_index: Size, edit freed: List<Size>) {
   require range_index < @ranks.size
   claim @ranges == old @ranges and @is_needed == (old @is_needed).with_item_at(range_index, false)
+  claim every index in old freed { freed.has(index) }
+  claim every index in 0..@ranks.size {
+    @is_watched(index) or freed.has(index) or not (old self).is_watched(index)
+  }
 
   vacated = @ranks[range_index]
   @is_needed = proof_only(@is_needed.with_item_at(range_index, false))
@@ -126,25 +136,38 @@ pub fn Sharing.vacate(edit self, range_index: Size, edit freed: List<Size>) {
   var start = max(vacated, @needed.highest(0, vacated))
   while start < @ends[vacated] {
     decreases @ends[vacated] - start
+    invariant are_collected(@watched.heights, old @watched.heights, @order, freed, old freed)
+    invariant every rank, height in @watched.heights {
+      height == 0
+        or is_overlapped(rank, @ends[rank], @needed.heights)
+        or start < min(@ends[rank], @ends[vacated])
+    }
 
     next = @needed.first_above(start)
-    if next > start { @collect(@needed.highest(0, next), next, edit freed) }
+    if next > start {
+      collect(@needed.highest(0, next), next, @order, edit @watched, edit freed)
+    }
+
     start = @needed.heights.get(next) else break
   }
 }
 
 // Stops watching the spans that are within `start..end`, and adds their ranges.
-fn Sharing.collect(edit self, start: Size, end: Size, edit freed: List<Size>) {
-  claim identical(self, Sharing { ..old self, watched: @watched })
+fn collect(start: Size, end: Size, order: [Size], edit watched: Peaks, edit freed: List<Size>) {
+  proved require end <= order.size == watched.heights.size
+  claim are_collected(watched.heights, old watched.heights, order, freed, old freed)
+  claim every rank in start..end { watched.heights[rank] <= order.size - end }
 
   var next = start
   while next < end {
     decreases end - next
+    invariant are_collected(watched.heights, old watched.heights, order, freed, old freed)
+    invariant every rank in start..min(next, end) { watched.heights[rank] <= order.size - end }
 
-    rank = @watched.first_above(@order.size - end, next)
-    if rank == @watched.heights.size { break }
-    freed.push(@order[rank])
-    @watched.set(rank, 0)
+    rank = watched.first_above(order.size - end, next)
+    if rank == watched.heights.size { break }
+    freed.push(order[rank])
+    watched.set(rank, 0)
     next = rank + 1
   }
 }

@@ -54,6 +54,9 @@ pub spec fn Tally.is_last(self, index: Int) -> Bool {
   }
 }
 
+// No more parts and pieces than this are still to be made.
+pub spec fn Tally.cuts_left(self) -> Int { cuts_in(@reads.size, @reads, @is_current) }
+
 pub spec fn Tally.has_only_released(self, earlier: Tally) -> Bool {
   identical(self, Tally { ..earlier, is_released: @is_released, settled: @settled })
     and earlier.settled.is_prefix_of(@settled)
@@ -100,7 +103,7 @@ pub fn Tally.add_pieces(edit self, catalog: Catalog) {
     is_open: @is_open,
   })
 
-  claim @is_for(catalog)
+  claim @is_for(catalog) and @cuts_left() == (old self).cuts_left()
   claim every j in 0..@reads.size {
     @is_current[j] == ((old @is_current).get(j) == true)
       and @is_open[j] == ((old @is_open).get(j) == true)
@@ -108,6 +111,13 @@ pub fn Tally.add_pieces(edit self, catalog: Catalog) {
 
   spec unmade = catalog.reads[@reads.size..].map(_ => false)
   proof unmade_reads_have_no_bytes(self, catalog.reads, unmade)
+  proof unmade_reads_have_no_cuts(
+    catalog.reads.size,
+    catalog.reads,
+    @is_current + unmade,
+    @reads,
+    @is_current,
+  )
   @reads = proof_only(catalog.reads)
   @is_current = proof_only(@is_current + unmade)
   @is_open = proof_only(@is_open + unmade)
@@ -126,8 +136,10 @@ pub fn Tally.replace(edit self, read_index: Size, smaller: Span) {
   claim identical(self, Tally { ..old self, is_current: @is_current, is_open: @is_open })
   claim @is_current == replaced(old @is_current, read_index, smaller)
     and @is_open == replaced(old @is_open, read_index, smaller)
+  claim @cuts_left() + smaller.end - smaller.first <= (old self).cuts_left()
 
   proof wanted_bytes_stay(self, read_index, smaller)
+  proof cuts_are_used(@reads.size, self, read_index, smaller)
   @is_current = proof_only(replaced(@is_current, read_index, smaller))
   @is_open = proof_only(replaced(@is_open, read_index, smaller))
 }
@@ -160,9 +172,11 @@ pub fn Tally.close(edit self, read_index: Size, served: [Size], catalog: Catalog
         == count - if served[..done].has(other) { share(@ranges[other], request) } else { 0 }
     }
 
+    invariant every listed in @settled { not @is_canceled[listed] or @is_released[listed] }
     invariant (old @settled).is_prefix_of(@settled) and are_in_turn(@settled, @is_canceled, @ranges)
 
     range = catalog.plan.ranges[index]
+    prove not (old @settled).has(index)
     @open_bytes[index] -= min(range.end(), request.end()) - max(range.offset, request.offset)
     if @open_bytes[index] == 0 { @settled.push(index) }
   }
@@ -200,9 +214,10 @@ pub fn Tally.release(edit self, range_index: Size) {
 // canceled come last, since the caller may reuse a destination as soon as it hears.
 pub fn Tally.sort_from(edit self, first: Size, ranges: [Range]) {
   require first <= @settled.size
+  proved require ranges == @ranges
   claim identical(self, Tally { ..old self, settled: @settled })
   claim @settled.size == old @settled.size and @settled[..first] == (old @settled)[..first]
-  claim every index in old @settled { @settled.has(index) }
+  claim every index in 0..@ranges.size { @settled.has(index) == (old @settled).has(index) }
 
   @settled[first..].sort_by(index => (@is_canceled[index], ranges[index].offset, index))
 }

@@ -1,10 +1,17 @@
-// Why no read reaches the destination of a range that has been released.
+// Why no read reaches the destination of a range that has been released, and why none is
+// left waiting.
 part of canceling
 
 pub spec fn Cancellations.has_sent(self, read_index: Int) -> Bool { @flights.includes(read_index) }
 
 pub spec fn Cancellations.is_for(self, catalog: Catalog) -> Bool {
   @is_canceled.size == catalog.plan.ranges.size
+    and @canceled.is_for(catalog.plan)
+    and @uncanceled.is_for(catalog.plan)
+    and @released.is_for(catalog.plan)
+    and @held.is_for(catalog.plan)
+    and (every index, flag in @released.is_listed { not flag or @is_canceled[index] })
+    and (every index, range in catalog.plan.ranges { range.size > 0 or not @is_canceled[index] })
     and @flights.is_for(catalog)
     and @sharing.ranges == catalog.plan.ranges
     and @has_routes_for(catalog)
@@ -13,14 +20,20 @@ pub spec fn Cancellations.is_for(self, catalog: Catalog) -> Bool {
 spec fn Cancellations.has_routes_for(self, catalog: Catalog) -> Bool {
   opaque
 
-  every j, request in catalog.reads {
+  (every j: Size { not @routes.has(j) or @has_sent(j) }) and every j, request in catalog.reads {
     if @routes.get(j) is some(detour) {
-      @has_sent(j)
-        and detour.is_for(request, catalog.plan)
-        and every index, range in catalog.plan.ranges {
-          @is_canceled.get(index) == true or detour.kept.get(index) == range
-        }
+      detour.is_for(request, catalog.plan) and every index, range in catalog.plan.ranges {
+        @is_canceled.get(index) == true or detour.kept.get(index) == range
+      }
+    } else {
+      j < catalog.first_piece or not @has_sent(j)
     }
+  }
+}
+
+spec fn Cancellations.has_released_none(self, request: Read, catalog: Catalog) -> Bool {
+  every index, range in catalog.plan.ranges {
+    @released.is_listed.get(index) != true or not range.overlaps(request.offset, request.end())
   }
 }
 
@@ -58,12 +71,98 @@ pub spec fn Cancellations.knows_needs(self, settled: [Size]) -> Bool {
 }
 
 pub spec fn Cancellations.agrees_with(self, tally: Tally, catalog: Catalog) -> Bool {
-  @knows_needs(tally.settled)
+  @is_canceled == tally.is_canceled
+    and @released.is_listed == tally.is_released
+    and @knows_needs(tally.settled)
     and every index, flag in tally.is_released { not flag or @protects(index, catalog) }
 }
 
 pub spec fn Cancellations.only_moved(self, read_index: Int, earlier: Cancellations) -> Bool {
   @is_canceled == earlier.is_canceled
-    and identical(@sharing, earlier.sharing)
+    and @has_reports_of(earlier)
     and every j: Size { j == read_index or @has_sent(j) == earlier.has_sent(j) }
+}
+
+// No range has come any closer to its report, or gone further from it.
+pub spec fn Cancellations.has_reports_of(self, earlier: Cancellations) -> Bool {
+  identical(@sharing, earlier.sharing)
+    and identical(@released, earlier.released)
+    and identical(@held, earlier.held)
+}
+
+spec fn Cancellations.only_released(self, earlier: Cancellations) -> Bool {
+  identical(self, Cancellations { ..earlier, sharing: @sharing, released: @released, held: @held })
+}
+
+// If the range is canceled, it has been released, or will be looked at again when something ends.
+spec fn Cancellations.is_waiting(self, index: Int, range: Range, catalog: Catalog) -> Bool {
+  @is_canceled.get(index) != true
+    or @released.is_listed.get(index) == true
+    or @sharing.is_watched(index)
+    or (@held.is_listed.get(index) == true and @flights.serve(range, catalog))
+}
+
+spec fn Cancellations.wait_but_for(self, changed: [Size], catalog: Catalog) -> Bool {
+  every index, range in catalog.plan.ranges {
+    @is_waiting(index, range, catalog) or changed.has(index)
+  }
+}
+
+// No range is needed once it's canceled or settled.
+spec fn Cancellations.knows_all(self, settled: [Size]) -> Bool {
+  every index, flag in @sharing.is_needed {
+    not flag or not (@is_canceled.get(index) == true or settled.has(index))
+  }
+}
+
+// Both of those hold, apart from the ranges in `changed`.
+pub spec fn Cancellations.lags_by(
+  self,
+  changed: [Size],
+  settled: [Size],
+  catalog: Catalog,
+) -> Bool {
+  @wait_but_for(changed, catalog) and every index, flag in @sharing.is_needed {
+    not flag or changed.has(index) or not (@is_canceled.get(index) == true or settled.has(index))
+  }
+}
+
+// Or apart from those that were held by a read that has landed.
+pub spec fn Cancellations.lags_after(
+  self,
+  request: Read,
+  settled: [Size],
+  catalog: Catalog,
+) -> Bool {
+  @knows_all(settled) and every index, range in catalog.plan.ranges {
+    @is_waiting(index, range, catalog)
+      or (@held.is_listed.get(index) == true and range.overlaps(request.offset, request.end()))
+  }
+}
+
+pub proof fn more_pieces(canceled: Cancellations, catalog: Catalog, earlier: Catalog) {
+  require canceled.is_for(earlier), catalog.continues(earlier)
+  claim canceled.is_for(catalog)
+    and every j: Size { j < earlier.reads.size or not canceled.has_sent(j) }
+  claim every index, range in catalog.plan.ranges {
+    canceled.protects(index, catalog) == canceled.protects(index, earlier)
+      and canceled.flights.serve(range, catalog) == canceled.flights.serve(range, earlier)
+  }
+
+  flights.more_pieces(canceled.flights, catalog, earlier)
+}
+
+// A canceled range that hasn't been released has a reason to wait.
+pub proof fn waits_for_a_reason(
+  canceled: Cancellations,
+  index: Size,
+  tally: Tally,
+  catalog: Catalog,
+) {
+  require canceled.is_for(catalog), tally.is_for(catalog), canceled.agrees_with(tally, catalog)
+  require canceled.lags_by([], tally.settled, catalog)
+  require index < tally.ranges.size, tally.is_canceled[index], not tally.is_released[index]
+  claim canceled.flights.serve(tally.ranges[index], catalog) or not tally.is_last(index)
+
+  if canceled.sharing.is_watched(index) { sharing.watched_is_shared(canceled.sharing, index) }
 }

@@ -32,31 +32,56 @@ proof fn one_more_is_cut(
   claim are_parts(parts + more, planned + [next], ranges)
 }
 
-// A wanted byte of a read that can be cut is in one of the parts.
-pub proof fn byte_is_in_a_part(catalog: Catalog, read_index: Int, range: Range, offset: Int) {
-  require 0 <= read_index < catalog.plan.reads.size, catalog.plan.ranges.has(range)
+// If some parts have every byte that's wanted from a read, so do those that share bytes with it.
+proof fn own_parts_stand_in(catalog: Catalog, request: Read, own: Span, among: Span) {
+  spec reads = catalog.reads
+
+  require catalog.plan.reads.size <= among.first <= among.end <= catalog.first_piece
+  require stand_in_for(reads[among.first..among.end], request, catalog.plan.ranges)
+  require own.first <= own.end <= reads.size
+  require every j in among.first..among.end { own.has(j) or not share_bytes(reads[j], request) }
+
+  claim stand_in_for(reads[own.first..own.end], request, catalog.plan.ranges)
+
+  prove every offset in request.offset..request.end() {
+    if have_byte(reads[among.first..among.end], offset) {
+      have_byte(reads[own.first..own.end], offset)
+    }
+  }
+}
+
+proof fn planned_has_parts(catalog: Catalog, read_index: Size, parts: Span) {
+  spec plan = catalog.plan
+
+  require read_index < plan.reads.size, not is_indivisible(catalog.reads[read_index], plan.ranges)
+  require plan.reads.size <= parts.first <= parts.end <= catalog.first_piece
 
   spec whole = catalog.reads[read_index]
 
-  require max(range.offset, whole.offset) <= offset < min(range.end(), whole.end())
-
-  claim is_indivisible(whole, catalog.plan.ranges)
-    or any j in catalog.plan.reads.size..catalog.reads.size {
-      catalog.reads[j].offset <= offset < catalog.reads[j].end()
-    }
-
-  spec parts = catalog.reads[catalog.plan.reads.size..]
-  prove is_indivisible(whole, catalog.plan.ranges) or have_byte(parts, offset)
-}
-
-// Two reads only share bytes if one is a part of the other.
-pub proof fn reads_nest(catalog: Catalog) {
-  claim every j, request in catalog.reads {
-    every i in 0..j {
-      not share_bytes(request, catalog.reads[i])
-        or (i < catalog.plan.reads.size <= j and is_inside(request, catalog.reads[i]))
-    }
+  require every j in plan.reads.size..catalog.first_piece {
+    parts.has(j) == share_bytes(catalog.reads[j], whole)
   }
 
-  layout.reads_rise(catalog.plan.reads, 0, catalog.plan.ranges)
+  claim catalog.are_parts_of(read_index, parts)
+
+  layout.reads_rise(plan.reads, 0, plan.ranges)
+  prove every j in parts.first..parts.end {
+    is_inside(catalog.reads[j], whole) and is_indivisible(catalog.reads[j], plan.ranges)
+  }
+
+  own_parts_stand_in(catalog, whole, parts, Span {
+    first: plan.reads.size,
+    end: catalog.first_piece,
+  })
+}
+
+proof fn leaves_are_parts(catalog: Catalog, read_index: Size) {
+  require catalog.plan.reads.size <= read_index < catalog.reads.size
+
+  spec leaves = catalog.leaves_of(read_index)
+  claim if leaves.end - leaves.first > 1 {
+    catalog.are_parts_of(read_index, leaves)
+  } else {
+    is_indivisible(catalog.reads[read_index], catalog.plan.ranges)
+  }
 }

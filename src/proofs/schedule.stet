@@ -1,46 +1,67 @@
 // Why a schedule ends, and why a range that isn't doomed gets all its bytes.
 part of schedule
 
-// A part has been made just if its read has been cut. The first `planned` reads aren't parts.
-spec fn parts_follow_cuts(
-  progress: [Progress],
-  reads: [Read],
-  planned: Int,
-  ranges: [Range],
-) -> Bool {
-  0 <= planned <= reads.size
-    and progress.size == reads.size
-    and (every j, each in progress {
-      each.state is not :cut or (j < planned and not is_indivisible(reads[j], ranges))
-    })
-    and every i in 0..planned {
-      progress[i].state is not :unmade and every j in planned..reads.size {
-        not share_bytes(reads[j], reads[i])
-          or (progress[j].state is :unmade) == (progress[i].state is not :cut)
-      }
-    }
-}
-
 // Each attempt takes a send, and then an answer or a failure.
 spec fn steps_of(progress: [Progress], attempts: Int) -> Int {
   progress.sum(each => match each.state {
-    :unmade | :waiting => 2 * max(attempts - each.failures, 1)
+    :waiting => 2 * max(attempts - each.failures, 1)
     :in_flight => 2 * max(attempts - each.failures, 1) - 1
-    :received | :cut | :given_up | :dropped => 0
+    :unmade | :received | :cut | :given_up | :dropped => 0
   })
 }
 
 spec fn others_are_kept(read_index: Int, progress: [Progress], earlier: [Progress]) -> Bool {
-  progress.size == earlier.size and every j, each in progress {
-    j == read_index
-      or (each.failures == earlier[j].failures
-        and (each.state is :in_flight) == (earlier[j].state is :in_flight)
-        and (each.state is :received) == (earlier[j].state is :received))
-  }
+  progress.size == earlier.size
+    and every j, each in progress { j == read_index or is_kept(each, earlier[j]) }
+}
+
+spec fn is_kept(each: Progress, earlier: Progress) -> Bool {
+  each.failures == earlier.failures
+    and (each.state is :in_flight) == (earlier.state is :in_flight)
+    and (each.state is :received) == (earlier.state is :received)
+}
+
+// No canceled range has been released, or looked at to see if it can be.
+spec fn Schedule.has_reports_of(self, earlier: Schedule) -> Bool {
+  @cancellations is not some(canceled)
+    or (earlier.cancellations is some(before) and canceled.has_reports_of(before))
+}
+
+// It would be prompt, but for the ranges in `changed` and those that are settled from `first` on.
+spec fn Schedule.lags_by(self, changed: [Size], first: Int) -> Bool {
+  0 <= first <= @tally.settled.size
+    and (@cancellations is not some(canceled)
+      or canceled.lags_by(changed, @tally.settled[..first], @catalog))
+}
+
+// The same, for the ranges that a read has held.
+spec fn Schedule.lags_after(self, read_index: Int, first: Int) -> Bool {
+  0 <= first <= @tally.settled.size
+    and @catalog.reads.get(read_index) is some(request)
+    and (@cancellations is not some(canceled)
+      or canceled.lags_after(request, @tally.settled[..first], @catalog))
+}
+
+spec fn Schedule.only_grew(self, earlier: Schedule) -> Bool {
+  identical(self, Schedule {
+    ..earlier,
+    catalog: @catalog,
+    progress: @progress,
+    tally: @tally,
+    cancellations: @cancellations,
+  })
+    and @catalog.continues(earlier.catalog)
+    and @cancellations is not none
+    and @cancels_as(earlier)
+    and @tally.settled == earlier.tally.settled
+    and every j, each in @progress {
+      each == (earlier.progress.get(j) else Progress { state: :unmade })
+    }
 }
 
 spec fn Schedule.only_dropped(self, earlier: Schedule) -> Bool {
   @only_moved(-1, earlier)
+    and @has_reports_of(earlier)
     and @steps_left() <= earlier.steps_left()
     and @in_flight == earlier.in_flight
     and every j, each in earlier.progress { each.state is :waiting or @progress[j] == each }
@@ -49,6 +70,7 @@ spec fn Schedule.only_dropped(self, earlier: Schedule) -> Bool {
 spec fn Schedule.has_closed(self, read_index: Int, outcome: State, earlier: Schedule) -> Bool {
   0 <= read_index < @progress.size
     and @only_moved(read_index, earlier)
+    and @has_reports_of(earlier)
     and @progress[read_index] == Progress { ..earlier.progress[read_index], state: outcome }
     and @in_flight == earlier.in_flight - Int(earlier.is_in_flight(read_index))
     and @steps_left() < earlier.steps_left()
@@ -70,6 +92,35 @@ proof fn due_once(schedule: Schedule) {
   }
 
   tally.settled_once(schedule.tally)
+}
+
+// No other read that has been made shares bytes with an open one, unless it has been cut.
+proof fn reads_are_apart(schedule: Schedule, read_index: Size) {
+  require read_index < schedule.progress.size, schedule.progress[read_index].is_open()
+  claim every j, other in schedule.catalog.reads {
+    j == read_index
+      or schedule.progress[j].state is :unmade | :cut
+      or not share_bytes(schedule.catalog.reads[read_index], other)
+  }
+}
+
+proof fn canceled_are_prompt(schedule: Schedule) {
+  claim if schedule.is_prompt() {
+    every index in 0..schedule.catalog.plan.ranges.size {
+      not schedule.has_canceled(index) or schedule.is_due(index) or schedule.is_held_up(index)
+    }
+  } by {
+    if schedule.cancellations is some(canceled) {
+      due_once(schedule)
+      prove every index in 0..schedule.catalog.plan.ranges.size {
+        if schedule.has_canceled(index) and not schedule.is_due(index) {
+          schedule.is_held_up(index)
+        }
+      } by {
+        canceling.waits_for_a_reason(canceled, index, schedule.tally, schedule.catalog)
+      }
+    }
+  }
 }
 
 proof fn reads_avoid_the_due(schedule: Schedule, read_index: Size) {
@@ -115,18 +166,16 @@ proof fn others_are_unharmed(
 
   reads_avoid_the_due(schedule, read_index)
   route.kept_ranges_agree(request, buffers, earlier, kept, ranges)
-  catalog.reads_nest(schedule.catalog)
-  prove every j, other in schedule.catalog.reads {
-    schedule.progress[j].state is not :received or not share_bytes(request, other)
-  }
+  reads_are_apart(schedule, read_index)
 }
 
-// Each of the plan's reads that the range needs has been received, or else cut into parts that
-// have.
+// Each of the range's bytes is in a current read, which can only have been received.
 proof fn settled_is_received(schedule: Schedule, index: Int) {
   spec plan = schedule.catalog.plan
 
-  require 0 <= index < plan.ranges.size, not schedule.demand.is_doomed[index]
+  require 0 <= index < plan.ranges.size,
+    not schedule.demand.is_doomed[index],
+    not schedule.has_canceled(index)
 
   spec range = plan.ranges[index]
 
@@ -137,16 +186,13 @@ proof fn settled_is_received(schedule: Schedule, index: Int) {
   prove every offset in range.offset..range.end() {
     is_received(offset, schedule.catalog.reads, schedule.progress)
   } by {
-    layout.some_read_has(offset, range, plan.reads, plan.ranges)
-    if plan.reads.find_where(request => request.offset <= offset < request.end()) is some(j) {
-      catalog.byte_is_in_a_part(schedule.catalog, j, range, offset)
-    }
+    prove tally.is_in(offset, schedule.catalog.reads, schedule.tally.is_current)
   }
 }
 
 spec fn Schedule.can_cut(self, read_index: Int, smaller: Span) -> Bool {
   @catalog.reads.get(read_index) is some(whole)
-    and not is_indivisible(whole, @catalog.plan.ranges)
+    and not @catalog.is_part(read_index)
     and smaller.first <= smaller.end <= @progress.size
     and (every j in smaller.first..smaller.end { @progress[j].state is :unmade })
     and can_replace(

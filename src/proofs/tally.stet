@@ -212,5 +212,67 @@ pub proof fn settled_once(tally: Tally) {
     )
   } by {
     all_or_none(range.offset, range.end(), tally.reads, tally.is_open)
+    prove every j, request in tally.reads {
+      if tally.is_open[j] and range.overlaps(request.offset, request.end()) {
+        is_in(max(range.offset, request.offset), tally.reads, tally.is_open)
+      }
+    }
   }
+}
+
+// Reads keep getting smaller, so one gives rise to fewer others than twice its size. This adds that
+// up for the flagged ones among the first `count`.
+spec fn cuts_in(count: Int, reads: [Read], flags: [Bool]) -> Int {
+  claim result >= 0
+  decreases count
+
+  if count <= 0 { return 0 }
+  size = if flags.get(count - 1) == true { reads.get(count - 1)?.size else 0 } else { 0 }
+  cuts_in(count - 1, reads, flags) + 2 * max(size - 1, 0)
+}
+
+proof fn unmade_reads_have_no_cuts(
+  count: Int,
+  reads: [Read],
+  flags: [Bool],
+  earlier_reads: [Read],
+  earlier: [Bool],
+) {
+  require 0 <= count <= flags.size,
+    earlier_reads.is_prefix_of(reads),
+    earlier_reads.size == earlier.size
+  require every j, flag in flags { flag == (earlier.get(j) == true) }
+  claim cuts_in(count, reads, flags) == cuts_in(min(count, earlier.size), earlier_reads, earlier)
+  decreases count
+
+  if count > 0 {
+    unmade_reads_have_no_cuts(count - 1, reads, flags, earlier_reads, earlier)
+  }
+}
+
+proof fn cuts_are_used(count: Int, tally: Tally, read_index: Size, smaller: Span) {
+  spec reads = tally.reads
+
+  require 0 <= count <= reads.size, read_index < reads.size, tally.is_current[read_index]
+  require smaller.first <= smaller.end <= reads.size
+  require can_replace(
+    reads[smaller.first..smaller.end],
+    reads[read_index],
+    tally.ranges,
+    tally.is_canceled,
+  )
+
+  spec made = min(count, smaller.end) - smaller.first
+  claim cuts_in(count, reads, replaced(tally.is_current, read_index, smaller))
+    <= cuts_in(count, reads, tally.is_current)
+      - (if count > read_index { 2 * max(reads[read_index].size - 1, 0) } else { 0 })
+      + if made > 0 {
+        2 * (reads[smaller.first + made - 1].end() - reads[smaller.first].offset - made)
+      } else {
+        0
+      }
+
+  decreases count
+
+  if count > 0 { cuts_are_used(count - 1, tally, read_index, smaller) }
 }
