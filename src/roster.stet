@@ -106,6 +106,29 @@ pub fn Roster.next_wanted(self, start: Size, plan: Plan) -> Size? {
   max(start, plan.ranges[index].offset)
 }
 
+// Where each stretch of a range's bytes starts and ends that no listed range wants. Just after that
+// range is taken off, each pass but the last steps over one that now reaches further than all
+// before it. So if none is put back, that comes about once for each.
+pub fn Roster.unwanted_within(self, range_index: Size, catalog: Catalog) -> List<(Size, Size)> {
+  plan = catalog.plan
+  range = plan.ranges[range_index]
+  var unwanted = List<(Size, Size)>(), place = catalog.places[range_index]
+  var start = max(range.offset, @ends.highest(0, place))
+  while start < range.end() {
+    decreases range.end() - start
+
+    place = @ends.first_above(start, place)
+    end = min(
+      plan.order.get(place).map(index => plan.ranges[index].offset) else range.end(),
+      range.end(),
+    )
+    if start < end { unwanted.push((start, end)) }
+    start = @ends.heights.get(place) else break
+  }
+
+  unwanted
+}
+
 // Whether a listed range wants any of the bytes at `start..end`.
 pub fn Roster.wants(self, start: Size, end: Int, plan: Plan) -> Bool {
   proved require @is_for(plan)

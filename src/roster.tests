@@ -27,5 +27,12 @@ test "it finds the same ranges as a look at every one" (seed: u32) {
     changed = rng.below(ranges.size)
     is_listed[changed] = rng.chance(0.5)
     roster.set(changed, is_listed[changed], all)
+    listed = order.filter(index => is_listed[index]).map(index => ranges[index])
+    unwanted = roster.unwanted_within(changed, all)
+    for offset in start..start + 20 {
+      wants = ranges[changed].offset <= offset < ranges[changed].end()
+      expect unwanted.any(((first, last)) => first <= offset < last)
+        == (wants and not listed.any(range => range.offset <= offset < range.end()))
+    }
   }
 }
