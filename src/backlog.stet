@@ -94,8 +94,12 @@ fn Backlog.read_at(self, leaf: Size, catalog: Catalog) -> Size {
 // The waiting reads that have any of the bytes at `start..end`. Where many ranges overlap, each can
 // span a million parts that aren't waiting, so this doesn't visit those.
 pub fn Backlog.waiting_within(self, start: Int, end: Int, catalog: Catalog) -> List<Size> {
+  // Mostly no part is waiting at all, which is quicker to see than where these bytes' parts are.
+  has_parts =
+    @first_among(Span { first: catalog.plan.reads.size, end: catalog.first_piece }) is not none
+  parts = if has_parts { catalog.parts_within(start, end) } else { Span { first: 0, end: 0 } }
   var found = List<Size>()
-  for reads in [catalog.planned_within(start, end), catalog.parts_within(start, end)] {
+  for reads in [catalog.planned_within(start, end), parts] {
     var next = reads.first
     while next < reads.end and @first_among(Span { first: next, end: reads.end }) is some(leaf) {
       decreases reads.end - next

@@ -80,8 +80,13 @@ pub fn Flights.have_bytes_for(self, range: Range, catalog: Catalog) -> Bool {
   proved require @is_for(catalog) and range.size > 0
   claim result == @serve(range, catalog)
 
-  @first_has_bytes(catalog.planned_within(range.offset, range.end()), range, catalog)
-    or @first_has_bytes(catalog.parts_within(range.offset, range.end()), range, catalog)
+  if @first_has_bytes(catalog.planned_within(range.offset, range.end()), range, catalog) {
+    return true
+  }
+
+  // There may be a million parts to search, and mostly none is in flight.
+  @marks.first_above(0, catalog.plan.reads.size) < catalog.first_piece
+    and @first_has_bytes(catalog.parts_within(range.offset, range.end()), range, catalog)
 }
 
 fn Flights.first_has_bytes(self, leaves: Span, range: Range, catalog: Catalog) -> Bool {
