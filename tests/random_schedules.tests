@@ -169,16 +169,37 @@ fn Run.give_away_room(edit self) {
 }
 
 test "whatever fails, a schedule agrees with the plain one, and reports every range" (seed: u32) {
-  run_at_random(seed, cancels: false)
+  var rng = random.new(seed)
+  run_at_random(random_job(edit rng), cancels: false, edit rng)
 }
 
 test "so does one whose ranges are canceled at any time" (seed: u32) {
-  run_at_random(seed, cancels: true)
+  var rng = random.new(seed)
+  run_at_random(random_job(edit rng), cancels: true, edit rng)
 }
 
-fn run_at_random(seed: u32, cancels: Bool) {
+test "so does one whose long reads are replaced by pieces, again and again" (seed: u32) {
   var rng = random.new(seed)
-  job = random_job(edit rng)
+  var ranges = List<Range>(), end = 0
+  for _ in 0..30 {
+    offset = if rng.chance(0.7) { end } else { rng.below(end + 1) }
+    range = Range { offset, size: 1 + rng.below(4), buffer: Int(rng.chance(0.1)), at: offset }
+    ranges.push(range)
+    end = max(end, range.end())
+  }
+
+  profile = Profile {
+    request_cost: rng.below(12),
+    byte_cost: rng.below(3),
+    max_read_size: 20 + rng.below(100),
+    max_segments: 1 + rng.below(5),
+  }
+
+  job = Job { ranges, profile, scratch_limit: rng.below(4), buffer_sizes: [end, end] }
+  run_at_random(job, cancels: true, edit rng)
+}
+
+fn run_at_random(job: Job, cancels: Bool, edit rng: Rng) {
   plan = job.plan()
   risk = [0.05, 0.3, 0.6][rng.below(3)]
   var run = Run(job, plan, window: 1 + rng.below(5), attempts: 1 + rng.below(3))
