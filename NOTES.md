@@ -1,7 +1,7 @@
 # Notes
 
 ## Open questions
-None.
+- **Does a piece still fit if it only does so by filling a canceled range that I haven't heard of?** One of the plan's reads does, and a piece is "an ordinary waiting read", so it's taken to. It then keeps its start and end, and delays that range's report.
 
 ## Rules that must always hold
 These hold for each of my ranges, whether or not it shares an entry in a scatter list. They hold under a schedule, for parts and pieces too, except that a lost or canceled range needn't have its bytes, and rule 4 is just about the plan.
@@ -26,7 +26,7 @@ These hold for each of my ranges, whether or not it shares an entry in a scatter
 - Once a range is reported, its destination is never read or written again.
 - Of the ranges that one call settles, the finished and lost are reported first, and then the canceled. Each group is in order of their offsets, and then in the caller's order.
 - `receive` needs the whole destination of each range that it serves, even if it only has part of that range's bytes, or the range is doomed. A part serves just the ranges that want its own bytes.
-- A read that's sent between a range's cancellation and its report delays that report. It leaves the range out, unless no list would then fit and none of its ranges has been reported, when it serves them all. One of the plan's reads then keeps the plan's list, and a piece stays whole too.
+- A read that's sent between a range's cancellation and its report delays that report. It leaves the range out, unless no list would then fit and none of its ranges has been reported, when it serves them all. One of the plan's reads then keeps the plan's list.
 - A read that leaves out a canceled range has as few entries as it can, so its shared bytes may land somewhere new.
 - A gap that costs as much to read as a request is skipped. If bytes are free, so is each further gap, in file order, that can be skipped with no more reads.
 - After a failure, the destinations of ranges that weren't reported may be partly written.

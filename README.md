@@ -183,7 +183,7 @@ If nothing fails or is canceled, just the plan's reads are sent, once each. `pla
 - **The report.** You hear `:canceled(index)` as soon as no read with any of its bytes is in flight, and each range that shares its destination is finished, lost or canceled. That's often at once. Of the ranges that one call settles, the canceled come last. Its destination may be partly written, and is never read or written again. You can reuse it or take it out of the buffers, so long as the other buffers keep their indexes.
 - **Scratch.** A waiting read that other ranges still need keeps its start and end if it can, and sends the bytes that nobody wants any more to scratch. So get a read's `request` and `scatter_list` anew each time that you send it. An entry for scratch can then be longer than `plan.scratch_size`, but not than your scratch limit. A longer stretch takes several entries.
 
-Canceling some ranges that touch can take more entries than the store allows, and so can a small scratch limit. A limit of 0 allows no scratch at all. If no scatter list fits a read, it's replaced by *pieces* when its turn comes, and until then its `scatter_list` is empty.
+Canceling some ranges that touch can take more entries than the store allows, and so can a small scratch limit. A limit of 0 allows no scratch at all. The bytes of a canceled range may still go to its destination until it's reported, if that keeps a read whole. If no scatter list fits a read, it's replaced by *pieces* when its turn comes, and until then its `scatter_list` is empty.
 - Each piece begins at the read's next byte that an uncanceled range wants, and ends with the furthest such byte that the limits allow.
 - None crosses a stretch that no uncanceled range wants, if reading that costs as much as a request, or more.
 - So they never cost more than fetching separately what each uncanceled range wants from that read.
@@ -274,10 +274,12 @@ A job of more than about 6,000 ranges is planned on all cores, and `STET_CORES` 
 
 bench/main.stet times other shapes. A job of three ranges takes 0.2 microseconds in all. A million with no wide gaps take 57 ms in file order, 100 ms shuffled, 66 ms if they all overlap, and 23 ms if they all touch.
 
-After a sort, planning takes a step for each range, and for each read a step for each place that's still worth cutting at. Short ranges leave few such places. At worst, with ranges that are nearly a read long and a few bytes apart, the time is quadratic: 10,000 of a megabyte each take 0.12 s, 30,000 take 1.1 s, and 100,000 take 15 s. A series of ranges that touch counts as one range here.
+After a sort, planning takes a step for each range, and for each read a step for each place that's still worth cutting at. Short ranges leave few such places. At worst, with ranges that are nearly a read long and a few bytes apart, the time is quadratic: 10,000 of a megabyte each take 0.12 s, 30,000 take 1.1 s, and 100,000 take 15 s. So it is when a few ranges and their gaps nearly fill a read: a million that are each a quarter of a read take 48 s. A series of ranges that touch counts as one range here.
 
 A schedule of a million ranges starts in 0.2 to 0.5 s, and takes about 200 bytes a range, since it works out every possible part at the start. Asking for a read or changing a priority takes from 0.1 to 4 microseconds, however many ranges a read has or reads a range needs. test/schedules.stet prints some times: 200,000 reads sent last first take 0.12 s in all, and a million ranges in one read, with two million changes of priority and then a million parts, take 1.1 s.
 
-An answer or a failure takes a step for each range that wants the read's bytes, as it does for each part. So cutting a read whose ranges nearly all overlap one another is quadratic: 10,000 such ranges take 2 s, and 30,000 take 27 s. A million that overlap 100 deep take 4 s. If a million all overlap, the schedule takes a second to start, and 750 bytes a range.
+An answer takes a step for each uncanceled range that wants the read's bytes, and so does dropping a read. So fetching the parts of a read whose ranges nearly all overlap one another is quadratic: 10,000 such ranges take 1.3 s. If a million all overlap, the schedule takes a second to start, and 750 bytes a range.
 
-With a million ranges, the first `cancel` takes 0.15 s, and up to 100 more bytes a range. Each later one takes about a microsecond, or up to 14 if they all overlap, and a step for each read or part that's been made for that range. test/canceling.stet prints some times: canceling half of a million ranges and fetching the rest takes 1.2 s in all, and canceling them all takes 1.1 s. After the first `cancel`, `next_read`, `request` and `scatter_list` each take a step for each of the read's ranges. A read that's cut because it no longer fits takes as long as any other cut.
+With a million ranges, the first `cancel` takes 0.1 s, and up to 100 more bytes a range. Each later one takes about a microsecond, or up to 3 if they all overlap, and a step for each read that has bytes which nobody wants any more. test/canceling.stet prints some times: canceling half of a million ranges and fetching the rest takes 1 s in all, and so does canceling them all.
+
+After the first `cancel`, `next_read`, `request` and `scatter_list` each take a step for each of the read's uncanceled ranges. The first read that's replaced by pieces has all of the job's uncanceled ranges sorted once more. After that, replacing a piece takes a step for each entry of its own pieces, however many ranges it has. So a million ranges in one read, with a cancel just ahead of each of 500,000 pieces, take 3 s in all.
