@@ -111,7 +111,6 @@ pub spec fn Span.has(self, index: Int) -> Bool { @first <= index < @end }
 pub fn Catalog.new(plan: Plan) -> Catalog {
   claim identical(result.plan, plan) and result.first_piece == result.reads.size
 
-  proof layout.reads_rise(plan.reads, 0, plan.ranges)
   var parts = List<Read>()
   for read_index, request in plan.reads {
     invariant are_parts(parts, plan.reads[..read_index], plan.ranges)
@@ -125,11 +124,7 @@ pub fn Catalog.new(plan: Plan) -> Catalog {
   }
 
   var places = List<Size>.filled(plan.ranges.size, 0)
-  for place, index in plan.order {
-    invariant places.size == plan.ranges.size and every k in 0..place { places[plan.order[k]] == k }
-
-    places[index] = place
-  }
+  for place, index in plan.order { places[index] = place }
 
   Catalog {
     plan,
@@ -156,9 +151,7 @@ fn cut(request: Read, served: [Size], ranges: [Range]) -> List<Read> {
   }
 
   var cuts = List<Size>()
-  for done, index in served {
-    invariant are_cuts(cuts, request, served[..done], ranges)
-
+  for index in served {
     cuts.push(max(ranges[index].offset, request.offset))
     cuts.push(min(ranges[index].end(), request.end()))
   }

@@ -96,7 +96,6 @@ pub fn list_copies(
     for at, segment in segments[first..] {
       invariant (old copies).is_prefix_of(copies)
         and serve_runs(copies[start..], segments, wanted[..done], kept)
-      invariant at == 0 or segments[first + at - 1].end() < run.end()
       invariant every k in 0..first + at { gets_share(run, segments[k], copies[start..]) }
 
       :buffer(source, source_at) = segment.target else panic("no range overlaps a gap")

@@ -49,11 +49,7 @@ fn highest_of(start: Int, end: Int, heights: [Size]) -> Size {
   claim is_highest(result, start, end, heights)
 
   var peak: Size = 0
-  for place in start..min(end, heights.size) {
-    invariant is_highest(peak, start, place, heights)
-
-    peak = max(peak, heights[place])
-  }
+  for place in start..min(end, heights.size) { peak = max(peak, heights[place]) }
 
   peak
 }

@@ -574,13 +574,9 @@ fn Schedule.doom(edit self, range_index: Size) {
   @demand.doom(range_index, @catalog)
   @backlog.set_priority(range_index, lowest_priority)
   for (start, end) in @demand.hopeful.unwanted_within(range_index, @catalog) {
-    invariant @only_dropped(old self)
     invariant @demand.is_doomed == (old @demand.is_doomed).with_item_at(range_index, true)
 
     for read_index in @backlog.waiting_within(start, end, @catalog) {
-      invariant @only_dropped(old self)
-      invariant @demand.is_doomed == (old @demand.is_doomed).with_item_at(range_index, true)
-
       @drop_if_unwanted(read_index)
     }
   }

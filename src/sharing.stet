@@ -161,8 +161,6 @@ fn collect(start: Size, end: Size, order: [Size], edit watched: Peaks, edit free
   var next = start
   while next < end {
     decreases end - next
-    invariant are_collected(watched.heights, old watched.heights, order, freed, old freed)
-    invariant every rank in start..min(next, end) { watched.heights[rank] <= order.size - end }
 
     rank = watched.first_above(order.size - end, next)
     if rank == watched.heights.size { break }

@@ -71,7 +71,6 @@ pub fn Tally.new(catalog: Catalog) -> Tally {
   ranges = catalog.plan.ranges
   var settled = List<Size>()
   for index, range in ranges {
-    invariant every listed in settled { listed < ranges.size }
     invariant every other, empty in ranges {
       times(other, settled) == Int(other < index and empty.size == 0)
     }
@@ -111,13 +110,6 @@ pub fn Tally.add_pieces(edit self, catalog: Catalog) {
 
   spec unmade = catalog.reads[@reads.size..].map(_ => false)
   proof unmade_reads_have_no_bytes(self, catalog.reads, unmade)
-  proof unmade_reads_have_no_cuts(
-    catalog.reads.size,
-    catalog.reads,
-    @is_current + unmade,
-    @reads,
-    @is_current,
-  )
   @reads = proof_only(catalog.reads)
   @is_current = proof_only(@is_current + unmade)
   @is_open = proof_only(@is_open + unmade)

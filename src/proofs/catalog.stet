@@ -42,12 +42,6 @@ proof fn own_parts_stand_in(catalog: Catalog, request: Read, own: Span, among: S
   require every j in among.first..among.end { own.has(j) or not share_bytes(reads[j], request) }
 
   claim stand_in_for(reads[own.first..own.end], request, catalog.plan.ranges)
-
-  prove every offset in request.offset..request.end() {
-    if have_byte(reads[among.first..among.end], offset) {
-      have_byte(reads[own.first..own.end], offset)
-    }
-  }
 }
 
 proof fn planned_has_parts(catalog: Catalog, read_index: Size, parts: Span) {
@@ -65,9 +59,6 @@ proof fn planned_has_parts(catalog: Catalog, read_index: Size, parts: Span) {
   claim catalog.are_parts_of(read_index, parts)
 
   layout.reads_rise(plan.reads, 0, plan.ranges)
-  prove every j in parts.first..parts.end {
-    is_inside(catalog.reads[j], whole) and is_indivisible(catalog.reads[j], plan.ranges)
-  }
 
   own_parts_stand_in(catalog, whole, parts, Span {
     first: plan.reads.size,

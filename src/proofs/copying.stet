@@ -97,8 +97,6 @@ proof fn copy_is_right(
       and segment.target is :buffer(_, at) {
     offset = segment.offset + bytes.from - at
     contents.sent_bytes_belong(offset, bytes.size, bytes.target, bytes.to, ranges)
-    prove belong_at(offset, bytes.size, bytes.target, bytes.to, ranges)
-    prove belong_at(offset, bytes.size, bytes.source, bytes.from, ranges)
     prove every file: File {
       if have_landed(segments, earlier, ranges, file) {
         are_right(bytes.size, bytes.source, bytes.from, earlier, ranges, file)

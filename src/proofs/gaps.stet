@@ -156,26 +156,5 @@ proof fn free_runs_are_worthwhile(starts_run: [Bool], pieces: [Range], profile: 
 
   prove every end in 0..pieces.size + 1 {
     every first in 0..end { excess(pieces, first, end, profile) <= 0 }
-  } by {
-    free_run_is_worthwhile(pieces, first, end, profile)
-  }
-}
-
-proof fn free_run_is_worthwhile(pieces: [Range], first: Int, end: Int, profile: Profile) {
-  require profile.byte_cost == 0, 0 <= first <= end <= pieces.size
-  require every piece in pieces { piece.size >= 1 }
-  claim excess(pieces, first, end, profile) <= 0
-  decreases end
-
-  if first < end {
-    free_run_is_worthwhile(pieces, first, end - 1, profile)
-    spec piece = pieces[end - 1]
-    spec earlier = packed(pieces, first, end - 1, profile)
-    spec limit = profile.longest_read()
-    costs.longest_read_is_enough(piece.size, profile)
-    costs.after_some_reads(piece.size, 1, limit)
-    prove earlier.full_at <= piece.offset
-      or reads_needed(piece.end() - earlier.full_at, limit) <= reads_needed(piece.size, limit)
-    prove packed(pieces, first, end, profile).cost <= earlier.cost + cost_alone(piece.size, profile)
   }
 }

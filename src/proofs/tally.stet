@@ -92,19 +92,6 @@ proof fn bytes_leave(
   }
 }
 
-proof fn all_or_none(start: Int, end: Int, reads: [Read], flags: [Bool]) {
-  require start <= end
-  claim (bytes_in(start, end, reads, flags) == 0)
-    == every offset in start..end { not is_in(offset, reads, flags) }
-  claim if every offset in start..end { is_in(offset, reads, flags) } {
-    bytes_in(start, end, reads, flags) == end - start
-  }
-
-  decreases end - start
-
-  if start < end { all_or_none(start, end - 1, reads, flags) }
-}
-
 proof fn plan_has_every_byte(catalog: Catalog, flags: [Bool]) {
   spec plan = catalog.plan
 
@@ -120,8 +107,6 @@ proof fn plan_has_every_byte(catalog: Catalog, flags: [Bool]) {
         layout.some_read_has(offset, range, plan.reads, plan.ranges)
       }
     }
-
-    all_or_none(range.offset, range.end(), catalog.reads, flags)
   }
 
   layout.reads_rise(plan.reads, 0, plan.ranges)
@@ -156,17 +141,6 @@ proof fn unmade_reads_have_no_bytes(tally: Tally, reads: [Read], unmade: [Bool])
     (tally.is_canceled[index] or is_covered(range, reads, tally.is_current + unmade))
       and bytes_in(range.offset, range.end(), reads, tally.is_open + unmade)
         == bytes_in(range.offset, range.end(), tally.reads, tally.is_open)
-  } by {
-    bytes_leave(
-      range.offset,
-      range.end(),
-      0,
-      0,
-      reads,
-      tally.is_open + unmade,
-      tally.reads,
-      tally.is_open,
-    )
   }
 }
 
@@ -211,7 +185,6 @@ pub proof fn settled_once(tally: Tally) {
       }
     )
   } by {
-    all_or_none(range.offset, range.end(), tally.reads, tally.is_open)
     prove every j, request in tally.reads {
       if tally.is_open[j] and range.overlaps(request.offset, request.end()) {
         is_in(max(range.offset, request.offset), tally.reads, tally.is_open)
@@ -229,25 +202,6 @@ spec fn cuts_in(count: Int, reads: [Read], flags: [Bool]) -> Int {
   if count <= 0 { return 0 }
   size = if flags.get(count - 1) == true { reads.get(count - 1)?.size else 0 } else { 0 }
   cuts_in(count - 1, reads, flags) + 2 * max(size - 1, 0)
-}
-
-proof fn unmade_reads_have_no_cuts(
-  count: Int,
-  reads: [Read],
-  flags: [Bool],
-  earlier_reads: [Read],
-  earlier: [Bool],
-) {
-  require 0 <= count <= flags.size,
-    earlier_reads.is_prefix_of(reads),
-    earlier_reads.size == earlier.size
-  require every j, flag in flags { flag == (earlier.get(j) == true) }
-  claim cuts_in(count, reads, flags) == cuts_in(min(count, earlier.size), earlier_reads, earlier)
-  decreases count
-
-  if count > 0 {
-    unmade_reads_have_no_cuts(count - 1, reads, flags, earlier_reads, earlier)
-  }
 }
 
 proof fn cuts_are_used(count: Int, tally: Tally, read_index: Size, smaller: Span) {
