@@ -3,9 +3,9 @@
 // part has its index from the start. A piece runs from the start of one part to the end of another.
 part proofs/catalog
 
-import ./layout { Read, Segment, gaps_fit, hold_exactly, miss_nothing, reach, within_limits }
+import ./layout { Read, Segment, gaps_fit, miss_nothing, reach, within_limits }
 import ./plan { Plan }
-import ./ranges { Range, are_sent, are_wanting, is_file_order, is_unwanted }
+import ./ranges { Range, are_wanting, is_unwanted }
 import ./roster { Roster }
 
 pub type Catalog {

@@ -4,7 +4,7 @@ part proofs/copying
 import ./contents { File, are_right, belong_at, have_arrived, only_changed_for }
 import ./layout { Segment }
 import ./ranges { Range, are_sent, are_wanting, has_no_clash, is_by_offset, ranges_at }
-import ./runs { are_runs_of, includes, join_runs }
+import ./runs { are_runs_of, join_runs }
 
 pub data SharedBytes { source: Size, from: Size, target: Size, to: Size, size: Size }
 

@@ -11,7 +11,7 @@
 // step for each run in the queue whose read fills up inside it.
 part proofs/gaps
 
-import ./costs { cost_alone, cost_apart, reads_needed }
+import ./costs { reads_needed }
 import ./packing { are_close, are_worthwhile, excess, packed }
 import ./profile { Profile }
 import ./ranges { Range }

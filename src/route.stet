@@ -6,7 +6,7 @@ import ./copying { are_in_place }
 import ./layout { Read, Segment, Target, gaps_fit, hold_exactly }
 import ./plan { Plan }
 import ./profile { Limit, ScratchLimit }
-import ./ranges { Range, are_sent, are_wanting, has_no_clash, is_by_offset, is_sent, is_unwanted }
+import ./ranges { Range, are_sent, are_wanting, has_no_clash, is_unwanted }
 import ./runs { join_runs }
 
 // Where a read's bytes go, when some of its ranges are left out.

@@ -14,7 +14,7 @@ pub spec fn are_runs_of(runs: [Range], served: [Size], kept: [Range]) -> Bool {
 }
 
 // The run sends all of the range's bytes where the range does.
-pub spec fn includes(run: Range, range: Range) -> Bool {
+spec fn includes(run: Range, range: Range) -> Bool {
   run.offset <= range.offset
     and range.end() <= run.end()
     and run.buffer == range.buffer

@@ -3,7 +3,7 @@ part schedule_terms, proofs/schedule
 
 import ./backlog { Backlog, lowest_priority }
 import ./canceling { Cancellations }
-import ./catalog { Catalog, Span, can_replace, is_indivisible, is_inside, share_bytes }
+import ./catalog { Catalog, Span, can_replace, is_indivisible, share_bytes }
 import ./contents {
   File, have_arrived, have_reached, is_fetched, only_changed_for, only_destinations_changed,
 }
