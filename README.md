@@ -180,7 +180,7 @@ If nothing fails or is canceled, just the plan's reads are sent, once each. `pla
 `schedule.cancel(index)` says that you no longer need a range. You can call it at any time. It does nothing if the range is already finished, lost or canceled, even if you haven't heard yet.
 
 - **Reads.** For priorities, dropping and cutting, a canceled range counts as doomed. A read in flight stays there, with the same scatter list, until you answer or fail it.
-- **The report.** You hear `:canceled(index)` as soon as no read with any of its bytes is in flight, and each range that shares its destination is finished, lost or canceled. That's often at once. Of the ranges that one call settles, the canceled come last. Its destination may be partly written, and is never read or written again. You can reuse it or take it out of the buffers, so long as the other buffers keep their indexes.
+- **The report.** You hear `:canceled(index)` as soon as no read with any of its bytes is in flight, and each range that shares its destination is finished, lost or canceled. That's often at once. Of the ranges that one call settles, the canceled come last. A canceled range's destination may be partly written, and is never read or written again. You can reuse it or take it out of the buffers, so long as the other buffers keep their indexes.
 - **Scratch.** A waiting read that other ranges still need keeps its start and end if it can, and sends the bytes that nobody wants any more to scratch. So get a read's `request` and `scatter_list` anew each time that you send it. An entry for scratch can then be longer than `plan.scratch_size`, but not than your scratch limit. A longer stretch takes several entries.
 
 Canceling some ranges that touch can take more entries than the store allows, and so can a small scratch limit. A limit of 0 allows no scratch at all. The bytes of a canceled range may still go to its destination until it's reported, if that keeps a read whole. If no scatter list fits a read, it's replaced by *pieces* when its turn comes, and until then its `scatter_list` is empty.
