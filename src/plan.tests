@@ -1,13 +1,10 @@
 import random
-import ../tests/jobs { Job, blank_buffers, file_bytes, random_job }
+import ../tests/fake_file { blank_buffers, contents }
+import ../tests/jobs { Job, random_job }
 import ../tests/plain
 import ./simulated { SimulatedStore }
 import ./store { Store }
 import ./transfer { Transfer }
-
-fn contents(offset: Size, edit into: [u8]) {
-  into.copy_from(file_bytes(Range { offset, size: into.size }))
-}
 
 test "however the work is divided, the plan and the bytes are the same" (seed: u32) {
   var rng = random.new(seed)

@@ -1,6 +1,7 @@
 // Cancels up to a million ranges, in shapes that would take hours if each had to visit the others
 // in its read or its destination. It checks every report and every byte, and prints the times.
 import readmerge { Plan, Profile, Range, Schedule }
+import ../tests/fake_file { blank, from_file, has_its_bytes }
 
 const profile = Profile {
   request_cost: 2_000_000,
@@ -10,14 +11,6 @@ const profile = Profile {
 }
 
 const million = 1_000_000
-
-// The buffers start as zeros, and the file has none.
-fn file_byte(offset: Int) -> u8 { u8(1 + offset % 251) }
-
-fn from_file(offset: Size, edit into: [u8]) -> Int {
-  for at in 0..into.size { into[at] = file_byte(offset + at) }
-  into.size
-}
 
 fn strided(stride: Size) -> List<Range> {
   List.filled_by(million, index => Range { offset: stride * index, size: 4, at: 4 * index })
@@ -55,11 +48,7 @@ fn Run.expect_read(edit self, start: Int, end: Int) {
 }
 
 fn Run.check_bytes(edit self, index: Size) {
-  Range { offset, size, buffer, at } = @plan.ranges[index]
-  for i in 0..size {
-    if @buffers[buffer][at + i] != file_byte(offset + i) { panic("range {index} is wrong") }
-  }
-
+  if not has_its_bytes(@plan.ranges[index], @buffers) { panic("range {index} is wrong") }
   @reports += 1
 }
 
@@ -77,7 +66,7 @@ fn Run.hear_finished(edit self) {
 
 fn check_job<E>(title: Str, plan: Plan, work: fn(edit Run) fails E) {
   var buffers = [List<u8>(), List<u8>()]
-  for range in plan.ranges { buffers[range.buffer].grow_to(range.at + range.size, 0) }
+  for range in plan.ranges { buffers[range.buffer].grow_to(range.at + range.size, blank) }
 
   start = Clock.monotonic()
   var run = Run { plan, schedule: Schedule(plan, buffers, window: 16, attempts: 1), buffers }
@@ -174,7 +163,7 @@ fn main() {
       for _ in 0..reads { run.answer(run.ask()) }
       run.hear_finished()
       for at, byte in run.buffers[0] {
-        if (byte == 0) != (at % 8 >= 4) { panic("place {at} is wrong") }
+        if (byte == blank) != (at % 8 >= 4) { panic("place {at} is wrong") }
       }
     })
   }

@@ -2,6 +2,7 @@
 // no order, many overlap, and a few are longer than a read.
 import random
 import readmerge { Plan, Profile, Range, SimulatedStore, Store }
+import ../tests/fake_file { blank, contents, file_bytes, has_its_bytes }
 
 const range_count = 1_000_000
 const buffer_count = 100
@@ -17,18 +18,6 @@ const profile = Profile {
   max_segments: 1024,
 }
 
-fn file_byte(offset: Int) -> u8 { u8((u64(offset) *% 0x9e37_79b9_7f4a_7c15) >> 56) }
-
-fn contents(offset: Size, edit into: [u8]) {
-  for at in 0..into.size { into[at] = file_byte(offset + at) }
-}
-
-fn check_bytes(range: Range, bytes: [u8]) {
-  for at in 0..range.size {
-    if bytes[at] != file_byte(range.offset + at) { panic("byte {at} of {range} is wrong") }
-  }
-}
-
 fn main() {
   var rng = random.new(1), ranges = List<Range>(), buffers = List.filled(buffer_count, List<u8>())
   for index in 0..range_count {
@@ -41,17 +30,20 @@ fn main() {
       at: buffers[buffer].size,
     })
 
-    buffers[buffer].grow_by(size, 0)
+    buffers[buffer].grow_by(size, blank)
   }
 
   plan = Plan(ranges, profile)
   var store = SimulatedStore(profile, file_size, contents), reports = List.filled(range_count, 0)
   store.fetch(plan, edit buffers, (index, bytes) => {
-    check_bytes(ranges[index], bytes)
+    if bytes != file_bytes(ranges[index]) { panic("range {index} is wrong") }
     reports[index] += 1
   })
 
-  for range in ranges { check_bytes(range, buffers[range.buffer][range.at..]) }
+  for range in ranges {
+    if not has_its_bytes(range, buffers) { panic("{range} is wrong") }
+  }
+
   if reports.any(count => count != 1) { panic("a range wasn't reported exactly once") }
   if store.charged() != plan.cost { panic("the store's charge isn't the planned cost") }
   Console.print("{range_count} ranges took {store.requests} reads")

@@ -2,15 +2,9 @@
 // Whatever the limits are, and whatever fails, the work has to go by the ranges that are left.
 import random { Rng }
 import readmerge { Plan, Profile, Range, Schedule }
+import ../tests/fake_file { blank_buffers, from_file, has_its_bytes }
 
 const canceled_count = 100_000
-
-fn file_byte(offset: Int) -> u8 { u8(1 + offset % 251) }
-
-fn from_file(offset: Size, edit into: [u8]) -> Int {
-  for at in 0..into.size { into[at] = file_byte(offset + at) }
-  into.size
-}
 
 // If the short ranges are in buffer 0, they hold up the others' reports. The very last range shares
 // with none, so it's reported at once.
@@ -38,7 +32,7 @@ fn check_job(edit rng: Rng) {
   }
 
   plan = Plan(random_ranges(edit rng), profile, [0, 4096, 64 << 20][rng.below(3)])
-  var buffers = List.filled(3, List.filled(2_000_000, u8(0)))
+  var buffers = blank_buffers([2_000_000; 3])
   var schedule = Schedule(plan, buffers, window: 1 + rng.below(3), attempts: 1)
   var in_flight = Deque<Size>(), reports = 0
   if rng.chance(0.3) and schedule.next_read() is some(read_index) {
@@ -62,10 +56,8 @@ fn check_job(edit rng: Rng) {
 
   while schedule.next_report() is some(:finished(_) | :canceled(_)) { reports += 1 }
   if reports != plan.ranges.size { panic("only {reports} ranges were reported") }
-  for Range { offset, size, buffer, at } in plan.ranges[canceled_count..plan.ranges.size - 1] {
-    if buffers[buffer][at..at + size] != List.filled_by(size, i => file_byte(offset + i)) {
-      panic("the range at {offset} is wrong")
-    }
+  for range in plan.ranges[canceled_count..plan.ranges.size - 1] {
+    if not has_its_bytes(range, buffers) { panic("{range} is wrong") }
   }
 }
 

@@ -1,6 +1,7 @@
 // Runs schedules of up to a million ranges, in shapes that would take hours if a change of priority
 // or a failure had to visit all of a read's ranges, or all of a range's reads. It prints the times.
 import readmerge { Plan, Profile, Range, Read, Schedule }
+import ../tests/fake_file { blank, from_file, has_its_bytes }
 
 const profile = Profile {
   request_cost: 2_000_000,
@@ -14,12 +15,9 @@ const bad_byte = 2_000_001
 
 data BadSector {}
 
-fn file_byte(offset: Int) -> u8 { u8((u64(offset) *% 0x9e37_79b9_7f4a_7c15) >> 56) }
-
-fn from_file(offset: Size, edit into: [u8]) -> Int fails BadSector {
+fn from_worn_disk(offset: Size, edit into: [u8]) -> Int fails BadSector {
   if offset <= bad_byte < offset + into.size { fail BadSector {} }
-  for at in 0..into.size { into[at] = file_byte(offset + at) }
-  into.size
+  from_file(offset, edit into)
 }
 
 fn strided(count: Size, stride: Size, size: Size = 4) -> List<Range> {
@@ -37,15 +35,11 @@ data Run {
 // Sends the next read, and answers it at once.
 fn Run.step(edit self) -> Read {
   read_index = @schedule.next_read() else panic("no read is waiting")
-  @schedule.receive(read_index, edit @buffers, from_file) catch BadSector(_) {}
+  @schedule.receive(read_index, edit @buffers, from_worn_disk) catch BadSector(_) {}
   while @schedule.next_report() is some(report) {
     match report {
       :finished(index) => {
-        Range { offset, size, buffer, at } = @plan.ranges[index]
-        for i in 0..size {
-          if @buffers[buffer][at + i] != file_byte(offset + i) { panic("range {index} is wrong") }
-        }
-
+        if not has_its_bytes(@plan.ranges[index], @buffers) { panic("range {index} is wrong") }
         @reports[index] += 1
       }
       :lost(index) => {
@@ -66,7 +60,7 @@ fn Run.expect_read(edit self, offset: Int, size: Int) {
 
 fn check_job<E>(title: Str, plan: Plan, lost: [Int], work: fn(edit Run) fails E) {
   var buffers = [List<u8>(), List<u8>()]
-  for range in plan.ranges { buffers[range.buffer].grow_to(range.at + range.size, 0) }
+  for range in plan.ranges { buffers[range.buffer].grow_to(range.at + range.size, blank) }
 
   start = Clock.monotonic()
   schedule = Schedule(plan, buffers, window: 16, attempts: 1)

@@ -3,6 +3,7 @@
 import random
 import readmerge { Plan, Range, Read, Store }
 import ../bench/survey_jobs as jobs
+import ../tests/fake_file { contents, file_bytes }
 
 // No range is this long, so a longer segment is a gap, and isn't worth the time to fill.
 const longest_filled = 1000
@@ -13,15 +14,10 @@ WindowStore is Store {
   fn begin_read(edit self, _request: Read) fails nothing {}
 
   fn fill(edit self, offset: Size, edit into: [u8]) -> Int fails nothing {
-    if into.size <= longest_filled {
-      for at in 0..into.size { into[at] = file_byte(offset + at) }
-    }
-
+    if into.size <= longest_filled { contents(offset, edit into) }
     into.size
   }
 }
-
-fn file_byte(offset: Int) -> u8 { u8((u64(offset) *% 0x9e37_79b9_7f4a_7c15) >> 56) }
 
 type Digest { value: u64 = 0 }
 
@@ -51,9 +47,7 @@ fn check_job(title: Str, ranges: [Range], expected: u64) {
     jobs.make_room(ranges, edit buffers)
     store.fetch(plan, edit buffers, (index, bytes) => {
       digest.add([index, bytes.size])
-      for at, byte in bytes {
-        if byte != file_byte(ranges[index].offset + at) { panic("{title}: range {index} is wrong") }
-      }
+      if bytes != file_bytes(ranges[index]) { panic("{title}: range {index} is wrong") }
     })
   }
 

@@ -1,11 +1,6 @@
 // Fetches up to a million traces that lie side by side, both in the file and in the buffer.
 import readmerge { Plan, Profile, Range, SimulatedStore, Store }
-
-fn file_byte(offset: Int) -> u8 { u8((u64(offset) *% 0x9e37_79b9_7f4a_7c15) >> 56) }
-
-fn contents(offset: Size, edit into: [u8]) {
-  for at in 0..into.size { into[at] = file_byte(offset + at) }
-}
+import ../tests/fake_file { blank_buffers, contents, file_bytes }
 
 fn traces(count: Size, size: Size, start: Size) -> List<Range> {
   List.filled_by(count, index => Range { offset: start + size * index, size, at: size * index })
@@ -21,13 +16,9 @@ fn check_job(take ranges: List<Range>, max_segments: Int, read_count: Int, cost:
   if plan.reads.any(request => request.segment_count != 1) { panic("a read has several entries") }
 
   var store = SimulatedStore(profile, 1 << 40, contents), reports = List.filled(plan.ranges.size, 0)
-  var buffers = [List.filled(plan.ranges.sum(range => range.size), u8(0))]
+  var buffers = blank_buffers([plan.ranges.sum(range => range.size)])
   store.fetch(plan, edit buffers, (index, bytes) => {
-    range = plan.ranges[index]
-    if bytes != List.filled_by(range.size, at => file_byte(range.offset + at)) {
-      panic("range {index} is wrong")
-    }
-
+    if bytes != file_bytes(plan.ranges[index]) { panic("range {index} is wrong") }
     reports[index] += 1
   })
 

@@ -2,7 +2,8 @@ import io
 import random
 import readmerge { OverLimit, Plan, Profile, Range, Read, SimulatedStore, Store }
 import system { FakeDisk }
-import ./jobs { blank_buffers, file_byte, file_bytes, random_job }
+import ./fake_file { blank_buffers, contents, file_bytes }
+import ./jobs { random_job }
 
 const roomy = Profile { request_cost: 10, byte_cost: 1, max_read_size: 100, max_segments: 8 }
 
@@ -12,10 +13,6 @@ const three_ranges = [
   Range { offset: 5, size: 2, at: 2 },
   Range { offset: 0, size: 2, at: 4 },
 ]
-
-fn contents(offset: Size, edit into: [u8]) {
-  for i in 0..into.size { into[i] = file_byte(offset + i) }
-}
 
 test "a fetch gives what separate fetches would, at the planned cost" (seed: u32) {
   var rng = random.new(seed)

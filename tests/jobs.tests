@@ -2,6 +2,7 @@
 // limits.
 import random { Rng }
 import readmerge { Plan, Profile, Range }
+import ./fake_file { blank_buffers, file_bytes }
 
 pub data Job { ranges: List<Range>, profile: Profile, scratch_limit: Int, buffer_sizes: List<Int> }
 
@@ -61,18 +62,6 @@ fn tail_of(range: Range, skipped: Size) -> Range {
     at: range.at + skipped,
   }
 }
-
-// No byte of the file has this value, so it shows what was never written.
-pub const blank: u8 = 255
-
-// A job's file is short enough that all its bytes differ.
-pub fn file_byte(offset: Int) -> u8 { u8(offset % 251) }
-
-pub fn file_bytes(range: Range) -> List<u8> {
-  List.filled_by(range.size, i => file_byte(range.offset + i))
-}
-
-pub fn blank_buffers(sizes: [Int]) -> List<List<u8>> { sizes.map(size => List.filled(size, blank)) }
 
 // The plain version: what the buffers hold after each range is fetched by itself.
 pub fn Job.fetched_separately(self) -> List<List<u8>> {

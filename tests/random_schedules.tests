@@ -2,7 +2,8 @@
 // in any order.
 import random { Rng }
 import readmerge { Plan, Profile, Range, Read, Report, Schedule, Segment }
-import ./jobs { Job, blank, blank_buffers, file_bytes, random_job }
+import ./fake_file { blank, blank_buffers, file_bytes }
+import ./jobs { Job, random_job }
 import ./plain_lists { is_list_for }
 import ./plain_schedule { PlainSchedule }
 

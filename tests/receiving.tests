@@ -1,15 +1,11 @@
 import random
 import readmerge { Plan, Profile, Range, Read, Transfer }
-import ./jobs { blank, blank_buffers, file_byte, file_bytes, random_job }
+import ./fake_file { blank, blank_buffers, from_file, has_its_bytes }
+import ./jobs { random_job }
 
 const small_store = Profile { request_cost: 100, byte_cost: 1, max_read_size: 4, max_segments: 8 }
 
 data Dropped {}
-
-fn from_file(offset: Size, edit into: [u8]) -> Int {
-  for i in 0..into.size { into[i] = file_byte(offset + i) }
-  into.size
-}
 
 fn newly_finished(edit transfer: Transfer) -> List<Int> {
   var indexes = List<Int>()
@@ -36,9 +32,7 @@ test "in any order and despite failures, each range gets its bytes and is report
       for index, range in job.ranges {
         has_arrived = not pending.any(read_index => has_bytes_for(plan.reads[read_index], range))
         expect reported.count(other => other == index) == Int(has_arrived)
-        if has_arrived {
-          expect buffers[range.buffer][range.at..range.at + range.size] == file_bytes(range)
-        }
+        if has_arrived { expect has_its_bytes(range, buffers) }
       }
 
       if pending.is_empty() { break }

@@ -1,6 +1,6 @@
 // Cases of sending, failing and reporting under a schedule.
 import readmerge { Plan, Profile, Range, Report, Schedule, Segment, SimulatedStore, Store }
-import ./jobs { blank, blank_buffers, file_bytes }
+import ./fake_file { blank, blank_buffers, contents, file_bytes, from_file, has_its_bytes }
 
 const usual = Profile { request_cost: 100, byte_cost: 1, max_read_size: 4096, max_segments: 16 }
 
@@ -11,15 +11,6 @@ const far_apart: List<Row> = [(0, 4, 0, 0), (1000, 4, 0, 4), (2000, 4, 0, 8), (3
 fn plan_of(rows: [Row], profile: Profile = usual, scratch_limit: Int = 64 << 20) -> Plan {
   ranges = rows.map(((offset, size, buffer, at)) => Range { offset, size, buffer, at })
   Plan(ranges, profile, scratch_limit)
-}
-
-fn contents(offset: Size, edit into: [u8]) {
-  into.copy_from(file_bytes(Range { offset, size: into.size }))
-}
-
-fn from_file(offset: Size, edit into: [u8]) -> Int {
-  contents(offset, edit into)
-  into.size
 }
 
 // A caller who knows each read as "start..end".
@@ -76,11 +67,7 @@ fn Caller.entries(self, read_index: Size) -> Text {
 fn Caller.hear(edit self) -> List<Report> {
   var reports = List<Report>()
   while @schedule.next_report() is some(report) {
-    if report is :finished(index) {
-      range = @plan.ranges[index]
-      expect @buffers[range.buffer][range.at..range.at + range.size] == file_bytes(range)
-    }
-
+    if report is :finished(index) { expect has_its_bytes(@plan.ranges[index], @buffers) }
     reports.push(report)
   }
 

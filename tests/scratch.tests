@@ -1,7 +1,8 @@
 // The scratch buffer stays within the caller's limit, whatever that costs in requests.
 import random
 import readmerge { Plan, Profile, Range, SimulatedStore, Store }
-import ./jobs { blank_buffers, file_bytes, random_job }
+import ./fake_file { blank_buffers, contents, file_bytes }
+import ./jobs { random_job }
 
 const free_bytes = Profile {
   request_cost: 100,
@@ -12,10 +13,6 @@ const free_bytes = Profile {
 
 fn two_ranges(second_offset: Size) -> List<Range> {
   [Range { offset: 0, size: 4 }, Range { offset: second_offset, size: 4, at: 4 }]
-}
-
-fn contents(offset: Size, edit into: [u8]) {
-  into.copy_from(file_bytes(Range { offset, size: into.size }))
 }
 
 test "eight bytes that are 50 GB apart need no scratch, even if bytes are free" {

@@ -1,11 +1,8 @@
 // Ranges that touch, both in the file and in a buffer, share an entry and keep their own reports.
 import random
 import readmerge { Plan, Profile, Range, Segment, SimulatedStore, Store, Transfer }
-import ./jobs { blank_buffers, file_bytes, random_job }
-
-fn contents(offset: Size, edit into: [u8]) {
-  into.copy_from(file_bytes(Range { offset, size: into.size }))
-}
+import ./fake_file { blank_buffers, contents, file_bytes }
+import ./jobs { random_job }
 
 fn profile_of(max_read_size: Int, max_segments: Int) -> Profile {
   Profile { request_cost: 100, byte_cost: 1, max_read_size, max_segments }

@@ -1,7 +1,8 @@
 // A store that says that it filled fewer bytes than a segment holds, or more, is never believed.
 import random
 import readmerge { Plan, Profile, Range, Read, Segment, Store, Transfer }
-import ./jobs { Job, blank_buffers, file_byte, file_bytes, random_job }
+import ./fake_file { blank_buffers, contents, has_its_bytes }
+import ./jobs { Job, random_job }
 
 // Fills every segment, but gives `count` as its answer for the one at `wrong_at`.
 type MiscountingStore { wrong_at: Size, count: Int, last_filled: Size? = none }
@@ -10,7 +11,7 @@ MiscountingStore is Store {
   fn begin_read(edit self, _request: Read) fails nothing {}
 
   fn fill(edit self, offset: Size, edit into: [u8]) -> Int fails nothing {
-    for at in 0..into.size { into[at] = file_byte(offset + at) }
+    contents(offset, edit into)
     @last_filled = offset
     if offset == @wrong_at { @count } else { into.size }
   }
@@ -27,9 +28,7 @@ fn expect_fetch_stops(job: Job, plan: Plan, read_index: Size, segment: Segment, 
   for index, range in job.ranges {
     is_finished = range.size == 0 or range.end() <= plan.reads[read_index].offset
     expect reported.count(other => other == index) == Int(is_finished)
-    if is_finished {
-      expect buffers[range.buffer][range.at..][..range.size] == file_bytes(range)
-    }
+    if is_finished { expect has_its_bytes(range, buffers) }
   }
 }
 
