@@ -1,10 +1,7 @@
 // Fetches up to a million traces that lie side by side, both in the file and in the buffer.
 import readmerge { Plan, Profile, Range, SimulatedStore, Store }
 import ../tests/fake_file { blank_buffers, contents, file_bytes }
-
-fn traces(count: Size, size: Size, start: Size) -> List<Range> {
-  List.filled_by(count, index => Range { offset: start + size * index, size, at: size * index })
-}
+import ./support/shapes { million, strided, traces }
 
 fn check_job(take ranges: List<Range>, max_segments: Int, read_count: Int, cost: Int) {
   profile = Profile { request_cost: 2_000_000, byte_cost: 1, max_read_size: 4 << 20, max_segments }
@@ -26,6 +23,6 @@ fn check_job(take ranges: List<Range>, max_segments: Int, read_count: Int, cost:
 }
 
 fn main() {
-  check_job(traces(4000, 6240, 3600), max_segments: 16, read_count: 6, cost: 36_960_000)
-  check_job(traces(1_000_000, 4, 0), max_segments: 1024, read_count: 1, cost: 6_000_000)
+  check_job(traces(4000, 3600), max_segments: 16, read_count: 6, cost: 36_960_000)
+  check_job(strided(million, 4), max_segments: 1024, read_count: 1, cost: 6_000_000)
 }

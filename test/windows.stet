@@ -1,13 +1,7 @@
 // Loads 100,000 traces as overlapping windows in one buffer, with a second copy in another. That
 // would take minutes if each window's destination were filled by itself.
 import readmerge { Plan, Profile, Range, Read, Schedule, Store, Transfer }
-
-const profile = Profile {
-  request_cost: 2_000_000,
-  byte_cost: 1,
-  max_read_size: 4 << 20,
-  max_segments: 1024,
-}
+import ../bench/survey_jobs { file_server }
 
 const trace_size = 6240
 const file_size = 100_000 * trace_size
@@ -35,7 +29,7 @@ data Run { store: RepeatingStore, buffers: List<List<u8>>, reports: List<Int> }
 fn check_job<E>(title: Str, plan: Plan, work: fn(edit Run) fails E) {
   var run = Run {
     store: RepeatingStore {
-      bytes: List.filled_by(profile.max_read_size + period, offset => u8(1 + offset % period)),
+      bytes: List.filled_by(file_server.max_read_size + period, offset => u8(1 + offset % period)),
     },
     buffers: List.filled_by(2, _ => List.filled(file_size, u8(0))),
     reports: List.filled(plan.ranges.size, 0),
@@ -59,7 +53,7 @@ fn main() {
     Range { offset: trace_size * index, size: 2000 * trace_size, at: trace_size * index }
   })
 
-  plan = Plan(windows + [Range { offset: 0, size: file_size, buffer: 1 }], profile)
+  plan = Plan(windows + [Range { offset: 0, size: file_size, buffer: 1 }], file_server)
   if (plan.reads.size, plan.cost) != (149, 922_000_000) { panic("the plan costs {plan.cost}") }
 
   check_job("a fetch", plan, (edit run) => {
