@@ -245,7 +245,7 @@ If a claim of your own rests on these, `stet prove` proves them again for your s
 
 **Only tested,** mostly on random jobs:
 - The plan is the cheapest, and reads no needless gap when bytes are free, as described above. This is compared with a search of every start and end for every read.
-- The plan's reads, and how it breaks ties, are the same as those of the plain planner in tests/plain.tests. So is the order in which one read's ranges are reported.
+- The plan's reads, and how it breaks ties, are the same as those of the plain planner in tests/plain_planner.tests. So is the order in which one read's ranges are reported.
 - Each place is written once, however many ranges share it. test/windows.stet times that under a fetch, a transfer and a schedule.
 - The memory that `fill` gets for wanted bytes is the destination itself, with no buffer in between.
 - The scratch buffer is no longer than the longest gap that's read, and `:no_room` and `:short_read` name the right range and segment.

@@ -1,6 +1,6 @@
 import random
 import ./plan { Plan }
-import ../tests/model { Place }
+import ../tests/least_cost_search { Place }
 
 fn profile_of(request_cost: Int, byte_cost: Int, max_read_size: Int, max_segments: Int) -> Profile {
   Profile { request_cost, byte_cost, max_read_size, max_segments }
@@ -57,7 +57,7 @@ test "no other reads cost less" (seed: u32) {
     rng.shuffle(edit ranges)
     reads = Plan(ranges, store, scratch_limit).reads
     expect reads.sum(request => store.request_cost + store.byte_cost * request.size)
-      == model.least_cost(
+      == least_cost_search.least_cost(
         places, store.request_cost, store.byte_cost, store.max_read_size, store.max_segments,
         scratch_limit,
       )

@@ -1,7 +1,7 @@
 import random
 import ../tests/fake_file { blank_buffers, contents }
 import ../tests/jobs { Job, random_job }
-import ../tests/plain
+import ../tests/plain_planner
 import ./simulated { SimulatedStore }
 import ./store { Store }
 import ./transfer { Transfer }
@@ -12,8 +12,8 @@ test "however the work is divided, the plan and the bytes are the same" (seed: u
     job = random_job(edit rng)
     Job { ranges, profile, scratch_limit, buffer_sizes } = job
     plan = plan_in_batches(ranges, profile, scratch_limit, 1 + rng.below(4))
-    expected = plain.plan(ranges, profile, scratch_limit)
-    expect plain.visible_parts(plan) == expected
+    expected = plain_planner.plan(ranges, profile, scratch_limit)
+    expect plain_planner.visible_parts(plan) == expected
 
     var store = SimulatedStore(profile, 1000, contents)
     var buffers = blank_buffers(buffer_sizes), reports = List<Size>()

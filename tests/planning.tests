@@ -1,7 +1,7 @@
 import random
 import readmerge { Plan, Profile, Range, Segment }
 import ./jobs { Job, random_job }
-import ./model { Place }
+import ./least_cost_search { Place }
 
 const roomy = Profile { request_cost: 100, byte_cost: 1, max_read_size: 1000, max_segments: 16 }
 
@@ -97,7 +97,9 @@ fn places_of(ranges: [Range]) -> List<Place?> {
 
 fn least_cost(places: [Place?], profile: Profile, scratch_limit: Int) -> Int {
   Profile { request_cost, byte_cost, max_read_size, max_segments } = profile
-  model.least_cost(places, request_cost, byte_cost, max_read_size, max_segments, scratch_limit)
+  least_cost_search.least_cost(
+    places, request_cost, byte_cost, max_read_size, max_segments, scratch_limit,
+  )
 }
 
 test "overlapping ranges get the cheapest plan if scatter lists may be long" (seed: u32) {

@@ -3,10 +3,10 @@ import random { Rng }
 import readmerge { Plan, Profile, Range, Read, Store }
 import ../bench/survey_jobs
 import ./jobs { Job, random_job }
-import ./plain
+import ./plain_planner
 
 fn expect_same_plan(ranges: [Range], profile: Profile, scratch_limit: Int) {
-  expected = plain.plan(ranges, profile, scratch_limit) catch failure {
+  expected = plain_planner.plan(ranges, profile, scratch_limit) catch failure {
     _ = Plan(ranges, profile, scratch_limit) catch other {
       expect other == failure
       return
@@ -15,7 +15,7 @@ fn expect_same_plan(ranges: [Range], profile: Profile, scratch_limit: Int) {
     panic("the ranges weren't refused")
   }
 
-  expect plain.visible_parts(Plan(ranges, profile, scratch_limit)) == expected
+  expect plain_planner.visible_parts(Plan(ranges, profile, scratch_limit)) == expected
 }
 
 // Keeps each read, and the offset and size of each of its fills.
@@ -34,9 +34,9 @@ RecordingStore is Store {
 }
 
 fn expect_same_plan_and_fetch(ranges: [Range], profile: Profile, scratch_limit: Int) {
-  expected = plain.plan(ranges, profile, scratch_limit)
+  expected = plain_planner.plan(ranges, profile, scratch_limit)
   plan = Plan(ranges, profile, scratch_limit)
-  expect plain.visible_parts(plan) == expected
+  expect plain_planner.visible_parts(plan) == expected
 
   var store = RecordingStore {}, buffers = List<List<u8>>(), reports = List<Size>()
   survey_jobs.make_room(ranges, edit buffers)

@@ -1,4 +1,4 @@
-// A slow, plain planner to test against. It calls nothing of the package's.
+// Searches for the least that any plan can cost. It calls nothing of the package's.
 
 pub data Place { buffer: Int, at: Int }
 
