@@ -1,6 +1,7 @@
 // The scratch buffer stays within the caller's limit, whatever that costs in requests.
 import random
 import readmerge { Plan, Profile, Range, SimulatedStore, Store }
+import ./cases { described, usual }
 import ./fake_file { blank_buffers, contents, file_bytes }
 import ./jobs { random_job }
 
@@ -27,11 +28,6 @@ test "eight bytes that are 50 GB apart need no scratch, even if bytes are free" 
   expect reported == [0, 1] and buffers[0] == file_bytes(ranges[0]) + file_bytes(ranges[1])
 }
 
-fn described(plan: Plan) -> Text {
-  reads = plan.reads.map(request => "{request.offset}..{request.end()}").join(" ")
-  "{reads}, cost {plan.cost}, scratch {plan.scratch_size}"
-}
-
 test "the limit is 64 MiB unless the caller gives another" {
   expect described(Plan(two_ranges(67_108_868), free_bytes))
     == "0..67108872, cost 100, scratch 67108864"
@@ -44,8 +40,7 @@ test "the limit is 64 MiB unless the caller gives another" {
 // The gaps are 10 and 11 bytes long.
 fn plan_with_limit(scratch_limit: Int) -> Text {
   ranges = two_ranges(14) + [Range { offset: 29, size: 4, at: 8 }]
-  profile = Profile { request_cost: 100, byte_cost: 1, max_read_size: 4096, max_segments: 16 }
-  described(Plan(ranges, profile, scratch_limit))
+  described(Plan(ranges, usual, scratch_limit))
 }
 
 test plan_with_limit {
@@ -71,16 +66,4 @@ test "no read has more unwanted bytes in a row than the limit" (seed: u32) {
 
     expect longest_gap <= job.scratch_limit and plan.scratch_size == longest_gap
   }
-}
-
-fn with_free_bytes(max_read_size: Int, first_size: Int, offset: Int, size: Int) -> Text {
-  ranges = [Range { offset: 0, size: first_size }, Range { offset, size, buffer: 1 }]
-  described(Plan(ranges, Profile { ..free_bytes, max_read_size }))
-}
-
-// A gap is only read if that saves a request.
-test with_free_bytes {
-  10, 4, 6, 8                              => "0..4 6..14, cost 200, scratch 0"
-  10, 4, 6, 4                              => "0..10, cost 100, scratch 2"
-  67_108_864, 3600, 60_000_000, 24_960_000 => "0..3600 60000000..84960000, cost 200, scratch 0"
 }

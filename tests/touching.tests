@@ -1,6 +1,7 @@
 // Ranges that touch, both in the file and in a buffer, share an entry and keep their own reports.
 import random
 import readmerge { Plan, Profile, Range, Segment, SimulatedStore, Store, Transfer }
+import ./cases { Row, ranges_of }
 import ./fake_file { blank_buffers, contents, file_bytes }
 import ./jobs { random_job }
 
@@ -8,12 +9,8 @@ fn profile_of(max_read_size: Int, max_segments: Int) -> Profile {
   Profile { request_cost: 100, byte_cost: 1, max_read_size, max_segments }
 }
 
-fn ranges_of(rows: [(Int, Int, Int, Int)]) -> List<Range> {
-  rows.map(((offset, size, buffer, at)) => Range { offset, size, buffer, at })
-}
-
 // Each read, as "start..end/segments", and what they cost.
-fn described(plan: Plan) -> Text {
+fn with_entry_counts(plan: Plan) -> Text {
   reads = plan.reads.map(request => "{request.offset}..{request.end()}/{request.segment_count}")
   "{reads.join(" ")}, cost {plan.cost}"
 }
@@ -33,7 +30,7 @@ const three_touching = ranges_of([(18, 4, 0, 8), (10, 4, 0, 0), (14, 4, 0, 4)])
 
 test "touching ranges take one entry, in whatever order they're listed" {
   plan = Plan(three_touching, profile_of(4096, 2), scratch_limit: each(0, 64 << 20))
-  expect described(plan) == "10..22/1, cost 112" and plan.separate_cost == 312
+  expect with_entry_counts(plan) == "10..22/1, cost 112" and plan.separate_cost == 312
   expect plan.scatter_list(0) == [Segment { offset: 10, size: 12, target: :buffer(0, 0) }]
 
   var buffers = blank_buffers([12])
@@ -52,8 +49,8 @@ test "a short read names the whole entry, and a lack of room names one range" {
   expect transfer.receive(0, edit buffers, (_, edit into) => into.size) fails :no_room(2)
 }
 
-fn with_two_entries(rows: [(Int, Int, Int, Int)]) -> Text {
-  described(Plan(ranges_of(rows), profile_of(4096, 2)))
+fn with_two_entries(rows: [Row]) -> Text {
+  with_entry_counts(Plan(ranges_of(rows), profile_of(4096, 2)))
 }
 
 // These only touch in the file, or only in a buffer.
@@ -66,7 +63,7 @@ test with_two_entries {
 test "a read may end inside a range, and no range waits for its neighbors" {
   ranges = List.filled_by(5, index => Range { offset: 4 * index, size: 4, at: 4 * index })
   plan = Plan(ranges, profile_of(10, 1))
-  expect described(plan) == "0..10/1 10..20/1, cost 220"
+  expect with_entry_counts(plan) == "0..10/1 10..20/1, cost 220"
 
   var store = SimulatedStore(plan.profile, 20, contents), buffers = blank_buffers([20])
   var transfer = Transfer(plan, buffers), finished = List<Int>()
@@ -84,7 +81,7 @@ test "a read may end inside a range, and no range waits for its neighbors" {
 test "an empty range and one that shares their bytes don't keep touching ranges apart" {
   ranges = ranges_of([(0, 4, 0, 0), (4, 0, 1, 0), (4, 4, 0, 4), (3, 2, 1, 0)])
   plan = Plan(ranges, profile_of(4096, 1))
-  expect described(plan) == "0..8/1, cost 108"
+  expect with_entry_counts(plan) == "0..8/1, cost 108"
 
   var buffers = blank_buffers([8, 2])
   expect fetch_all(plan, edit buffers) == [1, 0, 3, 2]
