@@ -1,7 +1,18 @@
 // Cases of canceling ranges, and of the pieces that replace a read that no longer fits.
-import readmerge { Plan, Profile, Range, SimulatedStore, Store }
-import ./cases { BadSector, Caller, Row, far_apart, plan_of, short_reads, usual }
+import readmerge { Plan, Profile, Range, Report, SimulatedStore, Store }
+import ./cases { BadSector, Caller, Row, failure_of, far_apart, plan_of, short_reads, usual }
 import ./fake_file { blank, blank_buffers, contents, file_bytes, from_file }
+
+// Ranges of these sizes that touch, from the start of both the file and the first buffer.
+fn touching(sizes: [Int]) -> List<Row> {
+  var rows = List<Row>(), offset = 0
+  for size in sizes {
+    rows.push((offset, size, 0, offset))
+    offset += size
+  }
+
+  rows
+}
 
 test "a range is canceled once, and not if it's already settled" {
   plan = plan_of(far_apart[..3] + [(5, 0, 0, 0)])
@@ -106,8 +117,7 @@ test "a read with canceled bytes is only replaced if no scatter list is within t
     (3, 9, "", "0..4 14..18"),
     (99, 0, "", "0..4 14..18"),
   )
-  touching = [(0, 4), (4, 10), (14, 4)].map(((offset, size)) => Range { offset, size, at: offset })
-  plan = Plan(touching, Profile { ..usual, max_segments }, scratch_limit)
+  plan = plan_of(touching([4, 10, 4]), Profile { ..usual, max_segments }, scratch_limit)
   var caller = Caller(plan, window: 1)
   caller.schedule.cancel(1)
   expect caller.hear() == [:canceled(1)] and caller.entries(0) == entries
@@ -198,7 +208,7 @@ test "a piece isn't cut at the ends of canceled ranges, until its attempts run o
 }
 
 test "a piece that no longer fits is replaced by pieces in turn" {
-  plan = plan_of(List<Row>.filled_by(6, i => (10 * i, 10, 0, 10 * i)), scratch_limit: 0)
+  plan = plan_of(touching([10; 6]), scratch_limit: 0)
   var caller = Caller(plan, window: 1, room: 60)
   caller.schedule.cancel(1)
   expect caller.hear() == [:canceled(1)] and caller.ask() == "0..10"
@@ -210,14 +220,9 @@ test "a piece that no longer fits is replaced by pieces in turn" {
 }
 
 test "each piece is as long as the limits allow, and crosses nothing as dear as a request" {
-  var rows = List<Row>(), offset = 0
-  for size in [10, 99, 10, 10, 10, 10, 10, 100, 10] {
-    rows.push((offset, size, 0, offset))
-    offset += size
-  }
-
+  rows = touching([10, 99, 10, 10, 10, 10, 10, 100, 10])
   plan = plan_of(rows, Profile { ..usual, max_segments: 5 })
-  var caller = Caller(plan, window: 3, room: offset)
+  var caller = Caller(plan, window: 3, room: 269)
   for index in [1, 3, 5, 7] { caller.schedule.cancel(index) }
   caller.schedule.set_priority(8, 1)
   expect caller.hear() == [:canceled(1), :canceled(3), :canceled(5), :canceled(7)]
@@ -230,4 +235,91 @@ test "each piece is as long as the limits allow, and crosses nothing as dear as 
     Range { at, size, .. } = plan.ranges[index]
     expect caller.buffers[0][at..at + size].all(byte => byte == blank)
   }
+}
+
+test "a piece stays whole if it fits by filling a canceled range that hasn't been reported" {
+  plan = plan_of(touching([10; 6]) + [(30, 2, 0, 30)], scratch_limit: 0)
+  var caller = Caller(plan, window: 1, room: 60)
+  caller.schedule.cancel(1)
+  expect caller.hear() == [:canceled(1)] and caller.ask() == "0..10"
+  caller.schedule.cancel(3)
+  expect caller.hear().is_empty()
+  caller.answer("0..10")
+  expect caller.hear() == [:finished(0)]
+  expect caller.ask() == "20..60" and caller.entries(caller.sent["20..60"]) == "20..60"
+  caller.answer("20..60")
+  expect caller.hear() == [:finished(2), :finished(6), :finished(4), :finished(5), :canceled(3)]
+}
+
+test "asking or canceling can drop a doomed range's last read" {
+  plan = plan_of([(0, 12, 0, 0), (12, 4, 1, 0), (16, 4, 2, 0)], short_reads, scratch_limit: 0)
+  var caller = Caller(plan, window: 1)
+  expect caller.ask() == "0..10"
+  caller.time_out("0..10")
+  expect caller.hear().is_empty()
+  caller.schedule.cancel(1)
+  expect caller.hear() == [:canceled(1)]
+  if each(false, true) {
+    expect caller.ask() == "16..20" and caller.hear() == [:lost(0)]
+  } else {
+    caller.schedule.cancel(2)
+    expect caller.hear() == [:lost(0), :canceled(2)] and caller.schedule.is_over()
+  }
+}
+
+test "each piece has all its attempts, though its read had used one" {
+  plan = plan_of(touching([10; 3]), scratch_limit: 0)
+  var caller = Caller(plan, window: 1, attempts: 2)
+  expect caller.ask() == "0..30"
+  caller.time_out("0..30")
+  caller.schedule.cancel(1)
+  expect caller.hear() == [:canceled(1)]
+
+  var heard = List<List<Report>>()
+  for name in ["0..10", "20..30", "0..10", "20..30"] {
+    expect caller.ask_all() == name
+    caller.time_out(name)
+    heard.push(caller.hear())
+  }
+
+  expect heard == [[], [], [:lost(0)], [:lost(2)]] and caller.schedule.is_over()
+}
+
+test "if bytes are free, a piece crosses any canceled range, unless requests are free too" {
+  (request_cost, sent) = each((100, "0..1020 1030..1040"), (0, "0..10 1010..1020 1030..1040"))
+  profile = Profile { ..usual, request_cost, byte_cost: 0, max_segments: 3 }
+  plan = plan_of(touching([10, 1000, 10, 10, 10]), profile)
+  var caller = Caller(plan, window: 1, room: 1040)
+  for index in [1, 3] { caller.schedule.cancel(index) }
+  expect caller.answer_all() == sent
+  if request_cost > 0 {
+    expect caller.entries(caller.sent["0..1020"]) == "0..10 (10..1010) 1010..1020"
+  }
+}
+
+test "an answer needs room for all of a canceled range that hasn't been reported" {
+  plan = plan_of([(0, 20, 0, 0), (15, 10, 0, 15)], short_reads)
+  var caller = Caller(plan, window: 1)
+  expect caller.ask() == "0..10"
+  for index in [0, 1] { caller.schedule.cancel(index) }
+  expect caller.hear() == [:canceled(1)]
+  caller.buffers[0].truncate(15)
+  expect failure_of(() => caller.answer("0..10"))
+    == "the destination of range 0 isn't inside the buffers"
+
+  caller.time_out("0..10")
+  expect caller.hear() == [:canceled(0)] and caller.schedule.is_over()
+  expect failure_of(() => caller.time_out("0..10")) == "read 0 isn't in flight"
+}
+
+test "canceling can make a schedule cost more than separate fetches" {
+  profile = Profile { ..short_reads, max_segments: 1 }
+  plan = plan_of([(0, 6, 0, 0), (6, 7, 0, 6), (9, 6, 1, 0)], profile)
+  expect plan.cost == 315 and plan.separate_cost == 319
+
+  var caller = Caller(plan, window: 1)
+  caller.schedule.cancel(1)
+  expect caller.answer_all() == "0..6 9..10 10..13 13..15"
+  sizes = caller.sent.values().map(index => caller.schedule.request(index).size)
+  expect profile.cost(sizes.size, sizes.sum()) == 412
 }

@@ -92,3 +92,9 @@ pub fn Caller.hear(edit self) -> List<Report> {
 }
 
 pub data BadSector {}
+
+// The text of the failure that a call has to end with.
+pub fn failure_of<E: Shown>(call: fn() fails E) -> Text {
+  call() catch failure { return "{failure}" }
+  panic("the call didn't fail")
+}

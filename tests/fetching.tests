@@ -2,6 +2,7 @@ import io
 import random
 import readmerge { OverLimit, Plan, Profile, Range, Read, SimulatedStore, Store }
 import system { FakeDisk }
+import ./cases { plan_of, usual }
 import ./fake_file { blank_buffers, contents, file_bytes }
 import ./jobs { random_job }
 
@@ -46,6 +47,18 @@ test "nothing is read or reported if a destination is outside the buffers" (seed
   plan = job.plan()
   expect store.fetch(plan, edit buffers, (_, _) => { reports += 1 }) fails :no_room(outside)
   expect store.requests == 0 and reports == 0
+}
+
+test "an empty range may be past the end of the file, but not of its buffer" {
+  var store = SimulatedStore(usual, 12, contents), buffers = blank_buffers([12])
+  var reported = List<Int>()
+  outside = plan_of([(0, 12, 0, 0), (5000, 0, 0, 13)])
+  expect store.fetch(outside, edit buffers, (index, _) => reported.push(index)) fails :no_room(1)
+  expect store.requests == 0 and reported.is_empty()
+
+  inside = plan_of([(0, 12, 0, 0), (5000, 0, 0, 12)])
+  store.fetch(inside, edit buffers, (index, _) => reported.push(index))
+  expect store.requests == 1 and reported == [1, 0]
 }
 
 // Keeps what each segment's memory held before it was filled.
