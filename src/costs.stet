@@ -79,16 +79,16 @@ pub proof fn same_cost_by_index(indexes: [Size], ranges: [Range], profile: Profi
 }
 
 // No gap in a cluster costs more than the request that it saves.
-pub proof fn one_read_costs_less(pieces: [Range], profile: Profile) {
-  require pieces.size >= 1, are_close(pieces, profile.wide_gap())
+pub proof fn one_read_costs_less(chunks: [Range], profile: Profile) {
+  require chunks.size >= 1, are_close(chunks, profile.wide_gap())
 
-  spec last = pieces.size - 1
-  claim profile.request_cost + profile.byte_cost * (pieces[last].end() - pieces[0].offset)
-    <= cost_apart(pieces, profile)
+  spec last = chunks.size - 1
+  claim profile.request_cost + profile.byte_cost * (chunks[last].end() - chunks[0].offset)
+    <= cost_apart(chunks, profile)
 
   if last > 0 {
-    one_read_costs_less(pieces[..last], profile)
-    prove profile.byte_cost * (pieces[last].offset - pieces[last - 1].end()) <= profile.request_cost
+    one_read_costs_less(chunks[..last], profile)
+    prove profile.byte_cost * (chunks[last].offset - chunks[last - 1].end()) <= profile.request_cost
   }
 }
 

@@ -1,9 +1,9 @@
-// Packs pieces into reads and their scatter lists. The store's limits are enforced here, so they
+// Packs chunks into reads and their scatter lists. The store's limits are enforced here, so they
 // hold whichever gaps the planner chooses to read through.
 part proofs/layout
 
 import ./costs { cost_apart, cost_of }
-import ./cover { is_piece }
+import ./cover { is_chunk }
 import ./packing { Packing, are_worthwhile }
 import ./profile { Profile }
 import ./ranges { Range, are_sent, is_sent, is_unwanted }
@@ -121,22 +121,22 @@ pub spec fn is_scatter_list(segments: [Segment], start: Int, end: Int, ranges: [
   }
 }
 
-// The piece has the first wanted byte from `offset` on.
-pub spec fn is_next_piece(piece: Range, offset: Int, ranges: [Range]) -> Bool {
-  is_unwanted(offset, piece.offset, ranges) and is_piece(piece, ranges)
+// The chunk has the first wanted byte from `offset` on.
+pub spec fn is_next_chunk(chunk: Range, offset: Int, ranges: [Range]) -> Bool {
+  is_unwanted(offset, chunk.offset, ranges) and is_chunk(chunk, ranges)
 }
 
-// The pieces hold all the wanted bytes from `offset` to the end of the last one, and don't touch.
-pub spec fn are_next_pieces(pieces: [Range], offset: Int, ranges: [Range]) -> Bool {
-  pieces.size >= 1 and every k, piece in pieces {
-    is_next_piece(piece, if k == 0 { offset } else { pieces[k - 1].end() }, ranges)
-      and (k == 0 or not pieces[k - 1].touches(piece))
+// The chunks hold all the wanted bytes from `offset` to the end of the last one, and don't touch.
+pub spec fn are_next_chunks(chunks: [Range], offset: Int, ranges: [Range]) -> Bool {
+  chunks.size >= 1 and every k, chunk in chunks {
+    is_next_chunk(chunk, if k == 0 { offset } else { chunks[k - 1].end() }, ranges)
+      and (k == 0 or not chunks[k - 1].touches(chunk))
   }
 }
 
-// One of the gaps between the pieces is this long.
-pub spec fn is_gap_between(size: Int, pieces: [Range]) -> Bool {
-  any k in 1..pieces.size { size == pieces[k].offset - pieces[k - 1].end() }
+// One of the gaps between the chunks is this long.
+pub spec fn is_gap_between(size: Int, chunks: [Range]) -> Bool {
+  any k in 1..chunks.size { size == chunks[k].offset - chunks[k - 1].end() }
 }
 
 pub spec fn Layout.cost(self) -> Int { cost_of(@reads, @profile) }
@@ -154,10 +154,10 @@ spec fn Layout.has_job_of(self, other: Layout) -> Bool {
   @profile == other.profile and @ranges == other.ranges and @start == other.start
 }
 
-// Makes room for some pieces, and a gap before each.
+// Makes room for some chunks, and a gap before each.
 pub fn Layout.new(
   profile: Profile,
-  piece_count: Size,
+  chunk_count: Size,
   ranges: ProofOnly<List<Range>>,
   start: ProofOnly<Size>,
 ) -> Layout {
@@ -165,81 +165,81 @@ pub fn Layout.new(
   claim result.reads.is_empty()
 
   var layout = Layout { profile, ranges, start }
-  layout.segments.reserve_exact(2 * piece_count)
+  layout.segments.reserve_exact(2 * chunk_count)
   layout
 }
 
-// Adds one read for all of some pieces, which are in file order and don't overlap. Returns false,
-// and adds nothing, if that read wouldn't be within the limits. `pieces` lists what `piece_at`
+// Adds one read for all of some chunks, which are in file order and don't overlap. Returns false,
+// and adds nothing, if that read wouldn't be within the limits. `chunks` lists what `chunk_at`
 // gives, for proofs.
 pub inline fn Layout.add_read(
   edit self,
-  piece_count: Size,
-  piece_at: pure fn(Size) -> Range,
-  pieces: ProofOnly<List<Range>>,
+  chunk_count: Size,
+  chunk_at: pure fn(Size) -> Range,
+  chunks: ProofOnly<List<Range>>,
 ) -> Bool {
-  require piece_count >= 1
-  proved require pieces.size == piece_count
-    and every k in 0..piece_count { piece_at(k) == pieces[k] }
-  proved require are_next_pieces(pieces, @end(), @ranges)
+  require chunk_count >= 1
+  proved require chunks.size == chunk_count
+    and every k in 0..chunk_count { chunk_at(k) == chunks[k] }
+  proved require are_next_chunks(chunks, @end(), @ranges)
   claim @continues(old self) and @reads.size == old @reads.size + Int(result)
-  claim @longest_gap == old @longest_gap or is_gap_between(@longest_gap, pieces)
+  claim @longest_gap == old @longest_gap or is_gap_between(@longest_gap, chunks)
   claim @cost()
     == (old self).cost()
       + if result {
         @profile.request_cost
-          + @profile.byte_cost * (pieces[piece_count - 1].end() - pieces[0].offset)
+          + @profile.byte_cost * (chunks[chunk_count - 1].end() - chunks[0].offset)
       } else {
         0
       }
 
   claim if result {
-    @reads[old @reads.size].offset == pieces[0].offset and @end() == pieces[piece_count - 1].end()
+    @reads[old @reads.size].offset == chunks[0].offset and @end() == chunks[chunk_count - 1].end()
   }
 
-  offset = piece_at(0).offset
-  size = piece_at(piece_count - 1).end() - offset
-  if not 1 <= size <= @profile.max_read_size or piece_count > @profile.max_segments { return false }
+  offset = chunk_at(0).offset
+  size = chunk_at(chunk_count - 1).end() - offset
+  if not 1 <= size <= @profile.max_read_size or chunk_count > @profile.max_segments { return false }
 
   first_segment = @segments.size
   var end = offset, longest_gap = @longest_gap
-  prove every j in 0..piece_count { pieces[j].end() <= offset + size } by {
-    pieces_rise(pieces, @end(), @ranges)
+  prove every j in 0..chunk_count { chunks[j].end() <= offset + size } by {
+    chunks_rise(chunks, @end(), @ranges)
   }
 
-  for index in 0..piece_count {
+  for index in 0..chunk_count {
     invariant if index == 0 {
       end == offset and @segments.size == first_segment
     } else {
-      end == pieces[index - 1].end()
+      end == chunks[index - 1].end()
         and offset < end
         and is_scatter_list(@segments[first_segment..], offset, end, @ranges)
-        and ends_in(@segments, pieces[index - 1])
+        and ends_in(@segments, chunks[index - 1])
     }
 
     spec before = @segments[first_segment..]
-    piece = piece_at(index)
-    if piece.offset > end {
-      @segments.push(Segment { offset: end, size: piece.offset - end, target: :scratch })
-      longest_gap = max(longest_gap, piece.offset - end)
+    chunk = chunk_at(index)
+    if chunk.offset > end {
+      @segments.push(Segment { offset: end, size: chunk.offset - end, target: :scratch })
+      longest_gap = max(longest_gap, chunk.offset - end)
     }
 
     @segments.push(Segment {
-      offset: piece.offset,
-      size: piece.size,
-      target: :buffer(piece.buffer, piece.at),
+      offset: chunk.offset,
+      size: chunk.size,
+      target: :buffer(chunk.buffer, chunk.at),
     })
 
-    proof one_more_piece(
+    proof one_more_chunk(
       before,
       @segments[first_segment..],
       offset,
       end,
-      piece,
-      piece.size,
+      chunk,
+      chunk.size,
       @ranges,
     )
-    end = piece.end()
+    end = chunk.end()
   }
 
   segment_count = @segments.size - first_segment
@@ -253,53 +253,53 @@ pub inline fn Layout.add_read(
   true
 }
 
-// Begins a read at each piece that `starts_read` marks, and wherever the last one is full, even in
-// the middle of a piece. The pieces are in file order, and don't overlap.
-pub fn Layout.pack(edit self, pieces: [Range], starts_read: [Bool]) {
-  require starts_read.size == pieces.size
-  proved require are_next_pieces(pieces, @end(), @ranges) and starts_read[0]
-  proved require are_worthwhile(starts_read, 0, pieces, @profile)
-  claim @cost() <= (old self).cost() + cost_apart(pieces, @profile)
+// Begins a read at each chunk that `starts_read` marks, and wherever the last one is full, even in
+// the middle of a chunk. The chunks are in file order, and don't overlap.
+pub fn Layout.pack(edit self, chunks: [Range], starts_read: [Bool]) {
+  require starts_read.size == chunks.size
+  proved require are_next_chunks(chunks, @end(), @ranges) and starts_read[0]
+  proved require are_worthwhile(starts_read, 0, chunks, @profile)
+  claim @cost() <= (old self).cost() + cost_apart(chunks, @profile)
   claim @continues(old self) and @reads.size > old @reads.size
-  claim @longest_gap == old @longest_gap or is_gap_between(@longest_gap, pieces)
-  claim @reads[old @reads.size].offset == pieces[0].offset
-    and @end() == pieces[pieces.size - 1].end()
+  claim @longest_gap == old @longest_gap or is_gap_between(@longest_gap, chunks)
+  claim @reads[old @reads.size].offset == chunks[0].offset
+    and @end() == chunks[chunks.size - 1].end()
 
   spec var first = 0
-  for index, piece in pieces {
-    invariant @longest_gap == old @longest_gap or is_gap_between(@longest_gap, pieces)
+  for index, chunk in chunks {
+    invariant @longest_gap == old @longest_gap or is_gap_between(@longest_gap, chunks)
     invariant if index == 0 {
       @reads == old @reads and first == 0
     } else {
-      model = packing.packed(pieces, first, index, @profile)
+      model = packing.packed(chunks, first, index, @profile)
       @reads.size > old @reads.size
-        and @reads[old @reads.size].offset == pieces[0].offset
-        and @end() == pieces[index - 1].end()
-        and ends_in(@segments, pieces[index - 1])
+        and @reads[old @reads.size].offset == chunks[0].offset
+        and @end() == chunks[index - 1].end()
+        and ends_in(@segments, chunks[index - 1])
         and 0 <= first < index
         and starts_read[first]
         and (every k in first + 1..index { not starts_read[k] })
         and @packing().full_at == model.full_at
         and @packing().segments == model.segments
-        and @cost() <= (old self).cost() + cost_apart(pieces[..first], @profile) + model.cost
+        and @cost() <= (old self).cost() + cost_apart(chunks[..first], @profile) + model.cost
     }
 
     prove if index > 0 and starts_read[index] {
       packing.is_run(first, index, starts_read)
-        and @cost() <= (old self).cost() + cost_apart(pieces[..index], @profile)
+        and @cost() <= (old self).cost() + cost_apart(chunks[..index], @profile)
     }
 
-    @add_piece(piece, starts_read[index])
+    @add_chunk(chunk, starts_read[index])
     spec first = if starts_read[index] { index } else { first }
   }
 
-  prove packing.is_run(first, pieces.size, starts_read)
+  prove packing.is_run(first, chunks.size, starts_read)
 }
 
-// Adds all of a piece, to the last read unless `starts_read`, and then to as many more as it needs.
-inline fn Layout.add_piece(edit self, piece: Range, starts_read: Bool) {
-  proved require is_next_piece(piece, @end(), @ranges) and (starts_read or @reads.size > 0)
-  proved require starts_read or piece.offset > @end() or not ends_in(@segments, piece)
+// Adds all of a chunk, to the last read unless `starts_read`, and then to as many more as it needs.
+inline fn Layout.add_chunk(edit self, chunk: Range, starts_read: Bool) {
+  proved require is_next_chunk(chunk, @end(), @ranges) and (starts_read or @reads.size > 0)
+  proved require starts_read or chunk.offset > @end() or not ends_in(@segments, chunk)
   spec earlier = old self
   spec before = if starts_read {
     Packing { cost: earlier.cost(), full_at: 0, segments: 0 }
@@ -307,70 +307,70 @@ inline fn Layout.add_piece(edit self, piece: Range, starts_read: Bool) {
     earlier.packing()
   }
 
-  spec after = before.with_piece(piece.offset - earlier.end(), piece, earlier.profile)
-  claim @has_grown(earlier, piece, starts_read) and @end() == piece.end() and @packing() == after
-  claim ends_in(@segments, piece)
+  spec after = before.with_chunk(chunk.offset - earlier.end(), chunk, earlier.profile)
+  claim @has_grown(earlier, chunk, starts_read) and @end() == chunk.end() and @packing() == after
+  claim ends_in(@segments, chunk)
   claim @longest_gap == earlier.longest_gap
-    or (not starts_read and @longest_gap == piece.offset - earlier.end())
+    or (not starts_read and @longest_gap == chunk.offset - earlier.end())
 
-  var packed = if starts_read { 0 } else { @extend_last_read(piece) }
-  while packed < piece.size {
-    decreases piece.size - packed
-    invariant 0 <= packed <= piece.size and @has_job_of(earlier)
+  var packed = if starts_read { 0 } else { @extend_last_read(chunk) }
+  while packed < chunk.size {
+    decreases chunk.size - packed
+    invariant 0 <= packed <= chunk.size and @has_job_of(earlier)
     invariant if packed == 0 {
       @reads == earlier.reads
         and earlier.segments.is_prefix_of(@segments)
-        and not before.has_room(piece.offset - earlier.end(), piece, @profile)
+        and not before.has_room(chunk.offset - earlier.end(), chunk, @profile)
     } else {
-      @has_grown(earlier, piece, starts_read)
-        and @end() == piece.offset + packed
-        and ends_in(@segments, piece)
-        and leads_to(@packing(), after, @end(), piece.end(), @profile)
+      @has_grown(earlier, chunk, starts_read)
+        and @end() == chunk.offset + packed
+        and ends_in(@segments, chunk)
+        and leads_to(@packing(), after, @end(), chunk.end(), @profile)
     }
 
     proof if packed > 0 {
-      costs.after_some_reads(piece.size - packed, 1, @profile.longest_read())
+      costs.after_some_reads(chunk.size - packed, 1, @profile.longest_read())
     }
 
     packed += @begin_read(Range {
-      ..piece,
-      offset: piece.offset + packed,
-      size: piece.size - packed,
-      at: piece.at + packed,
+      ..chunk,
+      offset: chunk.offset + packed,
+      size: chunk.size - packed,
+      at: chunk.at + packed,
     })
   }
 }
 
-// Adds a read with as many of a piece's bytes as fit, and returns how many that is.
-inline fn Layout.begin_read(edit self, piece: Range) -> Size {
-  proved require is_next_piece(piece, @end(), @ranges)
-  claim result == min(piece.size, @profile.max_read_size) and @continues(old self)
-  claim ends_in(@segments, piece)
+// Adds a read with as many of a chunk's bytes as fit, and returns how many that is.
+inline fn Layout.begin_read(edit self, chunk: Range) -> Size {
+  proved require is_next_chunk(chunk, @end(), @ranges)
+  claim result == min(chunk.size, @profile.max_read_size) and @continues(old self)
+  claim ends_in(@segments, chunk)
   claim @reads
     == old @reads + [
       Read {
-        offset: piece.offset,
+        offset: chunk.offset,
         size: result,
         first_segment: old @segments.size,
         segment_count: 1,
       },
     ]
 
-  size = min(piece.size, @profile.max_read_size)
-  @reads.push(Read { offset: piece.offset, size, first_segment: @segments.size, segment_count: 1 })
-  @segments.push(Segment { offset: piece.offset, size, target: :buffer(piece.buffer, piece.at) })
+  size = min(chunk.size, @profile.max_read_size)
+  @reads.push(Read { offset: chunk.offset, size, first_segment: @segments.size, segment_count: 1 })
+  @segments.push(Segment { offset: chunk.offset, size, target: :buffer(chunk.buffer, chunk.at) })
   size
 }
 
-// Adds the gap before a piece to the last read, with as many of the piece's bytes as fit, and
+// Adds the gap before a chunk to the last read, with as many of the chunk's bytes as fit, and
 // returns how many that is. If none fit, it leaves the gap out too.
-fn Layout.extend_last_read(edit self, piece: Range) -> Size {
-  proved require is_next_piece(piece, @end(), @ranges)
-  proved require @reads.size > 0 and (piece.offset > @end() or not ends_in(@segments, piece))
-  spec gap_size = piece.offset - (old self).end()
+fn Layout.extend_last_read(edit self, chunk: Range) -> Size {
+  proved require is_next_chunk(chunk, @end(), @ranges)
+  proved require @reads.size > 0 and (chunk.offset > @end() or not ends_in(@segments, chunk))
+  spec gap_size = chunk.offset - (old self).end()
   claim result
-    == if (old self).packing().has_room(gap_size, piece, @profile) {
-      min(piece.size, (old self).packing().full_at - piece.offset)
+    == if (old self).packing().has_room(gap_size, chunk, @profile) {
+      min(chunk.size, (old self).packing().full_at - chunk.offset)
     } else {
       0
     }
@@ -384,7 +384,7 @@ fn Layout.extend_last_read(edit self, piece: Range) -> Size {
   }
 
   claim @longest_gap == old @longest_gap or @longest_gap == gap_size
-  claim @has_job_of(old self) and (old @segments).is_prefix_of(@segments) and result <= piece.size
+  claim @has_job_of(old self) and (old @segments).is_prefix_of(@segments) and result <= chunk.size
   claim if result == 0 {
     @reads == old @reads
   } else {
@@ -393,13 +393,13 @@ fn Layout.extend_last_read(edit self, piece: Range) -> Size {
       and last >= 0
       and @reads[..last] == (old @reads)[..last]
       and @reads[last].offset == (old @reads)[last].offset
-      and @end() == piece.offset + result
-      and ends_in(@segments, piece)
+      and @end() == chunk.offset + result
+      and ends_in(@segments, chunk)
   }
 
   edit last = @reads[@reads.size - 1]
-  gap: Size = piece.offset - last.end()
-  size = min(piece.size, @profile.max_read_size - last.size - gap)
+  gap: Size = chunk.offset - last.end()
+  size = min(chunk.size, @profile.max_read_size - last.size - gap)
   segment_count = last.segment_count + 1 + Int(gap > 0)
   if size <= 0 or segment_count > @profile.max_segments { return 0 }
 
@@ -408,13 +408,13 @@ fn Layout.extend_last_read(edit self, piece: Range) -> Size {
     @longest_gap = max(@longest_gap, gap)
   }
 
-  @segments.push(Segment { offset: piece.offset, size, target: :buffer(piece.buffer, piece.at) })
-  proof one_more_piece(
+  @segments.push(Segment { offset: chunk.offset, size, target: :buffer(chunk.buffer, chunk.at) })
+  proof one_more_chunk(
     (old @segments)[last.first_segment..],
     @segments[last.first_segment..],
     last.offset,
     last.end(),
-    piece,
+    chunk,
     size,
     @ranges,
   )

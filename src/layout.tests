@@ -1,5 +1,5 @@
 // The first two touch, and there's a gap of 3 before the last.
-const three_pieces = [
+const three_chunks = [
   Range { offset: 10, size: 2 },
   Range { offset: 12, size: 2, buffer: 1 },
   Range { offset: 17, size: 4, buffer: 2, at: 5 },
@@ -9,16 +9,16 @@ fn empty_layout(max_read_size: Int, max_segments: Int) -> Layout {
   Layout(
     Profile { request_cost: 0, byte_cost: 0, max_read_size, max_segments },
     3,
-    proof_only(three_pieces),
+    proof_only(three_chunks),
     proof_only(0),
   )
 }
 
-test "one read is added for all the pieces only if it fits" {
+test "one read is added for all the chunks only if it fits" {
   (max_read_size, max_segments, fits) =
     each((11, 4, true), (10, 4, false), (11, 3, false), (11, 2, false))
   var layout = empty_layout(max_read_size, max_segments)
-  expect layout.add_read(3, index => three_pieces[index], proof_only(three_pieces)) == fits
+  expect layout.add_read(3, index => three_chunks[index], proof_only(three_chunks)) == fits
   expected = if fits {
     packed(11, 4, [true, false, false])
   } else {
@@ -31,7 +31,7 @@ test "one read is added for all the pieces only if it fits" {
 
 fn packed(max_read_size: Int, max_segments: Int, starts_read: [Bool]) -> Layout {
   var layout = empty_layout(max_read_size, max_segments)
-  layout.pack(three_pieces, starts_read)
+  layout.pack(three_chunks, starts_read)
   layout
 }
 
@@ -50,7 +50,7 @@ test reads_within {
   11, 1 => "10..12/1 12..14/1 17..21/1"
 }
 
-test "a gap goes to scratch, and a piece that's cut carries on where it stopped" {
+test "a gap goes to scratch, and a chunk that's cut carries on where it stopped" {
   expect packed(8, 4, [true, true, false]).segments == [
     Segment { offset: 10, size: 2, target: :buffer(0, 0) },
     Segment { offset: 12, size: 2, target: :buffer(1, 0) },

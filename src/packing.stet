@@ -1,4 +1,4 @@
-// A model of what `Layout.pack` spends on a run of pieces. Only claims use this. The planner and
+// A model of what `Layout.pack` spends on a run of chunks. Only claims use this. The planner and
 // the layout are each proved against it.
 import ./costs { cost_apart, reads_needed }
 import ./profile { Profile }
@@ -8,59 +8,59 @@ import ./ranges { Range }
 // `full_at`.
 pub spec data Packing { cost: Int, full_at: Int, segments: Int }
 
-// Packs `pieces[first..end]` as one run.
-pub spec fn packed(pieces: [Range], first: Int, end: Int, profile: Profile) -> Packing {
+// Packs `chunks[first..end]` as one run.
+pub spec fn packed(chunks: [Range], first: Int, end: Int, profile: Profile) -> Packing {
   decreases end
 
-  if first < 0 or end <= first or end > pieces.size {
+  if first < 0 or end <= first or end > chunks.size {
     return Packing { cost: 0, full_at: 0, segments: 0 }
   }
 
-  gap = if end - 1 == first { 0 } else { pieces[end - 1].offset - pieces[end - 2].end() }
-  packed(pieces, first, end - 1, profile).with_piece(gap, pieces[end - 1], profile)
+  gap = if end - 1 == first { 0 } else { chunks[end - 1].offset - chunks[end - 2].end() }
+  packed(chunks, first, end - 1, profile).with_chunk(gap, chunks[end - 1], profile)
 }
 
-// The last read can take a gap and the first byte of the piece after it.
-pub spec fn Packing.has_room(self, gap: Int, piece: Range, profile: Profile) -> Bool {
-  piece.offset < @full_at and @segments + 1 + Int(gap > 0) <= profile.max_segments
+// The last read can take a gap and the first byte of the chunk after it.
+pub spec fn Packing.has_room(self, gap: Int, chunk: Range, profile: Profile) -> Bool {
+  chunk.offset < @full_at and @segments + 1 + Int(gap > 0) <= profile.max_segments
 }
 
-pub spec fn Packing.with_piece(self, gap: Int, piece: Range, profile: Profile) -> Packing {
+pub spec fn Packing.with_chunk(self, gap: Int, chunk: Range, profile: Profile) -> Packing {
   segments = @segments + 1 + Int(gap > 0)
-  opened = if @has_room(gap, piece, profile) {
+  opened = if @has_room(gap, chunk, profile) {
     Packing { cost: @cost + profile.byte_cost * gap, full_at: @full_at, segments }
   } else {
     Packing {
       cost: @cost + profile.request_cost,
-      full_at: piece.offset + profile.longest_read(),
+      full_at: chunk.offset + profile.longest_read(),
       segments: 1,
     }
   }
 
-  more = reads_needed(piece.end() - opened.full_at, profile.longest_read())
+  more = reads_needed(chunk.end() - opened.full_at, profile.longest_read())
   Packing {
-    cost: opened.cost + profile.byte_cost * piece.size + profile.request_cost * more,
+    cost: opened.cost + profile.byte_cost * chunk.size + profile.request_cost * more,
     full_at: opened.full_at + more * profile.longest_read(),
     segments: if more == 0 { opened.segments } else { 1 },
   }
 }
 
-// How much more the run of `pieces[first..end]` costs than fetching them separately would.
-pub spec fn excess(pieces: [Range], first: Int, end: Int, profile: Profile) -> Int {
-  if not 0 <= first <= end <= pieces.size { return 0 }
-  packed(pieces, first, end, profile).cost - cost_apart(pieces[first..end], profile)
+// How much more the run of `chunks[first..end]` costs than fetching them separately would.
+pub spec fn excess(chunks: [Range], first: Int, end: Int, profile: Profile) -> Int {
+  if not 0 <= first <= end <= chunks.size { return 0 }
+  packed(chunks, first, end, profile).cost - cost_apart(chunks[first..end], profile)
 }
 
-// No run from `start` on costs more than fetching its pieces separately.
+// No run from `start` on costs more than fetching its chunks separately.
 pub spec fn are_worthwhile(
   starts_run: [Bool],
   start: Int,
-  pieces: [Range],
+  chunks: [Range],
   profile: Profile,
 ) -> Bool {
-  starts_run.size == pieces.size and every end in 0..pieces.size + 1 {
+  starts_run.size == chunks.size and every end in 0..chunks.size + 1 {
     every first in max(start, 0)..end {
-      not is_run(first, end, starts_run) or excess(pieces, first, end, profile) <= 0
+      not is_run(first, end, starts_run) or excess(chunks, first, end, profile) <= 0
     }
   }
 }
@@ -72,8 +72,8 @@ pub spec fn is_run(first: Int, end: Int, starts_run: [Bool]) -> Bool {
     and every k in first + 1..end { not starts_run[k] }
 }
 
-// The pieces are in file order, aren't empty, and are all in one cluster.
-pub spec fn are_close(pieces: [Range], wide_gap: Int) -> Bool {
-  (every piece in pieces { piece.size >= 1 })
-    and every k in 1..pieces.size { 0 <= pieces[k].offset - pieces[k - 1].end() < wide_gap }
+// The chunks are in file order, aren't empty, and are all in one cluster.
+pub spec fn are_close(chunks: [Range], wide_gap: Int) -> Bool {
+  (every chunk in chunks { chunk.size >= 1 })
+    and every k in 1..chunks.size { 0 <= chunks[k].offset - chunks[k - 1].end() < wide_gap }
 }

@@ -1,12 +1,12 @@
 // Joins ranges that touch, or whose destinations overlap, into *runs*. One entry or one copy can
 // fill a whole run.
-import ./cover { is_piece }
+import ./cover { is_chunk }
 import ./ranges { Range, is_by_offset }
 
 // The runs rise by offset, only put bytes where they're wanted, and cover the served ranges.
 pub spec fn are_runs_of(runs: [Range], served: [Size], kept: [Range]) -> Bool {
   (every j, run in runs {
-    is_piece(run, kept) and every i in 0..j { runs[i].offset <= run.offset }
+    is_chunk(run, kept) and every i in 0..j { runs[i].offset <= run.offset }
   })
     and every index in served {
       index < kept.size and any run in runs { includes(run, kept[index]) }

@@ -5,9 +5,9 @@ part proofs/section
 import ./contents { File, have_arrived, only_changed_for }
 import ./copying { SharedBytes, have_landed, share_out }
 import ./costs { cost_apart_at }
-import ./cover { are_pieces_of }
+import ./cover { are_chunks_of }
 import ./gaps
-import ./layout { Layout, Read, Segment, are_next_pieces, is_scatter_list, reach }
+import ./layout { Layout, Read, Segment, are_next_chunks, is_scatter_list, reach }
 import ./profile { Limit, Profile }
 import ./ranges {
   Range, are_apart, are_inside, are_wanting, has_no_clash, is_by_offset, is_stretch, is_unwanted,
@@ -105,7 +105,7 @@ pub fn Section.new(
     order: proof_only(order),
   }
 
-  var pieces = List<Range>(), start = first
+  var chunks = List<Range>(), start = first
   while start < order.size {
     // The ranges that are left are all those that want bytes after the last read.
     invariant start <= order.size and is_stretch(order[start..], section.layout.end(), high, ranges)
@@ -115,14 +115,14 @@ pub fn Section.new(
     start = section.add_direct_reads(ranges, order, start, wide_gap, high)
     if start == order.size { break }
 
-    cluster = cover.first_cluster(ranges, order[start..], wide_gap, edit pieces)
+    cluster = cover.first_cluster(ranges, order[start..], wide_gap, edit chunks)
     end = start + cluster.range_count
-    proof split_off_cluster(order, start, end, pieces, section.layout.end(), high, ranges)
+    proof split_off_cluster(order, start, end, chunks, section.layout.end(), high, ranges)
     is_merged = cluster.is_merged
     prove is_merged or are_apart(order[start..end], ranges)
 
-    proof costs.one_read_costs_less(pieces, profile)
-    if section.add_only_read(pieces.size, index => pieces[index], proof_only(pieces)) {
+    proof costs.one_read_costs_less(chunks, profile)
+    if section.add_only_read(chunks.size, index => chunks[index], proof_only(chunks)) {
       section.add_delivery(
         if is_merged { :other } else { :direct },
         start,
@@ -132,7 +132,7 @@ pub fn Section.new(
         order,
       )
     } else {
-      section.layout.pack(pieces, gaps.choose_run_starts(pieces, profile))
+      section.layout.pack(chunks, gaps.choose_run_starts(chunks, profile))
       section.deliver_new_reads(ranges, order[..end], start, is_merged)
     }
 
@@ -150,7 +150,7 @@ pub spec fn Section.plans(self, ranges: [Range], start: Int, profile: Profile) -
 pub spec fn Section.is_complete(self) -> Bool { @deliveries.size == @layout.reads.size }
 
 // Plans clusters from `order[first]` on, for as long as each is one direct read, as most are under
-// a line. Their ranges are their pieces. Returns where it stopped.
+// a line. Their ranges are their chunks. Returns where it stopped.
 fn Section.add_direct_reads(
   edit self,
   ranges: [Range],
@@ -177,7 +177,7 @@ fn Section.add_direct_reads(
 
     var next = start + 1, end = ranges[order[start]].end()
     while next < order.size {
-      // The ranges so far neither share bytes nor touch, so each is a piece by itself.
+      // The ranges so far neither share bytes nor touch, so each is a chunk by itself.
       invariant start < next <= order.size and end == ranges[order[next - 1]].end()
       invariant are_apart(order[start..next], ranges)
       invariant every k in start + 1..next {
@@ -193,7 +193,7 @@ fn Section.add_direct_reads(
     }
 
     cluster = order[start..next]
-    proof whole_ranges_are_pieces(cluster, ranges)
+    proof whole_ranges_are_chunks(cluster, ranges)
     proof costs.same_cost_by_index(cluster, ranges, @layout.profile)
     proof costs.one_read_costs_less(ranges_at(cluster, ranges), @layout.profile)
     proof split_off_cluster(
@@ -224,11 +224,11 @@ fn Section.add_direct_reads(
 // costs less than a request, unless requests are free.
 inline fn Section.add_only_read(
   edit self,
-  piece_count: Size,
-  piece_at: pure fn(Size) -> Range,
-  pieces: ProofOnly<List<Range>>,
+  chunk_count: Size,
+  chunk_at: pure fn(Size) -> Range,
+  chunks: ProofOnly<List<Range>>,
 ) -> Bool {
-  @layout.profile.request_cost > 0 and @layout.add_read(piece_count, piece_at, pieces)
+  @layout.profile.request_cost > 0 and @layout.add_read(chunk_count, chunk_at, chunks)
 }
 
 // Says which ranges its next read serves, and lists that read's copies if its cluster is merged.

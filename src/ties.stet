@@ -1,7 +1,7 @@
 // Skips the gaps that save nothing when bytes are free.
 //
 // Then only the number of reads counts, so many plans tie, and the one that gaps.stet finds may
-// fill a read with a gap just because there's room. The fewest reads for some pieces come from
+// fill a read with a gap just because there's room. The fewest reads for some chunks come from
 // filling each in turn, from either end. So one pass each way prices the two sides of every gap.
 import ./profile { Profile }
 import ./ranges { Range }
@@ -28,42 +28,42 @@ fn Filling.add(edit self, gap: Int, size: Int, profile: Profile) {
 // Changes the runs of a cheapest plan so that it skips each further gap that it can, in file order,
 // with no more reads. Between two gaps that it already skips, they stay as they are if there's
 // none.
-pub fn skip_needless_gaps(pieces: [Range], profile: Profile, edit starts_run: [Bool]) {
+pub fn skip_needless_gaps(chunks: [Range], profile: Profile, edit starts_run: [Bool]) {
   claim starts_run.is_empty() or starts_run[0] or not (old starts_run)[0]
 
   var first = 0
-  for end in 1..pieces.size + 1 {
-    if end < pieces.size and not (starts_run[end] and gap_before(end, pieces) > 0) { continue }
-    needless = needless_gaps(pieces[first..end], profile)
+  for end in 1..chunks.size + 1 {
+    if end < chunks.size and not (starts_run[end] and gap_before(end, chunks) > 0) { continue }
+    needless = needless_gaps(chunks[first..end], profile)
     if not needless.is_empty() { starts_run[first + 1..end].fill(false) }
     for index in needless { starts_run[first + index] = true }
     first = end
   }
 }
 
-// The indexes of the pieces that follow those gaps.
-fn needless_gaps(pieces: [Range], profile: Profile) -> List<Size> {
-  var reads_from = List.filled(pieces.size, 0), backward = Filling {}
-  for index, piece in reverse pieces {
-    backward.add(gap_before(index + 1, pieces), piece.size, profile)
+// The indexes of the chunks that follow those gaps.
+fn needless_gaps(chunks: [Range], profile: Profile) -> List<Size> {
+  var reads_from = List.filled(chunks.size, 0), backward = Filling {}
+  for index, chunk in reverse chunks {
+    backward.add(gap_before(index + 1, chunks), chunk.size, profile)
     reads_from[index] = backward.reads
   }
 
   var needless = List<Size>(), forward = Filling {}
-  for index, piece in pieces {
-    gap = gap_before(index, pieces)
+  for index, chunk in chunks {
+    gap = gap_before(index, chunks)
     if gap > 0 and forward.reads + reads_from[index] == reads_from[0] {
       needless.push(index)
       forward.room = 0
     }
 
-    forward.add(gap, piece.size, profile)
+    forward.add(gap, chunk.size, profile)
   }
 
   needless
 }
 
 // There's no gap at either end.
-fn gap_before(index: Int, pieces: [Range]) -> Int {
-  if 0 < index < pieces.size { pieces[index].offset - pieces[index - 1].end() } else { 0 }
+fn gap_before(index: Int, chunks: [Range]) -> Int {
+  if 0 < index < chunks.size { chunks[index].offset - chunks[index - 1].end() } else { 0 }
 }

@@ -21,7 +21,7 @@ pub fn plan(ranges: [Range], profile: Profile, scratch_limit: Int) -> PlainPlan 
   }
 
   order = indexes_where(ranges, range => range.size > 0).sorted_by(index => ranges[index].offset)
-  found = join_touching(pieces(order.map(index => ranges[index])))
+  found = join_touching(chunks(order.map(index => ranges[index])))
   Layout { reads, segments } =
     pack(found, choose_run_starts(found, profile, scratch_limit), profile)
   PlainPlan {
@@ -91,7 +91,7 @@ fn find_clash(ranges: [Range]) -> (Size, Size)? {
   none
 }
 
-fn pieces(sorted: [Range]) -> List<Range> {
+fn chunks(sorted: [Range]) -> List<Range> {
   var found = List<Range>(), covered_to: Size = 0, next = 0
   while next < sorted.size {
     var longest = sorted[next]
@@ -113,85 +113,85 @@ fn pieces(sorted: [Range]) -> List<Range> {
 
 fn join_touching(found: [Range]) -> List<Range> {
   var joined = List<Range>()
-  for piece in found {
+  for chunk in found {
     if edit joined.last() is some(last)
-        and (piece.offset, piece.buffer, piece.at)
+        and (chunk.offset, chunk.buffer, chunk.at)
           == (last.end(), last.buffer, last.at + last.size) {
-      last.size += piece.size
+      last.size += chunk.size
     } else {
-      joined.push(piece)
+      joined.push(chunk)
     }
   }
 
   joined
 }
 
-data Run { first_piece: Size, base_cost: i128, full_at: Int, first_segment: Int }
+data Run { first_chunk: Size, base_cost: i128, full_at: Int, first_segment: Int }
 
-fn choose_run_starts(pieces: [Range], profile: Profile, scratch_limit: Int) -> List<Bool> {
-  run_start = cheapest_last_runs(pieces, profile, scratch_limit)
-  var starts_run = List.filled(pieces.size, false), end = pieces.size
+fn choose_run_starts(chunks: [Range], profile: Profile, scratch_limit: Int) -> List<Bool> {
+  run_start = cheapest_last_runs(chunks, profile, scratch_limit)
+  var starts_run = List.filled(chunks.size, false), end = chunks.size
   while end > 0 {
     end = run_start[end - 1]
     starts_run[end] = true
   }
 
   if profile.byte_cost == 0 {
-    for index in 1..pieces.size { skip_if_free(index, pieces, edit starts_run, profile) }
+    for index in 1..chunks.size { skip_if_free(index, chunks, edit starts_run, profile) }
   }
 
   starts_run
 }
 
-// Skips the gap before a piece if that takes no more reads, and keeps to those already skipped.
-fn skip_if_free(index: Int, pieces: [Range], edit starts_run: [Bool], profile: Profile) {
-  follows_gap = List.filled_by(pieces.size, k => k == 0 or pieces[k - 1].end() < pieces[k].offset)
+// Skips the gap before a chunk if that takes no more reads, and keeps to those already skipped.
+fn skip_if_free(index: Int, chunks: [Range], edit starts_run: [Bool], profile: Profile) {
+  follows_gap = List.filled_by(chunks.size, k => k == 0 or chunks[k - 1].end() < chunks[k].offset)
   if starts_run[index] or not follows_gap[index] { return }
 
   var first = index, end = index, changed = copy starts_run
   while not (starts_run[first] and follows_gap[first]) { first -= 1 }
-  while end < pieces.size and not (starts_run[end] and follows_gap[end]) { end += 1 }
+  while end < chunks.size and not (starts_run[end] and follows_gap[end]) { end += 1 }
   for k in first + 1..end { changed[k] = k == index }
-  if pack(pieces, changed, profile).reads.size == pack(pieces, starts_run, profile).reads.size {
+  if pack(chunks, changed, profile).reads.size == pack(chunks, starts_run, profile).reads.size {
     starts_run.copy_from(changed)
   }
 }
 
-fn cheapest_last_runs(pieces: [Range], profile: Profile, scratch_limit: Int) -> List<Size> {
+fn cheapest_last_runs(chunks: [Range], profile: Profile, scratch_limit: Int) -> List<Size> {
   max_size = min(profile.max_read_size, Size.largest())
 
   var run_start = List<Size>(), runs = Deque<Run>(), cheapest: i128 = 0, segment = 0
-  for index, piece in pieces {
-    follows_gap = index > 0 and pieces[index - 1].end() < piece.offset
+  for index, chunk in chunks {
+    follows_gap = index > 0 and chunks[index - 1].end() < chunk.offset
     segment += 1 + Int(follows_gap)
-    if follows_gap and piece.offset - pieces[index - 1].end() > scratch_limit { runs.clear() }
+    if follows_gap and chunk.offset - chunks[index - 1].end() > scratch_limit { runs.clear() }
 
     while runs.first() is some(run)
-        and (run.full_at <= piece.offset or segment - run.first_segment >= profile.max_segments) {
+        and (run.full_at <= chunk.offset or segment - run.first_segment >= profile.max_segments) {
       runs.pop_front()
     }
 
-    base_cost = cheapest + profile.request_cost - cost(profile, 0, piece.offset)
+    base_cost = cheapest + profile.request_cost - cost(profile, 0, chunk.offset)
     enqueue(edit runs, Run {
-      first_piece: index,
+      first_chunk: index,
       base_cost,
-      full_at: piece.offset + max_size,
+      full_at: chunk.offset + max_size,
       first_segment: segment,
     })
 
-    if piece.size > max_size {
-      whole_reads = (piece.size - 1) / max_size
+    if chunk.size > max_size {
+      whole_reads = (chunk.size - 1) / max_size
       for at in 0..runs.size { runs[at] = runs[at].continued(whole_reads, segment, profile) }
     }
 
-    while runs[0].full_at < piece.end() {
+    while runs[0].full_at < chunk.end() {
       longer = runs[0].continued(1, segment, profile)
       runs.pop_front()
       enqueue(edit runs, longer)
     }
 
-    cheapest = runs[0].base_cost + cost(profile, 0, piece.end())
-    run_start.push(runs[0].first_piece)
+    cheapest = runs[0].base_cost + cost(profile, 0, chunk.end())
+    run_start.push(runs[0].first_chunk)
   }
 
   run_start
@@ -199,7 +199,7 @@ fn cheapest_last_runs(pieces: [Range], profile: Profile, scratch_limit: Int) -> 
 
 fn Run.continued(self, reads: Size, segment: Int, profile: Profile) -> Run {
   Run {
-    first_piece: @first_piece,
+    first_chunk: @first_chunk,
     base_cost: @base_cost + cost(profile, reads, 0),
     full_at: @full_at + reads * profile.max_read_size,
     first_segment: segment,
@@ -213,13 +213,13 @@ fn enqueue(edit runs: Deque<Run>, run: Run) {
 
 data Layout { reads: List<Read> = [], segments: List<Segment> = [] }
 
-fn pack(pieces: [Range], starts_read: [Bool], profile: Profile) -> Layout {
+fn pack(chunks: [Range], starts_read: [Bool], profile: Profile) -> Layout {
   var layout = Layout {}
-  for index, piece in pieces {
-    var packed = if starts_read[index] { 0 } else { layout.extend_last_read(piece, profile) }
-    while packed < piece.size {
-      offset = piece.offset + packed
-      size = min(piece.size - packed, profile.max_read_size)
+  for index, chunk in chunks {
+    var packed = if starts_read[index] { 0 } else { layout.extend_last_read(chunk, profile) }
+    while packed < chunk.size {
+      offset = chunk.offset + packed
+      size = min(chunk.size - packed, profile.max_read_size)
       layout.reads.push(Read {
         offset,
         size,
@@ -230,7 +230,7 @@ fn pack(pieces: [Range], starts_read: [Bool], profile: Profile) -> Layout {
       layout.segments.push(Segment {
         offset,
         size,
-        target: :buffer(piece.buffer, piece.at + packed),
+        target: :buffer(chunk.buffer, chunk.at + packed),
       })
 
       packed += size
@@ -240,10 +240,10 @@ fn pack(pieces: [Range], starts_read: [Bool], profile: Profile) -> Layout {
   layout
 }
 
-fn Layout.extend_last_read(edit self, piece: Range, profile: Profile) -> Size {
+fn Layout.extend_last_read(edit self, chunk: Range, profile: Profile) -> Size {
   edit last = @reads.last() else return 0
-  gap: Size = piece.offset - last.end()
-  size = min(piece.size, profile.max_read_size - last.size - gap)
+  gap: Size = chunk.offset - last.end()
+  size = min(chunk.size, profile.max_read_size - last.size - gap)
   segment_count = last.segment_count + 1 + Int(gap > 0)
   if size <= 0 or segment_count > profile.max_segments { return 0 }
 
@@ -251,7 +251,7 @@ fn Layout.extend_last_read(edit self, piece: Range, profile: Profile) -> Size {
     @segments.push(Segment { offset: last.end(), size: gap, target: :scratch })
   }
 
-  @segments.push(Segment { offset: piece.offset, size, target: :buffer(piece.buffer, piece.at) })
+  @segments.push(Segment { offset: chunk.offset, size, target: :buffer(chunk.buffer, chunk.at) })
   last.size += gap + size
   last.segment_count = segment_count
   size

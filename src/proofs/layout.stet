@@ -1,43 +1,43 @@
 // Why a scatter list stays right as it grows, and what follows from that.
 part of layout
 
-proof fn pieces_rise(pieces: [Range], offset: Int, ranges: [Range]) {
-  require are_next_pieces(pieces, offset, ranges)
-  claim every j in 0..pieces.size {
-    every i in 0..j { pieces[i].end() <= pieces[j].offset }
+proof fn chunks_rise(chunks: [Range], offset: Int, ranges: [Range]) {
+  require are_next_chunks(chunks, offset, ranges)
+  claim every j in 0..chunks.size {
+    every i in 0..j { chunks[i].end() <= chunks[j].offset }
   }
 }
 
-// The last segment goes where the piece does, so whatever touches one at its end touches the other.
-spec fn ends_in(segments: [Segment], piece: Range) -> Bool {
-  segments.size >= 1 and segments[segments.size - 1].lines_up_with(piece)
+// The last segment goes where the chunk does, so whatever touches one at its end touches the other.
+spec fn ends_in(segments: [Segment], chunk: Range) -> Bool {
+  segments.size >= 1 and segments[segments.size - 1].lines_up_with(chunk)
 }
 
-// `after` is `before`, with any gap from `end` to the piece, and then `size` of the piece's bytes.
-proof fn one_more_piece(
+// `after` is `before`, with any gap from `end` to the chunk, and then `size` of the chunk's bytes.
+proof fn one_more_chunk(
   before: [Segment],
   after: [Segment],
   start: Int,
   end: Size,
-  piece: Range,
+  chunk: Range,
   size: Size,
   ranges: [Range],
 ) {
   require if before.size == 0 {
-    start == end and end == piece.offset
+    start == end and end == chunk.offset
   } else {
     is_scatter_list(before, start, end, ranges)
-      and (piece.offset > end or not ends_in(before, piece))
+      and (chunk.offset > end or not ends_in(before, chunk))
   }
 
-  require is_unwanted(end, piece.offset, ranges), is_piece(piece, ranges)
-  require 1 <= size <= piece.size
-  require before.is_prefix_of(after), after.size == before.size + 1 + Int(piece.offset > end)
-  require piece.offset == end
-    or after[before.size] == Segment { offset: end, size: piece.offset - end, target: :scratch }
+  require is_unwanted(end, chunk.offset, ranges), is_chunk(chunk, ranges)
+  require 1 <= size <= chunk.size
+  require before.is_prefix_of(after), after.size == before.size + 1 + Int(chunk.offset > end)
+  require chunk.offset == end
+    or after[before.size] == Segment { offset: end, size: chunk.offset - end, target: :scratch }
   require after[after.size - 1]
-    == Segment { offset: piece.offset, size, target: :buffer(piece.buffer, piece.at) }
-  claim is_scatter_list(after, start, piece.offset + size, ranges)
+    == Segment { offset: chunk.offset, size, target: :buffer(chunk.buffer, chunk.at) }
+  claim is_scatter_list(after, start, chunk.offset + size, ranges)
 }
 
 // Where no bytes are shared, a segment that has some for a range sends them to that range.
@@ -106,15 +106,15 @@ spec fn Layout.packing(self) -> Packing {
   }
 }
 
-// It's the earlier layout with some of a piece added, in a read of its own or not.
-spec fn Layout.has_grown(self, earlier: Layout, piece: Range, starts_read: Bool) -> Bool {
+// It's the earlier layout with some of a chunk added, in a read of its own or not.
+spec fn Layout.has_grown(self, earlier: Layout, chunk: Range, starts_read: Bool) -> Bool {
   count = earlier.reads.size
   @has_job_of(earlier)
     and earlier.segments.is_prefix_of(@segments)
     and if starts_read {
       earlier.reads.is_prefix_of(@reads)
         and @reads.size > count
-        and @reads[count].offset == piece.offset
+        and @reads[count].offset == chunk.offset
     } else {
       1 <= count <= @reads.size
         and @reads[..count - 1] == earlier.reads[..count - 1]
@@ -122,7 +122,7 @@ spec fn Layout.has_grown(self, earlier: Layout, piece: Range, starts_read: Bool)
     }
 }
 
-// Packing the rest of a piece, at `offset..end`, takes a layout from `now` to `after`.
+// Packing the rest of a chunk, at `offset..end`, takes a layout from `now` to `after`.
 spec fn leads_to(now: Packing, after: Packing, offset: Int, end: Int, profile: Profile) -> Bool {
   more = costs.reads_needed(end - now.full_at, profile.longest_read())
   offset == min(end, now.full_at)

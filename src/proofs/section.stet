@@ -1,9 +1,9 @@
 // Why a section's clusters can be planned one at a time.
 part of section
 
-proof fn whole_ranges_are_pieces(cluster: [Size], ranges: [Range]) {
+proof fn whole_ranges_are_chunks(cluster: [Size], ranges: [Range]) {
   require cluster.size >= 1, is_by_offset(cluster, ranges), are_apart(cluster, ranges)
-  claim are_pieces_of(ranges_at(cluster, ranges), cluster, ranges)
+  claim are_chunks_of(ranges_at(cluster, ranges), cluster, ranges)
 }
 
 // A cluster at `order[start..end]` divides the stretch that it begins in two.
@@ -11,19 +11,19 @@ proof fn split_off_cluster(
   order: [Size],
   start: Int,
   end: Int,
-  pieces: [Range],
+  chunks: [Range],
   low: Int,
   high: Int,
   ranges: [Range],
 ) {
   require 0 <= start < end <= order.size, is_stretch(order[start..], low, high, ranges)
-  require are_pieces_of(pieces, order[start..end], ranges)
+  require are_chunks_of(chunks, order[start..end], ranges)
 
-  spec middle = pieces[pieces.size - 1].end()
+  spec middle = chunks[chunks.size - 1].end()
 
   require end == order.size or (order[end] < ranges.size and ranges[order[end]].offset >= middle)
 
-  claim are_next_pieces(pieces, low, ranges)
+  claim are_next_chunks(chunks, low, ranges)
   claim is_stretch(order[start..end], low, middle, ranges)
   claim is_stretch(order[end..], middle, high, ranges)
 }
