@@ -285,7 +285,7 @@ pub fn Layout.pack(edit self, chunks: [Range], starts_read: [Bool]) {
     }
 
     prove if index > 0 and starts_read[index] {
-      packing.is_run(first, index, starts_read)
+      packing.is_sweep(first, index, starts_read)
         and @cost() <= (old self).cost() + cost_apart(chunks[..index], @profile)
     }
 
@@ -293,7 +293,7 @@ pub fn Layout.pack(edit self, chunks: [Range], starts_read: [Bool]) {
     spec first = if starts_read[index] { index } else { first }
   }
 
-  prove packing.is_run(first, chunks.size, starts_read)
+  prove packing.is_sweep(first, chunks.size, starts_read)
 }
 
 // Adds all of a chunk, to the last read unless `starts_read`, and then to as many more as it needs.

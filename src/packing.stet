@@ -1,14 +1,14 @@
-// A model of what `Layout.pack` spends on a run of chunks. Only claims use this. The planner and
+// A model of what `Layout.pack` spends on a sweep of chunks. Only claims use this. The planner and
 // the layout are each proved against it.
 import ./costs { cost_apart, reads_needed }
 import ./profile { Profile }
 import ./ranges { Range }
 
-// What a run has cost so far. Its last read has `segments` entries, and is full at the offset
+// What a sweep has cost so far. Its last read has `segments` entries, and is full at the offset
 // `full_at`.
 pub spec data Packing { cost: Int, full_at: Int, segments: Int }
 
-// Packs `chunks[first..end]` as one run.
+// Packs `chunks[first..end]` as one sweep.
 pub spec fn packed(chunks: [Range], first: Int, end: Int, profile: Profile) -> Packing {
   decreases end
 
@@ -45,31 +45,31 @@ pub spec fn Packing.with_chunk(self, gap: Int, chunk: Range, profile: Profile) -
   }
 }
 
-// How much more the run of `chunks[first..end]` costs than fetching them separately would.
+// How much more the sweep of `chunks[first..end]` costs than fetching them separately would.
 pub spec fn excess(chunks: [Range], first: Int, end: Int, profile: Profile) -> Int {
   if not 0 <= first <= end <= chunks.size { return 0 }
   packed(chunks, first, end, profile).cost - cost_apart(chunks[first..end], profile)
 }
 
-// No run from `start` on costs more than fetching its chunks separately.
+// No sweep from `start` on costs more than fetching its chunks separately.
 pub spec fn are_worthwhile(
-  starts_run: [Bool],
+  starts_sweep: [Bool],
   start: Int,
   chunks: [Range],
   profile: Profile,
 ) -> Bool {
-  starts_run.size == chunks.size and every end in 0..chunks.size + 1 {
+  starts_sweep.size == chunks.size and every end in 0..chunks.size + 1 {
     every first in max(start, 0)..end {
-      not is_run(first, end, starts_run) or excess(chunks, first, end, profile) <= 0
+      not is_sweep(first, end, starts_sweep) or excess(chunks, first, end, profile) <= 0
     }
   }
 }
 
-pub spec fn is_run(first: Int, end: Int, starts_run: [Bool]) -> Bool {
-  0 <= first < end <= starts_run.size
-    and starts_run[first]
-    and (end == starts_run.size or starts_run[end])
-    and every k in first + 1..end { not starts_run[k] }
+pub spec fn is_sweep(first: Int, end: Int, starts_sweep: [Bool]) -> Bool {
+  0 <= first < end <= starts_sweep.size
+    and starts_sweep[first]
+    and (end == starts_sweep.size or starts_sweep[end])
+    and every k in first + 1..end { not starts_sweep[k] }
 }
 
 // The chunks are in file order, aren't empty, and are all in one cluster.

@@ -132,7 +132,7 @@ pub fn Section.new(
         order,
       )
     } else {
-      section.layout.pack(chunks, gaps.choose_run_starts(chunks, profile))
+      section.layout.pack(chunks, gaps.choose_sweep_starts(chunks, profile))
       section.deliver_new_reads(ranges, order[..end], start, is_merged)
     }
 

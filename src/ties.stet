@@ -25,18 +25,18 @@ fn Filling.add(edit self, gap: Int, size: Int, profile: Profile) {
   @room -= size
 }
 
-// Changes the runs of a cheapest plan so that it skips each further gap that it can, in file order,
-// with no more reads. Between two gaps that it already skips, they stay as they are if there's
-// none.
-pub fn skip_needless_gaps(chunks: [Range], profile: Profile, edit starts_run: [Bool]) {
-  claim starts_run.is_empty() or starts_run[0] or not (old starts_run)[0]
+// Changes the sweeps of a cheapest plan so that it skips each further gap that it can, in file
+// order, with no more reads. Between two gaps that it already skips, they stay as they are if
+// there's none.
+pub fn skip_needless_gaps(chunks: [Range], profile: Profile, edit starts_sweep: [Bool]) {
+  claim starts_sweep.is_empty() or starts_sweep[0] or not (old starts_sweep)[0]
 
   var first = 0
   for end in 1..chunks.size + 1 {
-    if end < chunks.size and not (starts_run[end] and gap_before(end, chunks) > 0) { continue }
+    if end < chunks.size and not (starts_sweep[end] and gap_before(end, chunks) > 0) { continue }
     needless = needless_gaps(chunks[first..end], profile)
-    if not needless.is_empty() { starts_run[first + 1..end].fill(false) }
-    for index in needless { starts_run[first + index] = true }
+    if not needless.is_empty() { starts_sweep[first + 1..end].fill(false) }
+    for index in needless { starts_sweep[first + index] = true }
     first = end
   }
 }

@@ -23,7 +23,7 @@ pub fn plan(ranges: [Range], profile: Profile, scratch_limit: Int) -> PlainPlan 
   order = indexes_where(ranges, range => range.size > 0).sorted_by(index => ranges[index].offset)
   found = join_touching(chunks(order.map(index => ranges[index])))
   Layout { reads, segments } =
-    pack(found, choose_run_starts(found, profile, scratch_limit), profile)
+    pack(found, choose_sweep_starts(found, profile, scratch_limit), profile)
   PlainPlan {
     reads,
     scatter_lists: reads.map(
@@ -126,53 +126,54 @@ fn join_touching(found: [Range]) -> List<Range> {
   joined
 }
 
-data Run { first_chunk: Size, base_cost: i128, full_at: Int, first_segment: Int }
+data Sweep { first_chunk: Size, base_cost: i128, full_at: Int, first_segment: Int }
 
-fn choose_run_starts(chunks: [Range], profile: Profile, scratch_limit: Int) -> List<Bool> {
-  run_start = cheapest_last_runs(chunks, profile, scratch_limit)
-  var starts_run = List.filled(chunks.size, false), end = chunks.size
+fn choose_sweep_starts(chunks: [Range], profile: Profile, scratch_limit: Int) -> List<Bool> {
+  sweep_start = cheapest_last_sweeps(chunks, profile, scratch_limit)
+  var starts_sweep = List.filled(chunks.size, false), end = chunks.size
   while end > 0 {
-    end = run_start[end - 1]
-    starts_run[end] = true
+    end = sweep_start[end - 1]
+    starts_sweep[end] = true
   }
 
   if profile.byte_cost == 0 {
-    for index in 1..chunks.size { skip_if_free(index, chunks, edit starts_run, profile) }
+    for index in 1..chunks.size { skip_if_free(index, chunks, edit starts_sweep, profile) }
   }
 
-  starts_run
+  starts_sweep
 }
 
 // Skips the gap before a chunk if that takes no more reads, and keeps to those already skipped.
-fn skip_if_free(index: Int, chunks: [Range], edit starts_run: [Bool], profile: Profile) {
+fn skip_if_free(index: Int, chunks: [Range], edit starts_sweep: [Bool], profile: Profile) {
   follows_gap = List.filled_by(chunks.size, k => k == 0 or chunks[k - 1].end() < chunks[k].offset)
-  if starts_run[index] or not follows_gap[index] { return }
+  if starts_sweep[index] or not follows_gap[index] { return }
 
-  var first = index, end = index, changed = copy starts_run
-  while not (starts_run[first] and follows_gap[first]) { first -= 1 }
-  while end < chunks.size and not (starts_run[end] and follows_gap[end]) { end += 1 }
+  var first = index, end = index, changed = copy starts_sweep
+  while not (starts_sweep[first] and follows_gap[first]) { first -= 1 }
+  while end < chunks.size and not (starts_sweep[end] and follows_gap[end]) { end += 1 }
   for k in first + 1..end { changed[k] = k == index }
-  if pack(chunks, changed, profile).reads.size == pack(chunks, starts_run, profile).reads.size {
-    starts_run.copy_from(changed)
+  if pack(chunks, changed, profile).reads.size == pack(chunks, starts_sweep, profile).reads.size {
+    starts_sweep.copy_from(changed)
   }
 }
 
-fn cheapest_last_runs(chunks: [Range], profile: Profile, scratch_limit: Int) -> List<Size> {
+fn cheapest_last_sweeps(chunks: [Range], profile: Profile, scratch_limit: Int) -> List<Size> {
   max_size = min(profile.max_read_size, Size.largest())
 
-  var run_start = List<Size>(), runs = Deque<Run>(), cheapest: i128 = 0, segment = 0
+  var sweep_start = List<Size>(), sweeps = Deque<Sweep>(), cheapest: i128 = 0, segment = 0
   for index, chunk in chunks {
     follows_gap = index > 0 and chunks[index - 1].end() < chunk.offset
     segment += 1 + Int(follows_gap)
-    if follows_gap and chunk.offset - chunks[index - 1].end() > scratch_limit { runs.clear() }
+    if follows_gap and chunk.offset - chunks[index - 1].end() > scratch_limit { sweeps.clear() }
 
-    while runs.first() is some(run)
-        and (run.full_at <= chunk.offset or segment - run.first_segment >= profile.max_segments) {
-      runs.pop_front()
+    while sweeps.first() is some(sweep)
+        and (sweep.full_at <= chunk.offset
+          or segment - sweep.first_segment >= profile.max_segments) {
+      sweeps.pop_front()
     }
 
     base_cost = cheapest + profile.request_cost - cost(profile, 0, chunk.offset)
-    enqueue(edit runs, Run {
+    enqueue(edit sweeps, Sweep {
       first_chunk: index,
       base_cost,
       full_at: chunk.offset + max_size,
@@ -181,24 +182,26 @@ fn cheapest_last_runs(chunks: [Range], profile: Profile, scratch_limit: Int) -> 
 
     if chunk.size > max_size {
       whole_reads = (chunk.size - 1) / max_size
-      for at in 0..runs.size { runs[at] = runs[at].continued(whole_reads, segment, profile) }
+      for at in 0..sweeps.size {
+        sweeps[at] = sweeps[at].continued(whole_reads, segment, profile)
+      }
     }
 
-    while runs[0].full_at < chunk.end() {
-      longer = runs[0].continued(1, segment, profile)
-      runs.pop_front()
-      enqueue(edit runs, longer)
+    while sweeps[0].full_at < chunk.end() {
+      longer = sweeps[0].continued(1, segment, profile)
+      sweeps.pop_front()
+      enqueue(edit sweeps, longer)
     }
 
-    cheapest = runs[0].base_cost + cost(profile, 0, chunk.end())
-    run_start.push(runs[0].first_chunk)
+    cheapest = sweeps[0].base_cost + cost(profile, 0, chunk.end())
+    sweep_start.push(sweeps[0].first_chunk)
   }
 
-  run_start
+  sweep_start
 }
 
-fn Run.continued(self, reads: Size, segment: Int, profile: Profile) -> Run {
-  Run {
+fn Sweep.continued(self, reads: Size, segment: Int, profile: Profile) -> Sweep {
+  Sweep {
     first_chunk: @first_chunk,
     base_cost: @base_cost + cost(profile, reads, 0),
     full_at: @full_at + reads * profile.max_read_size,
@@ -206,9 +209,9 @@ fn Run.continued(self, reads: Size, segment: Int, profile: Profile) -> Run {
   }
 }
 
-fn enqueue(edit runs: Deque<Run>, run: Run) {
-  while runs.last() is some(last) and last.base_cost >= run.base_cost { runs.pop_back() }
-  runs.push_back(run)
+fn enqueue(edit sweeps: Deque<Sweep>, sweep: Sweep) {
+  while sweeps.last() is some(last) and last.base_cost >= sweep.base_cost { sweeps.pop_back() }
+  sweeps.push_back(sweep)
 }
 
 data Layout { reads: List<Read> = [], segments: List<Segment> = [] }
