@@ -5,7 +5,7 @@ part proofs/canceling
 import ./catalog { Catalog, can_replace, have_byte }
 import ./flights { Flights }
 import ./layout { Read }
-import ./live_runs { LiveRuns }
+import ./live_chains { LiveChains }
 import ./plan { Plan }
 import ./ranges { Range, is_by_offset }
 import ./roster { Roster, are_listed }
@@ -25,7 +25,7 @@ pub type Cancellations {
   // canceled. The caller may have passed a read's scatter list on, so it mustn't change.
   pub readonly routes: Map<Size, Route> = Map(),
   sharing: Sharing,
-  runs: LiveRuns? = none,  // This is none until a read is replaced by pieces.
+  chains: LiveChains? = none,  // This is none until a read is replaced by pieces.
 }
   claim @canceled.is_listed == @is_canceled and @uncanceled.is_listed.size == @is_canceled.size
   claim every index, flag in @is_canceled { @uncanceled.is_listed[index] == not flag }
@@ -64,7 +64,7 @@ pub fn Cancellations.add(edit self, range_index: Size, catalog: Catalog) {
   @is_canceled[range_index] = true
   @canceled.set(range_index, true, catalog)
   @uncanceled.set(range_index, false, catalog)
-  if edit @runs is some(live) { live.cancel(range_index, catalog) }
+  if edit @chains is some(live) { live.cancel(range_index, catalog) }
 }
 
 // The ranges that want a read's bytes and aren't canceled, in order of their offsets.
@@ -108,7 +108,7 @@ pub fn Cancellations.route_of(self, read_index: Size, catalog: Catalog) -> Route
   // A piece may be replaced over and over, so finding that out mustn't take a visit to its ranges.
   kept: ProofOnly<List<Range>> = proof_only(without(plan.ranges, @is_canceled))
   var detour = Route { served: [], segments: [], kept }
-  if not (is_piece and @runs is some(live) and not live.fits(request, plan)) {
+  if not (is_piece and @chains is some(live) and not live.fits(request, plan)) {
     detour = Route(request, @ranges_served_by(request, plan), plan, kept)
   }
 
@@ -125,12 +125,12 @@ pub fn Cancellations.route_of(self, read_index: Size, catalog: Catalog) -> Route
 // of entries.
 pub fn Cancellations.pieces_of(edit self, whole: Read, catalog: Catalog) -> List<Read> {
   proved require @is_for(catalog)
-  claim identical(self, Cancellations { ..old self, runs: @runs })
+  claim identical(self, Cancellations { ..old self, chains: @chains })
   claim can_replace(result, whole, catalog.plan.ranges, @is_canceled)
   claim every piece in result { piece.segment_count == 1 }
 
-  if @runs is none { @runs = LiveRuns(catalog, @is_canceled) }
-  live = @runs else panic("they've just been made")
+  if @chains is none { @chains = LiveChains(catalog, @is_canceled) }
+  live = @chains else panic("they've just been made")
   var pieces = List<Read>(), end = whole.offset
   while @uncanceled.next_wanted(end, catalog.plan) is some(offset) and offset < whole.end() {
     decreases whole.end() - end

@@ -1,6 +1,6 @@
 // Lists every read that a schedule may send: the plan's own, the parts that each would be cut into,
 // and the pieces that have replaced any. Where the cuts fall doesn't depend on what fails, so each
-// part has its index from the start. A piece runs from the start of one part to the end of another.
+// part has its index from the start. A piece goes from the start of one part to the end of another.
 part proofs/catalog
 
 import ./layout { Read, Segment, gaps_fit, miss_nothing, reach, within_limits }

@@ -17,7 +17,7 @@ fn plain_parts(request: Read, ranges: [Range]) -> List<(Int, Int)> {
   parts.filter(((offset, _)) => ranges.any(range => wants(range, offset)))
 }
 
-test "a read's parts run between the ends of ranges, and leave out the gaps" (seed: u32) {
+test "a read's parts lie between the ends of ranges, and leave out the gaps" (seed: u32) {
   var rng = random.new(seed)
   for _ in 0..10 {
     plan = random_job(edit rng).plan()

@@ -4,7 +4,7 @@ part proofs/copying
 import ./contents { File, are_right, belong_at, have_arrived, only_changed_for }
 import ./layout { Segment }
 import ./ranges { Range, are_sent, are_wanting, has_no_clash, is_by_offset, ranges_at }
-import ./runs { are_runs_of, join_runs }
+import ./chains { are_chains_of, join_chains }
 
 pub data SharedBytes { source: Size, from: Size, target: Size, to: Size, size: Size }
 
@@ -75,43 +75,43 @@ pub fn list_copies(
     and share_out(copies[old copies.size..], segments, served, kept)
 
   // Joining takes a lookup for each range, which most jobs can do without.
-  joined = if are_shared { join_runs(served, ranges, kept) } else { List<Range>() }
+  joined = if are_shared { join_chains(served, ranges, kept) } else { List<Range>() }
   spec wanted = if are_shared { joined[..] } else { ranges_at(served, kept) }
-  prove are_runs_of(wanted, served, kept)
+  prove are_chains_of(wanted, served, kept)
 
   proof layout.segments_are_in_order(segments, read_start, read_end)
   spec start = copies.size
   var first = 0
   for done in 0..if are_shared { joined.size } else { served.size } {
     invariant (old copies).is_prefix_of(copies)
-      and serve_runs(copies[start..], segments, wanted[..done], kept)
+      and serve_chains(copies[start..], segments, wanted[..done], kept)
 
-    run = if are_shared { joined[done] } else { ranges[served[done]] }
-    while segments[first].offset + segments[first].size <= run.offset {
-      invariant first <= segments.size and every k in 0..first { segments[k].end() <= run.offset }
+    chain = if are_shared { joined[done] } else { ranges[served[done]] }
+    while segments[first].offset + segments[first].size <= chain.offset {
+      invariant first <= segments.size and every k in 0..first { segments[k].end() <= chain.offset }
 
       first += 1
     }
 
     for at, segment in segments[first..] {
       invariant (old copies).is_prefix_of(copies)
-        and serve_runs(copies[start..], segments, wanted[..done], kept)
-      invariant every k in 0..first + at { gets_share(run, segments[k], copies[start..]) }
+        and serve_chains(copies[start..], segments, wanted[..done], kept)
+      invariant every k in 0..first + at { gets_share(chain, segments[k], copies[start..]) }
 
       :buffer(source, source_at) = segment.target else panic("no range overlaps a gap")
-      offset = max(segment.offset, run.offset)
-      end = min(segment.offset + segment.size, run.end())
+      offset = max(segment.offset, chain.offset)
+      end = min(segment.offset + segment.size, chain.end())
       from = source_at + offset - segment.offset
-      to = run.at + offset - run.offset
-      if source != run.buffer or from != to {
-        copies.push(SharedBytes { source, from, target: run.buffer, to, size: end - offset })
+      to = chain.at + offset - chain.offset
+      if source != chain.buffer or from != to {
+        copies.push(SharedBytes { source, from, target: chain.buffer, to, size: end - offset })
       }
 
-      if end == run.end() { break }
+      if end == chain.end() { break }
     }
   }
 
-  proof runs_pass_shares_on(copies[start..], segments, wanted, served, kept)
+  proof chains_pass_shares_on(copies[start..], segments, wanted, served, kept)
 }
 
 // Each segment's bytes are where its scatter list says.

@@ -7,7 +7,7 @@ import ./layout { Read, Segment, Target, gaps_fit, hold_exactly }
 import ./plan { Plan }
 import ./profile { Limit, ScratchLimit }
 import ./ranges { Range, are_sent, are_wanting, has_no_clash, is_unwanted }
-import ./runs { join_runs }
+import ./chains { join_chains }
 
 // Where a read's bytes go, when some of its ranges are left out.
 pub data Route {
@@ -102,7 +102,7 @@ fn shortest_list(
       and are_routed(list, kept)
   }
 
-  runs = join_runs(served, ranges, kept)
+  chains = join_chains(served, ranges, kept)
   var segments = List<Segment>(), offset = request.offset, next = 0
   while offset < request.end() {
     decreases request.end() - offset
@@ -112,27 +112,27 @@ fn shortest_list(
       hold_exactly(segments, request.offset, offset)
     }
 
-    invariant offset == request.end() or every k in 0..next { runs[k].end() <= offset }
+    invariant offset == request.end() or every k in 0..next { chains[k].end() <= offset }
 
-    // Of the runs that have the next byte, take the one that reaches furthest.
+    // Of the chains that have the next byte, take the one that reaches furthest.
     var size = 0, target = Target.scratch
-    while next < runs.size and runs[next].offset <= offset {
+    while next < chains.size and chains[next].offset <= offset {
       invariant match target {
         :scratch => size == 0
         :buffer(index, at) => size > 0 and are_sent(offset, size, index, at, kept)
       }
 
-      run = runs[next]
-      if run.end() - offset > size {
-        size = run.end() - offset
-        target = :buffer(run.buffer, run.at + offset - run.offset)
+      chain = chains[next]
+      if chain.end() - offset > size {
+        size = chain.end() - offset
+        target = :buffer(chain.buffer, chain.at + offset - chain.offset)
       }
 
       next += 1
     }
 
     if size == 0 {
-      gap_end = if next < runs.size { runs[next].offset } else { request.end() }
+      gap_end = if next < chains.size { chains[next].offset } else { request.end() }
       size = min(gap_end - offset, scratch_limit)
     }
 

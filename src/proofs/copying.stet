@@ -20,26 +20,26 @@ pub spec fn are_made(
   }
 }
 
-// The copies give each run its share of each segment, and do nothing else.
-spec fn serve_runs(
+// The copies give each chain its share of each segment, and do nothing else.
+spec fn serve_chains(
   copies: [SharedBytes],
   segments: [Segment],
   wanted: [Range],
   ranges: [Range],
 ) -> Bool {
-  (every run in wanted {
-    every segment in segments { gets_share(run, segment, copies) }
+  (every chain in wanted {
+    every segment in segments { gets_share(chain, segment, copies) }
   }) and every bytes in copies { is_needed(bytes, segments, ranges) }
 }
 
-proof fn runs_pass_shares_on(
+proof fn chains_pass_shares_on(
   copies: [SharedBytes],
   segments: [Segment],
   wanted: [Range],
   served: [Size],
   ranges: [Range],
 ) {
-  require are_runs_of(wanted, served, ranges), serve_runs(copies, segments, wanted, ranges)
+  require are_chains_of(wanted, served, ranges), serve_chains(copies, segments, wanted, ranges)
   claim share_out(copies, segments, served, ranges)
 }
 

@@ -1,24 +1,24 @@
-// Keeps the uncanceled ranges joined into runs, as runs.stet would join them. A piece of a million
-// ranges may lose a few at a time, and be replaced each time, so it can't afford to join them
-// afresh.
+// Keeps the uncanceled ranges joined into chains, as chains.stet would join them. A piece of a
+// million ranges may lose a few at a time, and be replaced each time, so it can't afford to join
+// them afresh.
 //
-// The ranges are ranked by alignment and then by offset, so that each run's are together.
+// The ranges are ranked by alignment and then by offset, so that each chain's are together.
 import ./catalog { Catalog }
 import ./layout { Read }
 import ./peaks { Peaks }
 import ./plan { Plan }
 import ./profile { Profile }
-import ./runs { alignment }
+import ./chains { alignment }
 
-pub type LiveRuns {
+pub type LiveChains {
   order: List<Size>,
   ranks: List<Size>,  // This says where each range is in `order`.
-  ends: Peaks,        // This has each rank's end in the file, or 0 once it's canceled.
-  spans: Peaks,       // At the first rank of each run, this has the rank that follows its last.
-  reaches: Peaks,     // At the first range of each run in the file order, this has the run's end.
+  ends: Peaks,  // This has each rank's end in the file, or 0 once it's canceled.
+  spans: Peaks,  // At the first rank of each chain, this has the rank that follows its last.
+  reaches: Peaks,  // At the first range of each chain in the file order, this has the chain's end.
 }
 
-pub fn LiveRuns.new(catalog: Catalog, is_canceled: [Bool]) -> LiveRuns {
+pub fn LiveChains.new(catalog: Catalog, is_canceled: [Bool]) -> LiveChains {
   ranges = catalog.plan.ranges
   order = catalog.plan.order
     .filter(index => not is_canceled[index])
@@ -38,7 +38,7 @@ pub fn LiveRuns.new(catalog: Catalog, is_canceled: [Bool]) -> LiveRuns {
     reach = max(reach, range.end())
   }
 
-  LiveRuns {
+  LiveChains {
     ends: Peaks(order.map(index => ranges[index].end())),
     spans: Peaks(spans),
     reaches: Peaks(reaches),
@@ -47,8 +47,8 @@ pub fn LiveRuns.new(catalog: Catalog, is_canceled: [Bool]) -> LiveRuns {
   }
 }
 
-// Takes a range out of its run, which may fall apart.
-pub fn LiveRuns.cancel(edit self, range_index: Size, catalog: Catalog) {
+// Takes a range out of its chain, which may fall apart.
+pub fn LiveChains.cancel(edit self, range_index: Size, catalog: Catalog) {
   ranges = catalog.plan.ranges
   rank = @ranks[range_index]
   var first = @spans.first_above(rank)
@@ -75,14 +75,14 @@ pub fn LiveRuns.cancel(edit self, range_index: Size, catalog: Catalog) {
   if reach > 0 { @mark(first, end, @ends.highest(first, end), catalog) }
 }
 
-// Says that the ranks at `first..end` make a run, which ends at `reach` in the file.
-fn LiveRuns.mark(edit self, first: Size, end: Size, reach: Size, catalog: Catalog) {
+// Says that the ranks at `first..end` make a chain, which ends at `reach` in the file.
+fn LiveChains.mark(edit self, first: Size, end: Size, reach: Size, catalog: Catalog) {
   @spans.set(first, end)
   @reaches.set(catalog.places[@order[first]], reach)
 }
 
 // Where the piece that begins at `start` ends, in a read that ends at `end`.
-pub fn LiveRuns.piece_end(self, start: Size, end: Size, plan: Plan) -> Size {
+pub fn LiveChains.piece_end(self, start: Size, end: Size, plan: Plan) -> Size {
   Profile { request_cost, byte_cost, .. } = plan.profile
   dear_gap = if request_cost == 0 {
     1
@@ -96,7 +96,7 @@ pub fn LiveRuns.piece_end(self, start: Size, end: Size, plan: Plan) -> Size {
 }
 
 // Whether a read that leaves out the canceled ranges has a scatter list within the limits.
-pub fn LiveRuns.fits(self, request: Read, plan: Plan) -> Bool {
+pub fn LiveChains.fits(self, request: Read, plan: Plan) -> Bool {
   (offset, spare) = @furthest(request.offset, request.end(), Size.largest(), plan)
   @next_wanted(offset, plan) >= request.end()
     and scratch_entries(request.end() - offset, plan) is some(entries)
@@ -105,7 +105,7 @@ pub fn LiveRuns.fits(self, request: Read, plan: Plan) -> Bool {
 
 // How far a scatter list from `start` can get toward `end` within the limits, and how many entries
 // it then has to spare. It ends with a wanted byte, and crosses no gap of `wide_gap` bytes or more.
-fn LiveRuns.furthest(self, start: Size, end: Size, wide_gap: Size, plan: Plan) -> (Size, Int) {
+fn LiveChains.furthest(self, start: Size, end: Size, wide_gap: Size, plan: Plan) -> (Size, Int) {
   var offset = start, spare: Int = plan.profile.max_segments
   while offset < end {
     decreases end - offset
@@ -115,18 +115,18 @@ fn LiveRuns.furthest(self, start: Size, end: Size, wide_gap: Size, plan: Plan) -
     entries = 1 + (scratch_entries(wanted - offset, plan) else break)
     if entries > spare { break }
 
-    // Of the runs that have that byte, take the one that reaches furthest.
+    // Of the chains that have that byte, take the one that reaches furthest.
     begun = plan.order.partition_point(other => plan.ranges[other].offset <= wanted)
     offset = min(@reaches.highest(0, begun), end)
-    if offset <= wanted { panic("some run has a byte that's wanted") }
+    if offset <= wanted { panic("some chain has a byte that's wanted") }
     spare -= entries
   }
 
   (offset, spare)
 }
 
-// The first byte from `start` on that's in a run, or the largest Size if there's none.
-fn LiveRuns.next_wanted(self, start: Size, plan: Plan) -> Size {
+// The first byte from `start` on that's in a chain, or the largest Size if there's none.
+fn LiveChains.next_wanted(self, start: Size, plan: Plan) -> Size {
   index = plan.order.get(@reaches.first_above(start)) else return Size.largest()
   max(start, plan.ranges[index].offset)
 }
