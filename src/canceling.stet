@@ -38,7 +38,7 @@ pub fn Cancellations.new(catalog: Catalog, is_in_flight: [Bool], tally: Tally) -
   proved require every j, flag in is_in_flight { not flag or tally.is_open[j] }
   claim result.is_for(catalog) and result.agrees_with(tally, catalog)
   claim result.lags_by([], tally.settled, catalog)
-  claim every j, flag in is_in_flight { result.has_sent(j) == flag }
+  claim every j, flag in is_in_flight { result.is_in_flight(j) == flag }
 
   plan = catalog.plan
   ranges = plan.ranges
@@ -89,12 +89,12 @@ pub fn Cancellations.ranges_held_by(self, request: Read, plan: Plan) -> List<Siz
 pub fn Cancellations.route_of(self, read_index: Size, catalog: Catalog) -> Route? {
   proved require @is_for(catalog) and read_index < catalog.reads.size
   spec whole = catalog.reads[read_index]
-  claim if @has_sent(read_index) {
+  claim if @is_in_flight(read_index) {
     identical(result, @routes.get(read_index))
-  } else if result is some(detour) {
-    (detour.kept == without(catalog.plan.ranges, @is_canceled)
-        or (detour.kept == catalog.plan.ranges and @has_released_none(whole, catalog)))
-      and (detour.segments.size == 0 or detour.is_for(whole, catalog.plan))
+  } else if result is some(route) {
+    (route.kept == without(catalog.plan.ranges, @is_canceled)
+        or (route.kept == catalog.plan.ranges and @has_released_none(whole, catalog)))
+      and (route.segments.size == 0 or route.is_for(whole, catalog.plan))
   } else {
     not catalog.is_piece(read_index) and @has_released_none(whole, catalog)
   }
@@ -107,14 +107,14 @@ pub fn Cancellations.route_of(self, read_index: Size, catalog: Catalog) -> Route
 
   // A piece may be replaced over and over, so finding that out mustn't take a visit to its ranges.
   kept: ProofOnly<List<Range>> = proof_only(without(plan.ranges, @is_canceled))
-  var detour = Route { served: [], segments: [], kept }
+  var route = Route { served: [], segments: [], kept }
   if not (is_piece and @chains is some(live) and not live.fits(request, plan)) {
-    detour = Route(request, @ranges_served_by(request, plan), plan, kept)
+    route = Route(request, @ranges_served_by(request, plan), plan, kept)
   }
 
   // Until a canceled range is reported, its destination can still keep the read whole.
-  if not detour.segments.is_empty() or @released.wants(request.offset, request.end(), plan) {
-    return detour
+  if not route.segments.is_empty() or @released.wants(request.offset, request.end(), plan) {
+    return route
   }
 
   if not is_piece { return none }
@@ -175,12 +175,12 @@ pub fn Cancellations.depart(
 
   proved require @flights.miss(catalog.reads[read_index], catalog, read_index)
   claim @is_for(catalog) and @only_moved(read_index, old self)
-  claim if result { @has_sent(read_index) } else { identical(self, old self) }
+  claim if result { @is_in_flight(read_index) } else { identical(self, old self) }
   claim @agrees_with(tally, catalog)
 
-  if @route_of(read_index, catalog) is some(detour) {
-    if detour.segments.is_empty() { return false }
-    @routes[read_index] = detour
+  if @route_of(read_index, catalog) is some(route) {
+    if route.segments.is_empty() { return false }
+    @routes[read_index] = route
   }
 
   @flights.set(read_index, true, catalog)
@@ -190,8 +190,8 @@ pub fn Cancellations.depart(
 // Says that a read is no longer in flight.
 pub fn Cancellations.land(edit self, read_index: Size, catalog: Catalog) {
   proved require @is_for(catalog) and read_index < catalog.reads.size
-  proved require @has_sent(read_index)
-  claim @is_for(catalog) and @only_moved(read_index, old self) and not @has_sent(read_index)
+  proved require @is_in_flight(read_index)
+  claim @is_for(catalog) and @only_moved(read_index, old self) and not @is_in_flight(read_index)
   claim @protects_as_much_as(old self, catalog)
 
   @flights.set(read_index, false, catalog)

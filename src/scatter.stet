@@ -7,7 +7,7 @@ import ./copying { SharedBytes, are_in_place, have_landed }
 import ./layout { Read, Segment, hold_exactly, is_scatter_list }
 import ./plan { Plan }
 import ./ranges { Range, are_apart, are_inside, are_wanting, has_no_clash, is_sent }
-import ./route { Route }
+import ./route { Route, routed_are_in_place }
 import ./section { Section }
 import ./transfer { TransferError }
 
@@ -81,7 +81,7 @@ pub inline fn scatter_read<E>(
 }
 
 // The same for one of the plan's reads or a part, which serves the ranges in `served`.
-pub inline fn scatter_any<E>(
+pub inline fn scatter_as_cataloged<E>(
   catalog: Catalog,
   read_index: Size,
   served: [Size],
@@ -140,27 +140,27 @@ pub inline fn scatter_any<E>(
 pub fn scatter_route<E>(
   plan: Plan,
   request: Read,
-  detour: Route,
+  route: Route,
   edit buffers: [List<u8>],
   edit scratch: List<u8>,
   fill: fn(Size, edit [u8]) -> Int fails E,
 ) fails E | TransferError {
-  proved require detour.is_for(request, plan)
+  proved require route.is_for(request, plan)
   spec start = request.offset
   spec end = request.end()
   claim before ask_store(offset, into, _) {
-    is_entry(ask_store.calls.size, offset, into.size, detour.segments)
+    is_entry(ask_store.calls.size, offset, into.size, route.segments)
   }
 
   claim succeeds == all_were_filled()
-  claim if succeeds { ask_store.calls.size == detour.segments.size }
+  claim if succeeds { ask_store.calls.size == route.segments.size }
   claim old scratch.size <= scratch.size <= max(old scratch.size, plan.scratch_limit)
-  claim only_changed_for(start, end, buffers, old buffers, detour.kept)
+  claim only_changed_for(start, end, buffers, old buffers, route.kept)
   claim every file: File {
-    if succeeds and store_has(file) { have_arrived(start, end, buffers, detour.kept, file) }
+    if succeeds and store_has(file) { have_arrived(start, end, buffers, route.kept, file) }
   }
 
-  Route { served, segments, kept } = detour
+  Route { served, segments, kept } = route
   for entry in segments {
     if entry.target is :scratch and entry.size > scratch.size {
       // Growing it would leave spare capacity, which could pass the caller's limit.
@@ -169,7 +169,7 @@ pub fn scatter_route<E>(
     }
   }
 
-  proof route.routed_are_in_place(segments, kept, plan.ranges)
+  proof routed_are_in_place(segments, kept, plan.ranges)
   fill_segments(segments, edit buffers, edit scratch, fill, kept)
   var copies = List<SharedBytes>()
   copying.list_copies(segments, served, plan.ranges, plan.shares_destinations, edit copies, kept)

@@ -13,7 +13,9 @@ import ./plan { Plan }
 import ./profile { Limit }
 import ./ranges { Range, all_fit }
 import ./route { Route, are_kept, are_routed, avoid }
-import ./scatter { all_were_filled, is_entry, is_entry_of, scatter_any, scatter_route, store_has }
+import ./scatter {
+  all_were_filled, is_entry, is_entry_of, scatter_as_cataloged, scatter_route, store_has,
+}
 import ./tally { Tally }
 import ./transfer { TransferError, check_room, check_room_for, has_room_for, times }
 
@@ -90,11 +92,11 @@ pub type Schedule {
     or (@scratch.size == @catalog.plan.scratch_size
       and not @tally.is_canceled.has(true)
       and @catalog.reads.size == @catalog.first_piece)
-  claim if @cancellations is some(canceled) {
-    canceled.is_for(@catalog) and canceled.agrees_with(@tally, @catalog)
+  claim if @cancellations is some(cancellations) {
+    cancellations.is_for(@catalog) and cancellations.agrees_with(@tally, @catalog)
   }
-  claim if @cancellations is some(canceled) {
-    every j, each in @progress { canceled.has_sent(j) == (each.state is :in_flight) }
+  claim if @cancellations is some(cancellations) {
+    every j, each in @progress { cancellations.is_in_flight(j) == (each.state is :in_flight) }
   }
   // No canceled range waits for longer than it has to.
   claim every pub method {
@@ -170,7 +172,7 @@ pub fn Schedule.cancel(edit self, range_index: Size) {
       Cancellations(@catalog, @progress.map(each => each.state is :in_flight), @tally)
   }
 
-  if edit @cancellations is some(canceled) { canceled.add(range_index, @catalog) }
+  if edit @cancellations is some(cancellations) { cancellations.add(range_index, @catalog) }
   @tally.cancel(range_index)
   settled = @tally.settled.size
   if not @demand.is_doomed[range_index] { @doom(range_index) }
@@ -180,7 +182,7 @@ pub fn Schedule.cancel(edit self, range_index: Size) {
 fn Schedule.is_canceled(self, range_index: Size) -> Bool {
   claim result == @has_canceled(range_index)
 
-  @cancellations is some(canceled) and canceled.is_canceled[range_index]
+  @cancellations is some(cancellations) and cancellations.is_canceled[range_index]
 }
 
 // Ends a call that has settled the ranges from `first` on, and may have stopped holding up those in
@@ -190,8 +192,8 @@ fn Schedule.release(edit self, changed: [Size], first: Size) {
   claim @only_released(first, old self)
   claim if (old self).lags_by(changed, first) { @is_prompt() }
 
-  if edit @cancellations is some(canceled) {
-    canceled.release(changed, first, edit @tally, @catalog)
+  if edit @cancellations is some(cancellations) {
+    cancellations.release(changed, first, edit @tally, @catalog)
   }
 
   @tally.sort_from(first, @catalog.plan.ranges)
@@ -232,9 +234,10 @@ fn Schedule.add_pieces(edit self, read_index: Size) -> Span {
   claim @only_grew(earlier) and @can_cut(read_index, result)
   claim @steps_left() == earlier.steps_left() and if earlier.is_prompt() { @is_prompt() }
 
-  edit canceled = @cancellations else panic("every read fits until a range is canceled")
-  pieces = @catalog.add_pieces(read_index, canceled.pieces_of(@catalog.reads[read_index], @catalog))
-  proof canceling.more_pieces(canceled, @catalog, earlier.catalog)
+  edit cancellations = @cancellations else panic("every read fits until a range is canceled")
+  pieces =
+    @catalog.add_pieces(read_index, cancellations.pieces_of(@catalog.reads[read_index], @catalog))
+  proof canceling.more_pieces(cancellations, @catalog, earlier.catalog)
   @progress.grow_to(pieces.end, Progress { state: :unmade })
   @tally.add_pieces(@catalog)
   pieces
@@ -266,8 +269,8 @@ fn Schedule.send(edit self, read_index: Size) -> Bool {
 
   proof due_once(self)
   proof reads_are_apart(self, read_index)
-  if edit @cancellations is some(canceled)
-      and not canceled.depart(read_index, @catalog, proof_only(@tally)) {
+  if edit @cancellations is some(cancellations)
+      and not cancellations.depart(read_index, @catalog, proof_only(@tally)) {
     return false
   }
 
@@ -282,14 +285,18 @@ fn Schedule.route_of(self, read_index: Size) -> Route? {
   proved require read_index < @catalog.reads.size
   claim if @is_in_flight(read_index) { identical(result, @route_in_flight(read_index)) }
   claim result is not none or not @catalog.is_piece(read_index)
-  claim if result is some(detour) {
+  claim if result is some(route) {
     @cancellations is not none
-      and @keeps_the_rest(detour.kept)
-      and (detour.is_for(@catalog.reads[read_index], @catalog.plan)
-        or (detour.segments.size == 0 and not @is_in_flight(read_index)))
+      and @keeps_the_rest(route.kept)
+      and (route.is_for(@catalog.reads[read_index], @catalog.plan)
+        or (route.segments.size == 0 and not @is_in_flight(read_index)))
   }
 
-  if @cancellations is some(canceled) { canceled.route_of(read_index, @catalog) } else { none }
+  if @cancellations is some(cancellations) {
+    cancellations.route_of(read_index, @catalog)
+  } else {
+    none
+  }
 }
 
 // What to ask the store for. The plan's reads have the same indexes as in `plan.reads`, and parts
@@ -303,8 +310,8 @@ pub fn Schedule.request(self, read_index: Size) -> Read {
     or (result.segment_count == 0 and @cancellations is not none and not @is_in_flight(read_index))
 
   whole = @catalog.reads[read_index]
-  detour = @route_of(read_index) else return whole
-  Read { ..whole, segment_count: detour.segments.size }
+  route = @route_of(read_index) else return whole
+  Read { ..whole, segment_count: route.segments.size }
 }
 
 // Where a read's bytes land, in order. Canceling a range can change that, but not while the read is
@@ -313,17 +320,17 @@ pub fn Schedule.scatter_list(self, read_index: Size) -> List<Segment> {
   require read_index < @catalog.reads.size
   spec request = @request(read_index)
   claim result.size == request.segment_count and gaps_fit(result, @catalog.plan.scratch_limit)
-  claim if @route_of(read_index) is some(rerouted) {
-    result == rerouted.segments
-      and are_routed(result, rerouted.kept)
+  claim if @route_of(read_index) is some(route) {
+    result == route.segments
+      and are_routed(result, route.kept)
       and (result.size == 0 or hold_exactly(result, request.offset, request.end()))
   } else {
     gaps_fit(result, @scratch.size)
       and is_scatter_list(result, request.offset, request.end(), @catalog.plan.ranges)
   }
 
-  detour = @route_of(read_index) else return @catalog.scatter_list(read_index)
-  detour.segments
+  route = @route_of(read_index) else return @catalog.scatter_list(read_index)
+  route.segments
 }
 
 // Takes in the answer to a read that's in flight, as `Transfer.receive` does. If a count is wrong
@@ -364,8 +371,8 @@ pub fn Schedule.receive<E>(
 
   // `fill` gets just the entries of the read's scatter list, in order.
   claim before scatter.ask_store(offset, into, _) {
-    if earlier.route_in_flight(read_index) is some(sent) {
-      is_entry(scatter.ask_store.calls.size, offset, into.size, sent.segments)
+    if earlier.route_in_flight(read_index) is some(route) {
+      is_entry(scatter.ask_store.calls.size, offset, into.size, route.segments)
     } else {
       is_entry_of(earlier.catalog, read_index, scatter.ask_store.calls.size, offset, into.size)
     }
@@ -373,8 +380,8 @@ pub fn Schedule.receive<E>(
 
   claim if succeeds {
     scatter.ask_store.calls.size
-      == if earlier.route_in_flight(read_index) is some(sent) {
-        sent.segments.size
+      == if earlier.route_in_flight(read_index) is some(route) {
+        route.segments.size
       } else {
         request.segment_count
       }
@@ -410,21 +417,21 @@ pub fn Schedule.receive<E>(
   }
 
   @check_in_flight(read_index)
-  rerouted = @route_of(read_index)
-  served = rerouted?.served else @catalog.ranges_served_by(read_index)
+  maybe_route = @route_of(read_index)
+  served = maybe_route?.served else @catalog.ranges_served_by(read_index)
   check_room_for(served, @catalog.plan.ranges, buffers)
   {
-    if rerouted is some(detour) {
+    if maybe_route is some(route) {
       scatter_route(
         @catalog.plan,
         @catalog.reads[read_index],
-        detour,
+        route,
         edit buffers,
         edit @scratch,
         fill,
       )
     } else {
-      scatter_any(@catalog, read_index, served, edit buffers, edit @scratch, fill)
+      scatter_as_cataloged(@catalog, read_index, served, edit buffers, edit @scratch, fill)
     }
   } catch failure {
     proof others_are_unharmed(earlier, read_index, buffers, old buffers)
@@ -455,8 +462,8 @@ fn Schedule.release_after(edit self, read_index: Size, first: Size) {
   claim @only_released(first, old self)
   claim if (old self).lags_after(read_index, first) { @is_prompt() }
 
-  canceled = @cancellations else return
-  held = canceled.ranges_held_by(@catalog.reads[read_index], @catalog.plan)
+  cancellations = @cancellations else return
+  held = cancellations.ranges_held_by(@catalog.reads[read_index], @catalog.plan)
   @release(held, first)
 }
 
@@ -486,7 +493,7 @@ fn Schedule.use_attempt(edit self, read_index: Size) {
   } else if @progress[read_index].failures < @attempts {
     @progress[read_index].state = :waiting
     @backlog.add(read_index, @progress[read_index].failures, @catalog)
-    if edit @cancellations is some(canceled) { canceled.land(read_index, @catalog) }
+    if edit @cancellations is some(cancellations) { cancellations.land(read_index, @catalog) }
     @in_flight -= 1
     @waiting += 1
   } else if @catalog.parts_of(read_index) is some(parts) {
@@ -515,7 +522,7 @@ fn Schedule.cut(edit self, read_index: Size, smaller: Span) {
     @waiting -= 1
   } else {
     @backlog.add_leaves(smaller, failures: 0)
-    if edit @cancellations is some(canceled) { canceled.land(read_index, @catalog) }
+    if edit @cancellations is some(cancellations) { cancellations.land(read_index, @catalog) }
     @in_flight -= 1
   }
 
@@ -599,8 +606,8 @@ fn Schedule.close(edit self, read_index: Size, outcome: State) {
       and only_doomed_want(@catalog.reads[read_index], @catalog.plan.ranges, @demand.is_doomed))
   claim @has_closed(read_index, outcome, old self) and @demand.is_doomed == old @demand.is_doomed
 
-  served = if @cancellations is some(canceled) {
-    canceled.ranges_served_by(@catalog.reads[read_index], @catalog.plan)
+  served = if @cancellations is some(cancellations) {
+    cancellations.ranges_served_by(@catalog.reads[read_index], @catalog.plan)
   } else {
     @catalog.ranges_served_by(read_index)
   }
@@ -609,7 +616,7 @@ fn Schedule.close(edit self, read_index: Size, outcome: State) {
     @backlog.remove(read_index, @catalog)
     @waiting -= 1
   } else {
-    if edit @cancellations is some(canceled) { canceled.land(read_index, @catalog) }
+    if edit @cancellations is some(cancellations) { cancellations.land(read_index, @catalog) }
     @in_flight -= 1
   }
 

@@ -42,19 +42,19 @@ spec fn Schedule.is_held_up(self, index: Int) -> Bool {
 pub spec fn Schedule.is_prompt(self) -> Bool { @lags_by([], @tally.settled.size) }
 
 spec fn is_among(index: Int, cancellations: Cancellations?) -> Bool {
-  cancellations is some(canceled) and canceled.is_canceled.get(index) == true
+  cancellations?.is_canceled.get(index) == true
 }
 
 pub spec fn Schedule.has_canceled(self, index: Int) -> Bool { is_among(index, @cancellations) }
 
 // This is none unless the read is a piece, or one of its ranges was canceled before it was sent.
 spec fn Schedule.route_in_flight(self, read_index: Size) -> Route? {
-  if @cancellations is some(canceled) { canceled.routes.get(read_index) } else { none }
+  if @cancellations is some(cancellations) { cancellations.routes.get(read_index) } else { none }
 }
 
 // The ranges, with those that a read in flight leaves out made empty.
 spec fn Schedule.kept_by(self, read_index: Size) -> [Range] {
-  if @route_in_flight(read_index) is some(detour) { detour.kept } else { @catalog.plan.ranges }
+  if @route_in_flight(read_index) is some(route) { route.kept } else { @catalog.plan.ranges }
 }
 
 // Only canceled ranges are left out.
@@ -124,8 +124,8 @@ spec fn Schedule.only_moved(self, read_index: Int, earlier: Schedule) -> Bool {
 }
 
 spec fn Schedule.cancels_as(self, earlier: Schedule) -> Bool {
-  if @cancellations is some(canceled) {
-    earlier.cancellations is some(before) and canceled.is_canceled == before.is_canceled
+  if @cancellations is some(cancellations) {
+    earlier.cancellations is some(before) and cancellations.is_canceled == before.is_canceled
   } else {
     earlier.cancellations is none
   }

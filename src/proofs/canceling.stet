@@ -2,7 +2,9 @@
 // left waiting.
 part of canceling
 
-pub spec fn Cancellations.has_sent(self, read_index: Int) -> Bool { @flights.includes(read_index) }
+pub spec fn Cancellations.is_in_flight(self, read_index: Int) -> Bool {
+  @flights.includes(read_index)
+}
 
 pub spec fn Cancellations.is_for(self, catalog: Catalog) -> Bool {
   @is_canceled.size == catalog.plan.ranges.size
@@ -20,13 +22,13 @@ pub spec fn Cancellations.is_for(self, catalog: Catalog) -> Bool {
 spec fn Cancellations.has_routes_for(self, catalog: Catalog) -> Bool {
   opaque
 
-  (every j: Size { not @routes.has(j) or @has_sent(j) }) and every j, request in catalog.reads {
-    if @routes.get(j) is some(detour) {
-      detour.is_for(request, catalog.plan) and every index, range in catalog.plan.ranges {
-        @is_canceled.get(index) == true or detour.kept.get(index) == range
+  (every j: Size { not @routes.has(j) or @is_in_flight(j) }) and every j, request in catalog.reads {
+    if @routes.get(j) is some(route) {
+      route.is_for(request, catalog.plan) and every index, range in catalog.plan.ranges {
+        @is_canceled.get(index) == true or route.kept.get(index) == range
       }
     } else {
-      j < catalog.first_piece or not @has_sent(j)
+      j < catalog.first_piece or not @is_in_flight(j)
     }
   }
 }
@@ -46,8 +48,8 @@ pub spec fn Cancellations.protects(self, index: Int, catalog: Catalog) -> Bool {
   @is_canceled.get(index) == true
     and is_free(range, catalog.plan.ranges, @sharing.is_needed)
     and every j, request in catalog.reads {
-      if @has_sent(j) and range.overlaps(request.offset, request.end()) {
-        @routes.get(j) is some(detour) and avoid(detour.kept, range, request)
+      if @is_in_flight(j) and range.overlaps(request.offset, request.end()) {
+        @routes.get(j) is some(route) and avoid(route.kept, range, request)
       }
     }
 }
@@ -78,9 +80,9 @@ pub spec fn Cancellations.agrees_with(self, tally: Tally, catalog: Catalog) -> B
 }
 
 pub spec fn Cancellations.only_moved(self, read_index: Int, earlier: Cancellations) -> Bool {
-  @is_canceled == earlier.is_canceled
-    and @has_reports_of(earlier)
-    and every j: Size { j == read_index or @has_sent(j) == earlier.has_sent(j) }
+  @is_canceled == earlier.is_canceled and @has_reports_of(earlier) and every j: Size {
+    j == read_index or @is_in_flight(j) == earlier.is_in_flight(j)
+  }
 }
 
 // No range has come any closer to its report, or gone further from it.
@@ -140,29 +142,33 @@ pub spec fn Cancellations.lags_after(
   }
 }
 
-pub proof fn more_pieces(canceled: Cancellations, catalog: Catalog, earlier: Catalog) {
-  require canceled.is_for(earlier), catalog.continues(earlier)
-  claim canceled.is_for(catalog)
-    and every j: Size { j < earlier.reads.size or not canceled.has_sent(j) }
+pub proof fn more_pieces(cancellations: Cancellations, catalog: Catalog, earlier: Catalog) {
+  require cancellations.is_for(earlier), catalog.continues(earlier)
+  claim cancellations.is_for(catalog)
+    and every j: Size { j < earlier.reads.size or not cancellations.is_in_flight(j) }
   claim every index, range in catalog.plan.ranges {
-    canceled.protects(index, catalog) == canceled.protects(index, earlier)
-      and canceled.flights.serve(range, catalog) == canceled.flights.serve(range, earlier)
+    cancellations.protects(index, catalog) == cancellations.protects(index, earlier)
+      and cancellations.flights.serve(range, catalog) == cancellations.flights.serve(range, earlier)
   }
 
-  flights.more_pieces(canceled.flights, catalog, earlier)
+  flights.more_pieces(cancellations.flights, catalog, earlier)
 }
 
 // A canceled range that hasn't been released has a reason to wait.
 pub proof fn waits_for_a_reason(
-  canceled: Cancellations,
+  cancellations: Cancellations,
   index: Size,
   tally: Tally,
   catalog: Catalog,
 ) {
-  require canceled.is_for(catalog), tally.is_for(catalog), canceled.agrees_with(tally, catalog)
-  require canceled.lags_by([], tally.settled, catalog)
+  require cancellations.is_for(catalog),
+    tally.is_for(catalog),
+    cancellations.agrees_with(tally, catalog)
+  require cancellations.lags_by([], tally.settled, catalog)
   require index < tally.ranges.size, tally.is_canceled[index], not tally.is_released[index]
-  claim canceled.flights.serve(tally.ranges[index], catalog) or not tally.is_last(index)
+  claim cancellations.flights.serve(tally.ranges[index], catalog) or not tally.is_last(index)
 
-  if canceled.sharing.is_watched(index) { sharing.watched_is_shared(canceled.sharing, index) }
+  if cancellations.sharing.is_watched(index) {
+    sharing.watched_is_shared(cancellations.sharing, index)
+  }
 }

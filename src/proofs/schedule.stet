@@ -23,23 +23,23 @@ spec fn is_kept(each: Progress, earlier: Progress) -> Bool {
 
 // No canceled range has been released, or looked at to see if it can be.
 spec fn Schedule.has_reports_of(self, earlier: Schedule) -> Bool {
-  @cancellations is not some(canceled)
-    or (earlier.cancellations is some(before) and canceled.has_reports_of(before))
+  @cancellations is not some(cancellations)
+    or (earlier.cancellations is some(before) and cancellations.has_reports_of(before))
 }
 
 // It would be prompt, but for the ranges in `changed` and those that are settled from `first` on.
 spec fn Schedule.lags_by(self, changed: [Size], first: Int) -> Bool {
   0 <= first <= @tally.settled.size
-    and (@cancellations is not some(canceled)
-      or canceled.lags_by(changed, @tally.settled[..first], @catalog))
+    and (@cancellations is not some(cancellations)
+      or cancellations.lags_by(changed, @tally.settled[..first], @catalog))
 }
 
 // The same, for the ranges that a read has held.
 spec fn Schedule.lags_after(self, read_index: Int, first: Int) -> Bool {
   0 <= first <= @tally.settled.size
     and @catalog.reads.get(read_index) is some(request)
-    and (@cancellations is not some(canceled)
-      or canceled.lags_after(request, @tally.settled[..first], @catalog))
+    and (@cancellations is not some(cancellations)
+      or cancellations.lags_after(request, @tally.settled[..first], @catalog))
 }
 
 spec fn Schedule.only_grew(self, earlier: Schedule) -> Bool {
@@ -110,14 +110,14 @@ proof fn canceled_are_prompt(schedule: Schedule) {
       not schedule.has_canceled(index) or schedule.is_due(index) or schedule.is_held_up(index)
     }
   } by {
-    if schedule.cancellations is some(canceled) {
+    if schedule.cancellations is some(cancellations) {
       due_once(schedule)
       prove every index in 0..schedule.catalog.plan.ranges.size {
         if schedule.has_canceled(index) and not schedule.is_due(index) {
           schedule.is_held_up(index)
         }
       } by {
-        canceling.waits_for_a_reason(canceled, index, schedule.tally, schedule.catalog)
+        canceling.waits_for_a_reason(cancellations, index, schedule.tally, schedule.catalog)
       }
     }
   }
