@@ -9,7 +9,7 @@ import ./live_chains { LiveChains }
 import ./plan { Plan }
 import ./ranges { Range, is_by_offset }
 import ./roster { Roster, are_listed }
-import ./route { Route, avoid, without }
+import ./route { Route, Routing, avoid, find_route, without }
 import ./sharing { Sharing, is_free }
 import ./tally { Tally }
 
@@ -64,7 +64,7 @@ pub fn Cancellations.add(edit self, range_index: Size, catalog: Catalog) {
   @is_canceled[range_index] = true
   @canceled.set(range_index, true, catalog)
   @uncanceled.set(range_index, false, catalog)
-  if edit @chains is some(live) { live.cancel(range_index, catalog) }
+  if edit @chains is some(chains) { chains.cancel(range_index, catalog) }
 }
 
 // The ranges that want a read's bytes and aren't canceled, in order of their offsets.
@@ -85,40 +85,61 @@ pub fn Cancellations.ranges_held_by(self, request: Read, plan: Plan) -> List<Siz
   @held.wanting(request.offset, request.end(), plan)
 }
 
-// A read's route, or none if it has the catalog's scatter list.
-pub fn Cancellations.route_of(self, read_index: Size, catalog: Catalog) -> Route? {
+// How a read in flight was sent, or how any other would be sent now.
+pub fn Cancellations.routing_of(self, read_index: Size, catalog: Catalog) -> Routing {
   proved require @is_for(catalog) and read_index < catalog.reads.size
-  spec whole = catalog.reads[read_index]
+  spec request = catalog.reads[read_index]
   claim if @is_in_flight(read_index) {
-    identical(result, @routes.get(read_index))
-  } else if result is some(route) {
-    (route.kept == without(catalog.plan.ranges, @is_canceled)
-        or (route.kept == catalog.plan.ranges and @has_released_none(whole, catalog)))
-      and (route.segments.size == 0 or route.is_for(whole, catalog.plan))
+    result is not :no_list_fits and identical(result.route(), @routes.get(read_index))
   } else {
-    not catalog.is_piece(read_index) and @has_released_none(whole, catalog)
+    match result {
+      :as_cataloged => not catalog.is_piece(read_index) and @has_released_none(request, catalog)
+      :routed(route) => @allows(route, request, catalog)
+      :no_list_fits => true
+    }
   }
 
-  if @flights.has(read_index, catalog) { return @routes.get(read_index) }
+  if @flights.has(read_index, catalog) {
+    if @routes.get(read_index) is some(route) { :routed(route) } else { :as_cataloged }
+  } else if catalog.is_piece(read_index) {
+    @route_piece(read_index, catalog)
+  } else {
+    @route_cataloged(catalog.reads[read_index], catalog.plan)
+  }
+}
+
+// One of the plan's reads, or a part, has the catalog's list to fall back on.
+fn Cancellations.route_cataloged(self, request: Read, plan: Plan) -> Routing {
+  if not @canceled.wants(request.offset, request.end(), plan) { return :as_cataloged }
+  if @route_around_canceled(request, plan) is some(route) { return :routed(route) }
+  if @may_serve_all(request, plan) { :as_cataloged } else { :no_list_fits }
+}
+
+// A piece has no list in the catalog, so it always needs a route.
+fn Cancellations.route_piece(self, read_index: Size, catalog: Catalog) -> Routing {
   plan = catalog.plan
-  request = catalog.reads[read_index]
-  is_piece = catalog.is_piece(read_index)
-  if not is_piece and not @canceled.wants(request.offset, request.end(), plan) { return none }
+  piece = catalog.reads[read_index]
 
   // A piece may be replaced over and over, so finding that out mustn't take a visit to its ranges.
-  kept: ProofOnly<List<Range>> = proof_only(without(plan.ranges, @is_canceled))
-  var route = Route { served: [], segments: [], kept }
-  if not (is_piece and @chains is some(live) and not live.fits(request, plan)) {
-    route = Route(request, @ranges_served_by(request, plan), plan, kept)
+  chains = @chains else panic("pieces are made from the chains")
+  if chains.fits(piece, plan) and @route_around_canceled(piece, plan) is some(route) {
+    return :routed(route)
   }
 
-  // Until a canceled range is reported, its destination can still keep the read whole.
-  if not route.segments.is_empty() or @released.wants(request.offset, request.end(), plan) {
-    return route
-  }
+  if not @may_serve_all(piece, plan) { return :no_list_fits }
+  served = catalog.ranges_served_by(read_index)
+  route = find_route(piece, served, plan, proof_only(plan.ranges)) else return :no_list_fits
+  Routing.routed(route)
+}
 
-  if not is_piece { return none }
-  Route(request, catalog.ranges_served_by(read_index), plan, proof_only(plan.ranges))
+fn Cancellations.route_around_canceled(self, request: Read, plan: Plan) -> Route? {
+  served = @ranges_served_by(request, plan)
+  find_route(request, served, plan, proof_only(without(plan.ranges, @is_canceled)))
+}
+
+// Until one of a read's canceled ranges is released, their destinations can still keep it whole.
+fn Cancellations.may_serve_all(self, request: Read, plan: Plan) -> Bool {
+  not @released.wants(request.offset, request.end(), plan)
 }
 
 // The pieces that take the place of a read that no longer fits. Their routes have the real number
@@ -130,7 +151,7 @@ pub fn Cancellations.pieces_of(edit self, whole: Read, catalog: Catalog) -> List
   claim every piece in result { piece.segment_count == 1 }
 
   if @chains is none { @chains = LiveChains(catalog, @is_canceled) }
-  live = @chains else panic("they've just been made")
+  chains = @chains else panic("they've just been made")
   var pieces = List<Read>(), end = whole.offset
   while @uncanceled.next_wanted(end, catalog.plan) is some(offset) and offset < whole.end() {
     decreases whole.end() - end
@@ -148,7 +169,7 @@ pub fn Cancellations.pieces_of(edit self, whole: Read, catalog: Catalog) -> List
       }
     }
 
-    end = live.piece_end(offset, whole.end(), catalog.plan)
+    end = chains.piece_end(offset, whole.end(), catalog.plan)
     if not offset < end <= whole.end() or end - offset == whole.size {
       panic("a piece is some of its read")
     }
@@ -159,7 +180,7 @@ pub fn Cancellations.pieces_of(edit self, whole: Read, catalog: Catalog) -> List
   pieces
 }
 
-// Says that a read is in flight. Returns false, and changes nothing, if its route has no list.
+// Says that a read is in flight. Returns false, and changes nothing, if no list fits it.
 pub fn Cancellations.depart(
   edit self,
   read_index: Size,
@@ -178,9 +199,10 @@ pub fn Cancellations.depart(
   claim if result { @is_in_flight(read_index) } else { identical(self, old self) }
   claim @agrees_with(tally, catalog)
 
-  if @route_of(read_index, catalog) is some(route) {
-    if route.segments.is_empty() { return false }
-    @routes[read_index] = route
+  match @routing_of(read_index, catalog) {
+    :as_cataloged => {}
+    :routed(route) => @routes[read_index] = route
+    :no_list_fits => return false
   }
 
   @flights.set(read_index, true, catalog)

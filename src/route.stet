@@ -9,11 +9,21 @@ import ./profile { Limit, ScratchLimit }
 import ./ranges { Range, are_sent, are_wanting, has_no_clash, is_unwanted }
 import ./chains { join_chains }
 
-// Where a read's bytes go, when some of its ranges are left out.
+// Which scatter list a read is sent with.
+pub type Routing =
+  | as_cataloged  // It has the one that it would have if nothing were canceled.
+  | routed(Route)
+  | no_list_fits  // It can only be sent in pieces.
+
+// Where a read's bytes go, when it's a piece or some of its ranges are left out.
 pub data Route {
   served: List<Size>,
-  segments: List<Segment>,       // This is empty if no list is within the limits.
+  segments: List<Segment>,
   kept: ProofOnly<List<Range>>,  // These are the job's ranges, with those left out made empty.
+}
+
+pub spec fn Routing.route(self) -> Route? {
+  if self is :routed(route) { route } else { none }
 }
 
 pub spec fn Route.is_for(self, request: Read, plan: Plan) -> Bool {
@@ -67,21 +77,21 @@ pub spec fn are_served(served: [Size], request: Read, ranges: [Range], kept: [Ra
     and every index in served { index < ranges.size and ranges[index] == kept[index] }
 }
 
-// The route that serves just the ranges in `served`.
-pub fn Route.new(
+// The route that serves just the ranges in `served`, or none if no list is within the limits.
+pub fn find_route(
   request: Read,
   take served: List<Size>,
   plan: Plan,
   kept: ProofOnly<List<Range>>,
-) -> Route {
+) -> Route? {
   proved require request.size >= 1
     and are_served(served, request, plan.ranges, kept)
     and are_kept(kept, plan.ranges)
-  claim result.kept == kept and (result.segments.size == 0 or result.is_for(request, plan))
+  claim if result is some(route) { route.kept == kept and route.is_for(request, plan) }
 
-  list =
-    shortest_list(request, served, plan.ranges, plan.profile.max_segments, plan.scratch_limit, kept)
-  Route { served, segments: list else [], kept }
+  max_segments = plan.profile.max_segments
+  segments = try shortest_list(request, served, plan.ranges, max_segments, plan.scratch_limit, kept)
+  Route { served, segments, kept }
 }
 
 // The shortest scatter list that serves just the ranges in `served`, and sends all other bytes to

@@ -12,7 +12,7 @@ import ./layout { Read, Segment, gaps_fit, hold_exactly, is_scatter_list }
 import ./plan { Plan }
 import ./profile { Limit }
 import ./ranges { Range, all_fit }
-import ./route { Route, are_kept, are_routed, avoid }
+import ./route { Route, Routing, are_kept, are_routed, avoid }
 import ./scatter {
   all_were_filled, is_entry, is_entry_of, scatter_as_cataloged, scatter_route, store_has,
 }
@@ -281,22 +281,19 @@ fn Schedule.send(edit self, read_index: Size) -> Bool {
   true
 }
 
-fn Schedule.route_of(self, read_index: Size) -> Route? {
+fn Schedule.routing_of(self, read_index: Size) -> Routing {
   proved require read_index < @catalog.reads.size
-  claim if @is_in_flight(read_index) { identical(result, @route_in_flight(read_index)) }
-  claim result is not none or not @catalog.is_piece(read_index)
-  claim if result is some(route) {
-    @cancellations is not none
+  claim if @is_in_flight(read_index) { identical(result.route(), @route_in_flight(read_index)) }
+  claim match result {
+    :as_cataloged => not @catalog.is_piece(read_index)
+    :routed(route) => @cancellations is not none
       and @keeps_the_rest(route.kept)
-      and (route.is_for(@catalog.reads[read_index], @catalog.plan)
-        or (route.segments.size == 0 and not @is_in_flight(read_index)))
+      and route.is_for(@catalog.reads[read_index], @catalog.plan)
+    :no_list_fits => @cancellations is not none and not @is_in_flight(read_index)
   }
 
-  if @cancellations is some(cancellations) {
-    cancellations.route_of(read_index, @catalog)
-  } else {
-    none
-  }
+  cancellations = @cancellations else return :as_cataloged
+  cancellations.routing_of(read_index, @catalog)
 }
 
 // What to ask the store for. The plan's reads have the same indexes as in `plan.reads`, and parts
@@ -310,8 +307,11 @@ pub fn Schedule.request(self, read_index: Size) -> Read {
     or (result.segment_count == 0 and @cancellations is not none and not @is_in_flight(read_index))
 
   whole = @catalog.reads[read_index]
-  route = @route_of(read_index) else return whole
-  Read { ..whole, segment_count: route.segments.size }
+  match @routing_of(read_index) {
+    :as_cataloged => whole
+    :routed(route) => Read { ..whole, segment_count: route.segments.size }
+    :no_list_fits => Read { ..whole, segment_count: 0 }
+  }
 }
 
 // Where a read's bytes land, in order. Canceling a range can change that, but not while the read is
@@ -320,17 +320,20 @@ pub fn Schedule.scatter_list(self, read_index: Size) -> List<Segment> {
   require read_index < @catalog.reads.size
   spec request = @request(read_index)
   claim result.size == request.segment_count and gaps_fit(result, @catalog.plan.scratch_limit)
-  claim if @route_of(read_index) is some(route) {
-    result == route.segments
-      and are_routed(result, route.kept)
-      and (result.size == 0 or hold_exactly(result, request.offset, request.end()))
-  } else {
-    gaps_fit(result, @scratch.size)
+  claim match @routing_of(read_index) {
+    :as_cataloged => gaps_fit(result, @scratch.size)
       and is_scatter_list(result, request.offset, request.end(), @catalog.plan.ranges)
+    :routed(route) => result == route.segments
+      and are_routed(result, route.kept)
+      and hold_exactly(result, request.offset, request.end())
+    :no_list_fits => result.size == 0
   }
 
-  route = @route_of(read_index) else return @catalog.scatter_list(read_index)
-  route.segments
+  match @routing_of(read_index) {
+    :as_cataloged => @catalog.scatter_list(read_index)
+    :routed(route) => route.segments
+    :no_list_fits => []
+  }
 }
 
 // Takes in the answer to a read that's in flight, as `Transfer.receive` does. If a count is wrong
@@ -417,11 +420,16 @@ pub fn Schedule.receive<E>(
   }
 
   @check_in_flight(read_index)
-  maybe_route = @route_of(read_index)
-  served = maybe_route?.served else @catalog.ranges_served_by(read_index)
+  routing = @routing_of(read_index)
+  served = if routing is :routed(route) {
+    route.served
+  } else {
+    @catalog.ranges_served_by(read_index)
+  }
+
   check_room_for(served, @catalog.plan.ranges, buffers)
   {
-    if maybe_route is some(route) {
+    if routing is :routed(route) {
       scatter_route(
         @catalog.plan,
         @catalog.reads[read_index],

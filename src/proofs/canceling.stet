@@ -39,6 +39,13 @@ spec fn Cancellations.has_released_none(self, request: Read, catalog: Catalog) -
   }
 }
 
+// The route leaves out the canceled ranges, or else none of the read's has been released.
+spec fn Cancellations.allows(self, route: Route, request: Read, catalog: Catalog) -> Bool {
+  route.is_for(request, catalog.plan)
+    and (route.kept == without(catalog.plan.ranges, @is_canceled)
+      or (route.kept == catalog.plan.ranges and @has_released_none(request, catalog)))
+}
+
 // The range is canceled, and neither a read in flight nor a range that's needed has its
 // destination.
 pub spec fn Cancellations.protects(self, index: Int, catalog: Catalog) -> Bool {
