@@ -115,24 +115,7 @@ pub inline fn scatter_as_cataloged<E>(
 
   segments = [only_entry(catalog.reads[read_index], served, plan.ranges)]
   proof copying.segments_are_in_place(segments, start, end, plan.ranges)
-  fill_segments(segments, edit buffers, edit scratch, fill, proof_only(plan.ranges))
-  var copies = List<SharedBytes>()
-  copying.list_copies(
-    segments,
-    served,
-    plan.ranges,
-    plan.shares_destinations,
-    edit copies,
-    proof_only(plan.ranges),
-  )
-  copying.make_copies(
-    copies,
-    copies.size,
-    edit buffers,
-    proof_only(segments),
-    proof_only(plan.ranges),
-  )
-  proof copying.shares_are_everywhere(copies, segments, served, start, end, buffers, plan.ranges)
+  fill_and_copy(plan, segments, served, edit buffers, edit scratch, fill, proof_only(plan.ranges))
 }
 
 // The same for a read that leaves some of its ranges out. Their bytes may need more scratch than
@@ -170,6 +153,39 @@ pub fn scatter_route<E>(
   }
 
   proof routed_are_in_place(segments, kept, plan.ranges)
+  fill_and_copy(plan, segments, served, edit buffers, edit scratch, fill, kept)
+}
+
+// Fills a list that the plan has no copies for, and then works out and makes those.
+inline fn fill_and_copy<E>(
+  plan: Plan,
+  segments: [Segment],
+  served: [Size],
+  edit buffers: [List<u8>],
+  edit scratch: [u8],
+  fill: fn(Size, edit [u8]) -> Int fails E,
+  kept: ProofOnly<List<Range>>,
+) fails E | TransferError {
+  proved require segments.size >= 1
+  spec start = segments[0].offset
+  spec end = segments[segments.size - 1].end()
+  proved require hold_exactly(segments, start, end) and are_in_place(segments, kept)
+  proved require has_no_clash(kept) and are_wanting(served, start, end, kept)
+  proved require every index in served {
+    index < plan.ranges.size and plan.ranges[index] == kept[index]
+  }
+
+  claim before ask_store(offset, into, _) {
+    is_entry(ask_store.calls.size, offset, into.size, segments)
+  }
+
+  claim succeeds == all_were_filled()
+  claim if succeeds { ask_store.calls.size == segments.size }
+  claim only_changed_for(start, end, buffers, old buffers, kept)
+  claim every file: File {
+    if succeeds and store_has(file) { have_arrived(start, end, buffers, kept, file) }
+  }
+
   fill_segments(segments, edit buffers, edit scratch, fill, kept)
   var copies = List<SharedBytes>()
   copying.list_copies(segments, served, plan.ranges, plan.shares_destinations, edit copies, kept)
