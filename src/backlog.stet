@@ -8,7 +8,7 @@
 // A piece has no leaf of its own, so its parts wait for it. The most urgent has its priority, and
 // comes before or after any other read just as the piece would.
 import ./catalog { Catalog, Span }
-import ./peaks { Peaks }
+import ./marks { Marks }
 import ./profile { Limit }
 
 // Node 1 is the root, node n's children are 2n and 2n + 1, and the second half are the leaves.
@@ -21,7 +21,7 @@ pub type Backlog {
   priorities: List<Int>,
   seats: List<Seat>,
   seats_of: List<Span>,   // This says which of the seats are each range's.
-  pieces: Peaks? = none,  // At the last leaf of each waiting piece, this has its index.
+  pieces: Marks? = none,  // This has the waiting pieces, once there have been any.
 }
 
 data Seat { node: Size, place: Size }
@@ -86,8 +86,8 @@ pub fn Backlog.first(self, catalog: Catalog) -> Size? {
 
 // The read that a leaf waits for.
 fn Backlog.read_at(self, leaf: Size, catalog: Catalog) -> Size {
-  marks = @pieces else return leaf
-  piece = marks.heights.get(marks.first_above(0, leaf)) else return leaf
+  pieces = @pieces else return leaf
+  piece = pieces.first_from(leaf) else return leaf
   if catalog.leaves_of(piece).first <= leaf { piece } else { leaf }
 }
 
@@ -158,7 +158,7 @@ pub fn Backlog.split(edit self, read_index: Size, pieces: Span, catalog: Catalog
     @add_leaves(parts, failures: 0)
   }
 
-  if @pieces is none { @pieces = Peaks(List<Size>.filled(@turns.size, 0)) }
+  if @pieces is none { @pieces = Marks(List.filled(@turns.size, false)) }
   @mark(read_index, is_waiting: false, catalog)
   var next = parts.first
   for piece in pieces.first..pieces.end {
@@ -172,8 +172,8 @@ pub fn Backlog.split(edit self, read_index: Size, pieces: Span, catalog: Catalog
 }
 
 fn Backlog.mark(edit self, read_index: Size, is_waiting: Bool, catalog: Catalog) {
-  if catalog.is_piece(read_index) and edit @pieces is some(marks) {
-    marks.set(catalog.leaves_of(read_index).end - 1, if is_waiting { read_index } else { 0 })
+  if catalog.is_piece(read_index) and edit @pieces is some(pieces) {
+    pieces.set(read_index, is_waiting, catalog)
   }
 }
 

@@ -1,26 +1,18 @@
 // The reads in flight, in which one that has any of a range's bytes is quick to find.
-import ./catalog { Catalog, Span, share_bytes }
+import ./catalog { Catalog, share_bytes }
 import ./layout { Read }
-import ./peaks { Peaks }
+import ./marks { Marks }
 import ./ranges { Range }
 import ./tally { are_disjoint }
 
-// At the last leaf of each read in flight, this has one more than its index. The others have 0.
-pub type Flights { marks: Peaks }
+pub type Flights { marks: Marks }
 
-pub spec fn Flights.includes(self, read_index: Int) -> Bool {
-  opaque
-
-  read_index >= 0 and any mark in @marks.heights { mark == read_index + 1 }
-}
+pub spec fn Flights.includes(self, read_index: Int) -> Bool { @marks.include(read_index) }
 
 pub spec fn Flights.is_for(self, catalog: Catalog) -> Bool {
   opaque
 
-  @marks.heights.size == catalog.first_piece
-    and (every leaf, mark in @marks.heights {
-      mark == 0 or (mark <= catalog.reads.size and catalog.leaves_of(mark - 1).end == leaf + 1)
-    })
+  @marks.are_for(catalog)
     and every j, request in catalog.reads { not @includes(j) or @miss(request, catalog, j) }
 }
 
@@ -50,20 +42,14 @@ pub fn Flights.new(is_in_flight: [Bool], catalog: Catalog) -> Flights {
   proved require are_disjoint(catalog.reads, is_in_flight)
   claim result.is_for(catalog) and every j, flag in is_in_flight { result.includes(j) == flag }
 
-  Flights {
-    marks: Peaks(List<Size>.filled_by(is_in_flight.size, j => if is_in_flight[j] {
-      j + 1
-    } else {
-      0
-    })),
-  }
+  Flights { marks: Marks(is_in_flight) }
 }
 
 pub fn Flights.has(self, read_index: Size, catalog: Catalog) -> Bool {
   proved require @is_for(catalog) and read_index < catalog.reads.size
   claim result == @includes(read_index)
 
-  @marks.heights[catalog.leaves_of(read_index).end - 1] == read_index + 1
+  @marks.has(read_index, catalog)
 }
 
 pub fn Flights.set(edit self, read_index: Size, is_in_flight: Bool, catalog: Catalog) {
@@ -73,24 +59,23 @@ pub fn Flights.set(edit self, read_index: Size, is_in_flight: Bool, catalog: Cat
     @includes(j) == if j == read_index { is_in_flight } else { (old self).includes(j) }
   }
 
-  @marks.set(catalog.leaves_of(read_index).end - 1, if is_in_flight { read_index + 1 } else { 0 })
+  @marks.set(read_index, is_in_flight, catalog)
 }
 
 pub fn Flights.have_bytes_for(self, range: Range, catalog: Catalog) -> Bool {
   proved require @is_for(catalog) and range.size > 0
   claim result == @serve(range, catalog)
 
-  if @first_has_bytes(catalog.planned_within(range.offset, range.end()), range, catalog) {
-    return true
-  }
+  planned = catalog.planned_within(range.offset, range.end())
+  first = @marks.first_from(planned.first) else return false
+  if has_bytes_for(catalog.reads[first], range) { return true }
 
   // There may be a million parts to search, and mostly none is in flight.
-  @marks.first_above(0, catalog.plan.reads.size) < catalog.first_piece
-    and @first_has_bytes(catalog.parts_within(range.offset, range.end()), range, catalog)
+  if @marks.first_from(catalog.plan.reads.size) is none { return false }
+  parts = catalog.parts_within(range.offset, range.end())
+  @marks.first_from(parts.first) is some(later) and has_bytes_for(catalog.reads[later], range)
 }
 
-fn Flights.first_has_bytes(self, leaves: Span, range: Range, catalog: Catalog) -> Bool {
-  mark = @marks.heights.get(@marks.first_above(0, leaves.first)) else return false
-  request = catalog.reads[mark - 1]
+fn has_bytes_for(request: Read, range: Range) -> Bool {
   request.offset < range.end() and range.offset < request.end()
 }
