@@ -7,7 +7,6 @@ import ./catalog { Catalog }
 import ./layout { Read }
 import ./peaks { Peaks }
 import ./plan { Plan }
-import ./profile { Profile }
 import ./chains { alignment }
 
 pub type LiveChains {
@@ -83,16 +82,7 @@ fn LiveChains.mark(edit self, first: Size, end: Size, reach: Size, catalog: Cata
 
 // Where the piece that begins at `start` ends, in a read that ends at `end`.
 pub fn LiveChains.piece_end(self, start: Size, end: Size, plan: Plan) -> Size {
-  Profile { request_cost, byte_cost, .. } = plan.profile
-  dear_gap = if request_cost == 0 {
-    1
-  } else if byte_cost == 0 {
-    Size.largest()
-  } else {
-    request_cost.ceil_div(byte_cost)
-  }
-
-  @furthest(start, end, dear_gap, plan).0
+  @furthest(start, end, plan.profile.dear_gap(), plan).0
 }
 
 // Whether a read that leaves out the canceled ranges has a scatter list within the limits.
@@ -104,14 +94,19 @@ pub fn LiveChains.fits(self, request: Read, plan: Plan) -> Bool {
 }
 
 // How far a scatter list from `start` can get toward `end` within the limits, and how many entries
-// it then has to spare. It ends with a wanted byte, and crosses no gap of `wide_gap` bytes or more.
-fn LiveChains.furthest(self, start: Size, end: Size, wide_gap: Size, plan: Plan) -> (Size, Int) {
+// it then has to spare. It ends with a wanted byte, and crosses no gap of `skipped_gap` bytes or
+// more.
+//
+// This counts the entries that `shortest_list` in route.stet would make, and the two have to agree.
+// Otherwise a new piece might have no list, or one that fits might be replaced. live_chains.tests
+// compares them.
+fn LiveChains.furthest(self, start: Size, end: Size, skipped_gap: Size, plan: Plan) -> (Size, Int) {
   var offset = start, spare: Int = plan.profile.max_segments
   while offset < end {
     decreases end - offset
 
     wanted = @next_wanted(offset, plan)
-    if wanted >= end or wanted - offset >= wide_gap { break }
+    if wanted >= end or wanted - offset >= skipped_gap { break }
     entries = 1 + (scratch_entries(wanted - offset, plan) else break)
     if entries > spare { break }
 

@@ -33,11 +33,17 @@ pub fn Profile.separate_cost(self, ranges: [Range]) -> Int? {
 // No read can be longer than the longest file, so a higher limit means the same.
 internal fn Profile.longest_read(self) -> Limit { min(@max_read_size, Size.largest()) }
 
+// The narrowest gap that costs as much to read as a request, or the largest Size if none does.
+internal fn Profile.dear_gap(self) -> Size {
+  if @request_cost == 0 { return 1 }
+  if @byte_cost == 0 { Size.largest() } else { @request_cost.ceil_div(@byte_cost) }
+}
+
 // The narrowest gap that's never read through, since it would fill a read or cost as much as a
 // request. What's on one side of such a gap has no bearing on the plan for the other.
 pub fn Profile.wide_gap(self) -> Limit {
-  if @byte_cost == 0 { return @max_read_size }
-  min(max(@request_cost.ceil_div(@byte_cost), 1), @max_read_size)
+  // If bytes are free, only the size of a read counts, even if requests are free too.
+  if @byte_cost == 0 { @max_read_size } else { min(@dear_gap(), @max_read_size) }
 }
 
 // The same, if a gap also has to fit in `scratch_limit` bytes.

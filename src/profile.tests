@@ -16,3 +16,16 @@ test "a cost that's too large for an Int is none" {
   expect cost_of_sizes([1 << 56; 10]) is not none
   expect cost_of_sizes([1 << 56; 11]) is none
 }
+
+fn dear_and_wide_gaps(request_cost: Size, byte_cost: Size) -> (Int, Int) {
+  profile = Profile { ..store, request_cost, byte_cost }
+  (profile.dear_gap(), profile.wide_gap())
+}
+
+test dear_and_wide_gaps {
+  7, 2   => (4, 4)
+  100, 2 => (50, 10)
+  0, 2   => (1, 1)
+  7, 0   => (0x100_0000_0000_0000, 10)
+  0, 0   => (1, 10)
+}

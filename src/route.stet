@@ -96,6 +96,9 @@ pub fn find_route(
 
 // The shortest scatter list that serves just the ranges in `served`, and sends all other bytes to
 // scratch, in several entries where one would need too much. Returns none if that's too long.
+//
+// `LiveChains.furthest` counts these entries without making them, to decide where pieces end. So a
+// change in what fits has to be made there too.
 fn shortest_list(
   request: Read,
   served: [Size],
