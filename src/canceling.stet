@@ -1,5 +1,5 @@
-// Keeps track of which ranges are canceled, keeps later reads out of their destinations, and
-// decides when each one can be reported.
+// Keeps later reads out of canceled ranges' destinations, and decides when to release each range.
+// Which ones are canceled is recorded in the tally, and `agrees_with` ties the indexes here to it.
 part proofs/canceling
 
 import ./catalog { Catalog, can_replace, have_byte }
@@ -9,12 +9,12 @@ import ./live_chains { LiveChains }
 import ./plan { Plan }
 import ./ranges { Range, is_by_offset }
 import ./roster { Roster, are_listed }
-import ./route { Route, Routing, avoid, find_route, without }
+import ./route { Route, Routing, avoid, find_route, keeping }
 import ./sharing { Sharing, is_free }
+import ./status { Status, was_canceled_at }
 import ./tally { Tally }
 
 pub type Cancellations {
-  pub readonly is_canceled: List<Bool>,
   // With these, no read has to visit a canceled range that it can't release.
   canceled: Roster,
   pub readonly uncanceled: Roster,
@@ -27,13 +27,12 @@ pub type Cancellations {
   sharing: Sharing,
   chains: LiveChains? = none,  // This is none until a read is replaced by pieces.
 }
-  claim @canceled.is_listed == @is_canceled and @uncanceled.is_listed.size == @is_canceled.size
-  claim every index, flag in @is_canceled { @uncanceled.is_listed[index] == not flag }
-  claim every index, flag in @held.is_listed { not flag or @is_canceled.get(index) == true }
+  claim every index, flag in @canceled.is_listed { flag == @has_canceled(index) }
+  claim every index, flag in @held.is_listed { not flag or @has_canceled(index) }
 
 // Nothing is canceled yet.
 pub fn Cancellations.new(catalog: Catalog, is_in_flight: [Bool], tally: Tally) -> Cancellations {
-  proved require tally.is_for(catalog) and not tally.is_canceled.has(true)
+  proved require tally.is_for(catalog) and tally.has_canceled_none()
   proved require is_in_flight.size == catalog.reads.size == catalog.first_piece
   proved require every j, flag in is_in_flight { not flag or tally.is_open[j] }
   claim result.is_for(catalog) and result.agrees_with(tally, catalog)
@@ -44,7 +43,6 @@ pub fn Cancellations.new(catalog: Catalog, is_in_flight: [Bool], tally: Tally) -
   ranges = plan.ranges
   nobody = Roster(plan, is_listed: false)
   Cancellations {
-    is_canceled: List.filled(ranges.size, false),
     canceled: nobody,
     uncanceled: Roster(plan, is_listed: true),
     released: nobody,
@@ -55,13 +53,13 @@ pub fn Cancellations.new(catalog: Catalog, is_in_flight: [Bool], tally: Tally) -
 }
 
 pub fn Cancellations.add(edit self, range_index: Size, catalog: Catalog) {
-  proved require @is_for(catalog) and range_index < @is_canceled.size
+  proved require @is_for(catalog) and range_index < catalog.plan.ranges.size
   proved require catalog.plan.ranges[range_index].size > 0
-  claim @is_for(catalog) and @is_canceled == (old @is_canceled).with_item_at(range_index, true)
+  claim @is_for(catalog)
+    and @uncanceled.is_listed == (old @uncanceled.is_listed).with_item_at(range_index, false)
   claim @has_reports_of(old self) and identical(@flights, old @flights)
   claim @protects_as_much_as(old self, catalog)
 
-  @is_canceled[range_index] = true
   @canceled.set(range_index, true, catalog)
   @uncanceled.set(range_index, false, catalog)
   if edit @chains is some(chains) { chains.cancel(range_index, catalog) }
@@ -71,7 +69,8 @@ pub fn Cancellations.add(edit self, range_index: Size, catalog: Catalog) {
 pub fn Cancellations.ranges_served_by(self, request: Read, plan: Plan) -> List<Size> {
   proved require @uncanceled.is_for(plan) and request.size >= 1
   claim is_by_offset(result, plan.ranges) and every index, range in plan.ranges {
-    result.has(index) == (range.overlaps(request.offset, request.end()) and not @is_canceled[index])
+    result.has(index)
+      == (range.overlaps(request.offset, request.end()) and not @has_canceled(index))
   }
 
   @uncanceled.wanting(request.offset, request.end(), plan)
@@ -134,7 +133,7 @@ fn Cancellations.route_piece(self, read_index: Size, catalog: Catalog) -> Routin
 
 fn Cancellations.route_around_canceled(self, request: Read, plan: Plan) -> Route? {
   served = @ranges_served_by(request, plan)
-  find_route(request, served, plan, proof_only(without(plan.ranges, @is_canceled)))
+  find_route(request, served, plan, proof_only(keeping(plan.ranges, @uncanceled.is_listed)))
 }
 
 // Until one of a read's canceled ranges is released, their destinations can still keep it whole.
@@ -144,13 +143,18 @@ fn Cancellations.may_serve_all(self, request: Read, plan: Plan) -> Bool {
 
 // The pieces that take the place of a read that no longer fits. Their routes have the real number
 // of entries.
-pub fn Cancellations.pieces_of(edit self, whole: Read, catalog: Catalog) -> List<Read> {
-  proved require @is_for(catalog)
+pub fn Cancellations.pieces_of(
+  edit self,
+  whole: Read,
+  statuses: [Status],
+  catalog: Catalog,
+) -> List<Read> {
+  proved require @is_for(catalog) and @is_index_of(statuses)
   claim identical(self, Cancellations { ..old self, chains: @chains })
-  claim can_replace(result, whole, catalog.plan.ranges, @is_canceled)
+  claim can_replace(result, whole, catalog.plan.ranges, statuses)
   claim every piece in result { piece.segment_count == 1 }
 
-  if @chains is none { @chains = LiveChains(catalog, @is_canceled) }
+  if @chains is none { @chains = LiveChains(catalog, statuses) }
   chains = @chains else panic("they've just been made")
   var pieces = List<Read>(), end = whole.offset
   while @uncanceled.next_wanted(end, catalog.plan) is some(offset) and offset < whole.end() {
@@ -164,7 +168,7 @@ pub fn Cancellations.pieces_of(edit self, whole: Read, catalog: Catalog) -> List
     }
 
     invariant every index, range in catalog.plan.ranges {
-      @is_canceled[index] or every byte in max(range.offset, whole.offset)..min(range.end(), end) {
+      @has_canceled(index) or every byte in max(range.offset, whole.offset)..min(range.end(), end) {
         have_byte(pieces, byte)
       }
     }
@@ -231,8 +235,7 @@ pub fn Cancellations.release(
   catalog: Catalog,
 ) {
   proved require @is_for(catalog) and tally.is_for(catalog) and @agrees_with(tally, catalog)
-  proved require first <= tally.settled.size
-    and every index in changed { @is_canceled.get(index) == true }
+  proved require first <= tally.settled.size and every index in changed { @has_canceled(index) }
   claim @is_for(catalog) and @agrees_with(tally, catalog) and @only_released(old self)
   claim tally.has_only_released(old tally)
   spec was_prompt = (old self).lags_by(changed, (old tally).settled[..first], catalog)
@@ -246,7 +249,7 @@ pub fn Cancellations.release(
       @sharing.is_needed[other] == (flag and not gone[..done].has(other))
     }
 
-    invariant every other in 0..@is_canceled.size {
+    invariant every other in 0..catalog.plan.ranges.size {
       @sharing.is_watched(other) or freed.has(other) or not (old @sharing).is_watched(other)
     }
 
@@ -261,7 +264,7 @@ pub fn Cancellations.release(
       @knows_all(tally.settled) and @wait_but_for(candidates[done..], catalog)
     }
 
-    if tally.has_settled(index) or not @is_canceled[index] or not @sharing.watch(index) { continue }
+    if tally.statuses[index] is not :canceled or not @sharing.watch(index) { continue }
     is_held = @flights.have_bytes_for(catalog.plan.ranges[index], catalog)
     @held.set(index, is_held, catalog)
     if is_held { continue }

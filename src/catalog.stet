@@ -7,6 +7,7 @@ import ./layout { Read, Segment, gaps_fit, miss_nothing, reach, within_limits }
 import ./plan { Plan }
 import ./ranges { Range, are_wanting, is_unwanted }
 import ./roster { Roster }
+import ./status { Status, was_canceled_at }
 
 pub type Catalog {
   pub readonly plan: read Plan,
@@ -63,11 +64,11 @@ spec fn stand_in_for(parts: [Read], whole: Read, ranges: [Range]) -> Bool {
 
 // The reads are smaller than `whole`, are inside it, and have once each of its bytes that a range
 // still wants.
-pub spec fn can_replace(reads: [Read], whole: Read, ranges: [Range], is_canceled: [Bool]) -> Bool {
+pub spec fn can_replace(reads: [Read], whole: Read, ranges: [Range], statuses: [Status]) -> Bool {
   rise(reads)
     and (every request in reads { is_inside(request, whole) and request.size < whole.size })
     and every index, range in ranges {
-      is_canceled.get(index) == true
+      was_canceled_at(index, statuses)
         or every offset in max(range.offset, whole.offset)..min(range.end(), whole.end()) {
           have_byte(reads, offset)
         }

@@ -8,6 +8,7 @@ import ./layout { Read }
 import ./peaks { Peaks }
 import ./plan { Plan }
 import ./chains { alignment }
+import ./status { Status }
 
 pub type LiveChains {
   order: List<Size>,
@@ -17,10 +18,10 @@ pub type LiveChains {
   reaches: Peaks,  // At the first range of each chain in the file order, this has the chain's end.
 }
 
-pub fn LiveChains.new(catalog: Catalog, is_canceled: [Bool]) -> LiveChains {
+pub fn LiveChains.new(catalog: Catalog, statuses: [Status]) -> LiveChains {
   ranges = catalog.plan.ranges
   order = catalog.plan.order
-    .filter(index => not is_canceled[index])
+    .filter(index => not statuses[index].was_canceled())
     .sorted_by(index => alignment(ranges[index]))
   var ranks = List<Size>.filled(ranges.size, 0), spans = List<Size>.filled(order.size, 0)
   var reaches = List<Size>.filled(catalog.plan.order.size, 0), first = 0

@@ -21,8 +21,9 @@ test "as ranges are canceled, it agrees with a search of every scatter list" (se
   job = random_job(edit rng)
   plan = job.plan()
   all = Catalog(plan)
-  var is_canceled = job.ranges.map(_ => rng.chance(0.1)), live = LiveChains(all, is_canceled)
-  var order = plan.order.filter(index => not is_canceled[index])
+  statuses = job.ranges.map(_ => if rng.chance(0.1) { Status.canceled } else { Status.hopeful })
+  var live = LiveChains(all, statuses)
+  var order = plan.order.filter(index => not statuses[index].was_canceled())
   rng.shuffle(edit order)
   while order.pop() is some(canceled) {
     live.cancel(canceled, all)

@@ -42,16 +42,17 @@ pub spec fn are_kept(kept: [Range], ranges: [Range]) -> Bool {
     and every index, range in kept { range.size == 0 or range == ranges[index] }
 }
 
-pub spec fn without(ranges: [Range], is_left_out: [Bool]) -> [Range] {
+// The ranges, with those that aren't kept made empty.
+pub spec fn keeping(ranges: [Range], is_kept: [Bool]) -> [Range] {
   opaque
 
   claim result.size == ranges.size and every index, range in ranges {
-    if is_left_out.get(index) == true { result[index].size == 0 } else { result[index] == range }
+    if is_kept.get(index) == true { result[index] == range } else { result[index].size == 0 }
   }
 
   last = ranges.last() else return []
-  size = if is_left_out.get(ranges.size - 1) == true { 0 } else { last.size }
-  without(ranges[..ranges.size - 1], is_left_out) + [Range { ..last, size }]
+  size = if is_kept.get(ranges.size - 1) == true { last.size } else { 0 }
+  keeping(ranges[..ranges.size - 1], is_kept) + [Range { ..last, size }]
 }
 
 // None of the ranges would put any of the read's bytes in `range`'s destination.

@@ -7,7 +7,6 @@ import ./catalog { Catalog, Span, can_replace, is_indivisible, share_bytes }
 import ./contents {
   File, have_arrived, have_reached, is_fetched, only_changed_for, only_destinations_changed,
 }
-import ./demand { Demand, only_doomed_want }
 import ./layout { Read, Segment, gaps_fit, hold_exactly, is_scatter_list }
 import ./plan { Plan }
 import ./profile { Limit }
@@ -16,7 +15,8 @@ import ./route { Route, Routing, are_kept, are_routed, avoid }
 import ./scatter {
   all_were_filled, is_entry, is_entry_of, scatter_as_cataloged, scatter_route, store_has,
 }
-import ./tally { Tally }
+import ./status { was_canceled_at }
+import ./tally { Tally, is_useless }
 import ./transfer { TransferError, check_room, check_room_for, has_room_for, times }
 
 // A finished range has all its bytes. A lost or canceled one's destination may be partly written.
@@ -51,7 +51,6 @@ pub type Schedule {
   waiting: Size,
   in_flight: Size = 0,
   backlog: Backlog,
-  demand: Demand,
   tally: Tally,
   cancellations: Cancellations? = none,  // This is none until a range is canceled.
   reported: Size = 0,                    // The caller has heard of this many of the settled ranges.
@@ -59,20 +58,16 @@ pub type Schedule {
   // No more reads are in flight than the window.
   claim @in_flight == @progress.count(each => each.state is :in_flight) <= @window
   claim @waiting == @progress.count(each => each.state is :waiting)
-  claim @progress.size == @catalog.reads.size
-    and @demand.is_for(@catalog.plan)
-    and @tally.is_for(@catalog)
-  // Unless it's canceled, a range is only doomed if a read of nothing but its own bytes has failed
-  // all its attempts.
+  claim @progress.size == @catalog.reads.size and @tally.is_for(@catalog)
+  // A range is only doomed if a read of nothing but its own bytes has failed all its attempts.
   claim every index, range in @catalog.plan.ranges {
-    not @demand.is_doomed[index]
-      or is_among(index, @cancellations)
+    @tally.statuses[index] is not :doomed
       or has_failed_alone(range, @catalog.reads, @progress, @attempts)
   }
   // No other range misses a read, and no read is sent again once it has no attempts left.
   claim every j, each in @progress {
     each.state is not :given_up | :dropped
-      or only_doomed_want(@catalog.reads[j], @catalog.plan.ranges, @demand.is_doomed)
+      or is_useless(@catalog.reads[j], @catalog.plan.ranges, @tally.statuses)
   }
   claim every each in @progress {
     each.state is not :unmade | :waiting or each.failures < @attempts
@@ -90,7 +85,7 @@ pub type Schedule {
   claim @catalog.plan.scratch_size <= @scratch.size <= @catalog.plan.scratch_limit
   claim @cancellations is not none
     or (@scratch.size == @catalog.plan.scratch_size
-      and not @tally.is_canceled.has(true)
+      and @tally.has_canceled_none()
       and @catalog.reads.size == @catalog.first_piece)
   claim if @cancellations is some(cancellations) {
     cancellations.is_for(@catalog) and cancellations.agrees_with(@tally, @catalog)
@@ -134,7 +129,6 @@ pub fn Schedule.new(plan: Plan, buffers: [List<u8>], window: Limit, attempts: Li
     progress,
     waiting: plan.reads.size,
     backlog: queue,
-    demand: Demand(plan),
     tally: Tally(all),
     catalog: all,
   }
@@ -146,7 +140,7 @@ pub fn Schedule.set_priority(edit self, range_index: Size, priority: Int) {
   require range_index < @catalog.plan.ranges.size
   claim identical(self, Schedule { ..old self, backlog: @backlog })
 
-  if not @demand.is_doomed[range_index] { @backlog.set_priority(range_index, priority) }
+  if @tally.statuses[range_index] is :hopeful { @backlog.set_priority(range_index, priority) }
 }
 
 // Says that a range is no longer needed. It's reported as canceled as soon as no read with any of
@@ -166,23 +160,18 @@ pub fn Schedule.cancel(edit self, range_index: Size) {
   claim @steps_left() <= earlier.steps_left()
 
   proof due_once(self)
-  if @is_canceled(range_index) or @tally.has_settled(range_index) { return }
+  status = @tally.statuses[range_index]
+  if status.was_canceled() or @tally.has_settled(range_index) { return }
   if @cancellations is none {
     @cancellations =
       Cancellations(@catalog, @progress.map(each => each.state is :in_flight), @tally)
   }
 
   if edit @cancellations is some(cancellations) { cancellations.add(range_index, @catalog) }
-  @tally.cancel(range_index)
+  @tally.write_off(range_index, :canceled, @catalog)
   settled = @tally.settled.size
-  if not @demand.is_doomed[range_index] { @doom(range_index) }
+  if status is :hopeful { @withdraw(range_index) }
   @release([range_index], settled)
-}
-
-fn Schedule.is_canceled(self, range_index: Size) -> Bool {
-  claim result == @has_canceled(range_index)
-
-  @cancellations is some(cancellations) and cancellations.is_canceled[range_index]
 }
 
 // Ends a call that has settled the ranges from `first` on, and may have stopped holding up those in
@@ -235,8 +224,8 @@ fn Schedule.add_pieces(edit self, read_index: Size) -> Span {
   claim @steps_left() == earlier.steps_left() and if earlier.is_prompt() { @is_prompt() }
 
   edit cancellations = @cancellations else panic("every read fits until a range is canceled")
-  pieces =
-    @catalog.add_pieces(read_index, cancellations.pieces_of(@catalog.reads[read_index], @catalog))
+  made = cancellations.pieces_of(@catalog.reads[read_index], @tally.statuses, @catalog)
+  pieces = @catalog.add_pieces(read_index, made)
   proof canceling.more_pieces(cancellations, @catalog, earlier.catalog)
   @progress.grow_to(pieces.end, Progress { state: :unmade })
   @tally.add_pieces(@catalog)
@@ -496,7 +485,7 @@ fn Schedule.use_attempt(edit self, read_index: Size) {
 
   settled = @tally.settled.size
   @progress[read_index].failures += 1
-  if not @demand.is_wanted(read_index, @catalog) {
+  if not @tally.is_wanted(read_index, @catalog) {
     @close(read_index, :dropped)
   } else if @progress[read_index].failures < @attempts {
     @progress[read_index].state = :waiting
@@ -565,31 +554,27 @@ fn Schedule.give_up(edit self, read_index: Size) {
   proved require is_indivisible(@catalog.reads[read_index], @catalog.plan.ranges)
   claim @has_closed(read_index, :given_up, old self)
 
-  request = @catalog.reads[read_index]
-  served = @demand.hopeful.wanting(request.offset, request.end(), @catalog.plan)
+  served = @tally.ranges_hoping_for(read_index, @catalog)
   for done, index in served {
     invariant @only_dropped(old self)
-    invariant every other, flag in old @demand.is_doomed {
-      @demand.is_doomed[other] == (flag or served[..done].has(other))
+    invariant every other, status in old @tally.statuses {
+      @tally.statuses[other] == if served[..done].has(other) { :doomed } else { status }
     }
 
-    @doom(index)
+    @tally.write_off(index, :doomed, @catalog)
+    @withdraw(index)
   }
 
   @close(read_index, :given_up)
 }
 
-fn Schedule.doom(edit self, range_index: Size) {
-  proved require @catalog.plan.ranges.get(range_index) is some(lost)
-    and lost.size > 0
-    and (@has_canceled(range_index) or has_failed_alone(lost, @catalog.reads, @progress, @attempts))
-  claim @only_dropped(old self)
-  claim @demand.is_doomed == (old @demand.is_doomed).with_item_at(range_index, true)
+// Takes back what a range asked of the waiting reads, now that it's no longer hopeful.
+fn Schedule.withdraw(edit self, range_index: Size) {
+  claim @only_dropped(old self) and @tally.statuses == old @tally.statuses
 
-  @demand.doom(range_index, @catalog)
   @backlog.set_priority(range_index, lowest_priority)
-  for (start, end) in @demand.hopeful.unwanted_within(range_index, @catalog) {
-    invariant @demand.is_doomed == (old @demand.is_doomed).with_item_at(range_index, true)
+  for (start, end) in @tally.unwanted_within(range_index, @catalog) {
+    invariant @tally.statuses == old @tally.statuses
 
     for read_index in @backlog.waiting_within(start, end, @catalog) {
       @drop_if_unwanted(read_index)
@@ -599,9 +584,9 @@ fn Schedule.doom(edit self, range_index: Size) {
 
 // Drops a read if it's waiting, and only doomed ranges want it.
 fn Schedule.drop_if_unwanted(edit self, read_index: Size) {
-  claim @only_dropped(old self) and @demand.is_doomed == old @demand.is_doomed
+  claim @only_dropped(old self) and @tally.statuses == old @tally.statuses
 
-  if @progress[read_index].state is :waiting and not @demand.is_wanted(read_index, @catalog) {
+  if @progress[read_index].state is :waiting and not @tally.is_wanted(read_index, @catalog) {
     @close(read_index, :dropped)
   }
 }
@@ -611,8 +596,8 @@ fn Schedule.close(edit self, read_index: Size, outcome: State) {
   proved require read_index < @progress.size and @progress[read_index].is_open()
   proved require outcome is :received
     or (outcome is :given_up | :dropped
-      and only_doomed_want(@catalog.reads[read_index], @catalog.plan.ranges, @demand.is_doomed))
-  claim @has_closed(read_index, outcome, old self) and @demand.is_doomed == old @demand.is_doomed
+      and is_useless(@catalog.reads[read_index], @catalog.plan.ranges, @tally.statuses))
+  claim @has_closed(read_index, outcome, old self) and @tally.statuses == old @tally.statuses
 
   served = if @cancellations is some(cancellations) {
     cancellations.ranges_served_by(@catalog.reads[read_index], @catalog.plan)
@@ -675,13 +660,14 @@ pub fn Schedule.next_report(edit self) -> Report? {
 
   proof due_once(self)
   index = try @tally.settled.get(@reported)
-  proof if not @demand.is_doomed[index] and not @has_canceled(index) {
-    settled_is_received(self, index)
-  }
+  proof if @tally.statuses[index] is :hopeful { settled_is_received(self, index) }
 
   @reported += 1
-  if @is_canceled(index) { return :canceled(index) }
-  if @demand.is_doomed[index] { :lost(index) } else { :finished(index) }
+  match @tally.statuses[index] {
+    :hopeful => :finished(index)
+    :doomed => :lost(index)
+    :canceled | :released => :canceled(index)
+  }
 }
 
 // Whether no read is waiting or in flight. There may still be reports to collect.

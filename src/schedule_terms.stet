@@ -22,7 +22,7 @@ spec fn Schedule.is_settled(self, range: Range) -> Bool {
 // The range is settled, or else is canceled and has been released.
 spec fn Schedule.is_due(self, index: Int) -> Bool {
   @catalog.plan.ranges.get(index) is some(range)
-    and if @has_canceled(index) { @tally.is_released[index] } else { @is_settled(range) }
+    and if @has_canceled(index) { @tally.statuses[index] is :released } else { @is_settled(range) }
 }
 
 // A read with some of the range's bytes is in flight, or one that shares its destination is neither
@@ -41,11 +41,9 @@ spec fn Schedule.is_held_up(self, index: Int) -> Bool {
 // Each canceled range that could be released has been. This holds between the caller's calls.
 pub spec fn Schedule.is_prompt(self) -> Bool { @lags_by([], @tally.settled.size) }
 
-spec fn is_among(index: Int, cancellations: Cancellations?) -> Bool {
-  cancellations?.is_canceled.get(index) == true
+pub spec fn Schedule.has_canceled(self, index: Int) -> Bool {
+  was_canceled_at(index, @tally.statuses)
 }
-
-pub spec fn Schedule.has_canceled(self, index: Int) -> Bool { is_among(index, @cancellations) }
 
 // This is none unless the read is a piece, or one of its ranges was canceled before it was sent.
 spec fn Schedule.route_in_flight(self, read_index: Size) -> Route? {
@@ -124,11 +122,10 @@ spec fn Schedule.only_moved(self, read_index: Int, earlier: Schedule) -> Bool {
 }
 
 spec fn Schedule.cancels_as(self, earlier: Schedule) -> Bool {
-  if @cancellations is some(cancellations) {
-    earlier.cancellations is some(before) and cancellations.is_canceled == before.is_canceled
-  } else {
-    earlier.cancellations is none
-  }
+  (@cancellations is none) == (earlier.cancellations is none)
+    and every index in 0..@catalog.plan.ranges.size {
+      @has_canceled(index) == earlier.has_canceled(index)
+    }
 }
 
 // The same goes for a read that has been sent, except that it may be one of some new pieces.

@@ -1,19 +1,22 @@
-// Counts each range's bytes that are in open reads, and lists the ranges that have none left. So
-// smaller reads can take another's place without a visit to any range.
+// Keeps the record of each range under a schedule, and lists those that are *settled*, or ready to
+// be reported. It counts each range's bytes that are in open reads, so smaller reads can take
+// another's place without a visit to any range.
 part proofs/tally
 
 import ./catalog { Catalog, Span, can_replace, share_bytes }
 import ./layout { Read }
 import ./ranges { Range, is_by_offset }
+import ./roster { Roster }
+import ./status { Status, was_canceled_at }
 import ./transfer { times }
 
 // A read is *current* from when it's made until it's cut, and *open* while it's waiting or in
-// flight. A canceled range is settled when it's *released*, whatever its reads are doing. Only
+// flight. A canceled range is settled when it's released, whatever its reads are doing. Only
 // proofs see the last four fields.
 pub type Tally {
+  pub readonly statuses: List<Status>,
+  hopeful: Roster,         // This is an index of the ranges with that status.
   open_bytes: List<Size>,  // This isn't kept up for a canceled range.
-  pub readonly is_canceled: List<Bool>,
-  pub readonly is_released: List<Bool>,
   pub readonly settled: List<Size>,
   pub readonly ranges: ProofOnly<List<Range>>,
   pub readonly reads: ProofOnly<List<Read>>,
@@ -21,36 +24,49 @@ pub type Tally {
   pub readonly is_open: ProofOnly<List<Bool>>,
 }
   claim @open_bytes.size == @ranges.size
-    and @is_canceled.size == @ranges.size
-    and @is_released.size == @ranges.size
+    and @statuses.size == @ranges.size
+    and @hopeful.is_listed.size == @ranges.size
+  claim every index, status in @statuses { @hopeful.is_listed[index] == (status is :hopeful) }
   claim @is_current.size == @reads.size and @is_open.size == @reads.size
   claim every j, flag in @is_open { not flag or @is_current[j] }
   // The current reads have each byte that's still wanted, once.
   claim are_disjoint(@reads, @is_current)
   claim every index, range in @ranges {
-    @is_canceled[index] or is_covered(range, @reads, @is_current)
+    was_canceled_at(index, @statuses) or is_covered(range, @reads, @is_current)
   }
   claim every index, range in @ranges {
-    @is_canceled[index]
+    was_canceled_at(index, @statuses)
       or @open_bytes[index] == bytes_in(range.offset, range.end(), @reads, @is_open)
   }
   claim every index in @settled { index < @ranges.size }
   claim every index, count in @open_bytes {
-    times(index, @settled)
-      == Int(if @is_canceled[index] { @is_released[index] } else { count == 0 })
+    times(index, @settled) == Int(
+      if was_canceled_at(index, @statuses) { @statuses[index] is :released } else { count == 0 }
+    )
   }
   // A canceled range comes after all the others that share its destination.
-  claim every index, flag in @is_released { not flag or (@is_canceled[index] and @is_last(index)) }
-  claim are_in_turn(@settled, @is_canceled, @ranges)
+  claim every index, status in @statuses { status is not :released or @is_last(index) }
+  claim are_in_turn(@settled, @statuses, @ranges)
 
 pub spec fn Tally.is_for(self, catalog: Catalog) -> Bool {
-  @ranges == catalog.plan.ranges and @reads == catalog.reads
+  @ranges == catalog.plan.ranges and @reads == catalog.reads and @hopeful.is_for(catalog.plan)
+}
+
+pub spec fn Tally.has_canceled_none(self) -> Bool {
+  every status in @statuses { status is :hopeful | :doomed }
+}
+
+// No hopeful range wants any of the read's bytes.
+pub spec fn is_useless(request: Read, ranges: [Range], statuses: [Status]) -> Bool {
+  every index, range in ranges {
+    not range.overlaps(request.offset, request.end()) or statuses.get(index) is not some(:hopeful)
+  }
 }
 
 // Each range that shares this one's destination is canceled or settled.
 pub spec fn Tally.is_last(self, index: Int) -> Bool {
   @ranges.get(index) is some(range) and every other, sharer in @ranges {
-    not sharer.shares_place_with(range) or @is_canceled.get(other) == true or @settled.has(other)
+    not sharer.shares_place_with(range) or was_canceled_at(other, @statuses) or @settled.has(other)
   }
 }
 
@@ -58,13 +74,16 @@ pub spec fn Tally.is_last(self, index: Int) -> Bool {
 pub spec fn Tally.cuts_left(self) -> Int { cuts_in(@reads.size, @reads, @is_current) }
 
 pub spec fn Tally.has_only_released(self, earlier: Tally) -> Bool {
-  identical(self, Tally { ..earlier, is_released: @is_released, settled: @settled })
+  identical(self, Tally { ..earlier, statuses: @statuses, settled: @settled })
+    and (every index, status in earlier.statuses {
+      @statuses[index] == status or (status is :canceled and @statuses[index] is :released)
+    })
     and earlier.settled.is_prefix_of(@settled)
 }
 
 // All of the plan's reads are open, so just the empty ranges are settled.
 pub fn Tally.new(catalog: Catalog) -> Tally {
-  claim result.is_for(catalog) and not result.is_canceled.has(true)
+  claim result.is_for(catalog) and every status in result.statuses { status is :hopeful }
   claim result.is_current == result.is_open
     and every j, flag in result.is_open { flag == (j < catalog.plan.reads.size) }
 
@@ -81,9 +100,9 @@ pub fn Tally.new(catalog: Catalog) -> Tally {
   spec is_planned = range_list(0, catalog.reads.size).map(j => j < catalog.plan.reads.size)
   proof plan_has_every_byte(catalog, is_planned)
   Tally {
+    statuses: List.filled(ranges.size, Status.hopeful),
+    hopeful: Roster(catalog.plan, is_listed: true),
     open_bytes: ranges.map(range => range.size),
-    is_canceled: List.filled(ranges.size, false),
-    is_released: List.filled(ranges.size, false),
     settled,
     ranges: proof_only(ranges),
     reads: proof_only(catalog.reads),
@@ -95,6 +114,7 @@ pub fn Tally.new(catalog: Catalog) -> Tally {
 // Takes note of the catalog's new pieces, which aren't made yet. Only proofs need to know.
 pub fn Tally.add_pieces(edit self, catalog: Catalog) {
   proved require @ranges == catalog.plan.ranges and @reads.is_prefix_of(catalog.reads)
+  proved require @hopeful.is_for(catalog.plan)
   claim identical(self, Tally {
     ..old self,
     reads: @reads,
@@ -123,7 +143,7 @@ pub fn Tally.replace(edit self, read_index: Size, smaller: Span) {
     @reads[smaller.first..smaller.end],
     @reads[read_index],
     @ranges,
-    @is_canceled,
+    @statuses,
   )
   claim identical(self, Tally { ..old self, is_current: @is_current, is_open: @is_open })
   claim @is_current == replaced(old @is_current, read_index, smaller)
@@ -141,7 +161,8 @@ pub fn Tally.close(edit self, read_index: Size, served: [Size], catalog: Catalog
   proved require @is_for(catalog) and read_index < @reads.size and @is_open[read_index]
   spec whole = catalog.reads[read_index]
   proved require is_by_offset(served, @ranges) and every index, range in @ranges {
-    served.has(index) == (range.overlaps(whole.offset, whole.end()) and not @is_canceled[index])
+    served.has(index)
+      == (range.overlaps(whole.offset, whole.end()) and not was_canceled_at(index, @statuses))
   }
 
   claim identical(self, Tally {
@@ -164,8 +185,8 @@ pub fn Tally.close(edit self, read_index: Size, served: [Size], catalog: Catalog
         == count - if served[..done].has(other) { share(@ranges[other], request) } else { 0 }
     }
 
-    invariant every listed in @settled { not @is_canceled[listed] or @is_released[listed] }
-    invariant (old @settled).is_prefix_of(@settled) and are_in_turn(@settled, @is_canceled, @ranges)
+    invariant every listed in @settled { @statuses[listed] is not :canceled }
+    invariant (old @settled).is_prefix_of(@settled) and are_in_turn(@settled, @statuses, @ranges)
 
     range = catalog.plan.ranges[index]
     prove not (old @settled).has(index)
@@ -180,25 +201,55 @@ pub fn Tally.has_settled(self, range_index: Size) -> Bool {
   require range_index < @open_bytes.size
   claim result == @settled.has(range_index)
 
-  if @is_canceled[range_index] { @is_released[range_index] } else { @open_bytes[range_index] == 0 }
+  match @statuses[range_index] {
+    :hopeful | :doomed => @open_bytes[range_index] == 0
+    :canceled => false
+    :released => true
+  }
 }
 
-pub fn Tally.cancel(edit self, range_index: Size) {
-  proved require range_index < @ranges.size and not @settled.has(range_index)
-  claim identical(self, Tally { ..old self, is_canceled: @is_canceled })
-  claim @is_canceled == (old @is_canceled).with_item_at(range_index, true)
+// Whether a hopeful range wants any of a read's bytes.
+pub fn Tally.is_wanted(self, read_index: Size, catalog: Catalog) -> Bool {
+  proved require @is_for(catalog) and read_index < @reads.size
+  claim result == not is_useless(@reads[read_index], @ranges, @statuses)
 
-  @is_canceled[range_index] = true
+  request = catalog.reads[read_index]
+  @hopeful.wants(request.offset, request.end(), catalog.plan)
+}
+
+// The hopeful ranges that do.
+pub fn Tally.ranges_hoping_for(self, read_index: Size, catalog: Catalog) -> List<Size> {
+  proved require @is_for(catalog) and read_index < @reads.size
+
+  request = catalog.reads[read_index]
+  @hopeful.wanting(request.offset, request.end(), catalog.plan)
+}
+
+// Where each stretch of a range's bytes starts and ends that no hopeful range wants.
+pub fn Tally.unwanted_within(self, range_index: Size, catalog: Catalog) -> List<(Size, Size)> {
+  @hopeful.unwanted_within(range_index, catalog)
+}
+
+// Says that a range is doomed, or canceled.
+pub fn Tally.write_off(edit self, range_index: Size, status: Status, catalog: Catalog) {
+  proved require @is_for(catalog) and range_index < @ranges.size
+  proved require (status is :doomed and @statuses[range_index] is :hopeful | :doomed)
+    or (status is :canceled and not @settled.has(range_index))
+  claim identical(self, Tally { ..old self, statuses: @statuses, hopeful: @hopeful })
+  claim @is_for(catalog) and @statuses == (old @statuses).with_item_at(range_index, status)
+
+  @statuses[range_index] = status
+  @hopeful.set(range_index, false, catalog)
 }
 
 pub fn Tally.release(edit self, range_index: Size) {
   proved require range_index < @ranges.size and not @settled.has(range_index)
-  proved require @is_canceled[range_index] and @is_last(range_index)
+  proved require @statuses[range_index] is :canceled and @is_last(range_index)
   claim @has_only_released(old self)
-  claim @is_released == (old @is_released).with_item_at(range_index, true)
+  claim @statuses == (old @statuses).with_item_at(range_index, :released)
   claim @settled == old @settled + [range_index]
 
-  @is_released[range_index] = true
+  @statuses[range_index] = :released
   @settled.push(range_index)
 }
 
@@ -211,5 +262,5 @@ pub fn Tally.sort_from(edit self, first: Size, ranges: [Range]) {
   claim @settled.size == old @settled.size and @settled[..first] == (old @settled)[..first]
   claim every index in 0..@ranges.size { @settled.has(index) == (old @settled).has(index) }
 
-  @settled[first..].sort_by(index => (@is_canceled[index], ranges[index].offset, index))
+  @settled[first..].sort_by(index => (@statuses[index].was_canceled(), ranges[index].offset, index))
 }

@@ -6,14 +6,26 @@ pub spec fn Cancellations.is_in_flight(self, read_index: Int) -> Bool {
   @flights.includes(read_index)
 }
 
+pub spec fn Cancellations.has_canceled(self, index: Int) -> Bool {
+  @uncanceled.is_listed.get(index) == false
+}
+
+pub spec fn Cancellations.is_index_of(self, statuses: [Status]) -> Bool {
+  @uncanceled.is_listed.size == statuses.size
+    and @released.is_listed.size == statuses.size
+    and every index, status in statuses {
+      @has_canceled(index) == was_canceled_at(index, statuses)
+        and @released.is_listed[index] == (status is :released)
+    }
+}
+
 pub spec fn Cancellations.is_for(self, catalog: Catalog) -> Bool {
-  @is_canceled.size == catalog.plan.ranges.size
-    and @canceled.is_for(catalog.plan)
+  @canceled.is_for(catalog.plan)
     and @uncanceled.is_for(catalog.plan)
     and @released.is_for(catalog.plan)
     and @held.is_for(catalog.plan)
-    and (every index, flag in @released.is_listed { not flag or @is_canceled[index] })
-    and (every index, range in catalog.plan.ranges { range.size > 0 or not @is_canceled[index] })
+    and (every index, flag in @released.is_listed { not flag or @has_canceled(index) })
+    and (every index, range in catalog.plan.ranges { range.size > 0 or not @has_canceled(index) })
     and @flights.is_for(catalog)
     and @sharing.ranges == catalog.plan.ranges
     and @has_routes_for(catalog)
@@ -25,7 +37,7 @@ spec fn Cancellations.has_routes_for(self, catalog: Catalog) -> Bool {
   (every j: Size { not @routes.has(j) or @is_in_flight(j) }) and every j, request in catalog.reads {
     if @routes.get(j) is some(route) {
       route.is_for(request, catalog.plan) and every index, range in catalog.plan.ranges {
-        @is_canceled.get(index) == true or route.kept.get(index) == range
+        @has_canceled(index) or route.kept.get(index) == range
       }
     } else {
       j < catalog.first_piece or not @is_in_flight(j)
@@ -42,7 +54,7 @@ spec fn Cancellations.has_released_none(self, request: Read, catalog: Catalog) -
 // The route leaves out the canceled ranges, or else none of the read's has been released.
 spec fn Cancellations.allows(self, route: Route, request: Read, catalog: Catalog) -> Bool {
   route.is_for(request, catalog.plan)
-    and (route.kept == without(catalog.plan.ranges, @is_canceled)
+    and (route.kept == keeping(catalog.plan.ranges, @uncanceled.is_listed)
       or (route.kept == catalog.plan.ranges and @has_released_none(request, catalog)))
 }
 
@@ -52,7 +64,7 @@ pub spec fn Cancellations.protects(self, index: Int, catalog: Catalog) -> Bool {
   opaque
 
   range = catalog.plan.ranges.get(index) else return false
-  @is_canceled.get(index) == true
+  @has_canceled(index)
     and is_free(range, catalog.plan.ranges, @sharing.is_needed)
     and every j, request in catalog.reads {
       if @is_in_flight(j) and range.overlaps(request.offset, request.end()) {
@@ -72,24 +84,29 @@ pub spec fn Cancellations.protects_as_much_as(
 }
 
 pub spec fn Cancellations.is_needed_or_canceled(self, index: Int) -> Bool {
-  @sharing.is_needed.get(index) == true or @is_canceled.get(index) == true
+  @sharing.is_needed.get(index) == true or @has_canceled(index)
 }
 
 pub spec fn Cancellations.knows_needs(self, settled: [Size]) -> Bool {
-  every index in 0..@is_canceled.size { @is_needed_or_canceled(index) or settled.has(index) }
+  every index in 0..@uncanceled.is_listed.size {
+    @is_needed_or_canceled(index) or settled.has(index)
+  }
 }
 
 pub spec fn Cancellations.agrees_with(self, tally: Tally, catalog: Catalog) -> Bool {
-  @is_canceled == tally.is_canceled
-    and @released.is_listed == tally.is_released
+  @is_index_of(tally.statuses)
     and @knows_needs(tally.settled)
-    and every index, flag in tally.is_released { not flag or @protects(index, catalog) }
+    and every index, status in tally.statuses {
+      status is not :released or @protects(index, catalog)
+    }
 }
 
 pub spec fn Cancellations.only_moved(self, read_index: Int, earlier: Cancellations) -> Bool {
-  @is_canceled == earlier.is_canceled and @has_reports_of(earlier) and every j: Size {
-    j == read_index or @is_in_flight(j) == earlier.is_in_flight(j)
-  }
+  @uncanceled.is_listed == earlier.uncanceled.is_listed
+    and @has_reports_of(earlier)
+    and every j: Size {
+      j == read_index or @is_in_flight(j) == earlier.is_in_flight(j)
+    }
 }
 
 // No range has come any closer to its report, or gone further from it.
@@ -105,7 +122,7 @@ spec fn Cancellations.only_released(self, earlier: Cancellations) -> Bool {
 
 // If the range is canceled, it has been released, or will be looked at again when something ends.
 spec fn Cancellations.is_waiting(self, index: Int, range: Range, catalog: Catalog) -> Bool {
-  @is_canceled.get(index) != true
+  not @has_canceled(index)
     or @released.is_listed.get(index) == true
     or @sharing.is_watched(index)
     or (@held.is_listed.get(index) == true and @flights.serve(range, catalog))
@@ -120,7 +137,7 @@ spec fn Cancellations.wait_but_for(self, changed: [Size], catalog: Catalog) -> B
 // No range is needed once it's canceled or settled.
 spec fn Cancellations.knows_all(self, settled: [Size]) -> Bool {
   every index, flag in @sharing.is_needed {
-    not flag or not (@is_canceled.get(index) == true or settled.has(index))
+    not flag or not (@has_canceled(index) or settled.has(index))
   }
 }
 
@@ -132,7 +149,7 @@ pub spec fn Cancellations.lags_by(
   catalog: Catalog,
 ) -> Bool {
   @wait_but_for(changed, catalog) and every index, flag in @sharing.is_needed {
-    not flag or changed.has(index) or not (@is_canceled.get(index) == true or settled.has(index))
+    not flag or changed.has(index) or not (@has_canceled(index) or settled.has(index))
   }
 }
 
@@ -172,7 +189,7 @@ pub proof fn waits_for_a_reason(
     tally.is_for(catalog),
     cancellations.agrees_with(tally, catalog)
   require cancellations.lags_by([], tally.settled, catalog)
-  require index < tally.ranges.size, tally.is_canceled[index], not tally.is_released[index]
+  require index < tally.ranges.size, tally.statuses[index] is :canceled
   claim cancellations.flights.serve(tally.ranges[index], catalog) or not tally.is_last(index)
 
   if cancellations.sharing.is_watched(index) {

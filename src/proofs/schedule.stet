@@ -88,7 +88,6 @@ proof fn due_once(schedule: Schedule) {
   claim every index in 0..schedule.catalog.plan.ranges.size {
     times(index, schedule.tally.settled) == Int(schedule.is_due(index))
       and schedule.tally.settled.has(index) == schedule.is_due(index)
-      and (not schedule.tally.is_released[index] or schedule.has_canceled(index))
   }
 
   tally.settled_once(schedule.tally)
@@ -173,9 +172,7 @@ proof fn others_are_unharmed(
 proof fn settled_is_received(schedule: Schedule, index: Int) {
   spec plan = schedule.catalog.plan
 
-  require 0 <= index < plan.ranges.size,
-    not schedule.demand.is_doomed[index],
-    not schedule.has_canceled(index)
+  require 0 <= index < plan.ranges.size, schedule.tally.statuses[index] is :hopeful
 
   spec range = plan.ranges[index]
 
@@ -199,6 +196,6 @@ spec fn Schedule.can_cut(self, read_index: Int, smaller: Span) -> Bool {
       @catalog.reads[smaller.first..smaller.end],
       whole,
       @catalog.plan.ranges,
-      @tally.is_canceled,
+      @tally.statuses,
     )
 }

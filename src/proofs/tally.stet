@@ -52,11 +52,11 @@ pub spec fn replaced(flags: [Bool], read_index: Int, smaller: Span) -> [Bool] {
 }
 
 // No range comes after a canceled one that shares its destination, unless it's canceled too.
-pub spec fn are_in_turn(settled: [Size], is_canceled: [Bool], ranges: [Range]) -> Bool {
+pub spec fn are_in_turn(settled: [Size], statuses: [Status], ranges: [Range]) -> Bool {
   every j, later in settled {
     every i in 0..j {
-      is_canceled.get(settled[i]) != true
-        or is_canceled.get(later) == true
+      not was_canceled_at(settled[i], statuses)
+        or was_canceled_at(later, statuses)
         or not (ranges.get(later) is some(range)
           and ranges.get(settled[i]) is some(other)
           and range.shares_place_with(other))
@@ -138,7 +138,7 @@ proof fn unmade_reads_have_no_bytes(tally: Tally, reads: [Read], unmade: [Bool])
   require tally.reads.is_prefix_of(reads), every flag in unmade { not flag }
   claim are_disjoint(reads, tally.is_current + unmade)
   claim every index, range in tally.ranges {
-    (tally.is_canceled[index] or is_covered(range, reads, tally.is_current + unmade))
+    (was_canceled_at(index, tally.statuses) or is_covered(range, reads, tally.is_current + unmade))
       and bytes_in(range.offset, range.end(), reads, tally.is_open + unmade)
         == bytes_in(range.offset, range.end(), tally.reads, tally.is_open)
   }
@@ -154,14 +154,14 @@ proof fn wanted_bytes_stay(tally: Tally, read_index: Size, smaller: Span) {
     reads[smaller.first..smaller.end],
     reads[read_index],
     tally.ranges,
-    tally.is_canceled,
+    tally.statuses,
   )
 
   spec is_current = replaced(tally.is_current, read_index, smaller)
   spec is_open = replaced(tally.is_open, read_index, smaller)
   claim are_disjoint(reads, is_current)
   claim every index, range in tally.ranges {
-    if not tally.is_canceled[index] {
+    if not was_canceled_at(index, tally.statuses) {
       is_covered(range, reads, is_current)
         and bytes_in(range.offset, range.end(), reads, is_open)
           == bytes_in(range.offset, range.end(), reads, tally.is_open)
@@ -176,8 +176,8 @@ proof fn wanted_bytes_stay(tally: Tally, read_index: Size, smaller: Span) {
 pub proof fn settled_once(tally: Tally) {
   claim every index, range in tally.ranges {
     times(index, tally.settled) == Int(
-      if tally.is_canceled[index] {
-        tally.is_released[index]
+      if was_canceled_at(index, tally.statuses) {
+        tally.statuses[index] is :released
       } else {
         every j, request in tally.reads {
           not tally.is_open[j] or not range.overlaps(request.offset, request.end())
@@ -213,7 +213,7 @@ proof fn cuts_are_used(count: Int, tally: Tally, read_index: Size, smaller: Span
     reads[smaller.first..smaller.end],
     reads[read_index],
     tally.ranges,
-    tally.is_canceled,
+    tally.statuses,
   )
 
   spec made = min(count, smaller.end) - smaller.first
