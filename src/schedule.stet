@@ -171,12 +171,14 @@ pub fn Schedule.cancel(edit self, range_index: Size) {
   @tally.write_off(range_index, :canceled, @catalog)
   settled = @tally.settled.size
   if status is :hopeful { @withdraw(range_index) }
-  @release([range_index], settled)
+  @queue_reports([range_index], settled)
 }
 
-// Ends a call that has settled the ranges from `first` on, and may have stopped holding up those in
-// `changed`.
-fn Schedule.release(edit self, changed: [Size], first: Size) {
+// Every call that can settle a range ends with this, and nothing else orders the reports. It
+// releases the canceled ranges that nothing holds up any more, and then sorts all that the call has
+// settled, which are those from `first` on. `changed` has any range that the call canceled, and
+// those that were held by a read that it landed.
+fn Schedule.queue_reports(edit self, changed: [Size], first: Size) {
   proved require first <= @tally.settled.size and every index in changed { @has_canceled(index) }
   claim @only_released(first, old self)
   claim if (old self).lags_by(changed, first) { @is_prompt() }
@@ -210,7 +212,9 @@ pub fn Schedule.next_read(edit self) -> Size? {
   settled = @tally.settled.size
   pieces = @add_pieces(read_index)
   @cut(read_index, pieces)
-  @release([], settled)
+
+  // Sending settles nothing, but it could hold up a canceled range that's due now.
+  @queue_reports([], settled)
   piece = @most_urgent()
   if not @send(piece) { panic("one of the pieces goes next, and fits") }
   piece
@@ -450,18 +454,19 @@ fn Schedule.finish(edit self, read_index: Size) {
 
   settled = @tally.settled.size
   @close(read_index, :received)
-  @release_after(read_index, settled)
+  @queue_reports(@ranges_held_by(read_index), settled)
 }
 
-// Ends a call in which a read has landed, and the ranges from `first` on have been settled.
-fn Schedule.release_after(edit self, read_index: Size, first: Size) {
-  proved require read_index < @progress.size and first <= @tally.settled.size
-  claim @only_released(first, old self)
-  claim if (old self).lags_after(read_index, first) { @is_prompt() }
+// The canceled ranges whose reports were waiting for a read that has now landed.
+fn Schedule.ranges_held_by(self, read_index: Size) -> List<Size> {
+  proved require read_index < @progress.size
+  claim every index in result { @has_canceled(index) }
+  claim every first: Size {
+    if @lags_after(read_index, first) { @lags_by(result, first) }
+  }
 
-  cancellations = @cancellations else return
-  held = cancellations.ranges_held_by(@catalog.reads[read_index], @catalog.plan)
-  @release(held, first)
+  cancellations = @cancellations else return []
+  cancellations.ranges_held_by(@catalog.reads[read_index], @catalog.plan)
 }
 
 // Says that a read in flight has failed without an answer, as when it times out. Fail each sending
@@ -500,9 +505,7 @@ fn Schedule.use_attempt(edit self, read_index: Size) {
     @give_up(read_index)
   }
 
-  // It may have closed several reads, each of which settled some ranges.
-  @tally.sort_from(settled, @catalog.plan.ranges)
-  @release_after(read_index, settled)
+  @queue_reports(@ranges_held_by(read_index), settled)
 }
 
 // Replaces a waiting read by its pieces, or one in flight by its parts.
