@@ -150,7 +150,7 @@ pub fn Backlog.remove(edit self, read_index: Size, catalog: Catalog) {
 }
 
 // Replaces a waiting read by its pieces. A piece's parts are waiting already, and mostly stay so.
-pub fn Backlog.split(edit self, read_index: Size, pieces: Span, catalog: Catalog) {
+pub fn Backlog.replace(edit self, read_index: Size, pieces: Span, catalog: Catalog) {
   whole = catalog.reads[read_index]
   parts = catalog.parts_within(whole.offset, whole.end())
   if not catalog.is_piece(read_index) or @turns[parts.first].failures > 0 {

@@ -2,7 +2,7 @@
 // Which ones are canceled is recorded in the tally, and `agrees_with` ties the indexes here to it.
 part proofs/canceling
 
-import ./catalog { Catalog, can_replace, have_byte }
+import ./catalog { Catalog, can_take_over, have_byte }
 import ./flights { Flights }
 import ./layout { Read }
 import ./live_chains { LiveChains }
@@ -151,7 +151,7 @@ pub fn Cancellations.pieces_of(
 ) -> List<Read> {
   proved require @is_for(catalog) and @is_index_of(statuses)
   claim identical(self, Cancellations { ..old self, chains: @chains })
-  claim can_replace(result, whole, catalog.plan.ranges, statuses)
+  claim can_take_over(result, whole, catalog.plan.ranges, statuses)
   claim every piece in result { piece.segment_count == 1 }
 
   if @chains is none { @chains = LiveChains(catalog, statuses) }

@@ -64,7 +64,7 @@ spec fn stand_in_for(parts: [Read], whole: Read, ranges: [Range]) -> Bool {
 
 // The reads are smaller than `whole`, are inside it, and have once each of its bytes that a range
 // still wants.
-pub spec fn can_replace(reads: [Read], whole: Read, ranges: [Range], statuses: [Status]) -> Bool {
+pub spec fn can_take_over(reads: [Read], whole: Read, ranges: [Range], statuses: [Status]) -> Bool {
   rise(reads)
     and (every request in reads { is_inside(request, whole) and request.size < whole.size })
     and every index, range in ranges {
@@ -297,7 +297,7 @@ pub fn Catalog.parts_of(self, read_index: Size) -> Span? {
 pub spec fn Catalog.are_parts_of(self, read_index: Int, parts: Span) -> Bool {
   @reads.get(read_index) is some(whole)
     and @plan.reads.size <= parts.first <= parts.end <= @first_piece
-    and can_replace(@reads[parts.first..parts.end], whole, @plan.ranges, [])
+    and can_take_over(@reads[parts.first..parts.end], whole, @plan.ranges, [])
 }
 
 fn overlapping(start: Int, end: Int, reads: [Read], among: Span) -> Span {

@@ -1,9 +1,9 @@
 // Says which of a plan's reads to send next, takes in their answers, and reports on each range.
 part schedule_terms, proofs/schedule
 
-import ./backlog { Backlog, lowest_priority }
+import ./backlog { lowest_priority }
 import ./canceling { Cancellations }
-import ./catalog { Catalog, Span, can_replace, is_indivisible, share_bytes }
+import ./catalog { Catalog, Span, can_take_over, is_indivisible, share_bytes }
 import ./contents {
   File, have_arrived, have_reached, is_fetched, only_changed_for, only_destinations_changed,
 }
@@ -17,6 +17,7 @@ import ./scatter {
 }
 import ./status { was_canceled_at }
 import ./tally { Tally, is_useless }
+import ./traffic { Progress, State, Traffic, steps_of }
 import ./transfer { TransferError, check_room, check_room_for, has_room_for, times }
 
 // A finished range has all its bytes. A lost or canceled one's destination may be partly written.
@@ -36,50 +37,39 @@ ScheduleError is Shown {
   }
 }
 
-// A part or a piece is `unmade` until its read is cut, which is how either takes a read's place.
-type State = unmade | waiting | in_flight | received | cut | given_up | dropped
-
-data Progress { state: State, failures: Int = 0 }
-
 // One run of a plan. The caller does the sending, and may give it the answers in any order.
 pub type Schedule {
   catalog: Catalog,
   window: Limit,
-  attempts: Limit,
   scratch: List<u8>,
-  progress: List<Progress>,  // There's one for each read in the catalog.
-  waiting: Size,
-  in_flight: Size = 0,
-  backlog: Backlog,
+  traffic: Traffic,
   tally: Tally,
   cancellations: Cancellations? = none,  // This is none until a range is canceled.
   reported: Size = 0,                    // The caller has heard of this many of the settled ranges.
 }
   // No more reads are in flight than the window.
-  claim @in_flight == @progress.count(each => each.state is :in_flight) <= @window
-  claim @waiting == @progress.count(each => each.state is :waiting)
-  claim @progress.size == @catalog.reads.size and @tally.is_for(@catalog)
+  claim @traffic.in_flight <= @window
+  claim @traffic.progress.size == @catalog.reads.size and @tally.is_for(@catalog)
   // A range is only doomed if a read of nothing but its own bytes has failed all its attempts.
   claim every index, range in @catalog.plan.ranges {
     @tally.statuses[index] is not :doomed
-      or has_failed_alone(range, @catalog.reads, @progress, @attempts)
+      or has_failed_alone(range, @catalog.reads, @traffic.progress, @traffic.attempts)
   }
   // No other range misses a read, and no read is sent again once it has no attempts left.
-  claim every j, each in @progress {
+  claim every j, each in @traffic.progress {
     each.state is not :given_up | :dropped
       or is_useless(@catalog.reads[j], @catalog.plan.ranges, @tally.statuses)
   }
-  claim every each in @progress {
-    each.state is not :unmade | :waiting or each.failures < @attempts
+  claim every each in @traffic.progress {
+    each.state is not :unmade | :waiting or each.failures < @traffic.attempts
   }
   // The rest is what its methods rely on.
-  claim every j, each in @progress {
+  claim every j, each in @traffic.progress {
     (each.state is not :unmade or each.failures == 0)
-      and (each.state is not :cut or not @catalog.is_part(j))
+      and (each.state is not :cut | :replaced or not @catalog.is_part(j))
   }
-  claim every j, each in @progress {
-    @tally.is_open[j] == each.is_open()
-      and @tally.is_current[j] == (each.state is not :unmade | :cut)
+  claim every j, each in @traffic.progress {
+    @tally.is_open[j] == each.is_open() and @tally.is_current[j] == each.is_current()
   }
   claim @reported <= @tally.settled.size
   claim @catalog.plan.scratch_size <= @scratch.size <= @catalog.plan.scratch_limit
@@ -91,7 +81,9 @@ pub type Schedule {
     cancellations.is_for(@catalog) and cancellations.agrees_with(@tally, @catalog)
   }
   claim if @cancellations is some(cancellations) {
-    every j, each in @progress { cancellations.is_in_flight(j) == (each.state is :in_flight) }
+    every j, each in @traffic.progress {
+      cancellations.is_in_flight(j) == (each.state is :in_flight)
+    }
   }
   // No canceled range waits for longer than it has to.
   claim every pub method {
@@ -107,30 +99,23 @@ pub fn Schedule.new(plan: Plan, buffers: [List<u8>], window: Limit, attempts: Li
   claim if succeeds {
     identical(result.catalog.plan, plan)
       and result.window == window
-      and result.attempts == attempts
+      and result.traffic.attempts == attempts
       and result.heard().size == 0
       and result.cancellations is none
       and result.is_prompt()
-      and every j, each in result.progress {
+      and every j, each in result.traffic.progress {
         each == Progress { state: if j < plan.reads.size { :waiting } else { :unmade } }
       }
   }
 
   check_room(plan, buffers)
-  all = Catalog(plan)
-  var queue = Backlog(all)
-  queue.add_leaves(Span { first: 0, end: plan.reads.size }, failures: 0)
-  var progress = List.filled(plan.reads.size, Progress { state: :waiting })
-  progress.grow_to(all.reads.size, Progress { state: :unmade })
+  catalog = Catalog(plan)
   Schedule {
     window,
-    attempts,
     scratch: List.filled(plan.scratch_size, u8(0)),
-    progress,
-    waiting: plan.reads.size,
-    backlog: queue,
-    tally: Tally(all),
-    catalog: all,
+    traffic: Traffic(catalog, attempts),
+    tally: Tally(catalog),
+    catalog,
   }
 }
 
@@ -138,9 +123,10 @@ pub fn Schedule.new(plan: Plan, buffers: [List<u8>], window: Limit, attempts: Li
 // Each range has 0 at first.
 pub fn Schedule.set_priority(edit self, range_index: Size, priority: Int) {
   require range_index < @catalog.plan.ranges.size
-  claim identical(self, Schedule { ..old self, backlog: @backlog })
+  claim identical(self, Schedule { ..old self, traffic: @traffic })
+    and @traffic.only_reordered(old @traffic)
 
-  if @tally.statuses[range_index] is :hopeful { @backlog.set_priority(range_index, priority) }
+  if @tally.statuses[range_index] is :hopeful { @traffic.set_priority(range_index, priority) }
 }
 
 // Says that a range is no longer needed. It's reported as canceled as soon as no read with any of
@@ -156,7 +142,7 @@ pub fn Schedule.cancel(edit self, range_index: Size) {
       == (earlier.has_canceled(index) or (index == range_index and not is_too_late))
   }
 
-  claim @keeps_others(-1, earlier) and @in_flight == earlier.in_flight
+  claim @keeps_others(-1, earlier) and @traffic.in_flight == earlier.traffic.in_flight
   claim @steps_left() <= earlier.steps_left()
 
   proof due_once(self)
@@ -164,7 +150,7 @@ pub fn Schedule.cancel(edit self, range_index: Size) {
   if status.was_canceled() or @tally.has_settled(range_index) { return }
   if @cancellations is none {
     @cancellations =
-      Cancellations(@catalog, @progress.map(each => each.state is :in_flight), @tally)
+      Cancellations(@catalog, @traffic.progress.map(each => each.state is :in_flight), @tally)
   }
 
   if edit @cancellations is some(cancellations) { cancellations.add(range_index, @catalog) }
@@ -194,65 +180,59 @@ fn Schedule.queue_reports(edit self, changed: [Size], first: Size) {
 // the highest priority, then the fewest failures, and then the lowest offset. Returns none if the
 // window is full or none is waiting.
 pub fn Schedule.next_read(edit self) -> Size? {
-  claim (result is none) == (old @in_flight == @window or old @waiting == 0)
+  claim (result is none) == (old @traffic.in_flight == @window or old @traffic.waiting == 0)
   claim if result is some(sent) {
     @is_in_flight(sent)
       and @only_sent(sent, old self)
-      and @in_flight == old @in_flight + 1
+      and @traffic.in_flight == old @traffic.in_flight + 1
       and @steps_left() < (old self).steps_left()
   } else {
     identical(self, old self)
   }
 
-  if @in_flight == @window or @waiting == 0 { return none }
-  read_index = @most_urgent()
+  if @traffic.in_flight == @window or @traffic.waiting == 0 { return none }
+  read_index = @traffic.most_urgent(@catalog)
   if @send(read_index) { return read_index }
 
   // The limits outrank keeping a read whole.
   settled = @tally.settled.size
   pieces = @add_pieces(read_index)
-  @cut(read_index, pieces)
+  @replace(read_index, pieces)
 
   // Sending settles nothing, but it could hold up a canceled range that's due now.
   @queue_reports([], settled)
-  piece = @most_urgent()
+  piece = @traffic.most_urgent(@catalog)
   if not @send(piece) { panic("one of the pieces goes next, and fits") }
   piece
 }
 
 // Gives indexes to the pieces that are to take a read's place.
 fn Schedule.add_pieces(edit self, read_index: Size) -> Span {
-  proved require read_index < @progress.size
+  proved require read_index < @traffic.progress.size
   spec earlier = old self
-  claim @only_grew(earlier) and @can_cut(read_index, result)
+  claim @only_grew(earlier) and @can_hand_over(read_index, result)
   claim @steps_left() == earlier.steps_left() and if earlier.is_prompt() { @is_prompt() }
 
   edit cancellations = @cancellations else panic("every read fits until a range is canceled")
   made = cancellations.pieces_of(@catalog.reads[read_index], @tally.statuses, @catalog)
   pieces = @catalog.add_pieces(read_index, made)
   proof canceling.more_pieces(cancellations, @catalog, earlier.catalog)
-  @progress.grow_to(pieces.end, Progress { state: :unmade })
+  @traffic.add_pieces(@catalog)
   @tally.add_pieces(@catalog)
   pieces
-}
-
-fn Schedule.most_urgent(self) -> Size {
-  claim result < @progress.size and @progress[result].state is :waiting
-
-  read_index = @backlog.first(@catalog) else panic("the backlog has every waiting read")
-  if @progress[read_index].state is not :waiting { panic("the backlog only has waiting reads") }
-  read_index
 }
 
 // Returns false, and changes nothing, if the read can't leave out its canceled ranges within the
 // limits.
 fn Schedule.send(edit self, read_index: Size) -> Bool {
-  proved require read_index < @progress.size and @progress[read_index].state is :waiting
-  proved require @in_flight < @window
+  proved require read_index < @traffic.progress.size
+    and @traffic.progress[read_index].state is :waiting
+  proved require @traffic.in_flight < @window
   claim if result {
     @only_moved(read_index, old self)
-      and @progress[read_index] == Progress { ..(old @progress)[read_index], state: :in_flight }
-      and @in_flight == old @in_flight + 1
+      and @traffic.progress[read_index]
+        == Progress { ..(old @traffic.progress)[read_index], state: :in_flight }
+      and @traffic.in_flight == old @traffic.in_flight + 1
       and @steps_left() < (old self).steps_left()
   } else {
     identical(self, old self) and @cancellations is not none
@@ -267,10 +247,7 @@ fn Schedule.send(edit self, read_index: Size) -> Bool {
     return false
   }
 
-  @backlog.remove(read_index, @catalog)
-  @progress[read_index].state = :in_flight
-  @waiting -= 1
-  @in_flight += 1
+  @traffic.move(read_index, :in_flight, @catalog)
   true
 }
 
@@ -360,8 +337,9 @@ pub fn Schedule.receive<E>(
     @has_failed(read_index, earlier)
   } else {
     @only_moved(read_index, earlier)
-      and @progress[read_index] == Progress { ..earlier.progress[read_index], state: :received }
-      and @in_flight == earlier.in_flight - 1
+      and @traffic.progress[read_index]
+        == Progress { ..earlier.traffic.progress[read_index], state: :received }
+      and @traffic.in_flight == earlier.traffic.in_flight - 1
       and @steps_left() < earlier.steps_left()
   }
 
@@ -447,8 +425,9 @@ pub fn Schedule.receive<E>(
 fn Schedule.finish(edit self, read_index: Size) {
   proved require @is_in_flight(read_index)
   claim @only_moved(read_index, old self)
-    and @progress[read_index] == Progress { ..(old @progress)[read_index], state: :received }
-    and @in_flight == old @in_flight - 1
+    and @traffic.progress[read_index]
+      == Progress { ..(old @traffic.progress)[read_index], state: :received }
+    and @traffic.in_flight == old @traffic.in_flight - 1
     and @steps_left() < (old self).steps_left()
   claim if (old self).is_prompt() { @is_prompt() }
 
@@ -459,7 +438,7 @@ fn Schedule.finish(edit self, read_index: Size) {
 
 // The canceled ranges whose reports were waiting for a read that has now landed.
 fn Schedule.ranges_held_by(self, read_index: Size) -> List<Size> {
-  proved require read_index < @progress.size
+  proved require read_index < @traffic.progress.size
   claim every index in result { @has_canceled(index) }
   claim every first: Size {
     if @lags_after(read_index, first) { @lags_by(result, first) }
@@ -480,7 +459,7 @@ pub fn Schedule.fail_read(edit self, read_index: Size) fails ScheduleError {
 }
 
 fn Schedule.check_in_flight(self, read_index: Size) fails ScheduleError {
-  if @progress.get(read_index)?.state != :in_flight { fail :not_in_flight(read_index) }
+  if @traffic.progress.get(read_index)?.state != :in_flight { fail :not_in_flight(read_index) }
 }
 
 fn Schedule.use_attempt(edit self, read_index: Size) {
@@ -489,15 +468,11 @@ fn Schedule.use_attempt(edit self, read_index: Size) {
   claim if (old self).is_prompt() { @is_prompt() }
 
   settled = @tally.settled.size
-  @progress[read_index].failures += 1
+  can_retry = @traffic.count_failure(read_index)
   if not @tally.is_wanted(read_index, @catalog) {
     @close(read_index, :dropped)
-  } else if @progress[read_index].failures < @attempts {
-    @progress[read_index].state = :waiting
-    @backlog.add(read_index, @progress[read_index].failures, @catalog)
-    if edit @cancellations is some(cancellations) { cancellations.land(read_index, @catalog) }
-    @in_flight -= 1
-    @waiting += 1
+  } else if can_retry {
+    land(read_index, :waiting, edit @traffic, edit @cancellations, @catalog)
   } else if @catalog.parts_of(read_index) is some(parts) {
     proof reads_are_apart(self, read_index)
     @cut(read_index, parts)
@@ -508,52 +483,55 @@ fn Schedule.use_attempt(edit self, read_index: Size) {
   @queue_reports(@ranges_held_by(read_index), settled)
 }
 
-// Replaces a waiting read by its pieces, or one in flight by its parts.
-fn Schedule.cut(edit self, read_index: Size, smaller: Span) {
-  proved require read_index < @progress.size and @progress[read_index].is_open()
-  proved require @can_cut(read_index, smaller)
-  claim @has_closed(read_index, :cut, old self)
-  claim every j, each in old @progress {
-    @progress[j].state is not :waiting or each.state is :waiting | :unmade
-  }
+// Replaces a waiting read by its pieces.
+fn Schedule.replace(edit self, read_index: Size, pieces: Span) {
+  proved require read_index < @traffic.progress.size
+    and @traffic.progress[read_index].state is :waiting
+  proved require @can_hand_over(read_index, pieces)
+  claim @has_closed(read_index, :replaced, old self) and @retries_none(old self)
 
-  if @progress[read_index].state is :waiting {
-    @backlog.split(read_index, smaller, @catalog)
-    @waiting -= 1
-  } else {
-    @backlog.add_leaves(smaller, failures: 0)
-    if edit @cancellations is some(cancellations) { cancellations.land(read_index, @catalog) }
-    @in_flight -= 1
-  }
+  @traffic.replace(read_index, pieces, @catalog)
+  @tally.hand_over(read_index, pieces)
+  @drop_unwanted_among(pieces)
+}
 
-  @progress[read_index].state = :cut
-  spec before = @progress
-  for index in smaller.first..smaller.end {
-    invariant @progress.size == before.size and every j, each in before {
-      @progress[j]
-        == if smaller.first <= j < index { Progress { ..each, state: :waiting } } else { each }
-    }
+// Cuts a read in flight into its parts.
+fn Schedule.cut(edit self, read_index: Size, parts: Span) {
+  proved require @is_in_flight(read_index) and @can_hand_over(read_index, parts)
+  claim @has_closed(read_index, :cut, old self) and @retries_none(old self)
 
-    invariant @in_flight == @progress.count(each => each.state is :in_flight)
-    invariant @waiting == @progress.count(each => each.state is :waiting)
-    invariant steps_of(@progress, @attempts)
-      == steps_of(before, @attempts) + 2 * @attempts * (index - smaller.first)
+  land(read_index, :cut, edit @traffic, edit @cancellations, @catalog)
+  @traffic.add_parts(parts)
+  @tally.hand_over(read_index, parts)
+  @drop_unwanted_among(parts)
+}
 
-    @progress[index].state = :waiting
-    @waiting += 1
-  }
+fn Schedule.drop_unwanted_among(edit self, reads: Span) {
+  claim @only_dropped(old self)
 
-  @tally.replace(read_index, smaller)
-  spec replaced = self
-  for index in smaller.first..smaller.end {
-    invariant @only_dropped(replaced)
+  for index in reads.first..reads.end {
+    invariant @only_dropped(old self)
 
     @drop_if_unwanted(index)
   }
 }
 
+// This is the only way that a read leaves flight. It isn't a method, since the schedule's claims
+// may not hold again until the tally has been told.
+fn land(
+  read_index: Size,
+  state: State,
+  edit traffic: Traffic,
+  edit any_cancellations: Cancellations?,
+  catalog: Catalog,
+) {
+  traffic.move(read_index, state, catalog)
+  if edit any_cancellations is some(cancellations) { cancellations.land(read_index, catalog) }
+}
+
 fn Schedule.give_up(edit self, read_index: Size) {
-  proved require @is_in_flight(read_index) and @progress[read_index].failures >= @attempts
+  proved require @is_in_flight(read_index)
+    and @traffic.progress[read_index].failures >= @traffic.attempts
   proved require is_indivisible(@catalog.reads[read_index], @catalog.plan.ranges)
   claim @has_closed(read_index, :given_up, old self)
 
@@ -575,11 +553,11 @@ fn Schedule.give_up(edit self, read_index: Size) {
 fn Schedule.withdraw(edit self, range_index: Size) {
   claim @only_dropped(old self) and @tally.statuses == old @tally.statuses
 
-  @backlog.set_priority(range_index, lowest_priority)
+  @traffic.set_priority(range_index, lowest_priority)
   for (start, end) in @tally.unwanted_within(range_index, @catalog) {
     invariant @tally.statuses == old @tally.statuses
 
-    for read_index in @backlog.waiting_within(start, end, @catalog) {
+    for read_index in @traffic.waiting_within(start, end, @catalog) {
       @drop_if_unwanted(read_index)
     }
   }
@@ -589,14 +567,15 @@ fn Schedule.withdraw(edit self, range_index: Size) {
 fn Schedule.drop_if_unwanted(edit self, read_index: Size) {
   claim @only_dropped(old self) and @tally.statuses == old @tally.statuses
 
-  if @progress[read_index].state is :waiting and not @tally.is_wanted(read_index, @catalog) {
+  if @traffic.progress[read_index].state is :waiting
+      and not @tally.is_wanted(read_index, @catalog) {
     @close(read_index, :dropped)
   }
 }
 
 // Ends a read that's waiting or in flight, and settles the ranges that have no other.
 fn Schedule.close(edit self, read_index: Size, outcome: State) {
-  proved require read_index < @progress.size and @progress[read_index].is_open()
+  proved require read_index < @traffic.progress.size and @traffic.progress[read_index].is_open()
   proved require outcome is :received
     or (outcome is :given_up | :dropped
       and is_useless(@catalog.reads[read_index], @catalog.plan.ranges, @tally.statuses))
@@ -608,15 +587,12 @@ fn Schedule.close(edit self, read_index: Size, outcome: State) {
     @catalog.ranges_served_by(read_index)
   }
 
-  if @progress[read_index].state is :waiting {
-    @backlog.remove(read_index, @catalog)
-    @waiting -= 1
+  if @traffic.progress[read_index].state is :waiting {
+    @traffic.move(read_index, outcome, @catalog)
   } else {
-    if edit @cancellations is some(cancellations) { cancellations.land(read_index, @catalog) }
-    @in_flight -= 1
+    land(read_index, outcome, edit @traffic, edit @cancellations, @catalog)
   }
 
-  @progress[read_index].state = outcome
   @tally.close(read_index, served, @catalog)
 }
 
@@ -649,7 +625,7 @@ pub fn Schedule.next_report(edit self) -> Report? {
   }
 
   claim if result is some(:lost(index)) {
-    has_failed_alone(ranges[index], @catalog.reads, @progress, @attempts)
+    has_failed_alone(ranges[index], @catalog.reads, @traffic.progress, @traffic.attempts)
   }
 
   claim if result is some(:finished(index)) { @has_received(ranges[index]) }
@@ -675,7 +651,7 @@ pub fn Schedule.next_report(edit self) -> Report? {
 
 // Whether no read is waiting or in flight. There may still be reports to collect.
 pub fn Schedule.is_over(self) -> Bool {
-  claim result == not @progress.any(each => each.is_open())
+  claim result == not @traffic.progress.any(each => each.is_open())
   claim if result {
     every range in @catalog.plan.ranges { @is_settled(range) }
   }
@@ -686,5 +662,5 @@ pub fn Schedule.is_over(self) -> Bool {
     canceled_are_prompt(self)
   }
 
-  @waiting == 0 and @in_flight == 0
+  @traffic.waiting == 0 and @traffic.in_flight == 0
 }

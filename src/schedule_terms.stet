@@ -1,8 +1,6 @@
 // Defines the terms in a schedule's claims.
 part of schedule
 
-spec fn Progress.is_open(self) -> Bool { @state is :waiting | :in_flight }
-
 spec fn has_failed_alone(range: Range, reads: [Read], progress: [Progress], attempts: Int) -> Bool {
   any j, request in reads {
     range.offset <= request.offset
@@ -15,7 +13,7 @@ spec fn has_failed_alone(range: Range, reads: [Read], progress: [Progress], atte
 // No read with any of the range's bytes is waiting or in flight.
 spec fn Schedule.is_settled(self, range: Range) -> Bool {
   every j, request in @catalog.reads {
-    not @progress[j].is_open() or not range.overlaps(request.offset, request.end())
+    not @traffic.progress[j].is_open() or not range.overlaps(request.offset, request.end())
   }
 }
 
@@ -67,14 +65,14 @@ spec fn Schedule.avoids_the_due(self, kept: [Range], request: Read) -> Bool {
 }
 
 pub spec fn Schedule.is_in_flight(self, read_index: Int) -> Bool {
-  0 <= read_index < @progress.size and @progress[read_index].state is :in_flight
+  0 <= read_index < @traffic.progress.size and @traffic.progress[read_index].state is :in_flight
 }
 
 pub spec fn Schedule.runs(self, plan: Plan) -> Bool { identical(@catalog.plan, plan) }
 
 // These are the reads in flight, once each.
 pub spec fn Schedule.awaits(self, reads: [Size]) -> Bool {
-  reads.size == @in_flight and every j, read_index in reads {
+  reads.size == @traffic.in_flight and every j, read_index in reads {
     @is_in_flight(read_index) and every i in 0..j { reads[i] != read_index }
   }
 }
@@ -87,7 +85,7 @@ pub spec fn Schedule.reports_left(self) -> Int { @tally.settled.size - @reported
 // The bytes of every read that has been received have reached each range that isn't canceled.
 pub spec fn Schedule.has_delivered(self, buffers: [List<u8>], file: File) -> Bool {
   every j, request in @catalog.reads {
-    @progress[j].state is not :received or every index, range in @catalog.plan.ranges {
+    @traffic.progress[j].state is not :received or every index, range in @catalog.plan.ranges {
       @has_canceled(index)
         or have_reached(range, request.offset, request.end(), buffers, @catalog.plan.ranges, file)
     }
@@ -98,13 +96,13 @@ pub spec fn Schedule.has_delivered(self, buffers: [List<u8>], file: File) -> Boo
 pub spec fn Schedule.steps_left(self) -> Int {
   claim result >= 0
 
-  steps_of(@progress, @attempts) + 2 * @attempts * @tally.cuts_left()
+  steps_of(@traffic.progress, @traffic.attempts) + 2 * @traffic.attempts * @tally.cuts_left()
 }
 
 spec fn Schedule.has_job_of(self, earlier: Schedule) -> Bool {
   identical(@catalog, earlier.catalog)
     and @window == earlier.window
-    and @attempts == earlier.attempts
+    and @traffic.attempts == earlier.traffic.attempts
 }
 
 // Since `earlier`, nothing has been reported, and no read but this one has been sent, answered or
@@ -113,7 +111,7 @@ spec fn Schedule.keeps_others(self, read_index: Int, earlier: Schedule) -> Bool 
   @has_job_of(earlier)
     and @reported == earlier.reported
     and earlier.tally.settled.is_prefix_of(@tally.settled)
-    and others_are_kept(read_index, @progress, earlier.progress)
+    and others_are_kept(read_index, @traffic.progress, earlier.traffic.progress)
 }
 
 // Nor has any range been canceled.
@@ -132,12 +130,12 @@ spec fn Schedule.cancels_as(self, earlier: Schedule) -> Bool {
 spec fn Schedule.only_sent(self, read_index: Int, earlier: Schedule) -> Bool {
   @catalog.continues(earlier.catalog)
     and @window == earlier.window
-    and @attempts == earlier.attempts
+    and @traffic.attempts == earlier.traffic.attempts
     and @reported == earlier.reported
     and earlier.tally.settled.is_prefix_of(@tally.settled)
     and @cancels_as(earlier)
-    and every j, each in @progress {
-      was = earlier.progress.get(j) else Progress { state: :unmade }
+    and every j, each in @traffic.progress {
+      was = earlier.traffic.progress.get(j) else Progress { state: :unmade }
       if j == read_index {
         each.failures == was.failures
           and (was.state is :waiting or (was.state is :unmade and @cancellations is not none))
@@ -151,9 +149,9 @@ spec fn Schedule.only_sent(self, read_index: Int, earlier: Schedule) -> Bool {
 spec fn Schedule.has_failed(self, read_index: Int, earlier: Schedule) -> Bool {
   earlier.is_in_flight(read_index)
     and @only_moved(read_index, earlier)
-    and @progress[read_index].state is not :in_flight | :received
-    and @progress[read_index].failures == earlier.progress[read_index].failures + 1
-    and @in_flight == earlier.in_flight - 1
+    and @traffic.progress[read_index].state is not :in_flight | :received
+    and @traffic.progress[read_index].failures == earlier.traffic.progress[read_index].failures + 1
+    and @traffic.in_flight == earlier.traffic.in_flight - 1
     and @steps_left() < earlier.steps_left()
 }
 
@@ -169,7 +167,9 @@ spec fn Schedule.leaves_settled_alone(self, buffers: [List<u8>], earlier: [List<
 
 // Each of the range's bytes is in a read that has been received.
 spec fn Schedule.has_received(self, range: Range) -> Bool {
-  every offset in range.offset..range.end() { is_received(offset, @catalog.reads, @progress) }
+  every offset in range.offset..range.end() {
+    is_received(offset, @catalog.reads, @traffic.progress)
+  }
 }
 
 spec fn is_received(offset: Int, reads: [Read], progress: [Progress]) -> Bool {
@@ -198,6 +198,10 @@ pub proof fn finished_is_fetched(schedule: Schedule, index: Size, buffers: [List
   prove every at in range.at..range.at + range.size {
     contents.is_right(range.buffer, at, buffers, ranges, file)
   } by {
-    prove is_received(range.offset + at - range.at, schedule.catalog.reads, schedule.progress)
+    prove is_received(
+      range.offset + at - range.at,
+      schedule.catalog.reads,
+      schedule.traffic.progress,
+    )
   }
 }

@@ -3,15 +3,15 @@
 // another's place without a visit to any range.
 part proofs/tally
 
-import ./catalog { Catalog, Span, can_replace, share_bytes }
+import ./catalog { Catalog, Span, can_take_over, share_bytes }
 import ./layout { Read }
 import ./ranges { Range, is_by_offset }
 import ./roster { Roster }
 import ./status { Status, was_canceled_at }
 import ./transfer { times }
 
-// A read is *current* from when it's made until it's cut, and *open* while it's waiting or in
-// flight. A canceled range is settled when it's released, whatever its reads are doing. Only
+// A read is *current* from when it's made until it's cut or replaced, and *open* while it's waiting
+// or in flight. A canceled range is settled when it's released, whatever its reads are doing. Only
 // proofs see the last four fields.
 pub type Tally {
   pub readonly statuses: List<Status>,
@@ -136,24 +136,24 @@ pub fn Tally.add_pieces(edit self, catalog: Catalog) {
 }
 
 // Says that some smaller reads have taken the place of an open one, which only proofs need to know.
-pub fn Tally.replace(edit self, read_index: Size, smaller: Span) {
+pub fn Tally.hand_over(edit self, read_index: Size, smaller: Span) {
   proved require read_index < @reads.size and @is_open[read_index]
   proved require smaller.first <= smaller.end <= @reads.size
-  proved require can_replace(
+  proved require can_take_over(
     @reads[smaller.first..smaller.end],
     @reads[read_index],
     @ranges,
     @statuses,
   )
   claim identical(self, Tally { ..old self, is_current: @is_current, is_open: @is_open })
-  claim @is_current == replaced(old @is_current, read_index, smaller)
-    and @is_open == replaced(old @is_open, read_index, smaller)
+  claim @is_current == handed_over(old @is_current, read_index, smaller)
+    and @is_open == handed_over(old @is_open, read_index, smaller)
   claim @cuts_left() + smaller.end - smaller.first <= (old self).cuts_left()
 
   proof wanted_bytes_stay(self, read_index, smaller)
   proof cuts_are_used(@reads.size, self, read_index, smaller)
-  @is_current = proof_only(replaced(@is_current, read_index, smaller))
-  @is_open = proof_only(replaced(@is_open, read_index, smaller))
+  @is_current = proof_only(handed_over(@is_current, read_index, smaller))
+  @is_open = proof_only(handed_over(@is_open, read_index, smaller))
 }
 
 // `served` has the ranges that want the read's bytes, and may leave out those that are canceled.

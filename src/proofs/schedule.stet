@@ -1,15 +1,6 @@
 // Why a schedule ends, and why a range that isn't doomed gets all its bytes.
 part of schedule
 
-// Each attempt takes a send, and then an answer or a failure.
-spec fn steps_of(progress: [Progress], attempts: Int) -> Int {
-  progress.sum(each => match each.state {
-    :waiting => 2 * max(attempts - each.failures, 1)
-    :in_flight => 2 * max(attempts - each.failures, 1) - 1
-    :unmade | :received | :cut | :given_up | :dropped => 0
-  })
-}
-
 spec fn others_are_kept(read_index: Int, progress: [Progress], earlier: [Progress]) -> Bool {
   progress.size == earlier.size
     and every j, each in progress { j == read_index or is_kept(each, earlier[j]) }
@@ -46,16 +37,19 @@ spec fn Schedule.only_grew(self, earlier: Schedule) -> Bool {
   identical(self, Schedule {
     ..earlier,
     catalog: @catalog,
-    progress: @progress,
+    traffic: @traffic,
     tally: @tally,
     cancellations: @cancellations,
   })
     and @catalog.continues(earlier.catalog)
+    and @traffic.attempts == earlier.traffic.attempts
+    and @traffic.waiting == earlier.traffic.waiting
+    and @traffic.in_flight == earlier.traffic.in_flight
     and @cancellations is not none
     and @cancels_as(earlier)
     and @tally.settled == earlier.tally.settled
-    and every j, each in @progress {
-      each == (earlier.progress.get(j) else Progress { state: :unmade })
+    and every j, each in @traffic.progress {
+      each == (earlier.traffic.progress.get(j) else Progress { state: :unmade })
     }
 }
 
@@ -63,17 +57,28 @@ spec fn Schedule.only_dropped(self, earlier: Schedule) -> Bool {
   @only_moved(-1, earlier)
     and @has_reports_of(earlier)
     and @steps_left() <= earlier.steps_left()
-    and @in_flight == earlier.in_flight
-    and every j, each in earlier.progress { each.state is :waiting or @progress[j] == each }
+    and @traffic.in_flight == earlier.traffic.in_flight
+    and every j, each in earlier.traffic.progress {
+      each.state is :waiting or @traffic.progress[j] == each
+    }
 }
 
 spec fn Schedule.has_closed(self, read_index: Int, outcome: State, earlier: Schedule) -> Bool {
-  0 <= read_index < @progress.size
+  0 <= read_index < @traffic.progress.size
     and @only_moved(read_index, earlier)
     and @has_reports_of(earlier)
-    and @progress[read_index] == Progress { ..earlier.progress[read_index], state: outcome }
-    and @in_flight == earlier.in_flight - Int(earlier.is_in_flight(read_index))
+    and @traffic.progress[read_index]
+      == Progress { ..earlier.traffic.progress[read_index], state: outcome }
+    and @traffic.in_flight == earlier.traffic.in_flight - Int(earlier.is_in_flight(read_index))
     and @steps_left() < earlier.steps_left()
+}
+
+// Each read that's waiting either was already, or is new.
+spec fn Schedule.retries_none(self, earlier: Schedule) -> Bool {
+  @traffic.progress.size == earlier.traffic.progress.size
+    and every j, each in earlier.traffic.progress {
+      @traffic.progress[j].state is not :waiting or each.state is :waiting | :unmade
+    }
 }
 
 // Nothing has changed but the ranges that are settled from `first` on.
@@ -93,12 +98,14 @@ proof fn due_once(schedule: Schedule) {
   tally.settled_once(schedule.tally)
 }
 
-// No other read that has been made shares bytes with an open one, unless it has been cut.
+// No other read that has been made shares bytes with an open one, unless it has been cut or
+// replaced.
 proof fn reads_are_apart(schedule: Schedule, read_index: Size) {
-  require read_index < schedule.progress.size, schedule.progress[read_index].is_open()
+  require read_index < schedule.traffic.progress.size,
+    schedule.traffic.progress[read_index].is_open()
   claim every j, other in schedule.catalog.reads {
     j == read_index
-      or schedule.progress[j].state is :unmade | :cut
+      or not schedule.traffic.progress[j].is_current()
       or not share_bytes(schedule.catalog.reads[read_index], other)
   }
 }
@@ -181,18 +188,18 @@ proof fn settled_is_received(schedule: Schedule, index: Int) {
   claim schedule.has_received(range)
 
   prove every offset in range.offset..range.end() {
-    is_received(offset, schedule.catalog.reads, schedule.progress)
+    is_received(offset, schedule.catalog.reads, schedule.traffic.progress)
   } by {
     prove tally.is_in(offset, schedule.catalog.reads, schedule.tally.is_current)
   }
 }
 
-spec fn Schedule.can_cut(self, read_index: Int, smaller: Span) -> Bool {
+spec fn Schedule.can_hand_over(self, read_index: Int, smaller: Span) -> Bool {
   @catalog.reads.get(read_index) is some(whole)
     and not @catalog.is_part(read_index)
-    and smaller.first <= smaller.end <= @progress.size
-    and (every j in smaller.first..smaller.end { @progress[j].state is :unmade })
-    and can_replace(
+    and smaller.first <= smaller.end <= @traffic.progress.size
+    and (every j in smaller.first..smaller.end { @traffic.progress[j].state is :unmade })
+    and can_take_over(
       @catalog.reads[smaller.first..smaller.end],
       whole,
       @catalog.plan.ranges,

@@ -42,7 +42,7 @@ spec fn share(range: Range, request: Read) -> Int {
 }
 
 // The flags, with one read's moved to the smaller reads.
-pub spec fn replaced(flags: [Bool], read_index: Int, smaller: Span) -> [Bool] {
+pub spec fn handed_over(flags: [Bool], read_index: Int, smaller: Span) -> [Bool] {
   opaque
 
   claim result.size == flags.size
@@ -150,15 +150,15 @@ proof fn wanted_bytes_stay(tally: Tally, read_index: Size, smaller: Span) {
   require read_index < reads.size,
     tally.is_open[read_index],
     smaller.first <= smaller.end <= reads.size
-  require can_replace(
+  require can_take_over(
     reads[smaller.first..smaller.end],
     reads[read_index],
     tally.ranges,
     tally.statuses,
   )
 
-  spec is_current = replaced(tally.is_current, read_index, smaller)
-  spec is_open = replaced(tally.is_open, read_index, smaller)
+  spec is_current = handed_over(tally.is_current, read_index, smaller)
+  spec is_open = handed_over(tally.is_open, read_index, smaller)
   claim are_disjoint(reads, is_current)
   claim every index, range in tally.ranges {
     if not was_canceled_at(index, tally.statuses) {
@@ -209,7 +209,7 @@ proof fn cuts_are_used(count: Int, tally: Tally, read_index: Size, smaller: Span
 
   require 0 <= count <= reads.size, read_index < reads.size, tally.is_current[read_index]
   require smaller.first <= smaller.end <= reads.size
-  require can_replace(
+  require can_take_over(
     reads[smaller.first..smaller.end],
     reads[read_index],
     tally.ranges,
@@ -217,7 +217,7 @@ proof fn cuts_are_used(count: Int, tally: Tally, read_index: Size, smaller: Span
   )
 
   spec made = min(count, smaller.end) - smaller.first
-  claim cuts_in(count, reads, replaced(tally.is_current, read_index, smaller))
+  claim cuts_in(count, reads, handed_over(tally.is_current, read_index, smaller))
     <= cuts_in(count, reads, tally.is_current)
       - (if count > read_index { 2 * max(reads[read_index].size - 1, 0) } else { 0 })
       + if made > 0 {
