@@ -15,11 +15,12 @@ import ./status { Status, was_canceled_at }
 import ./tally { Tally }
 
 pub type Cancellations {
-  // With these, no read has to visit a canceled range that it can't release.
-  canceled: Roster,
+  // Between calls, each range that isn't empty is on one of these four. So no read has to visit a
+  // canceled range that it can't release.
   pub readonly uncanceled: Roster,
+  blocked: Roster,            // These wait for a range that shares their destination.
+  pub readonly held: Roster,  // These only wait for a read in flight.
   released: Roster,
-  pub readonly held: Roster,  // These have free destinations, and only wait for a read in flight.
   pub readonly flights: Flights,
   // These are for the reads in flight that are pieces, or were sent after one of their ranges was
   // canceled. The caller may have passed a read's scatter list on, so it mustn't change.
@@ -27,7 +28,7 @@ pub type Cancellations {
   sharing: Sharing,
   chains: LiveChains? = none,  // This is none until a read is replaced by pieces.
 }
-  claim every index, flag in @canceled.is_listed { flag == @has_canceled(index) }
+  claim every index, flag in @blocked.is_listed { not flag or @has_canceled(index) }
   claim every index, flag in @held.is_listed { not flag or @has_canceled(index) }
 
 // Nothing is canceled yet.
@@ -43,15 +44,16 @@ pub fn Cancellations.new(catalog: Catalog, is_in_flight: [Bool], tally: Tally) -
   ranges = plan.ranges
   nobody = Roster(plan, is_listed: false)
   Cancellations {
-    canceled: nobody,
     uncanceled: Roster(plan, is_listed: true),
-    released: nobody,
+    blocked: nobody,
     held: nobody,
+    released: nobody,
     flights: Flights(is_in_flight, catalog),
     sharing: Sharing(ranges, List.filled_by(ranges.size, index => not tally.has_settled(index))),
   }
 }
 
+// Takes a range off the uncanceled roster. `release` then puts it on one of the others.
 pub fn Cancellations.add(edit self, range_index: Size, catalog: Catalog) {
   proved require @is_for(catalog) and range_index < catalog.plan.ranges.size
   proved require catalog.plan.ranges[range_index].size > 0
@@ -60,7 +62,6 @@ pub fn Cancellations.add(edit self, range_index: Size, catalog: Catalog) {
   claim @has_reports_of(old self) and identical(@flights, old @flights)
   claim @protects_as_much_as(old self, catalog)
 
-  @canceled.set(range_index, true, catalog)
   @uncanceled.set(range_index, false, catalog)
   if edit @chains is some(chains) { chains.cancel(range_index, catalog) }
 }
@@ -109,7 +110,7 @@ pub fn Cancellations.routing_of(self, read_index: Size, catalog: Catalog) -> Rou
 
 // One of the plan's reads, or a part, has the catalog's list to fall back on.
 fn Cancellations.route_cataloged(self, request: Read, plan: Plan) -> Routing {
-  if not @canceled.wants(request.offset, request.end(), plan) { return :as_cataloged }
+  if not @has_canceled_any_of(request, plan) { return :as_cataloged }
   if @route_around_canceled(request, plan) is some(route) { return :routed(route) }
   if @may_serve_all(request, plan) { :as_cataloged } else { :no_list_fits }
 }
@@ -134,6 +135,12 @@ fn Cancellations.route_piece(self, read_index: Size, catalog: Catalog) -> Routin
 fn Cancellations.route_around_canceled(self, request: Read, plan: Plan) -> Route? {
   served = @ranges_served_by(request, plan)
   find_route(request, served, plan, proof_only(keeping(plan.ranges, @uncanceled.is_listed)))
+}
+
+fn Cancellations.has_canceled_any_of(self, request: Read, plan: Plan) -> Bool {
+  @released.wants(request.offset, request.end(), plan)
+    or @held.wants(request.offset, request.end(), plan)
+    or @blocked.wants(request.offset, request.end(), plan)
 }
 
 // Until one of a read's canceled ranges is released, their destinations can still keep it whole.
@@ -264,10 +271,15 @@ pub fn Cancellations.release(
       @knows_all(tally.settled) and @wait_but_for(candidates[done..], catalog)
     }
 
-    if tally.statuses[index] is not :canceled or not @sharing.watch(index) { continue }
+    if tally.statuses[index] is not :canceled { continue }
+    is_blocked = not @sharing.watch(index)
+    @blocked.set(index, is_blocked, catalog)
+    if is_blocked { continue }
+
     is_held = @flights.have_bytes_for(catalog.plan.ranges[index], catalog)
     @held.set(index, is_held, catalog)
     if is_held { continue }
+
     @released.set(index, true, catalog)
     tally.release(index)
   }

@@ -20,7 +20,7 @@ pub spec fn Cancellations.is_index_of(self, statuses: [Status]) -> Bool {
 }
 
 pub spec fn Cancellations.is_for(self, catalog: Catalog) -> Bool {
-  @canceled.is_for(catalog.plan)
+  @blocked.is_for(catalog.plan)
     and @uncanceled.is_for(catalog.plan)
     and @released.is_for(catalog.plan)
     and @held.is_for(catalog.plan)
@@ -113,18 +113,25 @@ pub spec fn Cancellations.only_moved(self, read_index: Int, earlier: Cancellatio
 pub spec fn Cancellations.has_reports_of(self, earlier: Cancellations) -> Bool {
   identical(@sharing, earlier.sharing)
     and identical(@released, earlier.released)
+    and identical(@blocked, earlier.blocked)
     and identical(@held, earlier.held)
 }
 
 spec fn Cancellations.only_released(self, earlier: Cancellations) -> Bool {
-  identical(self, Cancellations { ..earlier, sharing: @sharing, released: @released, held: @held })
+  identical(self, Cancellations {
+    ..earlier,
+    sharing: @sharing,
+    blocked: @blocked,
+    held: @held,
+    released: @released,
+  })
 }
 
 // If the range is canceled, it has been released, or will be looked at again when something ends.
 spec fn Cancellations.is_waiting(self, index: Int, range: Range, catalog: Catalog) -> Bool {
   not @has_canceled(index)
     or @released.is_listed.get(index) == true
-    or @sharing.is_watched(index)
+    or (@blocked.is_listed.get(index) == true and @sharing.is_watched(index))
     or (@held.is_listed.get(index) == true and @flights.serve(range, catalog))
 }
 
