@@ -133,7 +133,7 @@ pub fn Sharing.vacate(edit self, range_index: Size, edit freed: List<Size>) {
 
   // Each pass but the last steps over a span that now reaches further than all before it, which
   // only comes about once for each span.
-  var start = max(vacated, @needed.highest(0, vacated))
+  var reach = @needed.highest(0, vacated), start = max(vacated, reach)
   while start < @ends[vacated] {
     decreases @ends[vacated] - start
     invariant are_collected(@watched.heights, old @watched.heights, @order, freed, old freed)
@@ -143,12 +143,10 @@ pub fn Sharing.vacate(edit self, range_index: Size, edit freed: List<Size>) {
         or start < min(@ends[rank], @ends[vacated])
     }
 
-    next = @needed.first_above(start)
-    if next > start {
-      collect(@needed.highest(0, next), next, @order, edit @watched, edit freed)
-    }
-
-    start = @needed.heights.get(next) else break
+    next = @needed.first_above(start, vacated)
+    if next > start { collect(reach, next, @order, edit @watched, edit freed) }
+    reach = @needed.heights.get(next) else break
+    start = reach
   }
 }
 
