@@ -362,7 +362,7 @@ pub fn Schedule.receive<E>(
   }
 
   proof others_are_unharmed(earlier, read_index, buffers, old buffers)
-  @finish(read_index)
+  @finish(read_index, served)
 }
 
 // Says that a read in flight has failed without an answer, as when it times out. Fail each sending

@@ -59,8 +59,9 @@ fn Schedule.replace(edit self, read_index: Size, pieces: Span) {
   @drop_unwanted_among(pieces)
 }
 
-fn Schedule.finish(edit self, read_index: Size) {
-  proved require @is_in_flight(read_index)
+// Ends a read whose bytes have reached the ranges in `served`.
+fn Schedule.finish(edit self, read_index: Size, served: [Size]) {
+  proved require @is_in_flight(read_index) and @tally.are_served(served, @catalog.reads[read_index])
   claim @only_moved(read_index, old self)
     and @traffic.progress[read_index]
       == Progress { ..(old @traffic.progress)[read_index], state: :received }
@@ -69,7 +70,8 @@ fn Schedule.finish(edit self, read_index: Size) {
   claim if (old self).is_prompt() { @is_prompt() }
 
   settled = @tally.settled.size
-  @close(read_index, :received)
+  land(read_index, :received, edit @traffic, edit @cancellations, @catalog)
+  @tally.close(read_index, served, @catalog)
   @queue_reports(@ranges_held_by(read_index), settled)
 }
 
@@ -81,7 +83,7 @@ fn Schedule.use_attempt(edit self, read_index: Size) {
   settled = @tally.settled.size
   can_retry = @traffic.count_failure(read_index)
   if not @tally.is_wanted(read_index, @catalog) {
-    @close(read_index, :dropped)
+    @abandon(read_index, :dropped)
   } else if can_retry {
     land(read_index, :waiting, edit @traffic, edit @cancellations, @catalog)
   } else if @catalog.parts_of(read_index) is some(parts) {
@@ -122,7 +124,7 @@ fn Schedule.give_up(edit self, read_index: Size) {
     @withdraw(index)
   }
 
-  @close(read_index, :given_up)
+  @abandon(read_index, :given_up)
 }
 
 // Takes back what a range asked of the waiting reads, now that it's no longer hopeful.
@@ -155,16 +157,15 @@ fn Schedule.drop_if_unwanted(edit self, read_index: Size) {
 
   if @traffic.progress[read_index].state is :waiting
       and not @tally.is_wanted(read_index, @catalog) {
-    @close(read_index, :dropped)
+    @abandon(read_index, :dropped)
   }
 }
 
-// Ends a read that's waiting or in flight, and settles the ranges that have no other.
-fn Schedule.close(edit self, read_index: Size, outcome: State) {
+// Ends an open read that no hopeful range wants, and settles the ranges that have no other.
+fn Schedule.abandon(edit self, read_index: Size, outcome: State) {
   proved require read_index < @traffic.progress.size and @traffic.progress[read_index].is_open()
-  proved require outcome is :received
-    or (outcome is :given_up | :dropped
-      and is_useless(@catalog.reads[read_index], @catalog.plan.ranges, @tally.statuses))
+  proved require outcome is :given_up | :dropped
+    and is_useless(@catalog.reads[read_index], @catalog.plan.ranges, @tally.statuses)
   claim @has_closed(read_index, outcome, old self) and @tally.statuses == old @tally.statuses
 
   served = if @cancellations is some(cancellations) {

@@ -157,14 +157,17 @@ pub fn Tally.hand_over(edit self, read_index: Size, smaller: Span) {
 }
 
 // `served` has the ranges that want the read's bytes, and may leave out those that are canceled.
+pub spec fn Tally.are_served(self, served: [Size], request: Read) -> Bool {
+  is_by_offset(served, @ranges) and every index, range in @ranges {
+    was_canceled_at(index, @statuses)
+      or served.has(index) == range.overlaps(request.offset, request.end())
+  }
+}
+
+// Says that a read is no longer open, and settles the ranges that have no other.
 pub fn Tally.close(edit self, read_index: Size, served: [Size], catalog: Catalog) {
   proved require @is_for(catalog) and read_index < @reads.size and @is_open[read_index]
-  spec whole = catalog.reads[read_index]
-  proved require is_by_offset(served, @ranges) and every index, range in @ranges {
-    served.has(index)
-      == (range.overlaps(whole.offset, whole.end()) and not was_canceled_at(index, @statuses))
-  }
-
+  proved require @are_served(served, @reads[read_index])
   claim identical(self, Tally {
     ..old self,
     open_bytes: @open_bytes,
@@ -181,13 +184,15 @@ pub fn Tally.close(edit self, read_index: Size, served: [Size], catalog: Catalog
     invariant @open_bytes.size == @ranges.size
       and every listed in @settled { listed < @ranges.size }
     invariant every other, count in old @open_bytes {
-      @open_bytes[other]
-        == count - if served[..done].has(other) { share(@ranges[other], request) } else { 0 }
+      was_canceled_at(other, @statuses)
+        or @open_bytes[other]
+          == count - if served[..done].has(other) { share(@ranges[other], request) } else { 0 }
     }
 
     invariant every listed in @settled { @statuses[listed] is not :canceled }
     invariant (old @settled).is_prefix_of(@settled) and are_in_turn(@settled, @statuses, @ranges)
 
+    if @statuses[index].was_canceled() { continue }
     range = catalog.plan.ranges[index]
     prove not (old @settled).has(index)
     @open_bytes[index] -= min(range.end(), request.end()) - max(range.offset, request.offset)
