@@ -146,7 +146,7 @@ pub fn Schedule.cancel(edit self, range_index: Size) {
       == (earlier.has_canceled(index) or (index == range_index and not is_too_late))
   }
 
-  claim @keeps_others(-1, earlier) and @traffic.in_flight == earlier.traffic.in_flight
+  claim @keeps_reads(earlier, except: none) and @traffic.in_flight == earlier.traffic.in_flight
   claim @steps_left() <= earlier.steps_left()
 
   proof due_once(self)

@@ -105,18 +105,18 @@ spec fn Schedule.has_job_of(self, earlier: Schedule) -> Bool {
     and @traffic.attempts == earlier.traffic.attempts
 }
 
-// Since `earlier`, nothing has been reported, and no read but this one has been sent, answered or
-// failed.
-spec fn Schedule.keeps_others(self, read_index: Int, earlier: Schedule) -> Bool {
+// Since `earlier`, nothing has been reported, and no read has been sent, answered or failed, apart
+// from any that `except` names.
+spec fn Schedule.keeps_reads(self, earlier: Schedule, except: Int?) -> Bool {
   @has_job_of(earlier)
     and @reported == earlier.reported
     and earlier.tally.settled.is_prefix_of(@tally.settled)
-    and others_are_kept(read_index, @traffic.progress, earlier.traffic.progress)
+    and others_are_kept(except, @traffic.progress, earlier.traffic.progress)
 }
 
 // Nor has any range been canceled.
 spec fn Schedule.only_moved(self, read_index: Int, earlier: Schedule) -> Bool {
-  @keeps_others(read_index, earlier) and @cancels_as(earlier)
+  @keeps_reads(earlier, except: read_index) and @cancels_as(earlier)
 }
 
 spec fn Schedule.cancels_as(self, earlier: Schedule) -> Bool {

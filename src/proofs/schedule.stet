@@ -1,9 +1,9 @@
 // Why a schedule ends, and why a range that isn't doomed gets all its bytes.
 part of schedule
 
-spec fn others_are_kept(read_index: Int, progress: [Progress], earlier: [Progress]) -> Bool {
+spec fn others_are_kept(except: Int?, progress: [Progress], earlier: [Progress]) -> Bool {
   progress.size == earlier.size
-    and every j, each in progress { j == read_index or is_kept(each, earlier[j]) }
+    and every j, each in progress { except == j or is_kept(each, earlier[j]) }
 }
 
 spec fn is_kept(each: Progress, earlier: Progress) -> Bool {
@@ -54,7 +54,8 @@ spec fn Schedule.only_grew(self, earlier: Schedule) -> Bool {
 }
 
 spec fn Schedule.only_dropped(self, earlier: Schedule) -> Bool {
-  @only_moved(-1, earlier)
+  @keeps_reads(earlier, except: none)
+    and @cancels_as(earlier)
     and @has_reports_of(earlier)
     and @steps_left() <= earlier.steps_left()
     and @traffic.in_flight == earlier.traffic.in_flight
