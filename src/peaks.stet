@@ -61,10 +61,12 @@ pub fn Peaks.set(edit self, place: Size, height: Size) {
 
   if @heights[place] == height { return }
   @heights[place] = height
+  edit blocks = @above else return
   block = place / block_size
+  peak = if height >= blocks.heights[block] { height } else { peak_of(block, @heights) }
 
   // allow(deep-input): each call has an eighth of the list.
-  if edit @above is some(blocks) { blocks.set(block, peak_of(block, @heights)) }
+  blocks.set(block, peak)
 }
 
 // The first place from `start` on that's higher than `level`, or the list's size if there's none.
