@@ -116,11 +116,14 @@ pub fn follow_any_schedule(
   var in_flight = List<Size>(), heard = List<Size>(), cancels_left = Anything.choice()
   loop {
     decreases (cancels_left, run.steps_left(), run.reports_left())
+    invariant all_fit(plan.ranges, buffers)
     invariant run.is_prompt() and run.runs(plan) and run.awaits(in_flight) and run.heard() == heard
     invariant every file: File {
       if store_has(file) { run.has_delivered(buffers, file) }
     }
 
+    // Each send, answer and failure uses up one of the steps that are left.
+    spec left = run.steps_left()
     if cancels_left > 0 and plan.ranges.size > 0 and Anything.choice() == 0 {
       run.cancel(Anything.choice() % plan.ranges.size)
       cancels_left -= 1
@@ -147,8 +150,10 @@ pub fn follow_any_schedule(
 
     if run.is_over() { return heard }
     run.set_priority(Anything.choice() % plan.ranges.size, Anything.count())
+    prove run.steps_left() == left
     if (in_flight.is_empty() or Anything.choice() == 0) and run.next_read() is some(sent) {
       in_flight.push(sent)
+      prove run.steps_left() < left
       continue
     }
 
@@ -158,12 +163,14 @@ pub fn follow_any_schedule(
     prove run.is_in_flight(read_index)
     if Anything.fails_now() {
       run.fail_read(read_index)
+      prove run.steps_left() < left
     } else {
       run.receive(
         read_index,
         edit buffers,
         (offset, edit into) => store.fill(offset, edit into),
       ) catch _ {}
+      prove run.steps_left() < left
     }
   }
 }

@@ -110,6 +110,8 @@ pub fn Cancellations.routing_of(self, read_index: Size, catalog: Catalog) -> Rou
 
 // One of the plan's reads, or a part, has the catalog's list to fall back on.
 fn Cancellations.route_cataloged(self, request: Read, plan: Plan) -> Routing {
+  proved require @has_rosters_for(plan) and request.size >= 1
+
   if not @has_canceled_any_of(request, plan) { return :as_cataloged }
   if @route_around_canceled(request, plan) is some(route) { return :routed(route) }
   if @may_serve_all(request, plan) { :as_cataloged } else { :no_list_fits }
@@ -117,6 +119,8 @@ fn Cancellations.route_cataloged(self, request: Read, plan: Plan) -> Routing {
 
 // A piece has no list in the catalog, so it always needs a route.
 fn Cancellations.route_piece(self, read_index: Size, catalog: Catalog) -> Routing {
+  proved require @has_rosters_for(catalog.plan)
+
   plan = catalog.plan
   piece = catalog.reads[read_index]
 
@@ -133,11 +137,15 @@ fn Cancellations.route_piece(self, read_index: Size, catalog: Catalog) -> Routin
 }
 
 fn Cancellations.route_around_canceled(self, request: Read, plan: Plan) -> Route? {
+  proved require @has_rosters_for(plan) and request.size >= 1
+
   served = @ranges_served_by(request, plan)
   find_route(request, served, plan, proof_only(keeping(plan.ranges, @uncanceled.is_listed)))
 }
 
 fn Cancellations.has_canceled_any_of(self, request: Read, plan: Plan) -> Bool {
+  proved require @has_rosters_for(plan)
+
   @released.wants(request.offset, request.end(), plan)
     or @held.wants(request.offset, request.end(), plan)
     or @blocked.wants(request.offset, request.end(), plan)
@@ -145,6 +153,8 @@ fn Cancellations.has_canceled_any_of(self, request: Read, plan: Plan) -> Bool {
 
 // Until one of a read's canceled ranges is released, their destinations can still keep it whole.
 fn Cancellations.may_serve_all(self, request: Read, plan: Plan) -> Bool {
+  proved require @has_rosters_for(plan)
+
   not @released.wants(request.offset, request.end(), plan)
 }
 

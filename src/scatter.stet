@@ -170,7 +170,8 @@ inline fn fill_and_copy<E>(
   spec start = segments[0].offset
   spec end = segments[segments.size - 1].end()
   proved require hold_exactly(segments, start, end) and are_in_place(segments, kept)
-  proved require has_no_clash(kept) and are_wanting(served, start, end, kept)
+  proved require kept.size == plan.ranges.size and has_no_clash(kept)
+  proved require are_wanting(served, start, end, kept)
   proved require every index in served {
     index < plan.ranges.size and plan.ranges[index] == kept[index]
   }

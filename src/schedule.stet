@@ -185,7 +185,9 @@ pub fn Schedule.next_read(edit self) -> Size? {
   // The limits outrank keeping a read whole.
   settled = @tally.settled.size
   pieces = @add_pieces(read_index)
+  spec grown = self
   @replace(read_index, pieces)
+  proof only_its_ranges_lag(self, read_index, grown)
 
   // Sending settles nothing, but it could hold up a canceled range that's due now.
   @queue_reports([], settled)

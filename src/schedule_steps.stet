@@ -56,6 +56,7 @@ fn Schedule.replace(edit self, read_index: Size, pieces: Span) {
 
   @traffic.replace(read_index, pieces, @catalog)
   @tally.hand_over(read_index, pieces)
+  prove @steps_left() < (old self).steps_left()
   @drop_unwanted_among(pieces)
 }
 
@@ -93,6 +94,7 @@ fn Schedule.use_attempt(edit self, read_index: Size) {
     @give_up(read_index)
   }
 
+  proof only_its_ranges_lag(self, read_index, old self)
   @queue_reports(@ranges_held_by(read_index), settled)
 }
 
@@ -104,6 +106,7 @@ fn Schedule.cut(edit self, read_index: Size, parts: Span) {
   land(read_index, :cut, edit @traffic, edit @cancellations, @catalog)
   @traffic.add_parts(parts)
   @tally.hand_over(read_index, parts)
+  prove @steps_left() < (old self).steps_left()
   @drop_unwanted_among(parts)
 }
 
@@ -151,7 +154,7 @@ fn Schedule.drop_unwanted_among(edit self, reads: Span) {
   }
 }
 
-// Drops a read if it's waiting, and only doomed ranges want it.
+// Drops a read if it's waiting, and no hopeful range wants it.
 fn Schedule.drop_if_unwanted(edit self, read_index: Size) {
   claim @only_dropped(old self) and @tally.statuses == old @tally.statuses
 
@@ -192,6 +195,13 @@ fn land(
   edit any_cancellations: Cancellations?,
   catalog: Catalog,
 ) {
+  proved require traffic.progress.get(read_index)?.state == :in_flight
+  proved require if any_cancellations is some(cancellations) {
+    cancellations.is_for(catalog)
+      and read_index < catalog.reads.size
+      and cancellations.is_in_flight(read_index)
+  }
+
   traffic.move(read_index, state, catalog)
   if edit any_cancellations is some(cancellations) { cancellations.land(read_index, catalog) }
 }

@@ -94,6 +94,8 @@ pub spec fn Schedule.has_delivered(self, buffers: [List<u8>], file: File) -> Boo
 
 // No more sends, answers and failures than this are still to come.
 pub spec fn Schedule.steps_left(self) -> Int {
+  opaque
+
   claim result >= 0
 
   steps_of(@traffic.progress, @traffic.attempts) + 2 * @traffic.attempts * @tally.cuts_left()

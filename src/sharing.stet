@@ -136,6 +136,7 @@ pub fn Sharing.vacate(edit self, range_index: Size, edit freed: List<Size>) {
   var reach = @needed.highest(0, vacated), start = max(vacated, reach)
   while start < @ends[vacated] {
     decreases @ends[vacated] - start
+    invariant start == max(vacated, reach) and is_reach(reach, start, vacated, @needed.heights)
     invariant are_collected(@watched.heights, old @watched.heights, @order, freed, old freed)
     invariant every rank, height in @watched.heights {
       height == 0
@@ -146,6 +147,8 @@ pub fn Sharing.vacate(edit self, range_index: Size, edit freed: List<Size>) {
     next = @needed.first_above(start, vacated)
     if next > start { collect(reach, next, @order, edit @watched, edit freed) }
     reach = @needed.heights.get(next) else break
+    prove @ranks[@order[next]] == next
+    prove next < reach
     start = reach
   }
 }

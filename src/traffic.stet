@@ -120,6 +120,8 @@ pub fn Traffic.add_pieces(edit self, catalog: Catalog) {
 pub fn Traffic.replace(edit self, read_index: Size, pieces: Span, catalog: Catalog) {
   proved require read_index < @progress.size and @progress[read_index].state is :waiting
   proved require @are_unmade(pieces)
+  claim steps_of(@progress, @attempts)
+    < steps_of(old @progress, @attempts) + 2 * @attempts * (pieces.end - pieces.first)
 
   // `move` would take each of a piece's parts out of the backlog, where most of them have to stay.
   @backlog.replace(read_index, pieces, catalog)

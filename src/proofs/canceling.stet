@@ -19,11 +19,15 @@ pub spec fn Cancellations.is_index_of(self, statuses: [Status]) -> Bool {
     }
 }
 
+spec fn Cancellations.has_rosters_for(self, plan: Plan) -> Bool {
+  @uncanceled.is_for(plan)
+    and @blocked.is_for(plan)
+    and @held.is_for(plan)
+    and @released.is_for(plan)
+}
+
 pub spec fn Cancellations.is_for(self, catalog: Catalog) -> Bool {
-  @blocked.is_for(catalog.plan)
-    and @uncanceled.is_for(catalog.plan)
-    and @released.is_for(catalog.plan)
-    and @held.is_for(catalog.plan)
+  @has_rosters_for(catalog.plan)
     and (every index, flag in @released.is_listed { not flag or @has_canceled(index) })
     and (every index, range in catalog.plan.ranges { range.size > 0 or not @has_canceled(index) })
     and @flights.is_for(catalog)

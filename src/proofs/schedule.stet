@@ -130,6 +130,31 @@ proof fn canceled_are_prompt(schedule: Schedule) {
   }
 }
 
+// The steps that move one read leave no canceled range overdue, except those that it held.
+proof fn only_its_ranges_lag(schedule: Schedule, read_index: Size, earlier: Schedule) {
+  require read_index < schedule.catalog.reads.size
+  require schedule.only_moved(read_index, earlier), schedule.has_reports_of(earlier)
+
+  spec first = earlier.tally.settled.size
+  claim if earlier.is_prompt() { schedule.lags_after(read_index, first) }
+  claim if earlier.is_prompt() and not earlier.is_in_flight(read_index) {
+    schedule.lags_by([], first)
+  }
+
+  prove schedule.tally.settled[..first] == earlier.tally.settled[..first]
+  if schedule.cancellations is some(cancellations) and earlier.cancellations is some(before) {
+    prove every index in 0..schedule.catalog.plan.ranges.size {
+      cancellations.has_canceled(index) == before.has_canceled(index)
+    } by {
+      prove schedule.has_canceled(index) == earlier.has_canceled(index)
+    }
+
+    prove every j in 0..schedule.catalog.reads.size {
+      j == read_index or cancellations.is_in_flight(j) == before.is_in_flight(j)
+    }
+  }
+}
+
 proof fn reads_avoid_the_due(schedule: Schedule, read_index: Size) {
   require schedule.is_in_flight(read_index)
 

@@ -22,6 +22,13 @@ spec fn is_overlapped(start: Int, end: Int, needed: [Size]) -> Bool {
   any rank, height in needed { rank < end and height > start }
 }
 
+// No needed span before `vacated` ends after `reach`, and one that begins before `start` ends
+// there.
+spec fn is_reach(reach: Int, start: Int, vacated: Int, needed: [Size]) -> Bool {
+  (every rank, height in needed { rank >= vacated or height <= reach })
+    and (reach == 0 or any rank, height in needed { rank < start and height == reach })
+}
+
 // A watched range shares its destination with one that's needed.
 pub proof fn watched_is_shared(sharing: Sharing, index: Int) {
   require sharing.is_watched(index)
