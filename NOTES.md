@@ -22,9 +22,10 @@ These hold for each of my ranges, whether or not it shares an entry in a scatter
 - A wrong count fails with the whole entry's offset and size, however many ranges share that entry.
 - After a failure, the destinations of ranges that weren't reported may be partly written.
 - `receive` needs the whole destination of each range that it serves, even if it only has some of that range's bytes, or the range is doomed. A part serves just the ranges that want its own bytes.
-- Where two reports would tie on their ranges' offsets, they come in the order that I listed the ranges.
+- Of the ranges that one call settles, the finished and lost are reported first, and then the canceled. Each group is in order of their offsets, and then in the order that I listed them.
 - Setting the priority of a range that's empty, doomed, canceled or already reported does nothing.
 - A read that's sent between a range's cancellation and its report delays that report. It leaves the range out, unless no list would then fit and none of its ranges has been reported. In that case it stays whole and serves them all, even if it's a piece, and one of the plan's reads keeps the plan's list.
-- A read that leaves out a canceled range has as few entries as it can, so its shared bytes may land somewhere new.
-- A doomed range counts as uncanceled when pieces are made.
+- A read that leaves out a canceled range has as few entries as it can, so its shared bytes may land somewhere new. An entry for scratch can then be longer than `plan.scratch_size`, and a stretch that's over my limit takes several.
+- A read that no list fits has an empty `scatter_list` until it's replaced.
+- A read is cut at the ends of doomed and canceled ranges too, but not of empty ones. A doomed range counts as uncanceled when pieces are made.
 - Canceling a range, or asking for a read, can drop a doomed range's last read, and so report that range lost.

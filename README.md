@@ -1,7 +1,10 @@
 # readmerge
-A Stet package that joins thousands of small file ranges into a few large reads. You give it the ranges, and a store's costs and limits. It works out which gaps are cheaper to read through than to skip. Wanted bytes land directly in your buffers, gaps go to one scratch buffer, and each range is reported as soon as it has arrived. A schedule sends urgent reads first, retries, saves what it can from a failing store, and lets you cancel ranges.
+A seismic interpreter draws a crooked line across a survey, and needs thousands of short stretches of one enormous file. Fetching each one separately is slow, since a store charges for every request.
 
-Add it to a project with `stet add PATH_TO_THIS_FOLDER seismic/readmerge`.
+This Stet package joins those ranges into a few large reads. You give it the ranges, and the store's costs and limits, and it works out which gaps are cheaper to read through than to skip. Wanted bytes land directly in your buffers, gaps go to one scratch buffer, and you hear of each range as soon as it has arrived.
+
+## Fetching some ranges
+Add the package to your project with `stet add PATH_TO_THIS_FOLDER seismic/readmerge`. Save this program there as example.stet, and run it with `stet run example.stet`.
 
 ```stet
 import seismic/readmerge { Plan, Profile, Range, SimulatedStore, Store }
@@ -36,22 +39,31 @@ fn main() {
 0: abc
 ```
 
-demo/main.stet draws the section under a crooked line across a 50 GB survey. Its 4,000 ranges take 35 reads, and 96 simulated milliseconds in place of 8 seconds. Build it with `stet build demo/main.stet -o tmp/demo`, and run `tmp/demo`.
+The demo draws the section under a crooked line across a 50 GB survey. Its 4,000 ranges take 35 reads, and 96 simulated milliseconds in place of 8 seconds. To see it, run `stet build demo/main.stet -o tmp/demo` in this folder, and then `tmp/demo`.
+
+Planning usually takes about 0.1 ms for 5,000 ranges, and 15 to 100 ms for a million. [bench/README.md](bench/README.md) has more times, and describes the few kinds of job that are slow.
+
+## What you can rely on
+These are proved, for any ranges and any store that supplies the file's bytes:
+- Each finished range has exactly its bytes, even if ranges overlap or repeat, and nothing outside the ranges' destinations changes.
+- No range is reported twice, or reported as finished before its bytes are in place.
+- No read is over the store's limits, and the scratch buffer is within your limit.
+- A plan never costs more than fetching each range separately.
+
+That last promise is just about the plan. After a failure, or after you cancel a range, a schedule can cost more than separate fetches would.
+
+That the plan is the cheapest is only tested, and so is the order of a schedule's reads. [The last section](#whats-proved-and-whats-only-tested) has the fine print.
 
 ## Planning
-- A `Range` asks for `size` bytes from `offset`, to be put in `buffers[buffer]` from `at` on. Ranges may be in any order, and may overlap, repeat, be empty or be longer than a read. Bytes that several want are fetched once, and copied. A place that several ranges share is only written once.
-- A `Profile` prices a read at `request_cost + byte_cost * size`. Choose a unit that makes both whole numbers, such as picoseconds. A read has at most `max_read_size` bytes, and at most `max_segments` entries in its scatter list, counting gaps.
-- The scratch buffer is at most 64 MiB (67,108,864 bytes), unless you give another limit, as in `Plan(ranges, profile, scratch_limit: 4096)`. A longer gap is skipped whatever that costs, so with a limit of 0 no gap is read. The limit never makes planning fail, and a store takes no notice of it.
-- A `Plan` has its `reads`, each one's `scatter_list(index)`, and its `cost`, `separate_cost` and `scratch_size`. It can be run any number of times. It keeps the ranges as `plan.ranges`, and only copies your list if you go on using it.
+- A `Range` asks for `size` bytes from `offset`, to be put in `buffers[buffer]` from `at` on. Ranges may be in any order, and may overlap, repeat, be empty or be longer than a read. Bytes that several want are fetched once, and copied. Destinations may overlap if they put the same bytes in the same place, and each of those ranges is still reported.
+- A `Profile` prices a read at `request_cost + byte_cost * size`, in any unit that makes both whole numbers. A read has at most `max_read_size` bytes. Its *scatter list* says where they land, and has at most `max_segments` entries, counting gaps. Ranges that follow one another both in the file and in one buffer *touch*, and share an entry.
+- A `Plan` has its `ranges`, its `reads`, each read's `scatter_list(index)`, and its `cost`, `separate_cost` and `scratch_size`. It can be run any number of times.
+- The scratch buffer is at most 64 MiB, unless you give another limit, as in `Plan(ranges, profile, scratch_limit: 4096)`. A longer gap is skipped whatever that costs, so with a limit of 0 no gap is read. The limit never makes planning fail, and a store takes no notice of it.
 
-Ranges *touch* if they follow one another both in the file and in one buffer. They share a segment, in whatever order you list them, so the store fills them all at once. Each is still reported by itself, as soon as the reads that have its own bytes are in.
-
-With segments counted that way, if no ranges overlap, no other reads within the store's limits and your scratch limit cost less, even ones that cut a range in two. The same goes for overlapping ranges if `max_segments` is too high to matter. Otherwise the plan may not be the very cheapest, since where shared bytes land is settled before the reads are chosen, and another choice can save a segment.
-
-If bytes are free, many plans can tie. Then, wherever the cheapest is promised, a gap is only read if every plan that skips it too, along with those that are skipped, costs more.
+If no ranges overlap, or `max_segments` is too high to matter, no other reads within the limits cost less than the plan's. If bytes are free too, a gap is only read if every plan that also skips it costs more. In other cases the plan may not be the very cheapest, since where shared bytes land is settled before the reads are chosen.
 
 ## Your own store
-Each read is one call of `begin_read`, where a remote store would send its request, and then a `fill` for each segment in order. This store reads a local file. It makes a system call for each segment, since std has no vectored read.
+Each read is one call of `begin_read`, where a remote store would send its request, and then a `fill` for each entry in order. This store reads a local file.
 
 ```stet
 import io
@@ -68,7 +80,7 @@ FileStore is Store {
 }
 ```
 
-`fetch` makes one read at a time, and stops at the first failure. To have several in flight, or to retry one, use a schedule (see below). Or send `plan.reads` yourself and give the answers to a `Transfer`, in any order:
+`fetch` makes one read at a time, and stops at the first failure. To have several in flight, use a schedule, or send `plan.reads` yourself and give the answers to a `Transfer` in any order:
 
 ```stet
 var transfer = Transfer(plan, buffers)
@@ -81,10 +93,10 @@ for read_index, request in reverse plan.reads {
 }
 ```
 
-Once all of a buffer's ranges are finished you may give it away, so long as the other buffers keep their indexes.
+Once you've heard of all of a buffer's ranges you may give it away, so long as the other buffers keep their indexes.
 
 ## Schedules
-A `Schedule` says what to send next. It puts urgent reads first, retries those that fail, and cuts up a read that keeps failing, to save what it can. You do the sending, and give it the answers in any order. It has no clock.
+A `Schedule` says what to send next. It puts urgent reads first, retries those that fail, saves what it can from a failing store, and lets you cancel ranges. You do the sending and the timing, and give it the answers in any order. If nothing fails or is canceled, it sends just the plan's reads, once each.
 
 ```stet
 import seismic/readmerge { Plan, Profile, Range, Read, Schedule, Store }
@@ -166,28 +178,23 @@ range 0 is abcd
 range 1 is opqr
 ```
 
-- **Sending.** `next_read` gives the index of a waiting read, which is then in flight, or none if the window is full or none is waiting. `request` and `scatter_list` say what it is. The plan's reads keep their indexes, and parts and pieces have higher ones.
-- **Priorities.** A range's priority is any Int, is 0 at first, and can be set at any time. A read has the highest of the ranges that want its bytes and aren't doomed. The highest goes first, then the one that has failed least often, and then the lowest offset.
-- **Failing.** A read in flight fails if you call `fail_read`, or if `receive` meets a wrong count or your own failure. It uses an attempt, and waits again if it has another.
-- **Late answers.** A schedule can't tell one sending of a read from another. Once the read has been sent again, a late answer counts, and so does a late failure, which uses the new attempt. So fail each sending only once.
-- **Cutting.** A read with no attempts left is cut wherever a range that isn't empty begins or ends inside it. Its gaps are dropped, and each other part waits as a new read of one entry. Shared bytes are still fetched once.
-- **Giving up.** If there's nowhere to cut it, each range that wants its bytes is *doomed*. A waiting read that only doomed ranges want is dropped.
-- **Reports.** Each range is reported once. Unless you cancel it, that's as soon as no read with any of its bytes is waiting or in flight: as lost if it's doomed, and otherwise as finished. Its destination has to stay in the buffers until then, and is never read or written again. A lost range's may be partly written.
+- **Sending.** `next_read` gives the index of a read, which is then in flight, or none if the window is full or no read is waiting. Get its `request` and `scatter_list` each time that you send it, since canceling can change them.
+- **Priorities.** A range's priority is 0 at first, and you can set it to any Int at any time. A read has the highest priority of the ranges that still want it. The highest goes first, then the one that has failed least often, and then the lowest offset.
+- **Failing.** A read uses an attempt if you call `fail_read`, or if `receive` meets a wrong count or your own failure. It waits again if it has another. Fail each sending only once, since a late answer or failure counts once the read has been sent again.
+- **Giving up.** A read with no attempts left is cut into parts. If there's nowhere to cut it, each range that wants its bytes is *doomed*. A doomed or canceled range wants no more reads, and a waiting read that no range wants is dropped.
+- **Reports.** You hear of an uncanceled range as soon as no read with any of its bytes is waiting or in flight. It's lost if it's doomed, and otherwise finished.
+- **Canceling.** `cancel(index)` says that you no longer need a range, and does nothing if it's already finished, lost or canceled. You hear `:canceled(index)` as soon as no read with any of its bytes is in flight, and each range that shares its destination is finished, lost or canceled. Later reads keep their starts and ends if they can, and send the bytes that nobody wants to scratch.
 
-If nothing fails or is canceled, just the plan's reads are sent, once each. `plan.cost` leaves out retries, parts and pieces.
+Keep a range's destination in the buffers until you hear of it. After that it's never read or written again. A lost or canceled range's may be partly written, and you can reuse a canceled range's as soon as you hear.
 
-## Canceling
-`schedule.cancel(index)` says that you no longer need a range. You can call it at any time. It does nothing if the range is already finished, lost or canceled, even if you haven't heard yet.
+### Parts and pieces
+Smaller reads take a read's place for two reasons.
 
-- **Reads.** For priorities, dropping and cutting, a canceled range counts as doomed. A read in flight stays there, with the same scatter list, until you answer or fail it.
-- **The report.** You hear `:canceled(index)` as soon as no read with any of its bytes is in flight, and each range that shares its destination is finished, lost or canceled. That's often at once. Of the ranges that one call settles, the canceled come last. A canceled range's destination may be partly written, and is never read or written again. You can reuse it or take it out of the buffers, so long as the other buffers keep their indexes.
-- **Scratch.** A waiting read that other ranges still need keeps its start and end if it can, and sends the bytes that nobody wants any more to scratch. So get a read's `request` and `scatter_list` anew each time that you send it. An entry for scratch can then be longer than `plan.scratch_size`, but not than your scratch limit. A longer stretch takes several entries.
+A *part* comes from a failure. A read with no attempts left is cut wherever a range begins or ends inside it, and its gaps are dropped. Each part has one entry, so a bad byte loses only the ranges that want it.
 
-Canceling some ranges that touch can take more entries than the store allows, and so can a small scratch limit. A limit of 0 allows no scratch at all. The bytes of a canceled range may still go to its destination until it's reported, if that keeps a read whole. If no scatter list fits a read, it's replaced by *pieces* when its turn comes, and until then its `scatter_list` is empty.
-- Each piece begins at the read's next byte that an uncanceled range wants, and ends with the furthest such byte that the limits allow.
-- None crosses a stretch that no uncanceled range wants, if reading that costs as much as a request, or more.
-- So they never cost more than fetching separately what each uncanceled range wants from that read.
-- A piece is an ordinary waiting read, with all its attempts. It can be dropped, replaced by pieces in turn, or cut into parts when its attempts run out.
+A *piece* comes from canceling. Sending canceled bytes to scratch can take more entries or more scratch than the limits allow, and such a read is replaced by pieces when its turn comes. Each piece begins at the next byte that an uncanceled range wants, and ends with the furthest such byte that the limits allow. It crosses no unwanted stretch that costs as much to read as a request. A piece can be replaced in turn, or cut into parts.
+
+Both are ordinary waiting reads, with all their attempts. Their indexes follow those of the plan's reads, and `plan.cost` counts neither them nor retries.
 
 ## Failures
 | From | Failure | When |
@@ -203,83 +210,41 @@ Canceling some ranges that touch can take more entries than the store allows, an
 
 Your store's and your closure's failures pass through unchanged.
 
-## What's proved, and what's tested
-**Proved of every plan,** for any ranges, profile and scratch limit, however the work is divided among cores:
+## What's proved, and what's only tested
+**These are proved of every plan,** however the work is divided among cores:
 - Ranges are refused just if two destinations clash, or their separate cost doesn't fit in an Int.
-- The reads are in file order and don't overlap, and every wanted byte is in one of them.
-- Every read is within the profile's limits on size and on the length of its scatter list.
-- A scatter list holds exactly its read's bytes, in order. It sends wanted bytes to a destination that wants them, and only gaps to the scratch buffer, where each one fits.
-- No entry begins in a buffer just where the one before it ends, and a gap that's read is one whole entry.
-- `scratch_size` is within your limit. That's the size of the scratch buffer that a fetch uses, and that each `Transfer` holds.
+- The reads are in file order, don't overlap, have every wanted byte, and are within the profile's limits. `scratch_size` is within yours.
+- A scatter list holds exactly its read's bytes, in order. It sends wanted bytes to a destination that wants them, and each gap to scratch as one entry. No entry begins in a buffer just where the one before it ends.
 - `ranges_served_by` lists just the ranges that want a read's bytes, by offset and then in your order.
-- `cost` is the price of the plan's reads, and `separate_cost` is that of fetching each range by itself. The first is never more than the second.
+- `cost` is the price of the plan's reads, and is never more than `separate_cost`, which is that of fetching each range by itself.
 
-**Proved of `fetch` and `Transfer`,** for a store that may write anything, return any count, and fail at any time:
-- Every destination gets exactly its bytes, provided that the store wrote the file's bytes whenever it said that it had filled a segment. A range has its bytes when it's reported, and still has them if a later read fails, unless you've changed them yourself.
-- Nothing else in the buffers changes, even after a failure.
-- No range is reported twice, or before its bytes are in place. `fetch` reports a range before it begins the read that follows the range's last one, and has reported them all if it succeeds. `next_finished` only returns none once it has returned every range whose reads have all been received. The two agree on which ranges are finished.
-- `fetch` makes just the plan's reads, in order. Each read's fills have just the offsets and sizes in its scatter list, in order, so the store's limits hold of what it really gets.
-- A call fails just if a destination that it needs is outside the buffers, a count isn't the segment's size, a read was already received, or your own code fails.
-- A `receive` that fails finishes no range, and leaves its read as it was, so it can be retried. A second answer to a read leaves the buffers alone.
-- A `receive` only changes the places where its own read's bytes belong, and delivers them whatever the buffers held. So you may decode a finished range in place. Another range with the same destination would then see what you wrote.
+**These are proved of `fetch`, `Transfer` and `Schedule`,** for a store that may write anything, return any count, and fail at any time:
+- A finished range has exactly its bytes, even if a later read fails. That's provided that the store wrote the file's bytes whenever it said that it had filled an entry, and that you haven't changed them.
+- A read only changes the places where its own bytes belong, even if it fails. So you may decode a finished range in place, though another range with the same destination would see what you wrote.
+- A read's fills have just the offsets and sizes in its scatter list, in order.
+- `fetch` makes just the plan's reads, in order, and reports each range once, before it begins the read that follows the range's last. A transfer reports each range once, as soon as all its reads have been received.
+- A call of `fetch` or of a transfer fails just if a destination that it needs is outside the buffers, a count is wrong, a read was already received, or your own code fails. A transfer's failed `receive` finishes no range, and can be retried. A second answer to a read leaves the buffers alone.
 
-**Proved of a `Schedule`,** for the same kind of store, and any order of answers, failures, cancellations and changes of priority:
-- A range is only lost if a read of nothing but its own bytes has failed all its attempts.
-- No more reads are in flight than the window, and `next_read` gives none just if that's full or no read is waiting. That it can then find a read or a piece within the limits is checked on every call, and not proved.
-- If you keep asking, and answer or fail each read, the schedule ends with every range reported once. That rests on each piece being smaller than its read, and on each search for a read or a piece moving on, which are checked on every call.
-- A range that isn't canceled is reported as soon as no read with any of its bytes is waiting or in flight, and no sooner.
-- A canceled range is only reported once each range that shares its destination has been reported or canceled. So reusing its destination spoils no range that you later hear has finished. Its report waits for nothing but those, and reads in flight that have its bytes.
-- A range is reported as canceled just if you canceled it before it was finished or lost. Canceling it later, or again, changes nothing.
-- A finished range has exactly its bytes, provided that the store wrote the file's bytes and you haven't changed them.
-- A `receive` only changes the places where its own read's bytes belong, and never the destination of a range that you've heard is finished, lost or canceled. It needs no room for that destination, except where a range that you haven't heard of shares it.
-- Every read, part and piece that's sent is within the profile's limits, and its fills have the offsets and sizes in its scatter list. The scratch buffer is the plan's size until you cancel a range, and is always within your limit.
-- `receive` and `fail_read` are refused just if the read isn't in flight, or `receive` finds no room, and then they change nothing. Any other failure uses exactly one of that read's attempts.
+**These are also proved of a `Schedule`,** for any order of answers, failures, cancellations and changes of priority:
+- A range is only lost if a read of nothing but its own bytes has failed all its attempts. It's reported as canceled just if you canceled it before it was finished or lost.
+- An uncanceled range is reported just when no read with any of its bytes is waiting or in flight.
+- A canceled range is only reported once each range that shares its destination has been reported or canceled, so reusing that destination spoils no range that finishes. It waits for nothing else but its reads in flight.
+- `receive` never changes the destination of a range that you've heard of. It needs no room there, except where a range that you haven't heard of shares it.
+- Every read that's sent is within the profile's limits. The scratch buffer is the plan's size until you cancel a range, and is always within your limit.
+- `receive` and `fail_read` are refused just if the read isn't in flight, or `receive` finds no room, and then they change nothing. Any other failure uses exactly one attempt.
+- No more reads are in flight than the window, and `next_read` gives none just if that's full or no read is waiting. That it otherwise finds a read within the limits is checked on every call.
+- If you keep asking, and answer or fail each read, the schedule ends with every range reported once. That rests on each piece being smaller than its read, and on each search moving on, which are checked on every call.
 
-**Where the proofs stop:**
-- The bound on cost is for the plan's own reads, and not for what a schedule sends. After a failure, that can cost more than fetching each range separately. The bound on a read's pieces is only tested.
-- They're about calls that return or fail. Some indexes and sums are checked at run time, so the package isn't proved never to panic. Only a schedule is proved not to run forever.
-- A claim can't name the calls of your store or your closures. So the claims are about `send`, `ask_store` and `report`, which are one line each. That those pass their arguments on, and that nothing else calls your code, is only tested.
-- They assume the claims of Stet's own libraries, and that parallel work gives a plain loop's result.
+**The proofs have limits.** They're about calls that return or fail, so the package isn't proved never to panic, and only a schedule is proved to end. They assume the claims of Stet's own libraries, and that parallel work gives a plain loop's result. They see your store and closures through three one-line functions. That those pass their arguments on, and that nothing else calls your code, is only tested.
 
-If a claim of your own rests on these, `stet prove` proves them again for your store, which takes about a minute the first time. slow/caller.sh checks that it can.
+**These are only tested,** mostly by comparing random jobs with the slow models in tests/:
+- The plan is the cheapest where that's promised, and breaks ties as the plain planner does.
+- `fill` gets the destination itself, and each place is written once, however many ranges share it.
+- The scratch buffer is no longer than the longest gap that's read, failures name the right range or entry, and the simulated store charges the plan's cost and keeps to its limits.
+- A schedule orders, retries, cuts and drops reads as described above. Reports come in the right order, and a reported destination is never read.
+- A canceled range's report waits for its reads in flight, and a read's scatter list doesn't change while it's in flight.
+- A read is only replaced if no list fits. Its pieces are as described above, and cost no more than fetching separately what each uncanceled range wants from it.
 
-**Only tested,** mostly on random jobs:
-- The plan is the cheapest, and reads no needless gap when bytes are free, as described above. This is compared with a search of every start and end for every read.
-- The plan's reads, and how it breaks ties, are the same as those of the plain planner in tests/plain_planner.tests. So is the order in which one read's ranges are reported.
-- Each place is written once, however many ranges share it. test/windows.stet times that under a fetch, a transfer and a schedule.
-- The memory that `fill` gets for wanted bytes is the destination itself, with no buffer in between.
-- The scratch buffer is no longer than the longest gap that's read, and `:no_room` and `:short_read` name the right range and segment.
-- A schedule sends reads in the order described above, retries one that has attempts left, cuts it nowhere but at the ends of ranges, drops gaps and what only doomed or canceled ranges want, and orders its reports by offset, with the canceled last. This is compared with the plain schedule in tests/plain_schedule.tests. That it never reads a reported destination is tested too.
-- A canceled range's report waits for its reads in flight, a read's scatter list doesn't change while it's in flight, a read is only replaced if no list fits, and its pieces are as described above. These are compared with the plain schedule too, and with a search of every list.
-- A read's pieces cost no more than fetching separately what each uncanceled range wants from it.
-- The simulated store charges the plan's cost, and refuses a read that's over its limits.
+Tests cover the proved rules too, and the scripts in test/ check every byte of jobs of up to a million ranges. To check it all, run `stet prove --thorough` and then `stet test --thorough --scripts`.
 
-Tests also cover the proved rules, against fetching each range by itself. They give each kind of segment a count that's too small or too large, deliver reads out of order, fail them partway, and overwrite each range once it's reported. test/large.stet, test/survey.stet and test/touching.stet check every byte of jobs of up to a million ranges, on real threads, and test/schedules.stet, test/canceling.stet and test/leftovers.stet do so under a schedule.
-
-The main claims are on `Plan`, `Store.fetch`, `Transfer` and `Schedule`, and in proved.stet. src/contents.stet, src/costs.stet and src/schedule_terms.stet define their terms, and most lemmas are in src/proofs/.
-
-## Speed
-bench/survey.stet times an interpreter's work on a 50 GB survey, shared between a file server and a local disk. These are the times for one job on four cores, without the store's own.
-
-| Job | Ranges | Planning | On one core | Scattering and reporting |
-|-|-:|-:|-:|-:|
-| A crooked line | 5,000 | 0.1 ms | 0.1 ms | 0.07 ms |
-| The 3 by 3 traces around one | 45,000 | 0.6 ms | 1.3 ms | 1.7 ms |
-| A horizon, in file order | 1,000,000 | 15 ms | 41 ms | 6 ms |
-| A horizon, across the file | 1,000,000 | 19 ms | 53 ms | 8 ms |
-
-Most of the 1.7 ms goes on copying 20 MB of shared bytes. A horizon's plan takes about 125 bytes a range, of which 80 are its scatter lists and 32 are the range itself. Each copy of shared bytes takes 40 more.
-
-A job of more than about 6,000 ranges is planned on all cores, and `STET_CORES` limits how many. It's divided at gaps that no read would cross, so one with no such gaps is mostly planned on one core. Your store and your closures are only called on your own thread.
-
-bench/main.stet times other shapes. A job of three ranges takes 0.2 microseconds in all. A million with no wide gaps take 57 ms in file order, 100 ms shuffled, 66 ms if they all overlap, and 23 ms if they all touch.
-
-After a sort, planning takes a step for each range, and for each read a step for each place that's still worth cutting at. Short ranges leave few such places. At worst, with ranges that are nearly a read long and a few bytes apart, the time is quadratic: 10,000 of a megabyte each take 0.12 s, 30,000 take 1.1 s, and 100,000 take 15 s. So it is when a few ranges and their gaps nearly fill a read: a million that are each a quarter of a read take 48 s. A series of ranges that touch counts as one range here.
-
-A schedule of a million ranges starts in 0.2 to 0.5 s, and takes about 200 bytes a range, since it works out every possible part at the start. Asking for a read or changing a priority takes from 0.1 to 4 microseconds, however many ranges a read has or reads a range needs. test/schedules.stet prints some times: 200,000 reads sent last first take 0.12 s in all, and a million ranges in one read, with two million changes of priority and then a million parts, take 1.1 s.
-
-An answer takes a step for each uncanceled range that wants the read's bytes, and so does dropping a read. So fetching the parts of a read whose ranges nearly all overlap one another is quadratic: 10,000 such ranges take 1.3 s. If a million all overlap, the schedule takes a second to start, and 750 bytes a range.
-
-With a million ranges, the first `cancel` takes 0.1 s, and up to 100 more bytes a range. Each later one takes about a microsecond, or up to 3 if they all overlap, and a step for each read that has bytes which nobody wants any more. test/canceling.stet prints some times: canceling half of a million ranges and fetching the rest takes 1 s in all, and so does canceling them all.
-
-After the first `cancel`, `next_read`, `request` and `scatter_list` each take a step for each of the read's uncanceled ranges. The first read that's replaced by pieces has all of the job's uncanceled ranges sorted once more. After that, replacing a piece takes a step for each entry of its own pieces, however many ranges it has. So a million ranges in one read, with a cancel just ahead of each of 500,000 pieces, take 3 s in all.
+The main claims are on `Plan`, `Store.fetch`, `Transfer` and `Schedule`, and in proved.stet. If a claim of your own rests on them, `stet prove` proves them again for your store, and slow/caller.sh checks that it can. [NOTES.md](NOTES.md) has the finer rules.
