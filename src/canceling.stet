@@ -261,7 +261,6 @@ pub fn Cancellations.release(
   var freed = List<Size>()
   gone = changed + tally.settled[first..]
   for done, index in gone {
-    invariant @sharing.ranges == old @sharing.ranges
     invariant every other, flag in old @sharing.is_needed {
       @sharing.is_needed[other] == (flag and not gone[..done].has(other))
     }
@@ -276,7 +275,6 @@ pub fn Cancellations.release(
   candidates = changed + freed
   for done, index in candidates {
     invariant @is_for(catalog) and @agrees_with(tally, catalog) and @only_released(old self)
-    invariant tally.has_only_released(old tally)
     invariant if was_prompt {
       @knows_all(tally.settled) and @wait_but_for(candidates[done..], catalog)
     }

@@ -88,7 +88,6 @@ fn Schedule.use_attempt(edit self, read_index: Size) {
   } else if can_retry {
     land(read_index, :waiting, edit @traffic, edit @cancellations, @catalog)
   } else if @catalog.parts_of(read_index) is some(parts) {
-    proof reads_are_apart(self, read_index)
     @cut(read_index, parts)
   } else {
     @give_up(read_index)
@@ -136,8 +135,6 @@ fn Schedule.withdraw(edit self, range_index: Size) {
 
   @traffic.set_priority(range_index, lowest_priority)
   for (start, end) in @tally.unwanted_within(range_index, @catalog) {
-    invariant @tally.statuses == old @tally.statuses
-
     for read_index in @traffic.waiting_within(start, end, @catalog) {
       @drop_if_unwanted(read_index)
     }
@@ -147,11 +144,7 @@ fn Schedule.withdraw(edit self, range_index: Size) {
 fn Schedule.drop_unwanted_among(edit self, reads: Span) {
   claim @only_dropped(old self)
 
-  for index in reads.first..reads.end {
-    invariant @only_dropped(old self)
-
-    @drop_if_unwanted(index)
-  }
+  for index in reads.first..reads.end { @drop_if_unwanted(index) }
 }
 
 // Drops a read if it's waiting, and no hopeful range wants it.

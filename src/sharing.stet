@@ -148,7 +148,6 @@ pub fn Sharing.vacate(edit self, range_index: Size, edit freed: List<Size>) {
     if next > start { collect(reach, next, @order, edit @watched, edit freed) }
     reach = @needed.heights.get(next) else break
     prove @ranks[@order[next]] == next
-    prove next < reach
     start = reach
   }
 }

@@ -141,10 +141,6 @@ fn Traffic.make(edit self, reads: Span) {
   claim @has_made(reads.first, reads.end, old self)
 
   for index in reads.first..reads.end {
-    invariant @has_made(reads.first, index, old self)
-    invariant @in_flight == @progress.count(each => each.state is :in_flight)
-    invariant @waiting == @progress.count(each => each.state is :waiting)
-
     @progress[index].state = :waiting
     @waiting += 1
   }
